@@ -1,0 +1,39 @@
+// Times as the clock on the salon's wall shows them, to the minute.
+
+pub const minutes_per_day = 24 * 60
+
+// Minutes since midnight. The last value is the midnight that ends the day.
+pub type Minute = Int where 0 <= it <= minutes_per_day
+
+// The minutes from `start` up to, but not including, `end`.
+pub data Span { start: Minute, end: Minute } where start < end
+
+pub fn Span.has(self, minute: Int) -> Bool { @start <= minute < @end }
+pub fn Span.overlaps(self, other: Span) -> Bool { @start < other.end and other.start < @end }
+pub fn Span.covers(self, other: Span) -> Bool { @start <= other.start and other.end <= @end }
+pub fn Span.text(self) -> Text { "{time_text(@start)}-{time_text(@end)}" }
+
+pub fn time_text(minute: Minute) -> Text { "{minute / 60}:{(minute % 60).zero_pad(2)}" }
+
+// Reads "9" or "17:30".
+pub fn parse_time(text: Str) -> Minute? {
+  (hour_digits, after_colon) = text.trim().cut(':')
+  minute_digits = after_colon else "00"
+  hour = try hour_digits.parse_digits(10)
+  minute = try minute_digits.parse_digits(10)
+  if hour > 24 or minute > 59 or minute_digits.size != 2 { return none }
+  Minute.of(hour * 60 + minute)
+}
+
+// Reads "9-17:30".
+pub fn parse_span(text: Str) -> Span? {
+  (first, second) = text.cut('-')
+  start = try parse_time(first)
+  end = try parse_time(try second)
+  if start < end { Span { start, end } } else { none }
+}
+
+test "a span reads back as it's written" (span: Span) { expect parse_span(span.text()) == span }
+
+expect parse_span(" 9 - 17:30 ") == Span { start: 540, end: 1050 }
+expect parse_span(each("", "9", "9-5", "9-9", "9:5-12", "9:60-12", "9-24:01", "-1-9")) is none
