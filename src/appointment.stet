@@ -1,0 +1,144 @@
+// One client's appointment: a service, with a time and a seat for each of its stages.
+import ./clock { Minute, Span }
+import ./service { Place, Service }
+
+// A position in the salon's list of stylists, from which nobody is ever removed.
+pub type StylistId = Size
+
+// Chairs are numbered from 1, and so are basins.
+pub type Seat = Int where it >= 1
+
+// Stage i lasts from `times[i]` until `times[i + 1]`, so each begins as the one before it ends.
+// The service is a copy, which later changes to the menu leave alone.
+pub type Appointment {
+  pub readonly client: Text,
+  pub readonly service: Frozen<Service>,
+  pub readonly stylist: StylistId,
+  pub readonly times: List<Minute>,
+  pub readonly seats: List<Seat?>,
+}
+  claim @times.size == @service.stages.size + 1 and @seats.size == @service.stages.size
+  // Work gets exactly its time, and the rinse after a wait begins within that wait's window.
+  claim every i, stage in @service.stages {
+    stage.shortest <= @times[i + 1] - @times[i] <= stage.longest
+  }
+
+// A stage as it's booked.
+pub data Step { span: Span, is_wait: Bool, place: Place, seat: Seat? }
+
+// Keeps every wait at its shortest, and has no seats yet. It's none if it would pass midnight.
+pub fn Appointment.new(
+  client: Str,
+  service: Frozen<Service>,
+  stylist: StylistId,
+  start: Minute,
+) -> Appointment? {
+  claim if result is some(made) { made.start() == start and made.stylist == stylist }
+
+  var times: List<Minute> = [start]
+  for i, stage in service.stages {
+    invariant times.size == i + 1 and times[0] == start
+    invariant every k in 0..i { times[k + 1] - times[k] == service.stages[k].shortest }
+
+    times.push(try Minute.of(times[i] + stage.shortest))
+  }
+
+  seats: List<Seat?> = List.filled(service.stages.size, none)
+  Appointment { client, service, stylist, times, seats }
+}
+
+pub fn Appointment.start(self) -> Minute { @times[0] }
+pub fn Appointment.end(self) -> Minute { @times[@times.size - 1] }
+pub fn Appointment.span(self) -> Span { Span { start: @start(), end: @end() } }
+pub fn Appointment.step_count(self) -> Size { @service.stages.size }
+pub fn Appointment.steps(self) -> List<Step> { List.filled_by(@step_count(), i => @step(i)) }
+
+pub fn Appointment.step(self, i: Size) -> Step {
+  stage = @service.stages[i]
+  span = Span { start: @times[i], end: @times[i + 1] }
+  Step { span, is_wait: stage.is_wait, place: stage.place, seat: @seats[i] }
+}
+
+// The same client has the same service from the same stylist, starting at the same time. Nothing
+// before `now` has moved, and nothing has moved to before it.
+pub spec fn keeps_promise(was: Appointment, changed: Appointment, now: Minute) -> Bool {
+  changed.client == was.client
+    and changed.service == was.service
+    and changed.stylist == was.stylist
+    and changed.times.size == was.times.size
+    and every i, time in was.times {
+      if i == 0 or time < now { changed.times[i] == time } else { changed.times[i] >= now }
+    }
+}
+
+// Makes a step begin at a later time, by stretching the waits before it, the nearest one first.
+// It's none if their windows don't allow that.
+pub fn Appointment.delayed(self, step: Size, until: Minute, now: Minute) -> Appointment? {
+  require step < @step_count() and until > @times[step]
+  claim if result is some(delayed) { keeps_promise(self, delayed, now) }
+  claim if result is some(delayed) { delayed.times[step] == until }
+
+  stages = @service.stages
+  var times = copy @times
+  times[step] = until
+  for i in reverse 0..step {
+    invariant times.size == @times.size and times[step] == until
+    invariant every k, time in times {
+      if i <= k <= step { time >= @times[k] } else { time == @times[k] }
+    }
+
+    invariant every k in i..step {
+      stages[k].shortest <= times[k + 1] - times[k] <= stages[k].longest
+    }
+
+    times[i] = max(times[i], times[i + 1] - stages[i].longest)
+  }
+
+  for i in step..stages.size {
+    invariant times.size == @times.size and times[step] == until
+    invariant every k, time in times {
+      if k <= i { time >= @times[k] } else { time == @times[k] }
+    }
+
+    invariant every k in 0..i {
+      stages[k].shortest <= times[k + 1] - times[k] <= stages[k].longest
+    }
+
+    times[i + 1] = try Minute.of(max(times[i + 1], times[i] + stages[i].shortest))
+  }
+
+  for i, time in @times {
+    if (i == 0 or time < now) and times[i] != time { return none }
+  }
+
+  Appointment { ..self, times }
+}
+
+// Shrinks each wait that isn't over yet as far as its window and the clock allow.
+pub fn Appointment.hurried(self, now: Minute) -> Appointment {
+  claim keeps_promise(self, result, now)
+
+  stages = @service.stages
+  var times: List<Minute> = [@start()]
+  for i, stage in stages {
+    invariant times.size == i + 1
+    invariant every k, time in times {
+      if k == 0 or @times[k] < now { time == @times[k] } else { now <= time <= @times[k] }
+    }
+
+    invariant every k in 0..i {
+      stages[k].shortest <= times[k + 1] - times[k] <= stages[k].longest
+    }
+
+    end = @times[i + 1]
+    times.push(if end < now { end } else { max(times[i] + stage.shortest, now) })
+  }
+
+  Appointment { ..self, times }
+}
+
+pub fn Appointment.set_seat(edit self, step: Size, seat: Seat) {
+  require step < @step_count()
+
+  @seats[step] = seat
+}

@@ -1,0 +1,34 @@
+// Services and appointments that the tests share.
+import ./appointment { Appointment, StylistId }
+import ./clock { Minute, parse_time, time_text }
+import ./service { Length, Service, Stage }
+
+pub fn at(time: Str) -> Minute { parse_time(time) else panic("that isn't a time") }
+
+pub fn service_of(name: Str, take stages: List<Stage>) -> Frozen<Service> {
+  Frozen.of(Service(name, stages) catch _ { panic("that isn't a service") })
+}
+
+pub fn cut(minutes: Length = 30) -> Frozen<Service> {
+  service_of("Cut", [Stage.work("Cut", minutes)])
+}
+
+pub fn color() -> Frozen<Service> {
+  service_of("Color", [
+    Stage.work("Apply", 30),
+    Stage.wait("Develop", 30, 45),
+    Stage.work("Rinse", 10, :basin),
+    Stage.work("Blow-dry", 20),
+  ])
+}
+
+pub fn request(
+  client: Str,
+  service: Frozen<Service>,
+  stylist: StylistId,
+  time: Str,
+) -> Appointment {
+  Appointment(client, service, stylist, at(time)) else panic("that passes midnight")
+}
+
+pub fn times_of(appointment: Appointment) -> Text { appointment.times.map(time_text).join(" ") }
