@@ -1,0 +1,64 @@
+// One day's appointments. A Day can't hold two that clash, whatever code proposes them.
+import ./appointment { Appointment, Seat, StylistId }
+
+pub type Day { pub readonly appointments: List<Appointment> = [] }
+  claim every i, later in @appointments {
+    every j in 0..i { not clash(@appointments[j], later) }
+  }
+
+pub fn Day.new() -> Day { Day {} }
+
+// Returns none if any two of the appointments clash.
+pub fn Day.of(take appointments: List<Appointment>) -> Day? {
+  claim if result is some(day) { day.appointments == old appointments }
+
+  for i, later in appointments {
+    for j in 0..i {
+      if clash(appointments[j], later) { return none }
+    }
+  }
+
+  Day { appointments }
+}
+
+pub fn Day.without(self, index: Size) -> Day {
+  require index < @appointments.size
+  claim result.appointments == @appointments[..index] + @appointments[index + 1..]
+
+  var appointments = copy @appointments
+  _ = appointments.remove(index)
+  Day { appointments }
+}
+
+fn clash(a: Appointment, b: Appointment) -> Bool {
+  a.start() < b.end() and b.start() < a.end() and any i in 0..a.step_count() {
+    any j in 0..b.step_count() { steps_clash(a, i, b, j) }
+  }
+}
+
+fn steps_clash(a: Appointment, i: Size, b: Appointment, j: Size) -> Bool {
+  (x, y) = (a.step(i), b.step(j))
+  share_hands = a.stylist == b.stylist and not x.is_wait and not y.is_wait
+  share_seat = x.place != :lounge and x.place == y.place and x.seat == y.seat
+  x.span.overlaps(y.span) and (share_hands or share_seat)
+}
+
+// The rest states the rule in the owner's terms, without the code's idea of a clash.
+
+pub type Server = stylist(StylistId) | chair(Seat) | basin(Seat)
+
+pub spec fn serves(server: Server, client: Appointment, minute: Int) -> Bool {
+  any i, stage in client.service.stages {
+    client.times[i] <= minute < client.times[i + 1] and match server {
+      :stylist(stylist) => client.stylist == stylist and not stage.is_wait
+      :chair(seat) => stage.place == :chair and client.seats[i] == seat
+      :basin(seat) => stage.place == :basin and client.seats[i] == seat
+    }
+  }
+}
+
+pub proof fn nothing_serves_two_at_once(day: Day, server: Server, minute: Int, i: Size, j: Size) {
+  require i < j < day.appointments.size
+  claim not (serves(server, day.appointments[i], minute)
+    and serves(server, day.appointments[j], minute))
+}

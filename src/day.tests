@@ -1,0 +1,29 @@
+import ./samples { color, cut, request }
+
+fn seated(take appointment: Appointment, chair: Seat, basin: Seat = 1) -> Appointment {
+  for i, step in appointment.steps() {
+    appointment.set_seat(i, if step.place is :basin { basin } else { chair })
+  }
+
+  appointment
+}
+
+// Ann's color develops from 9:30, and is rinsed from 10:00 to 10:10.
+fn fits_beside_ann(other: Appointment) -> Bool {
+  Day.of([seated(request("Ann", color(), 0, "9:00"), chair: 1), other]) is not none
+}
+
+test "a cut fits in a wait, but not a minute sooner or later" {
+  expect fits_beside_ann(seated(request("Bo", cut(), 0, "9:30"), chair: 2))
+  expect not fits_beside_ann(seated(request("Bo", cut(), 0, each("9:29", "9:31")), chair: 2))
+}
+
+test "a client keeps the chair while waiting, and leaves it for the rinse" {
+  expect not fits_beside_ann(seated(request("Bo", cut(), 1, "9:30"), chair: 1))
+  expect fits_beside_ann(seated(request("Bo", cut(10), 1, "10:00"), chair: 1))
+}
+
+test "two rinses at once need two basins" {
+  expect not fits_beside_ann(seated(request("Bo", color(), 1, "9:09"), chair: 2, basin: 1))
+  expect fits_beside_ann(seated(request("Bo", color(), 1, "9:09"), chair: 2, basin: 2))
+}
