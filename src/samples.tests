@@ -1,6 +1,7 @@
 // Services and appointments that the tests share.
 import ./appointment { Appointment, StylistId }
-import ./clock { Minute, parse_time, time_text }
+import ./clock { Minute, parse_span, parse_time, time_text }
+import ./floor { Floor }
 import ./service { Length, Service, Stage }
 
 pub fn at(time: Str) -> Minute { parse_time(time) else panic("that isn't a time") }
@@ -32,3 +33,8 @@ pub fn request(
 }
 
 pub fn times_of(appointment: Appointment) -> Text { appointment.times.map(time_text).join(" ") }
+
+// Three stylists, who work from 8:00 to 13:00.
+pub fn small_floor(chairs: Size = 3, basins: Size = 1, now: Str = "0:00") -> Floor {
+  Floor { chairs, basins, shifts: List.filled(3, parse_span("8-13")), now: at(now) }
+}
