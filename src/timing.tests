@@ -1,0 +1,48 @@
+import ./samples { color, cut, request, service_of, small_floor, times_of }
+import ./service { Stage }
+
+fn plan_for(requests: [Appointment], floor: Floor = small_floor()) -> List<Appointment> {
+  var plan = List<Appointment>()
+  for newcomer in requests { plan = make_room(plan + [newcomer], floor) }
+  plan
+}
+
+fn ann() -> Appointment { request("Ann", color(), 0, "9:00") }
+
+test "a long cut pushes the rinse, as far as the end of its window" {
+  plan = plan_for([ann(), request("Bo", cut(45), 0, "9:30")])
+  expect plan.map(times_of) == ["9:00 9:30 10:15 10:25 10:45", "9:30 10:15"]
+  expect plan_for([ann(), request("Bo", cut(46), 0, "9:30")]) fails NoRoom.crowded(_)
+}
+
+test "a rinse isn't pushed if that would make the next client late" {
+  next = request("Cy", cut(), 0, "10:34")
+  expect plan_for([ann(), next, request("Bo", cut(35), 0, "9:30")]) fails NoRoom.crowded(_)
+}
+
+test "a pushed rinse can push another stylist's at the basin" {
+  plan = plan_for([ann(), request("Di", color(), 1, "9:10"), request("Bo", cut(35), 0, "9:30")])
+  expect times_of(plan[0]) == "9:00 9:30 10:05 10:15 10:35"
+  expect times_of(plan[1]) == "9:10 9:40 10:15 10:25 10:45"
+}
+
+test "two rinses swap their turns at the basin when nothing else works" {
+  di = request("Di", color(), 1, "9:00")
+  expect times_of(plan_for([ann(), di])[1]) == "9:00 9:30 10:10 10:20 10:40"
+
+  plan = plan_for([ann(), di, request("Bo", cut(40), 0, "9:30")])
+  expect times_of(plan[0]) == "9:00 9:30 10:10 10:20 10:40"
+  expect times_of(plan[1]) == "9:00 9:30 10:00 10:10 10:30"
+}
+
+test "a rinse goes back once nothing is in its way" {
+  var plan = plan_for([ann(), request("Bo", cut(45), 0, "9:30")])
+  plan.truncate(1)
+  tighten(edit plan, [0], small_floor())
+  expect plan == [ann()]
+}
+
+test "a search that's cut short doesn't say that the time is full" {
+  requests = [ann(), request("Bo", cut(45), 0, "9:30")]
+  expect make_room(requests, small_floor(), max_pushes: 0) fails NoRoom.gave_up
+}
