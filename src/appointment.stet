@@ -116,7 +116,7 @@ pub fn Appointment.delayed(self, step: Size, until: Minute, now: Minute) -> Appo
 
 // Shrinks each wait that isn't over yet as far as its window and the clock allow.
 pub fn Appointment.hurried(self, now: Minute) -> Appointment {
-  claim keeps_promise(self, result, now)
+  claim keeps_promise(self, result, now) and result.end() <= @end()
 
   stages = @service.stages
   var times: List<Minute> = [@start()]

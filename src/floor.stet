@@ -21,6 +21,20 @@ pub fn Floor.seat_count(self, place: Place) -> Size? {
   }
 }
 
+pub spec fn within_hours(floor: Floor, appointment: Appointment) -> Bool {
+  appointment.stylist < floor.shifts.size
+    and floor.shifts[appointment.stylist] is some(shift)
+    and shift.start <= appointment.start()
+    and appointment.end() <= shift.end
+}
+
+pub fn Floor.is_on_shift(self, appointment: Appointment) -> Bool {
+  claim result == within_hours(self, appointment)
+
+  shift = @shifts[appointment.stylist] else return false
+  shift.covers(appointment.span())
+}
+
 pub type Need = hands | seat(Place)
 
 // A step, by its position in a list of appointments.

@@ -1,7 +1,9 @@
 // Services and appointments that the tests share.
 import ./appointment { Appointment, StylistId }
 import ./clock { Minute, parse_span, parse_time, time_text }
+import ./day { Day }
 import ./floor { Floor }
+import ./planner
 import ./service { Length, Service, Stage }
 
 pub fn at(time: Str) -> Minute { parse_time(time) else panic("that isn't a time") }
@@ -37,4 +39,10 @@ pub fn times_of(appointment: Appointment) -> Text { appointment.times.map(time_t
 // Three stylists, who work from 8:00 to 13:00.
 pub fn small_floor(chairs: Size = 3, basins: Size = 1, now: Str = "0:00") -> Floor {
   Floor { chairs, basins, shifts: List.filled(3, parse_span("8-13")), now: at(now) }
+}
+
+pub fn day_of(requests: [Appointment], floor: Floor = small_floor()) -> Day {
+  var day = Day()
+  for newcomer in requests { day = planner.add(day, newcomer, floor) }
+  day
 }

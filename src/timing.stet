@@ -6,16 +6,19 @@
 // to blame go back to their shortest waits, and the search starts again. So it misses nothing, and
 // leaves alone the clients who aren't in the way.
 import ./appointment { Appointment, keeps_promise }
-import ./clock { Minute }
-import ./floor { Crowd, Floor, Rival }
+import ./floor { Crowd, Floor, Rival, within_hours }
 
 // The search can take exponential time, and the screen is frozen while it runs.
 pub const usual_max_pushes = 2_000
 
-pub type NoRoom = crowded(Crowd) | gave_up
+pub type NoRoom = in_the_past | off_shift | crowded(Crowd) | gave_up
 
-pub spec fn keeps_promises(was: [Appointment], changed: [Appointment], now: Minute) -> Bool {
-  changed.size == was.size and every i, before in was { keeps_promise(before, changed[i], now) }
+// Every client is still there and starts on time, and none has been pushed past the end of a shift.
+pub spec fn keeps_promises(was: [Appointment], changed: [Appointment], floor: Floor) -> Bool {
+  changed.size == was.size and every i, before in was {
+    keeps_promise(before, changed[i], floor.now)
+      and (changed[i].end() <= before.end() or within_hours(floor, changed[i]))
+  }
 }
 
 // Returns the appointments, timed so that the last one, which is new, is in nobody's way.
@@ -25,18 +28,18 @@ pub fn make_room(
   max_pushes: Size = usual_max_pushes,
 ) -> List<Appointment> {
   require appointments.size > 0
-  claim if succeeds { keeps_promises(appointments, result, floor.now) }
+  claim if succeeds { keeps_promises(appointments, result, floor) }
 
   var plan = copy appointments, changed: List<Size> = [appointments.size - 1]
   var pushes_left = max_pushes
   loop {
-    invariant keeps_promises(appointments, plan, floor.now)
+    invariant keeps_promises(appointments, plan, floor)
 
     dead_end = untangle(edit plan, edit changed, floor, edit pushes_left) else break
     stretched = dead_end.to_blame.keys().filter(i => plan[i].hurried(floor.now) != plan[i])
     if stretched.is_empty() { fail NoRoom.crowded(dead_end.crowd) }
     for i in stretched {
-      invariant keeps_promises(appointments, plan, floor.now)
+      invariant keeps_promises(appointments, plan, floor)
 
       plan[i] = plan[i].hurried(floor.now)
       changed.push_unique(i)
@@ -57,15 +60,15 @@ fn untangle(
   floor: Floor,
   edit pushes_left: Size,
 ) -> DeadEnd? {
-  claim keeps_promises(old plan, plan, floor.now)
+  claim keeps_promises(old plan, plan, floor)
 
   crowd = try first_crowd(plan, changed, floor)
   var dead_end = DeadEnd { crowd, to_blame: Set.of(crowd.rivals.map(rival => rival.appointment)) }
   for rival in crowd.rivals {
-    invariant keeps_promises(old plan, plan, floor.now)
+    invariant keeps_promises(old plan, plan, floor)
 
     index = rival.appointment
-    pushed = give_way(plan[index], rival, crowd, floor.now) else continue
+    pushed = give_way(plan[index], rival, crowd, floor) else continue
     pushes_left = Size.of(pushes_left - 1) else fail NoRoom.gave_up
     changed_count = changed.size
     before = replace(edit plan[index], pushed)
@@ -91,23 +94,24 @@ fn first_crowd(plan: [Appointment], changed: [Size], floor: Floor) -> Crowd? {
 }
 
 // Delays one rival until the first of the others is done.
-fn give_way(appointment: Appointment, rival: Rival, crowd: Crowd, now: Minute) -> Appointment? {
+fn give_way(appointment: Appointment, rival: Rival, crowd: Crowd, floor: Floor) -> Appointment? {
   until = try crowd.rivals.filter(other => other != rival).map(other => other.span.end).min()
-  appointment.delayed(rival.step, until, now)
+  pushed = try appointment.delayed(rival.step, until, floor.now)
+  if floor.is_on_shift(pushed) { pushed } else { none }
 }
 
 // Shortens these appointments' waits wherever that moves nobody else, so that no color stays on for
 // longer than it has to.
 pub fn tighten(edit plan: List<Appointment>, indexes: [Size], floor: Floor) {
-  claim keeps_promises(old plan, plan, floor.now)
+  claim keeps_promises(old plan, plan, floor)
 
   var is_improving = true
   while is_improving {
-    invariant keeps_promises(old plan, plan, floor.now)
+    invariant keeps_promises(old plan, plan, floor)
 
     is_improving = false
     for index in indexes {
-      invariant keeps_promises(old plan, plan, floor.now)
+      invariant keeps_promises(old plan, plan, floor)
 
       if tighten_one(edit plan, index, floor) { is_improving = true }
     }
@@ -116,15 +120,15 @@ pub fn tighten(edit plan: List<Appointment>, indexes: [Size], floor: Floor) {
 
 // Returns whether any of the appointment's steps moved earlier.
 fn tighten_one(edit plan: List<Appointment>, index: Size, floor: Floor) -> Bool {
-  claim keeps_promises(old plan, plan, floor.now)
+  claim keeps_promises(old plan, plan, floor)
 
   before = copy plan[index]
   plan[index] = before.hurried(floor.now)
   while plan[index].times < before.times {
-    invariant keeps_promises(old plan, plan, floor.now)
+    invariant keeps_promises(old plan, plan, floor)
 
     crowd = floor.find_crowd(plan, index) else return true
-    plan[index] = give_way(plan[index], crowd.rivals[0], crowd, floor.now) else break
+    plan[index] = give_way(plan[index], crowd.rivals[0], crowd, floor) else break
   }
 
   plan[index] = before

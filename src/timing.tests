@@ -1,5 +1,4 @@
 import ./samples { color, cut, request, service_of, small_floor, times_of }
-import ./service { Stage }
 
 fn plan_for(requests: [Appointment], floor: Floor = small_floor()) -> List<Appointment> {
   var plan = List<Appointment>()

@@ -1,0 +1,40 @@
+import ./samples { color, cut, day_of, request, small_floor, times_of }
+
+fn ann() -> Appointment { request("Ann", color(), 0, "9:00") }
+
+fn seats_of(day: Day) -> List<List<Int>> {
+  day.appointments.map(appointment => appointment.seats.filter_map(seat => Int(try seat)))
+}
+
+test "a cut inside a wait gets the next chair, and the color client returns to hers" {
+  expect seats_of(day_of([ann(), request("Bo", cut(), 0, "9:30")])) == [[1, 1, 1, 1], [2]]
+  expect seats_of(day_of([request("Bo", cut(), 0, "9:30"), ann()])) == [[1], [2, 2, 1, 2]]
+}
+
+test "a later client changes chairs, so that nobody has to get up halfway" {
+  floor = small_floor(chairs: 2)
+  requests = [
+    request("Bo", cut(), 0, "9:00"),
+    request("Cy", cut(), 0, "10:00"),
+    request("Di", cut(), 1, "10:00"),
+  ]
+  day = remove(day_of(requests, floor), 1, floor)
+  expect seats_of(day) == [[1], [2]]
+  expect seats_of(add(day, request("Ed", cut(60), 2, "9:15"), floor)) == [[1], [1], [2]]
+}
+
+test "nobody is booked in the past or outside the stylist's hours" {
+  expect add(Day(), ann(), small_floor(now: "9:01")) fails NoRoom.in_the_past
+  outside = request("Bo", cut(), 0, each("7:59", "12:31"))
+  expect add(Day(), outside, small_floor()) fails NoRoom.off_shift
+}
+
+test "a rinse isn't pushed if the stylist would have to stay late" {
+  day = day_of([request("Ann", color(), 0, "11:30")])
+  expect add(day, request("Bo", cut(31), 0, "12:00"), small_floor()) fails NoRoom.crowded(_)
+}
+
+test "a cancellation brings a rinse forward" {
+  day = remove(day_of([ann(), request("Bo", cut(45), 0, "9:30")]), 1, small_floor())
+  expect day.appointments.map(times_of) == ["9:00 9:30 10:00 10:10 10:30"]
+}
