@@ -1,0 +1,145 @@
+// Compares the planner with a slow model, which tries every length of every wait and counts heads
+// minute by minute. The model is written from SPEC.md, and calls nothing of the planner's.
+import random
+import ./appointment { Appointment }
+import ./clock { Span }
+import ./day { Day }
+import ./floor { Floor }
+import ./planner
+import ./samples { service_of }
+import ./service { Place, Service, Stage }
+
+// Tiny days make for plenty of collisions.
+const closing_time = 36
+
+type Visit { stages: List<Stage>, stylist: Int, times: List<Int> }
+
+fn visit_of(appointment: Appointment) -> Visit {
+  times = appointment.times.map(time => Int(time))
+  Visit { stages: appointment.service.stages, stylist: appointment.stylist, times }
+}
+
+fn is_workable(visits: [Visit], floor: Floor) -> Bool {
+  var heads = Map<(Int, Int), Int>()
+  for visit in visits {
+    for i, stage in visit.stages {
+      for minute in visit.times[i]..visit.times[i + 1] {
+        if minute >= closing_time { return false }
+        if not stage.is_wait { heads.increment((minute, visit.stylist)) }
+        if stage.place is :chair { heads.increment((minute, chairs)) }
+        if stage.place is :basin { heads.increment((minute, basins)) }
+      }
+    }
+  }
+
+  heads.all(((_, what), count) => {
+    count <= if what == chairs { floor.chairs } else if what == basins { floor.basins } else { 1 }
+  })
+}
+
+// These are counted beside the stylists, who are numbered from 0.
+const chairs = -1
+const basins = -2
+
+// Every way to time a visit that keeps its start and its past.
+fn timings(visit: Visit, now: Int) -> List<List<Int>> {
+  var found: List<List<Int>> = [[visit.times[0]]]
+  for i, stage in visit.stages {
+    var longer = List<List<Int>>()
+    for times in found {
+      for end in times[i] + stage.shortest..=times[i] + stage.longest {
+        was = visit.times[i + 1]
+        if end == was or (was >= now and end >= now) { longer.push(times + [end]) }
+      }
+    }
+
+    found = longer
+  }
+
+  found
+}
+
+fn can_all_fit(placed: [Visit], rest: [Visit], floor: Floor) -> Bool {
+  next = rest.last() else return true
+  timings(next, floor.now).any(times => {
+    more = placed + [Visit { ..next, times }]
+    is_workable(more, floor) and can_all_fit(more, rest[..rest.size - 1], floor)
+  })
+}
+
+// A day of these has a queue for the basin, in which rinses have to swap their turns.
+fn random_color(edit rng: random.Rng) -> Frozen<Service> {
+  shortest = 3 + rng.below(3)
+  service_of("Color", [
+    Stage.work("Apply", 1),
+    Stage.wait("Develop", shortest, shortest + rng.below(7), :lounge),
+    Stage.work("Rinse", 1 + rng.below(3), :basin),
+  ])
+}
+
+fn random_service(edit rng: random.Rng) -> Frozen<Service> {
+  var stages = List<Stage>()
+  for i in 0..1 + 2 * rng.below(3) {
+    (place, minutes) = (Place.all[rng.below(3)], 1 + rng.below(3))
+    stages.push(
+      if i % 2 == 0 {
+        Stage.work("Work", minutes, place)
+      } else {
+        Stage.wait("Wait", minutes, minutes + rng.below(5), place)
+      }
+    )
+  }
+
+  service_of("Service", stages)
+}
+
+// Every seat exists, nobody gets up between two stages in one place, and nobody's past is reseated.
+fn expect_sound_seats(before: [Appointment], day: Day, floor: Floor) {
+  for index, appointment in day.appointments {
+    steps = appointment.steps()
+    for i, step in steps {
+      if step.place is :lounge { continue }
+      count = if step.place is :chair { floor.chairs } else { floor.basins }
+      expect step.seat is some(seat) and seat <= count
+      if i > 0 and steps[i - 1].place == step.place { expect steps[i - 1].seat == step.seat }
+      if step.span.start < floor.now { expect before[index].seats[i] == step.seat }
+    }
+  }
+}
+
+// Books and cancels as the clock runs. Each request starts within `notice` minutes.
+fn compare_with_model(seed: u64, notice: u8, next_service: fn(edit random.Rng) -> Frozen<Service>) {
+  var rng = random.new(seed), day = Day()
+  shifts: List<Span?> = List.filled(3, Span { start: 0, end: closing_time })
+  var floor = Floor { chairs: 1 + rng.below(3), basins: 1 + rng.below(2), shifts, now: 0 }
+  for _ in 0..24 {
+    if rng.below(3) == 0 { floor.now += 1 }
+    if day.appointments.size == 7 {
+      index = rng.below(7)
+      before = day.without(index)
+      day = planner.remove(day, index, floor)
+      expect_sound_seats(before.appointments, day, floor)
+    }
+
+    service = next_service(edit rng)
+    request = Appointment("Client", service, rng.below(3), floor.now + rng.below(notice))
+      else panic("that's long before midnight")
+    fits = can_all_fit([], (day.appointments + [request]).map(visit_of), floor)
+    next = planner.add(day, request, floor) catch refusal {
+      expect not fits and refusal is :crowded(_) | :off_shift
+      continue
+    }
+
+    expect fits and is_workable(next.appointments.map(visit_of), floor)
+    expect_sound_seats(day.appointments, next, floor)
+    day = next
+  }
+}
+
+test "a request is refused only if no timing at all could fit it" (seed: u64) {
+  compare_with_model(seed, 18, random_service)
+}
+
+test "the same holds when everybody wants the basin" (seed: u64) {
+  compare_with_model(seed, 8, random_color)
+}
