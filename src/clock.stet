@@ -1,9 +1,12 @@
 // Times as the clock on the salon's wall shows them, to the minute.
+import time { Date }
 
 pub const minutes_per_day = 24 * 60
 
 // Minutes since midnight. The last value is the midnight that ends the day.
 pub type Minute = Int where 0 <= it <= minutes_per_day
+
+pub data Now { date: Date, minute: Minute }
 
 // The minutes from `start` up to, but not including, `end`.
 pub data Span { start: Minute, end: Minute } where start < end

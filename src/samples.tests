@@ -1,9 +1,11 @@
-// Services and appointments that the tests share.
+// Services, appointments and a salon that the tests share.
+import time { Date }
 import ./appointment { Appointment, StylistId }
-import ./clock { Minute, parse_span, parse_time, time_text }
+import ./clock { Minute, Now, parse_span, parse_time, time_text }
 import ./day { Day }
 import ./floor { Floor }
 import ./planner
+import ./salon { Salon, Stylist }
 import ./service { Length, Service, Stage }
 
 pub fn at(time: Str) -> Minute { parse_time(time) else panic("that isn't a time") }
@@ -45,4 +47,25 @@ pub fn day_of(requests: [Appointment], floor: Floor = small_floor()) -> Day {
   var day = Day()
   for newcomer in requests { day = planner.add(day, newcomer, floor) }
   day
+}
+
+pub const friday = Date { year: 2027, month: 1, day: 8 }
+pub const saturday = Date { year: 2027, month: 1, day: 9 }
+pub const sunday = Date { year: 2027, month: 1, day: 10 }
+
+pub fn on_friday(clock: Str) -> Now { Now { date: friday, minute: at(clock) } }
+
+pub const maya = 0
+pub const jo = 1
+
+// Two chairs and a basin, with these appointments on Friday. Only Maya works on Saturday.
+pub fn salon_with(requests: [Appointment]) -> Salon {
+  shift = parse_span("9-13")
+  stylists = [
+    Stylist { name: "Maya", hours: [shift, shift, shift, shift, shift, shift, none] },
+    Stylist { name: "Jo", hours: [shift, shift, shift, shift, shift, none, none] },
+  ]
+  var salon = Salon(2, 1, stylists, [cut(), color()])
+  for newcomer in requests { salon.book(friday, newcomer, on_friday("8:00")) }
+  salon
 }

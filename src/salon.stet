@@ -1,0 +1,123 @@
+// The salon's whole book: its room, stylists, menu and days. It's the one value that's saved.
+import time { Date }
+import ./appointment { Appointment, StylistId }
+import ./clock { Now, Span, minutes_per_day, time_text }
+import ./day { Day }
+import ./floor { Floor }
+import ./planner
+import ./service { Service }
+import ./timing { NoRoom }
+
+// `hours` runs from Monday to Sunday, with none for a day off.
+pub data Stylist { name: Text, hours: [Span?; 7] }
+
+pub type Salon {
+  pub readonly chairs: Size,
+  pub readonly basins: Size,
+  pub readonly stylists: List<Stylist>,
+  pub menu: List<Frozen<Service>>,
+  days: Map<Date, Frozen<Day>> = Map(),
+}
+  claim every _, day in @days {
+    every booked in day.appointments { booked.stylist < @stylists.size }
+  }
+
+// Why a change wasn't made, in words for the owner.
+pub data Refused { message: Text }
+
+pub fn Salon.new(
+  chairs: Size,
+  basins: Size,
+  stylists: [Stylist],
+  menu: [Frozen<Service>],
+) -> Salon {
+  Salon { chairs, basins, stylists, menu }
+}
+
+pub fn Salon.day(self, date: Date) -> Frozen<Day> { @days.get(date) else Frozen.of(Day()) }
+
+pub fn Salon.floor(self, date: Date, now: Now) -> Floor {
+  Floor {
+    chairs: @chairs,
+    basins: @basins,
+    shifts: @stylists.map(stylist => stylist.hours[date.weekday() - 1]),
+    now: if date > now.date { 0 } else if date == now.date { now.minute } else { minutes_per_day },
+  }
+}
+
+// The stylists who work on this day, or who did.
+pub fn Salon.lanes(self, date: Date) -> List<StylistId> {
+  day = @day(date)
+  var lanes = List<StylistId>()
+  for id, stylist in @stylists {
+    is_booked = day.appointments.any(booked => booked.stylist == id)
+    if is_booked or stylist.hours[date.weekday() - 1] is not none { lanes.push(id) }
+  }
+
+  lanes
+}
+
+// The day as it would be with this appointment, which comes last in it.
+pub fn Salon.offer(self, date: Date, request: Appointment, now: Now) -> Day {
+  day = @day(date)
+  planner.add(day, request, @floor(date, now)) catch reason {
+    fail Refused { message: @explain(reason, day.appointments + [request], request.stylist) }
+  }
+}
+
+pub fn Salon.book(edit self, date: Date, request: Appointment, now: Now) {
+  require request.stylist < @stylists.size
+
+  // Everybody who was in the book, on any day, still starts when and with whom they were told.
+  claim every other, was in old @days {
+    @days.get(other) is some(kept) and every i, promised in was.appointments {
+      i < kept.appointments.size and is_as_told(promised, kept.appointments[i])
+    }
+  }
+
+  claim if succeeds {
+    @days.get(date) is some(day)
+      and day.appointments.last() is some(last)
+      and is_as_told(request, last)
+  }
+
+  @days[date] = Frozen.of(@offer(date, request, now))
+}
+
+spec fn is_as_told(promised: Appointment, booked: Appointment) -> Bool {
+  booked.client == promised.client
+    and booked.stylist == promised.stylist
+    and booked.times[0] == promised.times[0]
+}
+
+pub fn Salon.cancel(edit self, date: Date, index: Size, now: Now) {
+  @days[date] = Frozen.of(planner.remove(@day(date), index, @floor(date, now)))
+}
+
+// Returns the book without an appointment that's about to move. To finish the move, book it there.
+pub fn Salon.lifted(self, date: Date, index: Size, now: Now) -> Salon {
+  day = @day(date)
+  moving = day.appointments[index]
+  if moving.start() < @floor(date, now).now {
+    fail Refused { message: "{moving.client}'s appointment has already begun." }
+  }
+
+  var rest = copy self
+  rest.cancel(date, index, now)
+  rest
+}
+
+fn Salon.explain(self, reason: NoRoom, plan: [Appointment], asked: StylistId) -> Text {
+  match reason {
+    :in_the_past => "That time has passed."
+    :off_shift => "That's outside {@stylists[asked].name}'s hours."
+    :gave_up => "Too many rinses would have to move to tell whether that fits."
+    :crowded(crowd) => match crowd.need {
+      :hands => {
+        busy = @stylists[plan[crowd.rivals[0].appointment].stylist]
+        "{busy.name}'s hands are busy at {time_text(crowd.minute)}."
+      }
+      :seat(place) => "No {place.name} is free at {time_text(crowd.minute)}."
+    }
+  }
+}
