@@ -1,4 +1,5 @@
 // One client's appointment: a service, with a time and a seat for each of its stages.
+import json { Json }
 import ./clock { Minute, Span }
 import ./service { Place, Service }
 
@@ -22,6 +23,8 @@ pub type Appointment {
   claim every i, stage in @service.stages {
     stage.shortest <= @times[i + 1] - @times[i] <= stage.longest
   }
+
+pub Appointment is Json
 
 // A stage as it's booked.
 pub data Step { span: Span, is_wait: Bool, place: Place, seat: Seat? }

@@ -1,4 +1,5 @@
 // Times as the clock on the salon's wall shows them, to the minute.
+import json { Json }
 import time { Date }
 
 pub const minutes_per_day = 24 * 60
@@ -10,6 +11,7 @@ pub data Now { date: Date, minute: Minute }
 
 // The minutes from `start` up to, but not including, `end`.
 pub data Span { start: Minute, end: Minute } where start < end
+pub Span is Json
 
 pub fn Span.has(self, minute: Int) -> Bool { @start <= minute < @end }
 pub fn Span.overlaps(self, other: Span) -> Bool { @start < other.end and other.start < @end }

@@ -1,10 +1,14 @@
 // One day's appointments. A Day can't hold two that clash, whatever code proposes them.
+import json { Json }
 import ./appointment { Appointment, Seat, StylistId }
 
 pub type Day { pub readonly appointments: List<Appointment> = [] }
+  // allow(slow-guard): a day has few appointments, and most pairs differ at once in their times.
   claim every i, later in @appointments {
     every j in 0..i { not clash(@appointments[j], later) }
   }
+
+pub Day is Json
 
 pub fn Day.new() -> Day { Day {} }
 

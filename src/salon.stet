@@ -1,4 +1,5 @@
 // The salon's whole book: its room, stylists, menu and days. It's the one value that's saved.
+import json { Json }
 import time { Date }
 import ./appointment { Appointment, StylistId }
 import ./clock { Now, Span, minutes_per_day, time_text }
@@ -21,6 +22,8 @@ pub type Salon {
   claim every _, day in @days {
     every booked in day.appointments { booked.stylist < @stylists.size }
   }
+
+pub Salon is Json { is_saved = true }
 
 // Why a change wasn't made, in words for the owner.
 pub data Refused { message: Text }

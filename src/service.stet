@@ -1,4 +1,5 @@
 // What the salon offers: services, as stages of work and waiting.
+import json { Json }
 import ./clock { minutes_per_day }
 
 // Where the client is during a stage. The lounge has room for everybody.
@@ -26,6 +27,8 @@ pub type Service { pub readonly name: Text, pub readonly stages: List<Stage> }
   // Each wait has work on both sides, so its window runs from the color to the rinse.
   claim not @stages[0].is_wait and not @stages[@stages.size - 1].is_wait
   claim every i in 1..@stages.size { not (@stages[i - 1].is_wait and @stages[i].is_wait) }
+
+pub Service is Json
 
 pub table Flaw | message: Str {
   no_stages    | "A service needs at least one stage of work."
