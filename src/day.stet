@@ -34,6 +34,13 @@ pub fn Day.without(self, index: Size) -> Day {
   Day { appointments }
 }
 
+// The positions of one stylist's appointments, in order of time.
+pub fn Day.lane(self, stylist: StylistId) -> List<Size> {
+  var lane: List<Size> = List.filled_by(@appointments.size, index => index)
+  lane.retain(index => @appointments[index].stylist == stylist)
+  lane.sorted_by(index => @appointments[index].start())
+}
+
 fn clash(a: Appointment, b: Appointment) -> Bool {
   a.start() < b.end() and b.start() < a.end() and any i in 0..a.step_count() {
     any j in 0..b.step_count() { steps_clash(a, i, b, j) }
