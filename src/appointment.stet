@@ -1,6 +1,6 @@
 // One client's appointment: a service, with a time and a seat for each of its stages.
 import json { Json }
-import ./clock { Minute, Span }
+import ./clock { Minute, Span, minutes_per_day, time_text }
 import ./service { Place, Service }
 
 // A position in the salon's list of stylists, from which nobody is ever removed.
@@ -28,6 +28,10 @@ pub Appointment is Json
 
 // A stage as it's booked.
 pub data Step { span: Span, is_wait: Bool, place: Place, seat: Seat? }
+
+pub fn Step.seat_text(self) -> Text {
+  if @seat is some(number) { "{@place.name} {number}" } else { "{@place.name}" }
+}
 
 // Keeps every wait at its shortest, and has no seats yet. It's none if it would pass midnight.
 pub fn Appointment.new(
@@ -60,6 +64,14 @@ pub fn Appointment.step(self, i: Size) -> Step {
   stage = @service.stages[i]
   span = Span { start: @times[i], end: @times[i + 1] }
   Step { span, is_wait: stage.is_wait, place: stage.place, seat: @seats[i] }
+}
+
+// Says when the work after a wait may begin. A window that would pass midnight is shown up to it.
+pub fn Appointment.window_text(self, wait: Size) -> Text {
+  stage = @service.stages[wait]
+  earliest = time_text(@times[wait] + stage.shortest)
+  latest = time_text(min(@times[wait] + stage.longest, minutes_per_day))
+  "{@service.stages[wait + 1].name} between {earliest} and {latest}"
 }
 
 // The same client has the same service from the same stylist, starting at the same time. Nothing

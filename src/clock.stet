@@ -1,6 +1,7 @@
 // Times as the clock on the salon's wall shows them, to the minute.
 import json { Json }
 import time { Date }
+import zone
 
 pub const minutes_per_day = 24 * 60
 
@@ -18,6 +19,7 @@ pub fn Span.overlaps(self, other: Span) -> Bool { @start < other.end and other.s
 pub fn Span.covers(self, other: Span) -> Bool { @start <= other.start and other.end <= @end }
 pub fn Span.text(self) -> Text { "{time_text(@start)}-{time_text(@end)}" }
 
+pub fn date_text(date: Date) -> Text { zone.format("%A %-d %B %Y", date.start_of_day()) }
 pub fn time_text(minute: Minute) -> Text { "{minute / 60}:{(minute % 60).zero_pad(2)}" }
 
 // Reads "9" or "17:30".

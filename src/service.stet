@@ -49,3 +49,21 @@ pub fn Service.new(name: Str, take stages: List<Stage>) -> Service {
 
 // How long the service takes if no wait is stretched.
 pub fn Service.minutes(self) -> Int { @stages.sum(stage => Int(stage.shortest)) }
+
+// What a new book offers, for the owner to change.
+pub fn first_menu() -> List<Frozen<Service>> {
+  (rinse, blow_dry) = (Stage.work("Rinse", 10, :basin), Stage.work("Blow-dry", 20))
+  [
+    Service("Short cut", [Stage.work("Cut", 20)]),
+    Service("Wash and cut", [Stage.work("Wash", 5, :basin), Stage.work("Cut", 35)]),
+    Service("Color", [Stage.work("Apply", 30), Stage.wait("Develop", 30, 45), rinse, blow_dry]),
+    Service("Highlights", [
+      Stage.work("Foils", 60),
+      Stage.wait("Lift", 25, 35),
+      Stage.work("Rinse and tone", 15, :basin),
+      Stage.wait("Toner", 10, 15, :basin),
+      Stage.work("Rinse", 5, :basin),
+      blow_dry,
+    ]),
+  ].map(service => Frozen.of(service))
+}

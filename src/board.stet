@@ -1,0 +1,49 @@
+// The main screen: the day's lanes, and the stages of the appointment under the cursor.
+import extra/term_ui as ui
+import ./desk { Desk }
+import ./lanes { Zoom }
+import ./widgets { muted }
+
+const zooms: [Zoom; 6] = [1, 2, 3, 5, 10, 15]
+
+pub fn show(edit desk: Desk) {
+  widgets.title_bar(desk, "Salon Gap Filler")
+  widgets.chart(desk, desk.day(), desk.cursor)
+  ui.label("{lanes.legend} ", style: muted, align: :right)
+  details(desk)
+  widgets.notice_line(desk)
+  widgets.key_line("←↑↓→ select, [] day, \{} week, t today, +- zoom, q quit")
+
+  if ui.is_pressed(:up) { desk.step_across(-1) }
+  if ui.is_pressed(:down) { desk.step_across(1) }
+  if ui.is_pressed(:left) { desk.step_along(is_forward: false) }
+  if ui.is_pressed(:right) { desk.step_along(is_forward: true) }
+  if ui.is_pressed(:char('+')) {
+    desk.zoom = zooms.last_where(zoom => zoom < desk.zoom) else desk.zoom
+  }
+
+  if ui.is_pressed(:char('-')) {
+    desk.zoom = zooms.first_where(zoom => zoom > desk.zoom) else desk.zoom
+  }
+
+  widgets.day_keys(edit desk)
+  if ui.is_pressed(:char('q')) { ui.quit() }
+}
+
+fn details(desk: Desk) {
+  day = desk.day()
+  booked = day.appointments[desk.selected() else return]
+  stylist = desk.salon.stylists[booked.stylist]
+  title = "{booked.client}: {booked.service.name} with {stylist.name}, {booked.span().text()}"
+  ui.panel(title, height: :at_most(9), padding: (1, 0), () => {
+    for i, stage in booked.service.stages {
+      step = booked.step(i)
+      ui.row(gap: 2, () => {
+        ui.label(step.span.text(), align: :right, width: :fixed(11))
+        ui.label(stage.name, width: :fixed(18))
+        ui.label(step.seat_text(), width: :fixed(9))
+        if step.is_wait { ui.label(booked.window_text(i), style: muted, width: :fill) }
+      })
+    }
+  })
+}

@@ -1,0 +1,31 @@
+import ./samples { color, cut, jo, maya, request }
+import ./typist { Typist, down, left, right, up }
+
+fn busy_morning() -> Typist {
+  Typist([
+    request("Ann", color(), maya, "9:00"),
+    request("Bo", cut(40), maya, "9:30"),
+    request("Cy", cut(), jo, "12:00"),
+  ])
+}
+
+test "the selected appointment shows its seats and its rinse's window" {
+  var typist = busy_morning()
+  typist.sees("", "Ann: Color with Maya, 9:00-10:40")
+  typist.sees("", "9:30-10:10  Develop             chair 1    Rinse between 10:00 and 10:15")
+}
+
+test "the arrows go along a lane and between lanes" {
+  var typist = busy_morning()
+  typist.sees(right, "Bo: Cut with Maya")
+  typist.sees(down + down, "Cy: Cut with Jo")
+  typist.sees(up + left + left, "Ann: Color")
+}
+
+test "the brackets turn the days" {
+  var typist = busy_morning()
+  typist.sees("]", "Saturday 9 January 2027")
+  typist.sees("]", "Nobody works on this day.")
+  typist.sees("\{[", "Saturday 2 January 2027")
+  typist.sees("t", "Friday 8 January 2027  today 8:00")
+}

@@ -1,0 +1,72 @@
+// What every screen shares: the book, the day that's open in it, and the latest message.
+import time { Date }
+import ./clock { Minute, Now }
+import ./day { Day }
+import ./floor { Floor }
+import ./lanes { Cursor, Zoom }
+import ./salon { Salon }
+
+pub type Notice = quiet | done(Text) | problem(Text)
+
+pub type Desk {
+  pub readonly salon: Salon,
+  pub now: Now,
+  pub readonly date: Date,
+  pub cursor: Cursor,
+  pub zoom: Zoom = 5,
+  pub notice: Notice = :quiet,
+}
+
+pub fn Desk.new(take salon: Salon, now: Now) -> Desk {
+  var desk = Desk { salon, now, date: now.date, cursor: Cursor { stylist: 0, minute: now.minute } }
+  desk.snap_cursor()
+  desk
+}
+
+pub fn Desk.day(self) -> Frozen<Day> { @salon.day(@date) }
+pub fn Desk.floor(self) -> Floor { @salon.floor(@date, @now) }
+
+// The position in the day of the appointment under the cursor.
+pub fn Desk.selected(self) -> Size? {
+  @day().appointments.find_where(booked => Cursor.on(booked) == @cursor)
+}
+
+pub fn Desk.open_day(edit self, date: Date) {
+  @date = date
+  @snap_cursor()
+}
+
+pub fn Desk.turn_days(edit self, days: Int) { @open_day(@date.plus_days(days) else return) }
+
+// Puts the cursor in one of the day's lanes, on the nearest appointment if that lane has any.
+pub fn Desk.snap_cursor(edit self) {
+  lanes = @salon.lanes(@date)
+  if not lanes.has(@cursor.stylist) { @cursor.stylist = lanes.first() else return }
+  @cursor.minute = @starts_in_lane().min_by(start => (start - @cursor.minute).abs()) else return
+}
+
+pub fn Desk.step_across(edit self, lanes_down: Int) {
+  lanes = @salon.lanes(@date)
+  position = lanes.find(@cursor.stylist) else return
+  @cursor.stylist = lanes.get(position + lanes_down) else return
+  @snap_cursor()
+}
+
+// Goes to the next appointment on one side, and after the last to the end of the shift.
+pub fn Desk.step_along(edit self, is_forward: Bool) {
+  if not @salon.lanes(@date).has(@cursor.stylist) { return }
+  var stops = @starts_in_lane()
+  if @floor().shifts[@cursor.stylist] is some(shift) { stops.extend([shift.start, shift.end]) }
+  next = if is_forward {
+    stops.filter(stop => stop > @cursor.minute).min()
+  } else {
+    stops.filter(stop => stop < @cursor.minute).max()
+  }
+
+  @cursor.minute = next else return
+}
+
+fn Desk.starts_in_lane(self) -> List<Minute> {
+  day = @day()
+  day.lane(@cursor.stylist).map(index => day.appointments[index].start())
+}

@@ -1,0 +1,36 @@
+// Types into the screens, with no terminal.
+import extra/term_ui as ui
+import ./appointment { Appointment }
+import ./clock { Now }
+import ./desk { Desk }
+import ./samples { on_friday, salon_with }
+import ./view { App }
+
+pub const up = "\x1b[A"
+pub const down = "\x1b[B"
+pub const right = "\x1b[C"
+pub const left = "\x1b[D"
+
+pub data Typist { app: App, now: Now, session: ui.Session, screen: Text = "" }
+
+// Opens the sample salon at 8:00 on Friday.
+pub fn Typist.new(requests: [Appointment]) -> Typist {
+  now = on_friday("8:00")
+  app = App { desk: Desk(salon_with(requests), now) }
+  var typist = Typist { app, now, session: ui.Session.new((80, 24)) }
+  typist.press("")
+  typist
+}
+
+pub fn Typist.press(edit self, keys: Str) {
+  @session.send_keys(keys, uses_alt: false)
+  frame =
+    @session.render((edit provider) => with ui.View = edit provider { view.show(edit @app, @now) })
+  @screen = frame.text()
+}
+
+// Types the keys, and expects the screen to show the text.
+pub fn Typist.sees(edit self, keys: Str, text: Str) {
+  @press(keys)
+  expect @screen.contains(text)
+}

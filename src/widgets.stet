@@ -1,0 +1,53 @@
+// Pieces that several screens use.
+import extra/term_ui as ui
+import extra/tui { Style }
+import ./clock { date_text, time_text }
+import ./day { Day }
+import ./desk { Desk }
+import ./lanes { Cursor }
+
+pub const muted = Style { dim: true }
+pub const good = Style { color: :green }
+pub const bad = Style { color: :red, bold: true }
+
+pub fn title_bar(desk: Desk, title: Str) {
+  ui.row(gap: 2, padding: (1, 0), style: Style { reverse: true }, () => {
+    ui.label(title, style: Style { bold: true }, width: :fill)
+    ui.label(date_text(desk.date))
+    if desk.date == desk.now.date { ui.label("today {time_text(desk.now.minute)}") }
+  })
+}
+
+pub fn chart(desk: Desk, day: Day, cursor: Cursor) {
+  ui.canvas((edit frame) => {
+    lanes.draw(edit frame, desk.salon, desk.date, day, desk.now, cursor, desk.zoom)
+  })
+}
+
+pub fn day_keys(edit desk: Desk) {
+  if ui.is_pressed(:char('[')) { desk.turn_days(-1) }
+  if ui.is_pressed(:char(']')) { desk.turn_days(1) }
+  if ui.is_pressed(:char('{')) { desk.turn_days(-7) }
+  if ui.is_pressed(:char('}')) { desk.turn_days(7) }
+  if ui.is_pressed(:char('t')) { desk.open_day(desk.now.date) }
+}
+
+// `keys` is a list such as "Enter book, Esc back", in which each entry's first word is its key.
+pub fn key_line(keys: Str) {
+  var runs = List<tui.Run>()
+  for entry in keys.split_text(", ") {
+    (key, action) = entry.cut(' ')
+    runs.push(tui.Run { text: " {key}", style: Style { bold: true } })
+    runs.push(tui.Run { text: " {action else ""} ", style: muted })
+  }
+
+  ui.styled_text(runs)
+}
+
+pub fn notice_line(desk: Desk) {
+  match desk.notice {
+    :quiet => ui.label("")
+    :done(message) => ui.text(" {message}", style: good)
+    :problem(message) => ui.text(" {message}", style: bad)
+  }
+}
