@@ -1,19 +1,36 @@
 // The main screen: the day's lanes, and the stages of the appointment under the cursor.
 import extra/term_ui as ui
+import ./booking { Intake }
 import ./desk { Desk }
 import ./lanes { Zoom }
+import ./view { Screen }
 import ./widgets { muted }
 
 const zooms: [Zoom; 6] = [1, 2, 3, 5, 10, 15]
 
-pub fn show(edit desk: Desk) {
+pub fn draw(desk: Desk) {
   widgets.title_bar(desk, "Salon Gap Filler")
   widgets.chart(desk, desk.day(), desk.cursor)
   ui.label("{lanes.legend} ", style: muted, align: :right)
   details(desk)
   widgets.notice_line(desk)
+  widgets.key_line("b book")
   widgets.key_line("←↑↓→ select, [] day, \{} week, t today, +- zoom, q quit")
+}
 
+pub fn show(edit desk: Desk) -> Screen? {
+  draw(desk)
+  navigation_keys(edit desk)
+  if ui.is_pressed(:char('q')) { ui.quit() }
+  if ui.is_pressed(:char('b')) {
+    if not desk.salon.menu.is_empty() { return :intake(Intake {}) }
+    desk.notice = :problem("There are no services to book.")
+  }
+
+  none
+}
+
+fn navigation_keys(edit desk: Desk) {
   if ui.is_pressed(:up) { desk.step_across(-1) }
   if ui.is_pressed(:down) { desk.step_across(1) }
   if ui.is_pressed(:left) { desk.step_along(is_forward: false) }
@@ -27,7 +44,6 @@ pub fn show(edit desk: Desk) {
   }
 
   widgets.day_keys(edit desk)
-  if ui.is_pressed(:char('q')) { ui.quit() }
 }
 
 fn details(desk: Desk) {

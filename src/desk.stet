@@ -5,10 +5,12 @@ import ./day { Day }
 import ./floor { Floor }
 import ./lanes { Cursor, Zoom }
 import ./salon { Salon }
+import ./storage
 
 pub type Notice = quiet | done(Text) | problem(Text)
 
 pub type Desk {
+  pub readonly folder: Path,
   pub readonly salon: Salon,
   pub now: Now,
   pub readonly date: Date,
@@ -17,10 +19,35 @@ pub type Desk {
   pub notice: Notice = :quiet,
 }
 
-pub fn Desk.new(take salon: Salon, now: Now) -> Desk {
-  var desk = Desk { salon, now, date: now.date, cursor: Cursor { stylist: 0, minute: now.minute } }
+pub fn Desk.new(folder: Path, take salon: Salon, now: Now) -> Desk {
+  var desk = Desk {
+    folder,
+    salon,
+    now,
+    date: now.date,
+    cursor: Cursor { stylist: 0, minute: now.minute },
+  }
+
   desk.snap_cursor()
   desk
+}
+
+// Saves a changed book, and only then shows it. Returns whether that worked.
+pub fn Desk.commit(edit self, salon: Salon, message: Str) -> Bool {
+  claim if result {
+    storage.save(salon: salon) returned _ and identical(@salon, salon)
+  }
+
+  claim if not result { identical(@salon, old @salon) }
+
+  storage.save(@folder, salon) catch e {
+    @notice = :problem("Not saved: {e}")
+    return false
+  }
+
+  (@salon, @notice) = (salon, :done(message))
+  @snap_cursor()
+  true
 }
 
 pub fn Desk.day(self) -> Frozen<Day> { @salon.day(@date) }

@@ -43,7 +43,7 @@ fn run_on_screen(folder: Path, local: Zone) -> ui.Ending {
   }
 
   salon = load(folder) else Salon(chairs: 3, basins: 1, stylists: [], menu: service.first_menu())
-  var app = App { desk: Desk(salon, read_clock(local)) }
+  var app = App { desk: Desk(folder, salon, read_clock(local)) }
   options = ui.Options { uses_alt: false, uses_mouse: false }
   (ending, received) = terminal.full_screen(time_to_stop, screen => with ScreenIo = screen.io() {
     ui.run(edit app, options, (edit draft, edit provider) => with ui.View = edit provider {

@@ -6,6 +6,7 @@ import ./desk { Desk }
 import ./samples { on_friday, salon_with }
 import ./view { App }
 
+pub const escape = "\x1b"
 pub const up = "\x1b[A"
 pub const down = "\x1b[B"
 pub const right = "\x1b[C"
@@ -16,7 +17,7 @@ pub data Typist { app: App, now: Now, session: ui.Session, screen: Text = "" }
 // Opens the sample salon at 8:00 on Friday.
 pub fn Typist.new(requests: [Appointment]) -> Typist {
   now = on_friday("8:00")
-  app = App { desk: Desk(salon_with(requests), now) }
+  app = App { desk: Desk(".", salon_with(requests), now) }
   var typist = Typist { app, now, session: ui.Session.new((80, 24)) }
   typist.press("")
   typist

@@ -1,13 +1,33 @@
-// Shows whichever screen is open.
+// Shows whichever screen is open. Each screen's function returns the one to open next, if any.
 import extra/term_ui as ui
 import ./board
+import ./booking { Intake, Listing }
 import ./clock { Now }
 import ./desk { Desk }
 
-pub data App { desk: Desk }
+pub type Screen = board | intake(Intake) | openings(Listing)
+
+pub data App { desk: Desk, screen: Screen = :board }
 
 pub fn show(edit app: App, now: Now) {
+  edit desk = app.desk
   _ = ui.every("clock", 1s)
-  app.desk.now = now
-  board.show(edit app.desk)
+  desk.now = now
+
+  // A notice stays until the next key.
+  ui.intercept_keys(_ => {
+    desk.notice = :quiet
+    false
+  })
+
+  next = match edit app.screen {
+    :board => board.show(edit desk)
+    :intake(intake) => {
+      board.draw(desk)
+      booking.show_intake(desk, edit intake)
+    }
+    :openings(listing) => booking.show_openings(edit desk, edit listing)
+  }
+
+  if next is some(screen) { app.screen = screen }
 }

@@ -5,6 +5,7 @@ import ./clock { date_text, time_text }
 import ./day { Day }
 import ./desk { Desk }
 import ./lanes { Cursor }
+import ./service { Service }
 
 pub const muted = Style { dim: true }
 pub const good = Style { color: :green }
@@ -21,6 +22,13 @@ pub fn title_bar(desk: Desk, title: Str) {
 pub fn chart(desk: Desk, day: Day, cursor: Cursor) {
   ui.canvas((edit frame) => {
     lanes.draw(edit frame, desk.salon, desk.date, day, desk.now, cursor, desk.zoom)
+  })
+}
+
+pub fn service_row(service: Service) {
+  ui.row(gap: 1, () => {
+    ui.label(service.name, width: :fill)
+    ui.label("{service.minutes()} min")
   })
 }
 
