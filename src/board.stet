@@ -1,8 +1,10 @@
 // The main screen: the day's lanes, and the stages of the appointment under the cursor.
 import extra/term_ui as ui
-import ./booking { Intake }
+import ./booking { Intake, list_openings }
+import ./changes { Handover }
 import ./desk { Desk }
 import ./lanes { Zoom }
+import ./offer { Caller }
 import ./view { Screen }
 import ./widgets { muted }
 
@@ -14,7 +16,7 @@ pub fn draw(desk: Desk) {
   ui.label("{lanes.legend} ", style: muted, align: :right)
   details(desk)
   widgets.notice_line(desk)
-  widgets.key_line("b book")
+  widgets.key_line("b book, m move, n nest, r reschedule, x cancel")
   widgets.key_line("←↑↓→ select, [] day, \{} week, t today, +- zoom, q quit")
 }
 
@@ -27,6 +29,16 @@ pub fn show(edit desk: Desk) -> Screen? {
     desk.notice = :problem("There are no services to book.")
   }
 
+  index = try desk.selected()
+  appointment_keys(edit desk, index)
+}
+
+fn appointment_keys(edit desk: Desk, index: Size) -> Screen? {
+  caller = Caller.of_booked(desk, index)
+  if ui.is_pressed(:char('m')) { return :handover(Handover { index }) }
+  if ui.is_pressed(:char('n')) { return list_openings(edit desk, caller, only_waits: true) }
+  if ui.is_pressed(:char('r')) { return list_openings(edit desk, caller, wanted: desk.cursor) }
+  if ui.is_pressed(:char('x')) { return :cancel(index) }
   none
 }
 

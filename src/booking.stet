@@ -5,6 +5,7 @@ import extra/term_ui as ui
 import ./appointment { Appointment }
 import ./clock { time_text }
 import ./desk { Desk }
+import ./lanes { Cursor }
 import ./offer { Caller }
 import ./openings { Opening }
 import ./view { Screen }
@@ -12,7 +13,7 @@ import ./widgets { good, muted }
 
 pub data Intake { client: Text = "", service: Size = 0 }
 
-pub fn show_intake(desk: Desk, edit intake: Intake) -> Screen? {
+pub fn show_intake(edit desk: Desk, edit intake: Intake) -> Screen? {
   menu = desk.salon.menu
   var next: Screen? = none
   ui.dialog("intake", "Who's calling, and for what?", gap: 1, () => {
@@ -31,7 +32,7 @@ pub fn show_intake(desk: Desk, edit intake: Intake) -> Screen? {
     if is_entered {
       name = unicode.trim(intake.client)
       client = if name.is_empty() { "Walk-in" } else { name }
-      next = :openings(Listing(desk, Caller { client, service: menu[intake.service] }))
+      next = list_openings(edit desk, Caller { client, service: menu[intake.service] })
     }
   })
 
@@ -42,6 +43,7 @@ pub fn show_intake(desk: Desk, edit intake: Intake) -> Screen? {
 // Enter is pressed. The chosen start is checked whenever it's drawn, and when it's booked.
 pub type Listing {
   caller: Caller,
+  only_waits: Bool,
   date: Date,
   found: List<Opening>,
   undecided: Size,
@@ -50,9 +52,27 @@ pub type Listing {
   start: Size = 0,
 }
 
-pub fn Listing.new(desk: Desk, caller: Caller) -> Listing {
-  all = openings.find(desk.day(), caller.service, desk.floor())
-  Listing { caller, date: desk.date, found: all.found, undecided: all.undecided }
+fn Listing.new(desk: Desk, caller: Caller, only_waits: Bool) -> Listing {
+  all = openings.find(caller.rest_of_book(desk).day(desk.date), caller.service, desk.floor())
+  found = all.found.filter(opening => not (only_waits and opening.fit is :alone))
+  Listing { caller, only_waits, date: desk.date, found, undecided: all.undecided }
+}
+
+// Lists the open day's openings, starting from the one that's nearest to `wanted`. It goes back to
+// the board if the caller has an appointment that can no longer move.
+pub fn list_openings(
+  edit desk: Desk,
+  caller: Caller,
+  only_waits: Bool = false,
+  wanted: Cursor? = none,
+) -> Screen {
+  var listing = Listing(desk, caller, only_waits) catch refused {
+    desk.notice = :problem(refused.message)
+    return :board
+  }
+
+  if wanted is some(cursor) { listing.choose_nearest(cursor) }
+  :openings(listing)
 }
 
 fn Listing.chosen(self) -> Appointment? {
@@ -72,8 +92,9 @@ fn Listing.nudge(edit self, minutes: Int) {
 }
 
 pub fn show_openings(edit desk: Desk, edit listing: Listing) -> Screen? {
-  widgets.title_bar(desk, "Openings for {listing.caller.client}: {listing.caller.service.name}")
-  offer.preview(desk, listing.chosen(), () => opening_rows(desk, edit listing))
+  caller = copy listing.caller
+  widgets.title_bar(desk, "Openings for {caller.client}: {caller.service.name}")
+  offer.preview(desk, caller, listing.chosen(), () => opening_rows(desk, edit listing))
   widgets.key_line("↑↓ opening, ←→ start, <> hour, [] day, \{} week, Enter book, Esc back")
 
   if ui.is_pressed(:left) { listing.nudge(-1) }
@@ -81,22 +102,21 @@ pub fn show_openings(edit desk: Desk, edit listing: Listing) -> Screen? {
   if ui.is_pressed(:char('<')) { listing.nudge(-60) }
   if ui.is_pressed(:char('>')) { listing.nudge(60) }
   widgets.day_keys(edit desk)
-  if listing.date != desk.date { listing = Listing(desk, listing.caller) }
+  if listing.date != desk.date { return list_openings(edit desk, caller, listing.only_waits) }
   if ui.is_pressed(:escape) { return :board }
   if listing.chosen() is some(request) and ui.is_pressed(:enter) {
-    if offer.accept(edit desk, request) { return :board }
-    listing = Listing(desk, listing.caller)
-    listing.choose_nearest(request)
+    if offer.accept(edit desk, caller, request) { return :board }
+    return list_openings(edit desk, caller, listing.only_waits, Cursor.on(request))
   }
 
   none
 }
 
-fn Listing.choose_nearest(edit self, wanted: Appointment) {
+fn Listing.choose_nearest(edit self, wanted: Cursor) {
   var best: (Bool, Int)? = none
   for row, opening in @found {
     for position, start in opening.starts {
-      distance = (opening.stylist != wanted.stylist, (start - wanted.start()).abs())
+      distance = (opening.stylist != wanted.stylist, (start - wanted.minute).abs())
       if best is some(nearest) and nearest <= distance { continue }
       (best, @row, @start) = (distance, row, position)
     }

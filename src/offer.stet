@@ -1,4 +1,5 @@
 // Shows what an appointment would do to the day, and books it if the owner agrees.
+import time { Date }
 import extra/term_ui as ui
 import ./appointment { Appointment, StylistId }
 import ./clock { Minute, time_text }
@@ -6,11 +7,40 @@ import ./day { Day }
 import ./desk { Desk }
 import ./lanes { Cursor }
 import ./openings
+import ./salon { Salon }
 import ./service { Service }
 import ./widgets
 
-// Somebody who needs a time.
-pub data Caller { client: Text, service: Frozen<Service> }
+// Somebody who needs a time. For a move, `giving_up` has the day and the position of the
+// appointment that they keep until they accept another.
+pub data Caller { client: Text, service: Frozen<Service>, giving_up: (Date, Size)? = none }
+
+pub fn Caller.of_booked(desk: Desk, index: Size) -> Caller {
+  day = desk.day()
+  booked = day.appointments[index]
+  Caller { client: booked.client, service: booked.service, giving_up: (desk.date, index) }
+}
+
+// The book that the caller has to fit into.
+pub fn Caller.rest_of_book(self, desk: Desk) -> Salon {
+  (date, index) = @giving_up else return desk.salon
+  desk.salon.lifted(date, index, desk.now)
+}
+
+// The book as it would be if the caller took this time on the open day.
+pub fn Caller.booked(self, desk: Desk, request: Appointment) -> Salon {
+  var salon = @rest_of_book(desk)
+  salon.book(desk.date, request, desk.now)
+  salon
+}
+
+// Everybody else's appointments on the open day, as they stand.
+fn Caller.others(self, desk: Desk) -> Frozen<Day> {
+  match @giving_up {
+    some((date, index)) if date == desk.date => Frozen.of(desk.day().without(index))
+    else => desk.day()
+  }
+}
 
 // The start has to be one at which this service is known to end by midnight.
 pub fn Caller.request(self, stylist: StylistId, start: Minute) -> Appointment {
@@ -18,13 +48,12 @@ pub fn Caller.request(self, stylist: StylistId, start: Minute) -> Appointment {
 }
 
 // Draws the day as it would be with the request, then the choices, and then a verdict.
-pub fn preview(desk: Desk, request: Appointment?, choices: fn()) {
+pub fn preview(desk: Desk, caller: Caller, request: Appointment?, choices: fn()) {
   var day = desk.day(), cursor = desk.cursor, verdict = (Text(), widgets.good)
   if request is some(wanted) {
     {
-      plan = desk.salon.offer(desk.date, wanted, desk.now)
-      verdict.0 = summary(desk, day, plan)
-      (day, cursor) = (Frozen.of(plan), Cursor.on(wanted))
+      (day, cursor) = (caller.booked(desk, wanted).day(desk.date), Cursor.on(wanted))
+      verdict.0 = summary(desk, caller.others(desk), day)
     } catch refused {
       verdict = (refused.message, widgets.bad)
     }
@@ -32,20 +61,19 @@ pub fn preview(desk: Desk, request: Appointment?, choices: fn()) {
 
   widgets.chart(desk, day, cursor)
   ui.panel("", height: :fit, padding: (1, 0), choices)
-  if desk.notice is :problem(_) { widgets.notice_line(desk) }
+  if desk.notice is :problem(message) and message != verdict.0 { widgets.notice_line(desk) }
   ui.text(" {verdict.0}", style: verdict.1)
 }
 
 // Returns whether it was booked. Either way, it leaves a notice.
-pub fn accept(edit desk: Desk, request: Appointment) -> Bool {
-  var salon = copy desk.salon
-  before = salon.day(desk.date)
-  salon.book(desk.date, request, desk.now) catch refused {
+pub fn accept(edit desk: Desk, caller: Caller, request: Appointment) -> Bool {
+  salon = caller.booked(desk, request) catch refused {
     desk.notice = :problem(refused.message)
     return false
   }
 
-  message = "Booked {summary(desk, before, salon.day(desk.date))}"
+  verb = if caller.giving_up is none { "Booked" } else { "Rebooked" }
+  message = "{verb} {summary(desk, caller.others(desk), salon.day(desk.date))}"
   if not desk.commit(salon, message) { return false }
   desk.cursor = Cursor.on(request)
   true

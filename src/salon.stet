@@ -61,7 +61,7 @@ pub fn Salon.lanes(self, date: Date) -> List<StylistId> {
 }
 
 // The day as it would be with this appointment, which comes last in it.
-pub fn Salon.offer(self, date: Date, request: Appointment, now: Now) -> Day {
+fn Salon.offer(self, date: Date, request: Appointment, now: Now) -> Day {
   day = @day(date)
   planner.add(day, request, @floor(date, now)) catch reason {
     fail Refused { message: @explain(reason, day.appointments + [request], request.stylist) }

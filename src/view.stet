@@ -2,10 +2,11 @@
 import extra/term_ui as ui
 import ./board
 import ./booking { Intake, Listing }
+import ./changes { Handover }
 import ./clock { Now }
 import ./desk { Desk }
 
-pub type Screen = board | intake(Intake) | openings(Listing)
+pub type Screen = board | intake(Intake) | openings(Listing) | handover(Handover) | cancel(Size)
 
 pub data App { desk: Desk, screen: Screen = :board }
 
@@ -24,9 +25,14 @@ pub fn show(edit app: App, now: Now) {
     :board => board.show(edit desk)
     :intake(intake) => {
       board.draw(desk)
-      booking.show_intake(desk, edit intake)
+      booking.show_intake(edit desk, edit intake)
     }
     :openings(listing) => booking.show_openings(edit desk, edit listing)
+    :handover(handover) => changes.show_handover(edit desk, edit handover)
+    :cancel(index) => {
+      board.draw(desk)
+      changes.show_cancel(edit desk, index)
+    }
   }
 
   if next is some(screen) { app.screen = screen }

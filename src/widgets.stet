@@ -59,3 +59,16 @@ pub fn notice_line(desk: Desk) {
     :problem(message) => ui.text(" {message}", style: bad)
   }
 }
+
+// Returns the answer once there is one.
+pub fn confirm(question: Str) -> Bool? {
+  var answer: Bool? = none
+  ui.dialog("confirm", "Are you sure?", gap: 1, () => {
+    ui.text(question)
+    key_line("y yes, n no")
+    if ui.is_pressed(:char('y')) { answer = true }
+    if ui.is_pressed(:char('n')) or ui.is_pressed(:escape) { answer = false }
+  })
+
+  answer
+}

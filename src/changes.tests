@@ -1,0 +1,64 @@
+import system { FakeDisk }
+import ./samples { color, cut, friday, jo, maya, on_friday, request, saturday }
+import ./typist { Typist, down, escape, right }
+
+with Fs, Disk, FileInfo, FileControl = FakeDisk.new()
+
+// The cursor is on Bo, whose cut has pushed Ann's rinse to 10:10.
+fn nested() -> Typist {
+  var typist = Typist([request("Ann", color(), maya, "9:00"), request("Bo", cut(40), maya, "9:30")])
+  typist.press(right)
+  typist
+}
+
+fn Typist.counts(self) -> List<Int> {
+  [friday, saturday].map(date => @app.desk.salon.day(date).appointments.size)
+}
+
+test "a move to another stylist keeps the start, and frees the rinse" {
+  var typist = nested()
+  typist.sees("m", "Jo            has room")
+  typist.sees("\r", "Rebooked Bo with Jo, 9:30-10:10. Ann: Rinse at 10:00, not 10:10.")
+  expect typist.counts() == [2, 0]
+}
+
+test "a move that doesn't fit says why, and changes nothing" {
+  var typist = Typist([request("Ann", color(), maya, "9:00"), request("Bo", cut(), jo, "9:15")])
+  before = copy typist.app.desk.salon
+  typist.sees("m\r", "Jo's hands are busy at 9:15.")
+  expect typist.app.desk.salon == before
+}
+
+test "nesting offers only the waits" {
+  var typist = Typist([request("Ann", color(), maya, "9:00"), request("Bo", cut(), jo, "12:00")])
+  typist.sees(down + "n", "inside Ann's wait")
+  expect not typist.screen.contains("free time")
+  typist.sees("\r", "Rebooked Bo with Maya, 9:30-10:00.")
+  expect typist.counts() == [2, 0]
+}
+
+test "rescheduling starts from the booked time, and can change the day" {
+  var typist = nested()
+  typist.sees("r", "Bo with Maya, 9:30-10:10.")
+  typist.sees("]\r", "Rebooked Bo with Maya, 9:00-9:40.")
+  expect typist.counts() == [1, 1]
+}
+
+test "an appointment that has begun can't move, even if its screen was already open" {
+  key = each("m", "n", "r")
+  var typist = nested()
+  typist.press(key)
+  typist.now = on_friday("9:31")
+  typist.sees("\r", "Bo's appointment has already begun.")
+  typist.press("]\r" + escape)
+  expect typist.counts() == [2, 0]
+}
+
+test "canceling asks first" {
+  var typist = nested()
+  typist.sees("x", "Cancel Bo's Cut at 9:30?")
+  typist.press("n")
+  expect typist.counts() == [2, 0]
+  typist.sees("xy", "Canceled Bo's appointment. Ann: Rinse at 10:00, not 10:10.")
+  expect typist.counts() == [1, 0]
+}
