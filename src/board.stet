@@ -5,6 +5,7 @@ import ./changes { Handover }
 import ./desk { Desk }
 import ./lanes { Zoom }
 import ./offer { Caller }
+import ./printing
 import ./view { Screen }
 import ./widgets { muted }
 
@@ -16,7 +17,7 @@ pub fn draw(desk: Desk) {
   ui.label("{lanes.legend} ", style: muted, align: :right)
   details(desk)
   widgets.notice_line(desk)
-  widgets.key_line("b book, m move, n nest, r reschedule, x cancel")
+  widgets.key_line("b book, m move, n nest, r reschedule, x cancel, p print")
   widgets.key_line("←↑↓→ select, [] day, \{} week, t today, +- zoom, q quit")
 }
 
@@ -24,6 +25,7 @@ pub fn show(edit desk: Desk) -> Screen? {
   draw(desk)
   navigation_keys(edit desk)
   if ui.is_pressed(:char('q')) { ui.quit() }
+  if ui.is_pressed(:char('p')) { return printing.print_day(edit desk) }
   if ui.is_pressed(:char('b')) {
     if not desk.salon.menu.is_empty() { return :intake(Intake {}) }
     desk.notice = :problem("There are no services to book.")

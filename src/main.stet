@@ -1,4 +1,4 @@
-// salon FOLDER
+// salon FOLDER [--print [--date DATE]]
 //
 // Keeps a salon's appointment book in FOLDER, and shows it on the terminal.
 import cli
@@ -7,19 +7,23 @@ import io
 import screen_io { ScreenIo }
 import system
 import terminal
+import time { Date }
 import zone { Zone }
 import extra/term_ui as ui
 import ./clock { Now }
 import ./desk { Desk }
 import ./salon { Salon }
 import ./service
+import ./sheets
 import ./storage
 import ./view { App }
 
 // Books a salon's appointments, and fills the waits while color develops.
 data Options {
   folder: cli.File,  // where the book is kept
-}
+  print: Bool,       // print each stylist's day, and exit
+  date: Date?,       // the day to print, if it isn't today
+} where print or date is none, "--date needs --print"
 
 Options is cli.Cli { folder as "FOLDER" }
 
@@ -33,6 +37,11 @@ fn read_clock(local: Zone) -> Now {
 
 fn load(folder: Path) -> Salon? {
   storage.load(folder) catch e { fail error.other("can't read the book: {e}") }
+}
+
+fn print_day(folder: Path, date: Date) {
+  salon = load(folder) else fail error.other("there's no book in that folder")
+  io.write_stdout(sheets.for_printer(sheets.for_day(salon, date)))
 }
 
 fn run_on_screen(folder: Path, local: Zone) -> ui.Ending {
@@ -60,7 +69,13 @@ fn run_on_screen(folder: Path, local: Zone) -> ui.Ending {
 
 fn main() -> u8 {
   options = cli.read<Options>("salon") catch e { return cli.report(e) }
-  match run_on_screen(options.folder.path(), zone.local(system.time_zone())) {
+  (folder, local) = (options.folder.path(), zone.local(system.time_zone()))
+  if options.print {
+    print_day(folder, options.date else read_clock(local).date)
+    return 0
+  }
+
+  match run_on_screen(folder, local) {
     :quit => 0
     :interrupted => 130  // as a shell reports Ctrl-C
   }

@@ -1,8 +1,10 @@
 // These tests run the real main on a simulated machine.
+import json
 import extra/tui
 import server/scenarios {
   HostProcess, becomes_true, read_file, run_command, start_command, write_file,
 }
+import ./samples { color, friday, maya, request, salon_with }
 
 fn screen(app: HostProcess) -> Text {
   var pane = tui.Pane.new(80, 24, 0)
@@ -54,5 +56,22 @@ test "it says so if there's no terminal" with scenarios {
   scenarios.run(main, autostart: false, () => {
     result = run_command("shop")
     expect result.exit_code == 1 and result.stderr.contains("can't use the terminal")
+  })
+}
+
+fn with_ann() -> Salon { salon_with([request("Ann", color(), maya, "9:00")]) }
+
+test "a day can be printed while the book is open" with scenarios {
+  scenarios.run(main, autostart: false, () => {
+    expect run_command("shop --print").stderr == "error: there's no book in that folder\n"
+    write_file("shop/book.json", json.encode(with_ann()))
+    app = open_book()
+    printed = run_command("shop --print --date 2027-01-08")
+    expect printed.stdout == sheets.for_printer(sheets.for_day(with_ann(), friday))
+
+    expect shows(app, "p", "Written to shop/sheets/")
+    today = read_clock(Zone.new_utc()).date
+    expect read_file("shop/sheets/{today}.txt") == run_command("shop --print").stdout
+    app.signal(:kill)
   })
 }

@@ -12,6 +12,8 @@ import ./timing { NoRoom }
 // `hours` runs from Monday to Sunday, with none for a day off.
 pub data Stylist { name: Text, hours: [Span?; 7] }
 
+pub fn Stylist.shift_on(self, date: Date) -> Span? { @hours[date.weekday() - 1] }
+
 pub type Salon {
   pub readonly chairs: Size,
   pub readonly basins: Size,
@@ -43,7 +45,7 @@ pub fn Salon.floor(self, date: Date, now: Now) -> Floor {
   Floor {
     chairs: @chairs,
     basins: @basins,
-    shifts: @stylists.map(stylist => stylist.hours[date.weekday() - 1]),
+    shifts: @stylists.map(stylist => stylist.shift_on(date)),
     now: if date > now.date { 0 } else if date == now.date { now.minute } else { minutes_per_day },
   }
 }
@@ -54,7 +56,7 @@ pub fn Salon.lanes(self, date: Date) -> List<StylistId> {
   var lanes = List<StylistId>()
   for id, stylist in @stylists {
     is_booked = day.appointments.any(booked => booked.stylist == id)
-    if is_booked or stylist.hours[date.weekday() - 1] is not none { lanes.push(id) }
+    if is_booked or stylist.shift_on(date) is not none { lanes.push(id) }
   }
 
   lanes

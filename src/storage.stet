@@ -1,6 +1,7 @@
 // The files in the salon's folder.
 import io
 import json
+import time { Date }
 import ./salon { Salon }
 
 // Returns none if there's no book yet. One that breaks a rule of its types fails to load.
@@ -10,3 +11,11 @@ pub fn load(folder: Path) -> Salon? {
 }
 
 pub fn save(folder: Path, salon: Salon) { io.save("{folder}/book.json", json.encode(salon)) }
+
+// Returns where they went.
+pub fn save_sheets(folder: Path, date: Date, text: Str) -> Path {
+  io.make_folders("{folder}/sheets")
+  path: Path = "{folder}/sheets/{date}.txt"
+  io.save(path, text)
+  path
+}

@@ -5,8 +5,15 @@ import ./booking { Intake, Listing }
 import ./changes { Handover }
 import ./clock { Now }
 import ./desk { Desk }
+import ./printing
 
-pub type Screen = board | intake(Intake) | openings(Listing) | handover(Handover) | cancel(Size)
+pub type Screen =
+  | board
+  | intake(Intake)
+  | openings(Listing)
+  | handover(Handover)
+  | cancel(Size)
+  | sheets(List<Text>)
 
 pub data App { desk: Desk, screen: Screen = :board }
 
@@ -33,6 +40,7 @@ pub fn show(edit app: App, now: Now) {
       board.draw(desk)
       changes.show_cancel(edit desk, index)
     }
+    :sheets(lines) => printing.show(desk, lines)
   }
 
   if next is some(screen) { app.screen = screen }

@@ -1,0 +1,26 @@
+import ./samples { color, cut, friday, maya, request, salon_with, sunday }
+
+test "a sheet follows the stylist's hands, and gives each rinse's window" {
+  salon = salon_with([request("Ann", color(), maya, "9:00"), request("Bo", cut(), maya, "9:35")])
+  [mayas, jos] = for_day(salon, friday) else panic("two stylists work on Friday")
+  expect mayas == """
+    Maya: Friday 8 January 2027, 9:00-13:00
+    2 appointments, 90 min of work
+
+      9:00-9:30  Ann     Color: Apply  chair 1
+      9:30-9:35  (free)
+     9:35-10:05  Bo      Cut           chair 2
+    10:05-10:15  Ann     Rinse         basin 1  Rinse between 10:00 and 10:15
+    10:15-10:35  Ann     Blow-dry      chair 1
+    10:35-13:00  (free)
+
+    """
+  expect jos.ends_with("0 appointments, 0 min of work\n\n9:00-13:00  (free)\n")
+}
+
+expect for_day(salon_with([]), sunday) == ["Nobody works on Sunday 10 January 2027.\n"]
+
+test "a pasted name can't send codes to the printer" {
+  salon = salon_with([request("A\x1b[2J", cut(), maya, "9:00")])
+  expect not for_printer(for_day(salon, friday)).contains("\x1b")
+}
