@@ -38,9 +38,7 @@ fn for_stylist(salon: Salon, date: Date, id: StylistId) -> Text {
   minutes = lines.sum(line => line.span.end - line.span.start)
   lines.sort_by(line => line.span.start)
   if shift is some(hours) { lines.append(free_lines(lines, hours)) }
-  rows = lines.sorted_by(line => line.span.start).map(line => {
-    [line.span.text()] + line.cells.map(cell => printf.replace_control_chars(cell))
-  })
+  rows = lines.sorted_by(line => line.span.start).map(line => { [line.span.text()] + line.cells })
 
   hours_text = if shift is some(hours) { ", {hours.text()}" } else { "" }
   "{printf.replace_control_chars(stylist.name)}: {date_text(date)}{hours_text}\n"
