@@ -6,6 +6,7 @@ import ./desk { Desk }
 import ./lanes { Zoom }
 import ./offer { Caller }
 import ./printing
+import ./setup { Rota }
 import ./view { Screen }
 import ./widgets { muted }
 
@@ -13,12 +14,17 @@ const zooms: [Zoom; 6] = [1, 2, 3, 5, 10, 15]
 
 pub fn draw(desk: Desk) {
   widgets.title_bar(desk, "Salon Gap Filler")
+  if desk.salon.stylists.is_empty() {
+    ui.text("\n To begin, press w and add your stylists.", style: widgets.good)
+  }
+
   widgets.chart(desk, desk.day(), desk.cursor)
   ui.label("{lanes.legend} ", style: muted, align: :right)
   details(desk)
   widgets.notice_line(desk)
-  widgets.key_line("b book, m move, n nest, r reschedule, x cancel, p print")
-  widgets.key_line("←↑↓→ select, [] day, \{} week, t today, +- zoom, q quit")
+  widgets.key_line("b book, m move, n nest, r reschedule, x cancel, p print, q quit")
+  widgets.key_line("←↑↓→ select, [] day, \{} week, t today, +- zoom")
+  widgets.key_line("w who works when, c chairs and basins")
 }
 
 pub fn show(edit desk: Desk) -> Screen? {
@@ -26,6 +32,8 @@ pub fn show(edit desk: Desk) -> Screen? {
   navigation_keys(edit desk)
   if ui.is_pressed(:char('q')) { ui.quit() }
   if ui.is_pressed(:char('p')) { return printing.print_day(edit desk) }
+  if ui.is_pressed(:char('w')) { return :rota(Rota {}) }
+  if ui.is_pressed(:char('c')) { return :room(setup.room_form(desk.salon)) }
   if ui.is_pressed(:char('b')) {
     if not desk.salon.menu.is_empty() { return :intake(Intake {}) }
     desk.notice = :problem("There are no services to book.")

@@ -31,6 +31,23 @@ pub fn remove(day: Day, index: Size, floor: Floor) -> Day {
   seated(plan, floor)
 }
 
+// Reseats the day for a new number of chairs or basins.
+pub fn refit(day: Day, floor: Floor) -> Day {
+  claim if succeeds { keeps_promises(day.appointments, result.appointments, floor) }
+
+  for index in 0..day.appointments.size {
+    if floor.find_crowd(day.appointments, index) is some(crowd) { fail NoRoom.crowded(crowd) }
+  }
+
+  reseated = seated(day.appointments, floor)
+  for step in reseated.appointments.flat_map(booked => booked.steps()) {
+    (some(seat), some(count)) = (step.seat, floor.seat_count(step.place)) else continue
+    if seat > count and step.span.end > floor.now { fail NoRoom.seat_in_use(step) }
+  }
+
+  reseated
+}
+
 fn seated(take plan: List<Appointment>, floor: Floor) -> Day {
   claim keeps_promises(old plan, result.appointments, floor)
 

@@ -1,8 +1,9 @@
 // The salon's whole book: its room, stylists, menu and days. It's the one value that's saved.
 import json { Json }
 import time { Date }
+import unicode
 import ./appointment { Appointment, StylistId }
-import ./clock { Now, Span, minutes_per_day, time_text }
+import ./clock { Now, Span, date_text, minutes_per_day, time_text }
 import ./day { Day }
 import ./floor { Floor }
 import ./planner
@@ -66,7 +67,7 @@ pub fn Salon.lanes(self, date: Date) -> List<StylistId> {
 fn Salon.offer(self, date: Date, request: Appointment, now: Now) -> Day {
   day = @day(date)
   planner.add(day, request, @floor(date, now)) catch reason {
-    fail Refused { message: @explain(reason, day.appointments + [request], request.stylist) }
+    fail Refused { message: @explain(reason, day.appointments + [request]) }
   }
 }
 
@@ -112,11 +113,54 @@ pub fn Salon.lifted(self, date: Date, index: Size, now: Now) -> Salon {
   rest
 }
 
-fn Salon.explain(self, reason: NoRoom, plan: [Appointment], asked: StylistId) -> Text {
+pub fn Salon.set_room(edit self, chairs: Size, basins: Size, now: Now) {
+  var days = copy @days
+  for date, day in @days {
+    invariant every _, refitted in days {
+      every booked in refitted.appointments { booked.stylist < @stylists.size }
+    }
+
+    if date < now.date { continue }
+    refitted = planner.refit(day, Floor { ..@floor(date, now), chairs, basins }) catch reason {
+      fail Refused { message: "{date_text(date)}: {@explain(reason, day.appointments)}" }
+    }
+
+    days[date] = Frozen.of(refitted)
+  }
+
+  (@chairs, @basins, @days) = (chairs, basins, days)
+}
+
+// The next unused id adds a stylist.
+pub fn Salon.set_stylist(edit self, id: StylistId, stylist: Stylist, now: Now) {
+  require id <= @stylists.size
+
+  for other_id, other in @stylists {
+    if other_id != id and unicode.name_key(other.name) == unicode.name_key(stylist.name) {
+      fail Refused { message: "There's already a stylist called {other.name}." }
+    }
+  }
+
+  for date, day in @days {
+    for booked in day.appointments {
+      if booked.stylist != id or (date, booked.end()) <= (now.date, now.minute) { continue }
+      if stylist.shift_on(date) is some(shift) and shift.covers(booked.span()) { continue }
+      fail Refused {
+        message: "{booked.client} is booked for {booked.span().text()} on {date_text(date)}.",
+      }
+    }
+  }
+
+  if id == @stylists.size { @stylists.push(stylist) } else { @stylists[id] = stylist }
+}
+
+// If there's a new appointment, it's the last in `plan`.
+fn Salon.explain(self, reason: NoRoom, plan: [Appointment]) -> Text {
   match reason {
     :in_the_past => "That time has passed."
-    :off_shift => "That's outside {@stylists[asked].name}'s hours."
+    :off_shift => "That's outside {@stylists[plan[plan.size - 1].stylist].name}'s hours."
     :gave_up => "Too many rinses would have to move to tell whether that fits."
+    :seat_in_use(step) => "Somebody is in {step.seat_text()} now."
     :crowded(crowd) => match crowd.need {
       :hands => {
         busy = @stylists[plan[crowd.rivals[0].appointment].stylist]

@@ -5,13 +5,13 @@
 // whenever there's one in which nothing moves earlier. If there isn't, the appointments that were
 // to blame go back to their shortest waits, and the search starts again. So it misses nothing, and
 // leaves alone the clients who aren't in the way.
-import ./appointment { Appointment, keeps_promise }
+import ./appointment { Appointment, Step, keeps_promise }
 import ./floor { Crowd, Floor, Rival, within_hours }
 
 // The search can take exponential time, and the screen is frozen while it runs.
 pub const usual_max_pushes = 2_000
 
-pub type NoRoom = in_the_past | off_shift | crowded(Crowd) | gave_up
+pub type NoRoom = in_the_past | off_shift | crowded(Crowd) | gave_up | seat_in_use(Step)
 
 // Every client is still there and starts on time, and none has been pushed past the end of a shift.
 pub spec fn keeps_promises(was: [Appointment], changed: [Appointment], floor: Floor) -> Bool {

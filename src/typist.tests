@@ -6,6 +6,7 @@ import ./desk { Desk }
 import ./samples { on_friday, salon_with }
 import ./view { App }
 
+pub const clear = "\x15"
 pub const escape = "\x1b"
 pub const up = "\x1b[A"
 pub const down = "\x1b[B"

@@ -5,7 +5,9 @@ import ./booking { Intake, Listing }
 import ./changes { Handover }
 import ./clock { Now }
 import ./desk { Desk }
+import ./form { Form }
 import ./printing
+import ./setup { Rota }
 
 pub type Screen =
   | board
@@ -14,6 +16,8 @@ pub type Screen =
   | handover(Handover)
   | cancel(Size)
   | sheets(List<Text>)
+  | room(Form)
+  | rota(Rota)
 
 pub data App { desk: Desk, screen: Screen = :board }
 
@@ -41,6 +45,11 @@ pub fn show(edit app: App, now: Now) {
       changes.show_cancel(edit desk, index)
     }
     :sheets(lines) => printing.show(desk, lines)
+    :room(form) => {
+      board.draw(desk)
+      setup.show_room(edit desk, edit form)
+    }
+    :rota(rota) => setup.show_rota(edit desk, edit rota)
   }
 
   if next is some(screen) { app.screen = screen }

@@ -1,0 +1,54 @@
+// A dialog of labeled text fields.
+import unicode
+import extra/term_ui as ui
+import ./salon { Refused }
+import ./widgets
+
+pub data Field { label: Text, value: Text, placeholder: Text = "" }
+pub data Form { title: Text, hint: Text, fields: List<Field>, problem: Text = "" }
+
+pub type Answer = editing | submitted | abandoned
+
+pub fn Form.show(edit self) -> Answer {
+  var answer = Answer.editing
+  ui.dialog("form", copy @title, width: :fixed(60), gap: 1, () => {
+    ui.column(() => {
+      for edit field in @fields {
+        if field.show() { answer = :submitted }
+      }
+    })
+
+    if @problem.is_empty() {
+      ui.text(@hint, style: widgets.muted)
+    } else {
+      ui.text(@problem, style: widgets.bad)
+    }
+
+    widgets.key_line("Tab next field, Enter done, Esc back")
+    if ui.is_pressed(:escape) { answer = :abandoned }
+  })
+
+  answer
+}
+
+// Returns true at Enter.
+fn Field.show(edit self) -> Bool {
+  var is_entered = false
+  ui.row(() => {
+    ui.label(@label, width: :fixed(18))
+    is_entered = ui.text_input(@label, edit @value, placeholder: @placeholder)
+  })
+
+  is_entered
+}
+
+pub fn Field.name(self) -> Str {
+  name = unicode.trim(@value)
+  if name.is_empty() { fail Refused { message: "{@label} can't be blank." } }
+  name
+}
+
+pub fn Field.count(self) -> Size {
+  number = @value.trim().to_int() else fail Refused { message: "{@label} needs a whole number." }
+  Size.of(number) else fail Refused { message: "{@label} can't be {number}." }
+}

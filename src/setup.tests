@@ -1,0 +1,44 @@
+import system { FakeDisk }
+import ./samples { color, cut, maya, on_friday, request }
+import ./typist { Typist, clear, down, escape, right }
+
+with Fs, Disk, FileInfo, FileControl = FakeDisk.new()
+
+fn nested() -> Typist {
+  Typist([request("Ann", color(), maya, "9:00"), request("Bo", cut(), maya, "9:30")])
+}
+
+test "a new stylist gets a lane" {
+  var typist = nested()
+  typist.sees("wa\r", "Name can't be blank.")
+  typist.sees("maya\r", "There's already a stylist called Maya.")
+  typist.sees("{clear}Kim\t{clear}9-5\r", "Monday needs 24-hour times")
+  typist.sees("{clear}9:30-17\r", "9:30-17")
+  typist.sees(escape, "Kim       ·····")
+}
+
+test "hours can't be taken from under a booking, until it's over" {
+  var typist = nested()
+  typist.sees("w\r\t\t\t\t\t{clear}\r", "Ann is booked for 9:00-10:30 on Friday 8 January 2027.")
+  typist.now = on_friday("10:30")
+  typist.sees("\r", "Saved.")
+  typist.sees(escape, "Ann: Color with Maya")
+}
+
+test "a chair or a basin can't go while it's needed" {
+  var typist = nested()
+  typist.sees("c{clear}-1\r", "Chairs can't be -1.")
+  typist.sees("{clear}1\r", "Friday 8 January 2027: No chair is free at 9:30.")
+  typist.sees("{clear}2\t{clear}0\r", "Friday 8 January 2027: No basin is free at 10:00.")
+  typist.now = on_friday("10:10")
+  typist.sees("\r", "0 basins")
+}
+
+test "a client is reseated when their chair goes, unless they're sitting in it" {
+  var typist = nested()
+  typist.sees("xy", "chair 2")
+  typist.now = on_friday("9:31")
+  typist.sees("c{clear}1\r", "Somebody is in chair 2 now.")
+  typist.now = on_friday("9:30")
+  typist.sees("\r", "chair 1")
+}
