@@ -4,6 +4,7 @@ import ./booking { Intake, list_openings }
 import ./changes { Handover }
 import ./desk { Desk }
 import ./lanes { Zoom }
+import ./menu { Menu }
 import ./offer { Caller }
 import ./printing
 import ./setup { Rota }
@@ -24,7 +25,7 @@ pub fn draw(desk: Desk) {
   widgets.notice_line(desk)
   widgets.key_line("b book, m move, n nest, r reschedule, x cancel, p print, q quit")
   widgets.key_line("←↑↓→ select, [] day, \{} week, t today, +- zoom")
-  widgets.key_line("w who works when, c chairs and basins")
+  widgets.key_line("s services, w who works when, c chairs and basins")
 }
 
 pub fn show(edit desk: Desk) -> Screen? {
@@ -32,6 +33,7 @@ pub fn show(edit desk: Desk) -> Screen? {
   navigation_keys(edit desk)
   if ui.is_pressed(:char('q')) { ui.quit() }
   if ui.is_pressed(:char('p')) { return printing.print_day(edit desk) }
+  if ui.is_pressed(:char('s')) { return :menu(Menu {}) }
   if ui.is_pressed(:char('w')) { return :rota(Rota {}) }
   if ui.is_pressed(:char('c')) { return :room(setup.room_form(desk.salon)) }
   if ui.is_pressed(:char('b')) {

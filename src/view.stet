@@ -6,6 +6,7 @@ import ./changes { Handover }
 import ./clock { Now }
 import ./desk { Desk }
 import ./form { Form }
+import ./menu { Draft, Menu }
 import ./printing
 import ./setup { Rota }
 
@@ -18,6 +19,8 @@ pub type Screen =
   | sheets(List<Text>)
   | room(Form)
   | rota(Rota)
+  | menu(Menu)
+  | draft(Draft)
 
 pub data App { desk: Desk, screen: Screen = :board }
 
@@ -50,6 +53,8 @@ pub fn show(edit app: App, now: Now) {
       setup.show_room(edit desk, edit form)
     }
     :rota(rota) => setup.show_rota(edit desk, edit rota)
+    :menu(services) => menu.show(edit desk, edit services)
+    :draft(draft) => menu.show_draft(edit desk, edit draft)
   }
 
   if next is some(screen) { app.screen = screen }
