@@ -47,7 +47,10 @@ fn Openings.add_lane(
       continue
     }
 
-    fit = fit_of(plan.appointments[day.appointments.size], day)
+    fit = fit_of(
+      plan.appointments[day.appointments.size],
+      plan.appointments[..day.appointments.size],
+    )
     slides_others = not slides(day, plan).is_empty()
     run = (fit, slides_others)
     if run == previous {
@@ -74,8 +77,8 @@ fn starts_to_try(day: Day, stylist: StylistId, floor: Floor) -> List<Minute> {
   starts
 }
 
-fn fit_of(newcomer: Appointment, day: Day) -> Fit {
-  neighbor = day.appointments
+fn fit_of(newcomer: Appointment, others: [Appointment]) -> Fit {
+  neighbor = others
       .filter(other => other.stylist == newcomer.stylist and other.span().overlaps(newcomer.span()))
       .min_by(other => other.start())
     else return :alone

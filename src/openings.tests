@@ -48,3 +48,9 @@ test "a slide names the rinse, and not the steps that follow it" {
   expect slides(anns_day(), plan)
     == [Slide { client: "Ann", stage: "Rinse", from: at("10:00"), to: at("10:10") }]
 }
+
+test "an opening isn't inside the wait of a client whom it lets leave first" {
+  // Di is second at the basin, and so stays until 10:40, unless the rinses swap their turns.
+  day = day_of([request("Ann", color(), 0, "9:00"), request("Di", color(), 1, "9:00")])
+  expect listed(day, cut(), small_floor()).has("10:30 10:35 slides")
+}
