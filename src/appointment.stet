@@ -71,7 +71,7 @@ pub fn Appointment.window_text(self, wait: Size) -> Text {
   stage = @service.stages[wait]
   earliest = time_text(@times[wait] + stage.shortest)
   latest = time_text(min(@times[wait] + stage.longest, minutes_per_day))
-  "{@service.stages[wait + 1].name} between {earliest} and {latest}"
+  "{earliest} to {latest}"
 }
 
 // The same client has the same service from the same stylist, starting at the same time. Nothing

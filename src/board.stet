@@ -82,7 +82,9 @@ fn details(desk: Desk) {
         ui.label(step.span.text(), align: :right, width: :fixed(11))
         ui.label(stage.name, width: :fixed(18))
         ui.label(step.seat_text(), width: :fixed(9))
-        if step.is_wait { ui.label(booked.window_text(i), style: muted, width: :fill) }
+        if step.is_wait {
+          ui.label("next stage due {booked.window_text(i)}", style: muted, width: :fill)
+        }
       })
     }
   })

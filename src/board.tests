@@ -12,7 +12,7 @@ fn busy_morning() -> Typist {
 test "the selected appointment shows its seats and its rinse's window" {
   var typist = busy_morning()
   typist.sees("", "Ann: Color with Maya, 9:00-10:40")
-  typist.sees("", "9:30-10:10  Develop             chair 1    Rinse between 10:00 and 10:15")
+  typist.sees("", "9:30-10:10  Develop             chair 1    next stage due 10:00 to 10:15")
 }
 
 test "the arrows go along a lane and between lanes" {

@@ -62,7 +62,7 @@ pub fn preview(desk: Desk, caller: Caller, request: Appointment?, choices: fn())
   widgets.chart(desk, day, cursor)
   ui.panel("", height: :fit, padding: (1, 0), choices)
   if desk.notice is :problem(message) and message != verdict.0 { widgets.notice_line(desk) }
-  ui.text(" {verdict.0}", style: verdict.1)
+  widgets.paragraph(verdict.0, verdict.1)
 }
 
 // Returns whether it was booked. Either way, it leaves a notice.

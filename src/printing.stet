@@ -20,7 +20,7 @@ pub fn print_day(edit desk: Desk) -> Screen {
 
 pub fn show(desk: Desk, lines: [Text]) -> Screen? {
   widgets.title_bar(desk, "Day sheets")
-  ui.scroll_list("sheets", lines.size, i => ui.text(" {lines[i]}"))
+  ui.scroll_list("sheets", lines.size, i => widgets.paragraph(lines[i]))
   widgets.notice_line(desk)
   widgets.key_line("↑↓ scroll, Esc back")
   if ui.is_pressed(:escape) { :board } else { none }

@@ -28,7 +28,7 @@ fn for_stylist(salon: Salon, date: Date, id: StylistId) -> Text {
     for i, step in booked.steps() {
       if step.is_wait { continue }
       task = task_name(booked.service, i)
-      window = if i > 0 and stages[i - 1].is_wait { booked.window_text(i - 1) } else { "" }
+      window = if i > 0 and stages[i - 1].is_wait { "due {booked.window_text(i - 1)}" } else { "" }
       lines.push(Line { span: step.span, cells: [booked.client, task, step.seat_text(), window] })
     }
   }

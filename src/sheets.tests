@@ -10,7 +10,7 @@ test "a sheet follows the stylist's hands, and gives each rinse's window" {
       9:00-9:30  Ann     Color: Apply  chair 1
       9:30-9:35  (free)
      9:35-10:05  Bo      Cut           chair 2
-    10:05-10:15  Ann     Rinse         basin 1  Rinse between 10:00 and 10:15
+    10:05-10:15  Ann     Rinse         basin 1  due 10:00 to 10:15
     10:15-10:35  Ann     Blow-dry      chair 1
     10:35-13:00  (free)
 

@@ -52,11 +52,15 @@ pub fn key_line(keys: Str) {
   ui.styled_text(runs)
 }
 
+pub fn paragraph(text: Str, style: Style = Style {}) {
+  ui.column(padding: (1, 0), () => ui.text(text, style))
+}
+
 pub fn notice_line(desk: Desk) {
   match desk.notice {
     :quiet => ui.label("")
-    :done(message) => ui.text(" {message}", style: good)
-    :problem(message) => ui.text(" {message}", style: bad)
+    :done(message) => paragraph(message, good)
+    :problem(message) => paragraph(message, bad)
   }
 }
 
