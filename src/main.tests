@@ -2,7 +2,7 @@
 import json
 import extra/tui
 import server/scenarios {
-  HostProcess, becomes_true, read_file, run_command, start_command, write_file,
+  HostProcess, becomes_true, power_loss, read_file, run_command, start_command, write_file,
 }
 import ./samples { color, friday, maya, request, salon_with }
 
@@ -73,5 +73,25 @@ test "a day can be printed while the book is open" with scenarios {
     today = read_clock(Zone.new_utc()).date
     expect read_file("shop/sheets/{today}.txt") == run_command("shop --print").stdout
     app.signal(:kill)
+  })
+}
+
+fn bookings_in_file() -> Int {
+  saved = read_file("shop/book.json") else panic("the book is lost")
+  _ = json.decode_saved<Salon>(saved)
+  saved.count(`"client"`)
+}
+
+test "a crash or a bad disk never loses a booking that the screen has confirmed" with scenarios {
+  scenarios.run(main, autostart: false, () => {
+    setup = open_book()
+    expect shows(setup, "waMaya\r\x1b}bAnn\r\r", "Booked Ann")
+    setup.signal(:kill)
+
+    var is_confirmed = false
+    app = open_book()
+    simulate(() => is_confirmed = shows(app, "}bBo\r\r", "Booked Bo"))
+    power_loss()
+    expect bookings_in_file() == 2 or (bookings_in_file() == 1 and not is_confirmed)
   })
 }
