@@ -1,5 +1,7 @@
+import random
 import ./clock { parse_span, time_text }
 import ./samples { at, color, cut, day_of, request, small_floor }
+import ./service { first_menu }
 
 fn one_stylist(chairs: Size = 2, now: Str = "0:00") -> Floor {
   Floor { ..small_floor(chairs, now: now), shifts: [parse_span("8-13"), none] }
@@ -53,4 +55,24 @@ test "an opening isn't inside the wait of a client whom it lets leave first" {
   // Di is second at the basin, and so stays until 10:40, unless the rinses swap their turns.
   day = day_of([request("Ann", color(), 0, "9:00"), request("Di", color(), 1, "9:00")])
   expect listed(day, cut(), small_floor()).has("10:30 10:35 slides")
+}
+
+test "a large salon can be booked solid without the search giving up" {
+  set_time_limit(120s)
+  floor = Floor { chairs: 12, basins: 3, shifts: List.filled(8, parse_span("9-18")), now: 0 }
+  var day = Day(), rng = random.new(each(1, 2)), menu = first_menu()
+  while not menu.is_empty() {
+    choice = rng.below(menu.size)
+    offered = find(day, menu[choice], floor)
+    expect offered.undecided == 0
+    opening = rng.choice(offered.found.first_items(8)) else {
+      _ = menu.remove(choice)
+      continue
+    }
+
+    newcomer = Appointment("Client", menu[choice], opening.stylist, opening.starts[0])
+    day = planner.add(day, newcomer else panic("it was offered"), floor)
+  }
+
+  expect day.appointments.size > 60
 }

@@ -7,6 +7,7 @@
 // leaves alone the clients who aren't in the way.
 import ./appointment { Appointment, Step, keeps_promise }
 import ./floor { Crowd, Floor, Rival, within_hours }
+import ./clock { Minute }
 
 // The search can take exponential time, and the screen is frozen while it runs.
 pub const usual_max_pushes = 2_000
@@ -30,67 +31,99 @@ pub fn make_room(
   require appointments.size > 0
   claim if succeeds { keeps_promises(appointments, result, floor) }
 
-  var plan = copy appointments, changed: List<Size> = [appointments.size - 1]
-  var pushes_left = max_pushes
+  var plan = copy appointments
+  var search = Search { changed: [appointments.size - 1], pushes_left: max_pushes }
   loop {
     invariant keeps_promises(appointments, plan, floor)
 
-    dead_end = untangle(edit plan, edit changed, floor, edit pushes_left) else break
+    dead_end = search.untangle(edit plan, floor) else break
     stretched = dead_end.to_blame.keys().filter(i => plan[i].hurried(floor.now) != plan[i])
     if stretched.is_empty() { fail NoRoom.crowded(dead_end.crowd) }
     for i in stretched {
       invariant keeps_promises(appointments, plan, floor)
 
       plan[i] = plan[i].hurried(floor.now)
-      changed.push_unique(i)
+      search.changed.push_unique(i)
     }
   }
 
-  tighten(edit plan, changed, floor)
+  tighten(edit plan, search.changed, floor)
   plan
 }
 
 // However far they're pushed, the appointments in `to_blame` can't all fit. `crowd` is one reason.
 type DeadEnd { crowd: Crowd, to_blame: Set<Size> }
 
-// Pushes steps later until no changed appointment is in a crowd. A dead end changes nothing.
-fn untangle(
-  edit plan: List<Appointment>,
-  edit changed: List<Size>,
-  floor: Floor,
-  edit pushes_left: Size,
-) -> DeadEnd? {
+// Beginning this step at `minute` led to a dead end, so it would again after any further pushes.
+type FailedPush { appointment: Size, step: Size, minute: Minute, to_blame: Set<Size> }
+
+type Search {
+  // The appointments that are new or have moved. Every crowd includes one of them.
+  changed: List<Size>,
+  failed: List<FailedPush> = [],
+  pushes_left: Size,
+}
+
+// Pushes steps later until there's no crowd. A dead end changes nothing.
+fn Search.untangle(edit self, edit plan: List<Appointment>, floor: Floor) -> DeadEnd? {
   claim keeps_promises(old plan, plan, floor)
 
-  crowd = try first_crowd(plan, changed, floor)
-  var dead_end = DeadEnd { crowd, to_blame: Set.of(crowd.rivals.map(rival => rival.appointment)) }
-  for rival in crowd.rivals {
+  choice = try @narrowest_choice(plan, floor)
+  var dead_end = copy choice.dead_end
+  (changed_count, failed_count) = (@changed.size, @failed.size)
+  for rival in choice.can_give_way {
     invariant keeps_promises(old plan, plan, floor)
 
     index = rival.appointment
-    pushed = give_way(plan[index], rival, crowd, floor) else continue
-    pushes_left = Size.of(pushes_left - 1) else fail NoRoom.gave_up
-    changed_count = changed.size
+    pushed = give_way(plan[index], rival, dead_end.crowd, floor) else panic("it could before")
+    minute = pushed.times[rival.step]
+    @pushes_left = Size.of(@pushes_left - 1) else fail NoRoom.gave_up
     before = replace(edit plan[index], pushed)
-    changed.push_unique(index)
-    deeper = try untangle(edit plan, edit changed, floor, edit pushes_left)
+    @changed.push_unique(index)
+    deeper = try @untangle(edit plan, floor)
     plan[index] = before
-    changed.truncate(changed_count)
+    @changed.truncate(changed_count)
 
     // If this push played no part in the dead end, then no other push here would avoid it.
-    if not deeper.to_blame.has(index) { return deeper }
+    if not deeper.to_blame.has(index) {
+      dead_end = deeper
+      break
+    }
+
     dead_end.to_blame.add_all(deeper.to_blame)
+    @failed.push(FailedPush {
+      appointment: index,
+      step: rival.step,
+      minute,
+      to_blame: deeper.to_blame,
+    })
   }
 
+  @failed.truncate(failed_count)
   dead_end
 }
 
-fn first_crowd(plan: [Appointment], changed: [Size], floor: Floor) -> Crowd? {
-  for index in changed {
-    if floor.find_crowd(plan, index) is some(crowd) { return crowd }
+// The ways to break up one crowd, and what it comes to if none of them works.
+type Choice { can_give_way: List<Rival>, dead_end: DeadEnd }
+
+// Starting where there are the fewest ways out finds a dead end much sooner.
+fn Search.narrowest_choice(self, plan: [Appointment], floor: Floor) -> Choice? {
+  crowds = @changed.filter_map(index => floor.find_crowd(plan, index))
+  crowds.map(crowd => @choice_in(crowd, plan, floor)).min_by(choice => choice.can_give_way.size)
+}
+
+fn Search.choice_in(self, crowd: Crowd, plan: [Appointment], floor: Floor) -> Choice {
+  var can_give_way = List<Rival>(), to_blame = Set.of(crowd.rivals.map(rival => rival.appointment))
+  for rival in crowd.rivals {
+    pushed = give_way(plan[rival.appointment], rival, crowd, floor) else continue
+    known = @failed.first_where(push => {
+      push.appointment == rival.appointment and pushed.times[push.step] >= push.minute
+    })
+
+    if known is some(push) { to_blame.add_all(push.to_blame) } else { can_give_way.push(rival) }
   }
 
-  none
+  Choice { can_give_way, dead_end: DeadEnd { crowd, to_blame } }
 }
 
 // Delays one rival until the first of the others is done.
