@@ -6,8 +6,8 @@
 // to blame go back to their shortest waits, and the search starts again. So it misses nothing, and
 // leaves alone the clients who aren't in the way.
 import ./appointment { Appointment, Step, keeps_promise }
-import ./floor { Crowd, Floor, Rival, within_hours }
 import ./clock { Minute }
+import ./floor { Crowd, Floor, Rival, within_hours }
 
 // The search can take exponential time, and the screen is frozen while it runs.
 pub const usual_max_pushes = 2_000

@@ -1,10 +1,12 @@
-// Types into the built program, PROGRAM, on a terminal of its own, and checks what it draws.
-//
-// Keep this to starting, a key or two and quitting. Test whole screens with a ui.Session.
+// Types into the built program, PROGRAM, on a terminal of its own. It sets up a salon and books a
+// busy day, and then checks that a book with five years of such days still works.
 import exec
+import io
+import json
 import net
 import settings
 import tasks
+import time { Date }
 import extra/tui
 
 // Plays the program's output on `screen`, which is a terminal emulator, until that shows `text`.
@@ -15,7 +17,8 @@ fn wait_for(terminal: net.Conn, edit screen: tui.Pane, text: Str) {
   }
 }
 
-fn main() {
+// Opens the book, types each step's keys and waits for its text, and then quits.
+fn session(steps: [(Text, Text)]) {
   program = settings.program("PROGRAM") else panic("PROGRAM isn't set")
   options = exec.Start {
     input: :terminal,
@@ -28,10 +31,57 @@ fn main() {
   :started(child) = exec.start("{program} shop", options) else panic("it didn't start")
   terminal = Exec.stream(child, :input) else panic("it has no terminal")
   var screen = tui.Pane.new(80, 24, 0)
-  wait_for(terminal, edit screen, "today")
-  terminal.add("q".bytes)
+  wait_for(terminal, edit screen, "Salon Gap Filler")
+  for (keys, text) in steps {
+    terminal.add(keys.bytes)
+    wait_for(terminal, edit screen, text)
+  }
 
   // Read to the end, since it can't end while the terminal's buffer is full.
+  terminal.add("q".bytes)
   while tasks.limit_waits(10s, () => terminal.next()) is not none {}
   if not exec.wait_for_end(child) is :exited(0) { panic("it didn't end cleanly") }
+}
+
+fn book_a_busy_day() {
+  var steps: List<(Text, Text)> = [("c\x159\t\x153\r", "Saved.")]
+
+  // They work on Sundays too, so that this passes on any day.
+  for n in 0..6 {
+    steps.push(("waS{n}{"\t".repeat(7)}9-18\r\x1b", "S{n}        ···"))
+  }
+
+  steps.push(("}bAnn\x1b[B\x1b[B\r\r", "Booked Ann with S0, 9:00-10:30."))
+  steps.push(("bBo\r", "inside Ann's wait"))
+  steps.push(("\r", "Booked Bo with S0, 9:30-9:50."))
+  for n in 0..38 {
+    steps.push(("bC{n}{"\x1b[B".repeat(n % 4)}\r\r", "Booked C{n} "))
+  }
+
+  session(steps)
+}
+
+fn repeat_it_for_five_years() {
+  saved = io.read_text("shop/book.json")
+  book = json.parse(saved)
+  var history = Text()
+  for day in book.at("days").entries() {
+    for date in Date { year: 2015, month: 1, day: 1 }.through(Date {
+      year: 2019,
+      month: 12,
+      day: 31,
+    }) {
+      history.add("\"{date}\":{day.value.json()},")
+    }
+  }
+
+  io.save("shop/book.json", saved.replace(`"days":{`, `"days":{` + history))
+}
+
+fn main() {
+  book_a_busy_day()
+  repeat_it_for_five_years()
+  session([("}bLast\r\r", "Booked Last")])
+  count = io.read_text("shop/book.json").count(`"client"`)
+  if count != 40 * 1827 + 1 { panic("the book has {count} appointments") }
 }
