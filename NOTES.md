@@ -3,6 +3,7 @@
 ## Open questions
 - Which start times are promised? Taken as the time at which each client's appointment begins. So an opening may slide another client's rinse inside its window, which changes when that client leaves. The offer says so before it's booked.
 - When has the color "gone on"? Taken as the minute when applying it ends. The window is the shortest and longest length of the wait that follows.
+- What should happen when a client is late, or work runs over? The book holds planned times, and takes them to have happened. A late client is canceled and booked again.
 
 ## Rules that must always hold
 1. A stylist, chair or basin never serves two clients in the same minute.
@@ -12,3 +13,18 @@
 5. Nobody is booked outside their stylist's hours, or into a chair or basin that the salon doesn't have.
 6. A caller isn't told that a time is full when it could be made to fit.
 7. A change that the screen shows as done has been saved.
+
+## Other rules
+- A service begins and ends with work, has no two waits in a row, and fits in one day. One stylist does all of it.
+- A waiting client keeps their chair or basin, unless the stage is in the lounge, which has no limit. Their chair is free while they're at a basin.
+- A stylist has at most one shift for each weekday. To block out lunch or a holiday, book a service whose work is in the lounge.
+- Stylists aren't removed. One with no hours has a lane only on the days when they had clients.
+- Openings start on every fifth minute, at the start of a shift, at the present minute, and whenever one of that stylist's stages ends.
+- Waits are kept short. A rinse that made way for an appointment comes forward again when that one leaves.
+- An appointment that has begun can be canceled, but not moved.
+- A client's seat number may change until they sit down, so print the sheets again after a change.
+- Changing or removing a service leaves its bookings as they were.
+- Hours, chairs and basins can't be cut while an unfinished appointment needs them.
+- A caller who gives no name is booked as Walk-in.
+- Times are 24-hour, by this machine's local clock. A clock change during a shift isn't allowed for.
+- Only one terminal can have a book open, though `--print` works meanwhile. A book that can't be read is left untouched.
