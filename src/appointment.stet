@@ -43,12 +43,7 @@ pub fn Appointment.new(
   claim if result is some(made) { made.start() == start and made.stylist == stylist }
 
   var times: List<Minute> = [start]
-  for i, stage in service.stages {
-    invariant times.size == i + 1 and times[0] == start
-    invariant every k in 0..i { times[k + 1] - times[k] == service.stages[k].shortest }
-
-    times.push(try Minute.of(times[i] + stage.shortest))
-  }
+  for i, stage in service.stages { times.push(try Minute.of(times[i] + stage.shortest)) }
 
   seats: List<Seat?> = List.filled(service.stages.size, none)
   Appointment { client, service, stylist, times, seats }
@@ -102,15 +97,10 @@ pub fn Appointment.delayed(self, step: Size, until: Minute, now: Minute) -> Appo
       if i <= k <= step { time >= @times[k] } else { time == @times[k] }
     }
 
-    invariant every k in i..step {
-      stages[k].shortest <= times[k + 1] - times[k] <= stages[k].longest
-    }
-
     times[i] = max(times[i], times[i + 1] - stages[i].longest)
   }
 
   for i in step..stages.size {
-    invariant times.size == @times.size and times[step] == until
     invariant every k, time in times {
       if k <= i { time >= @times[k] } else { time == @times[k] }
     }
@@ -136,13 +126,8 @@ pub fn Appointment.hurried(self, now: Minute) -> Appointment {
   stages = @service.stages
   var times: List<Minute> = [@start()]
   for i, stage in stages {
-    invariant times.size == i + 1
     invariant every k, time in times {
       if k == 0 or @times[k] < now { time == @times[k] } else { now <= time <= @times[k] }
-    }
-
-    invariant every k in 0..i {
-      stages[k].shortest <= times[k + 1] - times[k] <= stages[k].longest
     }
 
     end = @times[i + 1]

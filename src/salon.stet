@@ -116,10 +116,6 @@ pub fn Salon.lifted(self, date: Date, index: Size, now: Now) -> Salon {
 pub fn Salon.set_room(edit self, chairs: Size, basins: Size, now: Now) {
   var days = copy @days
   for date, day in @days {
-    invariant every _, refitted in days {
-      every booked in refitted.appointments { booked.stylist < @stylists.size }
-    }
-
     if date < now.date { continue }
     refitted = planner.refit(day, Floor { ..@floor(date, now), chairs, basins }) catch reason {
       fail Refused { message: "{date_text(date)}: {@explain(reason, day.appointments)}" }

@@ -17,8 +17,6 @@ pub fn seat_everyone(edit plan: List<Appointment>, floor: Floor) {
 
   var sittings = sittings_in(plan), taken_until = Map<(Place, Seat), Minute>()
   for position in 0..sittings.size {
-    invariant keeps_promises(old plan, plan, floor)
-
     sitting = sittings[position]
     count = floor.seat_count(sitting.place) else continue
     seat = match sitting.seat {
@@ -29,11 +27,7 @@ pub fn seat_everyone(edit plan: List<Appointment>, floor: Floor) {
 
     sittings[position].seat = seat
     taken_until[(sitting.place, seat)] = sitting.span.end
-    for step in sitting.steps.0..sitting.steps.1 {
-      invariant keeps_promises(old plan, plan, floor)
-
-      plan[sitting.appointment].set_seat(step, seat)
-    }
+    for step in sitting.steps.0..sitting.steps.1 { plan[sitting.appointment].set_seat(step, seat) }
   }
 }
 

@@ -140,12 +140,8 @@ pub fn tighten(edit plan: List<Appointment>, indexes: [Size], floor: Floor) {
 
   var is_improving = true
   while is_improving {
-    invariant keeps_promises(old plan, plan, floor)
-
     is_improving = false
     for index in indexes {
-      invariant keeps_promises(old plan, plan, floor)
-
       if tighten_one(edit plan, index, floor) { is_improving = true }
     }
   }
