@@ -42,7 +42,10 @@ pub fn refit(day: Day, floor: Floor) -> Day {
   reseated = seated(day.appointments, floor)
   for step in reseated.appointments.flat_map(booked => booked.steps()) {
     (some(seat), some(count)) = (step.seat, floor.seat_count(step.place)) else continue
-    if seat > count and step.span.end > floor.now { fail NoRoom.seat_in_use(step) }
+
+    // A wait that ends this very minute could still be stretched.
+    is_over = step.span.end < floor.now or (step.span.end == floor.now and not step.is_wait)
+    if seat > count and not is_over { fail NoRoom.seat_in_use(step) }
   }
 
   reseated

@@ -38,3 +38,9 @@ test "a cancellation brings a rinse forward" {
   day = remove(day_of([ann(), request("Bo", cut(45), 0, "9:30")]), 1, small_floor())
   expect day.appointments.map(times_of) == ["9:00 9:30 10:00 10:10 10:30"]
 }
+
+test "a chair can't go while the wait in it could still be stretched" {
+  day = day_of([request("Bo", cut(), 1, "9:00"), ann()])
+  expect refit(day, small_floor(chairs: 1, now: "10:00")) fails NoRoom.seat_in_use(_)
+  expect seats_of(refit(day, small_floor(chairs: 1, now: "10:01"))) == [[1], [2, 2, 1, 1]]
+}
