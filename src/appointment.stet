@@ -61,6 +61,15 @@ pub fn Appointment.step(self, i: Size) -> Step {
   Step { span, is_wait: stage.is_wait, place: stage.place, seat: @seats[i] }
 }
 
+// Each stage outside the lounge has a seat, which the client keeps until they change places.
+pub fn Appointment.is_seated(self) -> Bool {
+  stages = @service.stages
+  every i, stage in stages {
+    (@seats[i] is none) == (stage.place is :lounge)
+      and (i == 0 or stages[i - 1].place != stage.place or @seats[i - 1] == @seats[i])
+  }
+}
+
 // Says when the work after a wait may begin. A window that would pass midnight is shown up to it.
 pub fn Appointment.window_text(self, wait: Size) -> Text {
   stage = @service.stages[wait]

@@ -1,8 +1,10 @@
-// One day's appointments. A Day can't hold two that clash, whatever code proposes them.
+// One day's appointments. A Day can't hold two that clash, or one that lacks a seat, whatever code
+// proposes them.
 import json { Json }
 import ./appointment { Appointment, Seat, StylistId }
 
 pub type Day { pub readonly appointments: List<Appointment> = [] }
+  claim every booked in @appointments { booked.is_seated() }
   // allow(slow-guard): a day has few appointments, and most pairs differ at once in their times.
   claim every i, later in @appointments {
     every j in 0..i { not clash(@appointments[j], later) }
@@ -12,11 +14,12 @@ pub Day is Json
 
 pub fn Day.new() -> Day { Day {} }
 
-// Returns none if any two of the appointments clash.
+// Returns none if any two of the appointments clash, or if one isn't seated.
 pub fn Day.of(take appointments: List<Appointment>) -> Day? {
   claim if result is some(day) { day.appointments == old appointments }
 
   for i, later in appointments {
+    if not later.is_seated() { return none }
     for j in 0..i {
       if clash(appointments[j], later) { return none }
     }

@@ -1,4 +1,5 @@
-import ./samples { color, cut, request }
+import ./samples { color, cut, request, service_of }
+import ./service { Stage }
 
 fn seated(take appointment: Appointment, chair: Seat, basin: Seat = 1) -> Appointment {
   for i, step in appointment.steps() {
@@ -26,4 +27,12 @@ test "a client keeps the chair while waiting, and leaves it for the rinse" {
 test "two rinses at once need two basins" {
   expect not fits_beside_ann(seated(request("Bo", color(), 1, "9:09"), chair: 2, basin: 1))
   expect fits_beside_ann(seated(request("Bo", color(), 1, "9:09"), chair: 2, basin: 2))
+}
+
+test "a client needs a seat everywhere but in the lounge" {
+  expect Day.of([request("Bo", cut(), 0, "9:00")]) is none
+
+  lunch = request("Lunch", service_of("Lunch", [Stage.work("Eat", 30, :lounge)]), 0, "12:00")
+  expect Day.of([lunch]) is not none
+  expect Day.of([seated(lunch, chair: 1)]) is none
 }

@@ -17,6 +17,9 @@ test "a book that has been edited to break a rule isn't loaded" {
   (sound, broken) = each(
     ("[570,600]", "[571,601]"),                          // Bo's cut runs into Ann's rinse.
     (`"seats":[2]`, `"seats":[1]`),                      // Bo is in Ann's chair.
+    (`"seats":[2]`, `"seats":[null]`),                   // Bo has no chair.
+    (`"seats":[1,1,1,1]`, `"seats":[1,1,null,1]`),       // Ann has no basin.
+    (`"seats":[1,1,1,1]`, `"seats":[2,1,1,1]`),          // Ann changes chairs as her wait begins.
     ("[540,570,600,610,630]", "[540,570,616,626,646]"),  // The rinse is a minute too late.
     ("[570,600]", "[]"),
     (`"stylist":0`, `"stylist":2`),
