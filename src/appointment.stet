@@ -29,6 +29,11 @@ pub Appointment is Json
 // A stage as it's booked.
 pub data Step { span: Span, is_wait: Bool, place: Place, seat: Seat? }
 
+// A wait that ends this very minute could still be stretched.
+pub fn Step.is_over(self, now: Minute) -> Bool {
+  @span.end < now or (@span.end == now and not @is_wait)
+}
+
 pub fn Step.seat_text(self) -> Text {
   if @seat is some(number) { "{@place.name} {number}" } else { "{@place.name}" }
 }

@@ -10,9 +10,9 @@ fn with_ann() -> Typist { Typist([request("Ann", color(), maya, "9:00")]) }
 test "a caller's cut is tucked into a wait, and saved" {
   var typist = with_ann()
   typist.sees("bBo\r", "Maya           9:30           inside Ann's wait")
-  expect typist.screen.contains("Bo████") and storage.load(".") is none
+  expect typist.screen.contains("Bo████") and storage.load(".", typist.now) is none
   typist.sees("\r", "Booked Bo with Maya, 9:30-10:00.")
-  expect storage.load(".") == typist.app.desk.salon
+  expect storage.load(".", typist.now) == typist.app.desk.salon
   typist.press(left)
   expect not typist.screen.contains("Booked")
 }
@@ -35,7 +35,7 @@ test "an opening that passes while it's on the screen isn't booked" {
   typist.press("bBo\r")
   typist.now = on_friday("9:31")
   typist.sees("\r", "That time has passed.")
-  expect storage.load(".") is none
+  expect storage.load(".", typist.now) is none
   typist.sees("\r", "Booked Bo with Maya, 9:31-10:01.")
 }
 

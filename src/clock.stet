@@ -10,6 +10,11 @@ pub type Minute = Int where 0 <= it <= minutes_per_day
 
 pub data Now { date: Date, minute: Minute }
 
+// How much of a day has gone by.
+pub fn Now.minute_on(self, date: Date) -> Minute {
+  if date > @date { 0 } else if date == @date { @minute } else { minutes_per_day }
+}
+
 // The minutes from `start` up to, but not including, `end`.
 pub data Span { start: Minute, end: Minute } where start < end
 pub Span is Json

@@ -1,5 +1,5 @@
 // What the salon has to work with on one day, and where that falls short.
-import ./appointment { Appointment, Step }
+import ./appointment { Appointment, Seat, Step }
 import ./clock { Minute, Span }
 import ./service { Place }
 
@@ -33,6 +33,37 @@ pub fn Floor.is_on_shift(self, appointment: Appointment) -> Bool {
 
   shift = @shifts[appointment.stylist] else return false
   shift.covers(appointment.span())
+}
+
+pub spec fn seat_exists(chairs: Size, basins: Size, place: Place, seat: Seat?) -> Bool {
+  match place {
+    :chair => seat is some(number) and number <= chairs
+    :basin => seat is some(number) and number <= basins
+    :lounge => true
+  }
+}
+
+// A step that's over may have been in a seat that the salon has since given up.
+pub spec fn has_seats(chairs: Size, basins: Size, now: Minute, booked: Appointment) -> Bool {
+  every i, stage in booked.service.stages {
+    end = booked.times[i + 1]
+    is_over = end < now or (end == now and not stage.is_wait)
+    is_over or seat_exists(chairs, basins, stage.place, booked.seats[i])
+  }
+}
+
+// Returns a step that isn't over, and whose seat the salon doesn't have.
+pub fn Floor.find_missing_seat(self, booked: Appointment) -> Step? {
+  claim (result is none) == has_seats(@chairs, @basins, @now, booked)
+
+  for i in 0..booked.step_count() {
+    step = booked.step(i)
+    count = @seat_count(step.place) else continue
+    if step.seat is some(number) and number <= count { continue }
+    if not step.is_over(@now) { return step }
+  }
+
+  none
 }
 
 pub type Need = hands | seat(Place)

@@ -12,7 +12,7 @@ import zone { Zone }
 import extra/term_ui as ui
 import ./clock { Now }
 import ./desk { Desk }
-import ./salon { Salon }
+import ./salon { Refused, Salon }
 import ./service
 import ./sheets
 import ./storage
@@ -35,12 +35,18 @@ fn read_clock(local: Zone) -> Now {
   Now { date: wall.date, minute: wall.time.hour * 60 + wall.time.minute }
 }
 
-fn load(folder: Path) -> Salon? {
-  storage.load(folder) catch e { fail error.other("can't read the book: {e}") }
+fn load(folder: Path, now: Now) -> Salon? {
+  storage.load(folder, now) catch e {
+    match e {
+      Refused(refused) =>
+        fail error.other("can't use the book: {system.unquoted_line(refused.message)}")
+      else => fail error.other("can't read the book: {e}")
+    }
+  }
 }
 
-fn print_day(folder: Path, date: Date) {
-  salon = load(folder) else fail error.other("there's no book in that folder")
+fn print_day(folder: Path, date: Date, now: Now) {
+  salon = load(folder, now) else fail error.other("there's no book in that folder")
   io.write_stdout(sheets.for_printer(sheets.for_day(salon, date)))
 }
 
@@ -51,8 +57,10 @@ fn run_on_screen(folder: Path, local: Zone) -> ui.Ending {
     fail error.other("the book is already open in another terminal")
   }
 
-  salon = load(folder) else Salon(chairs: 3, basins: 1, stylists: [], menu: service.first_menu())
-  var app = App { desk: Desk(folder, salon, read_clock(local)) }
+  now = read_clock(local)
+  salon =
+    load(folder, now) else Salon(chairs: 3, basins: 1, stylists: [], menu: service.first_menu())
+  var app = App { desk: Desk(folder, salon, now) }
   options = ui.Options { uses_alt: false, uses_mouse: false }
   (ending, received) = terminal.full_screen(time_to_stop, screen => with ScreenIo = screen.io() {
     ui.run(edit app, options, (edit draft, edit provider) => with ui.View = edit provider {
@@ -71,7 +79,8 @@ fn main() -> u8 {
   options = cli.read<Options>("salon") catch e { return cli.report(e) }
   (folder, local) = (options.folder.path(), zone.local(system.time_zone()))
   if options.print {
-    print_day(folder, options.date else read_clock(local).date)
+    now = read_clock(local)
+    print_day(folder, options.date else now.date, now)
     return 0
   }
 

@@ -76,6 +76,24 @@ test "a day can be printed while the book is open" with scenarios {
   })
 }
 
+test "a book whose chairs were cut by hand is neither opened nor printed" with scenarios {
+  scenarios.run(main, autostart: false, () => {
+    edited = json.encode(with_ann())
+      .replace("2027-01-08", "2030-01-08")
+      .replace(`"chairs":2`, `"chairs":0`)
+    write_file("shop/book.json", edited)
+    for command in ["shop", "shop --print"] {
+      result = run_command(command)
+      expect result.exit_code == 1 and result.stdout.is_empty()
+      expect result.stderr
+        == "error: can't use the book: "
+          + "Ann is booked for 9:00-10:30 on Tuesday 8 January 2030, but there's no chair 1.\n"
+    }
+
+    expect read_file("shop/book.json") == edited
+  })
+}
+
 fn bookings_in_file() -> Int {
   saved = read_file("shop/book.json") else panic("the book is lost")
   _ = json.decode_saved<Salon>(saved)

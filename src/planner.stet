@@ -40,12 +40,8 @@ pub fn refit(day: Day, floor: Floor) -> Day {
   }
 
   reseated = seated(day.appointments, floor)
-  for step in reseated.appointments.flat_map(booked => booked.steps()) {
-    (some(seat), some(count)) = (step.seat, floor.seat_count(step.place)) else continue
-
-    // A wait that ends this very minute could still be stretched.
-    is_over = step.span.end < floor.now or (step.span.end == floor.now and not step.is_wait)
-    if seat > count and not is_over { fail NoRoom.seat_in_use(step) }
+  for booked in reseated.appointments {
+    if floor.find_missing_seat(booked) is some(step) { fail NoRoom.seat_in_use(step) }
   }
 
   reseated

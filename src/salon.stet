@@ -3,9 +3,9 @@ import json { Json }
 import time { Date }
 import unicode
 import ./appointment { Appointment, StylistId }
-import ./clock { Now, Span, date_text, minutes_per_day, time_text }
+import ./clock { Now, Span, date_text, time_text }
 import ./day { Day }
-import ./floor { Floor }
+import ./floor { Floor, has_seats }
 import ./planner
 import ./service { Service }
 import ./timing { NoRoom }
@@ -47,8 +47,49 @@ pub fn Salon.floor(self, date: Date, now: Now) -> Floor {
     chairs: @chairs,
     basins: @basins,
     shifts: @stylists.map(stylist => stylist.shift_on(date)),
-    now: if date > now.date { 0 } else if date == now.date { now.minute } else { minutes_per_day },
+    now: now.minute_on(date),
   }
+}
+
+// Unless it's over, the appointment lies within its stylist's hours, and in seats that exist.
+spec fn can_serve(salon: Salon, date: Date, booked: Appointment, now: Now) -> Bool {
+  minute = now.minute_on(date)
+  is_in_hours = booked.stylist < salon.stylists.size
+    and salon.stylists[booked.stylist].shift_on(date) is some(shift)
+    and shift.start <= booked.start()
+    and booked.end() <= shift.end
+  has_seats(salon.chairs, salon.basins, minute, booked) and (booked.end() <= minute or is_in_hours)
+}
+
+// This can't be a claim on Salon, since seats and hours may be cut once their bookings are over.
+pub spec fn can_serve_all(salon: Salon, now: Now) -> Bool {
+  every date, day in salon.days {
+    every booked in day.appointments { can_serve(salon, date, booked, now) }
+  }
+}
+
+// Refuses a book whose seats or hours have been edited from under a booking.
+pub fn Salon.check(self, now: Now) {
+  claim succeeds == can_serve_all(self, now)
+
+  for date, day in @days {
+    floor = @floor(date, now)
+    for booked in day.appointments {
+      if booked.end() <= floor.now { continue }
+      if floor.find_missing_seat(booked) is some(step) {
+        fail Refused { message: "{booking_text(date, booked)}, but there's no {step.seat_text()}." }
+      }
+
+      if not floor.is_on_shift(booked) {
+        stylist = @stylists[booked.stylist]
+        fail Refused { message: "{booking_text(date, booked)}, outside {stylist.name}'s hours." }
+      }
+    }
+  }
+}
+
+fn booking_text(date: Date, booked: Appointment) -> Text {
+  "{booked.client} is booked for {booked.span().text()} on {date_text(date)}"
 }
 
 // The stylists who work on this day, or who did.
@@ -141,9 +182,7 @@ pub fn Salon.set_stylist(edit self, id: StylistId, stylist: Stylist, now: Now) {
     for booked in day.appointments {
       if booked.stylist != id or (date, booked.end()) <= (now.date, now.minute) { continue }
       if stylist.shift_on(date) is some(shift) and shift.covers(booked.span()) { continue }
-      fail Refused {
-        message: "{booked.client} is booked for {booked.span().text()} on {date_text(date)}.",
-      }
+      fail Refused { message: "{booking_text(date, booked)}." }
     }
   }
 

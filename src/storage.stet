@@ -2,12 +2,17 @@
 import io
 import json
 import time { Date }
-import ./salon { Salon }
+import ./clock { Now }
+import ./salon { Salon, can_serve_all }
 
-// Returns none if there's no book yet. One that breaks a rule of its types fails to load.
-pub fn load(folder: Path) -> Salon? {
+// Returns none if there's no book yet. One that breaks a rule fails to load.
+pub fn load(folder: Path, now: Now) -> Salon? {
+  claim if succeeds and result is some(loaded) { can_serve_all(loaded, now) }
+
   saved = io.read("{folder}/book.json") catch io.Error { reason: :missing, .. } { return none }
-  json.decode_saved<Salon>(saved)
+  salon = json.decode_saved<Salon>(saved)
+  salon.check(now)
+  salon
 }
 
 pub fn save(folder: Path, salon: Salon) { io.save("{folder}/book.json", json.encode(salon)) }

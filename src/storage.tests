@@ -1,5 +1,6 @@
 import system { FakeDisk }
-import ./samples { color, cut, maya, request, salon_with }
+import ./salon { Refused }
+import ./samples { color, cut, maya, on_friday, request, salon_with }
 
 with Fs, Disk, FileInfo, FileControl = FakeDisk.new()
 
@@ -8,9 +9,9 @@ fn busy_salon() -> Salon {
 }
 
 test "a book reads back as it was saved" {
-  expect load(".") is none
+  expect load(".", on_friday("8:00")) is none
   save(".", busy_salon())
-  expect load(".") == busy_salon()
+  expect load(".", on_friday("8:00")) == busy_salon()
 }
 
 test "a book that has been edited to break a rule isn't loaded" {
@@ -25,5 +26,29 @@ test "a book that has been edited to break a rule isn't loaded" {
     (`"stylist":0`, `"stylist":2`),
   )
   io.save("book.json", json.encode(busy_salon()).replace(sound, broken))
-  expect load(".") fails json.Error { .. }
+  expect load(".", on_friday("8:00")) fails json.Error { .. }
+}
+
+test "a booking needs its seats and its stylist's hours, until they've been used" {
+  ann = "Ann is booked for 9:00-10:30 on Friday 8 January 2027"
+  bo = "Bo is booked for 9:30-10:00 on Friday 8 January 2027"
+  (sound, broken, until, message) = each(
+    (`"chairs":2`, `"chairs":1`, "10:00", "{bo}, but there's no chair 2."),
+    (`"seats":[2]`, `"seats":[3]`, "10:00", "{bo}, but there's no chair 3."),
+    (`"basins":1`, `"basins":0`, "10:10", "{ann}, but there's no basin 1."),
+    (`"start":540`, `"start":541`, "10:30", "{ann}, outside Maya's hours."),
+    (`"end":780`, `"end":629`, "10:30", "{ann}, outside Maya's hours."),
+    (`{"start":540,"end":780}`, "null", "10:30", "{ann}, outside Maya's hours."),
+  )
+  io.save("book.json", json.encode(busy_salon()).replace(sound, broken))
+
+  over = on_friday(until)
+  night_before = Now { date: over.date.with_day(7), minute: 1439 }
+  for now in [night_before, Now { ..over, minute: over.minute - 1 }] {
+    expect load(".", now) fails Refused { message }
+  }
+
+  for now in [over, Now { date: over.date.with_day(9), minute: 0 }] {
+    expect load(".", now) is not none
+  }
 }

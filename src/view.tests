@@ -18,6 +18,6 @@ test "whatever is typed as the day goes by, the screen shows the book that's sav
     if rng.below(20) == 0 { typist.session.resize((rng.below(100), rng.below(30))) }
     typist.now.minute += rng.below(5)
     typist.press(keys[rng.below(keys.size)])
-    expect storage.load(".") == typist.app.desk.salon
+    expect storage.load(".", typist.now) == typist.app.desk.salon
   }
 }
