@@ -84,7 +84,7 @@ pub fn Appointment.window_text(self, wait: Size) -> Text {
 }
 
 // The same client has the same service from the same stylist, starting at the same time. Nothing
-// before `now` has moved, and nothing has moved to before it.
+// before `now` has changed its time or its seat, and nothing has moved to before it.
 pub spec fn keeps_promise(was: Appointment, changed: Appointment, now: Minute) -> Bool {
   changed.client == was.client
     and changed.service == was.service
@@ -93,6 +93,8 @@ pub spec fn keeps_promise(was: Appointment, changed: Appointment, now: Minute) -
     and every i, time in was.times {
       if i == 0 or time < now { changed.times[i] == time } else { changed.times[i] >= now }
     }
+    and changed.seats.size == was.seats.size
+    and every i, seat in was.seats { was.times[i] >= now or changed.seats[i] == seat }
 }
 
 // Makes a step begin at a later time, by stretching the waits before it, the nearest one first.
@@ -100,7 +102,7 @@ pub spec fn keeps_promise(was: Appointment, changed: Appointment, now: Minute) -
 pub fn Appointment.delayed(self, step: Size, until: Minute, now: Minute) -> Appointment? {
   require step < @step_count() and until > @times[step]
   claim if result is some(delayed) { keeps_promise(self, delayed, now) }
-  claim if result is some(delayed) { delayed.times[step] == until }
+  claim if result is some(delayed) { delayed.times[step] == until and delayed.seats == @seats }
 
   stages = @service.stages
   var times = copy @times
@@ -135,7 +137,7 @@ pub fn Appointment.delayed(self, step: Size, until: Minute, now: Minute) -> Appo
 
 // Shrinks each wait that isn't over yet as far as its window and the clock allow.
 pub fn Appointment.hurried(self, now: Minute) -> Appointment {
-  claim keeps_promise(self, result, now) and result.end() <= @end()
+  claim keeps_promise(self, result, now) and result.end() <= @end() and result.seats == @seats
 
   stages = @service.stages
   var times: List<Minute> = [@start()]

@@ -2,7 +2,7 @@
 // before anybody accepts it.
 import ./appointment { Appointment }
 import ./day { Day }
-import ./floor { Floor, within_hours }
+import ./floor { Floor, has_seats, within_hours }
 import ./seating
 import ./timing { NoRoom, keeps_promises }
 
@@ -34,6 +34,9 @@ pub fn remove(day: Day, index: Size, floor: Floor) -> Day {
 // Reseats the day for a new number of chairs or basins.
 pub fn refit(day: Day, floor: Floor) -> Day {
   claim if succeeds { keeps_promises(day.appointments, result.appointments, floor) }
+  claim if succeeds {
+    every booked in result.appointments { has_seats(floor.chairs, floor.basins, floor.now, booked) }
+  }
 
   for index in 0..day.appointments.size {
     if floor.find_crowd(day.appointments, index) is some(crowd) { fail NoRoom.crowded(crowd) }

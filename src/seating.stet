@@ -4,7 +4,7 @@
 // this always works if the timing has left enough seats for every minute.
 import ./appointment { Appointment, Seat }
 import ./clock { Minute, Span }
-import ./floor { Floor }
+import ./floor { Floor, seat_exists }
 import ./service { Place }
 import ./timing { keeps_promises }
 
@@ -17,6 +17,9 @@ pub fn seat_everyone(edit plan: List<Appointment>, floor: Floor) {
 
   var sittings = sittings_in(plan), taken_until = Map<(Place, Seat), Minute>()
   for position in 0..sittings.size {
+    invariant is_reseated(old plan, plan, floor)
+    invariant every each in sittings { is_part_of(old plan, each) }
+
     sitting = sittings[position]
     count = floor.seat_count(sitting.place) else continue
     seat = match sitting.seat {
@@ -27,15 +30,53 @@ pub fn seat_everyone(edit plan: List<Appointment>, floor: Floor) {
 
     sittings[position].seat = seat
     taken_until[(sitting.place, seat)] = sitting.span.end
-    for step in sitting.steps.0..sitting.steps.1 { plan[sitting.appointment].set_seat(step, seat) }
+    if sitting.span.start < floor.now { continue }
+    for step in sitting.steps.0..sitting.steps.1 {
+      invariant is_reseated(old plan, plan, floor)
+
+      plan[sitting.appointment].set_seat(step, seat)
+    }
   }
 }
 
+// Only the seats of steps that haven't begun have changed, and to ones that exist.
+spec fn is_reseated(was: [Appointment], plan: [Appointment], floor: Floor) -> Bool {
+  plan.size == was.size and every index, before in was {
+    after = plan[index]
+    after.client == before.client
+      and after.service == before.service
+      and after.stylist == before.stylist
+      and after.times == before.times
+      and every i, stage in before.service.stages {
+        after.seats[i] == before.seats[i]
+          or (before.times[i] >= floor.now
+            and seat_exists(floor.chairs, floor.basins, stage.place, after.seats[i]))
+      }
+  }
+}
+
+spec fn is_part_of(plan: [Appointment], sitting: Sitting) -> Bool {
+  plan.get(sitting.appointment) is some(booked)
+    and sitting.steps.1 <= booked.service.stages.size
+    and every i in sitting.steps.0..sitting.steps.1 {
+      booked.service.stages[i].place == sitting.place and booked.times[i] >= sitting.span.start
+    }
+}
+
 fn sittings_in(plan: [Appointment]) -> List<Sitting> {
+  claim every sitting in result { is_part_of(plan, sitting) }
+
   var sittings = List<Sitting>()
   for index, appointment in plan {
     var first: Size = 0
     for next in 1..=appointment.step_count() {
+      invariant first < next
+      invariant every sitting in sittings { is_part_of(plan, sitting) }
+      invariant every i in first..next {
+        appointment.service.stages[i].place == appointment.service.stages[first].place
+          and appointment.times[i] >= appointment.times[first]
+      }
+
       step = appointment.step(first)
       if next < appointment.step_count() and appointment.step(next).place == step.place { continue }
       span = Span { start: step.span.start, end: appointment.times[next] }
@@ -67,6 +108,8 @@ fn choose_seat(
   count: Size,
   taken_until: Map<(Place, Seat), Minute>,
 ) -> Seat {
+  claim result <= count
+
   sitting = sittings[position]
   alike = sittings.filter(other => other.place == sitting.place)
   wanted = alike.filter(other => other.span.overlaps(sitting.span)).filter_map(other => other.seat)

@@ -7,19 +7,27 @@
 // leaves alone the clients who aren't in the way.
 import ./appointment { Appointment, Step, keeps_promise }
 import ./clock { Minute }
-import ./floor { Crowd, Floor, Rival, within_hours }
+import ./floor { Crowd, Floor, Rival, seat_exists, within_hours }
 
 // The search can take exponential time, and the screen is frozen while it runs.
 pub const usual_max_pushes = 2_000
 
 pub type NoRoom = in_the_past | off_shift | crowded(Crowd) | gave_up | seat_in_use(Step)
 
-// Every client is still there and starts on time, and none has been pushed past the end of a shift.
+// Every client is still there, and has been treated fairly.
 pub spec fn keeps_promises(was: [Appointment], changed: [Appointment], floor: Floor) -> Bool {
-  changed.size == was.size and every i, before in was {
-    keeps_promise(before, changed[i], floor.now)
-      and (changed[i].end() <= before.end() or within_hours(floor, changed[i]))
-  }
+  changed.size == was.size and every i, before in was { is_fair(before, changed[i], floor) }
+}
+
+// The client starts on time, hasn't been pushed past the end of a shift, and hasn't been moved to a
+// seat that the salon doesn't have.
+pub spec fn is_fair(was: Appointment, changed: Appointment, floor: Floor) -> Bool {
+  keeps_promise(was, changed, floor.now)
+    and (changed.end() <= was.end() or within_hours(floor, changed))
+    and every i, stage in was.service.stages {
+      seat = changed.seats[i]
+      seat == was.seats[i] or seat_exists(floor.chairs, floor.basins, stage.place, seat)
+    }
 }
 
 // Returns the appointments, timed so that the last one, which is new, is in nobody's way.
