@@ -1,7 +1,12 @@
 // One day's appointments. A Day can't hold two that clash, or one that lacks a seat, whatever code
 // proposes them.
+part proofs/day
+
 import json { Json }
 import ./appointment { Appointment, Seat, StylistId }
+import ./clock { Minute }
+import ./floor { has_seats }
+import ./service { Place }
 
 pub type Day { pub readonly appointments: List<Appointment> = [] }
   claim every booked in @appointments { booked.is_seated() }
@@ -75,4 +80,23 @@ pub proof fn nothing_serves_two_at_once(day: Day, server: Server, minute: Int, i
   require i < j < day.appointments.size
   claim not (serves(server, day.appointments[i], minute)
     and serves(server, day.appointments[j], minute))
+}
+
+// This counts heads, so it doesn't depend on what the seats' numbers say.
+pub spec fn head_count(day: Day, place: Place, minute: Int) -> Int {
+  day.appointments.count(client => is_in(place, client, minute))
+}
+
+spec fn is_in(place: Place, client: Appointment, minute: Int) -> Bool {
+  any i, stage in client.service.stages {
+    stage.place == place and client.times[i] <= minute < client.times[i + 1]
+  }
+}
+
+pub proof fn seats_are_enough(day: Day, chairs: Size, basins: Size, now: Minute, minute: Int) {
+  require now <= minute, every booked in day.appointments { has_seats(chairs, basins, now, booked) }
+  claim head_count(day, :chair, minute) <= chairs and head_count(day, :basin, minute) <= basins
+
+  one_head_to_a_seat(day, :chair, chairs, minute)
+  one_head_to_a_seat(day, :basin, basins, minute)
 }

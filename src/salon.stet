@@ -4,7 +4,7 @@ import time { Date }
 import unicode
 import ./appointment { Appointment, StylistId }
 import ./clock { Now, Span, date_text, time_text }
-import ./day { Day }
+import ./day { Day, head_count, seats_are_enough }
 import ./floor { Floor, has_seats }
 import ./planner
 import ./service { Service }
@@ -66,6 +66,14 @@ pub spec fn can_serve_all(salon: Salon, now: Now) -> Bool {
   every date, day in salon.days {
     every booked in day.appointments { can_serve(salon, date, booked, now) }
   }
+}
+
+pub proof fn nobody_is_left_standing(salon: Salon, now: Now, date: Date, minute: Int) {
+  require can_serve_all(salon, now) and salon.days.has(date) and minute >= now.minute_on(date)
+  claim head_count(salon.days[date], :chair, minute) <= salon.chairs
+  claim head_count(salon.days[date], :basin, minute) <= salon.basins
+
+  seats_are_enough(salon.days[date], salon.chairs, salon.basins, now.minute_on(date), minute)
 }
 
 // Refuses a book whose seats or hours have been edited from under a booking.
