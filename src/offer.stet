@@ -1,5 +1,4 @@
 // Shows what an appointment would do to the day, and books it if the owner agrees.
-import time { Date }
 import extra/term_ui as ui
 import ./appointment { Appointment, StylistId }
 import ./clock { Minute, time_text }
@@ -7,13 +6,13 @@ import ./day { Day }
 import ./desk { Desk }
 import ./lanes { Cursor }
 import ./openings
-import ./salon { Salon }
+import ./salon { Salon, Slot, adds_up, is_booked, keeps_bookings }
 import ./service { Service }
 import ./widgets
 
 // Somebody who needs a time. For a move, `giving_up` has the day and the position of the
 // appointment that they keep until they accept another.
-pub data Caller { client: Text, service: Frozen<Service>, giving_up: (Date, Size)? = none }
+pub data Caller { client: Text, service: Frozen<Service>, giving_up: Slot? = none }
 
 pub fn Caller.of_booked(desk: Desk, index: Size) -> Caller {
   day = desk.day()
@@ -29,6 +28,12 @@ pub fn Caller.rest_of_book(self, desk: Desk) -> Salon {
 
 // The book as it would be if the caller took this time on the open day.
 pub fn Caller.booked(self, desk: Desk, request: Appointment) -> Salon {
+  claim if succeeds { keeps_bookings(desk.salon, result, desk.now, @giving_up) }
+
+  // The caller ends up with the new time, and not with both or neither.
+  claim if succeeds { is_booked(result, desk.date, request) }
+  claim if succeeds { adds_up(desk.salon, result, @giving_up, desk.date) }
+
   var salon = @rest_of_book(desk)
   salon.book(desk.date, request, desk.now)
   salon
@@ -44,6 +49,9 @@ fn Caller.others(self, desk: Desk) -> Frozen<Day> {
 
 // The start has to be one at which this service is known to end by midnight.
 pub fn Caller.request(self, stylist: StylistId, start: Minute) -> Appointment {
+  claim result.client == @client and result.service == @service
+  claim result.stylist == stylist and result.start() == start
+
   Appointment(@client, @service, stylist, start) else panic("an offered start fits in the day")
 }
 

@@ -2,7 +2,7 @@
 import json { Json }
 import time { Date }
 import unicode
-import ./appointment { Appointment, StylistId }
+import ./appointment { Appointment, StylistId, keeps_promise }
 import ./clock { Now, Span, date_text, time_text }
 import ./day { Day, head_count, seats_are_enough }
 import ./floor { Floor, has_seats }
@@ -120,37 +120,72 @@ fn Salon.offer(self, date: Date, request: Appointment, now: Now) -> Day {
   }
 }
 
-pub fn Salon.book(edit self, date: Date, request: Appointment, now: Now) {
-  require request.stylist < @stylists.size
+// An appointment's day, and its position in that day.
+pub type Slot = (Date, Size)
 
-  // Everybody who was in the book, on any day, still starts when and with whom they were told.
-  claim every other, was in old @days {
-    @days.get(other) is some(kept) and every i, promised in was.appointments {
-      i < kept.appointments.size and is_as_told(promised, kept.appointments[i])
+// Everybody who was in the book, on any day, still has the start, the stylist and the service that
+// they were told, and their past is as it was. The one exception is the appointment that's leaving.
+pub spec fn keeps_bookings(was: Salon, changed: Salon, now: Now, leaving: Slot?) -> Bool {
+  every date, day in was.days {
+    gone = if leaving is some((on, index)) and on == date { index } else { day.appointments.size }
+    changed.days.get(date) is some(kept) and every i, promised in day.appointments {
+      position = if i < gone { i } else { i - 1 }
+      i == gone
+        or (position < kept.appointments.size
+          and keeps_promise(promised, kept.appointments[position], now.minute_on(date)))
     }
   }
+}
 
-  claim if succeeds {
-    @days.get(date) is some(day)
-      and day.appointments.last() is some(last)
-      and is_as_told(request, last)
+// Each day has as many appointments as it had, but for the one that leaves and the one that comes.
+pub spec fn adds_up(was: Salon, changed: Salon, leaving: Slot?, coming: Date?) -> Bool {
+  every date: Date {
+    lost = if leaving is some((on, _)) and on == date { 1 } else { 0 }
+    gained = if coming == date { 1 } else { 0 }
+    booking_count(changed, date) == booking_count(was, date) - lost + gained
   }
+}
+
+spec fn booking_count(salon: Salon, date: Date) -> Int {
+  if salon.days.get(date) is some(day) { day.appointments.size } else { 0 }
+}
+
+// The request is in the book with the start, the stylist and the service that it asked for.
+pub spec fn is_booked(salon: Salon, date: Date, request: Appointment) -> Bool {
+  salon.days.get(date) is some(day)
+    and day.appointments.last() is some(last)
+    and keeps_promise(request, last, 0)
+}
+
+pub fn Salon.book(edit self, date: Date, request: Appointment, now: Now) {
+  require request.stylist < @stylists.size
+  claim keeps_bookings(old self, self, now, none)
+  claim if succeeds {
+    is_booked(self, date, request) and adds_up(old self, self, none, date)
+  }
+
+  claim if succeeds { (date, request.start()) >= (now.date, now.minute) }
 
   @days[date] = Frozen.of(@offer(date, request, now))
 }
 
-spec fn is_as_told(promised: Appointment, booked: Appointment) -> Bool {
-  booked.client == promised.client
-    and booked.stylist == promised.stylist
-    and booked.times[0] == promised.times[0]
-}
-
 pub fn Salon.cancel(edit self, date: Date, index: Size, now: Now) {
+  claim keeps_bookings(old self, self, now, (date, index))
+  claim adds_up(old self, self, (date, index), none)
+
   @days[date] = Frozen.of(planner.remove(@day(date), index, @floor(date, now)))
 }
 
 // Returns the book without an appointment that's about to move. To finish the move, book it there.
 pub fn Salon.lifted(self, date: Date, index: Size, now: Now) -> Salon {
+  claim if succeeds { keeps_bookings(self, result, now, (date, index)) }
+  claim if succeeds { adds_up(self, result, (date, index), none) }
+
+  // It can move exactly until it has begun.
+  claim @days.get(date) is some(booked)
+    and booked.appointments.get(index) is some(leaving)
+    and succeeds == ((date, leaving.start()) >= (now.date, now.minute))
+
   day = @day(date)
   moving = day.appointments[index]
   if moving.start() < @floor(date, now).now {
@@ -163,6 +198,9 @@ pub fn Salon.lifted(self, date: Date, index: Size, now: Now) -> Salon {
 }
 
 pub fn Salon.set_room(edit self, chairs: Size, basins: Size, now: Now) {
+  claim keeps_bookings(old self, self, now, none) and adds_up(old self, self, none, none)
+  claim if succeeds { @chairs == chairs and @basins == basins } else { identical(self, old self) }
+
   var days = copy @days
   for date, day in @days {
     if date < now.date { continue }
@@ -179,6 +217,7 @@ pub fn Salon.set_room(edit self, chairs: Size, basins: Size, now: Now) {
 // The next unused id adds a stylist.
 pub fn Salon.set_stylist(edit self, id: StylistId, stylist: Stylist, now: Now) {
   require id <= @stylists.size
+  claim keeps_bookings(old self, self, now, none) and adds_up(old self, self, none, none)
 
   for other_id, other in @stylists {
     if other_id != id and unicode.name_key(other.name) == unicode.name_key(stylist.name) {
