@@ -6,7 +6,7 @@ import ./day { Day }
 import ./desk { Desk }
 import ./lanes { Cursor }
 import ./openings
-import ./salon { Salon, Slot, adds_up, is_booked, keeps_bookings }
+import ./salon { Salon, Slot, adds_up, can_serve_all, is_booked, keeps_bookings }
 import ./service { Service }
 import ./widgets
 
@@ -29,6 +29,7 @@ pub fn Caller.rest_of_book(self, desk: Desk) -> Salon {
 // The book as it would be if the caller took this time on the open day.
 pub fn Caller.booked(self, desk: Desk, request: Appointment) -> Salon {
   claim if succeeds { keeps_bookings(desk.salon, result, desk.now, @giving_up) }
+  claim if succeeds and can_serve_all(desk.salon, desk.now) { can_serve_all(result, desk.now) }
 
   // The caller ends up with the new time, and not with both or neither.
   claim if succeeds { is_booked(result, desk.date, request) }

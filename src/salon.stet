@@ -37,6 +37,8 @@ pub fn Salon.new(
   stylists: [Stylist],
   menu: [Frozen<Service>],
 ) -> Salon {
+  claim every now: Now { can_serve_all(result, now) }
+
   Salon { chairs, basins, stylists, menu }
 }
 
@@ -51,21 +53,29 @@ pub fn Salon.floor(self, date: Date, now: Now) -> Floor {
   }
 }
 
-// Unless it's over, the appointment lies within its stylist's hours, and in seats that exist.
-spec fn can_serve(salon: Salon, date: Date, booked: Appointment, now: Now) -> Bool {
-  minute = now.minute_on(date)
-  is_in_hours = booked.stylist < salon.stylists.size
-    and salon.stylists[booked.stylist].shift_on(date) is some(shift)
-    and shift.start <= booked.start()
-    and booked.end() <= shift.end
-  has_seats(salon.chairs, salon.basins, minute, booked) and (booked.end() <= minute or is_in_hours)
-}
-
-// This can't be a claim on Salon, since seats and hours may be cut once their bookings are over.
+// Whatever isn't over yet is in seats that exist, and within its stylist's hours. This can't be a
+// claim on Salon, since seats and hours may be cut once their bookings are over.
 pub spec fn can_serve_all(salon: Salon, now: Now) -> Bool {
   every date, day in salon.days {
-    every booked in day.appointments { can_serve(salon, date, booked, now) }
+    every booked in day.appointments {
+      has_seats(salon.chairs, salon.basins, now.minute_on(date), booked)
+        and has_stylist(salon.stylists, date, now, booked)
+    }
   }
+}
+
+spec fn has_stylist(stylists: [Stylist], date: Date, now: Now, booked: Appointment) -> Bool {
+  is_in_hours = booked.stylist < stylists.size
+    and stylists[booked.stylist].shift_on(date) is some(shift)
+    and shift.start <= booked.start()
+    and booked.end() <= shift.end
+  booked.end() <= now.minute_on(date) or is_in_hours
+}
+
+// Each change keeps this rule too, so a book that the program has saved passes its next check.
+pub proof fn time_breaks_no_booking(salon: Salon, now: Now, later: Now) {
+  require can_serve_all(salon, now) and (now.date, now.minute) <= (later.date, later.minute)
+  claim can_serve_all(salon, later)
 }
 
 pub proof fn nobody_is_left_standing(salon: Salon, now: Now, date: Date, minute: Int) {
@@ -158,8 +168,9 @@ pub spec fn is_booked(salon: Salon, date: Date, request: Appointment) -> Bool {
 }
 
 pub fn Salon.book(edit self, date: Date, request: Appointment, now: Now) {
-  require request.stylist < @stylists.size
+  require request.stylist < @stylists.size and request.seats.all(seat => seat is none)
   claim keeps_bookings(old self, self, now, none)
+  claim if can_serve_all(old self, now) { can_serve_all(self, now) }
   claim if succeeds {
     is_booked(self, date, request) and adds_up(old self, self, none, date)
   }
@@ -172,6 +183,7 @@ pub fn Salon.book(edit self, date: Date, request: Appointment, now: Now) {
 pub fn Salon.cancel(edit self, date: Date, index: Size, now: Now) {
   claim keeps_bookings(old self, self, now, (date, index))
   claim adds_up(old self, self, (date, index), none)
+  claim if can_serve_all(old self, now) { can_serve_all(self, now) }
 
   @days[date] = Frozen.of(planner.remove(@day(date), index, @floor(date, now)))
 }
@@ -180,6 +192,7 @@ pub fn Salon.cancel(edit self, date: Date, index: Size, now: Now) {
 pub fn Salon.lifted(self, date: Date, index: Size, now: Now) -> Salon {
   claim if succeeds { keeps_bookings(self, result, now, (date, index)) }
   claim if succeeds { adds_up(self, result, (date, index), none) }
+  claim if succeeds and can_serve_all(self, now) { can_serve_all(result, now) }
 
   // It can move exactly until it has begun.
   claim @days.get(date) is some(booked)
@@ -199,10 +212,20 @@ pub fn Salon.lifted(self, date: Date, index: Size, now: Now) -> Salon {
 
 pub fn Salon.set_room(edit self, chairs: Size, basins: Size, now: Now) {
   claim keeps_bookings(old self, self, now, none) and adds_up(old self, self, none, none)
+  claim if can_serve_all(old self, now) { can_serve_all(self, now) }
   claim if succeeds { @chairs == chairs and @basins == basins } else { identical(self, old self) }
 
   var days = copy @days
   for date, day in @days {
+    invariant if can_serve_all(self, now) {
+      every other, planned in days {
+        every booked in planned.appointments {
+          has_stylist(@stylists, other, now, booked)
+            and (_rest.has(other) or has_seats(chairs, basins, now.minute_on(other), booked))
+        }
+      }
+    }
+
     if date < now.date { continue }
     refitted = planner.refit(day, Floor { ..@floor(date, now), chairs, basins }) catch reason {
       fail Refused { message: "{date_text(date)}: {@explain(reason, day.appointments)}" }
@@ -218,6 +241,7 @@ pub fn Salon.set_room(edit self, chairs: Size, basins: Size, now: Now) {
 pub fn Salon.set_stylist(edit self, id: StylistId, stylist: Stylist, now: Now) {
   require id <= @stylists.size
   claim keeps_bookings(old self, self, now, none) and adds_up(old self, self, none, none)
+  claim if can_serve_all(old self, now) { can_serve_all(self, now) }
 
   for other_id, other in @stylists {
     if other_id != id and unicode.name_key(other.name) == unicode.name_key(stylist.name) {
