@@ -4,7 +4,7 @@ import ./clock { Minute, Now }
 import ./day { Day }
 import ./floor { Floor }
 import ./lanes { Cursor, Zoom }
-import ./salon { Salon }
+import ./salon { Salon, Slot, can_serve_all, keeps_bookings }
 import ./storage
 
 pub type Notice = quiet | done(Text) | problem(Text)
@@ -32,8 +32,11 @@ pub fn Desk.new(folder: Path, take salon: Salon, now: Now) -> Desk {
   desk
 }
 
-// Saves a changed book, and only then shows it. Returns whether that worked.
-pub fn Desk.commit(edit self, salon: Salon, message: Str) -> Bool {
+// Saves a changed book, and only then shows it. Returns whether that worked. Every screen has to
+// prove that its change keeps the rules, and every booking but the one that's `leaving`.
+pub fn Desk.commit(edit self, salon: Salon, message: Str, leaving: Slot? = none) -> Bool {
+  proved require keeps_bookings(@salon, salon, @now, leaving)
+  proved require if can_serve_all(@salon, @now) { can_serve_all(salon, @now) }
   claim if result {
     storage.save(salon: salon) returned _ and identical(@salon, salon)
   }

@@ -27,6 +27,17 @@ data Options {
 
 Options is cli.Cli { folder as "FOLDER" }
 
+// No screen can write the book except by Desk.commit, which holds it to the rules.
+claim never uses storage.save except [Desk.commit]
+
+claim never uses files except [
+  files.read,
+  io.make_folders,
+  io.lock,
+  storage.save,
+  storage.save_sheets,
+]
+
 // How long the program has to finish after a signal such as SIGTERM.
 const time_to_stop = 5s
 

@@ -76,6 +76,9 @@ pub fn preview(desk: Desk, caller: Caller, request: Appointment?, choices: fn())
 
 // Returns whether it was booked. Either way, it leaves a notice.
 pub fn accept(edit desk: Desk, caller: Caller, request: Appointment) -> Bool {
+  claim if result { is_booked(desk.salon, desk.date, request) }
+  claim if not result { identical(desk.salon, old desk.salon) }
+
   salon = caller.booked(desk, request) catch refused {
     desk.notice = :problem(refused.message)
     return false
@@ -83,7 +86,7 @@ pub fn accept(edit desk: Desk, caller: Caller, request: Appointment) -> Bool {
 
   verb = if caller.giving_up is none { "Booked" } else { "Rebooked" }
   message = "{verb} {summary(desk, caller.others(desk), salon.day(desk.date))}"
-  if not desk.commit(salon, message) { return false }
+  if not desk.commit(salon, message, caller.giving_up) { return false }
   desk.cursor = Cursor.on(request)
   true
 }

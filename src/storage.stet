@@ -15,7 +15,11 @@ pub fn load(folder: Path, now: Now) -> Salon? {
   salon
 }
 
-pub fn save(folder: Path, salon: Salon) { io.save("{folder}/book.json", json.encode(salon)) }
+pub fn save(folder: Path, salon: Salon) {
+  claim if succeeds { io.save(_, json.encode(salon), _) returned _ }
+
+  io.save("{folder}/book.json", json.encode(salon))
+}
 
 // Returns where they went.
 pub fn save_sheets(folder: Path, date: Date, text: Str) -> Path {
