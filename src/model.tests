@@ -24,7 +24,8 @@ fn is_workable(visits: [Visit], floor: Floor) -> Bool {
   for visit in visits {
     for i, stage in visit.stages {
       for minute in visit.times[i]..visit.times[i + 1] {
-        if minute >= closing_time { return false }
+        shift = floor.shifts[visit.stylist] else return false
+        if minute < shift.start or minute >= shift.end { return false }
         if not stage.is_wait { heads.increment((minute, visit.stylist)) }
         if stage.place is :chair { heads.increment((minute, chairs)) }
         if stage.place is :basin { heads.increment((minute, basins)) }
@@ -67,8 +68,32 @@ fn can_all_fit(placed: [Visit], rest: [Visit], floor: Floor) -> Bool {
   })
 }
 
+// Each stylist and start that NOTES.md says to offer, in that order, given who else is booked.
+pub fn starts_that_fit(others: [Appointment], service: Service, floor: Floor) -> List<(Int, Int)> {
+  var starts = List<(Int, Int)>()
+  for stylist, shift in floor.shifts {
+    for start in floor.now..closing_time {
+      comes_free = others.any(other => other.stylist == stylist and other.times[1..].has(start))
+      is_first = start == floor.now or start == shift?.start
+      if not (start % 5 == 0 or is_first or comes_free) { continue }
+
+      // None of it has happened yet, which is all that `timings` asks of the later times.
+      times = List.filled(service.stages.size + 1, Int(start))
+      newcomer = Visit { stages: service.stages, stylist, times }
+      if can_all_fit([], others.map(visit_of) + [newcomer], floor) { starts.push((stylist, start)) }
+    }
+  }
+
+  starts
+}
+
+pub fn random_shift(edit rng: random.Rng) -> Span? {
+  if rng.below(6) == 0 { return none }
+  Span { start: rng.below(4), end: closing_time - rng.below(16) }
+}
+
 // A day of these has a queue for the basin, in which rinses have to swap their turns.
-fn random_color(edit rng: random.Rng) -> Frozen<Service> {
+pub fn random_color(edit rng: random.Rng) -> Frozen<Service> {
   shortest = 3 + rng.below(3)
   service_of("Color", [
     Stage.work("Apply", 1),
@@ -77,7 +102,7 @@ fn random_color(edit rng: random.Rng) -> Frozen<Service> {
   ])
 }
 
-fn random_service(edit rng: random.Rng) -> Frozen<Service> {
+pub fn random_service(edit rng: random.Rng) -> Frozen<Service> {
   var stages = List<Stage>()
   for i in 0..1 + 2 * rng.below(3) {
     (place, minutes) = (Place.all[rng.below(3)], 1 + rng.below(3))

@@ -1,6 +1,7 @@
 import random
 import ./clock { parse_span, time_text }
-import ./samples { at, color, cut, day_of, request, small_floor }
+import ./model
+import ./samples { at, color, cut, day_of, request, small_floor, times_of }
 import ./service { first_menu }
 
 fn one_stylist(chairs: Size = 2, now: Str = "0:00") -> Floor {
@@ -75,4 +76,59 @@ test "a large salon can be booked solid without the search giving up" {
   }
 
   expect day.appointments.size > 60
+}
+
+// Books each of an opening's starts, and expects the day that it makes to be as the opening says.
+fn expect_as_listed(opening: Opening, day: Day, service: Frozen<Service>, floor: Floor) {
+  expect opening.starts.is_sorted()
+  for start in opening.starts {
+    plan = planner.add(day, request("New", service, opening.stylist, time_text(start)), floor)
+    count = day.appointments.size
+    (others, added) = (plan.appointments[..count], plan.appointments[count])
+    expect opening.slides_others == (others.map(times_of) != day.appointments.map(times_of))
+
+    lane = others.filter(other => other.stylist == opening.stylist)
+    hosts = lane.filter(other => is_waiting(other, start)).map(other => other.client)
+    guests = lane.filter(other => is_waiting(added, other.start())).map(other => other.client)
+    expect match opening.fit {
+      :inside(client) => hosts.has(client)
+      :around(client) => guests.has(client)
+      :alone => hosts.is_empty() and guests.is_empty()
+    }
+  }
+}
+
+fn is_waiting(booked: Appointment, minute: Minute) -> Bool {
+  booked.steps().any(step => step.is_wait and step.span.has(minute))
+}
+
+test "the list has exactly the starts that the model can fit, and describes them truly" (
+  seed: u64,
+) {
+  var rng = random.new(seed), day = Day()
+  shifts = List.filled_by(3, _ => model.random_shift(edit rng))
+  var floor = Floor { chairs: 1 + rng.below(3), basins: 1 + rng.below(2), shifts, now: 0 }
+  for turn in 0..7 {
+    floor.now += rng.below(3)
+    service = if rng.below(2) == 0 {
+      model.random_color(edit rng)
+    } else {
+      model.random_service(edit rng)
+    }
+
+    offered = find(day, service, floor)
+    starts = offered.found.flat_map(opening => {
+      opening.starts.map(start => (Int(opening.stylist), Int(start)))
+    })
+
+    expect starts.sorted() == model.starts_that_fit(day.appointments, service, floor)
+    expect offered.undecided == 0
+    expect offered.found.map(opening => (opening.fit is :alone, opening.starts[0])).is_sorted()
+    for opening in offered.found { expect_as_listed(opening, day, service, floor) }
+
+    // Early starts crowd the day the most.
+    chosen = rng.choice(offered.found.first_items(4)) else continue
+    start = time_text(chosen.starts[0])
+    day = planner.add(day, request("Client {turn}", service, chosen.stylist, start), floor)
+  }
 }
