@@ -1,5 +1,9 @@
+import random
 import system { FakeDisk }
-import ./samples { color, maya, on_friday, request }
+import ./clock { Now }
+import ./model
+import ./salon { Salon, Stylist }
+import ./samples { color, friday, maya, on_friday, request, saturday }
 import ./storage
 import ./typist { Typist, down, escape, left, right }
 
@@ -44,4 +48,88 @@ test "a booking that can't be saved isn't made" {
   Fs.free_bytes = 0
   typist.sees("bBo\r\r", "Not saved")
   expect typist.app.desk.day().appointments.size == 1
+}
+
+// Lists the caller's openings on the open day, compares them with the model's, and books one.
+fn serve(edit desk: Desk, caller: Caller, only_waits: Bool, edit rng: random.Rng) {
+  // In a move, stylists come free at new times, since the rinses that had made way come forward.
+  rest = caller.rest_of_book(desk).day(desk.date)
+  others = rest.appointments
+  var expected = List<(Int, Int)>()
+  for (stylist, start) in model.starts_that_fit(others, caller.service, desk.floor()) {
+    day = caller.booked(desk, caller.request(stylist, start)).day(desk.date)
+    added = day.appointments[others.size]
+    is_nested = day.appointments[..others.size].any(other => {
+      other.stylist == stylist and other.start() < added.end() and start < other.end()
+    })
+
+    if is_nested or not only_waits { expected.push((stylist, start)) }
+  }
+
+  starts = Listing(desk, caller, only_waits).found.flat_map(opening => {
+    opening.starts.map(start => (Int(opening.stylist), Int(start)))
+  })
+
+  expect starts.sorted() == expected
+  (stylist, start) = rng.choice(starts.first_items(6)) else return
+  expect offer.accept(edit desk, caller, caller.request(stylist, start))
+}
+
+// Changes the seats or somebody's hours, unless that's refused.
+fn rearrange(edit desk: Desk, edit rng: random.Rng) {
+  var salon = copy desk.salon
+  if rng.below(2) == 0 {
+    salon.set_room(rng.below(4), rng.below(3), desk.now) catch _ { return }
+  } else {
+    id = rng.below(3)
+    salon.set_stylist(id, random_stylist(id, edit rng), desk.now) catch _ { return }
+  }
+
+  expect desk.commit(salon, "Saved.")
+}
+
+fn random_stylist(id: Int, edit rng: random.Rng) -> Stylist {
+  var stylist = Stylist { name: "Stylist {id}", hours: [none; 7] }
+  for edit shift in stylist.hours { shift = model.random_shift(edit rng) }
+  stylist
+}
+
+// Nests or reschedules one of the open day's appointments, or cancels it if it has begun.
+fn change_one(edit desk: Desk, edit rng: random.Rng) {
+  day = desk.day()
+  if day.appointments.is_empty() { return }
+  index = rng.below(day.appointments.size)
+  caller = Caller.of_booked(desk, index)
+  if day.appointments[index].start() < desk.floor().now {
+    var salon = copy desk.salon
+    salon.cancel(desk.date, index, desk.now)
+    expect desk.commit(salon, "Canceled.", caller.giving_up)
+    return
+  }
+
+  desk.open_day([friday, saturday][rng.below(2)])
+  serve(edit desk, caller, rng.below(2) == 0, edit rng)
+}
+
+test "whatever changes, callers are offered just what fits, and the book reopens" (seed: u64) {
+  var rng = random.new(seed)
+  salon = Salon(3, 2, List.filled_by(3, id => random_stylist(id, edit rng)), [])
+  var desk = Desk(".", salon, on_friday("0:00"))
+  storage.save(".", salon)
+  for turn in 0..30 {
+    desk.now.minute += rng.below(2)
+    if turn == 20 { desk.now = Now { date: saturday, minute: 0 } }
+    desk.open_day(if rng.below(4) == 0 { [friday, saturday][rng.below(2)] } else { desk.now.date })
+    match rng.below(4) {
+      0 => rearrange(edit desk, edit rng)
+      // The model is too slow for a longer day.
+      1 | 2 if desk.day().appointments.size < 6 => {
+        caller = Caller { client: "Client {turn}", service: model.random_service(edit rng) }
+        serve(edit desk, caller, false, edit rng)
+      }
+      else => change_one(edit desk, edit rng)
+    }
+
+    expect storage.load(".", desk.now) == desk.salon
+  }
 }

@@ -19,11 +19,12 @@ fn visit_of(appointment: Appointment) -> Visit {
   Visit { stages: appointment.service.stages, stylist: appointment.stylist, times }
 }
 
-fn is_workable(visits: [Visit], floor: Floor) -> Bool {
+// It looks at the minutes from `first` on.
+fn is_workable(visits: [Visit], floor: Floor, first: Int = 0) -> Bool {
   var heads = Map<(Int, Int), Int>()
   for visit in visits {
     for i, stage in visit.stages {
-      for minute in visit.times[i]..visit.times[i + 1] {
+      for minute in max(visit.times[i], first)..visit.times[i + 1] {
         shift = floor.shifts[visit.stylist] else return false
         if minute < shift.start or minute >= shift.end { return false }
         if not stage.is_wait { heads.increment((minute, visit.stylist)) }
@@ -60,11 +61,12 @@ fn timings(visit: Visit, now: Int) -> List<List<Int>> {
   found
 }
 
+// The past doesn't count, since the salon may have had other seats and hours then.
 fn can_all_fit(placed: [Visit], rest: [Visit], floor: Floor) -> Bool {
   next = rest.last() else return true
   timings(next, floor.now).any(times => {
     more = placed + [Visit { ..next, times }]
-    is_workable(more, floor) and can_all_fit(more, rest[..rest.size - 1], floor)
+    is_workable(more, floor, floor.now) and can_all_fit(more, rest[..rest.size - 1], floor)
   })
 }
 
