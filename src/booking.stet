@@ -130,7 +130,8 @@ fn opening_rows(desk: Desk, edit listing: Listing) {
   }
 
   if listing.found.is_empty() {
-    return ui.label("None on this day. Press ] to try the next.")
+    verdict = if listing.undecided > 0 { "No other start fits." } else { "None on this day." }
+    return ui.label("{verdict} Press ] to try the next day.")
   }
 
   row = ui.list("openings", listing.found.size, listing.row, height: :at_most(6), i => {

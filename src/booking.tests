@@ -1,9 +1,10 @@
 import random
 import system { FakeDisk }
-import ./clock { Now }
+import ./clock { Now, parse_span }
 import ./model
-import ./salon { Salon, Stylist }
-import ./samples { color, friday, maya, on_friday, request, saturday }
+import ./salon { Refused, Salon, Stylist }
+import ./samples { color, friday, maya, on_friday, request, saturday, service_of }
+import ./service { Stage }
 import ./storage
 import ./typist { Typist, down, escape, left, right }
 
@@ -48,6 +49,30 @@ test "a booking that can't be saved isn't made" {
   Fs.free_bytes = 0
   typist.sees("bBo\r\r", "Not saved")
   expect typist.app.desk.day().appointments.size == 1
+}
+
+test "a day that's too tangled to search isn't called full" {
+  // Twelve rinses fill the basin until closing time, and could take their turns in any order.
+  tint = service_of("Tint", [
+    Stage.work("Apply", 5, :lounge),
+    Stage.wait("Develop", 5, 60, :lounge),
+    Stage.work("Rinse", 1, :basin),
+  ])
+
+  stylists = List.filled_by(13, id => Stylist { name: "S{id}", hours: [parse_span("9-9:22"); 7] })
+  var salon = Salon(0, 1, stylists, [tint]), typist = Typist([])
+  for id in 0..12 {
+    salon.book(friday, request("Ann", tint, id, "9:00"), typist.now)
+  }
+
+  typist.app.desk = Desk(".", salon, typist.now)
+
+  typist.sees("b\r", "Left out, as too tangled to check: ")
+  expect typist.screen.contains("No other start fits.")
+  expect not typist.screen.contains("None on this day")
+  expect salon.book(friday, request("Bo", tint, 12, "9:00"), typist.now) fails Refused {
+    message: "Too many rinses would have to move to tell whether that fits.",
+  }
 }
 
 // Lists the caller's openings on the open day, compares them with the model's, and books one.
