@@ -2,9 +2,9 @@
 import json
 import extra/tui
 import server/scenarios {
-  HostProcess, becomes_true, power_loss, read_file, run_command, start_command, write_file,
+  HostProcess, becomes_true, power_loss, read_file, run_command, start_command, wait, write_file,
 }
-import ./samples { color, friday, maya, request, salon_with }
+import ./samples { at, color, friday, maya, request, salon_with }
 
 fn screen(app: HostProcess) -> Text {
   var pane = tui.Pane.new(80, 24, 0)
@@ -91,6 +91,22 @@ test "a book whose chairs were cut by hand is neither opened nor printed" with s
     }
 
     expect read_file("shop/book.json") == edited
+  })
+}
+
+// A test's clock starts just after 9:00 UTC on Monday 1 March 2027.
+test "the clock is read in the salon's own time zone" {
+  far_west = zone.parse_posix("MART9:30") else panic("that's a time zone")
+  expect read_clock(far_west)
+    == Now { date: Date { year: 2027, month: 2, day: 28 }, minute: at("23:30") }
+}
+
+test "the clock runs on while the book is open" with scenarios {
+  scenarios.run(main, autostart: false, () => {
+    app = open_book()
+    wait(7m)
+    expect shows(app, "waMaya\r\x1bbAnn\r\r", "Booked Ann with Maya, 9:07-9:27.")
+    app.signal(:kill)
   })
 }
 
