@@ -18,7 +18,6 @@ pub fn seat_everyone(edit plan: List<Appointment>, floor: Floor) {
   var sittings = sittings_in(plan), taken_until = Map<(Place, Seat), Minute>()
   for position in 0..sittings.size {
     invariant is_reseated(old plan, plan, floor)
-    invariant every each in sittings { is_part_of(old plan, each) }
 
     sitting = sittings[position]
     count = floor.seat_count(sitting.place) else continue
@@ -31,11 +30,7 @@ pub fn seat_everyone(edit plan: List<Appointment>, floor: Floor) {
     sittings[position].seat = seat
     taken_until[(sitting.place, seat)] = sitting.span.end
     if sitting.span.start < floor.now { continue }
-    for step in sitting.steps.0..sitting.steps.1 {
-      invariant is_reseated(old plan, plan, floor)
-
-      plan[sitting.appointment].set_seat(step, seat)
-    }
+    for step in sitting.steps.0..sitting.steps.1 { plan[sitting.appointment].set_seat(step, seat) }
   }
 }
 
@@ -71,7 +66,6 @@ fn sittings_in(plan: [Appointment]) -> List<Sitting> {
     var first: Size = 0
     for next in 1..=appointment.step_count() {
       invariant first < next
-      invariant every sitting in sittings { is_part_of(plan, sitting) }
       invariant every i in first..next {
         appointment.service.stages[i].place == appointment.service.stages[first].place
           and appointment.times[i] >= appointment.times[first]

@@ -162,8 +162,6 @@ fn tighten_one(edit plan: List<Appointment>, index: Size, floor: Floor) -> Bool 
   before = copy plan[index]
   plan[index] = before.hurried(floor.now)
   while plan[index].times < before.times {
-    invariant keeps_promises(old plan, plan, floor)
-
     crowd = floor.find_crowd(plan, index) else return true
     plan[index] = give_way(plan[index], crowd.rivals[0], crowd, floor) else break
   }

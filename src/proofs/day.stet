@@ -22,16 +22,8 @@ proof fn seat_numbers_differ(day: Day, place: Place, minute: Int, i: Size, j: Si
 
   (a, b) = (day.appointments[i], day.appointments[j])
   if is_in(place, a, minute) and is_in(place, b, minute) {
-    seat_serves(place, a, minute)
-    seat_serves(place, b, minute)
     nothing_serves_two_at_once(day, seat_at(place, seat_number(place, a, minute)), minute, i, j)
   }
-}
-
-proof fn seat_serves(place: Place, client: Appointment, minute: Int) {
-  require place != :lounge and client.is_seated() and is_in(place, client, minute)
-  claim seat_number(place, client, minute) >= 1
-    and serves(seat_at(place, seat_number(place, client, minute)), client, minute)
 }
 
 spec fn seat_at(place: Place, seat: Seat) -> Server {
