@@ -36,6 +36,8 @@ pub fn Caller.booked(self, desk: Desk, request: Appointment) -> Salon {
   claim if succeeds { adds_up(desk.salon, result, @giving_up, desk.date) }
 
   var salon = @rest_of_book(desk)
+
+  // allow(slow-guard): it only looks at the few stages of one request.
   salon.book(desk.date, request, desk.now)
   salon
 }
