@@ -4,6 +4,7 @@
 - Which start times are promised? Taken as the time at which each client's appointment begins. So an opening may slide another client's rinse inside its window, which changes when that client leaves. The offer says so before it's booked.
 - When has the color "gone on"? Taken as the minute when applying it ends. The window is the shortest and longest length of the wait that follows.
 - What should happen when a client is late, or work runs over? The book holds planned times, and takes them to have happened. A late client is canceled and booked again.
+- Should openings be tried at every minute? Taken as no, which keeps the list quick. But a color that would fit around a 9:32 cut only by starting at 9:02 isn't offered.
 
 ## Rules that must always hold
 1. A stylist, chair or basin never serves two clients in the same minute.
@@ -25,6 +26,8 @@
 - A client's seat number may change until they sit down, so print the sheets again after a change.
 - Changing or removing a service leaves its bookings as they were.
 - Hours, chairs and basins can't be cut while an unfinished appointment needs them.
+- A book is refused if a stage outside the lounge has no seat, a stage in the lounge has one, or a client changes seats without changing places.
+- A book's seats and hours are checked by the clock when it's opened. If that has been set back to before they were cut, the book may be refused until the clock is right.
 - A caller who gives no name is booked as Walk-in.
 - Times are 24-hour, by this machine's local clock. A clock change during a shift isn't allowed for.
 - Only one terminal can have a book open, though `--print` works meanwhile. A book that can't be read is left untouched.
