@@ -35,6 +35,13 @@ pub fn Caller.booked(self, desk: Desk, request: Appointment) -> Salon {
   claim if succeeds { is_booked(result, desk.date, request) }
   claim if succeeds { adds_up(desk.salon, result, @giving_up, desk.date) }
 
+  // Neither the new time nor the one that's given up has begun.
+  spec now = (desk.now.date, desk.now.minute)
+  claim if succeeds { (desk.date, request.start()) >= now }
+  claim if succeeds and @giving_up is some((date, index)) {
+    (date, desk.salon.day(date).appointments[index].start()) >= now
+  }
+
   var salon = @rest_of_book(desk)
 
   // allow(slow-guard): it only looks at the few stages of one request.
