@@ -41,10 +41,10 @@ test "a color can be wrapped around a cut that's already booked" {
   expect listed(day, color(), one_stylist()) == ["8:45 9:00 around Bo", "8:00 8:00", "10:00 11:30"]
 }
 
-test "a start that fits only between the listed minutes isn't offered" {
+test "a start that fits only between the round times is offered" {
   day = day_of([request("Bo", cut(45), 0, "9:32")])
   expect planner.add(day, request("Ann", color(), 0, "9:02"), one_stylist()) succeeds
-  expect listed(day, color(), one_stylist()) == ["8:00 8:00", "10:17 11:30"]
+  expect listed(day, color(), one_stylist()) == ["9:02 9:02 around Bo", "8:00 8:00", "10:17 11:30"]
 }
 
 test "today's openings begin at this minute" {
