@@ -95,7 +95,7 @@ fn serve(edit desk: Desk, caller: Caller, only_waits: Bool, edit rng: random.Rng
     opening.starts.map(start => (Int(opening.stylist), Int(start)))
   })
 
-  expect starts.sorted() == expected
+  model.expect_full_offer(starts, expected, others, desk.floor())
   (stylist, start) = rng.choice(starts.first_items(6)) else return
   expect offer.accept(edit desk, caller, caller.request(stylist, start))
 }

@@ -70,15 +70,11 @@ fn can_all_fit(placed: [Visit], rest: [Visit], floor: Floor) -> Bool {
   })
 }
 
-// Each stylist and start that NOTES.md says to offer, in that order, given who else is booked.
+// Each stylist and start that can be made to fit, in that order, given who else is booked.
 pub fn starts_that_fit(others: [Appointment], service: Service, floor: Floor) -> List<(Int, Int)> {
   var starts = List<(Int, Int)>()
-  for stylist, shift in floor.shifts {
+  for stylist in 0..floor.shifts.size {
     for start in floor.now..closing_time {
-      comes_free = others.any(other => other.stylist == stylist and other.times[1..].has(start))
-      is_first = start == floor.now or start == shift?.start
-      if not (start % 5 == 0 or is_first or comes_free) { continue }
-
       // None of it has happened yet, which is all that `timings` asks of the later times.
       times = List.filled(service.stages.size + 1, Int(start))
       newcomer = Visit { stages: service.stages, stylist, times }
@@ -87,6 +83,27 @@ pub fn starts_that_fit(others: [Appointment], service: Service, floor: Floor) ->
   }
 
   starts
+}
+
+// Only starts that fit are offered. One may be left out only if NOTES.md doesn't name its minute,
+// and if it's in an unbroken run with one that's offered, less than five minutes away.
+pub fn expect_full_offer(
+  offered: [(Int, Int)],
+  fitting: [(Int, Int)],
+  others: [Appointment],
+  floor: Floor,
+) {
+  expect offered.sorted() == fitting.filter(start => offered.has(start))
+  for (stylist, start) in fitting {
+    if offered.has((stylist, start)) { continue }
+    comes_free = others.any(other => other.stylist == stylist and other.times[1..].has(start))
+    is_first = start == floor.now or start == floor.shifts[stylist]?.start
+    expect not (start % 5 == 0 or is_first or comes_free)
+    expect any near in start - 4..=start + 4 {
+      offered.has((stylist, near))
+        and every minute in min(near, start)..max(near, start) { fitting.has((stylist, minute)) }
+    }
+  }
 }
 
 pub fn random_shift(edit rng: random.Rng) -> Span? {

@@ -108,9 +108,7 @@ fn is_waiting(booked: Appointment, minute: Minute) -> Bool {
   booked.steps().any(step => step.is_wait and step.span.has(minute))
 }
 
-test "the list has exactly the starts that the model can fit, and describes them truly" (
-  seed: u64,
-) {
+test "the list has exactly the gaps that the model can fill, and describes them truly" (seed: u64) {
   var rng = random.new(seed), day = Day()
   shifts = List.filled_by(3, _ => model.random_shift(edit rng))
   var floor = Floor { chairs: 1 + rng.below(3), basins: 1 + rng.below(2), shifts, now: 0 }
@@ -127,7 +125,8 @@ test "the list has exactly the starts that the model can fit, and describes them
       opening.starts.map(start => (Int(opening.stylist), Int(start)))
     })
 
-    expect starts.sorted() == model.starts_that_fit(day.appointments, service, floor)
+    fitting = model.starts_that_fit(day.appointments, service, floor)
+    model.expect_full_offer(starts, fitting, day.appointments, floor)
     expect offered.undecided == 0
     expect offered.found.map(opening => (opening.fit is :alone, opening.starts[0])).is_sorted()
     for opening in offered.found { expect_as_listed(opening, day, service, floor) }
