@@ -4,7 +4,6 @@
 - Which start times are promised? Taken as the time at which each client's appointment begins. So an opening may slide another client's rinse inside its window, which changes when that client leaves. The offer says so before it's booked.
 - When has the color "gone on"? Taken as the minute when applying it ends. The window is the shortest and longest length of the wait that follows.
 - What should happen when a client is late, or work runs over? The book holds planned times, and takes them to have happened. A late client is canceled and booked again.
-- Should openings be tried at every minute? Taken as no, which keeps the list quick. But a color that would fit around a 9:32 cut only by starting at 9:02 isn't offered.
 
 ## Rules that must always hold
 1. A stylist, chair or basin never serves two clients in the same minute.
@@ -20,7 +19,7 @@
 - A waiting client keeps their chair or basin, unless the stage is in the lounge, which has no limit. Their chair is free while they're at a basin.
 - A stylist has at most one shift for each weekday. To block out lunch or a holiday, book a service whose work is in the lounge.
 - Stylists aren't removed. One with no hours has a lane only on the days when they had clients.
-- Openings start on every fifth minute, at the start of a shift, at the present minute, and whenever one of that stylist's stages ends.
+- Openings start on every fifth minute, at the start of a shift, at the present minute, and whenever one of that stylist's stages ends. A gap too narrow for any of those is offered at its first minute.
 - Waits are kept short. A rinse that made way for an appointment comes forward again when that one leaves.
 - An appointment that has begun can be canceled, but not moved.
 - A client's seat number may change until they sit down, so print the sheets again after a change.

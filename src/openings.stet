@@ -1,6 +1,6 @@
 // Finds the times that can be offered to a caller.
 import ./appointment { Appointment, StylistId }
-import ./clock { Minute }
+import ./clock { Minute, minutes_per_day }
 import ./day { Day }
 import ./floor { Floor }
 import ./planner
@@ -38,8 +38,10 @@ fn Openings.add_lane(
   stylist: StylistId,
   floor: Floor,
 ) {
-  var run: (Fit, Bool)? = none
-  for start in starts_to_try(day, stylist, floor) {
+  shift = floor.shifts[stylist] else return
+  first = max(shift.start, floor.now)
+  var lane = List<Opening>(), run: (Fit, Bool)? = none
+  for start in first..shift.end {
     previous = run.take()
     request = Appointment("", service, stylist, start) else break
     plan = planner.add(day, request, floor) catch refusal {
@@ -54,27 +56,29 @@ fn Openings.add_lane(
     slides_others = not slides(day, plan).is_empty()
     run = (fit, slides_others)
     if run == previous {
-      @found[@found.size - 1].starts.push(start)
+      lane[lane.size - 1].starts.push(start)
     } else {
-      @found.push(Opening { stylist, starts: [start], fit, slides_others })
+      lane.push(Opening { stylist, starts: [start], fit, slides_others })
     }
   }
+
+  handy = handy_starts(day, stylist, first)
+  for opening in lane { @found.push(opening.thinned(handy)) }
 }
 
-// The round times, this very minute for a walk-in, and each minute when the stylist comes free.
-fn starts_to_try(day: Day, stylist: StylistId, floor: Floor) -> List<Minute> {
-  shift = floor.shifts[stylist] else return []
+// The round times, the first minute that's open, and each minute when the stylist comes free.
+fn handy_starts(day: Day, stylist: StylistId, first: Minute) -> Set<Minute> {
   lane = day.appointments.filter(appointment => appointment.stylist == stylist)
-  step_ends = Set.of(lane.flat_map(appointment => copy appointment.times[1..]))
-  first = max(shift.start, floor.now)
-  var starts = List<Minute>()
-  for minute in first..shift.end {
-    if minute == first or minute % minutes_between_starts == 0 or step_ends.has(minute) {
-      starts.push(minute)
-    }
-  }
-
+  var starts = Set.of(lane.flat_map(appointment => copy appointment.times[1..]))
+  starts.add(first)
+  for minute in 0..minutes_per_day by minutes_between_starts { starts.add(minute) }
   starts
+}
+
+// Keeps just the handy starts, or the first if the opening is too narrow to have one.
+fn Opening.thinned(self, handy: Set<Minute>) -> Opening {
+  starts = @starts.filter(start => handy.has(start))
+  Opening { ..self, starts: if starts.is_empty() { [@starts[0]] } else { starts } }
 }
 
 fn fit_of(newcomer: Appointment, others: [Appointment]) -> Fit {
