@@ -44,6 +44,19 @@ test "rescheduling starts from the booked time, and can change the day" {
   expect typist.counts() == [1, 1]
 }
 
+test "a move to another day says which rinse it frees on the day that it leaves" {
+  var typist = nested()
+  freed = "9:00-9:40. On Friday 8 January 2027, Ann: Rinse at"
+  typist.sees("r]", "Bo with Maya, {freed}")
+  typist.sees("\r", "Rebooked Bo with Maya, {freed}")
+}
+
+test "a reschedule's list marks the openings that slide a rinse from where it is now" {
+  var typist = nested()
+  typist.sees("r", "Jo             9:00 to 12:20  free time  (slides a rinse)")
+  typist.sees("", "Maya           9:30           inside Ann's wait     ")
+}
+
 test "an appointment that has begun can't move, even if its screen was already open" {
   key = each("m", "n", "r")
   var typist = nested()
