@@ -91,13 +91,41 @@ fn serve(edit desk: Desk, caller: Caller, only_waits: Bool, edit rng: random.Rng
     if is_nested or not only_waits { expected.push((stylist, start)) }
   }
 
-  starts = Listing(desk, caller, only_waits).found.flat_map(opening => {
+  found = Listing(desk, caller, only_waits).found
+  for opening in found {
+    for start in opening.starts {
+      salon = caller.booked(desk, caller.request(opening.stylist, start))
+      expect opening.slides_others == (retimed(desk.salon, salon, desk.date, caller).size > 0)
+    }
+  }
+
+  starts = found.flat_map(opening => {
     opening.starts.map(start => (Int(opening.stylist), Int(start)))
   })
 
   model.expect_full_offer(starts, expected, others, desk.floor())
   (stylist, start) = rng.choice(starts.first_items(6)) else return
-  expect offer.accept(edit desk, caller, caller.request(stylist, start))
+  accept_and_check_notice(edit desk, caller, caller.request(stylist, start))
+}
+
+// The notice names just the clients whose times have changed, whichever day they're on.
+fn accept_and_check_notice(edit desk: Desk, caller: Caller, wanted: Appointment) {
+  was = copy desk.salon
+  expect offer.accept(edit desk, caller, wanted)
+  :done(notice) = desk.notice else panic("a booking leaves a notice")
+  for date in [friday, saturday] {
+    clients = was.day(date).appointments.map(booked => booked.client)
+    named = clients.filter(client => notice.contains("{client}: "))
+    expect named == retimed(was, desk.salon, date, caller)
+  }
+}
+
+// The clients, apart from the caller, who have a stage at a new time. No two share a name.
+fn retimed(was: Salon, changed: Salon, date: Date, caller: Caller) -> List<Text> {
+  times = Map.of(changed.day(date).appointments, booked => (booked.client, booked.times))
+  was.day(date).appointments
+    .filter(booked => booked.client != caller.client and times[booked.client] != booked.times)
+    .map(booked => booked.client)
 }
 
 // Changes the seats or somebody's hours, unless that's refused.
