@@ -1,7 +1,7 @@
 // Shows what an appointment would do to the day, and books it if the owner agrees.
 import extra/term_ui as ui
 import ./appointment { Appointment, StylistId }
-import ./clock { Minute, time_text }
+import ./clock { Minute, date_text, time_text }
 import ./day { Day }
 import ./desk { Desk }
 import ./lanes { Cursor }
@@ -70,8 +70,9 @@ pub fn preview(desk: Desk, caller: Caller, request: Appointment?, choices: fn())
   var day = desk.day(), cursor = desk.cursor, verdict = (Text(), widgets.good)
   if request is some(wanted) {
     {
-      (day, cursor) = (caller.booked(desk, wanted).day(desk.date), Cursor.on(wanted))
-      verdict.0 = summary(desk, caller.others(desk), day)
+      salon = caller.booked(desk, wanted)
+      (day, cursor) = (salon.day(desk.date), Cursor.on(wanted))
+      verdict.0 = summary(desk, caller, salon)
     } catch refused {
       verdict = (refused.message, widgets.bad)
     }
@@ -94,16 +95,27 @@ pub fn accept(edit desk: Desk, caller: Caller, request: Appointment) -> Bool {
   }
 
   verb = if caller.giving_up is none { "Booked" } else { "Rebooked" }
-  message = "{verb} {summary(desk, caller.others(desk), salon.day(desk.date))}"
+  message = "{verb} {summary(desk, caller, salon)}"
   if not desk.commit(salon, message, caller.giving_up) { return false }
   desk.cursor = Cursor.on(request)
   true
 }
 
-fn summary(desk: Desk, before: Day, plan: Day) -> Text {
+// `changed` is the book with the caller in it.
+fn summary(desk: Desk, caller: Caller, changed: Salon) -> Text {
+  (before, plan) = (caller.others(desk), changed.day(desk.date))
   added = plan.appointments[before.appointments.size]
   stylist = desk.salon.stylists[added.stylist]
   "{added.client} with {stylist.name}, {added.span().text()}.{slides_text(before, plan)}"
+    + slides_left_behind(desk, caller, changed)
+}
+
+// A move to another day can bring rinses forward on the day that it leaves.
+fn slides_left_behind(desk: Desk, caller: Caller, changed: Salon) -> Text {
+  (date, index) = caller.giving_up else return ""
+  if date == desk.date { return "" }
+  slides = slides_text(desk.salon.day(date).without(index), changed.day(date))
+  if slides.is_empty() { "" } else { " On {date_text(date)},{slides}" }
 }
 
 pub fn slides_text(before: Day, after: Day) -> Text {
