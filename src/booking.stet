@@ -53,7 +53,8 @@ pub type Listing {
 }
 
 fn Listing.new(desk: Desk, caller: Caller, only_waits: Bool) -> Listing {
-  all = openings.find(caller.rest_of_book(desk).day(desk.date), caller.service, desk.floor())
+  day = caller.rest_of_book(desk).day(desk.date)
+  all = openings.find(day, caller.service, desk.floor(), as_booked: caller.others(desk))
   found = all.found.filter(opening => not (only_waits and opening.fit is :alone))
   Listing { caller, only_waits, date: desk.date, found, undecided: all.undecided }
 }

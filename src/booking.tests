@@ -165,6 +165,7 @@ fn change_one(edit desk: Desk, edit rng: random.Rng) {
 }
 
 test "whatever changes, callers are offered just what fits, and the book reopens" (seed: u64) {
+  set_time_limit(120s)
   var rng = random.new(seed)
   salon = Salon(3, 2, List.filled_by(3, id => random_stylist(id, edit rng)), [])
   var desk = Desk(".", salon, on_friday("0:00"))

@@ -50,7 +50,7 @@ pub fn Caller.booked(self, desk: Desk, request: Appointment) -> Salon {
 }
 
 // Everybody else's appointments on the open day, as they stand.
-fn Caller.others(self, desk: Desk) -> Frozen<Day> {
+pub fn Caller.others(self, desk: Desk) -> Frozen<Day> {
   match @giving_up {
     some((date, index)) if date == desk.date => Frozen.of(desk.day().without(index))
     else => desk.day()

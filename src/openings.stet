@@ -23,10 +23,14 @@ pub data Opening { stylist: StylistId, starts: List<Minute>, fit: Fit, slides_ot
 // `undecided` counts the starts that were left out because the search gave up on them.
 pub data Openings { found: List<Opening> = [], undecided: Size = 0 }
 
-// The openings that fill a wait come first, and each group is in order of time.
-pub fn find(day: Day, service: Frozen<Service>, floor: Floor) -> Openings {
+// The openings that fill a wait come first, and each group is in order of time. In a move, rinses
+// in `day` have already come forward, so slides are measured from the same clients `as_booked`.
+pub fn find(day: Day, service: Frozen<Service>, floor: Floor, as_booked: Day? = none) -> Openings {
   var openings = Openings {}
-  for stylist in 0..floor.shifts.size { openings.add_lane(day, service, stylist, floor) }
+  for stylist in 0..floor.shifts.size {
+    openings.add_lane(day, as_booked else day, service, stylist, floor)
+  }
+
   openings.found.sort_by(opening => (opening.fit is :alone, opening.starts[0]))
   openings
 }
@@ -34,6 +38,7 @@ pub fn find(day: Day, service: Frozen<Service>, floor: Floor) -> Openings {
 fn Openings.add_lane(
   edit self,
   day: Day,
+  as_booked: Day,
   service: Frozen<Service>,
   stylist: StylistId,
   floor: Floor,
@@ -53,7 +58,7 @@ fn Openings.add_lane(
       plan.appointments[day.appointments.size],
       plan.appointments[..day.appointments.size],
     )
-    slides_others = not slides(day, plan).is_empty()
+    slides_others = not slides(as_booked, plan).is_empty()
     run = (fit, slides_others)
     if run == previous {
       lane[lane.size - 1].starts.push(start)
