@@ -129,3 +129,22 @@ test "a crash or a bad disk never loses a booking that the screen has confirmed"
     expect bookings_in_file() == 2 or (bookings_in_file() == 1 and not is_confirmed)
   })
 }
+
+// Ann is booked for next Monday.
+fn open_book_with_ann() -> HostProcess {
+  write_file("shop/book.json", json.encode(with_ann()).replace("2027-01-08", "2027-03-08"))
+  open_book()
+}
+
+test "a move that's reported as not saved isn't left in the file" with scenarios {
+  scenarios.run(main, autostart: false, () => {
+    app = open_book_with_ann()
+    before = read_file("shop/book.json")
+
+    // The second sync is the folder's, which comes after the new file has replaced the old.
+    faults = "error(Disk.sync_yielding, 2, failed(other)), late_power_loss(after_failed_sync, 1)"
+    expect simulate(replay: faults, () => shows(app, "}r]\r", "Not saved"))
+    expect read_file("shop/book.json") == before
+    app.signal(:kill)
+  })
+}
