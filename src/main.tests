@@ -148,3 +148,26 @@ test "a move that's reported as not saved isn't left in the file" with scenarios
     app.signal(:kill)
   })
 }
+
+test "whatever the change and the fault, the file agrees with what the screen said" with scenarios {
+  set_time_limit(120s)
+  (keys, confirmation) = each(
+    ("bBo\r\r", "Booked Bo"),
+    ("m\r", "Rebooked Ann"),
+    ("xy", "Canceled Ann"),
+    ("c0\r", "Saved."),
+    ("waKim\r", "Saved."),
+    ("sxy", "Removed Cut"),
+  )
+  scenarios.run(main, autostart: false, () => {
+    app = open_book_with_ann()
+    before = read_file("shop/book.json")
+    (is_confirmed, is_refused) = simulate(() => {
+      (shows(app, "}" + keys, confirmation), screen(app).contains("Not saved"))
+    })
+
+    app.signal(:kill)
+    if is_confirmed { expect read_file("shop/book.json") != before }
+    if is_refused { expect read_file("shop/book.json") == before }
+  })
+}
