@@ -12,7 +12,7 @@
 4. Making room never rewrites what has already happened today.
 5. Nobody is booked outside their stylist's hours, or into a chair or basin that the salon doesn't have.
 6. A caller isn't told that a time is full when it could be made to fit.
-7. A change that the screen shows as done has been saved.
+7. A change that the screen shows as done has been saved, and one that it shows as not saved isn't in the file. If a failing disk leaves that in doubt, the screen says so.
 
 ## Other rules
 - A service begins and ends with work, has no two waits in a row, and fits in one day. One stylist does all of it.

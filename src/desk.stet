@@ -45,6 +45,12 @@ pub fn Desk.commit(edit self, salon: Salon, message: Str, leaving: Slot? = none)
 
   storage.save(@folder, salon) catch e {
     @notice = :problem("Not saved: {e}")
+    if storage.may_hold(@folder, salon) {
+      storage.save(@folder, @salon) catch _ {
+        @notice = :problem("Not done, but the file may show it until the next change is saved: {e}")
+      }
+    }
+
     return false
   }
 

@@ -149,6 +149,15 @@ test "a move that's reported as not saved isn't left in the file" with scenarios
   })
 }
 
+test "the screen says so if a failed save can't be taken back" with scenarios {
+  scenarios.run(main, autostart: false, () => {
+    app = open_book_with_ann()
+    faults = [2, 3].map(call => "error(Disk.sync_yielding, {call}, failed(other))").join(", ")
+    expect simulate(replay: faults, () => shows(app, "}r]\r", "Not done, but the file may show it"))
+    app.signal(:kill)
+  })
+}
+
 test "whatever the change and the fault, the file agrees with what the screen said" with scenarios {
   set_time_limit(120s)
   (keys, confirmation) = each(

@@ -21,6 +21,12 @@ pub fn save(folder: Path, salon: Salon) {
   io.save("{folder}/book.json", json.encode(salon))
 }
 
+// A save can fail after it has replaced the file, so this says whether the file may hold `salon`.
+pub fn may_hold(folder: Path, salon: Salon) -> Bool {
+  saved = io.read_text("{folder}/book.json") catch e { return e.reason is not :missing }
+  saved == json.encode(salon)
+}
+
 // Returns where they went.
 pub fn save_sheets(folder: Path, date: Date, text: Str) -> Path {
   io.make_folders("{folder}/sheets")
