@@ -42,3 +42,11 @@ test "a client is reseated when their chair goes, unless they're sitting in it" 
   typist.now = on_friday("9:30")
   typist.sees("\r", "chair 1")
 }
+
+test "callers can still be booked if the clock is set back to before a chair went" {
+  var typist = nested()
+  typist.now = on_friday("10:00")
+  typist.sees("c{clear}1\r", "Saved.")
+  typist.now = on_friday("9:29")
+  typist.sees("bCy\r\r", "Booked Cy with Maya, 10:30-11:00.")
+}
