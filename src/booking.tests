@@ -171,8 +171,8 @@ test "whatever changes, callers are offered just what fits, and the book reopens
   var desk = Desk(".", salon, on_friday("0:00"))
   storage.save(".", salon)
   for turn in 0..30 {
-    desk.now.minute += rng.below(2)
-    if turn == 20 { desk.now = Now { date: saturday, minute: 0 } }
+    desk.set_clock(Now { ..desk.now, minute: desk.now.minute + rng.below(2) })
+    if turn == 20 { desk.set_clock(Now { date: saturday, minute: 0 }) }
     desk.open_day(if rng.below(4) == 0 { [friday, saturday][rng.below(2)] } else { desk.now.date })
     match rng.below(4) {
       0 => rearrange(edit desk, edit rng)

@@ -12,14 +12,18 @@ pub type Notice = quiet | done(Text) | problem(Text)
 pub type Desk {
   pub readonly folder: Path,
   pub readonly salon: Salon,
-  pub now: Now,
+  pub readonly now: Now,
   pub readonly date: Date,
   pub cursor: Cursor,
   pub zoom: Zoom = 5,
   pub notice: Notice = :quiet,
 }
+  // The planner relies on this, so it has to hold whatever the screens or the clock do.
+  claim can_serve_all(@salon, @now)
 
 pub fn Desk.new(folder: Path, take salon: Salon, now: Now) -> Desk {
+  proved require can_serve_all(salon, now)
+
   var desk = Desk {
     folder,
     salon,
@@ -32,11 +36,13 @@ pub fn Desk.new(folder: Path, take salon: Salon, now: Now) -> Desk {
   desk
 }
 
+pub fn Desk.set_clock(edit self, now: Now) { @now = now }
+
 // Saves a changed book, and only then shows it. Returns whether that worked. Every screen has to
 // prove that its change keeps the rules, and every booking but the one that's `leaving`.
 pub fn Desk.commit(edit self, salon: Salon, message: Str, leaving: Slot? = none) -> Bool {
   proved require keeps_bookings(@salon, salon, @now, leaving)
-  proved require if can_serve_all(@salon, @now) { can_serve_all(salon, @now) }
+  proved require can_serve_all(salon, @now)
   claim if result {
     storage.save(salon: salon) returned _ and identical(@salon, salon)
   }

@@ -12,7 +12,7 @@ import zone { Zone }
 import extra/term_ui as ui
 import ./clock { Now }
 import ./desk { Desk }
-import ./salon { Refused, Salon }
+import ./salon { Refused, Salon, can_serve_all }
 import ./service
 import ./sheets
 import ./storage
@@ -47,6 +47,8 @@ fn read_clock(local: Zone) -> Now {
 }
 
 fn load(folder: Path, now: Now) -> Salon? {
+  claim if succeeds and result is some(loaded) { can_serve_all(loaded, now) }
+
   storage.load(folder, now) catch e {
     match e {
       Refused(refused) =>

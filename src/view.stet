@@ -27,7 +27,7 @@ pub data App { desk: Desk, screen: Screen = :board }
 pub fn show(edit app: App, now: Now) {
   edit desk = app.desk
   _ = ui.every("clock", 1s)
-  desk.now = now
+  desk.set_clock(now)
 
   // A notice stays until the next key.
   ui.intercept_keys(_ => {
