@@ -26,7 +26,7 @@
 - Changing or removing a service leaves its bookings as they were.
 - Hours, chairs and basins can't be cut while an unfinished appointment needs them.
 - A book is refused if a stage outside the lounge has no seat, a stage in the lounge has one, or a client changes seats without changing places.
-- A book's seats and hours are checked by the clock when it's opened. If that has been set back to before they were cut, the book may be refused until the clock is right.
+- If the clock is set back to when a booking needed seats or hours that have since been cut, an open book keeps its later time and says so. A closed one is refused until the clock has passed that booking.
 - A caller who gives no name is booked as Walk-in.
 - Times are 24-hour, by this machine's local clock. A clock change during a shift isn't allowed for.
 - Only one terminal can have a book open, though `--print` works meanwhile. A book that can't be read is left untouched.

@@ -36,7 +36,22 @@ pub fn Desk.new(folder: Path, take salon: Salon, now: Now) -> Desk {
   desk
 }
 
-pub fn Desk.set_clock(edit self, now: Now) { @now = now }
+// Follows the clock, unless it has gone back to a time that needs seats or hours which have gone.
+pub fn Desk.set_clock(edit self, now: Now) {
+  claim if can_serve_all(@salon, now) { @now == now } else { @now == old @now }
+
+  if (now.date, now.minute) < (@now.date, @now.minute) {
+    @salon.check(now) catch _ {
+      if @notice is :quiet {
+        @notice = :problem("The clock went back. The book is waiting for it.")
+      }
+
+      return
+    }
+  }
+
+  @now = now
+}
 
 // Saves a changed book, and only then shows it. Returns whether that worked. Every screen has to
 // prove that its change keeps the rules, and every booking but the one that's `leaving`.

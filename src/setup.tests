@@ -48,5 +48,9 @@ test "callers can still be booked if the clock is set back to before a chair wen
   typist.now = on_friday("10:00")
   typist.sees("c{clear}1\r", "Saved.")
   typist.now = on_friday("9:29")
+  typist.sees(right, "The clock went back.")
   typist.sees("bCy\r\r", "Booked Cy with Maya, 10:30-11:00.")
+  typist.now = on_friday("10:05")
+  typist.sees(right, "today 10:05")
+  expect not typist.screen.contains("The clock went back.")
 }
