@@ -59,7 +59,9 @@ pub fn Desk.commit(edit self, salon: Salon, message: Str, leaving: Slot? = none)
   proved require keeps_bookings(@salon, salon, @now, leaving)
   proved require can_serve_all(salon, @now)
   claim if result {
-    storage.save(salon: salon) returned _ and identical(@salon, salon)
+    storage.save(@folder, salon) returned _
+      and storage.save.calls.size == 1
+      and identical(@salon, salon)
   }
 
   claim if not result { identical(@salon, old @salon) }

@@ -243,6 +243,7 @@ pub fn Salon.set_stylist(edit self, id: StylistId, stylist: Stylist, now: Now) {
   claim keeps_bookings(old self, self, now, none) and adds_up(old self, self, none, none)
   claim if can_serve_all(old self, now) { can_serve_all(self, now) }
   claim every other, was in old @stylists { other == id or @stylists.get(other) == was }
+  claim if succeeds { @stylists.get(id) == stylist } else { identical(self, old self) }
 
   for other_id, other in @stylists {
     if other_id != id and unicode.name_key(other.name) == unicode.name_key(stylist.name) {

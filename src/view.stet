@@ -25,6 +25,9 @@ pub type Screen =
 pub data App { desk: Desk, screen: Screen = :board }
 
 pub fn show(edit app: App, now: Now) {
+  // A new Desk could hold any book, which would get around Desk.commit's rules.
+  claim never uses Desk.new
+
   edit desk = app.desk
   _ = ui.every("clock", 1s)
   desk.set_clock(now)
