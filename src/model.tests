@@ -137,6 +137,21 @@ pub fn random_service(edit rng: random.Rng) -> Frozen<Service> {
   service_of("Service", stages)
 }
 
+// Work may follow work, as a blow-dry follows a rinse.
+fn random_long_service(edit rng: random.Rng) -> Frozen<Service> {
+  var stages = List<Stage>()
+  for i in 0..1 + rng.below(4) {
+    if i > 0 and rng.below(3) > 0 {
+      shortest = 1 + rng.below(3)
+      stages.push(Stage.wait("Wait", shortest, shortest + rng.below(5), Place.all[rng.below(3)]))
+    }
+
+    stages.push(Stage.work("Work", 1 + rng.below(2), Place.all[rng.below(3)]))
+  }
+
+  service_of("Service", stages)
+}
+
 // Every seat exists, nobody gets up between two stages in one place, and nobody's past is reseated.
 fn expect_sound_seats(before: [Appointment], day: Day, floor: Floor) {
   for index, appointment in day.appointments {
@@ -186,4 +201,9 @@ test "a request is refused only if no timing at all could fit it" (seed: u64) {
 
 test "the same holds when everybody wants the basin" (seed: u64) {
   compare_with_model(seed, 8, random_color)
+}
+
+test "the same holds when one stage of work leads straight to another" (seed: u64) {
+  set_time_limit(120s)
+  compare_with_model(seed, 10, random_long_service)
 }
