@@ -4,6 +4,9 @@
 - Which start times are promised? Taken as the time at which each client's appointment begins. So an opening may slide another client's rinse inside its window, which changes when that client leaves. The offer says so before it's booked.
 - When has the color "gone on"? Taken as the minute when applying it ends. The window is the shortest and longest length of the wait that follows.
 - What should happen when a client is late, or work runs over? The book holds planned times, and takes them to have happened. A late client is canceled and booked again.
+- Should cutting seats or hours slide rinses to make room? Taken as no. So with two colors at 9:00, going from two basins to one is refused, though one basin could serve both.
+- Should a book that's left open overnight turn to the new day? Taken as no, so `b` and `p` act on yesterday until `t` is pressed.
+- Should a book whose bookings lack their seats or hours still open, so that they can be mended? Taken as no. But if seats or hours are cut while the clock is wrongly ahead, correcting the clock can lock the owner out, until book.json is edited or those bookings are over.
 
 ## Rules that must always hold
 1. A stylist, chair or basin never serves two clients in the same minute.
@@ -20,7 +23,8 @@
 - A stylist has at most one shift for each weekday. To block out lunch or a holiday, book a service whose work is in the lounge.
 - Stylists aren't removed. One with no hours has a lane only on the days when they had clients.
 - Openings start on every fifth minute, at the start of a shift, at the present minute, and whenever one of that stylist's stages ends. A gap too narrow for any of those is offered at its first minute.
-- Waits are kept short. A rinse that made way for an appointment comes forward again when that one leaves.
+- Waits are kept short. A rinse that made way for an appointment comes forward again when that one leaves, if nobody else has to move.
+- A stage that's due this very minute hasn't begun, so a walk-in can still slide that rinse.
 - An appointment that has begun can be canceled, but not moved.
 - A client's seat number may change until they sit down, so print the sheets again after a change.
 - Changing or removing a service leaves its bookings as they were.
