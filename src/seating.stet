@@ -66,6 +66,8 @@ fn sittings_in(plan: [Appointment]) -> List<Sitting> {
     var first: Size = 0
     for next in 1..=appointment.step_count() {
       invariant first < next
+
+      // The steps since `first` are one sitting, which is why each sitting is part of the plan.
       invariant every i in first..next {
         appointment.service.stages[i].place == appointment.service.stages[first].place
           and appointment.times[i] >= appointment.times[first]
