@@ -1,4 +1,5 @@
-import ./samples { color, cut, friday, maya, request, salon_with, sunday }
+import ./samples { color, cut, friday, maya, request, salon_with, service_of, sunday }
+import ./service { Place, Stage }
 
 test "a sheet follows the stylist's hands, and gives each rinse's window" {
   salon = salon_with([request("Ann", color(), maya, "9:00"), request("Bo", cut(), maya, "9:35")])
@@ -16,6 +17,18 @@ test "a sheet follows the stylist's hands, and gives each rinse's window" {
 
     """
   expect jos.ends_with("0 appointments, 0 min of work\n\n9:00-13:00  (free)\n")
+}
+
+test "a sheet says where a client goes to wait" {
+  (place, ending) = each((Place.chair, "then to chair 1"), (Place.lounge, "then to the lounge"))
+  treatment = service_of("Treatment", [
+    Stage.work("Wash", 10, :basin),
+    Stage.wait("Soak", 20, 30, place),
+    Stage.work("Rinse", 10, :basin),
+  ])
+
+  sheet = for_day(salon_with([request("Ann", treatment, maya, "9:00")]), friday)[0]
+  expect sheet.lines().has(" 9:00-9:10  Ann     Treatment: Wash  basin 1  {ending}")
 }
 
 expect for_day(salon_with([]), sunday) == ["Nobody works on Sunday 10 January 2027.\n"]
