@@ -138,7 +138,7 @@ pub fn random_service(edit rng: random.Rng) -> Frozen<Service> {
 }
 
 // Work may follow work, as a blow-dry follows a rinse.
-fn random_long_service(edit rng: random.Rng) -> Frozen<Service> {
+pub fn random_long_service(edit rng: random.Rng) -> Frozen<Service> {
   var stages = List<Stage>()
   for i in 0..1 + rng.below(4) {
     if i > 0 and rng.below(3) > 0 {

@@ -1,4 +1,6 @@
-import ./samples { color, cut, friday, maya, request, salon_with, service_of, sunday }
+import random
+import ./model
+import ./samples { color, cut, friday, maya, on_friday, request, salon_with, service_of, sunday }
 import ./service { Place, Stage }
 
 test "a sheet follows the stylist's hands, and gives each rinse's window" {
@@ -29,6 +31,39 @@ test "a sheet says where a client goes to wait" {
 
   sheet = for_day(salon_with([request("Ann", treatment, maya, "9:00")]), friday)[0]
   expect sheet.lines().has(" 9:00-9:10  Ann     Treatment: Wash  basin 1  {ending}")
+}
+
+// Returns the place that a sheet gives for this work, and any that it sends the client to next.
+fn read_places(sheet: Str, work: Span) -> (Text, Text?) {
+  line = sheet.lines().first_where(line => line.trim().starts_with(work.text()))
+    else panic("all work has a line")
+  (before, sent_to) = line.cut_text("then to ")
+  cells = before.split_text("  ").map(cell => cell.trim()).filter(cell => not cell.is_empty())
+  (cells[3], sent_to?.trim_prefix("the "))
+}
+
+test "the sheets alone put every client in their own seat, at every stage" (seed: u64) {
+  var rng = random.new(seed), salon = salon_with([])
+  salon.set_room(3, 2, on_friday("8:00"))
+  for _ in 0..12 {
+    start = "9:{rng.below(30).zero_pad(2)}"
+    wanted = request("Ann", model.random_long_service(edit rng), rng.below(2), start)
+    salon.book(friday, wanted, on_friday("8:00")) catch _ {}
+  }
+
+  sheets = for_day(salon, friday)
+  for booked in salon.day(friday).appointments {
+    steps = booked.steps()
+    for i, step in steps {
+      if step.is_wait { continue }
+      (seat, sent_to) = read_places(sheets[booked.stylist], step.span)
+      expect seat == step.seat_text() and sent_to != seat
+      match steps.get(i + 1) {
+        some(next) if next.is_wait => expect (sent_to else seat) == next.seat_text()
+        else => expect sent_to is none
+      }
+    }
+  }
 }
 
 expect for_day(salon_with([]), sunday) == ["Nobody works on Sunday 10 January 2027.\n"]
