@@ -2,7 +2,7 @@
 import printf
 import time { Date }
 import unicode
-import ./appointment { StylistId }
+import ./appointment { Appointment, StylistId }
 import ./clock { Span, date_text }
 import ./salon { Salon }
 import ./service { Service }
@@ -24,12 +24,10 @@ fn for_stylist(salon: Salon, date: Date, id: StylistId) -> Text {
   var lines = List<Line>()
   for index in lane {
     booked = day.appointments[index]
-    stages = booked.service.stages
     for i, step in booked.steps() {
       if step.is_wait { continue }
-      task = task_name(booked.service, i)
-      window = if i > 0 and stages[i - 1].is_wait { "due {booked.window_text(i - 1)}" } else { "" }
-      lines.push(Line { span: step.span, cells: [booked.client, task, step.seat_text(), window] })
+      (task, notes) = (task_name(booked.service, i), notes_on(booked, i))
+      lines.push(Line { span: step.span, cells: [booked.client, task, step.seat_text(), notes] })
     }
   }
 
@@ -50,6 +48,18 @@ fn for_stylist(salon: Salon, date: Date, id: StylistId) -> Text {
 fn task_name(service: Service, stage: Size) -> Text {
   if service.stages.size == 1 { return service.name }
   if stage == 0 { "{service.name}: {service.stages[0].name}" } else { service.stages[stage].name }
+}
+
+// A wait has no line, so the work after it says when it's due, and the work before it says where.
+fn notes_on(booked: Appointment, work: Size) -> Text {
+  steps = booked.steps()
+  var notes = List<Text>()
+  if work > 0 and steps[work - 1].is_wait { notes.push("due {booked.window_text(work - 1)}") }
+  if steps.get(work + 1) is some(next) and next.is_wait and next.place != steps[work].place {
+    notes.push("then to {if next.place is :lounge { "the lounge" } else { next.seat_text() }}")
+  }
+
+  notes.join(", ")
 }
 
 // The gaps in a shift that `work`, which is in order of time, leaves.

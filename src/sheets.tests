@@ -33,6 +33,19 @@ test "a sheet says where a client goes to wait" {
   expect sheet.lines().has(" 9:00-9:10  Ann     Treatment: Wash  basin 1  {ending}")
 }
 
+test "where a client goes comes after when the work is due" {
+  gloss = service_of("Gloss", [
+    Stage.work("Apply", 10),
+    Stage.wait("Develop", 10, 15),
+    Stage.work("Tone", 10),
+    Stage.wait("Toner", 5, 10, :basin),
+    Stage.work("Rinse", 5, :basin),
+  ])
+
+  sheet = for_day(salon_with([request("Ann", gloss, maya, "9:00")]), friday)[0]
+  expect sheet.contains("chair 1  due 9:20 to 9:25, then to basin 1\n")
+}
+
 // Returns the place that a sheet gives for this work, and any that it sends the client to next.
 fn read_places(sheet: Str, work: Span) -> (Text, Text?) {
   line = sheet.lines().first_where(line => line.trim().starts_with(work.text()))
