@@ -17,6 +17,13 @@ test "a new stylist gets a lane" {
   typist.sees(escape, "Kim       ·····")
 }
 
+test "a week of long hours is shown in full at 80 columns" {
+  christopher = Stylist { name: "Christopher", hours: [parse_span("10:30-18:30"); 7] }
+  var typist = Typist.open(Salon(3, 2, [christopher], []), on_friday("8:00"))
+  typist.sees("w", "Christopher")
+  expect typist.screen.count("10:30") == 7 and typist.screen.count("18:30") == 7
+}
+
 test "hours can't be taken from under a booking, until it's over" {
   var typist = nested()
   typist.sees("w\r\t\t\t\t\t{clear}\r", "Ann is booked for 9:00-10:30 on Friday 8 January 2027.")

@@ -3,6 +3,7 @@ import extra/term_ui as ui
 import ./appointment { Appointment }
 import ./clock { Now }
 import ./desk { Desk }
+import ./salon { Salon }
 import ./samples { on_friday, salon_with }
 import ./view { App }
 
@@ -17,8 +18,11 @@ pub data Typist { app: App, now: Now, session: ui.Session, screen: Text = "" }
 
 // Opens the sample salon at 8:00 on Friday.
 pub fn Typist.new(requests: [Appointment]) -> Typist {
-  now = on_friday("8:00")
-  app = App { desk: Desk(".", salon_with(requests), now) }
+  Typist.open(salon_with(requests), on_friday("8:00"))
+}
+
+pub fn Typist.open(salon: Salon, now: Now) -> Typist {
+  app = App { desk: Desk(".", salon, now) }
   var typist = Typist { app, now, session: ui.Session.new((80, 24)) }
   typist.press("")
   typist
