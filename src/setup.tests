@@ -1,4 +1,6 @@
+import random
 import system { FakeDisk }
+import ./clock { time_text }
 import ./samples { color, cut, maya, on_friday, request }
 import ./typist { Typist, clear, down, escape, right }
 
@@ -22,6 +24,41 @@ test "a week of long hours is shown in full at 80 columns" {
   var typist = Typist.open(Salon(3, 2, [christopher], []), on_friday("8:00"))
   typist.sees("w", "Christopher")
   expect typist.screen.count("10:30") == 7 and typist.screen.count("18:30") == 7
+}
+
+// The times that stand under one weekday's heading, from the top down.
+fn times_under(screen: Str, weekday: Str) -> List<Text> {
+  rows = screen.lines()
+  top = rows.find_where(row => row.contains("Stylist")) else panic("the table has headings")
+  first = rows[top].find_bytes(weekday) else panic("each weekday has a heading")
+  rows[top + 1..].flat_map(row => {
+    rest = row.pad_end(first).char_list()[first..].map(char => "{char}").join("")
+    rest.cut(' ').0.split('-').filter(time => time.contains(":")).map(time => "{time}")
+  })
+}
+
+test "whatever the names and the hours, each start and end is under its day" (seed: u64) {
+  var rng = random.new(seed), stylists = List<Stylist>()
+  for _ in 0..1 + rng.below(8) {
+    var stylist = Stylist { name: "N".repeat(1 + rng.below(40)), hours: [none; 7] }
+    for edit shift in stylist.hours {
+      start = rng.below(24 * 60)
+      if rng.below(7) > 0 {
+        shift = Span { start, end: start + 1 + rng.below(24 * 60 - start) }
+      }
+    }
+
+    stylists.push(stylist)
+  }
+
+  var typist = Typist.open(Salon(3, 2, stylists, []), on_friday("8:00"))
+  typist.session.resize((each(80, 81 + rng.below(80)), 24))
+  typist.press("w")
+  for day, weekday in weekdays {
+    shifts = stylists.filter_map(stylist => stylist.hours[day])
+    expect times_under(typist.screen, weekday[..3])
+      == shifts.flat_map(shift => [time_text(shift.start), time_text(shift.end)])
+  }
 }
 
 test "hours can't be taken from under a booking, until it's over" {
