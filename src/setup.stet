@@ -1,7 +1,7 @@
 // The screens for the salon's chairs and basins, and for its stylists and their hours.
 import extra/term_ui as ui
 import ./appointment { StylistId }
-import ./clock { Span, parse_span }
+import ./clock { Span, parse_span, time_text }
 import ./desk { Desk }
 import ./form { Field, Form }
 import ./salon { Refused, Salon, Stylist }
@@ -91,7 +91,12 @@ fn rota_table(stylists: [Stylist], selected: Size) -> Size {
   ui.table_list("stylists", columns, stylists.size, selected, (row, column) => {
     if column == 0 { return ui.label(stylists[row].name) }
     shift = stylists[row].hours[column - 1] else return ui.label("off", style: widgets.muted)
-    ui.label(shift.text().replace(":00", ""))
+
+    // On one row, a week of hours such as 10:30-18:30 wouldn't fit in 80 columns.
+    ui.column(() => {
+      ui.label("{time_text(shift.start)}-")
+      ui.label(time_text(shift.end))
+    })
   })
 }
 

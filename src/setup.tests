@@ -15,7 +15,8 @@ test "a new stylist gets a lane" {
   typist.sees("wa\r", "Name can't be blank.")
   typist.sees("maya\r", "There's already a stylist called Maya.")
   typist.sees("{clear}Kim\t{clear}9-5\r", "Monday needs 24-hour times")
-  typist.sees("{clear}9:30-17\r", "9:30-17")
+  typist.sees("{clear}9:30-17\r", "Saved.")
+  expect times_under(typist.screen, "Mon").last_items(2) == ["9:30", "17:00"]
   typist.sees(escape, "Kim       ·····")
 }
 
