@@ -29,6 +29,7 @@ pub fn draw(desk: Desk) {
 }
 
 pub fn show(edit desk: Desk) -> Screen? {
+  desk.turn_if_due()
   draw(desk)
   navigation_keys(edit desk)
   if ui.is_pressed(:char('q')) { ui.quit() }

@@ -17,6 +17,8 @@ pub type Desk {
   pub cursor: Cursor,
   pub zoom: Zoom = 5,
   pub notice: Notice = :quiet,
+  // The open day was today until the date moved on, and the owner hasn't gone to another since.
+  is_turn_due: Bool = false,
 }
   // The planner relies on this, so it has to hold whatever the screens or the clock do.
   claim can_serve_all(@salon, @now)
@@ -40,6 +42,9 @@ pub fn Desk.new(folder: Path, take salon: Salon, now: Now) -> Desk {
 pub fn Desk.set_clock(edit self, now: Now) {
   claim if can_serve_all(@salon, now) { @now == now } else { @now == old @now }
 
+  // A question may be open, about this day and the client under the cursor.
+  claim @date == old @date and @cursor == old @cursor
+
   if (now.date, now.minute) < (@now.date, @now.minute) {
     @salon.check(now) catch _ {
       if @notice is :quiet {
@@ -50,7 +55,13 @@ pub fn Desk.set_clock(edit self, now: Now) {
     }
   }
 
+  if @date == @now.date and now.date > @now.date { @is_turn_due = true }
   @now = now
+}
+
+// Only the board calls this, so that any other screen stays on its day past midnight.
+pub fn Desk.turn_if_due(edit self) {
+  if @is_turn_due { @open_day(@now.date) }
 }
 
 // Saves a changed book, and only then shows it. Returns whether that worked. Every screen has to
@@ -91,7 +102,7 @@ pub fn Desk.selected(self) -> Size? {
 }
 
 pub fn Desk.open_day(edit self, date: Date) {
-  @date = date
+  (@date, @is_turn_due) = (date, false)
   @snap_cursor()
 }
 

@@ -110,6 +110,18 @@ test "the clock runs on while the book is open" with scenarios {
   })
 }
 
+test "a book that's left open overnight turns by itself" with scenarios {
+  scenarios.run(main, autostart: false, () => {
+    wait(14h + 58m)
+    app = open_book()
+    expect screen(app).contains("Monday 1 March 2027  today 23:58")
+    wait(2m + 1s)
+    expect screen(app).contains("Tuesday 2 March 2027  today 0:00")
+    expect shows(app, "p", "Written to shop/sheets/2027-03-02.txt")
+    app.signal(:kill)
+  })
+}
+
 fn bookings_in_file() -> Int {
   saved = read_file("shop/book.json") else panic("the book is lost")
   _ = json.decode_saved<Salon>(saved)

@@ -49,11 +49,13 @@ pub fn day_of(requests: [Appointment], floor: Floor = small_floor()) -> Day {
   day
 }
 
+pub const thursday = Date { year: 2027, month: 1, day: 7 }
 pub const friday = Date { year: 2027, month: 1, day: 8 }
 pub const saturday = Date { year: 2027, month: 1, day: 9 }
 pub const sunday = Date { year: 2027, month: 1, day: 10 }
 
-pub fn on_friday(clock: Str) -> Now { Now { date: friday, minute: at(clock) } }
+pub fn on(date: Date, clock: Str) -> Now { Now { date, minute: at(clock) } }
+pub fn on_friday(clock: Str) -> Now { on(friday, clock) }
 
 pub const maya = 0
 pub const jo = 1

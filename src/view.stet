@@ -28,6 +28,9 @@ pub fn show(edit app: App, now: Now) {
   // A new Desk could hold any book, which would get around Desk.commit's rules.
   claim never uses Desk.new
 
+  // Only the board and the list of openings turn the day, so a question stays on its own.
+  claim old app.screen is :board | :openings(_) or app.desk.date == old app.desk.date
+
   edit desk = app.desk
   _ = ui.every("clock", 1s)
   desk.set_clock(now)
