@@ -8,6 +8,7 @@ import ./floor { Floor }
 import ./planner
 import ./samples { service_of }
 import ./service { Place, Service, Stage }
+import ./timing
 
 // Tiny days make for plenty of collisions.
 const closing_time = 36
@@ -206,4 +207,53 @@ test "the same holds when everybody wants the basin" (seed: u64) {
 test "the same holds when one stage of work leads straight to another" (seed: u64) {
   set_time_limit(120s)
   compare_with_model(seed, 10, random_long_service)
+}
+
+// Books a day, lets some of it go by, and then tries every number of chairs and basins.
+fn compare_cuts_with_model(
+  seed: u64,
+  notice: u8,
+  next_service: fn(edit random.Rng) -> Frozen<Service>,
+) {
+  var rng = random.new(seed), day = Day()
+  shifts: List<Span?> = List.filled_by(3, _ => Span { start: 0, end: closing_time - rng.below(24) })
+  booked_on = Floor { chairs: 2 + rng.below(2), basins: 2 + rng.below(2), shifts, now: 0 }
+  for _ in 0..24 {
+    request = Appointment("Client", next_service(edit rng), rng.below(3), rng.below(notice))
+      else panic("that's long before midnight")
+    if day.appointments.size < 6 {
+      day = planner.add(day, request, booked_on) catch _ { continue }
+    }
+  }
+
+  for now in [0, 1 + rng.below(notice)] {
+    for chair_count in 0..=3 {
+      for basin_count in 0..=3 {
+        compare_cut(day, Floor { chairs: chair_count, basins: basin_count, shifts, now })
+      }
+    }
+  }
+}
+
+fn compare_cut(day: Day, floor: Floor) {
+  visits = day.appointments.map(visit_of)
+  fits = can_all_fit([], visits, floor)
+  plan = timing.squeeze(day.appointments, floor) catch refusal {
+    expect not fits and refusal is :crowded(_)
+    return
+  }
+
+  after = plan.map(visit_of)
+  expect fits and is_workable(after, floor, floor.now)
+  for i, visit in visits { expect timings(visit, floor.now).has(after[i].times) }
+  if is_workable(visits, floor, floor.now) { expect after == visits }
+}
+
+test "a cut in seats is refused only if no timing at all could fit it" (seed: u64) {
+  set_time_limit(120s)
+  match each(0..3) {
+    0 => compare_cuts_with_model(seed, 10, random_service)
+    1 => compare_cuts_with_model(seed, 5, random_color)
+    else => compare_cuts_with_model(seed, 8, random_long_service)
+  }
 }

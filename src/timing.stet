@@ -1,4 +1,4 @@
-// Makes room for an appointment by sliding rinses within their windows.
+// Makes room for an appointment, or for the loss of a seat, by sliding rinses within their windows.
 //
 // The search only ever pushes steps later. To break up a crowd, one of its steps has to begin after
 // another has ended, so it tries pushing each one to the earliest such time. That finds an answer
@@ -39,8 +39,23 @@ pub fn make_room(
   require appointments.size > 0
   claim if succeeds { keeps_promises(appointments, result, floor) }
 
+  retime(appointments, floor, Search { changed: [appointments.size - 1], pushes_left: max_pushes })
+}
+
+// Returns the appointments, timed for a floor that may have fewer seats than they were booked with.
+// If they fit as they stand, nothing moves.
+pub fn squeeze(appointments: [Appointment], floor: Floor) -> List<Appointment> {
+  claim if succeeds { keeps_promises(appointments, result, floor) }
+
+  var crowded: List<Size> = List.filled_by(appointments.size, index => index)
+  crowded.retain(index => floor.find_crowd(appointments, index) is not none)
+  retime(appointments, floor, Search { changed: crowded, pushes_left: usual_max_pushes })
+}
+
+fn retime(appointments: [Appointment], floor: Floor, take search: Search) -> List<Appointment> {
+  claim if succeeds { keeps_promises(appointments, result, floor) }
+
   var plan = copy appointments
-  var search = Search { changed: [appointments.size - 1], pushes_left: max_pushes }
   loop {
     invariant keeps_promises(appointments, plan, floor)
 
@@ -66,7 +81,7 @@ type DeadEnd { crowd: Crowd, to_blame: Set<Size> }
 type FailedPush { appointment: Size, step: Size, minute: Minute, to_blame: Set<Size> }
 
 type Search {
-  // The appointments that are new or have moved. Every crowd includes one of them.
+  // The appointments that are new, have lost room or have moved. Every crowd includes one of them.
   changed: List<Size>,
   failed: List<FailedPush> = [],
   pushes_left: Size,

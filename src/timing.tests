@@ -45,3 +45,18 @@ test "a search that's cut short doesn't say that the time is full" {
   requests = [ann(), request("Bo", cut(45), 0, "9:30")]
   expect make_room(requests, small_floor(), max_pushes: 0) fails NoRoom.gave_up
 }
+
+test "two rinses take turns when there's one basin fewer, and nobody else moves" {
+  requests = [ann(), request("Di", color(), 1, "9:00"), request("Cy", color(), 2, "11:00")]
+  plan = squeeze(plan_for(requests, small_floor(basins: 2)), small_floor(basins: 1))
+  expect plan.map(times_of)
+    == ["9:00 9:30 10:10 10:20 10:40", "9:00 9:30 10:00 10:10 10:30", times_of(requests[2])]
+}
+
+test "a rinse comes forward if that frees a chair that's needed" {
+  quick_cut = request("Bo", cut(10), 2, "10:00")
+  var plan = plan_for([ann(), quick_cut, request("Cy", cut(40), 0, "9:30")])
+  plan.truncate(2)
+  expect squeeze(plan, small_floor(chairs: 2)) == plan and plan[0] != ann()
+  expect squeeze(plan, small_floor(chairs: 1)) == [ann(), quick_cut]
+}
