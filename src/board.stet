@@ -36,7 +36,10 @@ pub fn show(edit desk: Desk) -> Screen? {
   if ui.is_pressed(:char('p')) { return printing.print_day(edit desk) }
   if ui.is_pressed(:char('s')) { return :menu(Menu {}) }
   if ui.is_pressed(:char('w')) { return :rota(Rota {}) }
-  if ui.is_pressed(:char('c')) { return :room(setup.room_form(desk.salon)) }
+  if ui.is_pressed(:char('c')) {
+    return :room(setup.room_form(desk.salon.chairs, desk.salon.basins))
+  }
+
   if ui.is_pressed(:char('b')) {
     if not desk.salon.menu.is_empty() { return :intake(Intake {}) }
     desk.notice = :problem("There are no services to book.")

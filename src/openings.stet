@@ -99,7 +99,7 @@ fn fit_of(newcomer: Appointment, others: [Appointment]) -> Fit {
 }
 
 // A rinse, or other work after a wait, that has moved within its window.
-pub data Slide { client: Text, stage: Text, from: Minute, to: Minute }
+pub data Slide { client: Text, stylist: StylistId, stage: Text, from: Minute, to: Minute }
 
 // `after` has the appointments of `before` in the same order, and perhaps another.
 pub fn slides(before: Day, after: Day) -> List<Slide> {
@@ -109,7 +109,13 @@ pub fn slides(before: Day, after: Day) -> List<Slide> {
     for i in 1..stages.size {
       (from, to) = (was.times[i], after.appointments[index].times[i])
       if stages[i - 1].is_wait and from != to {
-        found.push(Slide { client: was.client, stage: stages[i].name, from, to })
+        found.push(Slide {
+          client: was.client,
+          stylist: was.stylist,
+          stage: stages[i].name,
+          from,
+          to,
+        })
       }
     }
   }

@@ -55,7 +55,7 @@ test "today's openings begin at this minute" {
 test "a slide names the rinse, and not the steps that follow it" {
   plan = planner.add(anns_day(), request("Bo", cut(), 0, "9:40"), small_floor())
   expect slides(anns_day(), plan)
-    == [Slide { client: "Ann", stage: "Rinse", from: at("10:00"), to: at("10:10") }]
+    == [Slide { client: "Ann", stylist: 0, stage: "Rinse", from: at("10:00"), to: at("10:10") }]
 }
 
 test "an opening isn't inside the wait of a client whom it lets leave first" {

@@ -31,18 +31,14 @@ pub fn remove(day: Day, index: Size, floor: Floor) -> Day {
   seated(plan, floor)
 }
 
-// Reseats the day for a new number of chairs or basins.
+// Reseats the day for a new number of chairs or basins, and slides rinses if it has to.
 pub fn refit(day: Day, floor: Floor) -> Day {
   claim if succeeds { keeps_promises(day.appointments, result.appointments, floor) }
   claim if succeeds {
     every booked in result.appointments { has_seats(floor.chairs, floor.basins, floor.now, booked) }
   }
 
-  for index in 0..day.appointments.size {
-    if floor.find_crowd(day.appointments, index) is some(crowd) { fail NoRoom.crowded(crowd) }
-  }
-
-  reseated = seated(day.appointments, floor)
+  reseated = seated(timing.squeeze(day.appointments, floor), floor)
   for booked in reseated.appointments {
     if floor.find_missing_seat(booked) is some(step) { fail NoRoom.seat_in_use(step) }
   }

@@ -6,6 +6,7 @@ import ./appointment { Appointment, StylistId, keeps_promise }
 import ./clock { Now, Span, date_text, time_text }
 import ./day { Day, head_count, seats_are_enough }
 import ./floor { Floor, has_seats }
+import ./openings { Slide }
 import ./planner
 import ./service { Service }
 import ./timing { NoRoom }
@@ -210,12 +211,17 @@ pub fn Salon.lifted(self, date: Date, index: Size, now: Now) -> Salon {
   rest
 }
 
-pub fn Salon.set_room(edit self, chairs: Size, basins: Size, now: Now) {
+pub type DatedSlide = (Date, Slide)
+
+// A cut in seats wasn't made, because the owner has yet to agree to these, in order of time.
+pub data NeedsSlides { slides: List<DatedSlide> }
+
+pub fn Salon.set_room(edit self, chairs: Size, basins: Size, now: Now, agreed: [DatedSlide] = []) {
   claim keeps_bookings(old self, self, now, none) and adds_up(old self, self, none, none)
   claim if can_serve_all(old self, now) { can_serve_all(self, now) }
   claim if succeeds { @chairs == chairs and @basins == basins } else { identical(self, old self) }
 
-  var days = copy @days
+  var days = copy @days, slides = List<DatedSlide>()
   for date, day in @days {
     invariant if can_serve_all(self, now) {
       every other, planned in days {
@@ -231,7 +237,12 @@ pub fn Salon.set_room(edit self, chairs: Size, basins: Size, now: Now) {
       fail Refused { message: "{date_text(date)}: {@explain(reason, day.appointments)}" }
     }
 
+    for slide in openings.slides(day, refitted) { slides.push((date, slide)) }
     days[date] = Frozen.of(refitted)
+  }
+
+  if not slides.all(slide => agreed.has(slide)) {
+    fail NeedsSlides { slides: slides.sorted_by(((date, slide)) => (date, slide.from)) }
   }
 
   (@chairs, @basins, @days) = (chairs, basins, days)

@@ -1,48 +1,83 @@
 // The screens for the salon's chairs and basins, and for its stylists and their hours.
 import extra/term_ui as ui
 import ./appointment { StylistId }
-import ./clock { Span, parse_span, time_text }
+import ./clock { Span, date_text, parse_span, time_text }
 import ./desk { Desk }
 import ./form { Field, Form }
-import ./salon { Refused, Salon, Stylist }
+import ./salon { DatedSlide, NeedsSlides, Refused, Salon, Stylist }
 import ./view { Screen }
 import ./widgets
 
-// Shows a form that changes the book. Returns true once it has been saved or abandoned.
-fn is_finished(
-  edit desk: Desk,
-  edit form: Form,
-  change: fn(edit Salon, [Field]) fails Refused,
-) -> Bool {
-  answer = form.show()
-  if answer is not :submitted { return answer is :abandoned }
-  var salon = copy desk.salon
-  change(edit salon, form.fields) catch refused {
-    form.problem = refused.message
-    return false
-  }
-
-  desk.commit(salon, "Saved.")
-}
-
-pub fn room_form(salon: Salon) -> Form {
+pub fn room_form(chairs: Size, basins: Size) -> Form {
   Form {
     title: "Chairs and basins",
     hint: "Filling a wait takes a second chair, since the client who is waiting keeps theirs.",
     fields: [
-      Field { label: "Chairs", value: "{salon.chairs}" },
-      Field { label: "Basins", value: "{salon.basins}" },
+      Field { label: "Chairs", value: "{chairs}" },
+      Field { label: "Basins", value: "{basins}" },
     ],
   }
 }
 
-pub fn show_room(edit desk: Desk, edit form: Form) -> Screen? {
-  now = desk.now
-  is_done = is_finished(edit desk, edit form, (edit salon, fields) => {
-    salon.set_room(fields[0].count(), fields[1].count(), now)
-  })
+// A cut in seats that's waiting for the owner to agree to its slides.
+pub data SeatCut { chairs: Size, basins: Size, slides: List<DatedSlide> }
 
-  if is_done { :board } else { none }
+pub fn show_room(edit desk: Desk, edit form: Form) -> Screen? {
+  answer = form.show()
+  if answer is :abandoned { return :board }
+  if answer is :editing { return none }
+  (chairs, basins) = {
+    (form.fields[0].count(), form.fields[1].count())
+  } catch refused {
+    form.problem = refused.message
+    return none
+  }
+
+  save_room(edit desk, chairs, basins, agreed: []) catch e {
+    match e {
+      NeedsSlides(needed) => return :seat_cut(SeatCut { chairs, basins, slides: needed.slides })
+      Refused(refused) => form.problem = refused.message
+    }
+
+    none
+  }
+}
+
+pub fn show_seat_cut(edit desk: Desk, cut: SeatCut) -> Screen? {
+  room = "{cut.chairs.with_noun("chair", "chairs")} and {cut.basins.with_noun("basin", "basins")}"
+  count = cut.slides.size.with_noun("slide", "slides")
+  widgets.title_bar(desk, "Chairs and basins")
+  widgets.paragraph("Going to {room} takes {count}. Save it?\n")
+  ui.scroll_list("slides", cut.slides.size, i => slide_row(desk.salon, cut.slides[i]))
+  widgets.notice_line(desk)
+  widgets.key_line("↑↓ scroll, y yes, n no")
+
+  if ui.is_pressed(:char('n')) or ui.is_pressed(:escape) { return :board }
+  if not ui.is_pressed(:char('y')) { return none }
+
+  // Time may have passed. A new list isn't put up at once, since a second y would accept it unread.
+  save_room(edit desk, cut.chairs, cut.basins, agreed: cut.slides) catch e {
+    problem = match e {
+      NeedsSlides(_) => "Time has passed, and it now takes other slides. Enter lists them."
+      Refused(refused) => refused.message
+    }
+
+    :room(Form { ..room_form(cut.chairs, cut.basins), problem })
+  }
+}
+
+fn slide_row(salon: Salon, dated: DatedSlide) {
+  (date, slide) = dated
+  stylist = salon.stylists[slide.stylist].name
+  times = "from {time_text(slide.from)} to {time_text(slide.to)}"
+  widgets.paragraph("{date_text(date)}: {slide.client}'s {slide.stage} {times}, with {stylist}")
+}
+
+// Returns the board once it has been saved.
+fn save_room(edit desk: Desk, chairs: Size, basins: Size, agreed: [DatedSlide]) -> Screen? {
+  var salon = copy desk.salon
+  salon.set_room(chairs, basins, desk.now, agreed)
+  if desk.commit(salon, "Saved.") { :board } else { none }
 }
 
 const weekdays = ["Monday", "Tuesday", "Wednesday", "Thursday", "Friday", "Saturday", "Sunday"]
@@ -65,12 +100,7 @@ pub fn show_rota(edit desk: Desk, edit rota: Rota) -> Screen? {
   widgets.key_line("a add a stylist, Enter edit, Esc back")
 
   if edit rota.editing is some((id, form)) {
-    now = desk.now
-    is_done = is_finished(edit desk, edit form, (edit salon, fields) => {
-      salon.set_stylist(id, read_stylist(fields), now)
-    })
-
-    if is_done { rota.editing = none }
+    if edit_stylist(edit desk, id, edit form) { rota.editing = none }
     return none
   }
 
@@ -80,6 +110,19 @@ pub fn show_rota(edit desk: Desk, edit rota: Rota) -> Screen? {
   }
 
   if ui.is_pressed(:escape) { :board } else { none }
+}
+
+// Shows a stylist's form. Returns true once it has been saved or abandoned.
+fn edit_stylist(edit desk: Desk, id: StylistId, edit form: Form) -> Bool {
+  answer = form.show()
+  if answer is not :submitted { return answer is :abandoned }
+  var salon = copy desk.salon
+  salon.set_stylist(id, read_stylist(form.fields), desk.now) catch refused {
+    form.problem = refused.message
+    return false
+  }
+
+  desk.commit(salon, "Saved.")
 }
 
 fn rota_table(stylists: [Stylist], selected: Size) -> Size {

@@ -8,7 +8,7 @@ import ./desk { Desk }
 import ./form { Form }
 import ./menu { Draft, Menu }
 import ./printing
-import ./setup { Rota }
+import ./setup { Rota, SeatCut }
 
 pub type Screen =
   | board
@@ -18,6 +18,7 @@ pub type Screen =
   | cancel(Size)
   | sheets(List<Text>)
   | room(Form)
+  | seat_cut(SeatCut)
   | rota(Rota)
   | menu(Menu)
   | draft(Draft)
@@ -58,6 +59,7 @@ pub fn show(edit app: App, now: Now) {
       board.draw(desk)
       setup.show_room(edit desk, edit form)
     }
+    :seat_cut(cut) => setup.show_seat_cut(edit desk, cut)
     :rota(rota) => setup.show_rota(edit desk, edit rota)
     :menu(services) => menu.show(edit desk, edit services)
     :draft(draft) => menu.show_draft(edit desk, edit draft)
