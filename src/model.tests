@@ -4,7 +4,7 @@ import random
 import ./appointment { Appointment }
 import ./clock { Span }
 import ./day { Day }
-import ./floor { Floor }
+import ./floor { Crowd, Floor }
 import ./planner
 import ./samples { service_of }
 import ./service { Place, Service, Stage }
@@ -235,11 +235,19 @@ fn compare_cuts_with_model(
   }
 }
 
+// As the day is booked, that minute has more clients in that place than there are seats.
+fn is_short_of(crowd: Crowd, day: Day, floor: Floor) -> Bool {
+  :seat(place) = crowd.need else return false
+  steps = day.appointments.flat_map(booked => booked.steps())
+  heads = steps.count(step => step.place == place and step.span.has(crowd.minute))
+  heads > if place is :chair { floor.chairs } else { floor.basins }
+}
+
 fn compare_cut(day: Day, floor: Floor) {
   visits = day.appointments.map(visit_of)
   fits = can_all_fit([], visits, floor)
   plan = timing.squeeze(day.appointments, floor) catch refusal {
-    expect not fits and refusal is :crowded(_)
+    expect not fits and refusal is :crowded(crowd) and is_short_of(crowd, day, floor)
     return
   }
 

@@ -39,7 +39,10 @@ pub fn make_room(
   require appointments.size > 0
   claim if succeeds { keeps_promises(appointments, result, floor) }
 
-  retime(appointments, floor, Search { changed: [appointments.size - 1], pushes_left: max_pushes })
+  search = Search { changed: [appointments.size - 1], pushes_left: max_pushes }
+  retime(appointments, floor, search) catch DeadEnd(dead_end) {
+    fail NoRoom.crowded(dead_end.crowd)
+  }
 }
 
 // Returns the appointments, timed for a floor that may have fewer seats than they were booked with.
@@ -49,7 +52,12 @@ pub fn squeeze(appointments: [Appointment], floor: Floor) -> List<Appointment> {
 
   var crowded: List<Size> = List.filled_by(appointments.size, index => index)
   crowded.retain(index => floor.find_crowd(appointments, index) is not none)
-  retime(appointments, floor, Search { changed: crowded, pushes_left: usual_max_pushes })
+  search = Search { changed: crowded, pushes_left: usual_max_pushes }
+  retime(appointments, floor, search) catch DeadEnd(dead_end) {
+    // The dead end's own crowd may be at times that were only tried, so report one that's booked.
+    crowds = dead_end.to_blame.keys().filter_map(index => floor.find_crowd(appointments, index))
+    fail NoRoom.crowded(crowds.first() else panic("those who can't all fit are in a crowd"))
+  }
 }
 
 fn retime(appointments: [Appointment], floor: Floor, take search: Search) -> List<Appointment> {
@@ -61,7 +69,7 @@ fn retime(appointments: [Appointment], floor: Floor, take search: Search) -> Lis
 
     dead_end = search.untangle(edit plan, floor) else break
     stretched = dead_end.to_blame.keys().filter(i => plan[i].hurried(floor.now) != plan[i])
-    if stretched.is_empty() { fail NoRoom.crowded(dead_end.crowd) }
+    if stretched.is_empty() { fail dead_end }
     for i in stretched {
       invariant keeps_promises(appointments, plan, floor)
 
