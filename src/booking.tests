@@ -2,7 +2,7 @@ import random
 import system { FakeDisk }
 import ./clock { Now, parse_span }
 import ./model
-import ./salon { Refused, Salon, Stylist }
+import ./salon { NeedsSlides, Refused, Salon, Stylist }
 import ./samples { color, friday, maya, on_friday, request, saturday, service_of }
 import ./service { Stage }
 import ./storage
@@ -132,7 +132,13 @@ fn retimed(was: Salon, changed: Salon, date: Date, caller: Caller) -> List<Text>
 fn rearrange(edit desk: Desk, edit rng: random.Rng) {
   var salon = copy desk.salon
   if rng.below(2) == 0 {
-    salon.set_room(rng.below(4), rng.below(3), desk.now) catch _ { return }
+    (chairs, basins) = (rng.below(4), rng.below(3))
+    salon.set_room(chairs, basins, desk.now) catch e {
+      match e {
+        Refused(_) => return
+        NeedsSlides(needed) => salon.set_room(chairs, basins, desk.now, agreed: needed.slides)
+      }
+    }
   } else {
     id = rng.below(3)
     salon.set_stylist(id, random_stylist(id, edit rng), desk.now) catch _ { return }

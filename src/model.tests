@@ -8,7 +8,6 @@ import ./floor { Crowd, Floor }
 import ./planner
 import ./samples { service_of }
 import ./service { Place, Service, Stage }
-import ./timing
 
 // Tiny days make for plenty of collisions.
 const closing_time = 36
@@ -243,21 +242,39 @@ fn is_short_of(crowd: Crowd, day: Day, floor: Floor) -> Bool {
   heads > if place is :chair { floor.chairs } else { floor.basins }
 }
 
+// Somebody has sat down in a seat that's going, and needn't get up this minute.
+fn is_cut_seat_in_use(day: Day, floor: Floor) -> Bool {
+  any booked in day.appointments {
+    any i, step in booked.steps() {
+      count = if step.place is :chair { floor.chairs } else { floor.basins }
+      may_stay = step.is_wait or booked.service.stages.get(i + 1)?.place == step.place
+      step.seat is some(seat)
+        and seat > count
+        and step.span.start < floor.now
+        and (floor.now < step.span.end or (floor.now == step.span.end and may_stay))
+    }
+  }
+}
+
 fn compare_cut(day: Day, floor: Floor) {
   visits = day.appointments.map(visit_of)
-  fits = can_all_fit([], visits, floor)
-  plan = timing.squeeze(day.appointments, floor) catch refusal {
-    expect not fits and refusal is :crowded(crowd) and is_short_of(crowd, day, floor)
+  (fits, is_in_use) = (can_all_fit([], visits, floor), is_cut_seat_in_use(day, floor))
+  refitted = planner.refit(day, floor) catch refusal {
+    match refusal {
+      :crowded(crowd) => expect not fits and is_short_of(crowd, day, floor)
+      else => expect refusal is :seat_in_use(_) and is_in_use
+    }
+
     return
   }
 
-  after = plan.map(visit_of)
-  expect fits and is_workable(after, floor, floor.now)
+  after = refitted.appointments.map(visit_of)
+  expect fits and not is_in_use and is_workable(after, floor, floor.now)
   for i, visit in visits { expect timings(visit, floor.now).has(after[i].times) }
   if is_workable(visits, floor, floor.now) { expect after == visits }
 }
 
-test "a cut in seats is refused only if no timing at all could fit it" (seed: u64) {
+test "a cut in seats is refused only if no timing fits, or the seat is in use" (seed: u64) {
   set_time_limit(120s)
   match each(0..3) {
     0 => compare_cuts_with_model(seed, 10, random_service)

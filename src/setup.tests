@@ -1,10 +1,12 @@
 import random
 import system { FakeDisk }
 import time { Date }
-import ./clock { time_text }
+import ./clock { Now, time_text }
 import ./samples {
-  color, cut, friday, jo, maya, on, on_friday, request, saturday, sunday, times_of,
+  at, color, cut, friday, jo, maya, on, on_friday, request, saturday, service_of, sunday, times_of,
 }
+import ./model
+import ./service { Stage }
 import ./storage
 import ./typist { Typist, clear, down, escape, right }
 
@@ -164,6 +166,25 @@ test "a day that can't fit is named, and no other day changes" {
   expect typist.is_unchanged(salon)
 }
 
+test "a day that's too tangled to search is named" {
+  // Thirteen rinses have twelve minutes at one basin, and could take their turns in any order.
+  tint = service_of("Tint", [
+    Stage.work("Apply", 5, :lounge),
+    Stage.wait("Develop", 5, 60, :lounge),
+    Stage.work("Rinse", 1, :basin),
+  ])
+
+  stylists = List.filled_by(13, id => Stylist { name: "S{id}", hours: [parse_span("9-9:22"); 7] })
+  var salon = Salon(3, 2, stylists, [])
+  for id in 0..13 {
+    salon.book(saturday, request("Ann", tint, id, "9:00"), on_friday("8:00"))
+  }
+
+  var typist = Typist.open(salon, on_friday("8:00"))
+  typist.sees(one_basin, "Saturday 9 January 2027: Too many rinses would have")
+  expect typist.is_unchanged(salon)
+}
+
 test "a cut is refused if both clients reach their basins while it asks" {
   salon = two_colors([friday])
   var typist = Typist.open(salon, on_friday("9:59"))
@@ -203,6 +224,26 @@ test "a long list of slides can be read to its end, in order of time" {
   for date in dates {
     typist.sees("", "{date_text(date)}: Ann's Rinse from 10:00 to 10:10, with Maya")
     typist.press(down)
+  }
+}
+
+test "however long it asks, a cut slides only what was on the screen" (seed: u64) {
+  var rng = random.new(seed), salon = two_colors([])
+  for n in 0..6 {
+    start = "9:{rng.below(6).zero_pad(2)}"
+    wanted = request("Client {n}", model.random_color(edit rng), rng.below(3), start)
+    salon.book(friday, wanted, on_friday("8:00")) catch _ {}
+  }
+
+  var typist = Typist.open(salon, Now { date: friday, minute: at("9:00") + rng.below(6) })
+  typist.press(one_basin)
+  shown = copy typist.screen
+  typist.now.minute += rng.below(8)
+  typist.press("yy")
+  day = typist.app.desk.salon.day(friday)
+  for i, was in salon.day(friday).appointments {
+    (from, to) = (time_text(was.times[2]), time_text(day.appointments[i].times[2]))
+    expect from == to or shown.contains("{was.client}'s Rinse from {from} to {to}")
   }
 }
 
