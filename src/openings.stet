@@ -101,8 +101,25 @@ fn fit_of(newcomer: Appointment, others: [Appointment]) -> Fit {
 // A rinse, or other work after a wait, that has moved within its window.
 pub data Slide { client: Text, stylist: StylistId, stage: Text, from: Minute, to: Minute }
 
+pub spec fn slide_of(was: Appointment, changed: Appointment, stage: Size) -> Slide? {
+  stages = was.service.stages
+  if stage == 0 or stage >= stages.size or stage >= changed.times.size { return none }
+  (from, to) = (was.times[stage], changed.times[stage])
+  if from == to or not stages[stage - 1].is_wait { return none }
+  Slide { client: was.client, stylist: was.stylist, stage: stages[stage].name, from, to }
+}
+
 // `after` has the appointments of `before` in the same order, and perhaps another.
 pub fn slides(before: Day, after: Day) -> List<Slide> {
+  claim every index, was in before.appointments {
+    every i in 0..was.step_count() {
+      if after.appointments.get(index) is some(changed)
+          and slide_of(was, changed, i) is some(slide) {
+        result.has(slide)
+      }
+    }
+  }
+
   var found = List<Slide>()
   for index, was in before.appointments {
     stages = was.service.stages

@@ -6,7 +6,7 @@ import ./appointment { Appointment, StylistId, keeps_promise }
 import ./clock { Now, Span, date_text, time_text }
 import ./day { Day, head_count, seats_are_enough }
 import ./floor { Floor, has_seats }
-import ./openings { Slide }
+import ./openings { Slide, slide_of }
 import ./planner
 import ./service { Service }
 import ./timing { NoRoom }
@@ -216,7 +216,23 @@ pub type DatedSlide = (Date, Slide)
 // A cut in seats wasn't made, because the owner has yet to agree to these, in order of time.
 pub data NeedsSlides { slides: List<DatedSlide> }
 
+// On every day, each rinse or other work after a wait has kept its time, or slid just as listed.
+pub spec fn slides_only(was: Salon, changed: Salon, listed: [DatedSlide]) -> Bool {
+  every date, day in was.days {
+    changed.days.get(date) is some(kept) and day_slides_only(date, day, kept, listed)
+  }
+}
+
+spec fn day_slides_only(date: Date, was: Day, changed: Day, listed: [DatedSlide]) -> Bool {
+  every index, before in was.appointments {
+    changed.appointments.get(index) is some(after) and every i in 0..before.step_count() {
+      if slide_of(before, after, i) is some(slide) { listed.has((date, slide)) }
+    }
+  }
+}
+
 pub fn Salon.set_room(edit self, chairs: Size, basins: Size, now: Now, agreed: [DatedSlide] = []) {
+  claim slides_only(old self, self, agreed)
   claim keeps_bookings(old self, self, now, none) and adds_up(old self, self, none, none)
   claim if can_serve_all(old self, now) { can_serve_all(self, now) }
   claim if succeeds { @chairs == chairs and @basins == basins } else { identical(self, old self) }
@@ -232,12 +248,18 @@ pub fn Salon.set_room(edit self, chairs: Size, basins: Size, now: Now, agreed: [
       }
     }
 
+    invariant every other: Date { days.has(other) == @days.has(other) }
+    invariant every other, was in @days {
+      days[other].appointments.size == was.appointments.size
+        and day_slides_only(other, was, days[other], slides)
+    }
+
     if date < now.date { continue }
     refitted = planner.refit(day, Floor { ..@floor(date, now), chairs, basins }) catch reason {
       fail Refused { message: "{date_text(date)}: {@explain(reason, day.appointments)}" }
     }
 
-    for slide in openings.slides(day, refitted) { slides.push((date, slide)) }
+    slides.append(dated_slides(date, day, refitted))
     days[date] = Frozen.of(refitted)
   }
 
@@ -248,9 +270,17 @@ pub fn Salon.set_room(edit self, chairs: Size, basins: Size, now: Now, agreed: [
   (@chairs, @basins, @days) = (chairs, basins, days)
 }
 
+fn dated_slides(date: Date, was: Day, changed: Day) -> List<DatedSlide> {
+  require was.appointments.size == changed.appointments.size
+  claim day_slides_only(date, was, changed, result)
+
+  openings.slides(was, changed).map(slide => (date, slide))
+}
+
 // The next unused id adds a stylist.
 pub fn Salon.set_stylist(edit self, id: StylistId, stylist: Stylist, now: Now) {
   require id <= @stylists.size
+  claim identical(@days, old @days)
   claim keeps_bookings(old self, self, now, none) and adds_up(old self, self, none, none)
   claim if can_serve_all(old self, now) { can_serve_all(self, now) }
   claim every other, was in old @stylists { other == id or @stylists.get(other) == was }

@@ -4,7 +4,7 @@ import ./appointment { StylistId }
 import ./clock { Span, date_text, parse_span, time_text }
 import ./desk { Desk }
 import ./form { Field, Form }
-import ./salon { DatedSlide, NeedsSlides, Refused, Salon, Stylist }
+import ./salon { DatedSlide, NeedsSlides, Refused, Salon, Stylist, slides_only }
 import ./view { Screen }
 import ./widgets
 
@@ -23,6 +23,8 @@ pub fn room_form(chairs: Size, basins: Size) -> Form {
 pub data SeatCut { chairs: Size, basins: Size, slides: List<DatedSlide> }
 
 pub fn show_room(edit desk: Desk, edit form: Form) -> Screen? {
+  claim slides_only(old desk.salon, desk.salon, [])
+
   answer = form.show()
   if answer is :abandoned { return :board }
   if answer is :editing { return none }
@@ -44,6 +46,8 @@ pub fn show_room(edit desk: Desk, edit form: Form) -> Screen? {
 }
 
 pub fn show_seat_cut(edit desk: Desk, cut: SeatCut) -> Screen? {
+  claim slides_only(old desk.salon, desk.salon, cut.slides)
+
   room = "{cut.chairs.with_noun("chair", "chairs")} and {cut.basins.with_noun("basin", "basins")}"
   count = cut.slides.size.with_noun("slide", "slides")
   widgets.title_bar(desk, "Chairs and basins")
