@@ -4,7 +4,8 @@ import extra/tui
 import server/scenarios {
   HostProcess, becomes_true, power_loss, read_file, run_command, start_command, wait, write_file,
 }
-import ./samples { at, color, friday, maya, request, salon_with }
+import ./salon { Stylist }
+import ./samples { at, color, friday, maya, request, salon_with, saturday }
 
 fn screen(app: HostProcess) -> Text {
   var pane = tui.Pane.new(80, 24, 0)
@@ -91,6 +92,27 @@ test "a book whose chairs were cut by hand is neither opened nor printed" with s
     }
 
     expect read_file("shop/book.json") == edited
+  })
+}
+
+test "a book that was cut while the clock was ahead opens again as README says" with scenarios {
+  var salon = with_ann()
+  ahead = Now { date: saturday, minute: 0 }
+  salon.set_room(0, 1, ahead)
+  salon.set_stylist(maya, Stylist { name: "Maya", hours: [none; 7] }, ahead)
+  cut = json.encode(salon).replace("2027-01-08", "2027-03-01")
+  with_chairs = cut.replace(`"chairs":0`, `"chairs":2`)
+  with_hours = with_chairs.replace(`"hours":[null`, `"hours":[{"start":540,"end":1080}`)
+  scenarios.run(main, autostart: false, () => {
+    for (book, problem) in [(cut, "there's no chair 1"), (with_chairs, "outside Maya's hours")] {
+      write_file("shop/book.json", book)
+      expect run_command("shop").stderr.contains(problem)
+    }
+
+    write_file("shop/book.json", with_hours)
+    app = open_book()
+    expect shows(app, "", "Ann: Color with Maya")
+    app.signal(:kill)
   })
 }
 

@@ -106,6 +106,15 @@ test "callers can still be booked if the clock is set back to before a chair wen
   expect not typist.screen.contains("The clock went back.")
 }
 
+test "putting back a chair that went while the clock was ahead lets the book follow the clock" {
+  var typist = nested()
+  typist.now = on(saturday, "8:00")
+  typist.sees("c{clear}1\r", "Saved.")
+  typist.now = on_friday("8:00")
+  typist.sees(right, "The clock went back.")
+  typist.sees("c{clear}2\rt", "Friday 8 January 2027  today 8:00")
+}
+
 const one_basin = "c\t{clear}1\r"
 const early_rinse = "9:00 9:30 10:00 10:10 10:30"
 const late_rinse = "9:00 9:30 10:10 10:20 10:40"
