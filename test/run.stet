@@ -1,5 +1,6 @@
 // Types into the built program, PROGRAM, on a terminal of its own. It sets up a salon and books a
-// busy day, and then checks that a book with five years of such days still works.
+// busy day, and then checks that a book with five years of such days still works. Another book,
+// with five years to come, then loses a basin.
 import exec
 import io
 import json
@@ -43,14 +44,12 @@ fn session(steps: [(Text, Text)]) {
   if not exec.wait_for_end(child) is :exited(0) { panic("it didn't end cleanly") }
 }
 
+// They work on Sundays too, so that this passes on any day.
+fn add_stylist(n: Int) -> (Text, Text) { ("waS{n}{"\t".repeat(7)}9-18\r\x1b", "S{n}        ···") }
+
 fn book_a_busy_day() {
   var steps: List<(Text, Text)> = [("c\x159\t\x153\r", "Saved.")]
-
-  // They work on Sundays too, so that this passes on any day.
-  for n in 0..6 {
-    steps.push(("waS{n}{"\t".repeat(7)}9-18\r\x1b", "S{n}        ···"))
-  }
-
+  for n in 0..6 { steps.push(add_stylist(n)) }
   steps.push(("}bAnn\x1b[B\x1b[B\r\r", "Booked Ann with S0, 9:00-10:30."))
   steps.push(("bBo\r", "inside Ann's wait"))
   steps.push(("\r", "Booked Bo with S0, 9:30-9:50."))
@@ -61,27 +60,38 @@ fn book_a_busy_day() {
   session(steps)
 }
 
-fn repeat_it_for_five_years() {
+fn repeat_it_for_five_years(year: time.Year) {
   saved = io.read_text("shop/book.json")
   book = json.parse(saved)
-  var history = Text()
+  (first, last) = (Date { year, month: 1, day: 1 }, Date { year: year + 4, month: 12, day: 31 })
+  var copies = Text()
   for day in book.at("days").entries() {
-    for date in Date { year: 2015, month: 1, day: 1 }.through(Date {
-      year: 2019,
-      month: 12,
-      day: 31,
-    }) {
-      history.add("\"{date}\":{day.value.json()},")
-    }
+    for date in first.through(last) { copies.add("\"{date}\":{day.value.json()},") }
   }
 
-  io.save("shop/book.json", saved.replace(`"days":{`, `"days":{` + history))
+  io.save("shop/book.json", saved.replace(`"days":{`, `"days":{` + copies))
+}
+
+// Two rinses are due at once, on every day of five years that are still to come.
+fn lose_a_basin() {
+  var steps: List<(Text, Text)> = [("c\x154\t\x152\r", "Saved.")]
+  for n in 0..2 { steps.push(add_stylist(n)) }
+  steps.push(("}bAnn\x1b[B\x1b[B\r\r", "Booked Ann with S0, 9:00-10:30."))
+  steps.push(("bBo\x1b[B\x1b[B\r\x1b[B\x1b[B\r", "Booked Bo with S1, 9:00-10:30."))
+  session(steps)
+  repeat_it_for_five_years(2200)
+
+  // The End key goes to the last slide.
+  session([("c\t\x151\r", "takes 1,827 slides."), ("\x1b[F", "31 December 2204"), ("y", "Saved.")])
 }
 
 fn main() {
   book_a_busy_day()
-  repeat_it_for_five_years()
+  repeat_it_for_five_years(2015)
   session([("}bLast\r\r", "Booked Last")])
   count = io.read_text("shop/book.json").count(`"client"`)
   if count != 40 * 1827 + 1 { panic("the book has {count} appointments") }
+
+  io.remove("shop/book.json")
+  lose_a_basin()
 }
