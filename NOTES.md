@@ -11,6 +11,9 @@
 8. Giving up a chair or basin never shifts a promised start, takes a rinse out of its window, or changes what has already happened.
 9. Giving up a chair or basin never slides a rinse that the owner wasn't shown first.
 10. Midnight never changes which client or day an open question acts on.
+11. A lunch that's due always has its full length and begins within its window, and the stylist serves nobody during it.
+12. Changing hours never loses or doubles a client. Each keeps their promised start or is on To call, even after a crash.
+13. A change of lunch or hours hands over, takes out or slides only what the owner was shown, and never changes what has already happened.
 
 ## Other rules
 - The promised start is when the appointment begins. A rinse may slide within its window, which changes when that client leaves.
@@ -18,19 +21,19 @@
 - The book holds planned times, and takes them to have happened. A late client is canceled and booked again.
 - A service begins and ends with work, has no two waits in a row, and fits in one day. One stylist does all of it.
 - A waiting client keeps their chair or basin, unless the stage is in the lounge, which has no limit. Their chair is free while they're at a basin.
-- A stylist has at most one shift for each weekday. To block out lunch or a holiday, book a service whose work is in the lounge.
-- Stylists aren't removed. One with no hours has a lane only on the days when they had clients.
-- Openings start on every fifth minute, at the start of a shift, at the present minute, and whenever one of that stylist's stages ends. A gap too narrow for any of those is offered at its first minute.
+- A stylist has at most one shift a day.
+- Stylists aren't removed. One with no hours has a lane only on the days when they had clients or a lunch.
+- Openings start on every fifth minute, at the start of a shift, at the present minute, and whenever that stylist's lunch or one of their stages ends. A gap too narrow for any of those is offered at its first minute.
 - Waits are kept short. A rinse that made way for an appointment comes forward again when that one leaves, if nobody else has to move.
 - A stage that's due this very minute hasn't begun, so a walk-in can still slide that rinse.
 - An appointment that has begun can be canceled, but not moved.
 - A client's seat number may change until they sit down, so print the sheets again after a change.
 - Changing or removing a service leaves its bookings as they were.
-- Hours can't be cut while an unfinished appointment needs them. Cutting hours or adding seats slides nothing.
+- Weekly hours can't be cut while an unfinished appointment needs them. Adding seats slides nothing, and nor does a change of weekly hours that adds or removes no lunch.
 - Chairs or basins can be cut if some timing of the waits fits every day from now on. Rinses slide as they do for a caller, and a day that fits as it stands keeps its times.
 - A cut that slides nothing is saved at once. Otherwise it lists every slide, and asks. If other slides are needed by the time of the `y`, it's refused, and Enter lists those.
 - A cut is refused, naming the day and changing none, if a day can't fit, the search gives up on it, or somebody is in that seat now.
-- A book whose unfinished bookings lack their seats or hours is refused.
+- A book whose unfinished bookings lack their seats or hours is refused, and so is one that lacks a lunch that's due.
 - A book is refused if a stage outside the lounge has no seat, a stage in the lounge has one, or a client changes seats without changing places.
 - If the clock is set back to when a booking needed seats or hours that have since been cut, an open book keeps its later time and says so. A closed one is refused until the clock has passed that booking.
 - When the date moves forward, by any number of days, a board that's on the day that was today turns to the new today. A board on any other day stays, as does one that's turned back afterwards. Setting the clock back turns nothing.
@@ -40,3 +43,25 @@
 - A caller who gives no name is booked as Walk-in.
 - Times are 24-hour, by this machine's local clock. A clock change during a shift isn't allowed for.
 - Only one terminal can have a book open, though `--print` works meanwhile. A book that can't be read is left untouched.
+
+### Lunch
+- A stylist may have one lunch: its minutes, and its earliest and latest start. It has to end by midnight. Old books have none.
+- It's due on each day whose hours cover its earliest start and latest end, unless it's waived. None is added in the past, or once its window has closed.
+- It takes hands but no seat, isn't split, and may lie inside a wait. It's neither an appointment nor work, and can't be selected.
+- It begins at its earliest, and slides and comes forward as a rinse does. If only one of them can come forward, the rinse does.
+- Once begun it stays, whatever is changed, and there's no second one that day. One that hasn't begun goes if its new window has closed.
+- A change of lunch or hours lists its slides and asks. A new or changed lunch counts as a slide if it's neither as early as the clock allows nor where it was.
+- When a lunch goes or changes, rinses come forward as after a cancellation, and are listed too.
+- If a due lunch can't fit, or the search gives up on it, the change is refused, naming the earliest such day.
+- Setting the clock back adds no lunch before the time of that stylist's last change. Saving the stylist again does.
+
+### Hours for particular dates
+- An entry gives other hours, off or usual, and waives lunch or doesn't. The latest for a date replaces both parts of the one before. It outlasts changes to weekly hours and to lunch.
+- Past dates, dates or times in the wrong order, and more than 366 days at once are refused. That includes a first date that has passed by the time of the `y`.
+- The board names whoever an entry puts off, on other hours or without lunch. It doesn't name weekly days off.
+
+### Cover and To call
+- Unfinished appointments that an entry leaves outside the hours, as they're timed, are all taken out. If one is under way, the change is refused, naming the client.
+- The stylist's own lunch is placed next. Then each client, in order of start, goes to the first other stylist who could be offered to a caller at that start, or else on To call. A stylist for whom the search gives up is passed over. Last, rinses and lunches come forward.
+- Every handover, slide and call is listed first. With nothing to list, it's saved at once. If `y` would do anything unlisted, it's refused, and Enter lists that. If it needs only some of the list, it does those.
+- To call is in order of the old starts, and holds no hands or seats. Only booking or dropping a client takes them off it. Their openings begin on the open day.
