@@ -1,6 +1,6 @@
 // One client's appointment: a service, with a time and a seat for each of its stages.
 import json { Json }
-import ./clock { Minute, Span, minutes_per_day, time_text }
+import ./clock { Minute, Span, Window, minutes_per_day, time_text }
 import ./service { Place, Service }
 
 // A position in the salon's list of stylists, from which nobody is ever removed.
@@ -17,6 +17,8 @@ pub type Appointment {
   pub readonly stylist: StylistId,
   pub readonly times: List<Minute>,
   pub readonly seats: List<Seat?>,
+  // A client's start is promised. Only a lunch has this, while it's being timed among the clients.
+  pub readonly start_window: Window? = none,
 }
   claim @times.size == @service.stages.size + 1 and @seats.size == @service.stages.size
   // Work gets exactly its time, and the rinse after a wait begins within that wait's window.
@@ -54,6 +56,8 @@ pub fn Appointment.new(
   Appointment { client, service, stylist, times, seats }
 }
 
+pub fn Appointment.set_start_window(edit self, window: Window) { @start_window = window }
+
 pub fn Appointment.start(self) -> Minute { @times[0] }
 pub fn Appointment.end(self) -> Minute { @times[@times.size - 1] }
 pub fn Appointment.span(self) -> Span { Span { start: @start(), end: @end() } }
@@ -84,14 +88,17 @@ pub fn Appointment.window_text(self, wait: Size) -> Text {
 }
 
 // The same client has the same service from the same stylist, starting at the same time. Nothing
-// before `now` has changed its time or its seat, and nothing has moved to before it.
+// before `now` has changed its time or its seat, and nothing has moved to before it. Only a lunch
+// may change its start.
 pub spec fn keeps_promise(was: Appointment, changed: Appointment, now: Minute) -> Bool {
   changed.client == was.client
     and changed.service == was.service
     and changed.stylist == was.stylist
+    and changed.start_window == was.start_window
     and changed.times.size == was.times.size
     and every i, time in was.times {
-      if i == 0 or time < now { changed.times[i] == time } else { changed.times[i] >= now }
+      is_fixed = time < now or (i == 0 and was.start_window is none)
+      if is_fixed { changed.times[i] == time } else { changed.times[i] >= now }
     }
     and changed.seats.size == was.seats.size
     and every i, seat in was.seats { was.times[i] >= now or changed.seats[i] == seat }
@@ -128,22 +135,25 @@ pub fn Appointment.delayed(self, step: Size, until: Minute, now: Minute) -> Appo
     times[i + 1] = try Minute.of(max(times[i + 1], times[i] + stages[i].shortest))
   }
 
+  if times[0] > (@start_window?.latest else @start()) { return none }
   for i, time in @times {
-    if (i == 0 or time < now) and times[i] != time { return none }
+    if time < now and times[i] != time { return none }
   }
 
   Appointment { ..self, times }
 }
 
-// Shrinks each wait that isn't over yet as far as its window and the clock allow.
+// Shrinks each wait that isn't over yet, or brings a lunch forward, as far as its window and the
+// clock allow.
 pub fn Appointment.hurried(self, now: Minute) -> Appointment {
   claim keeps_promise(self, result, now) and result.end() <= @end() and result.seats == @seats
 
   stages = @service.stages
-  var times: List<Minute> = [@start()]
+  earliest = @start_window?.earliest else @start()
+  var times: List<Minute> = [min(max(earliest, now), @start())]
   for i, stage in stages {
     invariant every k, time in times {
-      if k == 0 or @times[k] < now { time == @times[k] } else { now <= time <= @times[k] }
+      if @times[k] < now { time == @times[k] } else { now <= time <= @times[k] }
     }
 
     end = @times[i + 1]

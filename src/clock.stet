@@ -24,6 +24,11 @@ pub fn Span.overlaps(self, other: Span) -> Bool { @start < other.end and other.s
 pub fn Span.covers(self, other: Span) -> Bool { @start <= other.start and other.end <= @end }
 pub fn Span.text(self) -> Text { "{time_text(@start)}-{time_text(@end)}" }
 
+// The minutes at which something may begin, including both ends.
+pub data Window { earliest: Minute, latest: Minute } where earliest <= latest
+
+pub fn Window.has(self, minute: Int) -> Bool { @earliest <= minute <= @latest }
+
 pub fn date_text(date: Date) -> Text { zone.format("%A %-d %B %Y", date.start_of_day()) }
 pub fn time_text(minute: Minute) -> Text { "{minute / 60}:{(minute % 60).zero_pad(2)}" }
 

@@ -1,36 +1,55 @@
-// One day's appointments. A Day can't hold two that clash, or one that lacks a seat, whatever code
-// proposes them.
+// One day's appointments and lunches. A Day can't hold two that clash, or a client who lacks a
+// seat, whatever code proposes them.
 part proofs/day
 
 import json { Json }
 import ./appointment { Appointment, Seat, StylistId }
 import ./clock { Minute }
 import ./floor { has_seats }
+import ./lunch { Lunch }
 import ./service { Place }
 
-pub type Day { pub readonly appointments: List<Appointment> = [] }
+pub type Day {
+  pub readonly appointments: List<Appointment> = [],
+  pub readonly lunches: List<Lunch> = [],
+}
+  claim every booked in @appointments { booked.start_window is none }
   claim every booked in @appointments { booked.is_seated() }
   // allow(slow-guard): a day has few appointments, and most pairs differ at once in their times.
   claim every i, later in @appointments {
     every j in 0..i { not clash(@appointments[j], later) }
+  }
+  // allow(slow-guard): there are no more lunches than stylists.
+  claim every i, later in @lunches {
+    every j in 0..i { @lunches[j].stylist != later.stylist }
+  }
+  // allow(slow-guard): most pairs differ at once in their stylists.
+  claim every lunch in @lunches {
+    every booked in @appointments { not interrupts(booked, lunch) }
   }
 
 pub Day is Json
 
 pub fn Day.new() -> Day { Day {} }
 
-// Returns none if any two of the appointments clash, or if one isn't seated.
-pub fn Day.of(take appointments: List<Appointment>) -> Day? {
+// Returns none if they break any of a Day's rules.
+pub fn Day.of(take appointments: List<Appointment>, take lunches: List<Lunch> = []) -> Day? {
   claim if result is some(day) { day.appointments == old appointments }
+  claim if result is some(day) { day.lunches == old lunches }
 
   for i, later in appointments {
-    if not later.is_seated() { return none }
+    if not later.is_seated() or later.start_window is not none { return none }
     for j in 0..i {
       if clash(appointments[j], later) { return none }
     }
   }
 
-  Day { appointments }
+  for i, lunch in lunches {
+    if any j in 0..i { lunches[j].stylist == lunch.stylist } { return none }
+    if appointments.any(booked => interrupts(booked, lunch)) { return none }
+  }
+
+  Day { appointments, lunches }
 }
 
 pub fn Day.without(self, index: Size) -> Day {
@@ -39,7 +58,11 @@ pub fn Day.without(self, index: Size) -> Day {
 
   var appointments = copy @appointments
   _ = appointments.remove(index)
-  Day { appointments }
+  Day { ..self, appointments }
+}
+
+pub fn Day.lunch_of(self, stylist: StylistId) -> Lunch? {
+  @lunches.first_where(lunch => lunch.stylist == stylist)
 }
 
 // The positions of one stylist's appointments, in order of time.
@@ -62,6 +85,12 @@ fn steps_clash(a: Appointment, i: Size, b: Appointment, j: Size) -> Bool {
   x.span.overlaps(y.span) and (share_hands or share_seat)
 }
 
+fn interrupts(booked: Appointment, lunch: Lunch) -> Bool {
+  booked.stylist == lunch.stylist and any i in 0..booked.step_count() {
+    not booked.step(i).is_wait and booked.step(i).span.overlaps(lunch.span())
+  }
+}
+
 // The rest states the rule in the owner's terms, without the code's idea of a clash.
 
 pub type Server = stylist(StylistId) | chair(Seat) | basin(Seat)
@@ -80,6 +109,12 @@ pub proof fn nothing_serves_two_at_once(day: Day, server: Server, minute: Int, i
   require i < j < day.appointments.size
   claim not (serves(server, day.appointments[i], minute)
     and serves(server, day.appointments[j], minute))
+}
+
+pub proof fn nobody_is_served_at_lunch(day: Day, lunch: Lunch, client: Appointment, minute: Int) {
+  require day.lunches.has(lunch) and day.appointments.has(client)
+  require lunch.start <= minute < lunch.start + lunch.rule.minutes
+  claim not serves(:stylist(lunch.stylist), client, minute)
 }
 
 // This counts heads, so it doesn't depend on what the seats' numbers say.

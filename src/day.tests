@@ -1,4 +1,4 @@
-import ./samples { color, cut, request, service_of }
+import ./samples { at, color, cut, lunch_rule, request, service_of }
 import ./service { Stage }
 
 fn seated(take appointment: Appointment, chair: Seat, basin: Seat = 1) -> Appointment {
@@ -35,4 +35,12 @@ test "a client needs a seat everywhere but in the lounge" {
   lunch = request("Lunch", service_of("Lunch", [Stage.work("Eat", 30, :lounge)]), 0, "12:00")
   expect Day.of([lunch]) is not none
   expect Day.of([seated(lunch, chair: 1)]) is none
+}
+
+test "a stylist has one lunch, which may lie in a wait but not in work" {
+  ann = seated(request("Ann", color(), 0, "11:45"), chair: 1)
+  lunch = Lunch { stylist: 0, rule: lunch_rule(), start: at("12:15") }
+  expect Day.of([ann], [lunch, Lunch { ..lunch, stylist: 1, start: at("12:00") }]) is not none
+  expect Day.of([ann], [Lunch { ..lunch, start: at(each("12:14", "12:16")) }]) is none
+  expect Day.of([], [lunch, Lunch { ..lunch, start: at("13:00") }]) is none
 }

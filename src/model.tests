@@ -1,10 +1,12 @@
-// Compares the planner with a slow model, which tries every length of every wait and counts heads
-// minute by minute. The model is written from SPEC.md, and calls nothing of the planner's.
+// Compares the planner with a slow model, which tries every length of every wait and every start of
+// every lunch, and counts heads minute by minute. The model is written from SPEC.md and NOTES.md,
+// and calls nothing of the planner's.
 import random
 import ./appointment { Appointment }
-import ./clock { Span }
+import ./clock { Span, Window }
 import ./day { Day }
 import ./floor { Crowd, Floor }
+import ./lunch { Lunch, LunchRule }
 import ./planner
 import ./samples { service_of }
 import ./service { Place, Service, Stage }
@@ -12,11 +14,24 @@ import ./service { Place, Service, Stage }
 // Tiny days make for plenty of collisions.
 const closing_time = 36
 
-type Visit { stages: List<Stage>, stylist: Int, times: List<Int> }
+type Visit { stages: List<Stage>, stylist: Int, times: List<Int>, lunch_window: Window? = none }
 
 fn visit_of(appointment: Appointment) -> Visit {
   times = appointment.times.map(time => Int(time))
   Visit { stages: appointment.service.stages, stylist: appointment.stylist, times }
+}
+
+fn visit_of_lunch(lunch: Lunch) -> Visit {
+  Visit {
+    stages: [Stage.work("Lunch", lunch.rule.minutes, :lounge)],
+    stylist: lunch.stylist,
+    times: [lunch.start, lunch.start + lunch.rule.minutes],
+    lunch_window: lunch.rule.window,
+  }
+}
+
+fn visits_in(day: Day) -> List<Visit> {
+  day.lunches.map(visit_of_lunch) + day.appointments.map(visit_of)
 }
 
 // It looks at the minutes from `first` on.
@@ -25,8 +40,8 @@ fn is_workable(visits: [Visit], floor: Floor, first: Int = 0) -> Bool {
   for visit in visits {
     for i, stage in visit.stages {
       for minute in max(visit.times[i], first)..visit.times[i + 1] {
-        shift = floor.shifts[visit.stylist] else return false
-        if minute < shift.start or minute >= shift.end { return false }
+        is_in = floor.shifts[visit.stylist] is some(shift) and shift.start <= minute < shift.end
+        if not is_in and visit.lunch_window is none { return false }
         if not stage.is_wait { heads.increment((minute, visit.stylist)) }
         if stage.place is :chair { heads.increment((minute, chairs)) }
         if stage.place is :basin { heads.increment((minute, basins)) }
@@ -43,9 +58,13 @@ fn is_workable(visits: [Visit], floor: Floor, first: Int = 0) -> Bool {
 const chairs = -1
 const basins = -2
 
-// Every way to time a visit that keeps its start and its past.
+// Every way to time a visit that keeps its past, and its start unless it's a lunch.
 fn timings(visit: Visit, now: Int) -> List<List<Int>> {
   var found: List<List<Int>> = [[visit.times[0]]]
+  if visit.lunch_window is some(window) and visit.times[0] >= now {
+    for start in max(window.earliest, now)..=window.latest { found.push_unique([start]) }
+  }
+
   for i, stage in visit.stages {
     var longer = List<List<Int>>()
     for times in found {
@@ -111,6 +130,44 @@ pub fn random_shift(edit rng: random.Rng) -> Span? {
   Span { start: rng.below(4), end: closing_time - rng.below(16) }
 }
 
+pub fn random_lunch_rule(edit rng: random.Rng) -> LunchRule {
+  earliest = 2 + rng.below(12)
+  LunchRule {
+    minutes: 1 + rng.below(4),
+    window: Window { earliest, latest: earliest + rng.below(5) },
+  }
+}
+
+// Tries to give one more stylist a lunch, and expects a refusal only if no timing could fit it.
+pub fn with_random_lunch(day: Day, floor: Floor, edit rng: random.Rng) -> Day {
+  (stylist, rule) = (rng.below(3), random_lunch_rule(edit rng))
+  shift = floor.shifts[stylist] else return day
+  is_due = shift.start <= rule.window.earliest and rule.window.latest + rule.minutes <= shift.end
+  if not is_due or floor.now > rule.window.latest or day.lunch_of(stylist) is not none {
+    return day
+  }
+
+  lunch = Lunch { stylist, rule, start: max(rule.window.earliest, floor.now) }
+  (visits, newcomer) = (visits_in(day), visit_of_lunch(lunch))
+  fits = can_all_fit([], visits + [newcomer], floor)
+  next = planner.add_lunch(day, lunch, floor) catch refusal {
+    expect not fits and refusal is :crowded(_)
+    return day
+  }
+
+  expect fits and is_workable(visits_in(next), floor)
+
+  // If there's a gap for it, it takes the first, and nobody slides.
+  gaps = timings(newcomer, floor.now)
+    .filter(times => { is_workable(visits + [Visit { ..newcomer, times }], floor) })
+
+  if gaps.min() is some(times) {
+    expect next == Day.of(day.appointments, day.lunches + [Lunch { ..lunch, start: times[0] }])
+  }
+
+  next
+}
+
 // A day of these has a queue for the basin, in which rinses have to swap their turns.
 pub fn random_color(edit rng: random.Rng) -> Frozen<Service> {
   shortest = 3 + rng.below(3)
@@ -168,6 +225,7 @@ fn expect_sound_seats(before: [Appointment], day: Day, floor: Floor) {
 
 // Books and cancels as the clock runs. Each request starts within `notice` minutes.
 fn compare_with_model(seed: u64, notice: u8, next_service: fn(edit random.Rng) -> Frozen<Service>) {
+  has_lunches = each(false, true)
   var rng = random.new(seed), day = Day()
   shifts: List<Span?> = List.filled(3, Span { start: 0, end: closing_time })
   var floor = Floor { chairs: 1 + rng.below(3), basins: 1 + rng.below(2), shifts, now: 0 }
@@ -180,16 +238,17 @@ fn compare_with_model(seed: u64, notice: u8, next_service: fn(edit random.Rng) -
       expect_sound_seats(before.appointments, day, floor)
     }
 
+    if has_lunches and rng.below(4) == 0 { day = with_random_lunch(day, floor, edit rng) }
     service = next_service(edit rng)
     request = Appointment("Client", service, rng.below(3), floor.now + rng.below(notice))
       else panic("that's long before midnight")
-    fits = can_all_fit([], (day.appointments + [request]).map(visit_of), floor)
+    fits = can_all_fit([], visits_in(day) + [visit_of(request)], floor)
     next = planner.add(day, request, floor) catch refusal {
       expect not fits and refusal is :crowded(_) | :off_shift
       continue
     }
 
-    expect fits and is_workable(next.appointments.map(visit_of), floor)
+    expect fits and is_workable(visits_in(next), floor)
     expect_sound_seats(day.appointments, next, floor)
     day = next
   }
@@ -225,6 +284,7 @@ fn compare_cuts_with_model(
     }
   }
 
+  for _ in 0..each(0, 3) { day = with_random_lunch(day, booked_on, edit rng) }
   for now in [0, 1 + rng.below(notice)] {
     for chair_count in 0..=3 {
       for basin_count in 0..=3 {
@@ -257,7 +317,7 @@ fn is_cut_seat_in_use(day: Day, floor: Floor) -> Bool {
 }
 
 fn compare_cut(day: Day, floor: Floor) {
-  visits = day.appointments.map(visit_of)
+  visits = visits_in(day)
   (fits, is_in_use) = (can_all_fit([], visits, floor), is_cut_seat_in_use(day, floor))
   refitted = planner.refit(day, floor) catch refusal {
     match refusal {
@@ -268,7 +328,7 @@ fn compare_cut(day: Day, floor: Floor) {
     return
   }
 
-  after = refitted.appointments.map(visit_of)
+  after = visits_in(refitted)
   expect fits and not is_in_use and is_workable(after, floor, floor.now)
   for i, visit in visits { expect timings(visit, floor.now).has(after[i].times) }
   if is_workable(visits, floor, floor.now) { expect after == visits }

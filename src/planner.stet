@@ -3,6 +3,7 @@
 import ./appointment { Appointment }
 import ./day { Day }
 import ./floor { Floor, has_seats, within_hours }
+import ./lunch { Lunch, keeps_lunches }
 import ./seating
 import ./timing { NoRoom, keeps_promises }
 
@@ -16,19 +17,43 @@ pub fn add(day: Day, request: Appointment, floor: Floor) -> Day {
     request.start() >= floor.now and within_hours(floor, request)
   }
 
+  claim if succeeds { keeps_lunches(day.lunches, result.lunches, floor.now) }
+
   if request.start() < floor.now { fail NoRoom.in_the_past }
   if not floor.is_on_shift(request) { fail NoRoom.off_shift }
-  seated(timing.make_room(day.appointments + [request], floor), floor)
+  plan = plan_of(day.appointments + [request], day.lunches)
+  seated(timing.make_room(plan, day.appointments.size, floor), day.lunches, floor)
 }
 
-// Removes an appointment, and brings forward the rinses that had made way for it.
+// Adds a lunch for a stylist who has none. It goes later in its window before anybody else slides.
+pub fn add_lunch(day: Day, lunch: Lunch, floor: Floor) -> Day {
+  claim if succeeds { keeps_promises(day.appointments, result.appointments, floor) }
+  claim if succeeds {
+    keeps_lunches(day.lunches + [lunch], result.lunches, floor.now)
+  }
+
+  lunches = day.lunches + [lunch]
+  plan = plan_of(day.appointments, lunches)
+  seated(timing.make_room(plan, plan.size - 1, floor), lunches, floor)
+}
+
+// Removes an appointment, and brings forward the rinses and lunches that had made way for it.
 pub fn remove(day: Day, index: Size, floor: Floor) -> Day {
   require index < day.appointments.size
   claim keeps_promises(day.without(index).appointments, result.appointments, floor)
+  claim keeps_lunches(day.lunches, result.lunches, floor.now)
 
-  var plan = copy day.without(index).appointments
+  tightened(day.without(index), floor)
+}
+
+// Brings forward whatever has nothing in its way, the rinses first.
+pub fn tightened(day: Day, floor: Floor) -> Day {
+  claim keeps_promises(day.appointments, result.appointments, floor)
+  claim keeps_lunches(day.lunches, result.lunches, floor.now)
+
+  var plan = plan_of(day.appointments, day.lunches)
   timing.tighten(edit plan, List.filled_by(plan.size, i => i), floor)
-  seated(plan, floor)
+  seated(plan, day.lunches, floor)
 }
 
 // Reseats the day for a new number of chairs or basins, and slides rinses if it has to.
@@ -38,7 +63,10 @@ pub fn refit(day: Day, floor: Floor) -> Day {
     every booked in result.appointments { has_seats(floor.chairs, floor.basins, floor.now, booked) }
   }
 
-  reseated = seated(timing.squeeze(day.appointments, floor), floor)
+  claim if succeeds { keeps_lunches(day.lunches, result.lunches, floor.now) }
+
+  plan = timing.squeeze(plan_of(day.appointments, day.lunches), floor)
+  reseated = seated(plan, day.lunches, floor)
   for booked in reseated.appointments {
     if floor.find_missing_seat(booked) is some(step) { fail NoRoom.seat_in_use(step) }
   }
@@ -46,9 +74,19 @@ pub fn refit(day: Day, floor: Floor) -> Day {
   reseated
 }
 
-fn seated(take plan: List<Appointment>, floor: Floor) -> Day {
-  claim keeps_promises(old plan, result.appointments, floor)
+// What the search times: the clients, and then the lunches.
+fn plan_of(take clients: List<Appointment>, lunches: [Lunch]) -> List<Appointment> {
+  clients.append(lunches.map(lunch => lunch.as_appointment()))
+  clients
+}
 
+// Makes a day of a plan that has been timed, and that ends with these lunches.
+fn seated(take plan: List<Appointment>, lunches: [Lunch], floor: Floor) -> Day {
+  require lunches.size <= plan.size
+  claim keeps_promises((old plan)[..(old plan).size - lunches.size], result.appointments, floor)
+
+  stand_ins = plan.split_off(plan.size - lunches.size)
+  timed = List.filled_by(lunches.size, i => Lunch { ..lunches[i], start: stand_ins[i].start() })
   seating.seat_everyone(edit plan, floor)
-  Day.of(plan) else panic("a plan that has been timed and seated has no clash")
+  Day.of(plan, timed) else panic("a plan that has been timed and seated has no clash")
 }

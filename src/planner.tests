@@ -1,4 +1,4 @@
-import ./samples { color, cut, day_of, request, small_floor, times_of }
+import ./samples { at, color, cut, day_of, lunch_rule, request, small_floor, times_of }
 
 fn ann() -> Appointment { request("Ann", color(), 0, "9:00") }
 
@@ -43,4 +43,12 @@ test "a chair can't go while the wait in it could still be stretched" {
   day = day_of([request("Bo", cut(), 1, "9:00"), ann()])
   expect refit(day, small_floor(chairs: 1, now: "10:00")) fails NoRoom.seat_in_use(_)
   expect seats_of(refit(day, small_floor(chairs: 1, now: "10:01"))) == [[1], [2, 2, 1, 1]]
+}
+
+test "if only one of a rinse and a lunch can come forward, the rinse does" {
+  booked = day_of([ann(), request("Bo", cut(40), 0, "9:30")])
+  lunch = Lunch { stylist: 0, rule: lunch_rule(40, "9:30", "11:00"), start: at("9:30") }
+  day = remove(add_lunch(booked, lunch, small_floor()), 1, small_floor())
+  expect day.appointments.map(times_of) == ["9:00 9:30 10:00 10:10 10:30"]
+  expect day.lunches[0].start == at("10:30")
 }

@@ -1,9 +1,10 @@
 // Services, appointments and a salon that the tests share.
 import time { Date }
 import ./appointment { Appointment, StylistId }
-import ./clock { Minute, Now, parse_span, parse_time, time_text }
+import ./clock { Minute, Now, Window, parse_span, parse_time, time_text }
 import ./day { Day }
 import ./floor { Floor }
+import ./lunch { LunchRule }
 import ./planner
 import ./salon { Salon, Stylist }
 import ./service { Length, Service, Stage }
@@ -34,6 +35,14 @@ pub fn request(
   time: Str,
 ) -> Appointment {
   Appointment(client, service, stylist, at(time)) else panic("that passes midnight")
+}
+
+pub fn lunch_rule(
+  minutes: Length = 30,
+  earliest: Str = "12:00",
+  latest: Str = "13:00",
+) -> LunchRule {
+  LunchRule { minutes, window: Window { earliest: at(earliest), latest: at(latest) } }
 }
 
 pub fn times_of(appointment: Appointment) -> Text { appointment.times.map(time_text).join(" ") }

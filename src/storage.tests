@@ -1,6 +1,6 @@
 import system { FakeDisk }
 import ./salon { Refused }
-import ./samples { color, cut, maya, on_friday, request, salon_with }
+import ./samples { color, cut, maya, on_friday, request, salon_with, saturday }
 
 with Fs, Disk, FileInfo, FileControl = FakeDisk.new()
 
@@ -14,6 +14,21 @@ test "a book reads back as it was saved" {
   expect load(".", on_friday("8:00")) == busy_salon()
 }
 
+test "a book from before there were lunches opens with none" {
+  io.save(
+    "book.json",
+    [
+      `{"chairs":3,"basins":1,"stylists":[{"name":"Maya","hours":[null,null,null,null,null,`,
+      `{"start":540,"end":1080},null]}],"menu":[],"days":{"2027-01-09":{"appointments":[`,
+      `{"client":"Ann","service":{"name":"Cut","stages":[{"name":"Cut","place":"chair",`,
+      `"is_wait":false,"shortest":30,"longest":30}]},"stylist":0,"times":[540,570],"seats":[1]}]}}}`,
+    ].join(""),
+  )
+
+  salon = load(".", on_friday("8:00")) else panic("there's a book")
+  expect salon.day(saturday).appointments.size == 1 and salon.day(saturday).lunches.is_empty()
+}
+
 test "a book that has been edited to break a rule isn't loaded" {
   (sound, broken) = each(
     ("[570,600]", "[571,601]"),                          // Bo's cut runs into Ann's rinse.
@@ -24,6 +39,7 @@ test "a book that has been edited to break a rule isn't loaded" {
     ("[540,570,600,610,630]", "[540,570,616,626,646]"),  // The rinse is a minute too late.
     ("[570,600]", "[]"),
     (`"stylist":0`, `"stylist":2`),
+    (`"seats":[2]`, `"seats":[2],"start_window":{"earliest":570,"latest":600}`),
   )
   io.save("book.json", json.encode(busy_salon()).replace(sound, broken))
   expect load(".", on_friday("8:00")) fails json.Error { .. }

@@ -1,4 +1,5 @@
 // Makes room for an appointment, or for the loss of a seat, by sliding rinses within their windows.
+// Lunches are among the appointments here, and slide in the same way.
 //
 // The search only ever pushes steps later. To break up a crowd, one of its steps has to begin after
 // another has ended, so it tries pushing each one to the earliest such time. That finds an answer
@@ -30,16 +31,17 @@ pub spec fn is_fair(was: Appointment, changed: Appointment, floor: Floor) -> Boo
     }
 }
 
-// Returns the appointments, timed so that the last one, which is new, is in nobody's way.
+// Returns the appointments, timed so that the one at `newcomer` is in nobody's way.
 pub fn make_room(
   appointments: [Appointment],
+  newcomer: Size,
   floor: Floor,
   max_pushes: Size = usual_max_pushes,
 ) -> List<Appointment> {
-  require appointments.size > 0
+  require newcomer < appointments.size
   claim if succeeds { keeps_promises(appointments, result, floor) }
 
-  search = Search { changed: [appointments.size - 1], pushes_left: max_pushes }
+  search = Search { changed: [newcomer], pushes_left: max_pushes }
   retime(appointments, floor, search) catch DeadEnd(dead_end) {
     fail NoRoom.crowded(dead_end.crowd)
   }

@@ -2,7 +2,7 @@ import ./samples { color, cut, request, service_of, small_floor, times_of }
 
 fn plan_for(requests: [Appointment], floor: Floor = small_floor()) -> List<Appointment> {
   var plan = List<Appointment>()
-  for newcomer in requests { plan = make_room(plan + [newcomer], floor) }
+  for newcomer in requests { plan = make_room(plan + [newcomer], plan.size, floor) }
   plan
 }
 
@@ -43,7 +43,7 @@ test "a rinse goes back once nothing is in its way" {
 
 test "a search that's cut short doesn't say that the time is full" {
   requests = [ann(), request("Bo", cut(45), 0, "9:30")]
-  expect make_room(requests, small_floor(), max_pushes: 0) fails NoRoom.gave_up
+  expect make_room(requests, 1, small_floor(), max_pushes: 0) fails NoRoom.gave_up
 }
 
 test "two rinses take turns when there's one basin fewer, and nobody else moves" {
