@@ -2,10 +2,11 @@ import random
 import system { FakeDisk }
 import ./clock { Now, parse_span }
 import ./model
-import ./salon { NeedsSlides, Refused, Salon, Stylist }
+import ./salon { NeedsSlides, Refused, Salon }
 import ./samples { color, friday, maya, on_friday, request, saturday, service_of }
 import ./service { Stage }
 import ./storage
+import ./stylist { Stylist }
 import ./typist { Typist, down, escape, left, right }
 
 with Fs, Disk, FileInfo, FileControl = FakeDisk.new()

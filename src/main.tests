@@ -4,8 +4,9 @@ import extra/tui
 import server/scenarios {
   HostProcess, becomes_true, power_loss, read_file, run_command, start_command, wait, write_file,
 }
-import ./salon { Stylist }
+import ./salon
 import ./samples { at, color, friday, maya, request, salon_with, saturday }
+import ./stylist { Stylist }
 
 fn screen(app: HostProcess) -> Text {
   var pane = tui.Pane.new(80, 24, 0)

@@ -9,12 +9,8 @@ import ./floor { Floor, has_seats }
 import ./openings { Slide, slide_of }
 import ./planner
 import ./service { Service }
+import ./stylist { Stylist }
 import ./timing { NoRoom }
-
-// `hours` runs from Monday to Sunday, with none for a day off.
-pub data Stylist { name: Text, hours: [Span?; 7] }
-
-pub fn Stylist.shift_on(self, date: Date) -> Span? { @hours[date.weekday() - 1] }
 
 pub type Salon {
   pub readonly chairs: Size,

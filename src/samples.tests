@@ -6,8 +6,9 @@ import ./day { Day }
 import ./floor { Floor }
 import ./lunch { LunchRule }
 import ./planner
-import ./salon { Salon, Stylist }
+import ./salon { Salon }
 import ./service { Length, Service, Stage }
+import ./stylist { Stylist }
 
 pub fn at(time: Str) -> Minute { parse_time(time) else panic("that isn't a time") }
 

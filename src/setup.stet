@@ -4,7 +4,8 @@ import ./appointment { StylistId }
 import ./clock { Span, date_text, parse_span, time_text }
 import ./desk { Desk }
 import ./form { Field, Form }
-import ./salon { DatedSlide, NeedsSlides, Refused, Salon, Stylist, slides_only }
+import ./salon { DatedSlide, NeedsSlides, Refused, Salon, slides_only }
+import ./stylist { Stylist }
 import ./view { Screen }
 import ./widgets
 
