@@ -148,7 +148,12 @@ fn opening_rows(desk: Desk, edit listing: Listing) {
         :alone => ui.label("free time")
       }
 
-      if opening.slides_others { ui.label("(slides a rinse)", style: muted) }
+      match (opening.slides_rinse, opening.slides_lunch) {
+        (true, true) => ui.label("(slides rinse, lunch)", style: muted)
+        (true, false) => ui.label("(slides a rinse)", style: muted)
+        (false, true) => ui.label("(slides a lunch)", style: muted)
+        (false, false) => {}
+      }
     })
   })
 

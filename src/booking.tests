@@ -3,7 +3,10 @@ import system { FakeDisk }
 import ./clock { Now, parse_span }
 import ./model
 import ./salon { NeedsSlides, Refused, Salon }
-import ./samples { color, friday, maya, on_friday, request, saturday, service_of }
+import ./samples {
+  at, color, cut, friday, full_time_salon, lunches_on, maya, on_friday, request, saturday,
+  service_of, with_lunch,
+}
 import ./service { Stage }
 import ./storage
 import ./stylist { Stylist }
@@ -76,6 +79,32 @@ test "a day that's too tangled to search isn't called full" {
   }
 }
 
+// The times at which a cut is offered with Maya on the open day.
+fn Typist.mayas_starts(self) -> List<Int> {
+  found = Listing(@app.desk, Caller { client: "Bo", service: cut(20) }, false).found
+  found
+    .filter(opening => opening.stylist == maya)
+    .flat_map(opening => opening.starts.map(start => Int(start)))
+    .sorted()
+}
+
+test "lunch slides for a caller, as far as its window goes, and comes forward again" {
+  var typist = Typist.open(with_lunch(full_time_salon(), maya), on_friday("8:00"))
+  typist.sees("]bAnn{down}\r", "Maya          11:05 to 12:00  free time  (slides a lunch)")
+  typist.sees(down.repeat(3) + ">", "Ann with Maya, 12:00-13:00. Maya: Lunch at 13:00, not 12:00.")
+  typist.sees("\r", "Booked Ann with Maya, 12:00-13:00. Maya: Lunch at 13:00, not 12:00.")
+  expect typist.mayas_starts().filter(start => at("11:40") <= start <= at("13:30"))
+    == [at("11:40"), at("13:30")]
+  typist.sees("xy", "Canceled Ann's appointment. Maya: Lunch at 12:00, not 13:00.")
+  expect lunches_on(typist.app.desk.salon, saturday) == "12:00-12:30"
+}
+
+test "a walk-in can slide a lunch until it has begun" {
+  (clock, first) = each(("12:00", "12:00"), ("12:01", "12:30"))
+  typist = Typist.open(with_lunch(full_time_salon(), maya), on_friday(clock))
+  expect typist.mayas_starts()[0] == at(first)
+}
+
 // Lists the caller's openings on the open day, compares them with the model's, and books one.
 fn serve(edit desk: Desk, caller: Caller, only_waits: Bool, edit rng: random.Rng) {
   // In a move, stylists come free at new times, since the rinses that had made way come forward.
@@ -96,7 +125,7 @@ fn serve(edit desk: Desk, caller: Caller, only_waits: Bool, edit rng: random.Rng
   for opening in found {
     for start in opening.starts {
       salon = caller.booked(desk, caller.request(opening.stylist, start))
-      expect opening.slides_others == (retimed(desk.salon, salon, desk.date, caller).size > 0)
+      expect opening.slides_rinse == (retimed(desk.salon, salon, desk.date, caller).size > 0)
     }
   }
 

@@ -46,7 +46,7 @@ pub fn show_cancel(edit desk: Desk, index: Size) -> Screen? {
   if try widgets.confirm(question) {
     var salon = copy desk.salon
     salon.cancel(desk.date, index, desk.now)
-    slides = offer.slides_text(day.without(index), salon.day(desk.date))
+    slides = offer.slides_text(salon, day.without(index), salon.day(desk.date))
     _ = desk.commit(salon, "Canceled {booked.client}'s appointment.{slides}", (desk.date, index))
   }
 

@@ -106,7 +106,7 @@ fn summary(desk: Desk, caller: Caller, changed: Salon) -> Text {
   (before, plan) = (caller.others(desk), changed.day(desk.date))
   added = plan.appointments[before.appointments.size]
   stylist = desk.salon.stylists[added.stylist]
-  "{added.client} with {stylist.name}, {added.span().text()}.{slides_text(before, plan)}"
+  "{added.client} with {stylist.name}, {added.span().text()}.{slides_text(desk.salon, before, plan)}"
     + slides_left_behind(desk, caller, changed)
 }
 
@@ -114,14 +114,14 @@ fn summary(desk: Desk, caller: Caller, changed: Salon) -> Text {
 fn slides_left_behind(desk: Desk, caller: Caller, changed: Salon) -> Text {
   (date, index) = caller.giving_up else return ""
   if date == desk.date { return "" }
-  slides = slides_text(desk.salon.day(date).without(index), changed.day(date))
+  slides = slides_text(changed, desk.salon.day(date).without(index), changed.day(date))
   if slides.is_empty() { "" } else { " On {date_text(date)},{slides}" }
 }
 
-pub fn slides_text(before: Day, after: Day) -> Text {
+pub fn slides_text(salon: Salon, before: Day, after: Day) -> Text {
   openings.slides(before, after)
     .map(slide => {
-      " {slide.client}: {slide.stage} at {time_text(slide.to)}, not {time_text(slide.from)}."
+      " {salon.name_for(slide)}: {slide.stage} at {time_text(slide.to)}, not {time_text(slide.from)}."
     })
     .join("")
 }

@@ -3,6 +3,7 @@ import ./appointment { Appointment, StylistId }
 import ./clock { Minute, minutes_per_day }
 import ./day { Day }
 import ./floor { Floor }
+import ./lunch { Lunch }
 import ./planner
 import ./service { Service }
 
@@ -17,8 +18,13 @@ pub type Fit =
   | alone
 
 // A run of start times with one stylist that all fit in the same way.
-pub data Opening { stylist: StylistId, starts: List<Minute>, fit: Fit, slides_others: Bool }
-  where starts.size > 0
+pub data Opening {
+  stylist: StylistId,
+  starts: List<Minute>,
+  fit: Fit,
+  slides_rinse: Bool,
+  slides_lunch: Bool,
+} where starts.size > 0
 
 // `undecided` counts the starts that were left out because the search gave up on them.
 pub data Openings { found: List<Opening> = [], undecided: Size = 0 }
@@ -45,7 +51,7 @@ fn Openings.add_lane(
 ) {
   shift = floor.shifts[stylist] else return
   first = max(shift.start, floor.now)
-  var lane = List<Opening>(), run: (Fit, Bool)? = none
+  var lane = List<Opening>(), run: (Fit, Bool, Bool)? = none
   for start in first..shift.end {
     previous = run.take()
     request = Appointment("", service, stylist, start) else break
@@ -58,12 +64,13 @@ fn Openings.add_lane(
       plan.appointments[day.appointments.size],
       plan.appointments[..day.appointments.size],
     )
-    slides_others = not slides(as_booked, plan).is_empty()
-    run = (fit, slides_others)
+    slides_rinse = not rinse_slides(as_booked.appointments, plan.appointments).is_empty()
+    slides_lunch = plan.lunches != as_booked.lunches
+    run = (fit, slides_rinse, slides_lunch)
     if run == previous {
       lane[lane.size - 1].starts.push(start)
     } else {
-      lane.push(Opening { stylist, starts: [start], fit, slides_others })
+      lane.push(Opening { stylist, starts: [start], fit, slides_rinse, slides_lunch })
     }
   }
 
@@ -76,6 +83,7 @@ fn handy_starts(day: Day, stylist: StylistId, first: Minute) -> Set<Minute> {
   lane = day.appointments.filter(appointment => appointment.stylist == stylist)
   var starts = Set.of(lane.flat_map(appointment => copy appointment.times[1..]))
   starts.add(first)
+  if day.lunch_of(stylist) is some(lunch) { starts.add(lunch.span().end) }
   for minute in 0..minutes_per_day by minutes_between_starts { starts.add(minute) }
   starts
 }
@@ -98,8 +106,9 @@ fn fit_of(newcomer: Appointment, others: [Appointment]) -> Fit {
   }
 }
 
-// A rinse, or other work after a wait, that has moved within its window.
-pub data Slide { client: Text, stylist: StylistId, stage: Text, from: Minute, to: Minute }
+// A rinse, other work after a wait, or a lunch that has moved within its window. A lunch has no
+// client.
+pub data Slide { client: Text?, stylist: StylistId, stage: Text, from: Minute, to: Minute }
 
 pub spec fn slide_of(was: Appointment, changed: Appointment, stage: Size) -> Slide? {
   stages = was.service.stages
@@ -111,20 +120,23 @@ pub spec fn slide_of(was: Appointment, changed: Appointment, stage: Size) -> Sli
 
 // `after` has the appointments of `before` in the same order, and perhaps another.
 pub fn slides(before: Day, after: Day) -> List<Slide> {
-  claim every index, was in before.appointments {
+  rinse_slides(before.appointments, after.appointments) + lunch_slides(before, after.lunches)
+}
+
+pub fn rinse_slides(before: [Appointment], after: [Appointment]) -> List<Slide> {
+  claim every index, was in before {
     every i in 0..was.step_count() {
-      if after.appointments.get(index) is some(changed)
-          and slide_of(was, changed, i) is some(slide) {
+      if after.get(index) is some(changed) and slide_of(was, changed, i) is some(slide) {
         result.has(slide)
       }
     }
   }
 
   var found = List<Slide>()
-  for index, was in before.appointments {
+  for index, was in before {
     stages = was.service.stages
     for i in 1..stages.size {
-      (from, to) = (was.times[i], after.appointments[index].times[i])
+      (from, to) = (was.times[i], after[index].times[i])
       if stages[i - 1].is_wait and from != to {
         found.push(Slide {
           client: was.client,
@@ -134,6 +146,25 @@ pub fn slides(before: Day, after: Day) -> List<Slide> {
           to,
         })
       }
+    }
+  }
+
+  found
+}
+
+// A lunch that the day didn't have before is measured from the start of its window.
+pub fn lunch_slides(before: Day, after: [Lunch]) -> List<Slide> {
+  var found = List<Slide>()
+  for lunch in after {
+    from = before.lunch_of(lunch.stylist)?.start else lunch.rule.window.earliest
+    if from != lunch.start {
+      found.push(Slide {
+        client: none,
+        stylist: lunch.stylist,
+        stage: "Lunch",
+        from,
+        to: lunch.start,
+      })
     }
   }
 

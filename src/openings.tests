@@ -17,7 +17,7 @@ fn listed(day: Day, service: Frozen<Service>, floor: Floor) -> List<Text> {
       :alone => ""
     }
 
-    "{time_text(first)} {time_text(last)}{fit}{if opening.slides_others { " slides" } else { "" }}"
+    "{time_text(first)} {time_text(last)}{fit}{if opening.slides_rinse { " slides" } else { "" }}"
   })
 }
 
@@ -91,7 +91,7 @@ fn expect_as_listed(opening: Opening, day: Day, service: Frozen<Service>, floor:
     plan = planner.add(day, request("New", service, opening.stylist, time_text(start)), floor)
     count = day.appointments.size
     (others, added) = (plan.appointments[..count], plan.appointments[count])
-    expect opening.slides_others == (others.map(times_of) != day.appointments.map(times_of))
+    expect opening.slides_rinse == (others.map(times_of) != day.appointments.map(times_of))
 
     lane = others.filter(other => other.stylist == opening.stylist)
     hosts = lane.filter(other => is_waiting(other, start)).map(other => other.client)

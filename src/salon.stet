@@ -1,4 +1,6 @@
 // The salon's whole book: its room, stylists, menu and days. It's the one value that's saved.
+part staffing
+
 import json { Json }
 import time { Date }
 import unicode
@@ -6,8 +8,10 @@ import ./appointment { Appointment, StylistId, keeps_promise }
 import ./clock { Now, Span, date_text, time_text }
 import ./day { Day, head_count, seats_are_enough }
 import ./floor { Floor, has_seats }
+import ./lunch { Lunch }
 import ./openings { Slide, slide_of }
 import ./planner
+import ./replan { Effect }
 import ./service { Service }
 import ./stylist { Stylist }
 import ./timing { NoRoom }
@@ -17,13 +21,30 @@ pub type Salon {
   pub readonly basins: Size,
   pub readonly stylists: List<Stylist>,
   pub menu: List<Frozen<Service>>,
+  // A day that isn't here has no clients, and has each lunch that's due as early as it can be.
   days: Map<Date, Frozen<Day>> = Map(),
 }
   claim every _, day in @days {
     every booked in day.appointments { booked.stylist < @stylists.size }
   }
+  claim every _, day in @days {
+    every lunch in day.lunches { lunch.stylist < @stylists.size }
+  }
+  // allow(slow-guard): a salon has few stylists.
+  claim every date, day in @days {
+    every id, stylist in @stylists { has_lunch_if_due(stylist, id, date, day) }
+  }
 
 pub Salon is Json { is_saved = true }
+
+// A lunch that had begun when the stylist was last changed stands for the one that's due.
+spec fn has_lunch_if_due(stylist: Stylist, id: StylistId, date: Date, day: Day) -> Bool {
+  due = stylist.lunch_on(id, date) else return true
+  any lunch in day.lunches {
+    lunch.stylist == id
+      and (lunch.rule == due.rule or lunch.start < stylist.changed_at.minute_on(date))
+  }
+}
 
 // Why a change wasn't made, in words for the owner.
 pub data Refused { message: Text }
@@ -39,7 +60,18 @@ pub fn Salon.new(
   Salon { chairs, basins, stylists, menu }
 }
 
-pub fn Salon.day(self, date: Date) -> Frozen<Day> { @days.get(date) else Frozen.of(Day()) }
+pub fn Salon.day(self, date: Date) -> Frozen<Day> {
+  @days.get(date) else Frozen.of(unbooked_day(@stylists, date))
+}
+
+fn unbooked_day(stylists: [Stylist], date: Date) -> Day {
+  var lunches = List<Lunch>()
+  for id, stylist in stylists {
+    if stylist.lunch_on(id, date) is some(lunch) { lunches.push(lunch) }
+  }
+
+  Day.of([], lunches) else panic("each stylist has one lunch")
+}
 
 pub fn Salon.floor(self, date: Date, now: Now) -> Floor {
   Floor {
@@ -113,7 +145,8 @@ pub fn Salon.lanes(self, date: Date) -> List<StylistId> {
   var lanes = List<StylistId>()
   for id, stylist in @stylists {
     is_booked = day.appointments.any(booked => booked.stylist == id)
-    if is_booked or stylist.shift_on(date) is not none { lanes.push(id) }
+    has_lunch = day.lunch_of(id) is not none
+    if is_booked or has_lunch or stylist.shift_on(date) is not none { lanes.push(id) }
   }
 
   lanes
@@ -273,33 +306,13 @@ fn dated_slides(date: Date, was: Day, changed: Day) -> List<DatedSlide> {
   openings.slides(was, changed).map(slide => (date, slide))
 }
 
-// The next unused id adds a stylist.
-pub fn Salon.set_stylist(edit self, id: StylistId, stylist: Stylist, now: Now) {
-  require id <= @stylists.size
-  claim identical(@days, old @days)
-  claim keeps_bookings(old self, self, now, none) and adds_up(old self, self, none, none)
-  claim if can_serve_all(old self, now) { can_serve_all(self, now) }
-  claim every other, was in old @stylists { other == id or @stylists.get(other) == was }
-  claim if succeeds { @stylists.get(id) == stylist } else { identical(self, old self) }
-
-  for other_id, other in @stylists {
-    if other_id != id and unicode.name_key(other.name) == unicode.name_key(stylist.name) {
-      fail Refused { message: "There's already a stylist called {other.name}." }
-    }
-  }
-
-  for date, day in @days {
-    for booked in day.appointments {
-      if booked.stylist != id or (date, booked.end()) <= (now.date, now.minute) { continue }
-      if stylist.shift_on(date) is some(shift) and shift.covers(booked.span()) { continue }
-      fail Refused { message: "{booking_text(date, booked)}." }
-    }
-  }
-
-  if id == @stylists.size { @stylists.push(stylist) } else { @stylists[id] = stylist }
+// Whose rinse or lunch it is.
+pub fn Salon.name_for(self, slide: Slide) -> Text {
+  slide.client else @stylists[slide.stylist].name
 }
 
-// If there's a new appointment, it's the last in `plan`.
+// If there's a new appointment, it's the last in `plan`. A crowd's positions after that are
+// lunches.
 fn Salon.explain(self, reason: NoRoom, plan: [Appointment]) -> Text {
   match reason {
     :in_the_past => "That time has passed."
@@ -308,8 +321,15 @@ fn Salon.explain(self, reason: NoRoom, plan: [Appointment]) -> Text {
     :seat_in_use(step) => "Somebody is in {step.seat_text()} now."
     :crowded(crowd) => match crowd.need {
       :hands => {
-        busy = @stylists[plan[crowd.rivals[0].appointment].stylist]
-        "{busy.name}'s hands are busy at {time_text(crowd.minute)}."
+        clients = crowd.rivals.filter(rival => rival.appointment < plan.size)
+        busy = @stylists[plan[clients[0].appointment].stylist]
+        what = if clients.size < crowd.rivals.size {
+          "lunch is in the way"
+        } else {
+          "hands are busy"
+        }
+
+        "{busy.name}'s {what} at {time_text(crowd.minute)}."
       }
       :seat(place) => "No {place.name} is free at {time_text(crowd.minute)}."
     }

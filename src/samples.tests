@@ -6,7 +6,7 @@ import ./day { Day }
 import ./floor { Floor }
 import ./lunch { LunchRule }
 import ./planner
-import ./salon { Salon }
+import ./salon { NeedsConsent, Salon }
 import ./service { Length, Service, Stage }
 import ./stylist { Stylist }
 
@@ -80,4 +80,36 @@ pub fn salon_with(requests: [Appointment]) -> Salon {
   var salon = Salon(2, 1, stylists, [cut(), color()])
   for newcomer in requests { salon.book(friday, newcomer, on_friday("8:00")) }
   salon
+}
+
+pub const lee = 2
+
+pub fn restyle() -> Frozen<Service> { service_of("Restyle", [Stage.work("Restyle", 60)]) }
+
+// Three chairs, two basins and three stylists who work from 9:00 to 18:00 every day, with these
+// appointments on one date.
+pub fn full_time_salon(requests: [Appointment] = [], date: Date = saturday) -> Salon {
+  stylists = ["Maya", "Jo", "Lee"].map(name => Stylist { name, hours: [parse_span("9-18"); 7] })
+  var salon = Salon(3, 2, stylists, [cut(20), restyle(), color()])
+  for newcomer in requests { salon.book(date, newcomer, on_friday("8:00")) }
+  salon
+}
+
+// Agrees to any slides.
+pub fn with_lunch(
+  take salon: Salon,
+  id: StylistId,
+  lunch: LunchRule? = lunch_rule(),
+  now: Now = on(thursday, "8:00"),
+) -> Salon {
+  stylist = Stylist { ..salon.stylists[id], lunch }
+  salon.set_stylist(id, stylist, now) catch NeedsConsent(needed) {
+    salon.set_stylist(id, stylist, now, needed.effects)
+  }
+
+  salon
+}
+
+pub fn lunches_on(salon: Salon, date: Date) -> Text {
+  salon.day(date).lunches.map(lunch => lunch.span().text()).join(" ")
 }

@@ -73,9 +73,9 @@ pub fn show_seat_cut(edit desk: Desk, cut: SeatCut) -> Screen? {
 
 fn slide_row(salon: Salon, dated: DatedSlide) {
   (date, slide) = dated
-  stylist = salon.stylists[slide.stylist].name
   times = "from {time_text(slide.from)} to {time_text(slide.to)}"
-  widgets.paragraph("{date_text(date)}: {slide.client}'s {slide.stage} {times}, with {stylist}")
+  stylist = if slide.client is none { "" } else { ", with {salon.stylists[slide.stylist].name}" }
+  widgets.paragraph("{date_text(date)}: {salon.name_for(slide)}'s {slide.stage} {times}{stylist}")
 }
 
 // Returns the board once it has been saved.
@@ -122,7 +122,8 @@ fn edit_stylist(edit desk: Desk, id: StylistId, edit form: Form) -> Bool {
   answer = form.show()
   if answer is not :submitted { return answer is :abandoned }
   var salon = copy desk.salon
-  salon.set_stylist(id, read_stylist(form.fields), desk.now) catch refused {
+  salon.set_stylist(id, read_stylist(form.fields), desk.now) catch e {
+    Refused(refused) = e else panic("the form can't give anybody a lunch yet")
     form.problem = refused.message
     return false
   }

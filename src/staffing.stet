@@ -1,0 +1,98 @@
+// Changes to a stylist's hours and lunch, and what they do to the days in the book.
+part of salon
+
+pub type DatedEffect = (Date, Effect)
+
+// A change wasn't made, because the owner has yet to agree to these, in order of day.
+pub data NeedsConsent { effects: List<DatedEffect> }
+
+// The next unused id adds a stylist.
+pub fn Salon.set_stylist(
+  edit self,
+  id: StylistId,
+  stylist: Stylist,
+  now: Now,
+  agreed: [DatedEffect] = [],
+) {
+  require id <= @stylists.size
+  claim keeps_bookings(old self, self, now, none) and adds_up(old self, self, none, none)
+  claim if can_serve_all(old self, now) { can_serve_all(self, now) }
+  claim every other, was in old @stylists { other == id or @stylists.get(other) == was }
+  claim if succeeds { @stylists.get(id) == Stylist { ..stylist, changed_at: now } }
+  claim if fails { identical(self, old self) }
+
+  for other_id, other in @stylists {
+    if other_id != id and unicode.name_key(other.name) == unicode.name_key(stylist.name) {
+      fail Refused { message: "There's already a stylist called {other.name}." }
+    }
+  }
+
+  for date, day in @days {
+    for booked in day.appointments {
+      if booked.stylist != id or (date, booked.end()) <= (now.date, now.minute) { continue }
+      if stylist.shift_on(date) is some(shift) and shift.covers(booked.span()) { continue }
+      fail Refused { message: "{booking_text(date, booked)}." }
+    }
+  }
+
+  self = @restaffed(id, Stylist { ..stylist, changed_at: now }, now, agreed)
+}
+
+// The book with this stylist changed, and each day from now on replanned to suit.
+fn Salon.restaffed(
+  self,
+  id: StylistId,
+  stylist: Stylist,
+  now: Now,
+  agreed: [DatedEffect],
+) -> Salon {
+  require id <= @stylists.size and stylist.changed_at == now
+
+  var stylists = copy @stylists
+  if id == stylists.size { stylists.push(stylist) } else { stylists[id] = stylist }
+
+  written = @days_with_past_lunches(id, now)
+  var days = copy written, effects = List<DatedEffect>(), refusal: (Date, Refused)? = none
+  for date, day in written {
+    // The days are in no order, and a refusal names the earliest.
+    if date < now.date or (refusal is some((earlier, _)) and earlier < date) { continue }
+    floor = Floor { ..@floor(date, now), shifts: stylists.map(each => each.shift_on(date)) }
+    outcome = replan.for_stylist(day, id, stylist.lunch_on(id, date), floor) catch reason {
+      refusal = (date, Refused { message: "{date_text(date)}: {lunch_refusal(stylist, reason)}" })
+      continue
+    }
+
+    effects.append(outcome.effects.map(effect => (date, effect)))
+    days[date] = Frozen.of(outcome.day)
+  }
+
+  if refusal is some((_, refused)) { fail refused }
+  if not Set.of(agreed).has_all(Set.of(effects)) {
+    fail NeedsConsent { effects: effects.sorted_by(((date, _)) => date) }
+  }
+
+  Salon { ..self, stylists, days }
+}
+
+// An unbooked day's lunches follow from the stylists as they are now. So before one is changed, the
+// days on which their lunch has begun have to be written down.
+fn Salon.days_with_past_lunches(self, id: StylistId, now: Now) -> Map<Date, Frozen<Day>> {
+  var days = copy @days
+  stylist = @stylists.get(id) else return days
+  if stylist.lunch is none { return days }
+  for date in stylist.changed_at.date.through(now.date) {
+    if stylist.lunch_on(id, date) is some(lunch) and lunch.start < now.minute_on(date) {
+      days[date] = @day(date)
+    }
+  }
+
+  days
+}
+
+fn lunch_refusal(stylist: Stylist, reason: NoRoom) -> Text {
+  if reason is :gave_up {
+    "Too many rinses would have to move to tell whether {stylist.name}'s lunch fits."
+  } else {
+    "There's no room for {stylist.name}'s lunch."
+  }
+}
