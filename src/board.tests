@@ -1,4 +1,4 @@
-import ./samples { color, cut, jo, maya, request }
+import ./samples { color, cut, friday, full_time_salon, jo, maya, on_friday, request, with_lunch }
 import ./typist { Typist, down, left, right, up }
 
 fn busy_morning() -> Typist {
@@ -28,4 +28,21 @@ test "the brackets turn the days" {
   typist.sees("]", "Nobody works on this day.")
   typist.sees("\{[", "Saturday 2 January 2027")
   typist.sees("t", "Friday 8 January 2027  today 8:00")
+}
+
+test "lunch is drawn in the lane, or under the wait that it lies in" {
+  salon = full_time_salon([request("Ann", color(), maya, "11:30")], friday)
+  typist = Typist.open(with_lunch(with_lunch(salon, maya), jo), on_friday("8:00"))
+  expect typist.screen.lines()[2..5] == [
+    "▸Maya      ······························Ann███░░░░░░≈≈████·····················",
+    "                                               Lunch▒",
+    " Jo        ····································Lunch▒···························",
+  ]
+}
+
+test "lunch can't be moved, nested, rescheduled or canceled" {
+  salon = with_lunch(full_time_salon(), maya)
+  var typist = Typist.open(salon, on_friday("12:00"))
+  typist.sees(each("m", "n", "r", "x"), "Lunch")
+  expect typist.app.screen is :board and typist.app.desk.salon == salon
 }

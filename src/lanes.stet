@@ -5,10 +5,11 @@ import ./appointment { Appointment, StylistId }
 import ./clock { Minute, Now, Span, minutes_per_day, time_text }
 import ./day { Day }
 import ./floor { Floor }
+import ./lunch { Lunch }
 import ./salon { Salon }
 import ./service { Place }
 
-pub const legend = "█ work  ≈ at a basin  ░ waiting  · free"
+pub const legend = "█ work  ≈ at a basin  ░ waiting  ▒ lunch  · free"
 
 const label_columns = 11
 const dim = Style { dim: true }
@@ -33,8 +34,13 @@ fn Axis.fill(self, edit chart: Frame, row: Int, span: Span, glyph: Str, style: S
   chart.put(@column(span.start), row, glyph.repeat(@width(span)), style)
 }
 
-// One row of a lane. An appointment that's nested in another goes on the track below it.
-type Track { stylist: StylistId, is_first: Bool, bars: List<(Size, Color)> = [] }
+// One row of a lane. An appointment or a lunch that's inside a wait goes on the track below it.
+type Track {
+  stylist: StylistId,
+  is_first: Bool,
+  bars: List<(Size, Color)> = [],
+  lunch: Lunch? = none,
+}
 
 // Fills the frame with the part of the chart that's around the cursor. `day` may be just an offer.
 pub fn draw(
@@ -66,6 +72,7 @@ pub fn draw(
       axis.fill(edit chart, i + 1, shift, "·", dim)
     }
 
+    if track.lunch is some(lunch) { draw_lunch(edit chart, axis, i + 1, lunch.span()) }
     for (index, color) in track.bars {
       booked = day.appointments[index]
       draw_bar(edit chart, axis, i + 1, booked, color, Cursor.on(booked) == cursor)
@@ -87,7 +94,9 @@ fn scroll(focus: Int, shown: Int, total: Int) -> Size {
 }
 
 fn open_hours(day: Day, floor: Floor) -> Span? {
-  spans = floor.shifts.filter_map(shift => shift) + day.appointments.map(booked => booked.span())
+  spans = floor.shifts.filter_map(shift => shift)
+    + day.appointments.map(booked => booked.span())
+    + day.lunches.map(lunch => lunch.span())
   Span {
     start: try spans.map(span => span.start).min(),
     end: try spans.map(span => span.end).max(),
@@ -104,6 +113,15 @@ fn tracks_of(day: Day, stylist: StylistId) -> List<Track> {
     ) {
       some(free) => tracks[free].bars.push(bar)
       none => tracks.push(Track { stylist, is_first: false, bars: [bar] })
+    }
+  }
+
+  if day.lunch_of(stylist) is some(lunch) {
+    match tracks.find_where(track => {
+      track.bars.all(((other, _)) => not day.appointments[other].span().overlaps(lunch.span()))
+    }) {
+      some(free) => tracks[free].lunch = lunch
+      none => tracks.push(Track { stylist, is_first: false, lunch })
     }
   }
 
@@ -143,6 +161,12 @@ fn draw_bar(
   name = tui.truncate(booked.client, axis.width(longest.span))
   name_style = Style { ..style, reverse: true, bold: is_selected, underline: is_selected }
   chart.put(axis.column(longest.span.start), row, name, name_style)
+}
+
+fn draw_lunch(edit chart: Frame, axis: Axis, row: Int, span: Span) {
+  axis.fill(edit chart, row, span, "▒", Style {})
+  name = "Lunch".first_bytes(axis.width(span))
+  chart.put(axis.column(span.start), row, name, Style { reverse: true })
 }
 
 fn draw_ruler(edit chart: Frame, axis: Axis, now: Minute?) {

@@ -32,8 +32,8 @@ pub fn add_lunch(day: Day, lunch: Lunch, floor: Floor) -> Day {
     keeps_lunches(day.lunches + [lunch], result.lunches, floor.now)
   }
 
-  lunches = day.lunches + [lunch]
-  plan = plan_of(day.appointments, lunches)
+  lunches = copy day.lunches + [lunch]
+  plan = plan_of(copy day.appointments, lunches)
   seated(timing.make_room(plan, plan.size - 1, floor), lunches, floor)
 }
 
@@ -51,7 +51,7 @@ pub fn tightened(day: Day, floor: Floor) -> Day {
   claim keeps_promises(day.appointments, result.appointments, floor)
   claim keeps_lunches(day.lunches, result.lunches, floor.now)
 
-  var plan = plan_of(day.appointments, day.lunches)
+  var plan = plan_of(copy day.appointments, day.lunches)
   timing.tighten(edit plan, List.filled_by(plan.size, i => i), floor)
   seated(plan, day.lunches, floor)
 }

@@ -34,6 +34,7 @@ fn for_stylist(salon: Salon, date: Date, id: StylistId) -> Text {
   stylist = salon.stylists[id]
   shift = stylist.shift_on(date)
   minutes = lines.sum(line => line.span.end - line.span.start)
+  if day.lunch_of(id) is some(lunch) { lines.push(Line { span: lunch.span(), cells: ["Lunch"] }) }
   lines.sort_by(line => line.span.start)
   if shift is some(hours) { lines.append(free_lines(lines, hours)) }
   rows = lines.sorted_by(line => line.span.start).map(line => { [line.span.text()] + line.cells })

@@ -1,6 +1,9 @@
 import random
 import ./model
-import ./samples { color, cut, friday, maya, on_friday, request, salon_with, service_of, sunday }
+import ./samples {
+  color, cut, friday, full_time_salon, maya, on_friday, request, salon_with, service_of, sunday,
+  with_lunch,
+}
 import ./service { Place, Stage }
 
 test "a sheet follows the stylist's hands, and gives each rinse's window" {
@@ -19,6 +22,18 @@ test "a sheet follows the stylist's hands, and gives each rinse's window" {
 
     """
   expect jos.ends_with("0 appointments, 0 min of work\n\n9:00-13:00  (free)\n")
+}
+
+test "lunch is on the sheet, as neither an appointment nor work" {
+  expect for_day(with_lunch(full_time_salon(), maya), friday)[0] == """
+    Maya: Friday 8 January 2027, 9:00-18:00
+    0 appointments, 0 min of work
+
+     9:00-12:00  (free)
+    12:00-12:30  Lunch
+    12:30-18:00  (free)
+
+    """
 }
 
 test "a sheet says where a client goes to wait" {
