@@ -1,7 +1,9 @@
 // A dialog of labeled text fields.
 import unicode
 import extra/term_ui as ui
+import ./clock { Minute, minutes_per_day, parse_time }
 import ./salon { Refused }
+import ./service { Length }
 import ./widgets
 
 pub data Field { label: Text, value: Text, placeholder: Text = "" }
@@ -51,4 +53,13 @@ pub fn Field.name(self) -> Str {
 pub fn Field.count(self) -> Size {
   number = @value.trim().to_int() else fail Refused { message: "{@label} needs a whole number." }
   Size.of(number) else fail Refused { message: "{@label} can't be {number}." }
+}
+
+pub fn Field.length(self) -> Length {
+  Length.of(@count())
+    else fail Refused { message: "{@label} has to be from 1 to {minutes_per_day}." }
+}
+
+pub fn Field.time(self) -> Minute {
+  parse_time(@value) else fail Refused { message: "{@label} needs a 24-hour time, as in 13:30." }
 }

@@ -1,10 +1,9 @@
 // The screens on which the owner enters services, as stages of work and waiting.
 import extra/term_ui as ui
-import ./clock { minutes_per_day }
 import ./desk { Desk }
 import ./form { Field, Form }
 import ./salon { Refused }
-import ./service { Length, Place, Service, Stage }
+import ./service { Place, Service, Stage }
 import ./view { Screen }
 import ./widgets
 
@@ -200,19 +199,14 @@ fn stage_form(stage: Stage?, is_wait: Bool) -> Form {
 }
 
 fn read_stage(fields: [Field], is_wait: Bool) -> Stage {
-  (name, shortest) = (fields[0].name(), read_length(fields[1]))
+  (name, shortest) = (fields[0].name(), fields[1].length())
   if not is_wait { return Stage.work(name, shortest, read_place(fields[2])) }
-  longest = read_length(fields[2])
+  longest = fields[2].length()
   if longest < shortest {
     fail Refused { message: "Most minutes can't be less than {shortest}." }
   }
 
   Stage.wait(name, shortest, longest, read_place(fields[3]))
-}
-
-fn read_length(field: Field) -> Length {
-  Length.of(field.count())
-    else fail Refused { message: "{field.label} has to be from 1 to {minutes_per_day}." }
 }
 
 // A blank field matches the first place, which is the chair.

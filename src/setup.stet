@@ -1,10 +1,12 @@
 // The screens for the salon's chairs and basins, and for its stylists and their hours.
 import extra/term_ui as ui
 import ./appointment { StylistId }
-import ./clock { Span, date_text, parse_span, time_text }
+import ./clock { Span, Window, date_text, minutes_per_day, parse_span, time_text }
+import ./consent { Proposal }
 import ./desk { Desk }
 import ./form { Field, Form }
-import ./salon { DatedSlide, NeedsSlides, Refused, Salon, slides_only }
+import ./lunch { LunchRule }
+import ./salon { DatedSlide, NeedsConsent, NeedsSlides, Refused, Salon, slides_only }
 import ./stylist { Stylist }
 import ./view { Screen }
 import ./widgets
@@ -51,14 +53,12 @@ pub fn show_seat_cut(edit desk: Desk, cut: SeatCut) -> Screen? {
 
   room = "{cut.chairs.with_noun("chair", "chairs")} and {cut.basins.with_noun("basin", "basins")}"
   count = cut.slides.size.with_noun("slide", "slides")
-  widgets.title_bar(desk, "Chairs and basins")
-  widgets.paragraph("Going to {room} takes {count}. Save it?\n")
-  ui.scroll_list("slides", cut.slides.size, i => slide_row(desk.salon, cut.slides[i]))
-  widgets.notice_line(desk)
-  widgets.key_line("↑↓ scroll, y yes, n no")
+  question = "Going to {room} takes {count}."
+  is_agreed = try consent.ask(desk, "Chairs and basins", question, cut.slides.size, i => {
+    consent.effect_row(desk.salon, cut.slides[i].0, :slide(cut.slides[i].1))
+  })
 
-  if ui.is_pressed(:char('n')) or ui.is_pressed(:escape) { return :board }
-  if not ui.is_pressed(:char('y')) { return none }
+  if not is_agreed { return :board }
 
   // Time may have passed. A new list isn't put up at once, since a second y would accept it unread.
   save_room(edit desk, cut.chairs, cut.basins, agreed: cut.slides) catch e {
@@ -69,13 +69,6 @@ pub fn show_seat_cut(edit desk: Desk, cut: SeatCut) -> Screen? {
 
     :room(Form { ..room_form(cut.chairs, cut.basins), problem })
   }
-}
-
-fn slide_row(salon: Salon, dated: DatedSlide) {
-  (date, slide) = dated
-  times = "from {time_text(slide.from)} to {time_text(slide.to)}"
-  stylist = if slide.client is none { "" } else { ", with {salon.stylists[slide.stylist].name}" }
-  widgets.paragraph("{date_text(date)}: {salon.name_for(slide)}'s {slide.stage} {times}{stylist}")
 }
 
 // Returns the board once it has been saved.
@@ -95,40 +88,60 @@ const newcomer = Stylist {
 }
 
 // While a new stylist is being entered, `editing` has the next unused id.
-pub data Rota { row: Size = 0, editing: (StylistId, Form)? = none }
+pub data Rota { row: Size = 0, editing: (StylistId, Proposal)? = none }
 
 pub fn show_rota(edit desk: Desk, edit rota: Rota) -> Screen? {
   stylists = copy desk.salon.stylists
-  widgets.title_bar(desk, "Who works when")
-  rota.row = rota_table(stylists, rota.row)
-  widgets.notice_line(desk)
-  widgets.key_line("a add a stylist, Enter edit, Esc back")
+  if not (rota.editing is some((_, open)) and open.is_asking()) {
+    widgets.title_bar(desk, "Who works when")
+    rota.row = rota_table(stylists, rota.row)
+    if stylists.get(rota.row) is some(stylist) { lunch_line(stylist) }
+    widgets.notice_line(desk)
+    widgets.key_line("a add a stylist, Enter edit, Esc back")
+  }
 
-  if edit rota.editing is some((id, form)) {
-    if edit_stylist(edit desk, id, edit form) { rota.editing = none }
+  if edit rota.editing is some((id, proposal)) {
+    if edit_stylist(edit desk, id, edit proposal) { rota.editing = none }
     return none
   }
 
-  if ui.is_pressed(:char('a')) { rota.editing = (stylists.size, stylist_form(newcomer)) }
+  if ui.is_pressed(:char('a')) {
+    rota.editing = (stylists.size, Proposal { form: stylist_form(newcomer) })
+  }
+
   if stylists.get(rota.row) is some(stylist) and ui.is_pressed(:enter) {
-    rota.editing = (rota.row, stylist_form(stylist))
+    rota.editing = (rota.row, Proposal { form: stylist_form(stylist) })
   }
 
   if ui.is_pressed(:escape) { :board } else { none }
 }
 
-// Shows a stylist's form. Returns true once it has been saved or abandoned.
-fn edit_stylist(edit desk: Desk, id: StylistId, edit form: Form) -> Bool {
-  answer = form.show()
+// Shows a stylist's form, or its question. Returns true once it has been saved or abandoned.
+fn edit_stylist(edit desk: Desk, id: StylistId, edit proposal: Proposal) -> Bool {
+  answer = proposal.show(desk)
   if answer is not :submitted { return answer is :abandoned }
+  stylist = read_stylist(proposal.form.fields) catch refused {
+    proposal.refuse(refused.message)
+    return false
+  }
+
   var salon = copy desk.salon
-  salon.set_stylist(id, read_stylist(form.fields), desk.now) catch e {
-    Refused(refused) = e else panic("the form can't give anybody a lunch yet")
-    form.problem = refused.message
+  salon.set_stylist(id, stylist, desk.now, agreed: proposal.listed) catch e {
+    match e {
+      NeedsConsent(needed) => proposal.list("This change for {stylist.name}", needed.effects)
+      Refused(refused) => proposal.refuse(refused.message)
+    }
+
     return false
   }
 
   desk.commit(salon, "Saved.")
+}
+
+fn lunch_line(stylist: Stylist) {
+  rule = stylist.lunch else return
+  window = "from {time_text(rule.window.earliest)} to {time_text(rule.window.latest)}"
+  widgets.paragraph("{stylist.name}'s lunch is {rule.minutes} min, starting {window}.")
 }
 
 fn rota_table(stylists: [Stylist], selected: Size) -> Size {
@@ -161,18 +174,47 @@ fn stylist_form(stylist: Stylist) -> Form {
 
   Form {
     title: "Stylist",
-    hint: "Write hours as 9-17:30. Ctrl-U clears them, for a day off.",
-    fields,
+    hint: "Write hours as 9-17:30. Ctrl-U clears them, for a day off. "
+      + "For no lunch, clear all three of its fields.",
+    fields: fields + lunch_fields(stylist.lunch),
   }
+}
+
+fn lunch_fields(lunch: LunchRule?) -> List<Field> {
+  (minutes, earliest, latest) = match lunch {
+    some(rule) => ("{rule.minutes}", time_text(rule.window.earliest), time_text(rule.window.latest))
+    none => (Text(), Text(), Text())
+  }
+
+  [
+    Field { label: "Lunch minutes", value: minutes, placeholder: "no lunch" },
+    Field { label: "Earliest start", value: earliest },
+    Field { label: "Latest start", value: latest },
+  ]
 }
 
 fn read_stylist(fields: [Field]) -> Stylist {
   var stylist = Stylist { name: fields[0].name(), hours: [none; 7] }
-  for i, field in fields[1..] {
+  for i, field in fields[1..=weekdays.size] {
     if field.value.is_blank() { continue }
     stylist.hours[i] = parse_span(field.value)
       else fail Refused { message: "{field.label} needs 24-hour times, as in 9-17:30." }
   }
 
+  stylist.lunch = read_lunch(fields[1 + weekdays.size..])
   stylist
+}
+
+fn read_lunch(fields: [Field]) -> LunchRule? {
+  if fields.all(field => field.value.is_blank()) { return none }
+  (minutes, earliest, latest) = (fields[0].length(), fields[1].time(), fields[2].time())
+  if latest < earliest {
+    fail Refused { message: "Latest start can't be before {time_text(earliest)}." }
+  }
+
+  if latest + minutes > minutes_per_day {
+    fail Refused { message: "Lunch has to end by midnight." }
+  }
+
+  LunchRule { minutes, window: Window { earliest, latest } }
 }

@@ -2,13 +2,14 @@ import random
 import system { FakeDisk }
 import time { Date }
 import ./clock { Now, time_text }
-import ./samples {
-  at, color, cut, friday, jo, maya, on, on_friday, request, saturday, service_of, sunday, times_of,
-}
 import ./model
+import ./samples {
+  at, color, cut, friday, full_time_salon, jo, lunch_rule, lunches_on, maya, on, on_friday, request,
+  restyle, saturday, service_of, sunday, times_of, with_lunch,
+}
 import ./service { Stage }
 import ./storage
-import ./typist { Typist, clear, down, escape, right }
+import ./typist { Typist, clear, down, escape, lunch_keys, right }
 
 with Fs, Disk, FileInfo, FileControl = FakeDisk.new()
 
@@ -264,4 +265,66 @@ test "a cut that can't be saved isn't made, and can be tried again" {
   expect typist.is_unchanged(salon)
   Fs.free_bytes = room
   typist.sees("y", "Saved.")
+}
+
+test "a lunch is entered with the stylist, and stays in their form" {
+  var typist = Typist.open(full_time_salon(), on_friday("8:00"))
+  typist.sees(lunch_keys("30", "12", "13"), "Saved.")
+  typist.sees("\r\r", "Maya's lunch is 30 min, starting from 12:00 to 13:00.")
+  typist.now = on_friday("12:01")
+  typist.sees(escape + lunch_keys("30", "14", "15"), "Saved.")
+  expect [friday, saturday].map(date => lunches_on(typist.app.desk.salon, date))
+    == ["12:00-12:30", "14:00-14:30"]
+  expect storage.load(".", typist.now) == typist.app.desk.salon
+}
+
+test "a mistake in a lunch is explained" {
+  (minutes, earliest, latest, message) = each(
+    ("", "12", "13", "Lunch minutes needs a whole number."),
+    ("0", "12", "13", "Lunch minutes has to be from 1 to 1440."),
+    ("30", "noon", "13", "Earliest start needs a 24-hour time"),
+    ("30", "12", "", "Latest start needs a 24-hour time"),
+    ("30", "12", "11:59", "Latest start can't be before 12:00."),
+    ("30", "12", "23:31", "Lunch has to end by midnight."),
+  )
+  var typist = Typist([])
+  typist.sees(lunch_keys(minutes, earliest, latest), message)
+}
+
+test "a lunch that slides a rinse lists it and asks, and so does taking that lunch away" {
+  salon = full_time_salon([request("Ann", color(), maya, "11:30")])
+  var typist = Typist.open(salon, on_friday("8:00"))
+  typist.sees(lunch_keys("50", "12", "12"), "Saturday 9 January 2027: There's no room for Maya's")
+  typist.sees(escape + escape + lunch_keys("40", "12", "12"), "for Maya takes 1 slide. Save it?")
+  typist.sees("", "Saturday 9 January 2027: Ann's Rinse from 12:30 to 12:40, with Maya")
+  typist.sees("\r" + each("n", escape), "Who works when")
+  expect typist.is_unchanged(salon)
+
+  typist.sees(escape + lunch_keys("40", "12", "12") + "y", "Saved.")
+  expect typist.saved_times(saturday) == ["11:30 12:00 12:40 12:50 13:10"]
+  typist.sees(escape + lunch_keys("", "", ""), "Ann's Rinse from 12:40 to 12:30")
+  typist.sees("y", "Saved.")
+  expect typist.saved_times(saturday) == ["11:30 12:00 12:30 12:40 13:00"]
+}
+
+test "a new lunch that can't begin at its earliest is listed" {
+  salon = full_time_salon([request("Ann", restyle(), maya, "12:00")])
+  var typist = Typist.open(salon, on_friday("8:00"))
+  typist.sees(lunch_keys("30", "12", "13"), "9 January 2027: Maya's Lunch from 12:00 to 13:00\n")
+}
+
+test "y doesn't save a lunch that has come to need other slides" {
+  salon = full_time_salon([request("Ann", color(), maya, "11:30")], friday)
+  var typist = Typist.open(salon, on_friday("12:00"))
+  typist.sees(lunch_keys("40", "12", "12:05"), "Ann's Rinse from 12:30 to 12:40")
+  typist.now = on_friday("12:01")
+  typist.sees("yy", "Time has passed")
+  expect typist.is_unchanged(salon)
+  typist.sees("\r", "Ann's Rinse from 12:30 to 12:41")
+}
+
+test "a cut in basins lists the lunch that it slides" {
+  salon = with_lunch(two_colors([saturday]), maya, lunch_rule(30, "10:30", "11:00"))
+  var typist = Typist.open(salon, on_friday("8:00"))
+  typist.sees(one_basin, "Saturday 9 January 2027: Maya's Lunch from 10:30 to 10:40")
 }

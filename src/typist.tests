@@ -40,3 +40,8 @@ pub fn Typist.sees(edit self, keys: Str, text: Str) {
   @press(keys)
   expect @screen.contains(text)
 }
+
+// The keys that change the first stylist's lunch, from the board.
+pub fn lunch_keys(minutes: Str, earliest: Str, latest: Str) -> Text {
+  "w\r{"\t".repeat(8)}{clear}{minutes}\t{clear}{earliest}\t{clear}{latest}\r"
+}

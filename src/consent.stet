@@ -1,0 +1,70 @@
+// Lists what a change would do to the bookings, and asks whether to save it.
+import time { Date }
+import extra/term_ui as ui
+import ./clock { date_text, time_text }
+import ./desk { Desk }
+import ./form { Answer, Form }
+import ./replan { Effect }
+import ./salon { DatedEffect, Salon }
+import ./widgets
+
+// Fills the screen with the question and its list. Returns the answer once there is one.
+pub fn ask(desk: Desk, title: Str, question: Str, count: Size, row: fn(Size)) -> Bool? {
+  widgets.title_bar(desk, title)
+  widgets.paragraph("{question} Save it?\n")
+  ui.scroll_list("effects", count, i => row(i))
+  widgets.notice_line(desk)
+  widgets.key_line("↑↓ scroll, y yes, n no")
+
+  if ui.is_pressed(:char('n')) or ui.is_pressed(:escape) { return false }
+  if ui.is_pressed(:char('y')) { true } else { none }
+}
+
+pub fn effect_row(salon: Salon, date: Date, effect: Effect) {
+  widgets.paragraph("{date_text(date)}: {effect_text(salon, effect)}")
+}
+
+fn effect_text(salon: Salon, effect: Effect) -> Text {
+  match effect {
+    :slide(slide) => {
+      times = "from {time_text(slide.from)} to {time_text(slide.to)}"
+      stylist = if slide.client is none {
+        ""
+      } else {
+        ", with {salon.stylists[slide.stylist].name}"
+      }
+
+      "{salon.name_for(slide)}'s {slide.stage} {times}{stylist}"
+    }
+  }
+}
+
+// A form for lunch or hours. While anything is `listed`, the question takes the form's place.
+pub data Proposal { form: Form, change: Text = "", listed: List<DatedEffect> = [] }
+
+pub fn Proposal.is_asking(self) -> Bool { not @listed.is_empty() }
+
+// A yes submits the form again, now with what's listed agreed to.
+pub fn Proposal.show(edit self, desk: Desk) -> Answer {
+  claim @listed == old @listed
+
+  if not @is_asking() { return @form.show() }
+  question = "{@change} takes {@listed.size.with_noun("slide", "slides")}."
+  answer = ask(desk, @form.title, question, @listed.size, i => {
+    effect_row(desk.salon, @listed[i].0, @listed[i].1)
+  })
+
+  is_agreed = answer else return :editing
+  if is_agreed { :submitted } else { :abandoned }
+}
+
+// A new list isn't put up straight after a yes, since a second y would accept it unread.
+pub fn Proposal.list(edit self, change: Str, effects: [DatedEffect]) {
+  if @is_asking() {
+    return @refuse("Time has passed, and it now takes other changes. Enter lists them.")
+  }
+
+  (@change, @listed) = (change, effects)
+}
+
+pub fn Proposal.refuse(edit self, problem: Str) { (@form.problem, @listed) = (problem, []) }
