@@ -3,11 +3,13 @@ import extra/term_ui as ui
 import ./booking { Intake, list_openings }
 import ./changes { Handover }
 import ./desk { Desk }
+import ./hours { DatedHours }
 import ./lanes { Zoom }
 import ./menu { Menu }
 import ./offer { Caller }
 import ./printing
 import ./setup { Rota }
+import ./stylist { Entry }
 import ./view { Screen }
 import ./widgets { muted }
 
@@ -21,11 +23,12 @@ pub fn draw(desk: Desk) {
 
   widgets.chart(desk, desk.day(), desk.cursor)
   ui.label("{lanes.legend} ", style: muted, align: :right)
+  news_line(desk)
   details(desk)
   widgets.notice_line(desk)
   widgets.key_line("b book, m move, n nest, r reschedule, x cancel, p print, q quit")
   widgets.key_line("←↑↓→ select, [] day, \{} week, t today, +- zoom")
-  widgets.key_line("s services, w who works when, c chairs and basins")
+  widgets.key_line("s services, w who works when, h hours by date, c chairs and basins")
 }
 
 pub fn show(edit desk: Desk) -> Screen? {
@@ -38,6 +41,11 @@ pub fn show(edit desk: Desk) -> Screen? {
   if ui.is_pressed(:char('w')) { return :rota(Rota {}) }
   if ui.is_pressed(:char('c')) {
     return :room(setup.room_form(desk.salon.chairs, desk.salon.basins))
+  }
+
+  if ui.is_pressed(:char('h')) {
+    if not desk.salon.stylists.is_empty() { return :hours(DatedHours(desk)) }
+    desk.notice = :problem("There are no stylists yet.")
   }
 
   if ui.is_pressed(:char('b')) {
@@ -72,6 +80,17 @@ fn navigation_keys(edit desk: Desk) {
   }
 
   widgets.day_keys(edit desk)
+}
+
+// Names whoever's day isn't as usual.
+fn news_line(desk: Desk) {
+  var news = List<Text>()
+  for stylist in desk.salon.stylists {
+    entry = stylist.entry_on(desk.date)
+    if entry != Entry {} { news.push("{stylist.name} {entry.text()}.") }
+  }
+
+  if not news.is_empty() { widgets.paragraph(news.join(" "), widgets.notable) }
 }
 
 fn details(desk: Desk) {

@@ -39,17 +39,18 @@ fn effect_text(salon: Salon, effect: Effect) -> Text {
   }
 }
 
-// A form for lunch or hours. While anything is `listed`, the question takes the form's place.
-pub data Proposal { form: Form, change: Text = "", listed: List<DatedEffect> = [] }
+// A form for a stylist's lunch or hours. While anything is `listed`, the question takes its place,
+// and `name` is the stylist's.
+pub data Proposal { form: Form, name: Text = "", listed: List<DatedEffect> = [] }
 
 pub fn Proposal.is_asking(self) -> Bool { not @listed.is_empty() }
 
 // A yes submits the form again, now with what's listed agreed to.
-pub fn Proposal.show(edit self, desk: Desk) -> Answer {
+pub fn Proposal.show(edit self, desk: Desk, heading: fn()) -> Answer {
   claim @listed == old @listed
 
-  if not @is_asking() { return @form.show() }
-  question = "{@change} takes {@listed.size.with_noun("slide", "slides")}."
+  if not @is_asking() { return @form.show_under(heading) }
+  question = "This change for {@name} takes {@listed.size.with_noun("slide", "slides")}."
   answer = ask(desk, @form.title, question, @listed.size, i => {
     effect_row(desk.salon, @listed[i].0, @listed[i].1)
   })
@@ -59,12 +60,12 @@ pub fn Proposal.show(edit self, desk: Desk) -> Answer {
 }
 
 // A new list isn't put up straight after a yes, since a second y would accept it unread.
-pub fn Proposal.list(edit self, change: Str, effects: [DatedEffect]) {
+pub fn Proposal.list(edit self, name: Str, effects: [DatedEffect]) {
   if @is_asking() {
     return @refuse("Time has passed, and it now takes other changes. Enter lists them.")
   }
 
-  (@change, @listed) = (change, effects)
+  (@name, @listed) = (name, effects)
 }
 
 pub fn Proposal.refuse(edit self, problem: Str) { (@form.problem, @listed) = (problem, []) }

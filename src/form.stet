@@ -12,8 +12,13 @@ pub data Form { title: Text, hint: Text, fields: List<Field>, problem: Text = ""
 pub type Answer = editing | submitted | abandoned
 
 pub fn Form.show(edit self) -> Answer {
+  @show_under(() => {})
+}
+
+pub fn Form.show_under(edit self, heading: fn()) -> Answer {
   var answer = Answer.editing
   ui.dialog("form", copy @title, width: :fixed(60), gap: 1, () => {
+    heading()
     ui.column(() => {
       for edit field in @fields {
         if field.show() { answer = :submitted }

@@ -13,7 +13,7 @@ import ./openings { Slide, slide_of }
 import ./planner
 import ./replan { Effect }
 import ./service { Service }
-import ./stylist { Stylist }
+import ./stylist { Entry, Stylist }
 import ./timing { NoRoom }
 
 pub type Salon {

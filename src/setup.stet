@@ -118,7 +118,7 @@ pub fn show_rota(edit desk: Desk, edit rota: Rota) -> Screen? {
 
 // Shows a stylist's form, or its question. Returns true once it has been saved or abandoned.
 fn edit_stylist(edit desk: Desk, id: StylistId, edit proposal: Proposal) -> Bool {
-  answer = proposal.show(desk)
+  answer = proposal.show(desk, () => {})
   if answer is not :submitted { return answer is :abandoned }
   stylist = read_stylist(proposal.form.fields) catch refused {
     proposal.refuse(refused.message)
@@ -128,7 +128,7 @@ fn edit_stylist(edit desk: Desk, id: StylistId, edit proposal: Proposal) -> Bool
   var salon = copy desk.salon
   salon.set_stylist(id, stylist, desk.now, agreed: proposal.listed) catch e {
     match e {
-      NeedsConsent(needed) => proposal.list("This change for {stylist.name}", needed.effects)
+      NeedsConsent(needed) => proposal.list(stylist.name, needed.effects)
       Refused(refused) => proposal.refuse(refused.message)
     }
 

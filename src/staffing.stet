@@ -6,7 +6,10 @@ pub type DatedEffect = (Date, Effect)
 // A change wasn't made, because the owner has yet to agree to these, in order of day.
 pub data NeedsConsent { effects: List<DatedEffect> }
 
-// The next unused id adds a stylist.
+const max_days_at_once = 366
+
+// Sets the name, the weekly hours and the lunch, and keeps the entries for particular dates. The
+// next unused id adds a stylist.
 pub fn Salon.set_stylist(
   edit self,
   id: StylistId,
@@ -18,7 +21,11 @@ pub fn Salon.set_stylist(
   claim keeps_bookings(old self, self, now, none) and adds_up(old self, self, none, none)
   claim if can_serve_all(old self, now) { can_serve_all(self, now) }
   claim every other, was in old @stylists { other == id or @stylists.get(other) == was }
-  claim if succeeds { @stylists.get(id) == Stylist { ..stylist, changed_at: now } }
+  spec kept = (old @stylists).get(id)?.dated else stylist.dated
+  claim if succeeds {
+    @stylists.get(id) == Stylist { ..stylist, dated: kept, changed_at: now }
+  }
+
   claim if fails { identical(self, old self) }
 
   for other_id, other in @stylists {
@@ -27,6 +34,44 @@ pub fn Salon.set_stylist(
     }
   }
 
+  dated = @stylists.get(id)?.dated else stylist.dated
+  changed = Stylist { ..stylist, dated, changed_at: now }
+  @check_hours(id, changed, now)
+  self = @restaffed(id, changed, now, agreed)
+}
+
+// Gives a stylist this entry on each date from `first` through `last`.
+pub fn Salon.set_dates(
+  edit self,
+  id: StylistId,
+  first: Date,
+  last: Date,
+  entry: Entry,
+  now: Now,
+  agreed: [DatedEffect] = [],
+) {
+  require id < @stylists.size
+  claim if can_serve_all(old self, now) { can_serve_all(self, now) }
+  claim if fails { identical(self, old self) }
+
+  if first < now.date { fail Refused { message: "{date_text(first)} has passed." } }
+  if last < first {
+    fail Refused { message: "The last date can't be before {first}." }
+  }
+
+  if last.day_number() - first.day_number() >= max_days_at_once {
+    fail Refused { message: "That's more than {max_days_at_once} days at once." }
+  }
+
+  var changed = Stylist { ..@stylists[id], changed_at: now }
+  for date in first.through(last) { changed.dated[date] = entry }
+  changed.dated.retain((_, kept) => kept != Entry {})
+  @check_hours(id, changed, now)
+  self = @restaffed(id, changed, now, agreed)
+}
+
+// Refuses hours that leave one of the stylist's unfinished appointments outside them.
+fn Salon.check_hours(self, id: StylistId, stylist: Stylist, now: Now) {
   for date, day in @days {
     for booked in day.appointments {
       if booked.stylist != id or (date, booked.end()) <= (now.date, now.minute) { continue }
@@ -34,8 +79,6 @@ pub fn Salon.set_stylist(
       fail Refused { message: "{booking_text(date, booked)}." }
     }
   }
-
-  self = @restaffed(id, Stylist { ..stylist, changed_at: now }, now, agreed)
 }
 
 // The book with this stylist changed, and each day from now on replanned to suit.

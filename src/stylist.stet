@@ -4,19 +4,44 @@ import ./appointment { StylistId }
 import ./clock { Now, Span }
 import ./lunch { Lunch, LunchRule }
 
+pub type Hours = usual | off | other(Span)
+
+// What the owner has entered for one date.
+pub data Entry { hours: Hours = :usual, waives_lunch: Bool = false }
+
+// This follows the stylist's name.
+pub fn Entry.text(self) -> Text {
+  lunch = if @waives_lunch { " with no lunch" } else { "" }
+  match @hours {
+    :usual => "works the usual hours{lunch}"
+    :off => "is off"
+    :other(shift) => "works {shift.text()}{lunch}"
+  }
+}
+
 pub data Stylist {
   name: Text,
   // From Monday to Sunday, with none for a day off.
   hours: [Span?; 7],
   lunch: LunchRule? = none,
+  dated: Map<Date, Entry> = Map(),
   // When the book last took a change to this stylist. It makes no lunch due before then.
   changed_at: Now = Now { date: Date { year: 1970, month: 1, day: 1 }, minute: 0 },
 }
 
-pub fn Stylist.shift_on(self, date: Date) -> Span? { @hours[date.weekday() - 1] }
+pub fn Stylist.entry_on(self, date: Date) -> Entry { @dated.get(date) else Entry {} }
+
+pub fn Stylist.shift_on(self, date: Date) -> Span? {
+  match @entry_on(date).hours {
+    :usual => @hours[date.weekday() - 1]
+    :off => none
+    :other(shift) => shift
+  }
+}
 
 // The lunch that's due on this date, as early as it can be.
 pub fn Stylist.lunch_on(self, id: StylistId, date: Date) -> Lunch? {
+  if @entry_on(date).waives_lunch { return none }
   rule = try @lunch
   shift = try @shift_on(date)
   is_covered =

@@ -5,6 +5,7 @@ import ./clock { Now }
 import ./desk { Desk }
 import ./salon { Salon }
 import ./samples { on_friday, salon_with }
+import ./storage
 import ./view { App }
 
 pub const clear = "\x15"
@@ -26,6 +27,11 @@ pub fn Typist.open(salon: Salon, now: Now) -> Typist {
   var typist = Typist { app, now, session: ui.Session.new((80, 24)) }
   typist.press("")
   typist
+}
+
+// Starts again from the book that was saved.
+pub fn Typist.restart(edit self) {
+  self = Typist.open(storage.load(".", @now) else panic("nothing was saved"), @now)
 }
 
 pub fn Typist.press(edit self, keys: Str) {

@@ -6,6 +6,7 @@ import ./changes { Handover }
 import ./clock { Now }
 import ./desk { Desk }
 import ./form { Form }
+import ./hours { DatedHours }
 import ./menu { Draft, Menu }
 import ./printing
 import ./setup { Rota, SeatCut }
@@ -20,6 +21,7 @@ pub type Screen =
   | room(Form)
   | seat_cut(SeatCut)
   | rota(Rota)
+  | hours(DatedHours)
   | menu(Menu)
   | draft(Draft)
 
@@ -61,6 +63,7 @@ pub fn show(edit app: App, now: Now) {
     }
     :seat_cut(cut) => setup.show_seat_cut(edit desk, cut)
     :rota(rota) => setup.show_rota(edit desk, edit rota)
+    :hours(dated) => hours.show(edit desk, edit dated)
     :menu(services) => menu.show(edit desk, edit services)
     :draft(draft) => menu.show_draft(edit desk, edit draft)
   }

@@ -9,7 +9,7 @@ with Fs, Disk, FileInfo, FileControl = FakeDisk.new()
 
 test "whatever is typed as the day goes by, the screen shows the book that's saved" (seed: u64) {
   var keys: List<Text> = [up, down, down, left, right, clear, "\t", "b\r", "b{down}\r", "A\t5\t9"]
-  for key in "bmnrxypswcaut[]\{}<>+-01".chars { keys.push("{key}") }
+  for key in "bmnrxypswchaut[]\{}<>+-01".chars { keys.push("{key}") }
   for _ in 0..6 { keys.append(["\r", escape]) }
 
   var rng = random.new(seed)
@@ -80,7 +80,7 @@ test "a question that's open at midnight still cancels the client that it named"
 
 test "every other screen stays on its day for as many nights as it's open" {
   var typist = before_midnight()
-  typist.press(each("b", "b\r", "m", "x", "p", "c", "w", "s"))
+  typist.press(each("b", "b\r", "m", "x", "p", "c", "w", "s", "h"))
   for date in [friday, saturday] {
     typist.wait_until(date, "0:00")
     typist.sees("", "Thursday 7 January")

@@ -9,6 +9,7 @@ import ./service { Service }
 
 pub const muted = Style { dim: true }
 pub const good = Style { color: :green }
+pub const notable = Style { color: :yellow }
 pub const bad = Style { color: :red, bold: true }
 
 pub fn title_bar(desk: Desk, title: Str) {

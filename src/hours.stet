@@ -1,0 +1,127 @@
+// The form that gives a stylist other hours, days off or no lunch on particular dates.
+import time { Date }
+import extra/term_ui as ui
+import ./appointment { StylistId }
+import ./board
+import ./clock { date_text, parse_span }
+import ./consent { Proposal }
+import ./desk { Desk }
+import ./form { Field, Form }
+import ./salon { NeedsConsent, Refused }
+import ./stylist { Entry, Hours }
+import ./view { Screen }
+
+pub data DatedHours { stylist: StylistId, proposal: Proposal }
+
+// Starts with the stylist under the cursor.
+pub fn DatedHours.new(desk: Desk) -> DatedHours {
+  stylist = desk.cursor.stylist
+  form = Form {
+    title: "Hours from {date_text(desk.date)}",
+    hint: "↑↓ choose the stylist. Write hours as 10-14:30, off or usual.",
+    fields: entry_fields(desk, stylist) + [Field { label: "Last date", value: "{desk.date}" }],
+  }
+
+  DatedHours { stylist, proposal: Proposal { form } }
+}
+
+pub fn show(edit desk: Desk, edit hours: DatedHours) -> Screen? {
+  if not hours.proposal.is_asking() { board.draw(desk) }
+  var chosen = hours.stylist
+  answer = hours.proposal.show(desk, () => chosen = stylist_list(desk, chosen))
+  if chosen != hours.stylist { hours.choose(desk, chosen) }
+  match answer {
+    :editing => none
+    :abandoned => :board
+    :submitted => if save(edit desk, hours.stylist, edit hours.proposal) { :board } else { none }
+  }
+}
+
+fn stylist_list(desk: Desk, selected: StylistId) -> StylistId {
+  stylists = desk.salon.stylists
+  rows: ui.Length = :fixed(min(stylists.size, 6))
+  ui.list("stylists", stylists.size, selected, takes_focus: false, height: rows, i => {
+    ui.row(gap: 1, () => {
+      ui.label(stylists[i].name, width: :fill)
+      ui.label(stylists[i].shift_on(desk.date)?.text() else "off")
+    })
+  })
+}
+
+// Each field that the owner hasn't changed follows the stylist.
+fn DatedHours.choose(edit self, desk: Desk, stylist: StylistId) {
+  (was, next) = (entry_fields(desk, @stylist), entry_fields(desk, stylist))
+  for i, field in was {
+    if @proposal.form.fields[i] == field { @proposal.form.fields[i] = next[i] }
+  }
+
+  @stylist = stylist
+}
+
+// Returns whether it was saved.
+fn save(edit desk: Desk, id: StylistId, edit proposal: Proposal) -> Bool {
+  (entry, last) = read_fields(proposal.form.fields) catch refused {
+    proposal.refuse(refused.message)
+    return false
+  }
+
+  var salon = copy desk.salon
+  name = desk.salon.stylists[id].name
+  salon.set_dates(id, desk.date, last, entry, desk.now, agreed: proposal.listed) catch e {
+    match e {
+      NeedsConsent(needed) => proposal.list(name, needed.effects)
+      Refused(refused) => proposal.refuse(refused.message)
+    }
+
+    return false
+  }
+
+  desk.commit(salon, "Saved. {name} {entry.text()} {dates_text(desk.date, last)}.")
+}
+
+fn dates_text(first: Date, last: Date) -> Text {
+  if first == last { return "on {date_text(first)}" }
+  "from {date_text(first)} through {date_text(last)}"
+}
+
+// What the stylist has for the open day.
+fn entry_fields(desk: Desk, stylist: StylistId) -> List<Field> {
+  entry = desk.salon.stylists[stylist].entry_on(desk.date)
+  hours: Text = match entry.hours {
+    :usual => ""
+    :off => "off"
+    :other(shift) => shift.text()
+  }
+
+  waiver = if entry.waives_lunch { "yes" } else { "" }
+  [
+    Field { label: "Hours", value: hours, placeholder: "usual" },
+    Field { label: "Waive lunch", value: waiver, placeholder: "no" },
+  ]
+}
+
+fn read_fields(fields: [Field]) -> (Entry, Date) {
+  entry = Entry { hours: read_hours(fields[0]), waives_lunch: read_waiver(fields[1]) }
+  last = Date.parse(fields[2].value.trim())
+    else fail Refused { message: "Last date needs a date, as in 2027-01-31." }
+  (entry, last)
+}
+
+fn read_hours(field: Field) -> Hours {
+  match field.value.trim().lower_ascii() {
+    "" | "usual" => :usual
+    "off" => :off
+    else => {
+      problem = "Hours needs off, usual, or a start and a later end, as in 10-14:30."
+      :other(parse_span(field.value) else fail Refused { message: problem })
+    }
+  }
+}
+
+fn read_waiver(field: Field) -> Bool {
+  match field.value.trim().lower_ascii() {
+    "" | "n" | "no" => false
+    "y" | "yes" => true
+    else => fail Refused { message: "Waive lunch needs yes or no." }
+  }
+}
