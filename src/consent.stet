@@ -4,7 +4,7 @@ import extra/term_ui as ui
 import ./clock { date_text, time_text }
 import ./desk { Desk }
 import ./form { Answer, Form }
-import ./replan { Effect }
+import ./replan { Displaced, Effect }
 import ./salon { DatedEffect, Salon }
 import ./widgets
 
@@ -36,7 +36,26 @@ fn effect_text(salon: Salon, effect: Effect) -> Text {
 
       "{salon.name_for(slide)}'s {slide.stage} {times}{stylist}"
     }
+    :handover(displaced, to) => "{displaced_text(displaced)} goes to {salon.stylists[to].name}"
+    :call(displaced) => "{displaced_text(displaced)} goes on To call"
   }
+}
+
+fn displaced_text(displaced: Displaced) -> Text {
+  "{displaced.client}'s {displaced.service} at {time_text(displaced.start)}"
+}
+
+// As in "2 handovers, 1 slide and 1 call".
+fn totals_text(listed: [DatedEffect]) -> Text {
+  var totals = [
+    (listed.count(dated => dated.1 is :handover(_, _)), "handover"),
+    (listed.count(dated => dated.1 is :slide(_)), "slide"),
+    (listed.count(dated => dated.1 is :call(_)), "call"),
+  ]
+    .filter(total => total.0 > 0)
+    .map(((count, noun)) => count.with_noun(noun, "{noun}s"))
+  last = totals.pop() else panic("a question has something to list")
+  if totals.is_empty() { last } else { "{totals.join(", ")} and {last}" }
 }
 
 // A form for a stylist's lunch or hours. While anything is `listed`, the question takes its place,
@@ -50,7 +69,7 @@ pub fn Proposal.show(edit self, desk: Desk, heading: fn()) -> Answer {
   claim @listed == old @listed
 
   if not @is_asking() { return @form.show_under(heading) }
-  question = "This change for {@name} takes {@listed.size.with_noun("slide", "slides")}."
+  question = "This change for {@name} takes {totals_text(@listed)}."
   answer = ask(desk, @form.title, question, @listed.size, i => {
     effect_row(desk.salon, @listed[i].0, @listed[i].1)
   })

@@ -3,8 +3,8 @@ import ./clock { time_text }
 import ./openings
 import ./salon { Salon }
 import ./samples {
-  color, cut, full_time_salon, jo, lee, lunches_on, maya, on, on_friday, request, saturday, sunday,
-  times_of, with_lunch,
+  color, cut, friday, full_time_salon, hard_to_cover, jo, lee, lunch_rule, lunches_on, maya, on,
+  on_friday, request, restyle, saturday, sunday, times_of, with_lunch,
 }
 import ./sheets
 import ./storage
@@ -107,4 +107,114 @@ test "a form that's open past midnight doesn't move on to the new day" {
 test "with no stylists, there's no form" {
   var typist = Typist.open(Salon(3, 1, [], []), on_friday("8:00"))
   typist.sees("h", "There are no stylists yet.")
+}
+
+// The lines of the question's list, without their dates.
+fn Typist.listed(self) -> List<Text> {
+  @screen.lines().filter_map(line => "{try line.cut_text("2027: ").1}")
+}
+
+fn Typist.lane(self, stylist: StylistId) -> List<Text> {
+  day = @app.desk.day()
+  day.lane(stylist).map(i => "{day.appointments[i].client} {day.appointments[i].span().text()}")
+}
+
+test "a day off lists its handovers, slides and calls, and saves them only at y" {
+  var typist = Typist.open(hard_to_cover(), on_friday("8:00"))
+  typist.sees("]hoff\r", "This change for Maya takes 2 handovers, 1 slide and 1 call. Save it?")
+  expect typist.screen.count("Saturday 9 January 2027: ") == 4
+  expect typist.listed() == [
+    "Ann's Color at 9:00 goes to Jo",
+    "Bo's Cut at 9:30 goes to Lee",
+    "Ann's Rinse from 10:00 to 10:05, with Jo",
+    "Cy's Restyle at 14:00 goes on To call",
+  ]
+
+  typist.sees("\r" + each("n", escape), "Salon Gap Filler")
+  expect typist.is_unchanged(hard_to_cover())
+  typist.sees("hoff\ry", "Maya is off.")
+  expect typist.lane(jo) == ["Ann 9:00-10:35", "Flo 9:45-10:05", "Di 14:00-15:00"]
+  expect typist.lane(lee) == ["Bo 9:30-9:50", "Ed 14:00-15:00"]
+  salon = typist.app.desk.salon
+  expect not sheets.for_day(salon, saturday).join("").contains("Cy")
+  expect offered(salon, maya, saturday) is none and storage.load(".", typist.now) == salon
+}
+
+test "an appointment that's under way stops the change, and finished ones stay" {
+  var typist = Typist.open(hard_to_cover(friday), on_friday("8:59"))
+  typist.sees("hoff\r", "Save it?")
+  typist.now = on_friday("9:01")
+  typist.sees("y", "Ann's appointment is under way.")
+  expect typist.is_unchanged(hard_to_cover(friday))
+
+  typist.now = on_friday("11:00")
+  typist.press("\r")
+  expect typist.listed() == ["Cy's Restyle at 14:00 goes on To call"]
+  typist.press("y")
+  typist.restart()
+  typist.sees("", "Maya      Ann")
+  expect typist.lane(maya) == ["Ann 9:00-10:30", "Bo 9:30-9:50"]
+  sheet = sheets.for_day(typist.app.desk.salon, friday)[maya]
+  expect sheet.starts_with("Maya: Friday 8 January 2027\n2 appointments")
+}
+
+test "a handover slides the other stylist's lunch, but only within its window" {
+  (latest, listed) = each(
+    ("13:00", "Ann's Restyle at 12:00 goes to Jo; Jo's Lunch from 12:00 to 13:00"),
+    ("12:30", "Ann's Restyle at 12:00 goes to Lee"),
+  )
+  salon = full_time_salon([request("Ann", restyle(), maya, "12:00")])
+  var typist = Typist.open(with_lunch(salon, jo, lunch_rule(latest: latest)), on_friday("8:00"))
+  typist.press("]hoff\r")
+  expect typist.listed().join("; ") == listed
+}
+
+test "shorter hours take out just those who are outside them, as they're timed" {
+  salon =
+    full_time_salon([request("Ann", color(), maya, "9:00"), request("Bo", cut(40), maya, "9:30")])
+  var typist = Typist.open(salon, on_friday("8:00"))
+  typist.press("]h9-10:30\r")
+  expect typist.listed()
+    == ["Ann's Color at 9:00 goes to Jo", "Ann's Rinse from 10:10 to 10:00, with Jo"]
+}
+
+test "going back to the usual hours needs cover too, and weekly hours don't touch dated ones" {
+  var typist = Typist.open(full_time_salon(), on_friday("8:00"))
+  typist.sees("]h7-18\rbAnn\r\r", "Booked Ann with Maya, 7:00-7:20.")
+  typist.sees("w\r{"\t".repeat(6)}{clear}\r", "Saved.")
+  typist.sees("{escape}h{clear}\r", "Ann's Cut at 7:00 goes on To call")
+}
+
+test "y doesn't make a handover that it didn't list, even if it's pressed twice" {
+  salon = with_lunch(full_time_salon([request("Ann", cut(), maya, "12:10")], friday), jo)
+  var typist = Typist.open(salon, on_friday("12:00"))
+  typist.sees("hoff\r", "goes to Jo")
+  typist.now = on_friday("12:01")
+  typist.sees("yy", "Time has passed")
+  expect typist.is_unchanged(salon)
+  typist.sees("{clear}off\r", "goes to Lee")
+}
+
+test "a long list can be read to its end, in order of time" {
+  var salon = full_time_salon()
+  dates = saturday.through(Date { year: 2027, month: 3, day: 9 })
+  for date in dates.reversed() {
+    salon.book(date, request("Ann", cut(), maya, "9:00"), on_friday("8:00"))
+  }
+
+  var typist = Typist.open(salon, on_friday("8:00"))
+  typist.sees("hoff\t\t{clear}2027-03-09\r", "takes 60 handovers.")
+  for date in dates {
+    typist.sees("", "{date_text(date)}: Ann's Cut at 9:00 goes to Jo")
+    typist.press(down)
+  }
+}
+
+test "cover that can't be saved isn't made, and can be tried again" {
+  var typist = Typist.open(hard_to_cover(), on_friday("8:00"))
+  room = replace(edit Fs.free_bytes, 0)
+  typist.sees("]hoff\ry", "Not saved")
+  expect typist.is_unchanged(hard_to_cover())
+  Fs.free_bytes = room
+  typist.sees("y", "Saved.")
 }

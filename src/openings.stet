@@ -115,7 +115,7 @@ pub spec fn slide_of(was: Appointment, changed: Appointment, stage: Size) -> Sli
   if stage == 0 or stage >= stages.size or stage >= changed.times.size { return none }
   (from, to) = (was.times[stage], changed.times[stage])
   if from == to or not stages[stage - 1].is_wait { return none }
-  Slide { client: was.client, stylist: was.stylist, stage: stages[stage].name, from, to }
+  Slide { client: was.client, stylist: changed.stylist, stage: stages[stage].name, from, to }
 }
 
 // `after` has the appointments of `before` in the same order, and perhaps another.
@@ -140,7 +140,7 @@ pub fn rinse_slides(before: [Appointment], after: [Appointment]) -> List<Slide> 
       if stages[i - 1].is_wait and from != to {
         found.push(Slide {
           client: was.client,
-          stylist: was.stylist,
+          stylist: after[index].stylist,
           stage: stages[i].name,
           from,
           to,

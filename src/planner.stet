@@ -21,7 +21,7 @@ pub fn add(day: Day, request: Appointment, floor: Floor) -> Day {
 
   if request.start() < floor.now { fail NoRoom.in_the_past }
   if not floor.is_on_shift(request) { fail NoRoom.off_shift }
-  plan = plan_of(day.appointments + [request], day.lunches)
+  plan = plan_of(copy day.appointments + [request], day.lunches)
   seated(timing.make_room(plan, day.appointments.size, floor), day.lunches, floor)
 }
 

@@ -1,4 +1,5 @@
-// The salon's whole book: its room, stylists, menu and days. It's the one value that's saved.
+// The salon's whole book: its room, stylists, menu, days and clients to call. It's the one value
+// that's saved.
 part staffing
 
 import json { Json }
@@ -11,10 +12,13 @@ import ./floor { Floor, has_seats }
 import ./lunch { Lunch }
 import ./openings { Slide, slide_of }
 import ./planner
-import ./replan { Effect }
+import ./replan { Effect, Outcome, UnderWay }
 import ./service { Service }
 import ./stylist { Entry, Stylist }
 import ./timing { NoRoom }
+
+// A client who lost their appointment on this date, and holds no hands or seats.
+pub data Call { date: Date, booked: Appointment }
 
 pub type Salon {
   pub readonly chairs: Size,
@@ -23,7 +27,10 @@ pub type Salon {
   pub menu: List<Frozen<Service>>,
   // A day that isn't here has no clients, and has each lunch that's due as early as it can be.
   days: Map<Date, Frozen<Day>> = Map(),
+  // The earliest comes first.
+  pub readonly to_call: List<Call> = [],
 }
+  claim every call in @to_call { call.booked.stylist < @stylists.size }
   claim every _, day in @days {
     every booked in day.appointments { booked.stylist < @stylists.size }
   }

@@ -113,3 +113,16 @@ pub fn with_lunch(
 pub fn lunches_on(salon: Salon, date: Date) -> Text {
   salon.day(date).lunches.map(lunch => lunch.span().text()).join(" ")
 }
+
+// If Maya is off, Jo can take Ann by sliding her rinse, Lee can take Bo, and nobody can take Cy.
+pub fn hard_to_cover(date: Date = saturday) -> Salon {
+  requests = [
+    request("Cy", restyle(), maya, "14:00"),
+    request("Bo", cut(20), maya, "9:30"),
+    request("Ann", color(), maya, "9:00"),
+    request("Flo", cut(20), jo, "9:45"),
+    request("Di", restyle(), jo, "14:00"),
+    request("Ed", restyle(), lee, "14:00"),
+  ]
+  full_time_salon(requests, date)
+}

@@ -140,10 +140,6 @@ fn Typist.saved_times(self, date: Date) -> List<Text> {
   salon.day(date).appointments.map(times_of)
 }
 
-fn Typist.is_unchanged(self, salon: Salon) -> Bool {
-  @app.desk.salon == salon and storage.load(".", @now) is none
-}
-
 test "a cut that slides a rinse lists it, and is saved only at y" {
   salon = two_colors([saturday])
   var typist = Typist.open(salon, on_friday("8:00"))

@@ -3,7 +3,7 @@ part of salon
 
 pub type DatedEffect = (Date, Effect)
 
-// A change wasn't made, because the owner has yet to agree to these, in order of day.
+// A change wasn't made, because the owner has yet to agree to these, in order of time.
 pub data NeedsConsent { effects: List<DatedEffect> }
 
 const max_days_at_once = 366
@@ -36,11 +36,19 @@ pub fn Salon.set_stylist(
 
   dated = @stylists.get(id)?.dated else stylist.dated
   changed = Stylist { ..stylist, dated, changed_at: now }
-  @check_hours(id, changed, now)
-  self = @restaffed(id, changed, now, agreed)
+  for date, day in @days {
+    for booked in day.appointments {
+      if booked.stylist != id or (date, booked.end()) <= (now.date, now.minute) { continue }
+      if changed.shift_on(date) is some(shift) and shift.covers(booked.span()) { continue }
+      fail Refused { message: "{booking_text(date, booked)}." }
+    }
+  }
+
+  @restaff(id, changed, now, agreed)
 }
 
-// Gives a stylist this entry on each date from `first` through `last`.
+// Gives a stylist this entry on each date from `first` through `last`, and finds cover for the
+// clients whom that leaves outside their hours.
 pub fn Salon.set_dates(
   edit self,
   id: StylistId,
@@ -66,55 +74,53 @@ pub fn Salon.set_dates(
   var changed = Stylist { ..@stylists[id], changed_at: now }
   for date in first.through(last) { changed.dated[date] = entry }
   changed.dated.retain((_, kept) => kept != Entry {})
-  @check_hours(id, changed, now)
-  self = @restaffed(id, changed, now, agreed)
+  @restaff(id, changed, now, agreed)
 }
 
-// Refuses hours that leave one of the stylist's unfinished appointments outside them.
-fn Salon.check_hours(self, id: StylistId, stylist: Stylist, now: Now) {
-  for date, day in @days {
-    for booked in day.appointments {
-      if booked.stylist != id or (date, booked.end()) <= (now.date, now.minute) { continue }
-      if stylist.shift_on(date) is some(shift) and shift.covers(booked.span()) { continue }
-      fail Refused { message: "{booking_text(date, booked)}." }
-    }
-  }
-}
-
-// The book with this stylist changed, and each day from now on replanned to suit.
-fn Salon.restaffed(
-  self,
-  id: StylistId,
-  stylist: Stylist,
-  now: Now,
-  agreed: [DatedEffect],
-) -> Salon {
+// Changes the stylist, and replans each day from now on to suit.
+fn Salon.restaff(edit self, id: StylistId, stylist: Stylist, now: Now, agreed: [DatedEffect]) {
   require id <= @stylists.size and stylist.changed_at == now
 
   var stylists = copy @stylists
   if id == stylists.size { stylists.push(stylist) } else { stylists[id] = stylist }
 
   written = @days_with_past_lunches(id, now)
-  var days = copy written, effects = List<DatedEffect>(), refusal: (Date, Refused)? = none
+  var days = copy written, to_call = copy @to_call
+  var effects = List<DatedEffect>(), refusal: (Date, Refused)? = none
   for date, day in written {
     // The days are in no order, and a refusal names the earliest.
     if date < now.date or (refusal is some((earlier, _)) and earlier < date) { continue }
     floor = Floor { ..@floor(date, now), shifts: stylists.map(each => each.shift_on(date)) }
-    outcome = replan.for_stylist(day, id, stylist.lunch_on(id, date), floor) catch reason {
-      refusal = (date, Refused { message: "{date_text(date)}: {lunch_refusal(stylist, reason)}" })
+    outcome = replanned(date, day, id, stylist, floor) catch refused {
+      refusal = (date, refused)
       continue
     }
 
     effects.append(outcome.effects.map(effect => (date, effect)))
+    to_call.append(outcome.to_call.map(booked => Call { date, booked }))
     days[date] = Frozen.of(outcome.day)
   }
 
   if refusal is some((_, refused)) { fail refused }
   if not Set.of(agreed).has_all(Set.of(effects)) {
-    fail NeedsConsent { effects: effects.sorted_by(((date, _)) => date) }
+    fail NeedsConsent { effects: effects.sorted_by(((date, effect)) => (date, effect.minute())) }
   }
 
-  Salon { ..self, stylists, days }
+  to_call.sort_by(call => (call.date, call.booked.start()))
+  (@stylists, @days, @to_call) = (stylists, days, to_call)
+}
+
+fn replanned(date: Date, day: Day, id: StylistId, stylist: Stylist, floor: Floor) -> Outcome {
+  replan.for_stylist(day, id, stylist.lunch_on(id, date), floor) catch e {
+    problem = match e {
+      UnderWay(begun) => "{begun.client}'s appointment is under way."
+      NoRoom(:gave_up) =>
+        "Too many rinses would have to move to tell whether {stylist.name}'s lunch fits."
+      NoRoom(_) => "There's no room for {stylist.name}'s lunch."
+    }
+
+    fail Refused { message: "{date_text(date)}: {problem}" }
+  }
 }
 
 // An unbooked day's lunches follow from the stylists as they are now. So before one is changed, the
@@ -130,12 +136,4 @@ fn Salon.days_with_past_lunches(self, id: StylistId, now: Now) -> Map<Date, Froz
   }
 
   days
-}
-
-fn lunch_refusal(stylist: Stylist, reason: NoRoom) -> Text {
-  if reason is :gave_up {
-    "Too many rinses would have to move to tell whether {stylist.name}'s lunch fits."
-  } else {
-    "There's no room for {stylist.name}'s lunch."
-  }
 }

@@ -34,6 +34,11 @@ pub fn Typist.restart(edit self) {
   self = Typist.open(storage.load(".", @now) else panic("nothing was saved"), @now)
 }
 
+// The book is still this one, and nothing has been saved.
+pub fn Typist.is_unchanged(self, salon: Salon) -> Bool {
+  @app.desk.salon == salon and storage.load(".", @now) is none
+}
+
 pub fn Typist.press(edit self, keys: Str) {
   @session.send_keys(keys, uses_alt: false)
   frame =
