@@ -1,6 +1,7 @@
 // The main screen: the day's lanes, and the stages of the appointment under the cursor.
 import extra/term_ui as ui
 import ./booking { Intake, list_openings }
+import ./calls { CallList }
 import ./changes { Handover }
 import ./desk { Desk }
 import ./hours { DatedHours }
@@ -26,7 +27,7 @@ pub fn draw(desk: Desk) {
   news_line(desk)
   details(desk)
   widgets.notice_line(desk)
-  widgets.key_line("b book, m move, n nest, r reschedule, x cancel, p print, q quit")
+  widgets.key_line("b book, m move, n nest, r reschedule, x cancel, l To call, p print, q quit")
   widgets.key_line("←↑↓→ select, [] day, \{} week, t today, +- zoom")
   widgets.key_line("s services, w who works when, h hours by date, c chairs and basins")
 }
@@ -37,6 +38,7 @@ pub fn show(edit desk: Desk) -> Screen? {
   navigation_keys(edit desk)
   if ui.is_pressed(:char('q')) { ui.quit() }
   if ui.is_pressed(:char('p')) { return printing.print_day(edit desk) }
+  if ui.is_pressed(:char('l')) { return :calls(CallList {}) }
   if ui.is_pressed(:char('s')) { return :menu(Menu {}) }
   if ui.is_pressed(:char('w')) { return :rota(Rota {}) }
   if ui.is_pressed(:char('c')) {
@@ -82,9 +84,13 @@ fn navigation_keys(edit desk: Desk) {
   widgets.day_keys(edit desk)
 }
 
-// Names whoever's day isn't as usual.
+// Says how many there are to call, and names whoever's day isn't as usual.
 fn news_line(desk: Desk) {
   var news = List<Text>()
+  if desk.salon.to_call.size > 0 {
+    news.push("{desk.salon.to_call.size.with_commas()} to call.")
+  }
+
   for stylist in desk.salon.stylists {
     entry = stylist.entry_on(desk.date)
     if entry != Entry {} { news.push("{stylist.name} {entry.text()}.") }

@@ -3,6 +3,7 @@ import time { Date }
 import unicode
 import extra/term_ui as ui
 import ./appointment { Appointment }
+import ./calls { CallList }
 import ./clock { time_text }
 import ./desk { Desk }
 import ./lanes { Cursor }
@@ -104,7 +105,10 @@ pub fn show_openings(edit desk: Desk, edit listing: Listing) -> Screen? {
   if ui.is_pressed(:char('>')) { listing.nudge(60) }
   widgets.day_keys(edit desk)
   if listing.date != desk.date { return list_openings(edit desk, caller, listing.only_waits) }
-  if ui.is_pressed(:escape) { return :board }
+  if ui.is_pressed(:escape) {
+    return if caller.called is some(row) { :calls(CallList { row }) } else { :board }
+  }
+
   if listing.chosen() is some(request) and ui.is_pressed(:enter) {
     if offer.accept(edit desk, caller, request) { return :board }
     return list_openings(edit desk, caller, listing.only_waits, Cursor.on(request))

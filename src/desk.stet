@@ -4,7 +4,7 @@ import ./clock { Minute, Now }
 import ./day { Day }
 import ./floor { Floor }
 import ./lanes { Cursor, Zoom }
-import ./salon { Salon, Slot, can_serve_all, keeps_bookings }
+import ./salon { Salon, Slot, can_serve_all, keeps_bookings, keeps_calls }
 import ./storage
 
 pub type Notice = quiet | done(Text) | problem(Text)
@@ -65,9 +65,16 @@ pub fn Desk.turn_if_due(edit self) {
 }
 
 // Saves a changed book, and only then shows it. Returns whether that worked. Every screen has to
-// prove that its change keeps the rules, and every booking but the one that's `leaving`.
-pub fn Desk.commit(edit self, salon: Salon, message: Str, leaving: Slot? = none) -> Bool {
-  proved require keeps_bookings(@salon, salon, @now, leaving)
+// prove that its change keeps the rules, every booking but the one that's `leaving`, and everybody
+// on To call but the one who's been `called`.
+pub fn Desk.commit(
+  edit self,
+  salon: Salon,
+  message: Str,
+  leaving: Slot? = none,
+  called: Size? = none,
+) -> Bool {
+  proved require keeps_bookings(@salon, salon, @now, leaving) and keeps_calls(@salon, salon, called)
   proved require can_serve_all(salon, @now)
   claim if result {
     storage.save(@folder, salon) returned _

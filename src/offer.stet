@@ -6,13 +6,18 @@ import ./day { Day }
 import ./desk { Desk }
 import ./lanes { Cursor }
 import ./openings
-import ./salon { Salon, Slot, adds_up, can_serve_all, is_booked, keeps_bookings }
+import ./salon { Salon, Slot, adds_up, can_serve_all, is_booked, keeps_bookings, keeps_calls }
 import ./service { Service }
 import ./widgets
 
 // Somebody who needs a time. For a move, `giving_up` has the day and the position of the
-// appointment that they keep until they accept another.
-pub data Caller { client: Text, service: Frozen<Service>, giving_up: Slot? = none }
+// appointment that they keep until they accept another. `called` is their position on To call.
+pub data Caller {
+  client: Text,
+  service: Frozen<Service>,
+  giving_up: Slot? = none,
+  called: Size? = none,
+}
 
 pub fn Caller.of_booked(desk: Desk, index: Size) -> Caller {
   day = desk.day()
@@ -31,6 +36,8 @@ pub fn Caller.booked(self, desk: Desk, request: Appointment) -> Salon {
   claim if succeeds { keeps_bookings(desk.salon, result, desk.now, @giving_up) }
   claim if succeeds and can_serve_all(desk.salon, desk.now) { can_serve_all(result, desk.now) }
 
+  claim if succeeds { keeps_calls(desk.salon, result, @called) }
+
   // The caller ends up with the new time, and not with both or neither.
   claim if succeeds { is_booked(result, desk.date, request) }
   claim if succeeds { adds_up(desk.salon, result, @giving_up, desk.date) }
@@ -46,6 +53,7 @@ pub fn Caller.booked(self, desk: Desk, request: Appointment) -> Salon {
 
   // allow(slow-guard): it only looks at the few stages of one request.
   salon.book(desk.date, request, desk.now)
+  if @called is some(index) { salon.drop_call(index) }
   salon
 }
 
@@ -96,7 +104,7 @@ pub fn accept(edit desk: Desk, caller: Caller, request: Appointment) -> Bool {
 
   verb = if caller.giving_up is none { "Booked" } else { "Rebooked" }
   message = "{verb} {summary(desk, caller, salon)}"
-  if not desk.commit(salon, message, caller.giving_up) { return false }
+  if not desk.commit(salon, message, caller.giving_up, caller.called) { return false }
   desk.cursor = Cursor.on(request)
   true
 }

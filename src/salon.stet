@@ -247,6 +247,19 @@ pub fn Salon.lifted(self, date: Date, index: Size, now: Now) -> Salon {
   rest
 }
 
+// To call is as it was, but for the client at the position `called`.
+pub spec fn keeps_calls(was: Salon, changed: Salon, called: Size?) -> Bool {
+  index = called else return changed.to_call == was.to_call
+  index < was.to_call.size and changed.to_call == was.to_call.without(index)
+}
+
+pub fn Salon.drop_call(edit self, index: Size) {
+  require index < @to_call.size
+  claim keeps_calls(old self, self, index)
+
+  _ = @to_call.remove(index)
+}
+
 pub type DatedSlide = (Date, Slide)
 
 // A cut in seats wasn't made, because the owner has yet to agree to these, in order of time.

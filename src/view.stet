@@ -2,6 +2,7 @@
 import extra/term_ui as ui
 import ./board
 import ./booking { Intake, Listing }
+import ./calls { CallList }
 import ./changes { Handover }
 import ./clock { Now }
 import ./desk { Desk }
@@ -22,6 +23,7 @@ pub type Screen =
   | seat_cut(SeatCut)
   | rota(Rota)
   | hours(DatedHours)
+  | calls(CallList)
   | menu(Menu)
   | draft(Draft)
 
@@ -64,6 +66,7 @@ pub fn show(edit app: App, now: Now) {
     :seat_cut(cut) => setup.show_seat_cut(edit desk, cut)
     :rota(rota) => setup.show_rota(edit desk, edit rota)
     :hours(dated) => hours.show(edit desk, edit dated)
+    :calls(list) => calls.show(edit desk, edit list)
     :menu(services) => menu.show(edit desk, edit services)
     :draft(draft) => menu.show_draft(edit desk, edit draft)
   }

@@ -3,13 +3,14 @@ import system { FakeDisk }
 import time { Date }
 import ./samples { color, cut, friday, jo, maya, on, request, salon_with, saturday, thursday }
 import ./storage
-import ./typist { Typist, clear, down, escape, left, right, up }
+import ./typist { Typist, clear, down, escape, left, lunch_keys, right, up }
 
 with Fs, Disk, FileInfo, FileControl = FakeDisk.new()
 
 test "whatever is typed as the day goes by, the screen shows the book that's saved" (seed: u64) {
   var keys: List<Text> = [up, down, down, left, right, clear, "\t", "b\r", "b{down}\r", "A\t5\t9"]
-  for key in "bmnrxypswchaut[]\{}<>+-01".chars { keys.push("{key}") }
+  for key in "bmnrxypswchlaut[]\{}<>+-01".chars { keys.push("{key}") }
+  keys.append(["hoff\r", "hoff\ry", lunch_keys("30", "9:30", "11")])
   for _ in 0..6 { keys.append(["\r", escape]) }
 
   var rng = random.new(seed)
@@ -80,7 +81,7 @@ test "a question that's open at midnight still cancels the client that it named"
 
 test "every other screen stays on its day for as many nights as it's open" {
   var typist = before_midnight()
-  typist.press(each("b", "b\r", "m", "x", "p", "c", "w", "s", "h"))
+  typist.press(each("b", "b\r", "m", "x", "p", "c", "w", "s", "h", "l"))
   for date in [friday, saturday] {
     typist.wait_until(date, "0:00")
     typist.sees("", "Thursday 7 January")

@@ -1,0 +1,62 @@
+import system { FakeDisk }
+import ./samples {
+  cut, friday, hard_to_cover, jo, maya, on, on_friday, request, salon_with, saturday, sunday,
+}
+import ./typist { Typist, clear, down, escape, up }
+
+with Fs, Disk, FileInfo, FileControl = FakeDisk.new()
+
+fn with_cy_to_call() -> Typist {
+  var typist = Typist.open(hard_to_cover(), on_friday("8:00"))
+  typist.sees("]hoff\ry", "1 to call.")
+  typist
+}
+
+fn Typist.to_call(self) -> List<Text> { @app.desk.salon.to_call.map(call => call.booked.client) }
+
+test "a client stays on To call until they're booked, for the service that they had" {
+  var typist = with_cy_to_call()
+  typist.sees("s{down}xy", "Removed Restyle.")
+  typist.sees("{escape}h{up}{clear}\r", "Maya works the usual hours")
+  typist.restart()
+  typist.sees("", "1 to call.")
+  typist.sees("]" + down, "Ann: Color with Jo")
+  typist.sees("l", "Cy: Restyle, Saturday 9 January 2027 at 14:00, with Maya")
+  typist.sees("\r", "Openings for Cy: Restyle")
+  typist.sees(escape, "Cy: Restyle, Saturday")
+  typist.sees("\r{down.repeat(3)}\r", "Booked Cy with Jo, 15:00-16:00.")
+  expect not typist.screen.contains("to call")
+  typist.restart()
+  typist.sees("l\rx", "There's nobody to call.")
+}
+
+test "a client whose day has passed can still be booked on another" {
+  var typist = with_cy_to_call()
+  typist.now = on(sunday, "8:00")
+  typist.restart()
+  typist.sees("l\r]\r", "Booked Cy with Maya, 9:00-10:00.")
+  expect typist.screen.contains("Monday") and typist.to_call().is_empty()
+}
+
+test "a client stays on To call if the booking isn't made" {
+  var typist = with_cy_to_call()
+  typist.press("l\r")
+  if each(true, false) { Fs.free_bytes = 0 } else { typist.now = on(sunday, "8:00") }
+  typist.sees("\r", "Openings for Cy")
+  expect typist.to_call() == ["Cy"]
+}
+
+test "To call is in order of the old starts, and dropping a client asks first" {
+  var salon = salon_with([request("Bo", cut(), maya, "11:00"), request("Ann", cut(), jo, "10:50")])
+  salon.book(saturday, request("Cy", cut(), maya, "9:00"), on_friday("8:00"))
+  var typist = Typist.open(salon, on_friday("8:00"))
+  typist.sees("hoff\t\t{clear}{saturday}\ryhoff\ry", "3 to call.")
+  expect typist.to_call() == ["Ann", "Bo", "Cy"]
+  expect typist.app.desk.salon.day(friday).appointments.is_empty()
+  typist.sees("l{down}x", "Drop Bo from To call")
+  typist.press("\r" + each("n", escape))
+  expect typist.to_call() == ["Ann", "Bo", "Cy"]
+  typist.sees("xy", "Dropped Bo.")
+  typist.restart()
+  expect typist.to_call() == ["Ann", "Cy"]
+}
