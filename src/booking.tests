@@ -2,7 +2,7 @@ import random
 import system { FakeDisk }
 import ./clock { Now, parse_span }
 import ./model
-import ./salon { NeedsSlides, Refused, Salon }
+import ./salon { NeedsConsent, NeedsSlides, Refused, Salon }
 import ./samples {
   at, color, cut, friday, full_time_salon, lunches_on, maya, on_friday, request, saturday,
   service_of, with_lunch,
@@ -111,7 +111,7 @@ fn serve(edit desk: Desk, caller: Caller, only_waits: Bool, edit rng: random.Rng
   rest = caller.rest_of_book(desk).day(desk.date)
   others = rest.appointments
   var expected = List<(Int, Int)>()
-  for (stylist, start) in model.starts_that_fit(others, caller.service, desk.floor()) {
+  for (stylist, start) in model.starts_that_fit(rest, caller.service, desk.floor()) {
     day = caller.booked(desk, caller.request(stylist, start)).day(desk.date)
     added = day.appointments[others.size]
     is_nested = day.appointments[..others.size].any(other => {
@@ -133,12 +133,13 @@ fn serve(edit desk: Desk, caller: Caller, only_waits: Bool, edit rng: random.Rng
     opening.starts.map(start => (Int(opening.stylist), Int(start)))
   })
 
-  model.expect_full_offer(starts, expected, others, desk.floor())
+  model.expect_full_offer(starts, expected, rest, desk.floor())
   (stylist, start) = rng.choice(starts.first_items(6)) else return
   accept_and_check_notice(edit desk, caller, caller.request(stylist, start))
 }
 
-// The notice names just the clients whose times have changed, whichever day they're on.
+// The notice names just the clients and the lunches whose times have changed, whichever day they're
+// on.
 fn accept_and_check_notice(edit desk: Desk, caller: Caller, wanted: Appointment) {
   was = copy desk.salon
   expect offer.accept(edit desk, caller, wanted)
@@ -147,6 +148,11 @@ fn accept_and_check_notice(edit desk: Desk, caller: Caller, wanted: Appointment)
     clients = was.day(date).appointments.map(booked => booked.client)
     named = clients.filter(client => notice.contains("{client}: "))
     expect named == retimed(was, desk.salon, date, caller)
+    for lunch in was.day(date).lunches {
+      start = desk.salon.day(date).lunch_of(lunch.stylist)?.start else panic("a lunch is lost")
+      slide = "Stylist {lunch.stylist}: Lunch at {time_text(start)}, not {time_text(lunch.start)}."
+      expect notice.contains(slide) == (start != lunch.start)
+    }
   }
 }
 
@@ -158,7 +164,7 @@ fn retimed(was: Salon, changed: Salon, date: Date, caller: Caller) -> List<Text>
     .map(booked => booked.client)
 }
 
-// Changes the seats or somebody's hours, unless that's refused.
+// Changes the seats or somebody's hours and lunch, unless that's refused.
 fn rearrange(edit desk: Desk, edit rng: random.Rng) {
   var salon = copy desk.salon
   if rng.below(2) == 0 {
@@ -171,15 +177,22 @@ fn rearrange(edit desk: Desk, edit rng: random.Rng) {
     }
   } else {
     id = rng.below(3)
-    salon.set_stylist(id, random_stylist(id, edit rng), desk.now) catch _ { return }
+    stylist = random_stylist(id, edit rng)
+    salon.set_stylist(id, stylist, desk.now) catch e {
+      match e {
+        Refused(_) => return
+        NeedsConsent(needed) => salon.set_stylist(id, stylist, desk.now, agreed: needed.effects)
+      }
+    }
   }
 
   expect desk.commit(salon, "Saved.")
 }
 
 fn random_stylist(id: Int, edit rng: random.Rng) -> Stylist {
-  var stylist = Stylist { name: "Stylist {id}", hours: [none; 7] }
+  var stylist = Stylist { name: "Stylist {id}", hours: [none; 7], changed_at: on_friday("0:00") }
   for edit shift in stylist.hours { shift = model.random_shift(edit rng) }
+  if rng.below(2) == 0 { stylist.lunch = model.random_lunch_rule(edit rng) }
   stylist
 }
 

@@ -5,7 +5,9 @@ import server/scenarios {
   HostProcess, becomes_true, power_loss, read_file, run_command, start_command, wait, write_file,
 }
 import ./salon
-import ./samples { at, color, friday, maya, request, salon_with, saturday }
+import ./samples {
+  at, color, friday, hard_to_cover, jo, maya, request, salon_with, saturday, with_lunch,
+}
 import ./stylist { Stylist }
 
 fn screen(app: HostProcess) -> Text {
@@ -202,6 +204,7 @@ test "whatever the change and the fault, the file agrees with what the screen sa
     ("c0\r", "Saved."),
     ("waKim\r", "Saved."),
     ("sxy", "Removed Cut"),
+    ("hoff\ry", "Saved."),
   )
   scenarios.run(main, autostart: false, () => {
     app = open_book_with_ann()
@@ -213,5 +216,36 @@ test "whatever the change and the fault, the file agrees with what the screen sa
     app.signal(:kill)
     if is_confirmed { expect read_file("shop/book.json") != before }
     if is_refused { expect read_file("shop/book.json") == before }
+  })
+}
+
+// Each client in the file, whether they're booked or on To call.
+fn clients_in_file() -> List<Text> {
+  saved = read_file("shop/book.json") else panic("the book is lost")
+  salon = json.decode_saved<Salon>(saved)
+  day = salon.day(Date { year: 2027, month: 3, day: 8 })
+  (day.appointments + salon.to_call.map(call => call.booked)).map(booked => booked.client).sorted()
+}
+
+test "a crash or a bad disk during cover or a call back loses and doubles nobody" with scenarios {
+  set_time_limit(120s)
+  scenarios.run(main, autostart: false, () => {
+    write_file("shop/book.json", json.encode(hard_to_cover()).replace("2027-01-09", "2027-03-08"))
+    app = open_book()
+    _ = simulate(() => shows(app, "}hoff\ry", "1 to call.") and shows(app, "l\r\r", "Booked Cy"))
+    power_loss()
+    expect clients_in_file() == ["Ann", "Bo", "Cy", "Di", "Ed", "Flo"]
+  })
+}
+
+test "printing follows lunches and dated hours" with scenarios {
+  scenarios.run(main, autostart: false, () => {
+    write_file("shop/book.json", json.encode(with_lunch(hard_to_cover(), jo)))
+    app = open_book()
+    expect shows(app, "]hoff\rh9-13:30\r", "Maya is off. Jo works 9:00-13:30.")
+    app.signal(:kill)
+    printed = run_command("shop --print --date 2027-03-02").stdout
+    expect printed.starts_with("Jo: Tuesday 2 March 2027, 9:00-13:30")
+    expect printed.contains("12:00-12:30  Lunch") and not printed.contains("Maya")
   })
 }

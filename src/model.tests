@@ -90,14 +90,14 @@ fn can_all_fit(placed: [Visit], rest: [Visit], floor: Floor) -> Bool {
 }
 
 // Each stylist and start that can be made to fit, in that order, given who else is booked.
-pub fn starts_that_fit(others: [Appointment], service: Service, floor: Floor) -> List<(Int, Int)> {
+pub fn starts_that_fit(others: Day, service: Service, floor: Floor) -> List<(Int, Int)> {
   var starts = List<(Int, Int)>()
   for stylist in 0..floor.shifts.size {
     for start in floor.now..closing_time {
       // None of it has happened yet, which is all that `timings` asks of the later times.
       times = List.filled(service.stages.size + 1, Int(start))
       newcomer = Visit { stages: service.stages, stylist, times }
-      if can_all_fit([], others.map(visit_of) + [newcomer], floor) { starts.push((stylist, start)) }
+      if can_all_fit([], visits_in(others) + [newcomer], floor) { starts.push((stylist, start)) }
     }
   }
 
@@ -106,16 +106,13 @@ pub fn starts_that_fit(others: [Appointment], service: Service, floor: Floor) ->
 
 // Only starts that fit are offered. One may be left out only if NOTES.md doesn't name its minute,
 // and if it's in an unbroken run with one that's offered, less than five minutes away.
-pub fn expect_full_offer(
-  offered: [(Int, Int)],
-  fitting: [(Int, Int)],
-  others: [Appointment],
-  floor: Floor,
-) {
+pub fn expect_full_offer(offered: [(Int, Int)], fitting: [(Int, Int)], others: Day, floor: Floor) {
   expect offered.sorted() == fitting.filter(start => offered.has(start))
   for (stylist, start) in fitting {
     if offered.has((stylist, start)) { continue }
-    comes_free = others.any(other => other.stylist == stylist and other.times[1..].has(start))
+    comes_free =
+      visits_in(others).any(other => { other.stylist == stylist and other.times[1..].has(start) })
+
     is_first = start == floor.now or start == floor.shifts[stylist]?.start
     expect not (start % 5 == 0 or is_first or comes_free)
     expect any near in start - 4..=start + 4 {
@@ -123,6 +120,42 @@ pub fn expect_full_offer(
         and every minute in min(near, start)..max(near, start) { fitting.has((stylist, minute)) }
     }
   }
+}
+
+// Who each client is with after a change to one stylist, or none for those to call. It's none if
+// the change has to be refused. `floor` has the new hours, and `due` is that stylist's lunch.
+pub fn cover(day: Day, stylist: Int, due: LunchRule?, floor: Floor) -> Map<Text, Int?>? {
+  lunches = day.lunches.filter(lunch => lunch.stylist != stylist or lunch.start < floor.now)
+  var visits = lunches.map(visit_of_lunch), out = List<Appointment>(), placed = Map<Text, Int?>()
+  for booked in day.appointments.sorted_by(each => each.start()) {
+    is_in = floor.shifts[booked.stylist] is some(shift) and shift.covers(booked.span())
+    if is_in or booked.end() <= floor.now {
+      visits.push(visit_of(booked))
+      placed[booked.client] = booked.stylist
+    } else {
+      if booked.start() < floor.now { return none }
+      out.push(booked)
+    }
+  }
+
+  has_eaten = lunches.any(lunch => lunch.stylist == stylist)
+  if due is some(rule) and not has_eaten and floor.now <= rule.window.latest {
+    visits.push(visit_of_lunch(Lunch { stylist, rule, start: rule.window.latest }))
+    if not can_all_fit([], visits, floor) { return none }
+  }
+
+  for booked in out {
+    choices =
+      List.filled_by(floor.shifts.size, other => Visit { ..visit_of(booked), stylist: other })
+    taken = choices.first_where(visit => {
+      visit.stylist != stylist and can_all_fit([], visits + [visit], floor)
+    })
+
+    placed[booked.client] = taken?.stylist
+    if taken is some(visit) { visits.push(visit) }
+  }
+
+  placed
 }
 
 pub fn random_shift(edit rng: random.Rng) -> Span? {

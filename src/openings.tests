@@ -1,7 +1,7 @@
 import random
 import ./clock { parse_span, time_text }
 import ./model
-import ./samples { at, color, cut, day_of, request, small_floor, times_of }
+import ./samples { at, color, cut, day_of, lunch_rule, request, small_floor, times_of }
 import ./service { first_menu }
 
 fn one_stylist(chairs: Size = 2, now: Str = "0:00") -> Floor {
@@ -67,7 +67,12 @@ test "an opening isn't inside the wait of a client whom it lets leave first" {
 test "a large salon can be booked solid without the search giving up" {
   set_time_limit(120s)
   floor = Floor { chairs: 12, basins: 3, shifts: List.filled(8, parse_span("9-18")), now: 0 }
-  var day = Day(), rng = random.new(each(1, 2)), menu = first_menu()
+  (seed, lunch_count) = each((1, 0), (2, 0), (3, 8))
+  var day = Day(), rng = random.new(seed), menu = first_menu()
+  for stylist in 0..lunch_count {
+    day = planner.add_lunch(day, Lunch { stylist, rule: lunch_rule(), start: at("12:00") }, floor)
+  }
+
   while not menu.is_empty() {
     choice = rng.below(menu.size)
     offered = find(day, menu[choice], floor)
@@ -92,6 +97,7 @@ fn expect_as_listed(opening: Opening, day: Day, service: Frozen<Service>, floor:
     count = day.appointments.size
     (others, added) = (plan.appointments[..count], plan.appointments[count])
     expect opening.slides_rinse == (others.map(times_of) != day.appointments.map(times_of))
+    expect opening.slides_lunch == any i, was in day.lunches { plan.lunches[i].start != was.start }
 
     lane = others.filter(other => other.stylist == opening.stylist)
     hosts = lane.filter(other => is_waiting(other, start)).map(other => other.client)
@@ -112,8 +118,10 @@ test "the list has exactly the gaps that the model can fill, and describes them 
   var rng = random.new(seed), day = Day()
   shifts = List.filled_by(3, _ => model.random_shift(edit rng))
   var floor = Floor { chairs: 1 + rng.below(3), basins: 1 + rng.below(2), shifts, now: 0 }
+  has_lunches = each(false, true)
   for turn in 0..7 {
     floor.now += rng.below(3)
+    if has_lunches { day = model.with_random_lunch(day, floor, edit rng) }
     service = if rng.below(2) == 0 {
       model.random_color(edit rng)
     } else {
@@ -125,8 +133,8 @@ test "the list has exactly the gaps that the model can fill, and describes them 
       opening.starts.map(start => (Int(opening.stylist), Int(start)))
     })
 
-    fitting = model.starts_that_fit(day.appointments, service, floor)
-    model.expect_full_offer(starts, fitting, day.appointments, floor)
+    fitting = model.starts_that_fit(day, service, floor)
+    model.expect_full_offer(starts, fitting, day, floor)
     expect offered.undecided == 0
     expect offered.found.map(opening => (opening.fit is :alone, opening.starts[0])).is_sorted()
     for opening in offered.found { expect_as_listed(opening, day, service, floor) }

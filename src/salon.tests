@@ -1,8 +1,13 @@
+import random
 import ./clock { parse_span }
+import ./lunch { LunchRule }
+import ./model
+import ./replan { Displaced }
 import ./samples {
   color, cut, friday, full_time_salon, jo, lunch_rule, lunches_on, maya, on_friday, request,
   salon_with, saturday, sunday, thursday, with_lunch,
 }
+import ./stylist { Hours }
 
 fn ann() -> Appointment { request("Ann", color(), maya, "9:00") }
 
@@ -89,4 +94,161 @@ test "a refusal says when it's a lunch that's in the way" {
   salon = with_lunch(full_time_salon(), maya)
   expect refusal(salon, friday, request("Ann", cut(61), maya, "12:00"))
     == "Maya's lunch is in the way at 12:00."
+}
+
+// What the owner has asked for, kept apart from the book's own record of it.
+type Wishes {
+  weekly: List<Span?>,
+  lunches: List<LunchRule?>,
+  entries: Map<(Int, Date), Entry> = Map(),
+}
+
+fn Wishes.shift(self, id: Int, date: Date) -> Span? {
+  hours = @entries.get((id, date))?.hours else Hours.usual
+  if hours is :other(shift) { shift } else if hours is :off { none } else { @weekly[id] }
+}
+
+fn Wishes.lunch(self, id: Int, date: Date) -> LunchRule? {
+  (rule, shift) = (try @lunches[id], try @shift(id, date))
+  reach = Span { start: rule.window.earliest, end: rule.window.latest + rule.minutes }
+  if shift.covers(reach) and @entries.get((id, date))?.waives_lunch != true { rule } else { none }
+}
+
+// Makes a drawn change to one stylist, and returns what it listed, or none if it's refused.
+fn change_at_random(
+  edit salon: Salon,
+  edit wishes: Wishes,
+  id: StylistId,
+  now: Now,
+  edit rng: random.Rng,
+) -> List<DatedEffect>? {
+  if rng.below(2) == 0 {
+    wishes.lunches[id] = if rng.below(5) == 0 { none } else { model.random_lunch_rule(edit rng) }
+    stylist = Stylist { name: "S{id}", hours: [wishes.weekly[id]; 7], lunch: wishes.lunches[id] }
+    return agree_to(agreed => salon.set_stylist(id, stylist, now, agreed))
+  }
+
+  first = now.date.with_day(now.date.day + rng.below(2))
+  last = first.with_day(first.day + rng.below(2))
+  other: Hours = if model.random_shift(edit rng) is some(shift) { :other(shift) } else { :off }
+  entry = Entry {
+    hours: [:usual, :off, other, other][rng.below(4)],
+    waives_lunch: rng.below(4) == 0,
+  }
+
+  for date in first.through(last) { wishes.entries[(id, date)] = entry }
+  agree_to(agreed => salon.set_dates(id, first, last, entry, now, agreed))
+}
+
+fn agree_to(change: fn([DatedEffect]) fails Refused | NeedsConsent) -> List<DatedEffect>? {
+  change([]) catch e {
+    NeedsConsent(needed) = e else return none
+    change(needed.effects)
+    return needed.effects
+  }
+
+  List<DatedEffect>()
+}
+
+// What the owner should have been shown of one day, whose past has to be as it was.
+fn differences(was: Day, changed: Day, now: Int) -> List<Effect> {
+  var found = List<Effect>()
+  for before in was.appointments {
+    after = changed.appointments.first_where(booked => booked.client == before.client) else {
+      found.push(:call(Displaced.of(before)))
+      continue
+    }
+
+    (client, stylist) = (before.client, after.stylist)
+    expect after.start() == before.start() and after.service == before.service
+    if stylist != before.stylist { found.push(:handover(Displaced.of(before), stylist)) }
+    for i, stage in before.service.stages {
+      (from, to) = (before.times[i], after.times[i])
+      if min(from, to) < now { expect from == to and before.seats[i] == after.seats[i] }
+      if from != to and before.step(i - 1).is_wait {
+        found.push(:slide(Slide { client, stylist, stage: stage.name, from, to }))
+      }
+    }
+  }
+
+  found + lunch_differences(was, changed, now)
+}
+
+fn lunch_differences(was: Day, changed: Day, now: Int) -> List<Effect> {
+  [had, has] = [was, changed].map(day => Set.of(day.lunches.filter(lunch => lunch.start < now)))
+    else panic("that's two days")
+  expect had == has
+  changed.lunches.filter_map(lunch => {
+    before = was.lunch_of(lunch.stylist)
+    (from, to) = (before?.start else lunch.rule.window.earliest, lunch.start)
+    is_as_asked = before?.rule != lunch.rule and to == max(lunch.rule.window.earliest, now)
+    if is_as_asked or from == to { return none }
+    Effect.slide(Slide { client: none, stylist: lunch.stylist, stage: "Lunch", from, to })
+  })
+}
+
+// Who each of a date's clients is with, or none for those to call.
+fn whereabouts(salon: Salon, date: Date) -> List<(Text, Int?)> {
+  var found = List<(Text, Int?)>()
+  for booked in salon.day(date).appointments { found.push((booked.client, booked.stylist)) }
+  for call in salon.to_call {
+    if call.date == date { found.push((call.booked.client, none)) }
+  }
+
+  found.sorted_by(each => each.0)
+}
+
+fn compare_change(edit salon: Salon, edit wishes: Wishes, now: Now, edit rng: random.Rng) {
+  (was, id, dates) = (copy salon, rng.below(3), thursday.through(sunday))
+  var wanted = copy wishes
+  answer = change_at_random(edit salon, edit wanted, id, now, edit rng)
+  expected = dates.filter_map(date => {
+    shifts = List.filled_by(3, each => wanted.shift(each, date))
+    model.cover(was.day(date), id, wanted.lunch(id, date), Floor { ..was.floor(date, now), shifts })
+  })
+
+  expect (answer is none) == (expected.size < dates.size)
+  listed = answer else {
+    expect salon == was
+    return
+  }
+
+  wishes = wanted
+  for i, date in dates {
+    (day, minute) = (salon.day(date), now.minute_on(date))
+    expect whereabouts(salon, date)
+      == whereabouts(was, date).map(((client, _)) => (client, expected[i].get(client) else none))
+    expect Set.of(listed.filter(each => each.0 == date).map(each => each.1))
+      == Set.of(differences(was.day(date), day, minute))
+    if day.lunch_of(id) is some(lunch) and lunch.start < minute { continue }
+    due = wishes.lunch(id, date)
+    is_open = due is some(rule) and minute <= rule.window.latest
+    expect day.lunch_of(id)?.rule == if is_open { due } else { none }
+  }
+}
+
+test "changes of lunch and hours do what the model does, and list just that" (seed: u64) {
+  set_time_limit(120s)
+  shift = parse_span("0-0:36")
+  var rng = random.new(seed), now = on_friday("0:00")
+  var wishes = Wishes { weekly: List.filled(3, shift), lunches: List.filled(3, none) }
+  stylists = List.filled_by(3, id => Stylist { name: "S{id}", hours: [shift; 7] })
+  var salon = Salon(2 + rng.below(2), 1 + rng.below(2), stylists, [])
+  for turn in 0..60 {
+    now.minute += rng.below(2)
+    if turn == 40 { now = Now { date: saturday, minute: 0 } }
+    if rng.below(3) == 0 {
+      compare_change(edit salon, edit wishes, now, edit rng)
+      expect json.decode_saved<Salon>(json.encode(salon)) == salon
+      expect salon.check(now) succeeds
+      continue
+    }
+
+    // The model is too slow for a longer day.
+    date = now.date.with_day(now.date.day + rng.below(2))
+    if salon.day(date).appointments.size == 6 { continue }
+    start = time_text(now.minute_on(date) + rng.below(18))
+    wanted = request("Client {turn}", model.random_service(edit rng), rng.below(3), start)
+    salon.book(date, wanted, now) catch _ {}
+  }
 }

@@ -1,6 +1,8 @@
 import system { FakeDisk }
 import ./salon { Refused }
-import ./samples { color, cut, maya, on_friday, request, salon_with, saturday }
+import ./samples {
+  color, cut, lunch_rule, maya, on_friday, request, salon_with, saturday, with_lunch,
+}
 
 with Fs, Disk, FileInfo, FileControl = FakeDisk.new()
 
@@ -42,6 +44,18 @@ test "a book that has been edited to break a rule isn't loaded" {
     (`"seats":[2]`, `"seats":[2],"start_window":{"earliest":570,"latest":600}`),
   )
   io.save("book.json", json.encode(busy_salon()).replace(sound, broken))
+  expect load(".", on_friday("8:00")) fails json.Error { .. }
+}
+
+test "a book whose lunch has been edited to break a rule isn't loaded" {
+  (sound, broken) = each(
+    (`"start":630`, `"start":629`),  // Ann's blow-dry isn't over.
+    (`"start":630`, `"start":661`),  // The window has closed.
+    (`"rule":{"minutes":30`, `"rule":{"minutes":29`),
+    (`"lunches"`, `"ignored"`),
+  )
+  salon = with_lunch(busy_salon(), maya, lunch_rule(30, "10:00", "11:00"))
+  io.save("book.json", json.encode(salon).replace(sound, broken))
   expect load(".", on_friday("8:00")) fails json.Error { .. }
 }
 
