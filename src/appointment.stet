@@ -104,6 +104,15 @@ pub spec fn keeps_promise(was: Appointment, changed: Appointment, now: Minute) -
     and every i, seat in was.seats { was.times[i] >= now or changed.seats[i] == seat }
 }
 
+// The same client is promised the same service at the same time, with whichever stylist.
+pub spec fn is_same_visit(a: Appointment, b: Appointment) -> Bool {
+  a.client == b.client and a.service == b.service and a.times[0] == b.times[0]
+}
+
+pub spec fn visit_count(appointments: [Appointment], visit: Appointment) -> Int {
+  appointments.count(booked => is_same_visit(booked, visit))
+}
+
 // Makes a step begin at a later time, by stretching the waits before it, the nearest one first.
 // It's none if their windows don't allow that.
 pub fn Appointment.delayed(self, step: Size, until: Minute, now: Minute) -> Appointment? {

@@ -4,7 +4,9 @@ import ./clock { Minute, Now }
 import ./day { Day }
 import ./floor { Floor }
 import ./lanes { Cursor, Zoom }
-import ./salon { Salon, Slot, can_serve_all, keeps_bookings, keeps_calls }
+import ./salon {
+  DatedEffect, Salon, Slot, can_serve_all, does_only, keeps_bookings, keeps_calls, keeps_clients,
+}
 import ./storage
 
 pub type Notice = quiet | done(Text) | problem(Text)
@@ -66,15 +68,18 @@ pub fn Desk.turn_if_due(edit self) {
 
 // Saves a changed book, and only then shows it. Returns whether that worked. Every screen has to
 // prove that its change keeps the rules, every booking but the one that's `leaving`, and everybody
-// on To call but the one who's been `called`.
+// on To call but the one who's been `called`. Only what the owner has `agreed` to goes further.
 pub fn Desk.commit(
   edit self,
   salon: Salon,
   message: Str,
   leaving: Slot? = none,
   called: Size? = none,
+  agreed: [DatedEffect] = [],
 ) -> Bool {
-  proved require keeps_bookings(@salon, salon, @now, leaving) and keeps_calls(@salon, salon, called)
+  proved require (keeps_bookings(@salon, salon, @now, leaving)
+      and keeps_calls(@salon, salon, called))
+    or (keeps_clients(@salon, salon) and does_only(@salon, salon, @now, agreed))
   proved require can_serve_all(salon, @now)
   claim if result {
     storage.save(@folder, salon) returned _

@@ -7,7 +7,7 @@ import ./clock { date_text, parse_span }
 import ./consent { Proposal }
 import ./desk { Desk }
 import ./form { Field, Form }
-import ./salon { NeedsConsent, Refused }
+import ./salon { NeedsConsent, Refused, does_only, keeps_clients, no_change_needs_no_list }
 import ./stylist { Entry, Hours }
 import ./view { Screen }
 
@@ -26,6 +26,10 @@ pub fn DatedHours.new(desk: Desk) -> DatedHours {
 }
 
 pub fn show(edit desk: Desk, edit hours: DatedHours) -> Screen? {
+  claim keeps_clients(old desk.salon, desk.salon)
+  claim does_only(old desk.salon, desk.salon, old desk.now, old hours.proposal.listed)
+
+  proof no_change_needs_no_list(desk.salon, desk.now, hours.proposal.listed)
   if not hours.proposal.is_asking() { board.draw(desk) }
   var chosen = hours.stylist
   answer = hours.proposal.show(desk, () => chosen = stylist_list(desk, chosen))
@@ -76,7 +80,8 @@ fn save(edit desk: Desk, id: StylistId, edit proposal: Proposal) -> Bool {
     return false
   }
 
-  desk.commit(salon, "Saved. {name} {entry.text()} {dates_text(desk.date, last)}.")
+  message = "Saved. {name} {entry.text()} {dates_text(desk.date, last)}."
+  desk.commit(salon, message, agreed: proposal.listed)
 }
 
 fn dates_text(first: Date, last: Date) -> Text {

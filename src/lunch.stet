@@ -38,3 +38,9 @@ pub spec fn keeps_lunches(was: [Lunch], changed: [Lunch], now: Minute) -> Bool {
       and if before.start < now { after.start == before.start } else { after.start >= now }
   }
 }
+
+// Just the same lunches have begun.
+pub spec fn keeps_past_lunches(was: [Lunch], changed: [Lunch], now: Minute) -> Bool {
+  (every lunch in was { lunch.start >= now or changed.has(lunch) })
+    and every lunch in changed { lunch.start >= now or was.has(lunch) }
+}

@@ -118,6 +118,12 @@ pub spec fn slide_of(was: Appointment, changed: Appointment, stage: Size) -> Sli
   Slide { client: was.client, stylist: changed.stylist, stage: stages[stage].name, from, to }
 }
 
+pub spec fn lunch_slide_of(was: Lunch, changed: Lunch) -> Slide? {
+  is_same_lunch = was.stylist == changed.stylist and was.rule == changed.rule
+  if not is_same_lunch or was.start == changed.start { return none }
+  Slide { client: none, stylist: was.stylist, stage: "Lunch", from: was.start, to: changed.start }
+}
+
 // `after` has the appointments of `before` in the same order, and perhaps another.
 pub fn slides(before: Day, after: Day) -> List<Slide> {
   rinse_slides(before.appointments, after.appointments) + lunch_slides(before, after.lunches)
@@ -154,6 +160,12 @@ pub fn rinse_slides(before: [Appointment], after: [Appointment]) -> List<Slide> 
 
 // A lunch that the day didn't have before is measured from the start of its window.
 pub fn lunch_slides(before: Day, after: [Lunch]) -> List<Slide> {
+  claim every changed in after {
+    every was in before.lunches {
+      if lunch_slide_of(was, changed) is some(slide) { result.has(slide) }
+    }
+  }
+
   var found = List<Slide>()
   for lunch in after {
     from = before.lunch_of(lunch.stylist)?.start else lunch.rule.window.earliest

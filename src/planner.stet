@@ -5,7 +5,7 @@ import ./day { Day }
 import ./floor { Floor, has_seats, within_hours }
 import ./lunch { Lunch, keeps_lunches }
 import ./seating
-import ./timing { NoRoom, keeps_promises }
+import ./timing { NoRoom, is_fair, keeps_promises }
 
 // Adds an appointment at the time that it asks for. It's the last one in the result.
 pub fn add(day: Day, request: Appointment, floor: Floor) -> Day {
@@ -74,8 +74,16 @@ pub fn refit(day: Day, floor: Floor) -> Day {
   reseated
 }
 
+spec fn is_plan_of(clients: [Appointment], lunches: [Lunch], plan: [Appointment]) -> Bool {
+  plan.size == clients.size + lunches.size
+    and (every i, client in clients { identical(plan[i], client) })
+    and every i, lunch in lunches { plan[clients.size + i].start() == lunch.start }
+}
+
 // What the search times: the clients, and then the lunches.
 fn plan_of(take clients: List<Appointment>, lunches: [Lunch]) -> List<Appointment> {
+  claim is_plan_of(old clients, lunches, result)
+
   clients.append(lunches.map(lunch => lunch.as_appointment()))
   clients
 }
@@ -83,7 +91,14 @@ fn plan_of(take clients: List<Appointment>, lunches: [Lunch]) -> List<Appointmen
 // Makes a day of a plan that has been timed, and that ends with these lunches.
 fn seated(take plan: List<Appointment>, lunches: [Lunch], floor: Floor) -> Day {
   require lunches.size <= plan.size
-  claim keeps_promises((old plan)[..(old plan).size - lunches.size], result.appointments, floor)
+  spec count = (old plan).size - lunches.size
+  claim result.appointments.size == count and result.lunches.size == lunches.size
+  claim every i, client in result.appointments { is_fair((old plan)[i], client, floor) }
+  claim every i, lunch in result.lunches {
+    lunch.stylist == lunches[i].stylist
+      and lunch.rule == lunches[i].rule
+      and lunch.start == (old plan)[count + i].start()
+  }
 
   stand_ins = plan.split_off(plan.size - lunches.size)
   timed = List.filled_by(lunches.size, i => Lunch { ..lunches[i], start: stand_ins[i].start() })

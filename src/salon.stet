@@ -1,21 +1,24 @@
 // The salon's whole book: its room, stylists, menu, days and clients to call. It's the one value
 // that's saved.
-part staffing
+part staffing, proofs/salon
 
 import json { Json }
 import time { Date }
 import unicode
-import ./appointment { Appointment, StylistId, keeps_promise }
-import ./clock { Now, Span, date_text, time_text }
+import ./appointment { Appointment, StylistId, is_same_visit, keeps_promise, visit_count }
+import ./clock { Minute, Now, Span, date_text, time_text }
 import ./day { Day, head_count, seats_are_enough }
-import ./floor { Floor, has_seats }
-import ./lunch { Lunch }
-import ./openings { Slide, slide_of }
+import ./floor { Floor, has_seats, within_hours }
+import ./lunch { Lunch, keeps_lunches, keeps_past_lunches }
+import ./openings { Slide, lunch_slide_of, slide_of }
 import ./planner
-import ./replan { Effect, Outcome, UnderWay }
+import ./replan {
+  Effect, Outcome, UnderWay, changes_only, is_served, keeps_visits, serves_all, serves_all_but,
+  strands_nobody,
+}
 import ./service { Service }
 import ./stylist { Entry, Stylist }
-import ./timing { NoRoom }
+import ./timing { NoRoom, keeps_promises }
 
 // A client who lost their appointment on this date, and holds no hands or seats.
 pub data Call { date: Date, booked: Appointment }
@@ -44,12 +47,14 @@ pub type Salon {
 
 pub Salon is Json { is_saved = true }
 
-// A lunch that had begun when the stylist was last changed stands for the one that's due.
+// A lunch that had begun when the stylist was last changed stands for the one that's due. It's
+// known by its window, since it can still slide if the clock is set back.
 spec fn has_lunch_if_due(stylist: Stylist, id: StylistId, date: Date, day: Day) -> Bool {
   due = stylist.lunch_on(id, date) else return true
   any lunch in day.lunches {
     lunch.stylist == id
-      and (lunch.rule == due.rule or lunch.start < stylist.changed_at.minute_on(date))
+      and (lunch.rule == due.rule
+        or lunch.rule.window.earliest < stylist.changed_at.minute_on(date))
   }
 }
 
@@ -68,12 +73,27 @@ pub fn Salon.new(
 }
 
 pub fn Salon.day(self, date: Date) -> Frozen<Day> {
+  claim if @days.get(date) is some(day) {
+    identical(result, day)
+  } else {
+    result.appointments.size == 0
+  }
+
+  claim is_sound(@stylists, date, result)
+
   @days.get(date) else Frozen.of(unbooked_day(@stylists, date))
 }
 
 fn unbooked_day(stylists: [Stylist], date: Date) -> Day {
+  claim result.appointments.size == 0 and is_sound(stylists, date, result)
+
   var lunches = List<Lunch>()
   for id, stylist in stylists {
+    invariant every lunch in lunches { lunch.stylist < id }
+    invariant every other in 0..id {
+      if stylists[other].lunch_on(other, date) is some(due) { lunches.has(due) }
+    }
+
     if stylist.lunch_on(id, date) is some(lunch) { lunches.push(lunch) }
   }
 
@@ -161,10 +181,21 @@ pub fn Salon.lanes(self, date: Date) -> List<StylistId> {
 
 // The day as it would be with this appointment, which comes last in it.
 fn Salon.offer(self, date: Date, request: Appointment, now: Now) -> Day {
+  require request.seats.all(seat => seat is none)
+  claim if succeeds { has_lunches(@stylists, date, result) }
+  claim if succeeds and can_serve_all(self, now) { can_serve(self, @stylists, date, result, now) }
+
   day = @day(date)
-  planner.add(day, request, @floor(date, now)) catch reason {
+  offered = planner.add(day, request, @floor(date, now)) catch reason {
     fail Refused { message: @explain(reason, day.appointments + [request]) }
   }
+
+  proof sliding_loses_no_lunch(@stylists, date, day, offered, now.minute_on(date))
+  prove if can_serve_all(self, now) { can_serve(self, @stylists, date, offered, now) } by {
+    a_booking_is_served(self, date, day, request, offered, now)
+  }
+
+  offered
 }
 
 // An appointment's day, and its position in that day.
@@ -222,7 +253,10 @@ pub fn Salon.cancel(edit self, date: Date, index: Size, now: Now) {
   claim adds_up(old self, self, (date, index), none)
   claim if can_serve_all(old self, now) { can_serve_all(self, now) }
 
-  @days[date] = Frozen.of(planner.remove(@day(date), index, @floor(date, now)))
+  day = @day(date)
+  rest = planner.remove(day, index, @floor(date, now))
+  proof sliding_loses_no_lunch(@stylists, date, day, rest, now.minute_on(date))
+  @days[date] = Frozen.of(rest)
 }
 
 // Returns the book without an appointment that's about to move. To finish the move, book it there.
@@ -265,7 +299,7 @@ pub type DatedSlide = (Date, Slide)
 // A cut in seats wasn't made, because the owner has yet to agree to these, in order of time.
 pub data NeedsSlides { slides: List<DatedSlide> }
 
-// On every day, each rinse or other work after a wait has kept its time, or slid just as listed.
+// On every day, each lunch, rinse or other work after a wait has kept its time, or slid as listed.
 pub spec fn slides_only(was: Salon, changed: Salon, listed: [DatedSlide]) -> Bool {
   every date, day in was.days {
     changed.days.get(date) is some(kept) and day_slides_only(date, day, kept, listed)
@@ -278,6 +312,11 @@ spec fn day_slides_only(date: Date, was: Day, changed: Day, listed: [DatedSlide]
       if slide_of(before, after, i) is some(slide) { listed.has((date, slide)) }
     }
   }
+    and every after in changed.lunches {
+      every before in was.lunches {
+        if lunch_slide_of(before, after) is some(slide) { listed.has((date, slide)) }
+      }
+    }
 }
 
 pub fn Salon.set_room(edit self, chairs: Size, basins: Size, now: Now, agreed: [DatedSlide] = []) {
@@ -297,6 +336,7 @@ pub fn Salon.set_room(edit self, chairs: Size, basins: Size, now: Now, agreed: [
       }
     }
 
+    invariant every other, planned in days { has_lunches(@stylists, other, planned) }
     invariant every other: Date { days.has(other) == @days.has(other) }
     invariant every other, was in @days {
       days[other].appointments.size == was.appointments.size
@@ -308,6 +348,7 @@ pub fn Salon.set_room(edit self, chairs: Size, basins: Size, now: Now, agreed: [
       fail Refused { message: "{date_text(date)}: {@explain(reason, day.appointments)}" }
     }
 
+    proof sliding_loses_no_lunch(@stylists, date, day, refitted, now.minute_on(date))
     slides.append(dated_slides(date, day, refitted))
     days[date] = Frozen.of(refitted)
   }

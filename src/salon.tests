@@ -71,6 +71,13 @@ test "a lunch that has begun stays, and there's no second one that day" {
     == ["12:00-12:30", lunch, "14:00-14:30"]
 }
 
+test "the book reopens if the clock goes back, and a lunch that outlasted a change then slides" {
+  usual = with_lunch(full_time_salon(), maya)
+  var salon = with_lunch(usual, maya, lunch_rule(30, "14:00", "15:00"), on_friday("12:01"))
+  salon.book(friday, request("Ann", cut(), maya, "12:00"), on_friday("11:59"))
+  expect lunches_on(json.decode_saved<Salon>(json.encode(salon)), friday) == "12:30-13:00"
+}
+
 test "a stylist who loses their hours and their lunch keeps a lane for the lunches they had" {
   var salon = with_lunch(booked_or_not(), maya)
   salon.set_stylist(maya, Stylist { name: "Maya", hours: [none; 7] }, on_friday("12:10"))

@@ -6,7 +6,10 @@ import ./consent { Proposal }
 import ./desk { Desk }
 import ./form { Field, Form }
 import ./lunch { LunchRule }
-import ./salon { DatedSlide, NeedsConsent, NeedsSlides, Refused, Salon, slides_only }
+import ./salon {
+  DatedSlide, NeedsConsent, NeedsSlides, Refused, Salon, does_only, no_change_needs_no_list,
+  slides_only,
+}
 import ./stylist { Stylist }
 import ./view { Screen }
 import ./widgets
@@ -118,6 +121,9 @@ pub fn show_rota(edit desk: Desk, edit rota: Rota) -> Screen? {
 
 // Shows a stylist's form, or its question. Returns true once it has been saved or abandoned.
 fn edit_stylist(edit desk: Desk, id: StylistId, edit proposal: Proposal) -> Bool {
+  claim does_only(old desk.salon, desk.salon, old desk.now, old proposal.listed)
+
+  proof no_change_needs_no_list(desk.salon, desk.now, proposal.listed)
   answer = proposal.show(desk, () => {})
   if answer is not :submitted { return answer is :abandoned }
   stylist = read_stylist(proposal.form.fields) catch refused {

@@ -1,10 +1,41 @@
 // Changes to a stylist's hours and lunch, and what they do to the days in the book.
 part of salon
 
+type Days = Map<Date, Frozen<Day>>
+
 pub type DatedEffect = (Date, Effect)
 
 // A change wasn't made, because the owner has yet to agree to these, in order of time.
 pub data NeedsConsent { effects: List<DatedEffect> }
+
+// On every day, nobody is taken out, handed over or slid except as listed, and the past is kept.
+pub spec fn does_only(was: Salon, changed: Salon, now: Now, listed: [DatedEffect]) -> Bool {
+  every date, day in was.days {
+    changed.days.get(date) is some(kept)
+      and changes_only(day, kept, now.minute_on(date), effects_on(date, listed))
+  }
+}
+
+spec fn effects_on(date: Date, listed: [DatedEffect]) -> [Effect] {
+  listed.filter(dated => dated.0 == date).map(dated => dated.1)
+}
+
+// Each client has their day, start and service as many times as before, booked or on To call.
+pub spec fn keeps_clients(was: Salon, changed: Salon) -> Bool {
+  every date: Date, visit: Appointment {
+    places_held(changed.days, changed.to_call, date, visit)
+      == places_held(was.days, was.to_call, date, visit)
+  }
+}
+
+spec fn places_held(days: Days, to_call: [Call], date: Date, visit: Appointment) -> Int {
+  booked = if days.get(date) is some(day) { visit_count(day.appointments, visit) } else { 0 }
+  booked + call_count(to_call, date, visit)
+}
+
+spec fn call_count(to_call: [Call], date: Date, visit: Appointment) -> Int {
+  to_call.count(call => call.date == date and is_same_visit(call.booked, visit))
+}
 
 const max_days_at_once = 366
 
@@ -19,6 +50,8 @@ pub fn Salon.set_stylist(
 ) {
   require id <= @stylists.size
   claim keeps_bookings(old self, self, now, none) and adds_up(old self, self, none, none)
+  claim keeps_calls(old self, self, none)
+  claim if succeeds { does_only(old self, self, now, agreed) }
   claim if can_serve_all(old self, now) { can_serve_all(self, now) }
   claim every other, was in old @stylists { other == id or @stylists.get(other) == was }
   spec kept = (old @stylists).get(id)?.dated else stylist.dated
@@ -59,6 +92,10 @@ pub fn Salon.set_dates(
   agreed: [DatedEffect] = [],
 ) {
   require id < @stylists.size
+  claim if succeeds {
+    keeps_clients(old self, self) and does_only(old self, self, now, agreed)
+  }
+
   claim if can_serve_all(old self, now) { can_serve_all(self, now) }
   claim if fails { identical(self, old self) }
 
@@ -80,37 +117,85 @@ pub fn Salon.set_dates(
 // Changes the stylist, and replans each day from now on to suit.
 fn Salon.restaff(edit self, id: StylistId, stylist: Stylist, now: Now, agreed: [DatedEffect]) {
   require id <= @stylists.size and stylist.changed_at == now
+  claim if fails { identical(self, old self) }
+  claim if succeeds {
+    differ_at(id, old @stylists, @stylists, now) and identical(@stylists[id], stylist)
+  }
+
+  claim if succeeds { keeps_clients(old self, self) }
+  claim if succeeds { does_only(old self, self, now, agreed) }
+  claim if can_serve_all(old self, now) { can_serve_all(self, now) }
+  claim if succeeds and needs_no_cover(old @days, id, stylist, now) {
+    keeps_bookings(old self, self, now, none)
+      and adds_up(old self, self, none, none)
+      and keeps_calls(old self, self, none)
+  }
 
   var stylists = copy @stylists
   if id == stylists.size { stylists.push(stylist) } else { stylists[id] = stylist }
 
-  written = @days_with_past_lunches(id, now)
-  var days = copy written, to_call = copy @to_call
-  var effects = List<DatedEffect>(), refusal: (Date, Refused)? = none
-  for date, day in written {
-    // The days are in no order, and a refusal names the earliest.
-    if date < now.date or (refusal is some((earlier, _)) and earlier < date) { continue }
-    floor = Floor { ..@floor(date, now), shifts: stylists.map(each => each.shift_on(date)) }
-    outcome = replanned(date, day, id, stylist, floor) catch refused {
-      refusal = (date, refused)
-      continue
-    }
-
-    effects.append(outcome.effects.map(effect => (date, effect)))
-    to_call.append(outcome.to_call.map(booked => Call { date, booked }))
-    days[date] = Frozen.of(outcome.day)
-  }
-
-  if refusal is some((_, refused)) { fail refused }
+  var days = @days_with_past_lunches(id, now)
+  outcomes = @replan_days(days, id, stylists, now)
+  effects = effects_of(outcomes)
   if not Set.of(agreed).has_all(Set.of(effects)) {
     fail NeedsConsent { effects: effects.sorted_by(((date, effect)) => (date, effect.minute())) }
   }
 
-  to_call.sort_by(call => (call.date, call.booked.start()))
-  (@stylists, @days, @to_call) = (stylists, days, to_call)
+  spec written = days
+  for date, outcome in outcomes {
+    invariant every other: Date {
+      if _rest.has(other) {
+        identical(days.get(other), written.get(other))
+      } else {
+        is_applied(written, outcomes, days, other)
+      }
+    }
+
+    days[date] = Frozen.of(outcome.day)
+  }
+
+  proof outcomes_keep_days_sound(self, written, outcomes, days, id, stylists, now)
+  (@stylists, @days, @to_call) = (stylists, days, with_calls_of(outcomes, @to_call))
+  proof outcomes_keep_the_rules(old self, self, written, outcomes, id, now, agreed)
 }
 
-fn replanned(date: Date, day: Day, id: StylistId, stylist: Stylist, floor: Floor) -> Outcome {
+fn Salon.replan_days(
+  self,
+  days: Days,
+  id: StylistId,
+  stylists: [Stylist],
+  now: Now,
+) -> Map<Date, Outcome> {
+  proved require differ_at(id, @stylists, stylists, now) and is_written_out(self, days)
+  claim if succeeds { is_replanned(self, days, result, id, stylists, now) }
+
+  var outcomes = Map<Date, Outcome>()
+  dates = days.keys().filter(date => date >= now.date).sorted()
+  for i, date in dates {
+    invariant every other: Date { outcomes.has(other) == dates[..i].has(other) }
+    invariant every other, outcome in outcomes {
+      is_outcome_of(self, other, days[other], outcome, id, stylists, now)
+    }
+
+    outcomes[date] = @replan_day(date, days[date], id, stylists, now)
+  }
+
+  outcomes
+}
+
+fn Salon.replan_day(
+  self,
+  date: Date,
+  day: Day,
+  id: StylistId,
+  stylists: [Stylist],
+  now: Now,
+) -> Outcome {
+  proved require differ_at(id, @stylists, stylists, now) and is_sound(@stylists, date, day)
+  claim if succeeds { is_outcome_of(self, date, day, result, id, stylists, now) }
+
+  stylist = stylists[id]
+  floor = Floor { ..@floor(date, now), shifts: stylists.map(each => each.shift_on(date)) }
   replan.for_stylist(day, id, stylist.lunch_on(id, date), floor) catch e {
     problem = match e {
       UnderWay(begun) => "{begun.client}'s appointment is under way."
@@ -123,13 +208,61 @@ fn replanned(date: Date, day: Day, id: StylistId, stylist: Stylist, floor: Floor
   }
 }
 
+fn effects_of(outcomes: Map<Date, Outcome>) -> List<DatedEffect> {
+  claim lists_all(result, outcomes)
+
+  var effects = List<DatedEffect>()
+  for date, outcome in outcomes {
+    effects.append(outcome.effects.map(effect => (date, effect)))
+  }
+
+  effects
+}
+
+fn with_calls_of(outcomes: Map<Date, Outcome>, to_call: [Call]) -> List<Call> {
+  claim adds_calls(to_call, result, outcomes)
+
+  var added = List<Call>()
+  for date, outcome in outcomes {
+    invariant every other: Date, visit: Appointment {
+      call_count(added, other, visit)
+        == if _rest.has(other) { 0 } else { new_calls(outcomes, other, visit) }
+    }
+
+    invariant every call in added {
+      outcomes.get(call.date) is some(source) and source.to_call.has(call.booked)
+    }
+
+    added.append(calls_on(date, outcome.to_call))
+  }
+
+  if added.is_empty() { return to_call }
+  prove outcomes[added[0].date].to_call.size > 0
+  spec new = added
+  all = (to_call + added).sorted_by(call => (call.date, call.booked.start()))
+  proof order_keeps_calls(all, to_call, new)
+  all
+}
+
+fn calls_on(date: Date, stranded: [Appointment]) -> List<Call> {
+  claim every other: Date, visit: Appointment {
+    call_count(result, other, visit) == if other == date { visit_count(stranded, visit) } else { 0 }
+  }
+
+  stranded.map(booked => Call { date, booked })
+}
+
 // An unbooked day's lunches follow from the stylists as they are now. So before one is changed, the
 // days on which their lunch has begun have to be written down.
-fn Salon.days_with_past_lunches(self, id: StylistId, now: Now) -> Map<Date, Frozen<Day>> {
+fn Salon.days_with_past_lunches(self, id: StylistId, now: Now) -> Days {
+  claim is_written_out(self, result)
+
   var days = copy @days
   stylist = @stylists.get(id) else return days
   if stylist.lunch is none { return days }
   for date in stylist.changed_at.date.through(now.date) {
+    invariant is_written_out(self, days)
+
     if stylist.lunch_on(id, date) is some(lunch) and lunch.start < now.minute_on(date) {
       days[date] = @day(date)
     }

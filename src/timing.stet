@@ -21,10 +21,10 @@ pub spec fn keeps_promises(was: [Appointment], changed: [Appointment], floor: Fl
 }
 
 // The client starts on time, hasn't been pushed past the end of a shift, and hasn't been moved to a
-// seat that the salon doesn't have.
+// seat that the salon doesn't have. A lunch is kept in the shift by its window.
 pub spec fn is_fair(was: Appointment, changed: Appointment, floor: Floor) -> Bool {
   keeps_promise(was, changed, floor.now)
-    and (changed.end() <= was.end() or within_hours(floor, changed))
+    and (changed.end() <= was.end() or was.start_window is not none or within_hours(floor, changed))
     and every i, stage in was.service.stages {
       seat = changed.seats[i]
       seat == was.seats[i] or seat_exists(floor.chairs, floor.basins, stage.place, seat)
@@ -173,8 +173,12 @@ pub fn tighten(edit plan: List<Appointment>, indexes: [Size], floor: Floor) {
 
   var is_improving = true
   while is_improving {
+    invariant keeps_promises(old plan, plan, floor)
+
     is_improving = false
     for index in indexes {
+      invariant keeps_promises(old plan, plan, floor)
+
       if tighten_one(edit plan, index, floor) { is_improving = true }
     }
   }
