@@ -147,8 +147,14 @@ pub fn Salon.check(self, now: Now) {
   claim succeeds == can_serve_all(self, now)
 
   for date, day in @days {
+    invariant every other, checked in @days {
+      _rest.has(other) or can_serve(self, @stylists, other, checked, now)
+    }
+
     floor = @floor(date, now)
-    for booked in day.appointments {
+    for index, booked in day.appointments {
+      invariant every i in 0..index { is_served(day.appointments[i], floor) }
+
       if booked.end() <= floor.now { continue }
       if floor.find_missing_seat(booked) is some(step) {
         fail Refused { message: "{booking_text(date, booked)}, but there's no {step.seat_text()}." }
