@@ -159,9 +159,6 @@ fn Cover.place_all(edit self, stranded: [Appointment], floor: Floor) {
   claim if stranded.is_empty() { identical(self, old self) }
 
   for i, booked in stranded {
-    invariant i > 0 or identical(self, old self)
-    invariant is_progress(old self, self, floor)
-    invariant keeps_lunches(old @day.lunches, @day.lunches, floor.now)
     invariant is_permutation(@as_booked + @to_call, old @as_booked + old @to_call + stranded[..i])
 
     @place(booked, floor)

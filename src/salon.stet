@@ -89,7 +89,6 @@ fn unbooked_day(stylists: [Stylist], date: Date) -> Day {
 
   var lunches = List<Lunch>()
   for id, stylist in stylists {
-    invariant every lunch in lunches { lunch.stylist < id }
     invariant every other in 0..id {
       if stylists[other].lunch_on(other, date) is some(due) { lunches.has(due) }
     }
@@ -262,6 +261,12 @@ pub fn Salon.cancel(edit self, date: Date, index: Size, now: Now) {
   day = @day(date)
   rest = planner.remove(day, index, @floor(date, now))
   proof sliding_loses_no_lunch(@stylists, date, day, rest, now.minute_on(date))
+
+  // Without this step, the proof takes a long search.
+  prove if can_serve_all(self, now) { can_serve(self, @stylists, date, rest, now) } by {
+    sliding_serves_all(self, date, day.without(index), rest, now)
+  }
+
   @days[date] = Frozen.of(rest)
 }
 

@@ -162,6 +162,12 @@ pub proof fn no_change_needs_no_list(salon: Salon, now: Now, listed: [DatedEffec
   claim does_only(salon, salon, now, listed)
 }
 
+proof fn sliding_serves_all(salon: Salon, date: Date, was: Day, changed: Day, now: Now) {
+  require can_serve(salon, salon.stylists, date, was, now)
+  require keeps_promises(was.appointments, changed.appointments, salon.floor(date, now))
+  claim can_serve(salon, salon.stylists, date, changed, now)
+}
+
 proof fn a_booking_is_served(
   salon: Salon,
   date: Date,
@@ -216,8 +222,6 @@ proof fn outcomes_keep_days_sound(
     is_sound(stylists, date, day)
       and if can_serve_all(was, now) { can_serve(was, stylists, date, day, now) }
   } by {
-    prove is_applied(written, outcomes, days, date) and written.has(date)
-    prove if can_serve_all(was, now) { can_serve(was, was.stylists, date, written[date], now) }
     if not outcomes.has(date) { the_past_needs_no_stylist(was, id, stylists, date, day, now) }
   }
 }
