@@ -1,6 +1,6 @@
 // Types into the built program, PROGRAM, on a terminal of its own. It sets up a salon and books a
 // busy day, and then checks that a book with five years of such days still works. Another book,
-// with five years to come, then loses a basin.
+// with five years to come, then loses a basin, gains a lunch, and has a stylist away for a year.
 import exec
 import io
 import json
@@ -85,6 +85,39 @@ fn lose_a_basin() {
   session([("c\t\x151\r", "takes 1,827 slides."), ("\x1b[F", "31 December 2204"), ("y", "Saved.")])
 }
 
+// In the same book, S1's lunch has to wait for Bo on every day. S2 can then take Ann, but not Bo
+// too.
+fn add_a_lunch_and_lose_a_year() {
+  session([
+    ("w\x1b[B\r{"\t".repeat(8)}40\t10\t11\r", "takes 1,827 slides."),
+    ("y", "Saved."),
+    ("\x1b", "Salon Gap Filler"),
+    add_stylist(2),
+  ])
+
+  // Bring a year of those days near enough to turn to.
+  first = days_after(time.date(Clock.now()), 14)
+  var saved = io.read_text("shop/book.json")
+  for i in 0..360 {
+    saved = saved.replace(
+      "\"{days_after(Date { year: 2200, month: 1, day: 1 }, i)}\"",
+      "\"{days_after(first, i)}\"",
+    )
+  }
+
+  io.save("shop/book.json", saved)
+  time_off = "hoff\t\t\x15{days_after(first, 359)}\r"
+  session([
+    ("}]]]{time_off}", "takes 360 handovers"),
+    ("y", "S0 is off."),
+    (time_off, "360 calls."),
+    ("y", "360 to call."),
+    ("l\x1b[F\r\r", "359 to call."),
+  ])
+}
+
+fn days_after(date: Date, count: Int) -> Date { date.plus_days(count) else panic("that's a date") }
+
 fn main() {
   book_a_busy_day()
   repeat_it_for_five_years(2015)
@@ -94,4 +127,5 @@ fn main() {
 
   io.remove("shop/book.json")
   lose_a_basin()
+  add_a_lunch_and_lose_a_year()
 }
