@@ -30,7 +30,7 @@
 - A client's seat number may change until they sit down, so print the sheets again after a change.
 - Changing or removing a service leaves its bookings as they were.
 - Weekly hours can't be cut while an unfinished appointment needs them. Adding seats slides nothing, and nor does a change of weekly hours that adds or removes no lunch.
-- Chairs or basins can be cut if some timing of the waits fits every day from now on. Rinses slide as they do for a caller, and a day that fits as it stands keeps its times.
+- Chairs or basins can be cut if some timing of the waits fits every day from now on. Rinses and lunches slide as they do for a caller, and a day that fits as it stands keeps its times.
 - A cut that slides nothing is saved at once. Otherwise it lists every slide, and asks. If other slides are needed by the time of the `y`, it's refused, and Enter lists those.
 - A cut is refused, naming the day and changing none, if a day can't fit, the search gives up on it, or somebody is in that seat now.
 - A book whose unfinished bookings lack their seats or hours is refused, and so is one that lacks a lunch that's due.
