@@ -53,6 +53,9 @@ pub fn Caller.booked(self, desk: Desk, request: Appointment) -> Salon {
 
   // allow(slow-guard): it only looks at the few stages of one request.
   salon.book(desk.date, request, desk.now)
+
+  // Without this step, the proof takes a long search.
+  prove keeps_bookings(desk.salon, salon, desk.now, @giving_up)
   if @called is some(index) { salon.drop_call(index) }
   salon
 }
