@@ -1,5 +1,9 @@
 # Notes
 
+## Open questions
+- Should `e` be able to give a longer or shorter window to color that's already on? The ticket says that she takes the new stages as they are, but rule 2 outranks it. For now that one wait keeps just the part of its window that both services allow.
+- Should a stage that has begun have to keep its name? For now it needn't, so a Cut that's under way can become a Restyle, and the sheet then shows only the new names.
+
 ## Rules that must always hold
 1. A stylist, chair or basin never serves two clients in the same minute.
 2. A rinse always begins within its allowed window after the color goes on.
@@ -14,6 +18,8 @@
 11. A lunch that's due always has its full length and begins within its window, and the stylist serves nobody during it.
 12. Changing hours never loses or doubles a client. Each keeps their promised start or is on To call, even after a crash.
 13. A change of lunch or hours hands over, takes out or slides only what the owner was shown, and never changes what has already happened.
+14. Changing a service never loses or doubles the client, and never changes her start or her stylist.
+15. A change of service that's refused leaves the book as it was.
 
 ## Other rules
 - The promised start is when the appointment begins. A rinse may slide within its window, which changes when that client leaves.
@@ -26,9 +32,9 @@
 - Openings start on every fifth minute, at the start of a shift, at the present minute, and whenever that stylist's lunch or one of their stages ends. A gap too narrow for any of those is offered at its first minute.
 - Waits are kept short. A rinse that made way for an appointment comes forward again when that one leaves, if nobody else has to move.
 - A stage that's due this very minute hasn't begun, so a walk-in can still slide that rinse.
-- An appointment that has begun can be canceled, but not moved.
+- An appointment that has begun can be canceled or given another service, but not moved.
 - A client's seat number may change until they sit down, so print the sheets again after a change.
-- Changing or removing a service leaves its bookings as they were.
+- Changing or removing a service in `s` leaves its bookings as they were.
 - Weekly hours can't be cut while an unfinished appointment needs them. Adding seats slides nothing, and nor does a change of weekly hours that adds or removes no lunch.
 - Chairs or basins can be cut if some timing of the waits fits every day from now on. Rinses and lunches slide as they do for a caller, and a day that fits as it stands keeps its times.
 - A cut that slides nothing is saved at once. Otherwise it lists every slide, and asks. If other slides are needed by the time of the `y`, it's refused, and Enter lists those.
@@ -43,6 +49,13 @@
 - A caller who gives no name is booked as Walk-in.
 - Times are 24-hour, by this machine's local clock. A clock change during a shift isn't allowed for.
 - Only one terminal can have a book open, though `--print` works meanwhile. A book that can't be read is left untouched.
+
+### Changing a client's service
+- Until her appointment is over, it can take any service's stages as they are in `s` now, even under the same name. The list starts on the first service with the name of hers, or else at the top.
+- Her old service is no obstacle. Rinses and lunches slide as for a caller, and only then come forward as after a cancellation. Each slide is named before and after saving. That includes her own rinse, if its wait begins when it did.
+- Each stage that has begun needs a match at the same position in the new service: work for work or a wait for a wait, in the same place. It keeps its start and its seat. One that's over keeps its end too, and one that's under way may end sooner or later, but not in the past. Otherwise the change is refused.
+- From the end of applying her color until its rinse begins, the new service needs a wait there whose window overlaps hers. She keeps the overlap as her window.
+- A service that would pass midnight is outside the stylist's hours. One that would keep her in a seat that has just been given up is refused.
 
 ### Lunch
 - A stylist may have one lunch: its minutes, and its earliest and latest start. It has to end by midnight. Old books have none.
