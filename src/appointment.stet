@@ -1,7 +1,7 @@
 // One client's appointment: a service, with a time and a seat for each of its stages.
 import json { Json }
 import ./clock { Minute, Span, Window, minutes_per_day, time_text }
-import ./service { Place, Service }
+import ./service { Place, Service, Stage }
 
 // A position in the salon's list of stylists, from which nobody is ever removed.
 pub type StylistId = Size
@@ -34,6 +34,17 @@ pub data Step { span: Span, is_wait: Bool, place: Place, seat: Seat? }
 // A wait that ends this very minute could still be stretched.
 pub fn Step.is_over(self, now: Minute) -> Bool {
   @span.end < now or (@span.end == now and not @is_wait)
+}
+
+// Whether a step that has begun could count as this stage, whatever the two are called.
+fn Step.can_become(self, stage: Stage, now: Minute) -> Bool {
+  has_right_length = if @is_over(now) {
+    stage.shortest <= @span.end - @span.start <= stage.longest
+  } else {
+    now - @span.start <= stage.longest
+  }
+
+  stage.is_wait == @is_wait and stage.place == @place and has_right_length
 }
 
 pub fn Step.seat_text(self) -> Text {
@@ -176,4 +187,42 @@ pub fn Appointment.set_seat(edit self, step: Size, seat: Seat) {
   require step < @step_count()
 
   @seats[step] = seat
+}
+
+// Why an appointment can't take another service, however empty the day is.
+pub type Misfit = is_over | rewrites_past | misses_rinse(wait: Size) | passes_midnight
+
+// The same visit with another service. What has begun keeps its times and its seats, and the rest
+// comes as early as it can. It has no seats yet for after the client next gets up.
+pub fn Appointment.with_service(self, chosen: Frozen<Service>, now: Minute) -> Appointment {
+  if @end() <= now { fail Misfit.is_over }
+  service = @keeping_window(chosen, now)
+  for i in 0..@step_count() {
+    is_matched = service.stages.get(i) is some(stage) and @step(i).can_become(stage, now)
+    if @times[i] < now and not is_matched { fail Misfit.rewrites_past }
+  }
+
+  var times: List<Minute> = [@start()], seats = List<Seat?>()
+  for i, stage in service.stages {
+    has_begun = times[i] < now
+    is_over = has_begun and @step(i).is_over(now)
+    end = if is_over { @times[i + 1] } else { max(times[i] + stage.shortest, now) }
+    times.push(Minute.of(end) else fail Misfit.passes_midnight)
+
+    stays_seated = i > 0 and service.stages[i - 1].place == stage.place
+    seats.push(if has_begun { @seats[i] } else if stays_seated { seats[i - 1] } else { none })
+  }
+
+  Appointment { ..self, service, times, seats }
+}
+
+// Color that's already on has to be rinsed within its own window, whatever the service becomes.
+fn Appointment.keeping_window(self, chosen: Frozen<Service>, now: Minute) -> Frozen<Service> {
+  for i, stage in @service.stages {
+    if stage.is_wait and @times[i] <= now <= @times[i + 1] {
+      return Frozen.of(chosen.narrowed(i, stage) else fail Misfit.misses_rinse(i))
+    }
+  }
+
+  chosen
 }

@@ -29,6 +29,12 @@ pub fn color() -> Frozen<Service> {
   ])
 }
 
+pub fn color_and_cut() -> Frozen<Service> {
+  var stages = copy color().stages
+  stages.insert(3, Stage.work("Cut", 20))
+  service_of("Color and cut", stages)
+}
+
 pub fn request(
   client: Str,
   service: Frozen<Service>,

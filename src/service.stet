@@ -50,6 +50,18 @@ pub fn Service.new(name: Str, take stages: List<Stage>) -> Service {
 // How long the service takes if no wait is stretched.
 pub fn Service.minutes(self) -> Int { @stages.sum(stage => Int(stage.shortest)) }
 
+// Cuts the window of the wait at `index` down to the part that `other` allows too. It's none if
+// there's no wait there, or no such part.
+pub fn Service.narrowed(self, index: Size, other: Stage) -> Service? {
+  wait = try @stages.get(index)
+  (shortest, longest) = (max(wait.shortest, other.shortest), min(wait.longest, other.longest))
+  if not wait.is_wait or shortest > longest { return none }
+
+  var stages = copy @stages
+  stages[index] = Stage { ..wait, shortest, longest }
+  Service { ..self, stages }
+}
+
 // What a new book offers, for the owner to change.
 pub fn first_menu() -> List<Frozen<Service>> {
   (rinse, blow_dry) = (Stage.work("Rinse", 10, :basin), Stage.work("Blow-dry", 20))
