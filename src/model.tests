@@ -158,6 +158,70 @@ pub fn cover(day: Day, stylist: Int, due: LunchRule?, floor: Floor) -> Map<Text,
   placed
 }
 
+// Every timing of another service that keeps the client's start and past, and her color's window.
+fn timings_as(booked: Appointment, service: Service, now: Int) -> List<Visit> {
+  was = visit_of(booked)
+  fresh = Visit {
+    ..was,
+    stages: service.stages,
+    times: List.filled(service.stages.size + 1, was.times[0]),
+  }
+
+  timings(fresh, 0).map(times => Visit { ..fresh, times }).filter(visit => {
+    now < booked.end() and history(visit, now) == history(was, now) and keeps_ends(was, visit, now)
+  })
+}
+
+// Which stage the client was in, and of what kind, in each minute that has gone by.
+fn history(visit: Visit, now: Int) -> List<(Int, Bool, Place)> {
+  var minutes = List<(Int, Bool, Place)>()
+  for i, stage in visit.stages {
+    for _ in visit.times[i]..min(visit.times[i + 1], now) {
+      minutes.push((i, stage.is_wait, stage.place))
+    }
+  }
+
+  minutes
+}
+
+// Work that's done doesn't go on, and color that's on is rinsed within the window that it had.
+fn keeps_ends(was: Visit, visit: Visit, now: Int) -> Bool {
+  every i, stage in was.stages {
+    if not stage.is_wait {
+      was.times[i + 1] > now or visit.times.get(i + 1) == was.times[i + 1]
+    } else {
+      not (was.times[i] <= now <= was.times[i + 1])
+        or (visit.stages.get(i)?.is_wait == true
+          and stage.shortest <= visit.times[i + 1] - was.times[i] <= stage.longest)
+    }
+  }
+}
+
+// `changed` is the day after a change of service, or none if that was refused.
+pub fn expect_service_change(day: Day, index: Size, service: Service, floor: Floor, changed: Day?) {
+  (booked, others) = (day.appointments[index], day.without(index))
+  allowed = timings_as(booked, service, floor.now)
+  fits = allowed.any(visit => {
+    is_workable([visit], floor, floor.now) and can_all_fit([visit], visits_in(others), floor)
+  })
+
+  expect fits == (changed is not none)
+  next = changed else return
+  (before, after) = (visits_in(others), visits_in(next))
+  expect after.size == before.size + 1 and is_workable(after, floor)
+  expect allowed.any(visit => visit.times == after[before.size].times)
+  for i, visit in before { expect timings(visit, floor.now).has(after[i].times) }
+  expect_sound_seats(others.appointments + [booked], next, floor)
+
+  // No rinse or lunch is left later than it need be.
+  for i, visit in after {
+    for times in timings(visit, floor.now) {
+      if times == visit.times or any k, time in times { time > visit.times[k] } { continue }
+      expect not is_workable(after[..i] + after[i + 1..] + [Visit { ..visit, times }], floor)
+    }
+  }
+}
+
 pub fn random_shift(edit rng: random.Rng) -> Span? {
   if rng.below(6) == 0 { return none }
   Span { start: rng.below(4), end: closing_time - rng.below(16) }

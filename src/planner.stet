@@ -20,6 +20,18 @@ pub fn add(day: Day, request: Appointment, floor: Floor) -> Day {
   claim if succeeds { keeps_lunches(day.lunches, result.lunches, floor.now) }
 
   if request.start() < floor.now { fail NoRoom.in_the_past }
+  fit_in(day, request, floor)
+}
+
+// Swaps an appointment for a request with the same past, which is the last one in the result.
+// Nobody comes forward until it's in, or they could take the room that it needs back.
+pub fn exchange(day: Day, index: Size, request: Appointment, floor: Floor) -> Day {
+  require index < day.appointments.size
+
+  tightened(fit_in(day.without(index), request, floor), floor)
+}
+
+fn fit_in(day: Day, request: Appointment, floor: Floor) -> Day {
   if not floor.is_on_shift(request) { fail NoRoom.off_shift }
   plan = plan_of(copy day.appointments + [request], day.lunches)
   seated(timing.make_room(plan, day.appointments.size, floor), day.lunches, floor)

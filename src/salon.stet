@@ -5,7 +5,7 @@ part staffing, proofs/salon
 import json { Json }
 import time { Date }
 import unicode
-import ./appointment { Appointment, StylistId, is_same_visit, keeps_promise, visit_count }
+import ./appointment { Appointment, Misfit, StylistId, is_same_visit, keeps_promise, visit_count }
 import ./clock { Minute, Now, Span, date_text, time_text }
 import ./day { Day, head_count, seats_are_enough }
 import ./floor { Floor, has_seats, within_hours }
@@ -292,6 +292,42 @@ pub fn Salon.lifted(self, date: Date, index: Size, now: Now) -> Salon {
   rest
 }
 
+// The day as it would be if this appointment had another service. It then comes last in the day.
+pub fn Salon.offer_service(
+  self,
+  date: Date,
+  index: Size,
+  service: Frozen<Service>,
+  now: Now,
+) -> Day {
+  (day, floor) = (@day(date), @floor(date, now))
+  booked = day.appointments[index]
+  request = booked.with_service(service, floor.now) catch misfit {
+    fail Refused { message: @explain_misfit(misfit, booked) }
+  }
+
+  offered = planner.exchange(day, index, request, floor) catch reason {
+    fail Refused { message: @explain(reason, day.without(index).appointments + [request]) }
+  }
+
+  // Her seat can have been given up in the very minute when she was due to leave it.
+  if floor.find_missing_seat(offered.appointments[day.appointments.size - 1]) is some(step) {
+    fail Refused { message: "{booked.client} can't stay in {step.seat_text()}, which has gone." }
+  }
+
+  offered
+}
+
+pub fn Salon.change_service(
+  edit self,
+  date: Date,
+  index: Size,
+  service: Frozen<Service>,
+  now: Now,
+) {
+  @days[date] = Frozen.of(@offer_service(date, index, service, now))
+}
+
 // To call is as it was, but for the client at the position `called`.
 pub spec fn keeps_calls(was: Salon, changed: Salon, called: Size?) -> Bool {
   index = called else return changed.to_call == was.to_call
@@ -405,5 +441,16 @@ fn Salon.explain(self, reason: NoRoom, plan: [Appointment]) -> Text {
       }
       :seat(place) => "No {place.name} is free at {time_text(crowd.minute)}."
     }
+  }
+}
+
+pub fn Salon.explain_misfit(self, misfit: Misfit, booked: Appointment) -> Text {
+  match misfit {
+    :is_over => "{booked.client}'s appointment is over."
+    :rewrites_past => "That would change what has already happened."
+    :misses_rinse(wait) => {
+      "That would miss the {booked.service.stages[wait + 1].name}, due {booked.window_text(wait)}."
+    }
+    :passes_midnight => @explain(:off_shift, [booked])
   }
 }
