@@ -9,6 +9,7 @@ import ./lanes { Zoom }
 import ./menu { Menu }
 import ./offer { Caller }
 import ./printing
+import ./rechoose
 import ./setup { Rota }
 import ./stylist { Entry }
 import ./view { Screen }
@@ -27,8 +28,8 @@ pub fn draw(desk: Desk) {
   news_line(desk)
   details(desk)
   widgets.notice_line(desk)
-  widgets.key_line("b book, m move, n nest, r reschedule, x cancel, l To call, p print, q quit")
-  widgets.key_line("←↑↓→ select, [] day, \{} week, t today, +- zoom")
+  widgets.key_line("b book, m move, n nest, r reschedule, e change service, x cancel, l To call")
+  widgets.key_line("←↑↓→ select, [] day, \{} week, t today, +- zoom, p print, q quit")
   widgets.key_line("s services, w who works when, h hours by date, c chairs and basins")
 }
 
@@ -64,6 +65,7 @@ fn appointment_keys(edit desk: Desk, index: Size) -> Screen? {
   if ui.is_pressed(:char('m')) { return :handover(Handover { index }) }
   if ui.is_pressed(:char('n')) { return list_openings(edit desk, caller, only_waits: true) }
   if ui.is_pressed(:char('r')) { return list_openings(edit desk, caller, wanted: desk.cursor) }
+  if ui.is_pressed(:char('e')) { return rechoose.open(edit desk, index) }
   if ui.is_pressed(:char('x')) { return :cancel(index) }
   none
 }

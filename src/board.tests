@@ -46,3 +46,11 @@ test "lunch can't be moved, nested, rescheduled or canceled" {
   typist.sees(each("m", "n", "r", "x"), "Lunch")
   expect typist.app.screen is :board and typist.app.desk.salon == salon
 }
+
+test "all the keys show at 80 columns" {
+  expect busy_morning().screen.lines().last_items(3).map(line => line.trim()) == [
+    "b book  m move  n nest  r reschedule  e change service  x cancel  l To call",
+    "←↑↓→ select  [] day  \{} week  t today  +- zoom  p print  q quit",
+    "s services  w who works when  h hours by date  c chairs and basins",
+  ]
+}

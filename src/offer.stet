@@ -1,11 +1,12 @@
 // Shows what an appointment would do to the day, and books it if the owner agrees.
 import extra/term_ui as ui
+import extra/tui { Style }
 import ./appointment { Appointment, StylistId }
 import ./clock { Minute, date_text, time_text }
 import ./day { Day }
 import ./desk { Desk }
 import ./lanes { Cursor }
-import ./openings
+import ./openings { Slide }
 import ./salon { Salon, Slot, adds_up, can_serve_all, is_booked, keeps_bookings, keeps_calls }
 import ./service { Service }
 import ./widgets
@@ -89,6 +90,10 @@ pub fn preview(desk: Desk, caller: Caller, request: Appointment?, choices: fn())
     }
   }
 
+  draw(desk, day, cursor, verdict, choices)
+}
+
+pub fn draw(desk: Desk, day: Day, cursor: Cursor, verdict: (Text, Style), choices: fn()) {
   widgets.chart(desk, day, cursor)
   ui.panel("", height: :fit, padding: (1, 0), choices)
   if desk.notice is :problem(message) and message != verdict.0 { widgets.notice_line(desk) }
@@ -130,9 +135,9 @@ fn slides_left_behind(desk: Desk, caller: Caller, changed: Salon) -> Text {
 }
 
 pub fn slides_text(salon: Salon, before: Day, after: Day) -> Text {
-  openings.slides(before, after)
-    .map(slide => {
-      " {salon.name_for(slide)}: {slide.stage} at {time_text(slide.to)}, not {time_text(slide.from)}."
-    })
-    .join("")
+  openings.slides(before, after).map(slide => slide_text(salon, slide)).join("")
+}
+
+pub fn slide_text(salon: Salon, slide: Slide) -> Text {
+  " {salon.name_for(slide)}: {slide.stage} at {time_text(slide.to)}, not {time_text(slide.from)}."
 }

@@ -158,6 +158,26 @@ pub fn rinse_slides(before: [Appointment], after: [Appointment]) -> List<Slide> 
   found
 }
 
+// When a client's service changes, a rinse counts as the same one if its wait begins when it did.
+pub fn own_slides(was: Appointment, changed: Appointment) -> List<Slide> {
+  var found = List<Slide>()
+  for i, stage in changed.service.stages {
+    is_same_wait = stage.is_wait
+      and was.service.stages.get(i)?.is_wait == true
+      and was.times[i] == changed.times[i]
+    if not is_same_wait or was.times[i + 1] == changed.times[i + 1] { continue }
+    found.push(Slide {
+      client: was.client,
+      stylist: was.stylist,
+      stage: changed.service.stages[i + 1].name,
+      from: was.times[i + 1],
+      to: changed.times[i + 1],
+    })
+  }
+
+  found
+}
+
 // A lunch that the day didn't have before is measured from the start of its window.
 pub fn lunch_slides(before: Day, after: [Lunch]) -> List<Slide> {
   claim every changed in after {

@@ -10,6 +10,7 @@ import ./form { Form }
 import ./hours { DatedHours }
 import ./menu { Draft, Menu }
 import ./printing
+import ./rechoose { ServiceChoice }
 import ./setup { Rota, SeatCut }
 
 pub type Screen =
@@ -17,6 +18,7 @@ pub type Screen =
   | intake(Intake)
   | openings(Listing)
   | handover(Handover)
+  | rechoose(ServiceChoice)
   | cancel(Size)
   | sheets(List<Text>)
   | room(Form)
@@ -54,6 +56,7 @@ pub fn show(edit app: App, now: Now) {
     }
     :openings(listing) => booking.show_openings(edit desk, edit listing)
     :handover(handover) => changes.show_handover(edit desk, edit handover)
+    :rechoose(choice) => rechoose.show(edit desk, edit choice)
     :cancel(index) => {
       board.draw(desk)
       changes.show_cancel(edit desk, index)

@@ -9,8 +9,8 @@ with Fs, Disk, FileInfo, FileControl = FakeDisk.new()
 
 test "whatever is typed as the day goes by, the screen shows the book that's saved" (seed: u64) {
   var keys: List<Text> = [up, down, down, left, right, clear, "\t", "b\r", "b{down}\r", "A\t5\t9"]
-  for key in "bmnrxypswchlaut[]\{}<>+-01".chars { keys.push("{key}") }
-  keys.append(["hoff\r", "hoff\ry", lunch_keys("30", "9:30", "11")])
+  for key in "bmnrexypswchlaut[]\{}<>+-01".chars { keys.push("{key}") }
+  keys.append(["e{down}\r", "e{up}\r", "hoff\r", "hoff\ry", lunch_keys("30", "9:30", "11")])
   for _ in 0..6 { keys.append(["\r", escape]) }
 
   var rng = random.new(seed)
