@@ -1,16 +1,39 @@
 // The screen on which a booked client is given another service.
 import extra/term_ui as ui
-import ./clock { time_text }
+import ./appointment { Appointment }
+import ./clock { Minute, time_text }
 import ./day { Day }
 import ./desk { Desk }
 import ./offer
 import ./openings
 import ./service { Service }
 import ./view { Screen }
-import ./widgets
+import ./widgets { bad, good }
 
-// `index` is the appointment's position in the open day, and `row` is a position on the menu.
-pub type ServiceChoice { index: Size, row: Size }
+pub type ServiceChoice {
+  // The appointment's position in the open day.
+  index: Size,
+  row: Size,
+  // One for each service. A busy day's search is too slow to repeat for every key and frame, so
+  // they're kept until the clock has left `minute`.
+  offers: List<Offer> = [],
+  minute: Minute? = none,
+}
+
+type Offer = plan(Day) | refused(Text)
+
+fn ServiceChoice.refresh(edit self, desk: Desk) {
+  if @minute == desk.floor().now { return }
+  @offers = desk.salon.menu.map(service => {
+    plan = desk.salon.offer_service(desk.date, @index, service, desk.now) catch refused {
+      return Offer.refused(refused.message)
+    }
+
+    Offer.plan(plan)
+  })
+
+  @minute = desk.floor().now
+}
 
 // If there's no choice to make, it leaves a notice instead.
 pub fn open(edit desk: Desk, index: Size) -> Screen? {
@@ -33,10 +56,11 @@ pub fn open(edit desk: Desk, index: Size) -> Screen? {
 pub fn show(edit desk: Desk, edit choice: ServiceChoice) -> Screen? {
   (day, menu, index) = (desk.day(), desk.salon.menu, choice.index)
   booked = day.appointments[index]
+  choice.refresh(desk)
   widgets.title_bar(desk, "Which service for {booked.client} at {time_text(booked.start())}?")
-  preview(desk, index, menu[choice.row], () => {
+  preview(desk, index, choice.offers[choice.row], () => {
     choice.row = ui.list("services", menu.size, choice.row, height: :at_most(6), i => {
-      service_row(desk, index, menu[i])
+      service_row(menu[i], choice.offers[i])
     })
   })
 
@@ -47,25 +71,24 @@ pub fn show(edit desk: Desk, edit choice: ServiceChoice) -> Screen? {
   none
 }
 
-fn preview(desk: Desk, index: Size, service: Frozen<Service>, choices: fn()) {
-  plan = desk.salon.offer_service(desk.date, index, service, desk.now) catch refused {
-    return offer.draw(desk, desk.day(), desk.cursor, (refused.message, widgets.bad), choices)
+fn preview(desk: Desk, index: Size, offered: Offer, choices: fn()) {
+  match offered {
+    :plan(plan) => offer.draw(desk, plan, desk.cursor, (summary(desk, index, plan), good), choices)
+    :refused(reason) => offer.draw(desk, desk.day(), desk.cursor, (reason, bad), choices)
   }
-
-  offer.draw(desk, plan, desk.cursor, (summary(desk, index, plan), widgets.good), choices)
 }
 
-fn service_row(desk: Desk, index: Size, service: Frozen<Service>) {
+fn service_row(service: Service, offered: Offer) {
   ui.row(gap: 2, () => {
     ui.label(service.name, width: :percent(30))
-    plan = desk.salon.offer_service(desk.date, index, service, desk.now) catch refused {
-      return ui.text(refused.message, width: :fill)
+    match offered {
+      :plan(plan) => ui.label("leaves at {time_text(client_in(plan).end())}", style: good)
+      :refused(reason) => ui.text(reason, width: :fill)
     }
-
-    changed = plan.appointments[plan.appointments.size - 1]
-    ui.label("leaves at {time_text(changed.end())}", style: widgets.good)
   })
 }
+
+fn client_in(plan: Day) -> Appointment { plan.appointments[plan.appointments.size - 1] }
 
 // Returns whether it was saved. Either way, it leaves a notice.
 fn accept(edit desk: Desk, index: Size, service: Frozen<Service>) -> Bool {
@@ -80,7 +103,7 @@ fn accept(edit desk: Desk, index: Size, service: Frozen<Service>) -> Bool {
 
 // `plan` is the open day once the client has the new service.
 fn summary(desk: Desk, index: Size, plan: Day) -> Text {
-  (day, changed) = (desk.day(), plan.appointments[plan.appointments.size - 1])
+  (day, changed) = (desk.day(), client_in(plan))
   stylist = desk.salon.stylists[changed.stylist]
   slides = openings.own_slides(day.appointments[index], changed)
     + openings.slides(day.without(index), plan)
