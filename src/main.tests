@@ -200,6 +200,7 @@ test "whatever the change and the fault, the file agrees with what the screen sa
   (keys, confirmation) = each(
     ("bBo\r\r", "Booked Bo"),
     ("m\r", "Rebooked Ann"),
+    ("e\x1b[A\r", "Changed Ann"),
     ("xy", "Canceled Ann"),
     ("c0\r", "Saved."),
     ("waKim\r", "Saved."),
@@ -235,6 +236,15 @@ test "a crash or a bad disk during cover or a call back loses and doubles nobody
     _ = simulate(() => shows(app, "}hoff\ry", "1 to call.") and shows(app, "l\r\r", "Booked Cy"))
     power_loss()
     expect clients_in_file() == ["Ann", "Bo", "Cy", "Di", "Ed", "Flo"]
+  })
+}
+
+test "a crash or a bad disk during a change of service loses and doubles nobody" with scenarios {
+  scenarios.run(main, autostart: false, () => {
+    app = open_book_with_ann()
+    _ = simulate(() => shows(app, "}e\x1b[A\r", "Changed Ann"))
+    power_loss()
+    expect clients_in_file() == ["Ann"]
   })
 }
 

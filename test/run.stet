@@ -121,7 +121,7 @@ fn days_after(date: Date, count: Int) -> Date { date.plus_days(count) else panic
 fn main() {
   book_a_busy_day()
   repeat_it_for_five_years(2015)
-  session([("}bLast\r\r", "Booked Last")])
+  session([("}bLast\x1b[B\r\r", "Booked Last"), ("e\x1b[A\r", "Changed Last: Short cut")])
   count = io.read_text("shop/book.json").count(`"client"`)
   if count != 40 * 1827 + 1 { panic("the book has {count} appointments") }
 
