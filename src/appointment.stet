@@ -195,34 +195,149 @@ pub type Misfit = is_over | rewrites_past | misses_rinse(wait: Size) | passes_mi
 // The same visit with another service. What has begun keeps its times and its seats, and the rest
 // comes as early as it can. It has no seats yet for after the client next gets up.
 pub fn Appointment.with_service(self, chosen: Frozen<Service>, now: Minute) -> Appointment {
+  claim if succeeds { now < @end() and has_new_service(self, result, chosen, now) }
+
   if @end() <= now { fail Misfit.is_over }
   service = @keeping_window(chosen, now)
-  for i in 0..@step_count() {
-    is_matched = service.stages.get(i) is some(stage) and @step(i).can_become(stage, now)
-    if @times[i] < now and not is_matched { fail Misfit.rewrites_past }
+  if not @can_go_on_as(service, now) { fail Misfit.rewrites_past }
+  Appointment { ..self, service, times: @times_as(service, now), seats: @seats_as(service, now) }
+}
+
+fn Appointment.can_go_on_as(self, service: Service, now: Minute) -> Bool {
+  every i in 0..@step_count() {
+    @times[i] >= now or (service.stages.get(i) is some(stage) and @step(i).can_become(stage, now))
+  }
+}
+
+fn Appointment.times_as(self, service: Service, now: Minute) -> List<Minute> {
+  proved require now < @end() and @can_go_on_as(service, now)
+  claim if succeeds {
+    result.size == service.stages.size + 1 and is_timed(self, service, result, now)
   }
 
-  var times: List<Minute> = [@start()], seats = List<Seat?>()
+  var times: List<Minute> = [@start()]
   for i, stage in service.stages {
-    has_begun = times[i] < now
-    is_over = has_begun and @step(i).is_over(now)
+    invariant times.size == i + 1 and is_timed(self, service, times, now)
+
+    is_over = i < @step_count() and @step(i).is_over(now)
     end = if is_over { @times[i + 1] } else { max(times[i] + stage.shortest, now) }
     times.push(Minute.of(end) else fail Misfit.passes_midnight)
+  }
 
+  times
+}
+
+fn Appointment.seats_as(self, service: Service, now: Minute) -> List<Seat?> {
+  claim result.size == service.stages.size
+  claim every i, seat in result { i >= @step_count() or @times[i] >= now or seat == @seats[i] }
+
+  var seats = List<Seat?>()
+  for i, stage in service.stages {
+    has_begun = i < @step_count() and @times[i] < now
     stays_seated = i > 0 and service.stages[i - 1].place == stage.place
     seats.push(if has_begun { @seats[i] } else if stays_seated { seats[i - 1] } else { none })
   }
 
-  Appointment { ..self, service, times, seats }
+  seats
 }
 
 // Color that's already on has to be rinsed within its own window, whatever the service becomes.
 fn Appointment.keeping_window(self, chosen: Frozen<Service>, now: Minute) -> Frozen<Service> {
+  claim if succeeds { takes_stages(self, result, chosen, now) }
+
+  var service = chosen
   for i, stage in @service.stages {
     if stage.is_wait and @times[i] <= now <= @times[i + 1] {
-      return Frozen.of(chosen.narrowed(i, stage) else fail Misfit.misses_rinse(i))
+      service = Frozen.of(service.narrowed(i, stage) else fail Misfit.misses_rinse(i))
     }
   }
 
-  chosen
+  service
+}
+
+// The same client has the chosen service from the same stylist, starting at the same time.
+pub spec fn has_new_service(
+  was: Appointment,
+  changed: Appointment,
+  chosen: Service,
+  now: Minute,
+) -> Bool {
+  changed.client == was.client
+    and changed.stylist == was.stylist
+    and changed.times[0] == was.times[0]
+    and changed.start_window == was.start_window
+    and takes_stages(was, changed.service, chosen, now)
+    and has_same_past(was, changed, now)
+}
+
+// It's the chosen service, except that a wait she's in has the window that both services allow.
+spec fn takes_stages(was: Appointment, service: Service, chosen: Service, now: Minute) -> Bool {
+  service.name == chosen.name
+    and service.stages.size == chosen.stages.size
+    and (every i in chosen.stages.size..was.service.stages.size { not is_waiting(was, i, now) })
+    and every i, stage in service.stages { takes_stage(was, i, stage, chosen.stages[i], now) }
+}
+
+spec fn takes_stage(was: Appointment, i: Int, stage: Stage, chosen: Stage, now: Minute) -> Bool {
+  if not is_waiting(was, i, now) { return stage == chosen }
+  had = was.service.stages[i]
+  stage.is_wait
+    and chosen.is_wait
+    and stage.name == chosen.name
+    and stage.place == chosen.place
+    and stage.shortest == max(chosen.shortest, had.shortest)
+    and stage.longest == min(chosen.longest, had.longest)
+}
+
+spec fn is_waiting(booked: Appointment, i: Int, now: Minute) -> Bool {
+  booked.service.stages.get(i) is some(stage)
+    and stage.is_wait
+    and booked.times[i] <= now <= booked.times[i + 1]
+}
+
+spec fn is_done(booked: Appointment, i: Int, now: Minute) -> Bool {
+  booked.service.stages.get(i) is some(stage)
+    and if stage.is_wait { booked.times[i + 1] < now } else { booked.times[i + 1] <= now }
+}
+
+// As far as they go, these times suit the service, and agree with the appointment's past.
+spec fn is_timed(was: Appointment, service: Service, times: [Minute], now: Minute) -> Bool {
+  0 < times.size <= service.stages.size + 1
+    and times[0] == was.times[0]
+    and (every i, time in times {
+      if was.times.get(i) is some(had) and had < now { time == had } else { time >= now }
+    })
+    and every i in 0..times.size - 1 {
+      service.stages[i].shortest <= times[i + 1] - times[i] <= service.stages[i].longest
+        and (not is_done(was, i, now) or times[i + 1] == was.times[i + 1])
+    }
+}
+
+// Just the same stages have begun or ended, at the same times and in the same seats.
+spec fn has_same_past(was: Appointment, changed: Appointment, now: Minute) -> Bool {
+  (every i, time in changed.times { time >= now or was.times.get(i) == time })
+    and every i, before in was.service.stages {
+      was.times[i] >= now
+        or (changed.service.stages.get(i) is some(after)
+          and after.is_wait == before.is_wait
+          and after.place == before.place
+          and changed.times[i] == was.times[i]
+          and changed.seats[i] == was.seats[i]
+          and (not is_done(was, i, now) or changed.times[i + 1] == was.times[i + 1]))
+    }
+}
+
+// Whatever is chosen, color that's on comes off no sooner and no later than it had to.
+pub proof fn color_is_still_rinsed(
+  was: Appointment,
+  changed: Appointment,
+  chosen: Service,
+  now: Minute,
+  wait: Size,
+) {
+  require has_new_service(was, changed, chosen, now) and is_waiting(was, wait, now)
+
+  spec window = was.service.stages[wait]
+  claim changed.service.stages.get(wait + 1) is some(rinse) and not rinse.is_wait
+  claim window.shortest <= changed.times[wait + 1] - was.times[wait] <= window.longest
 }

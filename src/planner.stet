@@ -27,11 +27,24 @@ pub fn add(day: Day, request: Appointment, floor: Floor) -> Day {
 // Nobody comes forward until it's in, or they could take the room that it needs back.
 pub fn exchange(day: Day, index: Size, request: Appointment, floor: Floor) -> Day {
   require index < day.appointments.size
+  claim if succeeds {
+    keeps_promises(day.without(index).appointments + [request], result.appointments, floor)
+  }
+
+  claim if succeeds { within_hours(floor, request) }
+  claim if succeeds { keeps_lunches(day.lunches, result.lunches, floor.now) }
 
   tightened(fit_in(day.without(index), request, floor), floor)
 }
 
 fn fit_in(day: Day, request: Appointment, floor: Floor) -> Day {
+  claim if succeeds {
+    keeps_promises(day.appointments + [request], result.appointments, floor)
+  }
+
+  claim if succeeds { within_hours(floor, request) }
+  claim if succeeds { keeps_lunches(day.lunches, result.lunches, floor.now) }
+
   if not floor.is_on_shift(request) { fail NoRoom.off_shift }
   plan = plan_of(copy day.appointments + [request], day.lunches)
   seated(timing.make_room(plan, day.appointments.size, floor), day.lunches, floor)

@@ -6,6 +6,7 @@ import ./day { Day }
 import ./desk { Desk }
 import ./offer
 import ./openings
+import ./salon { Salon }
 import ./service { Service }
 import ./view { Screen }
 import ./widgets { bad, good }
@@ -92,6 +93,9 @@ fn client_in(plan: Day) -> Appointment { plan.appointments[plan.appointments.siz
 
 // Returns whether it was saved. Either way, it leaves a notice.
 fn accept(edit desk: Desk, index: Size, service: Frozen<Service>) -> Bool {
+  claim if not result { identical(desk.salon, old desk.salon) }
+  claim before Desk.commit { Salon.change_service returned _ }
+
   var salon = copy desk.salon
   salon.change_service(desk.date, index, service, desk.now) catch refused {
     desk.notice = :problem(refused.message)

@@ -5,7 +5,9 @@ part staffing, proofs/salon
 import json { Json }
 import time { Date }
 import unicode
-import ./appointment { Appointment, Misfit, StylistId, is_same_visit, keeps_promise, visit_count }
+import ./appointment {
+  Appointment, Misfit, StylistId, has_new_service, is_same_visit, keeps_promise, visit_count,
+}
 import ./clock { Minute, Now, Span, date_text, time_text }
 import ./day { Day, head_count, seats_are_enough }
 import ./floor { Floor, has_seats, within_hours }
@@ -292,6 +294,20 @@ pub fn Salon.lifted(self, date: Date, index: Size, now: Now) -> Salon {
   rest
 }
 
+// The appointment at `index` wasn't over, and now comes last, with the chosen service. The others
+// are all still there.
+spec fn changes_service(was: Day, changed: Day, index: Size, chosen: Service, now: Minute) -> Bool {
+  count = was.appointments.size
+  index < count
+    and changed.appointments.size == count
+    and now < was.appointments[index].end()
+    and has_new_service(was.appointments[index], changed.appointments[count - 1], chosen, now)
+    and every i, promised in was.appointments {
+      i == index
+        or keeps_promise(promised, changed.appointments[if i < index { i } else { i - 1 }], now)
+    }
+}
+
 // The day as it would be if this appointment had another service. It then comes last in the day.
 pub fn Salon.offer_service(
   self,
@@ -300,6 +316,13 @@ pub fn Salon.offer_service(
   service: Frozen<Service>,
   now: Now,
 ) -> Day {
+  claim if succeeds {
+    changes_service(@day(date), result, index, service, now.minute_on(date))
+  }
+
+  claim if succeeds { has_lunches(@stylists, date, result) }
+  claim if succeeds and can_serve_all(self, now) { can_serve(self, @stylists, date, result, now) }
+
   (day, floor) = (@day(date), @floor(date, now))
   booked = day.appointments[index]
   request = booked.with_service(service, floor.now) catch misfit {
@@ -315,6 +338,11 @@ pub fn Salon.offer_service(
     fail Refused { message: "{booked.client} can't stay in {step.seat_text()}, which has gone." }
   }
 
+  proof sliding_loses_no_lunch(@stylists, date, day, offered, floor.now)
+  prove if can_serve_all(self, now) { can_serve(self, @stylists, date, offered, now) } by {
+    an_exchange_is_served(self, date, day.without(index), request, offered, now)
+  }
+
   offered
 }
 
@@ -325,6 +353,18 @@ pub fn Salon.change_service(
   service: Frozen<Service>,
   now: Now,
 ) {
+  claim if fails { identical(self, old self) }
+  claim if can_serve_all(old self, now) { can_serve_all(self, now) }
+
+  // She's in the book once, with the new service, and everybody else is as they were told.
+  claim if succeeds { keeps_bookings(old self, self, now, (date, index)) }
+  claim adds_up(old self, self, none, none)
+  claim if succeeds {
+    (old @days).get(date) is some(was)
+      and @days.get(date) is some(changed)
+      and changes_service(was, changed, index, service, now.minute_on(date))
+  }
+
   @days[date] = Frozen.of(@offer_service(date, index, service, now))
 }
 

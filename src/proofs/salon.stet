@@ -190,6 +190,27 @@ proof fn a_booking_is_served(
   }
 }
 
+proof fn an_exchange_is_served(
+  salon: Salon,
+  date: Date,
+  others: Day,
+  request: Appointment,
+  offered: Day,
+  now: Now,
+) {
+  spec floor = salon.floor(date, now)
+  spec count = others.appointments.size
+
+  require can_serve(salon, salon.stylists, date, others, now) and within_hours(floor, request)
+  require keeps_promises(others.appointments + [request], offered.appointments, floor)
+  require has_seats(floor.chairs, floor.basins, floor.now, offered.appointments[count])
+
+  claim can_serve(salon, salon.stylists, date, offered, now)
+
+  prove serves_all(others, floor)
+  prove every i, booked in offered.appointments { is_served(booked, floor) } by { cases i < count }
+}
+
 proof fn the_past_needs_no_stylist(
   salon: Salon,
   id: StylistId,
