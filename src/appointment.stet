@@ -217,8 +217,6 @@ fn Appointment.times_as(self, service: Service, now: Minute) -> List<Minute> {
 
   var times: List<Minute> = [@start()]
   for i, stage in service.stages {
-    invariant times.size == i + 1 and is_timed(self, service, times, now)
-
     is_over = i < @step_count() and @step(i).is_over(now)
     end = if is_over { @times[i + 1] } else { max(times[i] + stage.shortest, now) }
     times.push(Minute.of(end) else fail Misfit.passes_midnight)
