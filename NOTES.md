@@ -2,7 +2,7 @@
 
 ## Open questions
 - Should `e` be able to give a longer or shorter window to color that's already on? The ticket says that she takes the new stages as they are, but rule 2 outranks it. For now that one wait keeps just the part of its window that both services allow.
-- Should a stage that has begun have to keep its name? For now it needn't, so a Cut that's under way can become a Restyle, and the sheet then shows only the new names.
+- Should a stage that has begun have to keep its name? For now it needn't, so a Cut that's under way can become a Restyle, and the sheet then shows only the new names. By the same rule, a Color can still become a Cut until its Apply ends.
 
 ## Rules that must always hold
 1. A stylist, chair or basin never serves two clients in the same minute.
