@@ -37,3 +37,27 @@ I saw each of these. They're deliberate or fair, but could hurt.
 - **A book.json that's replaced while the book is open is overwritten** at the next change, with no warning. So quit before restoring a copy.
 - **A cut in chairs while the clock is ahead can lock the owner out** once it's corrected, until book.json is edited by hand. README.md says how.
 - **Some things don't fit the board.** Its panel shows only an appointment's first seven stages, though the sheet has all the work. Alexandra Smith and Alexandra Stone look the same in the lanes and the rows of openings.
+
+## 2027-01-08, at 04a0888
+
+I found no new bug. The two above are still open, since the code hasn't changed.
+
+I read the code again, and typed into the built program, looking where the last review didn't:
+- Saving: a kill, a SIGTERM, a failed sync and a full disk in the middle of a save, and a terminal that's closed. The book was always whole, and no screen misreported what it held.
+- `m`, `n`, `r`, `l` and `p`, cover for one stylist after another, and a form and a reschedule left open over midnight.
+- A book written by the program from before lunches, invalid UTF-8 in a name, huge numbers of chairs, and `--date` in the years 0 and 9999.
+- About 250,000 random keys and key sequences in 213 small salons, some open until midnight, while the terminal was resized from 0 by 0 to 300 by 90. Nothing panicked. Each book opened again, and a separate check found no stylist or seat used twice and no wait outside its window.
+- Busy days for 4 to 12 stylists, with services that have long or several waits.
+
+### For the owner to decide
+
+I saw each of these. They follow NOTES.md or are fair, but could hurt.
+
+- **A lunch can vanish without a word.** Maya's is 30 minutes, starting from 12:00 to 13:00. With `h`, both 12:15-18 and 9-13:15 are saved at once and leave her no lunch, though one would fit. A lunch typed as starting from `1` to `2` means 1:00 at night, so it's saved and is never due.
+- **Waiving lunch for several dates cancels a day off among them.** Put Maya off on Tuesday. On Monday, press `h`, leave Hours alone, and waive her lunch through Friday. She can then be booked on Tuesday, and nothing says that her day off has gone.
+- **Closing for a day loses who each client's stylist was.** Putting Maya, Jo and Lee off in turn hands Maya's Ann to Jo, then to Lee, and then to To call. That lists her as "with Lee", whom she never booked.
+- **A name that's typed before `b` can cancel a client.** On the board, "Roxy" cancels the selected appointment, by its `x` and `y`. The board says so, but there's no undo.
+- **A service with a wide window slows the openings in a small salon too.** I added Henna: Apply 30, a wait of 60 to 180 in the lounge, Rinse 15 at a basin, and Blow-dry 20. I booked Color and Henna by turns, at the first opening, with lunches as Maya's above. Five stylists with 8 chairs and a basin waited up to 6 s, and the list left out up to 121 starts. Twelve with 18 chairs and 3 basins waited up to 32 s. Those times are with other runs on the machine. On six of the five stylists' lists, a copy of the program that searches 50 times as far settled every start, and listed the same openings.
+- **Past sheets use today's stylists.** Kim, added today, has a page for last month that says 9:00-18:00.
+
+README.md warns that the older program's next save would drop the lunches. Built from cdf9169 with today's toolchain, it refuses to read the newer book at all, which is safer.
