@@ -4,7 +4,7 @@ import ./clock { parse_span }
 import ./salon { Salon }
 import ./samples {
   color, color_and_cut, cut, full_time_salon, lunch_rule, maya, on, on_friday, request, restyle,
-  saturday, service_of, sunday, times_of, with_lunch,
+  roots_and_ends, saturday, service_of, set, sunday, times_of, with_lunch,
 }
 import ./service { Stage }
 import ./stylist { Stylist }
@@ -125,6 +125,53 @@ test "a service can be changed while it's under way, but not once it's over" {
   typist.now = on(saturday, "10:50")
   typist.sees("e", "Ann's appointment is over.")
   expect typist.app.screen is :board
+}
+
+// Ann has the first service at 9:00, and the second is the only one on the menu.
+fn changing(booked: Frozen<Service>, chosen: Frozen<Service>, clock: Str) -> Typist {
+  var salon = full_time_salon([ann(booked, "9:00")])
+  salon.menu = [chosen]
+  Typist.open(salon, on(saturday, clock))
+}
+
+fn Typist.is_refused(edit self, reason: Str) {
+  salon = copy @app.desk.salon
+  @press("e\r")
+  expect @rows() == ["{salon.menu[0].name} {reason}"] and @is_unchanged(salon)
+}
+
+test "color that's on can't become a service that drops or delays its rinse" {
+  var typist = changing(color(), each(set(), roots_and_ends()), each("9:30", "9:40", "10:00"))
+  typist.is_refused("That would miss the Rinse, due 10:00 to 10:15.")
+}
+
+test "a rinse that's several stages away is kept too" {
+  chosen = each(
+    set(),
+    color(),
+    roots_and_ends(ends: Stage.work("Ends", 30)),
+    roots_and_ends(second_wait: Stage.wait("Develop", 20, 25)),
+  )
+  var typist = changing(roots_and_ends(), chosen, each("9:40", "10:05", "10:20"))
+  typist.is_refused("That would miss the Rinse, due 10:20 to 10:25.")
+}
+
+test "she keeps the overlap of each wait before her rinse" {
+  chosen = roots_and_ends(second_wait: Stage.wait("Develop", 12, 20))
+  var typist = changing(roots_and_ends(), chosen, "9:40")
+  typist.sees("e\r", "10:22-10:32  Rinse")
+  typist.sees("", "next stage due 10:22 to 10:25")
+}
+
+test "with no color on, she needs no rinse" {
+  (booked, chosen, clock, times) = each(
+    (color(), set(), "9:29", "9:00 9:30 10:00 10:15"),
+    (color(), restyle(), "9:29", "9:00 10:00"),
+    (set(), color(), "9:40", "9:00 9:30 10:00 10:10 10:30"),
+  )
+  var typist = changing(booked, chosen, clock)
+  typist.sees("e\r", "Changed Ann: {chosen.name} with Maya")
+  expect typist.app.desk.day().appointments.map(times_of) == [times]
 }
 
 test "a list that's left open follows the clock" {

@@ -35,6 +35,18 @@ pub fn color_and_cut() -> Frozen<Service> {
   service_of("Color and cut", stages)
 }
 
+pub fn set() -> Frozen<Service> {
+  service_of("Set", [Stage.work("Rollers", 30), Stage.wait("Dry", 30, 45), Stage.work("Comb-out", 15)])
+}
+
+pub fn roots_and_ends(
+  ends: Stage = Stage.work("Ends", 10),
+  second_wait: Stage = Stage.wait("Develop", 10, 15),
+) -> Frozen<Service> {
+  roots = [Stage.work("Roots", 30), Stage.wait("Develop", 30, 45)]
+  service_of("Roots and ends", roots + [ends, second_wait] + color().stages[2..])
+}
+
 pub fn request(
   client: Str,
   service: Frozen<Service>,
