@@ -242,6 +242,7 @@ fn Appointment.seats_as(self, service: Service, now: Minute) -> List<Seat?> {
 // Color that's already on has to be rinsed within its own window, whatever the service becomes.
 fn Appointment.keeping_window(self, chosen: Frozen<Service>, now: Minute) -> Frozen<Service> {
   claim if succeeds { takes_stages(self, result, chosen, now) }
+  claim if succeeds { keeps_rinse(self, result, now) }
 
   var service = chosen
   for i, stage in @service.stages {
@@ -265,6 +266,7 @@ pub spec fn has_new_service(
     and changed.times[0] == was.times[0]
     and changed.start_window == was.start_window
     and takes_stages(was, changed.service, chosen, now)
+    and keeps_rinse(was, changed.service, now)
     and has_same_past(was, changed, now)
 }
 
@@ -285,6 +287,32 @@ spec fn takes_stage(was: Appointment, i: Int, stage: Stage, chosen: Stage, now: 
     and stage.place == chosen.place
     and stage.shortest == max(chosen.shortest, had.shortest)
     and stage.longest == min(chosen.longest, had.longest)
+}
+
+// Color that's on still has its rinse, and no stage until then can be shorter or longer than it
+// could before. So however the waits slide later, the rinse stays in its window.
+spec fn keeps_rinse(was: Appointment, service: Service, now: Minute) -> Bool {
+  every wait: Size, rinse: Size {
+    if awaits_rinse(was, wait, rinse, now) {
+      is_basin_work(service, rinse) and every i in wait..rinse {
+        was.service.stages[i].shortest <= service.stages[i].shortest
+          and service.stages[i].longest <= was.service.stages[i].longest
+      }
+    }
+  }
+}
+
+// The work before `wait` has ended, and `rinse` is her next work at a basin, which hasn't begun.
+spec fn awaits_rinse(booked: Appointment, wait: Size, rinse: Size, now: Minute) -> Bool {
+  wait < rinse
+    and is_basin_work(booked.service, rinse)
+    and booked.service.stages[wait].is_wait
+    and (every i in wait..rinse { not is_basin_work(booked.service, i) })
+    and booked.times[wait] <= now <= booked.times[rinse]
+}
+
+spec fn is_basin_work(service: Service, i: Int) -> Bool {
+  service.stages.get(i) is some(stage) and not stage.is_wait and stage.place is :basin
 }
 
 spec fn is_waiting(booked: Appointment, i: Int, now: Minute) -> Bool {

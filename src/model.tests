@@ -168,7 +168,10 @@ fn timings_as(booked: Appointment, service: Service, now: Int) -> List<Visit> {
   }
 
   timings(fresh, 0).map(times => Visit { ..fresh, times }).filter(visit => {
-    now < booked.end() and history(visit, now) == history(was, now) and keeps_ends(was, visit, now)
+    now < booked.end()
+      and history(visit, now) == history(was, now)
+      and keeps_ends(was, visit, now)
+      and keeps_rinse(was, visit, now)
   })
 }
 
@@ -184,7 +187,7 @@ fn history(visit: Visit, now: Int) -> List<(Int, Bool, Place)> {
   minutes
 }
 
-// Work that's done doesn't go on, and color that's on is rinsed within the window that it had.
+// Work that's done doesn't go on, and a wait that she's in ends within the window that it had.
 fn keeps_ends(was: Visit, visit: Visit, now: Int) -> Bool {
   every i, stage in was.stages {
     if not stage.is_wait {
@@ -195,6 +198,25 @@ fn keeps_ends(was: Visit, visit: Visit, now: Int) -> Bool {
           and stage.shortest <= visit.times[i + 1] - was.times[i] <= stage.longest)
     }
   }
+}
+
+// Color goes on as a wait begins, and stays on until work at a basin does. She still reaches that
+// work, by the same kinds of stages, each lasting as long as it might have before.
+fn keeps_rinse(was: Visit, visit: Visit, now: Int) -> Bool {
+  var colored: Int? = none
+  for i, stage in was.stages {
+    if stage.is_wait and was.times[i] <= now { colored = colored else i }
+    if stage.is_wait or stage.place != :basin { continue }
+    first = colored.take() else continue
+    if was.times[i] < now { continue }
+    rinse = visit.stages.get(i) else return false
+    return not rinse.is_wait and rinse.place is :basin and every k in first..i {
+      visit.stages[k].is_wait == was.stages[k].is_wait
+        and was.stages[k].shortest <= visit.times[k + 1] - visit.times[k] <= was.stages[k].longest
+    }
+  }
+
+  true
 }
 
 // `changed` is the day after a change of service, or none if that was refused.
