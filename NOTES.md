@@ -1,8 +1,7 @@
 # Notes
 
 ## Open questions
-- Should `e` be able to give a longer or shorter window to color that's already on? The ticket says that she takes the new stages as they are, but rule 2 outranks it. For now that one wait keeps just the part of its window that both services allow.
-- Should a stage that has begun have to keep its name? For now it needn't, so a Cut that's under way can become a Restyle, and the sheet then shows only the new names. By the same rule, a Color can still become a Cut until its Apply ends.
+- Should `e` refuse a service that puts her at a basin before her rinse, as a Roots and ends whose Ends is at a basin would? The ticket's rule allows it, so it's saved. That earlier work then counts as her rinse, and a second change could drop the later one.
 
 ## Rules that must always hold
 1. A stylist, chair or basin never serves two clients in the same minute.
@@ -20,6 +19,7 @@
 13. A change of lunch or hours hands over, takes out or slides only what the owner was shown, and never changes what has already happened.
 14. Changing a service never loses or doubles the client, and never changes her start or her stylist.
 15. A change of service that's refused leaves the book as it was.
+16. Changing a service never drops the rinse of color that's on, or takes it out of its window.
 
 ## Other rules
 - The promised start is when the appointment begins. A rinse may slide within its window, which changes when that client leaves.
@@ -53,8 +53,9 @@
 ### Changing a client's service
 - Until her appointment is over, it can take any service's stages as they are in `s` now, even under the same name. The list starts on the first service with the name of hers, or else at the top.
 - Her old service is no obstacle. Rinses and lunches slide as for a caller, and only then come forward as after a cancellation. Each slide is named before and after saving. That includes her own rinse, if its wait begins when it did.
-- Each stage that has begun needs a match at the same position in the new service: work for work or a wait for a wait, in the same place. It keeps its start and its seat. One that's over keeps its end too, and one that's under way may end sooner or later, but not in the past. Otherwise the change is refused.
-- From the end of applying her color until its rinse begins, the new service needs a wait there whose window overlaps hers. She keeps the overlap as her window.
+- Each stage that has begun needs a match at the same position in the new service: work for work or a wait for a wait, in the same place, by any name. It keeps its start and its seat. One that's over keeps its end too, and one that's under way may end sooner or later, but not in the past. Otherwise the change is refused.
+- README.md has the rule for color that's on. If she has no work at a basin to come, a wait that she's in still needs a wait there whose window overlaps hers, and she keeps the overlap.
+- A refusal names her rinse, and when the last wait before it has it due.
 - A service that would pass midnight is outside the stylist's hours. One that would keep her in a seat that has just been given up is refused.
 
 ### Lunch

@@ -90,11 +90,14 @@ pub fn Appointment.is_seated(self) -> Bool {
   }
 }
 
-// Says when the work after a wait may begin. A window that would pass midnight is shown up to it.
-pub fn Appointment.window_text(self, wait: Size) -> Text {
-  stage = @service.stages[wait]
-  earliest = time_text(@times[wait] + stage.shortest)
-  latest = time_text(min(@times[wait] + stage.longest, minutes_per_day))
+// Says when some work may begin, by the window of the last wait before it. A window that would pass
+// midnight is shown up to it.
+pub fn Appointment.due_text(self, work: Size) -> Text {
+  stages = @service.stages
+  wait = stages[..work].find_last_where(stage => stage.is_wait) else panic("it comes after a wait")
+  with_no_wait = @times[work] - (@times[wait + 1] - @times[wait])
+  earliest = time_text(with_no_wait + stages[wait].shortest)
+  latest = time_text(min(with_no_wait + stages[wait].longest, minutes_per_day))
   "{earliest} to {latest}"
 }
 
@@ -190,7 +193,7 @@ pub fn Appointment.set_seat(edit self, step: Size, seat: Seat) {
 }
 
 // Why an appointment can't take another service, however empty the day is.
-pub type Misfit = is_over | rewrites_past | misses_rinse(wait: Size) | passes_midnight
+pub type Misfit = is_over | rewrites_past | misses_rinse(rinse: Size) | passes_midnight
 
 // The same visit with another service. What has begun keeps its times and its seats, and the rest
 // comes as early as it can. It has no seats yet for after the client next gets up.
@@ -244,14 +247,54 @@ fn Appointment.keeping_window(self, chosen: Frozen<Service>, now: Minute) -> Fro
   claim if succeeds { takes_stages(self, result, chosen, now) }
   claim if succeeds { keeps_rinse(self, result, now) }
 
+  (wait, rinse) = @color_on(now) else return chosen
+  if @service.washes_at(rinse) and not chosen.washes_at(rinse) { fail Misfit.misses_rinse(rinse) }
+
   var service = chosen
-  for i, stage in @service.stages {
-    if stage.is_wait and @times[i] <= now <= @times[i + 1] {
-      service = Frozen.of(service.narrowed(i, stage) else fail Misfit.misses_rinse(i))
+  for i in wait..rinse {
+    invariant service.name == chosen.name and service.stages.size == chosen.stages.size
+    invariant i == wait or i <= chosen.stages.size
+    invariant every k, stage in service.stages {
+      if wait <= k < i {
+        takes_stage(self, k, stage, chosen.stages[k], now)
+      } else {
+        stage == chosen.stages[k]
+      }
     }
+
+    narrowed = service.narrowed(i, @service.stages[i]) else fail Misfit.misses_rinse(rinse)
+    service = Frozen.of(narrowed)
   }
 
   service
+}
+
+// The first wait that she has reached and whose rinse hasn't begun, and that rinse.
+fn Appointment.color_on(self, now: Minute) -> (Size, Size)? {
+  claim every i: Size {
+    is_held(self, i, now) == (result is some((first, last)) and first <= i < last)
+  }
+
+  claim every wait: Size, rinse: Size {
+    if awaits_rinse(self, wait, rinse, now) { result is some((_, last)) and last == rinse }
+  }
+
+  for wait, stage in @service.stages {
+    invariant every i in 0..wait { not is_waiting(self, i, now) }
+    invariant every i in 0..wait {
+      every rinse: Size { not awaits_rinse(self, i, rinse, now) }
+    }
+
+    if not stage.is_wait or now < @times[wait] { continue }
+    rinse = @service.rinse_after(wait)
+    if now <= @times[rinse] {
+      prove awaits_rinse(self, wait, rinse, now)
+        or (rinse == wait + 1 and every i: Size { i < wait or not is_basin_work(@service, i) })
+      return (wait, rinse)
+    }
+  }
+
+  none
 }
 
 // The same client has the chosen service from the same stylist, starting at the same time.
@@ -270,23 +313,30 @@ pub spec fn has_new_service(
     and has_same_past(was, changed, now)
 }
 
-// It's the chosen service, except that a wait she's in has the window that both services allow.
+// It's the chosen service, except that a stage that's held has the lengths that both services
+// allow.
 spec fn takes_stages(was: Appointment, service: Service, chosen: Service, now: Minute) -> Bool {
   service.name == chosen.name
     and service.stages.size == chosen.stages.size
-    and (every i in chosen.stages.size..was.service.stages.size { not is_waiting(was, i, now) })
+    and (every i in chosen.stages.size..was.service.stages.size { not is_held(was, i, now) })
     and every i, stage in service.stages { takes_stage(was, i, stage, chosen.stages[i], now) }
 }
 
 spec fn takes_stage(was: Appointment, i: Int, stage: Stage, chosen: Stage, now: Minute) -> Bool {
-  if not is_waiting(was, i, now) { return stage == chosen }
+  if not is_held(was, i, now) { return stage == chosen }
   had = was.service.stages[i]
-  stage.is_wait
-    and chosen.is_wait
+  stage.is_wait == had.is_wait
+    and chosen.is_wait == had.is_wait
     and stage.name == chosen.name
     and stage.place == chosen.place
     and stage.shortest == max(chosen.shortest, had.shortest)
     and stage.longest == min(chosen.longest, had.longest)
+}
+
+// It's a wait that she's in, or it comes between color that's on and its rinse.
+spec fn is_held(booked: Appointment, i: Int, now: Minute) -> Bool {
+  is_waiting(booked, i, now)
+    or any wait: Size, rinse: Size { awaits_rinse(booked, wait, rinse, now) and wait <= i < rinse }
 }
 
 // Color that's on still has its rinse, and no stage until then can be shorter or longer than it
@@ -353,8 +403,8 @@ spec fn has_same_past(was: Appointment, changed: Appointment, now: Minute) -> Bo
     }
 }
 
-// Whatever is chosen, color that's on comes off no sooner and no later than it had to.
-pub proof fn color_is_still_rinsed(
+// Whatever is chosen, a wait that she's in ends no sooner and no later than it had to.
+pub proof fn her_wait_keeps_its_window(
   was: Appointment,
   changed: Appointment,
   chosen: Service,
@@ -364,6 +414,37 @@ pub proof fn color_is_still_rinsed(
   require has_new_service(was, changed, chosen, now) and is_waiting(was, wait, now)
 
   spec window = was.service.stages[wait]
-  claim changed.service.stages.get(wait + 1) is some(rinse) and not rinse.is_wait
+  claim changed.service.stages.get(wait + 1) is some(next) and not next.is_wait
   claim window.shortest <= changed.times[wait + 1] - was.times[wait] <= window.longest
+}
+
+// Whatever is chosen, color that's on comes off at a basin, no sooner and no later than it had to.
+pub proof fn color_is_still_rinsed(
+  was: Appointment,
+  changed: Appointment,
+  chosen: Service,
+  now: Minute,
+  wait: Size,
+  rinse: Size,
+) {
+  require has_new_service(was, changed, chosen, now) and awaits_rinse(was, wait, rinse, now)
+  claim is_basin_work(changed.service, rinse)
+  claim may_last(was.service.stages[wait..rinse], changed.times[rinse] - was.times[wait])
+
+  lengths_add_up(was.service.stages, changed.times, wait, rinse)
+}
+
+spec fn may_last(stages: [Stage], minutes: Int) -> Bool {
+  stages.sum(stage => stage.shortest) <= minutes <= stages.sum(stage => stage.longest)
+}
+
+proof fn lengths_add_up(stages: [Stage], times: [Minute], first: Size, end: Size) {
+  require first <= end <= stages.size and end < times.size
+  require every i in first..end {
+    stages[i].shortest <= times[i + 1] - times[i] <= stages[i].longest
+  }
+
+  claim may_last(stages[first..end], times[end] - times[first])
+
+  if first < end { lengths_add_up(stages, times, first, end - 1) }
 }

@@ -1,4 +1,6 @@
-import ./samples { at, color, color_and_cut, cut, request, restyle, service_of, times_of }
+import ./samples {
+  at, color, color_and_cut, cut, request, restyle, roots_and_ends, service_of, set, times_of,
+}
 import ./service { Length }
 
 const rinse = 2
@@ -92,8 +94,38 @@ test "color that's on keeps its rinse, within both windows" {
   expect ann().with_service(developing(20, 60), now) == ann()
   expect ann().with_service(developing(40, 60), now).service == developing(40, 45)
   for other in [cut(30), restyle(), developing(10, 29), developing(46, 60)] {
-    expect ann().with_service(other, now) fails Misfit.misses_rinse(1)
+    expect ann().with_service(other, now) fails Misfit.misses_rinse(rinse)
   }
+}
+
+test "a rinse is held until it begins, and may have any name or length" {
+  other = color_but(rinse, Stage.work("Wash", 15, :basin))
+  expect ann().with_service(other, at("9:40")).service == other
+
+  bea = request("Bea", service_of("Toned", color().stages[..3] + color().stages[1..]), 0, "9:00")
+  expect bea.with_service(color(), at("10:09")) == request("Bea", color(), 0, "9:00")
+  expect bea.with_service(color(), at("10:10")) fails Misfit.misses_rinse(4)
+}
+
+test "a wait at a basin isn't a rinse" {
+  soak = Stage.wait("Soak", 10, 10, :basin)
+  bea = request("Bea", roots_and_ends(second_wait: soak), 0, "9:00")
+  soaked = service_of("Soaked", bea.service.stages[..4] + [Stage.work("Blow-dry", 20)])
+  expect bea.with_service(soaked, at("9:40")) fails Misfit.misses_rinse(4)
+}
+
+test "with no basin to come, only the wait that she's in keeps its window" {
+  bea = request("Bea", set(), 0, "9:00")
+  expect bea.with_service(developing(40, 60), at("9:40")).service == developing(40, 45)
+  expect bea.with_service(restyle(), at("9:40")) fails Misfit.misses_rinse(2)
+}
+
+test "a rinse that follows other work is due by the wait before that" {
+  var stages = copy color().stages
+  stages.insert(2, Stage.work("Comb", 5))
+  bea = request("Bea", service_of("Combed", stages), 0, "9:00")
+  expect bea.with_service(color(), at("10:03")) fails Misfit.misses_rinse(3)
+  expect bea.due_text(3) == "10:05 to 10:20"
 }
 
 test "with another service, a client keeps her seat until she gets up" {

@@ -114,7 +114,7 @@ fn details(desk: Desk) {
         ui.label(stage.name, width: :fixed(18))
         ui.label(step.seat_text(), width: :fixed(9))
         if step.is_wait {
-          ui.label("next stage due {booked.window_text(i)}", style: muted, width: :fill)
+          ui.label("next stage due {booked.due_text(i + 1)}", style: muted, width: :fill)
         }
       })
     }

@@ -488,8 +488,8 @@ pub fn Salon.explain_misfit(self, misfit: Misfit, booked: Appointment) -> Text {
   match misfit {
     :is_over => "{booked.client}'s appointment is over."
     :rewrites_past => "That would change what has already happened."
-    :misses_rinse(wait) => {
-      "That would miss the {booked.service.stages[wait + 1].name}, due {booked.window_text(wait)}."
+    :misses_rinse(rinse) => {
+      "That would miss the {booked.service.stages[rinse].name}, due {booked.due_text(rinse)}."
     }
     :passes_midnight => @explain(:off_shift, [booked])
   }

@@ -36,7 +36,11 @@ pub fn color_and_cut() -> Frozen<Service> {
 }
 
 pub fn set() -> Frozen<Service> {
-  service_of("Set", [Stage.work("Rollers", 30), Stage.wait("Dry", 30, 45), Stage.work("Comb-out", 15)])
+  service_of("Set", [
+    Stage.work("Rollers", 30),
+    Stage.wait("Dry", 30, 45),
+    Stage.work("Comb-out", 15),
+  ])
 }
 
 pub fn roots_and_ends(

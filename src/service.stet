@@ -50,15 +50,28 @@ pub fn Service.new(name: Str, take stages: List<Stage>) -> Service {
 // How long the service takes if no wait is stretched.
 pub fn Service.minutes(self) -> Int { @stages.sum(stage => Int(stage.shortest)) }
 
-// Cuts the window of the wait at `index` down to the part that `other` allows too. It's none if
-// there's no wait there, or no such part.
+pub fn Service.washes_at(self, index: Size) -> Bool {
+  @stages.get(index) is some(stage) and not stage.is_wait and stage.place is :basin
+}
+
+// The next work at a basin after a wait. If there's none, it's the work that ends the wait.
+pub fn Service.rinse_after(self, wait: Size) -> Size {
+  for i in wait + 1..@stages.size {
+    if @washes_at(i) { return i }
+  }
+
+  wait + 1
+}
+
+// Cuts the lengths of the stage at `index` down to those that `other` allows too. It's none if
+// there's no stage of its kind there, or no such length.
 pub fn Service.narrowed(self, index: Size, other: Stage) -> Service? {
-  wait = try @stages.get(index)
-  (shortest, longest) = (max(wait.shortest, other.shortest), min(wait.longest, other.longest))
-  if not wait.is_wait or shortest > longest { return none }
+  stage = try @stages.get(index)
+  (shortest, longest) = (max(stage.shortest, other.shortest), min(stage.longest, other.longest))
+  if stage.is_wait != other.is_wait or shortest > longest { return none }
 
   var stages = copy @stages
-  stages[index] = Stage { ..wait, shortest, longest }
+  stages[index] = Stage { ..stage, shortest, longest }
   Service { ..self, stages }
 }
 

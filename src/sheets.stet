@@ -55,7 +55,7 @@ fn task_name(service: Service, stage: Size) -> Text {
 fn notes_on(booked: Appointment, work: Size) -> Text {
   steps = booked.steps()
   var notes = List<Text>()
-  if work > 0 and steps[work - 1].is_wait { notes.push("due {booked.window_text(work - 1)}") }
+  if work > 0 and steps[work - 1].is_wait { notes.push("due {booked.due_text(work)}") }
   if steps.get(work + 1) is some(next) and next.is_wait and next.place != steps[work].place {
     notes.push("then to {if next.place is :lounge { "the lounge" } else { next.seat_text() }}")
   }
