@@ -218,3 +218,34 @@ test "cover that can't be saved isn't made, and can be tried again" {
   Fs.free_bytes = room
   typist.sees("y", "Saved.")
 }
+
+test "an entry for several dates lists the days off and other hours that it would change" {
+  var typist = Typist.open(full_time_salon(), on_friday("8:00"))
+  typist.sees("]]]]hoff\r]h10-14\r[[", "Monday 11 January")
+  before = copy typist.app.desk.salon
+  waiver = "h\tyes\t{clear}2027-01-15\r"
+  typist.sees(waiver, "This change for Maya takes 2 changes of hours. Save it?")
+  typist.sees("", "Tuesday 12 January 2027: Hours from off to 9:00-18:00")
+  typist.sees("", "Wednesday 13 January 2027: Hours from 10:00-14:00 to 9:00-18:00")
+  expect typist.listed().size == 2
+
+  typist.sees("\r" + each("n", escape), "Salon Gap Filler")
+  expect typist.app.desk.salon == before and storage.load(".", typist.now) == before
+  typist.sees(waiver + "y", "Saved.")
+  typist.restart()
+  for day in 11..=15 {
+    expect offered(typist.app.desk.salon, maya, january(day)) == "9:00 17:40"
+  }
+}
+
+test "a weekly day off is listed with the handovers, unless it stays off or is the only date" {
+  salon = full_time_salon([request("Ann", cut(20), maya, "9:00")], january(11))
+  var typist = Typist.open(salon, on_friday("8:00"))
+  typist.sees("w\r{"\t".repeat(7)}{clear}\r", "Saved.")
+  typist.sees("{escape}]h10-16\t\t{clear}2027-01-12\r", "takes 1 change of hours and 1 handover.")
+  typist.sees("", "Sunday 10 January 2027: Hours from off to 10:00-16:00")
+  expect typist.listed() == ["Hours from off to 10:00-16:00", "Ann's Cut at 9:00 goes to Jo"]
+
+  typist.sees("n]h{up}10-16\r", "Saved. Maya works 10:00-16:00 on Sunday")
+  typist.sees("}]h{up}off\t\t{clear}2027-01-24\r", "Saved. Maya is off from Monday 18")
+}
