@@ -6,6 +6,7 @@ import ./desk { Desk }
 import ./form { Answer, Form }
 import ./replan { Displaced, Effect }
 import ./salon { DatedEffect, Salon }
+import ./stylist { shift_text }
 import ./widgets
 
 // Fills the screen with the question and its list. Returns the answer once there is one.
@@ -26,6 +27,7 @@ pub fn effect_row(salon: Salon, date: Date, effect: Effect) {
 
 fn effect_text(salon: Salon, effect: Effect) -> Text {
   match effect {
+    :hours(hours) => "Hours from {shift_text(hours.from)} to {shift_text(hours.to)}"
     :slide(slide) => {
       times = "from {time_text(slide.from)} to {time_text(slide.to)}"
       stylist = if slide.client is none {
@@ -48,12 +50,13 @@ fn displaced_text(displaced: Displaced) -> Text {
 // As in "2 handovers, 1 slide and 1 call".
 fn totals_text(listed: [DatedEffect]) -> Text {
   var totals = [
-    (listed.count(dated => dated.1 is :handover(_, _)), "handover"),
-    (listed.count(dated => dated.1 is :slide(_)), "slide"),
-    (listed.count(dated => dated.1 is :call(_)), "call"),
+    (listed.count(dated => dated.1 is :hours(_)), "change of hours", "changes of hours"),
+    (listed.count(dated => dated.1 is :handover(_, _)), "handover", "handovers"),
+    (listed.count(dated => dated.1 is :slide(_)), "slide", "slides"),
+    (listed.count(dated => dated.1 is :call(_)), "call", "calls"),
   ]
     .filter(total => total.0 > 0)
-    .map(((count, noun)) => count.with_noun(noun, "{noun}s"))
+    .map(((count, one, many)) => count.with_noun(one, many))
   last = totals.pop() else panic("a question has something to list")
   if totals.is_empty() { last } else { "{totals.join(", ")} and {last}" }
 }

@@ -8,7 +8,7 @@ import ./consent { Proposal }
 import ./desk { Desk }
 import ./form { Field, Form }
 import ./salon { NeedsConsent, Refused, does_only, keeps_clients, no_change_needs_no_list }
-import ./stylist { Entry, Hours }
+import ./stylist { Entry, Hours, shift_text }
 import ./view { Screen }
 
 pub data DatedHours { stylist: StylistId, proposal: Proposal }
@@ -47,7 +47,7 @@ fn stylist_list(desk: Desk, selected: StylistId) -> StylistId {
   ui.list("stylists", stylists.size, selected, takes_focus: false, height: rows, i => {
     ui.row(gap: 1, () => {
       ui.label(stylists[i].name, width: :fill)
-      ui.label(stylists[i].shift_on(desk.date)?.text() else "off")
+      ui.label(shift_text(stylists[i].shift_on(desk.date)))
     })
   })
 }

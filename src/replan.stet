@@ -2,7 +2,7 @@
 part proofs/replan
 
 import ./appointment { Appointment, StylistId, is_same_visit, keeps_promise, visit_count }
-import ./clock { Minute }
+import ./clock { Minute, Span }
 import ./day { Day }
 import ./floor { Floor, has_seats, within_hours }
 import ./lunch { Lunch, keeps_lunches, keeps_past_lunches }
@@ -22,11 +22,15 @@ pub fn Displaced.of(booked: Appointment) -> Displaced {
   }
 }
 
+// A stylist's old and new hours for one date, with none for a day off.
+pub data NewHours { from: Span?, to: Span? }
+
 // Something that the owner has to be shown first.
-pub type Effect = slide(Slide) | handover(Displaced, StylistId) | call(Displaced)
+pub type Effect = hours(NewHours) | slide(Slide) | handover(Displaced, StylistId) | call(Displaced)
 
 pub fn Effect.minute(self) -> Minute {
   match self {
+    :hours(_) => 0
     :slide(slide) => slide.from
     :handover(displaced, _) | :call(displaced) => displaced.start
   }

@@ -15,8 +15,8 @@ import ./lunch { Lunch, keeps_lunches, keeps_past_lunches }
 import ./openings { Slide, lunch_slide_of, slide_of }
 import ./planner
 import ./replan {
-  Effect, Outcome, UnderWay, changes_only, is_served, keeps_visits, serves_all, serves_all_but,
-  strands_nobody,
+  Effect, NewHours, Outcome, UnderWay, changes_only, is_served, keeps_visits, serves_all,
+  serves_all_but, strands_nobody,
 }
 import ./service { Service }
 import ./stylist { Entry, Stylist }

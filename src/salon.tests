@@ -109,6 +109,8 @@ type Wishes {
   weekly: List<Span?>,
   lunches: List<LunchRule?>,
   entries: Map<(Int, Date), Entry> = Map(),
+  // Whether the latest change was an entry for several dates.
+  was_for_several: Bool = false,
 }
 
 fn Wishes.shift(self, id: Int, date: Date) -> Span? {
@@ -122,6 +124,14 @@ fn Wishes.lunch(self, id: Int, date: Date) -> LunchRule? {
   if shift.covers(reach) and @entries.get((id, date))?.waives_lunch != true { rule } else { none }
 }
 
+// What the owner should have been shown of a stylist's hours on one date.
+fn hours_to_list(was: Wishes, wanted: Wishes, id: Int, date: Date) -> List<Effect> {
+  (from, to) = (was.shift(id, date), wanted.shift(id, date))
+  was_ordinary = from is not none and was.entries.get((id, date))?.hours is none | some(:usual)
+  if was_ordinary or from == to or not wanted.was_for_several { return [] }
+  [:hours(NewHours { from, to })]
+}
+
 // Makes a drawn change to one stylist, and returns what it listed, or none if it's refused.
 fn change_at_random(
   edit salon: Salon,
@@ -130,6 +140,7 @@ fn change_at_random(
   now: Now,
   edit rng: random.Rng,
 ) -> List<DatedEffect>? {
+  wishes.was_for_several = false
   if rng.below(2) == 0 {
     wishes.lunches[id] = if rng.below(5) == 0 { none } else { model.random_lunch_rule(edit rng) }
     stylist = Stylist { name: "S{id}", hours: [wishes.weekly[id]; 7], lunch: wishes.lunches[id] }
@@ -144,6 +155,7 @@ fn change_at_random(
     waives_lunch: rng.below(4) == 0,
   }
 
+  wishes.was_for_several = first != last
   for date in first.through(last) { wishes.entries[(id, date)] = entry }
   agree_to(agreed => salon.set_dates(id, first, last, entry, now, agreed))
 }
@@ -221,13 +233,13 @@ fn compare_change(edit salon: Salon, edit wishes: Wishes, now: Now, edit rng: ra
     return
   }
 
-  wishes = wanted
+  had = replace(edit wishes, wanted)
   for i, date in dates {
     (day, minute) = (salon.day(date), now.minute_on(date))
     expect whereabouts(salon, date)
       == whereabouts(was, date).map(((client, _)) => (client, expected[i].get(client) else none))
     expect Set.of(listed.filter(each => each.0 == date).map(each => each.1))
-      == Set.of(differences(was.day(date), day, minute))
+      == Set.of(differences(was.day(date), day, minute) + hours_to_list(had, wishes, id, date))
     if day.lunch_of(id) is some(lunch) and lunch.start < minute { continue }
     due = wishes.lunch(id, date)
     is_open = due is some(rule) and minute <= rule.window.latest

@@ -37,6 +37,16 @@ spec fn call_count(to_call: [Call], date: Date, visit: Appointment) -> Int {
   to_call.count(call => call.date == date and is_same_visit(call.booked, visit))
 }
 
+// No day off has ended, and no hours that were entered for a date have changed, except as listed.
+spec fn keeps_unusual_dates(was: Stylist, changed: Stylist, listed: [DatedEffect]) -> Bool {
+  every date: Date {
+    (from, to) = (was.shift_on(date), changed.shift_on(date))
+    if from is none or was.entry_on(date).hours is :other(_) {
+      to == from or listed.has((date, :hours(NewHours { from, to })))
+    }
+  }
+}
+
 const max_days_at_once = 366
 
 // Sets the name, the weekly hours and the lunch, and keeps the entries for particular dates. The
@@ -94,6 +104,10 @@ pub fn Salon.set_dates(
   require id < @stylists.size
   claim if succeeds {
     keeps_clients(old self, self) and does_only(old self, self, now, agreed)
+  }
+
+  claim if succeeds and first != last {
+    every other, was in old @stylists { keeps_unusual_dates(was, @stylists[other], agreed) }
   }
 
   claim if can_serve_all(old self, now) { can_serve_all(self, now) }

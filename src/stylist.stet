@@ -6,6 +6,8 @@ import ./lunch { Lunch, LunchRule }
 
 pub type Hours = usual | off | other(Span)
 
+pub fn shift_text(shift: Span?) -> Text { shift?.text() else "off" }
+
 // What the owner has entered for one date.
 pub data Entry { hours: Hours = :usual, waives_lunch: Bool = false }
 
