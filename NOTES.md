@@ -20,6 +20,7 @@
 14. Changing a service never loses or doubles the client, and never changes her start or her stylist.
 15. A change of service that's refused leaves the book as it was.
 16. Changing a service never drops the rinse of color that's on, or takes it out of its window.
+17. An entry for several dates never ends a day off that the owner wasn't shown.
 
 ## Other rules
 - The promised start is when the appointment begins. A rinse may slide within its window, which changes when that client leaves.
@@ -71,6 +72,7 @@
 
 ### Hours for particular dates
 - An entry gives other hours, off or usual, and waives lunch or doesn't. The latest for a date replaces both parts of the one before. It outlasts changes to weekly hours and to lunch.
+- An entry for several dates lists a date only if its hours would differ, so not a day off that stays off, or a waiver that goes. A date's hours come before its handovers, slides and calls.
 - Past dates, dates or times in the wrong order, and more than 366 days at once are refused. That includes a first date that has passed by the time of the `y`.
 - The board names whoever an entry puts off, on other hours or without lunch. It doesn't name weekly days off.
 

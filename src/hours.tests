@@ -221,7 +221,7 @@ test "cover that can't be saved isn't made, and can be tried again" {
 
 test "an entry for several dates lists the days off and other hours that it would change" {
   var typist = Typist.open(full_time_salon(), on_friday("8:00"))
-  typist.sees("]]]]hoff\r]h10-14\r[[", "Monday 11 January")
+  typist.sees("]]]]hoff\r]{up}h10-14\r[[{up}", "Monday 11 January")
   before = copy typist.app.desk.salon
   waiver = "h\tyes\t{clear}2027-01-15\r"
   typist.sees(waiver, "This change for Maya takes 2 changes of hours. Save it?")

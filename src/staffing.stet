@@ -125,12 +125,39 @@ pub fn Salon.set_dates(
   var changed = Stylist { ..@stylists[id], changed_at: now }
   for date in first.through(last) { changed.dated[date] = entry }
   changed.dated.retain((_, kept) => kept != Entry {})
-  @restaff(id, changed, now, agreed)
+  overwritten = if first == last { [] } else { unusual_dates_changed(@stylists[id], changed) }
+  @restaff(id, changed, now, agreed, overwritten)
 }
 
-// Changes the stylist, and replans each day from now on to suit.
-fn Salon.restaff(edit self, id: StylistId, stylist: Stylist, now: Now, agreed: [DatedEffect]) {
+// The days off, and the dates with other hours, whose hours have changed.
+fn unusual_dates_changed(was: Stylist, changed: Stylist) -> List<DatedEffect> {
+  claim if changed.hours == was.hours { keeps_unusual_dates(was, changed, result) }
+
+  var effects = List<DatedEffect>()
+  for date in Set.of(was.dated.keys() + changed.dated.keys()) {
+    (from, to) = (was.shift_on(date), changed.shift_on(date))
+    is_unusual = from is none or was.entry_on(date).hours is not :usual
+    if is_unusual and from != to { effects.push((date, :hours(NewHours { from, to }))) }
+  }
+
+  effects
+}
+
+// Changes the stylist, and replans each day from now on to suit. The owner has to agree to what
+// that does, and to `also`.
+fn Salon.restaff(
+  edit self,
+  id: StylistId,
+  stylist: Stylist,
+  now: Now,
+  agreed: [DatedEffect],
+  also: [DatedEffect] = [],
+) {
   require id <= @stylists.size and stylist.changed_at == now
+  claim if succeeds {
+    every effect in also { agreed.has(effect) }
+  }
+
   claim if fails { identical(self, old self) }
   claim if succeeds {
     differ_at(id, old @stylists, @stylists, now) and identical(@stylists[id], stylist)
@@ -150,7 +177,7 @@ fn Salon.restaff(edit self, id: StylistId, stylist: Stylist, now: Now, agreed: [
 
   var days = @days_with_past_lunches(id, now)
   outcomes = @replan_days(days, id, stylists, now)
-  effects = effects_of(outcomes)
+  effects = also + effects_of(outcomes)
   if not Set.of(agreed).has_all(Set.of(effects)) {
     fail NeedsConsent { effects: effects.sorted_by(((date, effect)) => (date, effect.minute())) }
   }
