@@ -77,6 +77,30 @@ test "the form follows the chosen stylist's entry, and keeps what has been typed
   typist.sees("h{down}11-15{up}\r", "Saved. Maya works 11:00-15:00 with no lunch on")
 }
 
+// What the open form shows in a field, which is its placeholder if it's empty.
+fn Typist.field(self, label: Str) -> Text {
+  rest = @screen.cut_text("│ {label}  ").1 else panic("the form has that field")
+  rest.cut_text("│").0.trim()
+}
+
+test "what's typed is kept past a stylist who already has that entry" {
+  (entry, message) =
+    each(("off", "Lee is off"), ("\tyes", "Lee works the usual hours with no lunch"))
+  var typist = Typist.open(full_time_salon(), on_friday("8:00"))
+  typist.sees("]h{down}{entry}\r", "Saved. Jo")
+  typist.sees("h{entry}{down}{down}\r", "Saved. {message} on")
+  expect typist.app.desk.salon.stylists[maya].dated.is_empty()
+}
+
+test "with nothing typed, Hours shows each stylist's entry in turn" {
+  var typist = Typist.open(full_time_salon(), on_friday("8:00"))
+  typist.sees("]h{down}off\r", "Saved. Jo")
+  for (key, hours) in [("h", "usual"), (down, "off"), (down, "usual")] {
+    typist.press(key)
+    expect typist.field("Hours") == hours
+  }
+}
+
 test "a mistake in the hours or the dates is explained" {
   (keys, message) = each(
     ("[hoff\t\t{clear}2027-01-09", "Thursday 7 January 2027 has passed."),
