@@ -1,3 +1,4 @@
+import random
 import system { FakeDisk }
 import ./clock { time_text }
 import ./openings
@@ -8,7 +9,7 @@ import ./samples {
 }
 import ./sheets
 import ./storage
-import ./typist { Typist, clear, down, escape, lunch_keys, up }
+import ./typist { Typist, back_tab, clear, down, escape, lunch_keys, up }
 
 with Fs, Disk, FileInfo, FileControl = FakeDisk.new()
 
@@ -98,6 +99,47 @@ test "with nothing typed, Hours shows each stylist's entry in turn" {
   for (key, hours) in [("h", "usual"), (down, "off"), (down, "usual")] {
     typist.press(key)
     expect typist.field("Hours") == hours
+  }
+}
+
+test "whatever the entries and the keys, just the unedited fields follow the stylist" (seed: u64) {
+  var rng = random.new(seed), salon = full_time_salon(), entries = List<List<Text>>()
+  texts: List<List<Text>> = [["", "off", "10:00-14:00"], ["", "yes"]]
+  for id in 0..3 {
+    entry = texts.map(choices => choices[rng.below(choices.size)])
+    fields = entry.map(value => Field { label: "", value })
+    saved = Entry { hours: read_hours(fields[0]), waives_lunch: read_waiver(fields[1]) }
+    salon.set_dates(id, friday, friday, saved, on_friday("8:00"))
+    entries.push(entry)
+  }
+
+  var typist = Typist.open(salon, on_friday("8:00"))
+  var chosen = maya, typed: List<Text?> = [none, none]
+  typist.press("h{up}{up}")
+  for _ in 0..12 {
+    match rng.below(4) {
+      0 => {
+        typist.press(up)
+        chosen = max(chosen - 1, maya)
+      }
+      1 => {
+        typist.press(down)
+        chosen = min(chosen + 1, lee)
+      }
+      else => {
+        i = rng.below(2)
+        text = texts[i][rng.below(texts[i].size)]
+        typist.press("{"\t".repeat(i)}{clear}{text}{back_tab.repeat(i)}")
+
+        // Clearing an empty field edits nothing.
+        if text != "" or (typed[i] else entries[chosen][i]) != "" { typed[i] = text }
+      }
+    }
+
+    for i, (label, placeholder) in [("Hours", "usual"), ("Waive lunch", "no")] {
+      text = typed[i] else entries[chosen][i]
+      expect typist.field(label) == if text == "" { placeholder } else { text }
+    }
   }
 }
 

@@ -10,6 +10,7 @@ import ./view { App }
 
 pub const clear = "\x15"
 pub const escape = "\x1b"
+pub const back_tab = "\x1b[Z"
 pub const up = "\x1b[A"
 pub const down = "\x1b[B"
 pub const right = "\x1b[C"
