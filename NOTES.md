@@ -72,6 +72,7 @@
 
 ### Hours for particular dates
 - An entry gives other hours, off or usual, and waives lunch or doesn't. The latest for a date replaces both parts of the one before. It outlasts changes to weekly hours and to lunch.
+- In `h`, a field shows the chosen stylist's entry until its text is edited. From then on it keeps its text, even if it was edited back to what it was.
 - An entry for several dates lists a date only if its hours would differ, so not a day off that stays off, or a waiver that goes. A date's hours come before its handovers, slides and calls.
 - Past dates, dates or times in the wrong order, and more than 366 days at once are refused. That includes a first date that has passed by the time of the `y`.
 - The board names whoever an entry puts off, on other hours or without lunch. It doesn't name weekly days off.

@@ -6,7 +6,7 @@ import ./salon { Refused }
 import ./service { Length }
 import ./widgets
 
-pub data Field { label: Text, value: Text, placeholder: Text = "" }
+pub data Field { label: Text, value: Text, placeholder: Text = "", is_edited: Bool = false }
 pub data Form { title: Text, hint: Text, fields: List<Field>, problem: Text = "" }
 
 pub type Answer = editing | submitted | abandoned
@@ -41,11 +41,13 @@ pub fn Form.show_under(edit self, heading: fn()) -> Answer {
 // Returns true at Enter.
 fn Field.show(edit self) -> Bool {
   var is_entered = false
+  before = copy @value
   ui.row(() => {
     ui.label(@label, width: :fixed(18))
     is_entered = ui.text_input(@label, edit @value, placeholder: @placeholder)
   })
 
+  if @value != before { @is_edited = true }
   is_entered
 }
 

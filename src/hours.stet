@@ -52,11 +52,10 @@ fn stylist_list(desk: Desk, selected: StylistId) -> StylistId {
   })
 }
 
-// Each field that the owner hasn't changed follows the stylist.
+// Each field that the owner hasn't edited follows the stylist.
 fn DatedHours.choose(edit self, desk: Desk, stylist: StylistId) {
-  (was, next) = (entry_fields(desk, @stylist), entry_fields(desk, stylist))
-  for i, field in was {
-    if @proposal.form.fields[i] == field { @proposal.form.fields[i] = next[i] }
+  for i, field in entry_fields(desk, stylist) {
+    if not @proposal.form.fields[i].is_edited { @proposal.form.fields[i] = field }
   }
 
   @stylist = stylist
