@@ -1,6 +1,7 @@
 import system { FakeDisk }
 import ./samples {
-  cut, friday, hard_to_cover, jo, maya, on, on_friday, request, salon_with, saturday, sunday,
+  cut, friday, full_time_salon, hard_to_cover, jo, maya, on, on_friday, request, salon_with,
+  saturday, sunday,
 }
 import ./typist { Typist, clear, down, escape, up }
 
@@ -59,4 +60,37 @@ test "To call is in order of the old starts, and dropping a client asks first" {
   typist.sees("xy", "Dropped Bo.")
   typist.restart()
   expect typist.to_call() == ["Ann", "Cy"]
+}
+
+// Ann had a cut with Maya tomorrow, but Maya is now off. The cursor is on Ann, in Jo's lane.
+fn with_ann_handed_to_jo() -> Typist {
+  salon = full_time_salon([request("Ann", cut(20), maya, "10:00")])
+  var typist = Typist.open(salon, on_friday("8:00"))
+  typist.sees("]hoff\ry", "Ann: Cut with Jo")
+  typist
+}
+
+test "To call names her own stylist, after more cover, another service and a restart" {
+  var typist = with_ann_handed_to_jo()
+  typist.sees("e{down}\r", "Changed Ann: Restyle with Jo")
+  typist.restart()
+  typist.sees("]hoff\ry", "Ann: Restyle with Lee")
+  typist.sees("hoff\ry", "1 to call.")
+  typist.restart()
+  typist.sees("l", "Ann: Restyle, Saturday 9 January 2027 at 10:00, with Maya")
+}
+
+test "a stylist to whom she's moved becomes her own" {
+  var typist = with_ann_handed_to_jo()
+  typist.sees("m\r", "Rebooked Ann with Lee")
+  typist.sees("hoff\ry", "Ann: Cut with Jo")
+  typist.sees("hoff\ryl", "Ann: Cut, Saturday 9 January 2027 at 10:00, with Lee")
+}
+
+test "so does one with whom she's booked from To call" {
+  var typist = with_ann_handed_to_jo()
+  typist.sees("hoff\ryhoff\ry", "1 to call.")
+  typist.sees("]l\r{down}\r", "Booked Ann with Jo")
+  typist.sees("hoff\ry", "Ann: Cut with Maya")
+  typist.sees("hoff\ryhoff\ryl", "Ann: Cut, Sunday 10 January 2027 at 9:00, with Jo")
 }
