@@ -69,6 +69,9 @@ pub fn Appointment.new(
 
 pub fn Appointment.set_start_window(edit self, window: Window) { @start_window = window }
 
+// The stylist with whom the owner booked her.
+pub fn Appointment.own_stylist(self) -> StylistId { @stylist }
+
 pub fn Appointment.start(self) -> Minute { @times[0] }
 pub fn Appointment.end(self) -> Minute { @times[@times.size - 1] }
 pub fn Appointment.span(self) -> Span { Span { start: @start(), end: @end() } }
@@ -108,6 +111,7 @@ pub spec fn keeps_promise(was: Appointment, changed: Appointment, now: Minute) -
   changed.client == was.client
     and changed.service == was.service
     and changed.stylist == was.stylist
+    and changed.own_stylist() == was.own_stylist()
     and changed.start_window == was.start_window
     and changed.times.size == was.times.size
     and every i, time in was.times {
@@ -118,9 +122,13 @@ pub spec fn keeps_promise(was: Appointment, changed: Appointment, now: Minute) -
     and every i, seat in was.seats { was.times[i] >= now or changed.seats[i] == seat }
 }
 
-// The same client is promised the same service at the same time, with whichever stylist.
+// The same client is promised the same service at the same time, and has the same stylist as her
+// own, whoever is covering.
 pub spec fn is_same_visit(a: Appointment, b: Appointment) -> Bool {
-  a.client == b.client and a.service == b.service and a.times[0] == b.times[0]
+  a.client == b.client
+    and a.service == b.service
+    and a.times[0] == b.times[0]
+    and a.own_stylist() == b.own_stylist()
 }
 
 pub spec fn visit_count(appointments: [Appointment], visit: Appointment) -> Int {
@@ -306,6 +314,7 @@ pub spec fn has_new_service(
 ) -> Bool {
   changed.client == was.client
     and changed.stylist == was.stylist
+    and changed.own_stylist() == was.own_stylist()
     and changed.times[0] == was.times[0]
     and changed.start_window == was.start_window
     and takes_stages(was, changed.service, chosen, now)

@@ -44,5 +44,5 @@ pub fn show(edit desk: Desk, edit list: CallList) -> Screen? {
 fn call_text(salon: Salon, call: Call) -> Text {
   booked = call.booked
   when = "{date_text(call.date)} at {time_text(booked.start())}"
-  "{booked.client}: {booked.service.name}, {when}, with {salon.stylists[booked.stylist].name}"
+  "{booked.client}: {booked.service.name}, {when}, with {salon.stylists[booked.own_stylist()].name}"
 }

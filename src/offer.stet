@@ -72,7 +72,7 @@ pub fn Caller.others(self, desk: Desk) -> Frozen<Day> {
 // The start has to be one at which this service is known to end by midnight.
 pub fn Caller.request(self, stylist: StylistId, start: Minute) -> Appointment {
   claim result.client == @client and result.service == @service
-  claim result.stylist == stylist and result.start() == start
+  claim result.stylist == stylist and result.own_stylist() == stylist and result.start() == start
 
   Appointment(@client, @service, stylist, start) else panic("an offered start fits in the day")
 }

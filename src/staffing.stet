@@ -20,7 +20,8 @@ spec fn effects_on(date: Date, listed: [DatedEffect]) -> [Effect] {
   listed.filter(dated => dated.0 == date).map(dated => dated.1)
 }
 
-// Each client has their day, start and service as many times as before, booked or on To call.
+// Each client has their day, start, service and own stylist as many times as before, booked or on
+// To call.
 pub spec fn keeps_clients(was: Salon, changed: Salon) -> Bool {
   every date: Date, visit: Appointment {
     places_held(changed.days, changed.to_call, date, visit)
