@@ -21,6 +21,7 @@
 15. A change of service that's refused leaves the book as it was.
 16. Changing a service never drops the rinse of color that's on, or takes it out of its window.
 17. An entry for several dates never ends a day off that the owner wasn't shown.
+18. Cover never changes who a client's own stylist is.
 
 ## Other rules
 - The promised start is when the appointment begins. A rinse may slide within its window, which changes when that client leaves.
@@ -82,3 +83,4 @@
 - The stylist's own lunch is placed next. Then each client, in order of start, goes to the first other stylist who could be offered to a caller at that start, or else on To call. A stylist for whom the search gives up is passed over. Last, rinses and lunches come forward.
 - Every handover, slide and call is listed first. With nothing to list, it's saved at once. If `y` would do anything unlisted, it's refused, and Enter lists that. If it needs only some of the list, it does those.
 - To call is in order of the old starts, and holds no hands or seats. Only booking or dropping a client takes them off it. Their openings begin on the open day.
+- Every booking that the owner makes with `b`, `m`, `n`, `r` or from To call sets the client's own stylist, even if it's the one who was covering. In an older book, her own is the one she has. Only To call shows it, and cover doesn't prefer it.

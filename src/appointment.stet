@@ -19,6 +19,8 @@ pub type Appointment {
   pub readonly seats: List<Seat?>,
   // A client's start is promised. Only a lunch has this, while it's being timed among the clients.
   pub readonly start_window: Window? = none,
+  // Once cover has handed her on, the stylist whom she had before that.
+  pub readonly booked_with: StylistId? = none,
 }
   claim @times.size == @service.stages.size + 1 and @seats.size == @service.stages.size
   // Work gets exactly its time, and the rinse after a wait begins within that wait's window.
@@ -70,7 +72,22 @@ pub fn Appointment.new(
 pub fn Appointment.set_start_window(edit self, window: Window) { @start_window = window }
 
 // The stylist with whom the owner booked her.
-pub fn Appointment.own_stylist(self) -> StylistId { @stylist }
+pub fn Appointment.own_stylist(self) -> StylistId { @booked_with else @stylist }
+
+// The same visit with a stylist who's covering. Like a new one, it has short waits and no seats.
+pub fn Appointment.handed_to(self, stylist: StylistId) -> Appointment {
+  claim is_same_visit(self, result) and result.stylist == stylist
+  claim every seat in result.seats { seat is none }
+
+  fresh = Appointment(@client, @service, stylist, @start())
+    else panic("it ended by midnight as it was booked")
+  Appointment { ..fresh, booked_with: @own_stylist() }
+}
+
+// It names no stylist beyond the first `count`.
+pub spec fn has_known_stylists(booked: Appointment, count: Int) -> Bool {
+  booked.stylist < count and booked.own_stylist() < count
+}
 
 pub fn Appointment.start(self) -> Minute { @times[0] }
 pub fn Appointment.end(self) -> Minute { @times[@times.size - 1] }

@@ -1,7 +1,9 @@
 // What a change to one stylist's lunch or hours does to a day.
 part proofs/replan
 
-import ./appointment { Appointment, StylistId, is_same_visit, keeps_promise, visit_count }
+import ./appointment {
+  Appointment, StylistId, has_known_stylists, is_same_visit, keeps_promise, visit_count,
+}
 import ./clock { Minute, Span }
 import ./day { Day }
 import ./floor { Floor, has_seats, within_hours }
@@ -44,6 +46,7 @@ pub data UnderWay { client: Text }
 // `floor` has the stylist's new hours, and `due` is their lunch. It fails if that can't fit.
 pub fn for_stylist(day: Day, stylist: StylistId, due: Lunch?, floor: Floor) -> Outcome {
   require if due is some(lunch) { lunch.stylist == stylist and lunch.start >= floor.now }
+  proved require has_stylists(day, floor)
   claim if succeeds { changes_only(day, result.day, floor.now, result.effects) }
   claim if succeeds {
     has_right_lunches(day.lunches, result.day.lunches, stylist, due, floor.now)
@@ -51,14 +54,16 @@ pub fn for_stylist(day: Day, stylist: StylistId, due: Lunch?, floor: Floor) -> O
 
   claim if succeeds { keeps_visits(day, result) }
   claim if succeeds {
-    every booked in result.to_call { booked.stylist == stylist }
+    every booked in result.to_call {
+      booked.stylist == stylist and booked.own_stylist() < floor.shifts.size
+    }
   }
 
   claim if succeeds and strands_nobody(stylist, day, floor) {
     keeps_promises(day.appointments, result.day.appointments, floor) and result.to_call.is_empty()
   }
 
-  claim if succeeds and has_stylists(day, floor) { has_stylists(result.day, floor) }
+  claim if succeeds { has_stylists(result.day, floor) }
   claim if succeeds and serves_all_but(stylist, day, floor) { serves_all(result.day, floor) }
 
   (rest, stranded) = take_out(day, stylist, floor)
@@ -84,6 +89,10 @@ fn take_out(day: Day, stylist: StylistId, floor: Floor) -> (Day, List<Appointmen
     rest.lunches == day.lunches
       and is_permutation(rest.appointments + out, day.appointments)
       and every booked in out { booked.stylist == stylist and booked.start() >= floor.now }
+  }
+
+  claim if succeeds {
+    every booked in result.1 { day.appointments.has(booked) }
   }
 
   claim if succeeds and has_stylists(day, floor) { has_stylists(result.0, floor) }
@@ -156,6 +165,7 @@ fn Cover.set_lunch(edit self, stylist: StylistId, due: Lunch?, floor: Floor) {
 }
 
 fn Cover.place_all(edit self, stranded: [Appointment], floor: Floor) {
+  proved require every booked in stranded { booked.own_stylist() < floor.shifts.size }
   claim is_progress(old self, self, floor)
   claim keeps_lunches(old @day.lunches, @day.lunches, floor.now)
   claim is_permutation(@as_booked + @to_call, old @as_booked + old @to_call + stranded)
@@ -179,6 +189,7 @@ fn Cover.tighten(edit self, floor: Floor) {
 
 // Gives the client to the first other stylist who can fit them at the same start.
 fn Cover.place(edit self, booked: Appointment, floor: Floor) {
+  proved require booked.own_stylist() < floor.shifts.size
   claim is_progress(old self, self, floor)
   claim keeps_lunches(old @day.lunches, @day.lunches, floor.now)
   claim (@as_booked == old @as_booked + [booked] and @to_call == old @to_call)
@@ -188,9 +199,7 @@ fn Cover.place(edit self, booked: Appointment, floor: Floor) {
     invariant identical(self, old self)
 
     if stylist == booked.stylist { continue }
-    request = Appointment(booked.client, booked.service, stylist, booked.start())
-      else panic("it ended by midnight as it was booked")
-    @day = planner.add(@day, request, floor) catch _ { continue }
+    @day = planner.add(@day, booked.handed_to(stylist), floor) catch _ { continue }
     @as_booked.push(booked)
     return
   }
@@ -289,7 +298,7 @@ pub spec fn strands_nobody(stylist: StylistId, day: Day, floor: Floor) -> Bool {
 }
 
 pub spec fn has_stylists(day: Day, floor: Floor) -> Bool {
-  every booked in day.appointments { booked.stylist < floor.shifts.size }
+  every booked in day.appointments { has_known_stylists(booked, floor.shifts.size) }
 }
 
 // The other stylists have the lunches that they had. This one has what's due, unless theirs has

@@ -6,7 +6,8 @@ import json { Json }
 import time { Date }
 import unicode
 import ./appointment {
-  Appointment, Misfit, StylistId, has_new_service, is_same_visit, keeps_promise, visit_count,
+  Appointment, Misfit, StylistId, has_known_stylists, has_new_service, is_same_visit, keeps_promise,
+  visit_count,
 }
 import ./clock { Minute, Now, Span, date_text, time_text }
 import ./day { Day, head_count, seats_are_enough }
@@ -35,9 +36,9 @@ pub type Salon {
   // The earliest comes first.
   pub readonly to_call: List<Call> = [],
 }
-  claim every call in @to_call { call.booked.stylist < @stylists.size }
+  claim every call in @to_call { has_known_stylists(call.booked, @stylists.size) }
   claim every _, day in @days {
-    every booked in day.appointments { booked.stylist < @stylists.size }
+    every booked in day.appointments { has_known_stylists(booked, @stylists.size) }
   }
   claim every _, day in @days {
     every lunch in day.lunches { lunch.stylist < @stylists.size }
@@ -243,7 +244,8 @@ pub spec fn is_booked(salon: Salon, date: Date, request: Appointment) -> Bool {
 }
 
 pub fn Salon.book(edit self, date: Date, request: Appointment, now: Now) {
-  require request.stylist < @stylists.size and request.seats.all(seat => seat is none)
+  require request.stylist < @stylists.size and request.own_stylist() == request.stylist
+  require request.seats.all(seat => seat is none)
   claim keeps_bookings(old self, self, now, none)
   claim if can_serve_all(old self, now) { can_serve_all(self, now) }
   claim if succeeds {

@@ -29,6 +29,7 @@ test "a book from before there were lunches opens with none" {
 
   salon = load(".", on_friday("8:00")) else panic("there's a book")
   expect salon.day(saturday).appointments.size == 1 and salon.day(saturday).lunches.is_empty()
+  expect salon.day(saturday).appointments[0].own_stylist() == maya
 }
 
 test "a book that has been edited to break a rule isn't loaded" {
@@ -41,6 +42,7 @@ test "a book that has been edited to break a rule isn't loaded" {
     ("[540,570,600,610,630]", "[540,570,616,626,646]"),  // The rinse is a minute too late.
     ("[570,600]", "[]"),
     (`"stylist":0`, `"stylist":2`),
+    (`"stylist":0`, `"stylist":0,"booked_with":2`),
     (`"seats":[2]`, `"seats":[2],"start_window":{"earliest":570,"latest":600}`),
   )
   io.save("book.json", json.encode(busy_salon()).replace(sound, broken))

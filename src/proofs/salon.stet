@@ -2,7 +2,7 @@
 part of salon
 
 spec fn is_sound(stylists: [Stylist], date: Date, day: Day) -> Bool {
-  (every booked in day.appointments { booked.stylist < stylists.size })
+  (every booked in day.appointments { has_known_stylists(booked, stylists.size) })
     and has_lunches(stylists, date, day)
 }
 
@@ -76,7 +76,9 @@ spec fn is_outcome_of(
     and is_sound(stylists, date, outcome.day)
     and changes_only(day, outcome.day, minute, outcome.effects)
     and keeps_visits(day, outcome)
-    and (every booked in outcome.to_call { booked.stylist == id })
+    and (every booked in outcome.to_call {
+      booked.stylist == id and booked.own_stylist() < stylists.size
+    })
     and (if can_serve(salon, salon.stylists, date, day, now) {
       can_serve(salon, stylists, date, outcome.day, now)
     })
