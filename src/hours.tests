@@ -60,6 +60,25 @@ test "dated hours decide whether lunch is due" {
     == ["", "12:00-12:30"]
 }
 
+test "the message and the board say when other hours leave out a stylist's lunch" {
+  (keys, news, lunches) = each(
+    ("12:15-18", "Maya works 12:15-18:00 with no lunch", ""),
+    ("9-13:15", "Maya works 9:00-13:15 with no lunch", ""),
+    ("9-13:15\tyes", "Maya works 9:00-13:15 with no lunch", ""),
+    ("9-13:30", "Maya works 9:00-13:30", "12:00-12:30"),
+    ("{down}9-13:15", "Jo works 9:00-13:15", "12:00-12:30"),
+  )
+  var typist = Typist.open(with_lunch(full_time_salon(), maya), on_friday("8:00"))
+  typist.sees("]h{keys}\r", "\n {news}.\n Saved. {news} on Saturday")
+  expect lunches_on(typist.app.desk.salon, saturday) == lunches
+}
+
+test "a lunch that has begun isn't said to be left out" {
+  var typist = Typist.open(with_lunch(full_time_salon(), maya), on_friday("12:01"))
+  typist.sees("h9-13:15\r", "Maya works 9:00-13:15.\n Saved. Maya works 9:00-13:15 on Friday")
+  typist.sees("h\t\t{clear}{saturday}\r", "Saved. Maya works 9:00-13:15 with no lunch from Friday")
+}
+
 test "a lunch that's waived needn't fit, and has to when the waiver goes" {
   salon = full_time_salon([request("Ann", color(), maya, "11:30")])
   var typist = Typist.open(salon, on_friday("8:00"))

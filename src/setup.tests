@@ -274,6 +274,32 @@ test "a lunch is entered with the stylist, and stays in their form" {
   expect storage.load(".", typist.now) == typist.app.desk.salon
 }
 
+// The message that starts with "Saved.", however it's wrapped.
+fn Typist.saved_message(self) -> Text {
+  rest = @screen.cut_text("Saved.").1 else panic("it was saved")
+  ("Saved." + rest.cut_text("a add a stylist").0).words().list().join(" ")
+}
+
+test "a lunch that's never due is saved, and every day is named in full" {
+  stylists =
+    List.filled_by(each(3, 20), id => Stylist { name: "S{id}", hours: [parse_span("9-18"); 7] })
+  var typist = Typist.open(Salon(3, 2, stylists, []), on_friday("8:00"))
+  typist.press(lunch_keys("30", "1", "2"))
+  days = "Monday, Tuesday, Wednesday, Thursday, Friday, Saturday and Sunday"
+  expect typist.saved_message()
+    == "Saved. S0 has no lunch on {days}, as those hours don't cover 1:00-2:30."
+}
+
+test "a short day is named as having no lunch, but a day off isn't" {
+  var typist = Typist.open(with_lunch(full_time_salon(), maya), on_friday("8:00"))
+  short_week = "\r{"\t".repeat(6)}{clear}9-13\t{clear}\r"
+  typist.press("w{short_week}")
+  expect typist.saved_message()
+    == "Saved. Maya has no lunch on Saturday, as those hours don't cover 12:00-13:30."
+  typist.press("{down}{short_week}")
+  expect typist.saved_message() == "Saved."
+}
+
 test "a mistake in a lunch is explained" {
   (minutes, earliest, latest, message) = each(
     ("", "12", "13", "Lunch minutes needs a whole number."),
