@@ -9,7 +9,7 @@ import ./samples {
 }
 import ./service { Stage }
 import ./storage
-import ./typist { Typist, clear, down, escape, lunch_keys, right }
+import ./typist { Typist, clear, down, escape, lunch_keys, right, up }
 
 with Fs, Disk, FileInfo, FileControl = FakeDisk.new()
 
@@ -298,6 +298,38 @@ test "a short day is named as having no lunch, but a day off isn't" {
     == "Saved. Maya has no lunch on Saturday, as those hours don't cover 12:00-13:30."
   typist.press("{down}{short_week}")
   expect typist.saved_message() == "Saved."
+}
+
+// Each end is within a minute of where the usual lunch needs it, or well clear.
+fn hours_near_lunch(edit rng: random.Rng) -> Text {
+  (starts, ends) = (["9", "11:59", "12", "12:01"], ["13:29", "13:30", "13:31", "18"])
+  "{starts[rng.below(4)]}-{ends[rng.below(4)]}"
+}
+
+fn Typist.works_through_lunch(self, date: Date) -> Bool {
+  salon = @app.desk.salon
+  salon.stylists[maya].lunch is not none
+    and salon.lanes(date).has(maya)
+    and salon.day(date).lunch_of(maya) is none
+}
+
+test "whatever the hours, the owner is told of just the days that lack a lunch" (seed: u64) {
+  var rng = random.new(seed), keys = "w\r"
+  for _ in weekdays {
+    keys.add("\t{clear}{if rng.below(5) > 0 { hours_near_lunch(edit rng) } else { "" }}")
+  }
+
+  var typist = Typist.open(full_time_salon(), on_friday("8:00"))
+  typist.press(keys + each("\r", "\t30\t12\t13\r"))
+  for date in saturday.through(saturday.with_day(15)) {
+    is_named = typist.saved_message().contains(weekdays[date.weekday() - 1])
+    expect is_named == typist.works_through_lunch(date)
+  }
+
+  // Once in the message, and once on the board.
+  typist.sees("{escape}]h{up}{hours_near_lunch(edit rng)}\r", "Saved. Maya works")
+  expect typist.screen.count("with no lunch")
+    == if typist.works_through_lunch(saturday) { 2 } else { 0 }
 }
 
 test "a mistake in a lunch is explained" {
