@@ -2,6 +2,7 @@
 
 ## Open questions
 - Should `e` refuse a service that puts her at a basin before her rinse, as a Roots and ends whose Ends is at a basin would? The ticket's rule allows it, so it's saved. That earlier work then counts as her rinse, and a second change could drop the later one.
+- Should a waiver say "with no lunch" of a stylist who has no lunch in `w`? It does, since it's the only sign that a waiver was saved. The ticket's "say neither" is taken to be about hours that leave a lunch out.
 
 ## Rules that must always hold
 1. A stylist, chair or basin never serves two clients in the same minute.
@@ -76,7 +77,8 @@
 - In `h`, a field shows the chosen stylist's entry until its text is edited. From then on it keeps its text, even if it was edited back to what it was.
 - An entry for several dates lists a date only if its hours would differ, so not a day off that stays off, or a waiver that goes. A date's hours come before its handovers, slides and calls.
 - Past dates, dates or times in the wrong order, and more than 366 days at once are refused. That includes a first date that has passed by the time of the `y`.
-- The board names whoever an entry puts off, on other hours or without lunch. It doesn't name weekly days off.
+- The board names whoever an entry puts off, on other hours or without lunch. It doesn't name weekly days off, or weekly hours that leave out lunch.
+- Other hours aren't said to be "with no lunch" on a day whose lunch has already begun. The message for several dates goes by the last.
 
 ### Cover and To call
 - Unfinished appointments that an entry leaves outside the hours, as they're timed, are all taken out. If one is under way, the change is refused, naming the client.

@@ -93,9 +93,10 @@ fn news_line(desk: Desk) {
     news.push("{desk.salon.to_call.size.with_commas()} to call.")
   }
 
-  for stylist in desk.salon.stylists {
-    entry = stylist.entry_on(desk.date)
-    if entry != Entry {} { news.push("{stylist.name} {entry.text()}.") }
+  for id, stylist in desk.salon.stylists {
+    if stylist.entry_on(desk.date) != Entry {} {
+      news.push("{desk.salon.entry_text(id, desk.date)}.")
+    }
   }
 
   if not news.is_empty() { widgets.paragraph(news.join(" "), widgets.notable) }

@@ -49,7 +49,7 @@ fn displaced_text(displaced: Displaced) -> Text {
 
 // As in "2 handovers, 1 slide and 1 call".
 fn totals_text(listed: [DatedEffect]) -> Text {
-  var totals = [
+  totals = [
     (listed.count(dated => dated.1 is :hours(_)), "change of hours", "changes of hours"),
     (listed.count(dated => dated.1 is :handover(_, _)), "handover", "handovers"),
     (listed.count(dated => dated.1 is :slide(_)), "slide", "slides"),
@@ -57,8 +57,7 @@ fn totals_text(listed: [DatedEffect]) -> Text {
   ]
     .filter(total => total.0 > 0)
     .map(((count, one, many)) => count.with_noun(one, many))
-  last = totals.pop() else panic("a question has something to list")
-  if totals.is_empty() { last } else { "{totals.join(", ")} and {last}" }
+  widgets.list_text(totals)
 }
 
 // A form for a stylist's lunch or hours. While anything is `listed`, the question takes its place,

@@ -79,7 +79,7 @@ fn save(edit desk: Desk, id: StylistId, edit proposal: Proposal) -> Bool {
     return false
   }
 
-  message = "Saved. {name} {entry.text()} {dates_text(desk.date, last)}."
+  message = "Saved. {salon.entry_text(id, last)} {dates_text(desk.date, last)}."
   desk.commit(salon, message, agreed: proposal.listed)
 }
 

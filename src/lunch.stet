@@ -13,6 +13,11 @@ pub data Lunch { stylist: StylistId, rule: LunchRule, start: Minute } where rule
 pub LunchRule is Json
 pub Lunch is Json
 
+// From its earliest start to its latest end. It's due only in hours that cover all of that.
+pub fn LunchRule.reach(self) -> Span {
+  Span { start: @window.earliest, end: @window.latest + @minutes }
+}
+
 pub fn Lunch.span(self) -> Span { Span { start: @start, end: @start + @rule.minutes } }
 
 // The search for a timing sees a lunch as one stage of work in the lounge, whose start may slide.

@@ -456,6 +456,16 @@ fn dated_slides(date: Date, was: Day, changed: Day) -> List<DatedSlide> {
   openings.slides(was, changed).map(slide => (date, slide))
 }
 
+// As in "Maya works 9:00-13:15 with no lunch". Other hours don't take away a lunch that has begun.
+pub fn Salon.entry_text(self, id: StylistId, date: Date) -> Text {
+  stylist = @stylists[id]
+  entry = stylist.entry_on(date)
+  leaves_out_lunch = entry.hours is :other(shift)
+    and stylist.misses_lunch_in(shift)
+    and @day(date).lunch_of(id) is none
+  "{stylist.name} {entry.text(leaves_out_lunch)}"
+}
+
 // Whose rinse or lunch it is.
 pub fn Salon.name_for(self, slide: Slide) -> Text {
   slide.client else @stylists[slide.stylist].name

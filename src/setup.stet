@@ -141,7 +141,22 @@ fn edit_stylist(edit desk: Desk, id: StylistId, edit proposal: Proposal) -> Bool
     return false
   }
 
-  desk.commit(salon, "Saved.")
+  desk.commit(salon, saved_text(stylist))
+}
+
+// Names each weekday whose hours leave out the stylist's lunch.
+fn saved_text(stylist: Stylist) -> Text {
+  var days = List<Text>()
+  for i, weekday in weekdays {
+    if stylist.hours[i] is some(shift) and stylist.misses_lunch_in(shift) { days.push(weekday) }
+  }
+
+  if stylist.lunch is some(rule) and not days.is_empty() {
+    reason = "those hours don't cover {rule.reach().text()}"
+    return "Saved. {stylist.name} has no lunch on {widgets.list_text(days)}, as {reason}."
+  }
+
+  "Saved."
 }
 
 fn lunch_line(stylist: Stylist) {

@@ -12,8 +12,8 @@ pub fn shift_text(shift: Span?) -> Text { shift?.text() else "off" }
 pub data Entry { hours: Hours = :usual, waives_lunch: Bool = false }
 
 // This follows the stylist's name.
-pub fn Entry.text(self) -> Text {
-  lunch = if @waives_lunch { " with no lunch" } else { "" }
+pub fn Entry.text(self, leaves_out_lunch: Bool) -> Text {
+  lunch = if @waives_lunch or leaves_out_lunch { " with no lunch" } else { "" }
   match @hours {
     :usual => "works the usual hours{lunch}"
     :off => "is off"
@@ -41,13 +41,17 @@ pub fn Stylist.shift_on(self, date: Date) -> Span? {
   }
 }
 
+// They have a lunch, but it isn't due in these hours.
+pub fn Stylist.misses_lunch_in(self, shift: Span) -> Bool {
+  @lunch is some(rule) and not shift.covers(rule.reach())
+}
+
 // The lunch that's due on this date, as early as it can be.
 pub fn Stylist.lunch_on(self, id: StylistId, date: Date) -> Lunch? {
   if @entry_on(date).waives_lunch { return none }
   rule = try @lunch
   shift = try @shift_on(date)
-  is_covered =
-    shift.start <= rule.window.earliest and rule.window.latest + rule.minutes <= shift.end
+  is_covered = shift.covers(rule.reach())
   start = max(rule.window.earliest, @changed_at.minute_on(date))
   if is_covered and start <= rule.window.latest { Lunch { stylist: id, rule, start } } else { none }
 }

@@ -53,6 +53,12 @@ pub fn key_line(keys: Str) {
   ui.styled_text(runs)
 }
 
+// As in "a, b and c".
+pub fn list_text(items: [Text]) -> Text {
+  if items.size < 2 { return items.join("") }
+  "{items[..items.size - 1].join(", ")} and {items[items.size - 1]}"
+}
+
 pub fn paragraph(text: Str, style: Style = Style {}) {
   ui.column(padding: (1, 0), () => ui.text(text, style))
 }
