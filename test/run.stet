@@ -1,6 +1,7 @@
 // Types into the built program, PROGRAM, on a terminal of its own. It sets up a salon and books a
 // busy day, and then checks that a book with five years of such days still works. Another book,
-// with five years to come, then loses a basin, gains a lunch, and has a stylist away for a year.
+// with five years to come, then loses a basin, gains a lunch, and has a stylist away for a year,
+// which is then called off.
 import exec
 import io
 import json
@@ -113,6 +114,8 @@ fn add_a_lunch_and_lose_a_year() {
     (time_off, "360 calls."),
     ("y", "360 to call."),
     ("l\x1b[F\r\r", "359 to call."),
+    ("h\x1b[A\x1b[A\x15\t\t\x15{days_after(first, 359)}\r", "changes of hours. Save it?"),
+    ("y", "Saved. S0 works the usual hours"),
   ])
 }
 
