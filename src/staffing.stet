@@ -275,7 +275,14 @@ fn with_calls_of(outcomes: Map<Date, Outcome>, to_call: [Call]) -> List<Call> {
       outcomes.get(call.date) is some(source) and source.to_call.has(call.booked)
     }
 
+    spec before = added
     added.append(calls_on(date, outcome.to_call))
+
+    // Without this step, the proof takes a long search.
+    prove every other: Date, visit: Appointment {
+      call_count(added, other, visit) - call_count(before, other, visit)
+        == if other == date { visit_count(outcome.to_call, visit) } else { 0 }
+    }
   }
 
   if added.is_empty() { return to_call }
