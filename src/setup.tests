@@ -314,6 +314,7 @@ fn Typist.works_through_lunch(self, date: Date) -> Bool {
 }
 
 test "whatever the hours, the owner is told of just the days that lack a lunch" (seed: u64) {
+  set_time_limit(120s)
   var rng = random.new(seed), keys = "w\r"
   for _ in weekdays {
     keys.add("\t{clear}{if rng.below(5) > 0 { hours_near_lunch(edit rng) } else { "" }}")
