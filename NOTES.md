@@ -1,28 +1,17 @@
 # Notes
 
-## Open questions
-- Should `e` refuse a service that puts her at a basin before her rinse, as a Roots and ends whose Ends is at a basin would? The ticket's rule allows it, so it's saved. That earlier work then counts as her rinse, and a second change could drop the later one.
-- Should a waiver say "with no lunch" of a stylist who has no lunch in `w`? It does, since it's the only sign that a waiver was saved. The ticket's "say neither" is taken to be about hours that leave a lunch out.
-
 ## Rules that must always hold
 1. A stylist, chair or basin never serves two clients in the same minute.
-2. A rinse always begins within its allowed window after the color goes on.
-3. An offered opening never shifts a start time already promised to someone else.
-4. Making room never rewrites what has already happened today.
-5. Nobody is booked outside their stylist's hours, or into a chair or basin that the salon doesn't have.
+2. A rinse always begins within its allowed window after the color goes on, whatever is changed. A change of service never drops the rinse of color that's on, as README.md defines it.
+3. Making room for a caller, for fewer seats, or for a change of lunch or hours never shifts a start promised to someone else, and never rewrites what has already happened.
+4. Nobody is booked outside their stylist's hours, or into a chair or basin that the salon doesn't have.
+5. A lunch that's due always has its full length and begins within its window, and the stylist serves nobody during it.
 6. A caller isn't told that a time is full when it could be made to fit.
-7. A change that the screen shows as done has been saved, and one that it shows as not saved isn't in the file. If a failing disk leaves that in doubt, the screen says so.
-8. Giving up a chair or basin never shifts a promised start, takes a rinse out of its window, or changes what has already happened.
-9. Giving up a chair or basin never slides a rinse that the owner wasn't shown first.
-10. Midnight never changes which client or day an open question acts on.
-11. A lunch that's due always has its full length and begins within its window, and the stylist serves nobody during it.
-12. Changing hours never loses or doubles a client. Each keeps their promised start or is on To call, even after a crash.
-13. A change of lunch or hours hands over, takes out or slides only what the owner was shown, and never changes what has already happened.
-14. Changing a service never loses or doubles the client, and never changes her start or her stylist.
-15. A change of service that's refused leaves the book as it was.
-16. Changing a service never drops the rinse of color that's on, or takes it out of its window.
-17. An entry for several dates never ends a day off that the owner wasn't shown.
-18. Cover never changes who a client's own stylist is.
+7. A change of seats, lunch or hours slides, hands over or takes out only what the owner was shown first. Nor does an entry for several dates end a day off that the owner wasn't shown.
+8. A change of hours or service never loses or doubles a client, even after a crash. After new hours, she keeps her promised start or is on To call. With a new service, she keeps her start and her stylist.
+9. Cover never changes who a client's own stylist is.
+10. A change that the screen shows as done has been saved. One that's refused, or shown as not saved, leaves the book and its file as they were. If a failing disk leaves that in doubt, the screen says so.
+11. Midnight never changes which client or day an open question acts on.
 
 ## Other rules
 - The promised start is when the appointment begins. A rinse may slide within its window, which changes when that client leaves.
@@ -78,6 +67,7 @@
 - An entry for several dates lists a date only if its hours would differ, so not a day off that stays off, or a waiver that goes. A date's hours come before its handovers, slides and calls.
 - Past dates, dates or times in the wrong order, and more than 366 days at once are refused. That includes a first date that has passed by the time of the `y`.
 - The board names whoever an entry puts off, on other hours or without lunch. It doesn't name weekly days off, or weekly hours that leave out lunch.
+- A waiver says "with no lunch" of any stylist, even one who has no lunch in `w`.
 - Other hours aren't said to be "with no lunch" on a day whose lunch has already begun. The message for several dates goes by the last.
 
 ### Cover and To call
