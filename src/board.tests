@@ -1,4 +1,6 @@
-import ./samples { color, cut, friday, full_time_salon, jo, maya, on_friday, request, with_lunch }
+import ./samples {
+  color, cut, friday, full_time_salon, jo, maya, on_friday, request, restyle, with_lunch,
+}
 import ./typist { Typist, down, left, right, up }
 
 fn busy_morning() -> Typist {
@@ -28,6 +30,28 @@ test "the brackets turn the days" {
   typist.sees("]", "Nobody works on this day.")
   typist.sees("\{[", "Saturday 2 January 2027")
   typist.sees("t", "Friday 8 January 2027  today 8:00")
+}
+
+// How many columns Maya's only appointment takes.
+fn Typist.bar_width(self) -> Size {
+  lane = @screen.lines()[2].cut_text("Maya").1 else panic("Maya has the first lane")
+  lane.trim().cut_text("·").0.char_count()
+}
+
+test "+ and - zoom a step at a time, and stop at each end" {
+  salon = full_time_salon([request("Ann", restyle(), maya, "9:00")])
+  var typist = Typist.open(salon, on_friday("8:00"))
+  typist.press("]")
+  expect typist.bar_width() == 12
+  for width in [20, 30, 60, 60] {
+    typist.press("+")
+    expect typist.bar_width() == width
+  }
+
+  for width in [30, 20, 12, 6, 4, 4] {
+    typist.press("-")
+    expect typist.bar_width() == width
+  }
 }
 
 test "lunch is drawn in the lane, or under the wait that it lies in" {

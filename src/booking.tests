@@ -4,8 +4,8 @@ import ./clock { Now, parse_span }
 import ./model
 import ./salon { NeedsConsent, NeedsSlides, Refused, Salon }
 import ./samples {
-  at, color, cut, friday, full_time_salon, lunches_on, maya, on_friday, request, saturday,
-  service_of, with_lunch,
+  at, color, cut, friday, full_time_salon, lunch_rule, lunches_on, maya, on_friday, request,
+  saturday, service_of, with_lunch,
 }
 import ./service { Stage }
 import ./storage
@@ -97,6 +97,18 @@ test "lunch slides for a caller, as far as its window goes, and comes forward ag
     == [at("11:40"), at("13:30")]
   typist.sees("xy", "Canceled Ann's appointment. Maya: Lunch at 12:00, not 13:00.")
   expect lunches_on(typist.app.desk.salon, saturday) == "12:00-12:30"
+}
+
+test "an opening that slides both a rinse and a lunch says so" {
+  salon = full_time_salon([request("Ann", color(), maya, "9:00")])
+  var typist =
+    Typist.open(with_lunch(salon, maya, lunch_rule(30, "10:30", "11:00")), on_friday("8:00"))
+  typist.sees("]bBo\r", "Maya           9:45 to 9:55   inside Ann's wait  (slides rinse, lunch)")
+  typist.press(down + "\r")
+  expect typist.app.desk.notice == :done(
+    "Booked Bo with Maya, 9:45-10:05. Ann: Rinse at 10:05, not 10:00. "
+      + "Maya: Lunch at 10:35, not 10:30."
+  )
 }
 
 test "a walk-in can slide a lunch until it has begun" {

@@ -94,3 +94,10 @@ test "so does one with whom she's booked from To call" {
   typist.sees("hoff\ry", "Ann: Cut with Maya")
   typist.sees("hoff\ryhoff\ryl", "Ann: Cut, Sunday 10 January 2027 at 9:00, with Jo")
 }
+
+test "so does the one who's covering, if she's rescheduled with them" {
+  var typist = with_ann_handed_to_jo()
+  typist.sees("r\r", "Rebooked Ann with Jo, 10:00-10:20.")
+  typist.sees("hoff\ry", "Ann: Cut with Lee")
+  typist.sees("hoff\ryl", "Ann: Cut, Saturday 9 January 2027 at 10:00, with Jo")
+}

@@ -1,5 +1,8 @@
 import system { FakeDisk }
-import ./samples { color, cut, friday, jo, maya, on_friday, request, saturday }
+import ./samples {
+  color, cut, friday, full_time_salon, jo, lee, maya, on_friday, request, saturday,
+}
+import ./stylist { Entry }
 import ./typist { Typist, down, escape, right }
 
 with Fs, Disk, FileInfo, FileControl = FakeDisk.new()
@@ -27,6 +30,19 @@ test "a move that doesn't fit says why, and changes nothing" {
   before = copy typist.app.desk.salon
   typist.sees("m\r", "Jo's hands are busy at 9:15.")
   expect typist.app.desk.salon == before
+}
+
+test "a move says so if nobody else works that day, and Enter does nothing" {
+  var salon = full_time_salon([request("Ann", cut(20), maya, "10:00")])
+  for id in [jo, lee] {
+    salon.set_dates(id, saturday, saturday, Entry { hours: :off }, on_friday("8:00"))
+  }
+
+  var typist = Typist.open(salon, on_friday("8:00"))
+  typist.sees("]m", "Nobody else works on this day.")
+  before = copy typist.screen
+  typist.press("\r")
+  expect typist.screen == before and typist.is_unchanged(salon)
 }
 
 test "nesting offers only the waits" {

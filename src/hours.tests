@@ -52,6 +52,16 @@ test "a stylist without a lane can be given hours for one date" {
   expect sheets.for_day(salon, sunday)[lee].starts_with("Lee: Sunday 10 January 2027, 10:00-14:00")
 }
 
+test "dated hours and bookings outlast a new name for the stylist and the service" {
+  salon = full_time_salon([request("Ann", cut(20), maya, "10:00")])
+  var typist = Typist.open(salon, on_friday("8:00"))
+  typist.sees("]h10-14\r", "Saved.")
+  typist.sees("w\r{clear}Mia\r", "Saved.")
+  typist.sees("{escape}s\rr{clear}Trim\rs", "Saved Trim.")
+  typist.sees(escape, "Mia works 10:00-14:00.")
+  typist.sees("", "Ann: Cut with Mia, 10:00-10:20")
+}
+
 test "dated hours decide whether lunch is due" {
   var typist = Typist.open(with_lunch(full_time_salon(), maya), on_friday("8:00"))
   typist.sees("]h9-13:29\r]h9-13:30\r", "Saved.")

@@ -63,6 +63,14 @@ test "it says so if there's no terminal" with scenarios {
   })
 }
 
+test "--date is refused without --print" with scenarios {
+  scenarios.run(main, autostart: false, () => {
+    result = run_command("shop --date 2027-01-09")
+    expect result.exit_code == 2 and result.stdout.is_empty()
+    expect result.stderr.contains("--date needs --print")
+  })
+}
+
 fn with_ann() -> Salon { salon_with([request("Ann", color(), maya, "9:00")]) }
 
 test "a day can be printed while the book is open" with scenarios {

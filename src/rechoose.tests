@@ -163,6 +163,15 @@ test "she keeps the overlap of each wait before her rinse" {
   typist.sees("", "next stage due 10:22 to 10:25")
 }
 
+test "work that a new service moves to a basin then counts as her rinse" {
+  at_basin = roots_and_ends(ends: Stage.work("Ends", 10, :basin))
+  var salon = full_time_salon([ann(roots_and_ends(), "9:00")])
+  salon.menu = [at_basin, service_of("Roots", at_basin.stages[..3])]
+  var typist = Typist.open(salon, on(saturday, "9:40"))
+  typist.sees("e\r", "Changed Ann: Roots and ends with Maya, 9:00-10:50.")
+  typist.sees("e{down}\r", "Changed Ann: Roots with Maya, 9:00-10:10.")
+}
+
 test "with no color on, she needs no rinse" {
   (booked, chosen, clock, times) = each(
     (color(), set(), "9:29", "9:00 9:30 10:00 10:15"),
