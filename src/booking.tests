@@ -1,8 +1,9 @@
 import random
 import system { FakeDisk }
 import ./clock { Now, parse_span }
+import ./effect { NeedsConsent }
 import ./model
-import ./salon { NeedsConsent, NeedsSlides, Refused, Salon }
+import ./salon { Refused, Salon }
 import ./samples {
   at, color, cut, friday, full_time_salon, lunch_rule, lunches_on, maya, on_friday, request,
   saturday, service_of, with_lunch,
@@ -184,7 +185,7 @@ fn rearrange(edit desk: Desk, edit rng: random.Rng) {
     salon.set_room(chairs, basins, desk.now) catch e {
       match e {
         Refused(_) => return
-        NeedsSlides(needed) => salon.set_room(chairs, basins, desk.now, agreed: needed.slides)
+        NeedsConsent(needed) => salon.set_room(chairs, basins, desk.now, agreed: needed.effects)
       }
     }
   } else {

@@ -3,9 +3,9 @@ import time { Date }
 import extra/term_ui as ui
 import ./clock { date_text, time_text }
 import ./desk { Desk }
+import ./effect { DatedEffect, Displaced, Effect }
 import ./form { Answer, Form }
-import ./replan { Displaced, Effect }
-import ./salon { DatedEffect, Salon }
+import ./salon { Salon }
 import ./stylist { shift_text }
 import ./widgets
 

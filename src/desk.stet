@@ -2,11 +2,10 @@
 import time { Date }
 import ./clock { Minute, Now }
 import ./day { Day }
+import ./effect { DatedEffect }
 import ./floor { Floor }
 import ./lanes { Cursor, Zoom }
-import ./salon {
-  DatedEffect, Salon, Slot, can_serve_all, does_only, keeps_bookings, keeps_calls, keeps_clients,
-}
+import ./salon { Salon, Slot, can_serve_all, does_only, keeps_bookings, keeps_calls, keeps_clients }
 import ./storage
 
 pub type Notice = quiet | done(Text) | problem(Text)

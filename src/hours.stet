@@ -6,8 +6,9 @@ import ./board
 import ./clock { date_text, parse_span }
 import ./consent { Proposal }
 import ./desk { Desk }
+import ./effect { NeedsConsent }
 import ./form { Field, Form }
-import ./salon { NeedsConsent, Refused, does_only, keeps_clients, no_change_needs_no_list }
+import ./salon { Refused, does_only, keeps_clients, no_change_needs_no_list }
 import ./stylist { Entry, Hours, shift_text }
 import ./view { Screen }
 

@@ -4,39 +4,14 @@ part proofs/replan
 import ./appointment {
   Appointment, StylistId, has_known_stylists, is_same_visit, keeps_promise, visit_count,
 }
-import ./clock { Minute, Span }
+import ./clock { Minute }
 import ./day { Day }
+import ./effect { Displaced, Effect }
 import ./floor { Floor, has_seats, within_hours }
 import ./lunch { Lunch, keeps_lunches, keeps_past_lunches }
 import ./openings { Slide, lunch_slide_of, slide_of }
 import ./planner
 import ./timing { keeps_promises }
-
-// An appointment that has been taken out of its stylist's day.
-pub data Displaced { client: Text, service: Text, stylist: StylistId, start: Minute }
-
-pub fn Displaced.of(booked: Appointment) -> Displaced {
-  Displaced {
-    client: booked.client,
-    service: booked.service.name,
-    stylist: booked.stylist,
-    start: booked.start(),
-  }
-}
-
-// A stylist's old and new hours for one date, with none for a day off.
-pub data NewHours { from: Span?, to: Span? }
-
-// Something that the owner has to be shown first.
-pub type Effect = hours(NewHours) | slide(Slide) | handover(Displaced, StylistId) | call(Displaced)
-
-pub fn Effect.minute(self) -> Minute {
-  match self {
-    :hours(_) => 0
-    :slide(slide) => slide.from
-    :handover(displaced, _) | :call(displaced) => displaced.start
-  }
-}
 
 pub data Outcome { day: Day, to_call: List<Appointment>, effects: List<Effect> }
 

@@ -11,13 +11,14 @@ import ./appointment {
 }
 import ./clock { Minute, Now, Span, date_text, time_text }
 import ./day { Day, head_count, seats_are_enough }
+import ./effect { DatedEffect, Effect, NewHours, check_consent }
 import ./floor { Floor, has_seats, within_hours }
 import ./lunch { Lunch, keeps_lunches, keeps_past_lunches }
 import ./openings { Slide, lunch_slide_of, slide_of }
 import ./planner
 import ./replan {
-  Effect, NewHours, Outcome, UnderWay, changes_only, is_served, keeps_visits, serves_all,
-  serves_all_but, strands_nobody,
+  Outcome, UnderWay, changes_only, is_served, keeps_visits, serves_all, serves_all_but,
+  strands_nobody,
 }
 import ./service { Service }
 import ./stylist { Entry, Stylist }
@@ -383,38 +384,33 @@ pub fn Salon.drop_call(edit self, index: Size) {
   _ = @to_call.remove(index)
 }
 
-pub type DatedSlide = (Date, Slide)
-
-// A cut in seats wasn't made, because the owner has yet to agree to these, in order of time.
-pub data NeedsSlides { slides: List<DatedSlide> }
-
 // On every day, each lunch, rinse or other work after a wait has kept its time, or slid as listed.
-pub spec fn slides_only(was: Salon, changed: Salon, listed: [DatedSlide]) -> Bool {
+pub spec fn slides_only(was: Salon, changed: Salon, listed: [DatedEffect]) -> Bool {
   every date, day in was.days {
     changed.days.get(date) is some(kept) and day_slides_only(date, day, kept, listed)
   }
 }
 
-spec fn day_slides_only(date: Date, was: Day, changed: Day, listed: [DatedSlide]) -> Bool {
+spec fn day_slides_only(date: Date, was: Day, changed: Day, listed: [DatedEffect]) -> Bool {
   every index, before in was.appointments {
     changed.appointments.get(index) is some(after) and every i in 0..before.step_count() {
-      if slide_of(before, after, i) is some(slide) { listed.has((date, slide)) }
+      if slide_of(before, after, i) is some(slide) { listed.has((date, :slide(slide))) }
     }
   }
     and every after in changed.lunches {
       every before in was.lunches {
-        if lunch_slide_of(before, after) is some(slide) { listed.has((date, slide)) }
+        if lunch_slide_of(before, after) is some(slide) { listed.has((date, :slide(slide))) }
       }
     }
 }
 
-pub fn Salon.set_room(edit self, chairs: Size, basins: Size, now: Now, agreed: [DatedSlide] = []) {
+pub fn Salon.set_room(edit self, chairs: Size, basins: Size, now: Now, agreed: [DatedEffect] = []) {
   claim slides_only(old self, self, agreed)
   claim keeps_bookings(old self, self, now, none) and adds_up(old self, self, none, none)
   claim if can_serve_all(old self, now) { can_serve_all(self, now) }
   claim if succeeds { @chairs == chairs and @basins == basins } else { identical(self, old self) }
 
-  var days = copy @days, slides = List<DatedSlide>()
+  var days = copy @days, slides = List<DatedEffect>()
   for date, day in @days {
     invariant if can_serve_all(self, now) {
       every other, planned in days {
@@ -442,18 +438,15 @@ pub fn Salon.set_room(edit self, chairs: Size, basins: Size, now: Now, agreed: [
     days[date] = Frozen.of(refitted)
   }
 
-  if not slides.all(slide => agreed.has(slide)) {
-    fail NeedsSlides { slides: slides.sorted_by(((date, slide)) => (date, slide.from)) }
-  }
-
+  check_consent(slides, agreed)
   (@chairs, @basins, @days) = (chairs, basins, days)
 }
 
-fn dated_slides(date: Date, was: Day, changed: Day) -> List<DatedSlide> {
+fn dated_slides(date: Date, was: Day, changed: Day) -> List<DatedEffect> {
   require was.appointments.size == changed.appointments.size
   claim day_slides_only(date, was, changed, result)
 
-  openings.slides(was, changed).map(slide => (date, slide))
+  openings.slides(was, changed).map(slide => (date, Effect.slide(slide)))
 }
 
 // As in "Maya works 9:00-13:15 with no lunch". Other hours don't take away a lunch that has begun.

@@ -1,8 +1,8 @@
 import random
 import ./clock { parse_span }
+import ./effect { Displaced, NeedsConsent }
 import ./lunch { LunchRule }
 import ./model
-import ./replan { Displaced }
 import ./samples {
   color, color_and_cut, service_of, times_of, cut, friday, full_time_salon, jo, lunch_rule,
   lunches_on, maya, on_friday, request, salon_with, saturday, sunday, thursday, with_lunch,

@@ -3,10 +3,11 @@ import time { Date }
 import ./appointment { Appointment, StylistId }
 import ./clock { Minute, Now, Window, parse_span, parse_time, time_text }
 import ./day { Day }
+import ./effect { NeedsConsent }
 import ./floor { Floor }
 import ./lunch { LunchRule }
 import ./planner
-import ./salon { NeedsConsent, Salon }
+import ./salon { Salon }
 import ./service { Length, Service, Stage }
 import ./stylist { Stylist }
 

@@ -4,12 +4,10 @@ import ./appointment { StylistId }
 import ./clock { Span, Window, date_text, minutes_per_day, parse_span, time_text }
 import ./consent { Proposal }
 import ./desk { Desk }
+import ./effect { DatedEffect, NeedsConsent }
 import ./form { Field, Form }
 import ./lunch { LunchRule }
-import ./salon {
-  DatedSlide, NeedsConsent, NeedsSlides, Refused, Salon, does_only, no_change_needs_no_list,
-  slides_only,
-}
+import ./salon { Refused, Salon, does_only, no_change_needs_no_list, slides_only }
 import ./stylist { Stylist }
 import ./view { Screen }
 import ./widgets
@@ -26,7 +24,7 @@ pub fn room_form(chairs: Size, basins: Size) -> Form {
 }
 
 // A cut in seats that's waiting for the owner to agree to its slides.
-pub data SeatCut { chairs: Size, basins: Size, slides: List<DatedSlide> }
+pub data SeatCut { chairs: Size, basins: Size, slides: List<DatedEffect> }
 
 pub fn show_room(edit desk: Desk, edit form: Form) -> Screen? {
   claim slides_only(old desk.salon, desk.salon, [])
@@ -43,7 +41,7 @@ pub fn show_room(edit desk: Desk, edit form: Form) -> Screen? {
 
   save_room(edit desk, chairs, basins, agreed: []) catch e {
     match e {
-      NeedsSlides(needed) => return :seat_cut(SeatCut { chairs, basins, slides: needed.slides })
+      NeedsConsent(needed) => return :seat_cut(SeatCut { chairs, basins, slides: needed.effects })
       Refused(refused) => form.problem = refused.message
     }
 
@@ -58,7 +56,7 @@ pub fn show_seat_cut(edit desk: Desk, cut: SeatCut) -> Screen? {
   count = cut.slides.size.with_noun("slide", "slides")
   question = "Going to {room} takes {count}."
   is_agreed = try consent.ask(desk, "Chairs and basins", question, cut.slides.size, i => {
-    consent.effect_row(desk.salon, cut.slides[i].0, :slide(cut.slides[i].1))
+    consent.effect_row(desk.salon, cut.slides[i].0, cut.slides[i].1)
   })
 
   if not is_agreed { return :board }
@@ -66,7 +64,7 @@ pub fn show_seat_cut(edit desk: Desk, cut: SeatCut) -> Screen? {
   // Time may have passed. A new list isn't put up at once, since a second y would accept it unread.
   save_room(edit desk, cut.chairs, cut.basins, agreed: cut.slides) catch e {
     problem = match e {
-      NeedsSlides(_) => "Time has passed, and it now takes other slides. Enter lists them."
+      NeedsConsent(_) => "Time has passed, and it now takes other slides. Enter lists them."
       Refused(refused) => refused.message
     }
 
@@ -75,7 +73,7 @@ pub fn show_seat_cut(edit desk: Desk, cut: SeatCut) -> Screen? {
 }
 
 // Returns the board once it has been saved.
-fn save_room(edit desk: Desk, chairs: Size, basins: Size, agreed: [DatedSlide]) -> Screen? {
+fn save_room(edit desk: Desk, chairs: Size, basins: Size, agreed: [DatedEffect]) -> Screen? {
   var salon = copy desk.salon
   salon.set_room(chairs, basins, desk.now, agreed)
   if desk.commit(salon, "Saved.") { :board } else { none }

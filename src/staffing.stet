@@ -3,11 +3,6 @@ part of salon
 
 type Days = Map<Date, Frozen<Day>>
 
-pub type DatedEffect = (Date, Effect)
-
-// A change wasn't made, because the owner has yet to agree to these, in order of time.
-pub data NeedsConsent { effects: List<DatedEffect> }
-
 // On every day, nobody is taken out, handed over or slid except as listed, and the past is kept.
 pub spec fn does_only(was: Salon, changed: Salon, now: Now, listed: [DatedEffect]) -> Bool {
   every date, day in was.days {
@@ -178,10 +173,7 @@ fn Salon.restaff(
 
   var days = @days_with_past_lunches(id, now)
   outcomes = @replan_days(days, id, stylists, now)
-  effects = also + effects_of(outcomes)
-  if not Set.of(agreed).has_all(Set.of(effects)) {
-    fail NeedsConsent { effects: effects.sorted_by(((date, effect)) => (date, effect.minute())) }
-  }
+  check_consent(also + effects_of(outcomes), agreed)
 
   spec written = days
   for date, outcome in outcomes {
