@@ -10,7 +10,8 @@ import ./menu { Menu }
 import ./offer { Caller }
 import ./printing
 import ./rechoose
-import ./setup { Rota }
+import ./room
+import ./rota { Rota }
 import ./stylist { Entry }
 import ./view { Screen }
 import ./widgets { muted }
@@ -43,7 +44,7 @@ pub fn show(edit desk: Desk) -> Screen? {
   if ui.is_pressed(:char('s')) { return :menu(Menu {}) }
   if ui.is_pressed(:char('w')) { return :rota(Rota {}) }
   if ui.is_pressed(:char('c')) {
-    return :room(setup.room_form(desk.salon.chairs, desk.salon.basins))
+    return :room(room.room_form(desk.salon.chairs, desk.salon.basins))
   }
 
   if ui.is_pressed(:char('h')) {

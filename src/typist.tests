@@ -1,10 +1,11 @@
 // Types into the screens, with no terminal.
+import time { Date }
 import extra/term_ui as ui
 import ./appointment { Appointment }
 import ./clock { Now }
 import ./desk { Desk }
 import ./salon { Salon }
-import ./samples { on_friday, salon_with }
+import ./samples { on_friday, salon_with, times_of }
 import ./storage
 import ./view { App }
 
@@ -56,4 +57,9 @@ pub fn Typist.sees(edit self, keys: Str, text: Str) {
 // The keys that change the first stylist's lunch, from the board.
 pub fn lunch_keys(minutes: Str, earliest: Str, latest: Str) -> Text {
   "w\r{"\t".repeat(8)}{clear}{minutes}\t{clear}{earliest}\t{clear}{latest}\r"
+}
+
+pub fn Typist.saved_times(self, date: Date) -> List<Text> {
+  salon = storage.load(".", @now) else panic("nothing was saved")
+  salon.day(date).appointments.map(times_of)
 }

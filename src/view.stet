@@ -11,7 +11,8 @@ import ./hours { DatedHours }
 import ./menu { Draft, Menu }
 import ./printing
 import ./rechoose { ServiceChoice }
-import ./setup { Rota, SeatCut }
+import ./room { SeatCut }
+import ./rota { Rota }
 
 pub type Screen =
   | board
@@ -64,10 +65,10 @@ pub fn show(edit app: App, now: Now) {
     :sheets(lines) => printing.show(desk, lines)
     :room(form) => {
       board.draw(desk)
-      setup.show_room(edit desk, edit form)
+      room.show_room(edit desk, edit form)
     }
-    :seat_cut(cut) => setup.show_seat_cut(edit desk, cut)
-    :rota(rota) => setup.show_rota(edit desk, edit rota)
+    :seat_cut(cut) => room.show_seat_cut(edit desk, cut)
+    :rota(stylists) => rota.show(edit desk, edit stylists)
     :hours(dated) => hours.show(edit desk, edit dated)
     :calls(list) => calls.show(edit desk, edit list)
     :menu(services) => menu.show(edit desk, edit services)

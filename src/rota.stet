@@ -1,83 +1,16 @@
-// The screens for the salon's chairs and basins, and for its stylists and their hours.
+// The screen for who works when: each stylist's name, weekly hours and lunch.
 import extra/term_ui as ui
 import ./appointment { StylistId }
-import ./clock { Span, Window, date_text, minutes_per_day, parse_span, time_text }
+import ./clock { Span, Window, minutes_per_day, parse_span, time_text }
 import ./consent { Proposal }
 import ./desk { Desk }
-import ./effect { DatedEffect, NeedsConsent }
+import ./effect { NeedsConsent }
 import ./form { Field, Form }
 import ./lunch { LunchRule }
-import ./salon { Refused, Salon, does_only, no_change_needs_no_list, slides_only }
+import ./salon { Refused, does_only, no_change_needs_no_list }
 import ./stylist { Stylist }
 import ./view { Screen }
 import ./widgets
-
-pub fn room_form(chairs: Size, basins: Size) -> Form {
-  Form {
-    title: "Chairs and basins",
-    hint: "Filling a wait takes a second chair, since the client who is waiting keeps theirs.",
-    fields: [
-      Field { label: "Chairs", value: "{chairs}" },
-      Field { label: "Basins", value: "{basins}" },
-    ],
-  }
-}
-
-// A cut in seats that's waiting for the owner to agree to its slides.
-pub data SeatCut { chairs: Size, basins: Size, slides: List<DatedEffect> }
-
-pub fn show_room(edit desk: Desk, edit form: Form) -> Screen? {
-  claim slides_only(old desk.salon, desk.salon, [])
-
-  answer = form.show()
-  if answer is :abandoned { return :board }
-  if answer is :editing { return none }
-  (chairs, basins) = {
-    (form.fields[0].count(), form.fields[1].count())
-  } catch refused {
-    form.problem = refused.message
-    return none
-  }
-
-  save_room(edit desk, chairs, basins, agreed: []) catch e {
-    match e {
-      NeedsConsent(needed) => return :seat_cut(SeatCut { chairs, basins, slides: needed.effects })
-      Refused(refused) => form.problem = refused.message
-    }
-
-    none
-  }
-}
-
-pub fn show_seat_cut(edit desk: Desk, cut: SeatCut) -> Screen? {
-  claim slides_only(old desk.salon, desk.salon, cut.slides)
-
-  room = "{cut.chairs.with_noun("chair", "chairs")} and {cut.basins.with_noun("basin", "basins")}"
-  count = cut.slides.size.with_noun("slide", "slides")
-  question = "Going to {room} takes {count}."
-  is_agreed = try consent.ask(desk, "Chairs and basins", question, cut.slides.size, i => {
-    consent.effect_row(desk.salon, cut.slides[i].0, cut.slides[i].1)
-  })
-
-  if not is_agreed { return :board }
-
-  // Time may have passed. A new list isn't put up at once, since a second y would accept it unread.
-  save_room(edit desk, cut.chairs, cut.basins, agreed: cut.slides) catch e {
-    problem = match e {
-      NeedsConsent(_) => "Time has passed, and it now takes other slides. Enter lists them."
-      Refused(refused) => refused.message
-    }
-
-    :room(Form { ..room_form(cut.chairs, cut.basins), problem })
-  }
-}
-
-// Returns the board once it has been saved.
-fn save_room(edit desk: Desk, chairs: Size, basins: Size, agreed: [DatedEffect]) -> Screen? {
-  var salon = copy desk.salon
-  salon.set_room(chairs, basins, desk.now, agreed)
-  if desk.commit(salon, "Saved.") { :board } else { none }
-}
 
 const weekdays = ["Monday", "Tuesday", "Wednesday", "Thursday", "Friday", "Saturday", "Sunday"]
 
@@ -91,7 +24,7 @@ const newcomer = Stylist {
 // While a new stylist is being entered, `editing` has the next unused id.
 pub data Rota { row: Size = 0, editing: (StylistId, Proposal)? = none }
 
-pub fn show_rota(edit desk: Desk, edit rota: Rota) -> Screen? {
+pub fn show(edit desk: Desk, edit rota: Rota) -> Screen? {
   stylists = copy desk.salon.stylists
   if not (rota.editing is some((_, open)) and open.is_asking()) {
     widgets.title_bar(desk, "Who works when")

@@ -1,385 +1,0 @@
-import random
-import system { FakeDisk }
-import time { Date }
-import ./clock { Now, time_text }
-import ./model
-import ./samples {
-  at, color, cut, friday, full_time_salon, jo, lunch_rule, lunches_on, maya, on, on_friday, request,
-  restyle, saturday, service_of, sunday, times_of, with_lunch,
-}
-import ./service { Stage }
-import ./storage
-import ./typist { Typist, clear, down, escape, lunch_keys, right, up }
-
-with Fs, Disk, FileInfo, FileControl = FakeDisk.new()
-
-fn nested() -> Typist {
-  Typist([request("Ann", color(), maya, "9:00"), request("Bo", cut(), maya, "9:30")])
-}
-
-test "a new stylist gets a lane" {
-  var typist = nested()
-  typist.sees("wa\r", "Name can't be blank.")
-  typist.sees("maya\r", "There's already a stylist called Maya.")
-  typist.sees("{clear}Kim\t{clear}9-5\r", "Monday needs 24-hour times")
-  typist.sees("{clear}9:30-17\r", "Saved.")
-  expect times_under(typist.screen, "Mon").last_items(2) == ["9:30", "17:00"]
-  typist.sees(escape, "Kim       ·····")
-}
-
-test "a week of long hours is shown in full at 80 columns" {
-  christopher = Stylist { name: "Christopher", hours: [parse_span("10:30-18:30"); 7] }
-  var typist = Typist.open(Salon(3, 2, [christopher], []), on_friday("8:00"))
-  typist.sees("w", "Christopher")
-  expect typist.screen.count("10:30") == 7 and typist.screen.count("18:30") == 7
-}
-
-// The times that stand under one weekday's heading, from the top down.
-fn times_under(screen: Str, weekday: Str) -> List<Text> {
-  rows = screen.lines()
-  top = rows.find_where(row => row.contains("Stylist")) else panic("the table has headings")
-  first = rows[top].find_bytes(weekday) else panic("each weekday has a heading")
-  rows[top + 1..].flat_map(row => {
-    rest = row.pad_end(first).char_list()[first..].map(char => "{char}").join("")
-    rest.cut(' ').0.split('-').filter(time => time.contains(":")).map(time => "{time}")
-  })
-}
-
-test "whatever the names and the hours, each start and end is under its day" (seed: u64) {
-  var rng = random.new(seed), stylists = List<Stylist>()
-  for _ in 0..1 + rng.below(8) {
-    var stylist = Stylist { name: "N".repeat(1 + rng.below(40)), hours: [none; 7] }
-    for edit shift in stylist.hours {
-      start = rng.below(24 * 60)
-      if rng.below(7) > 0 {
-        shift = Span { start, end: start + 1 + rng.below(24 * 60 - start) }
-      }
-    }
-
-    stylists.push(stylist)
-  }
-
-  var typist = Typist.open(Salon(3, 2, stylists, []), on_friday("8:00"))
-  typist.session.resize((each(80, 81 + rng.below(80)), 24))
-  typist.press("w")
-  for day, weekday in weekdays {
-    shifts = stylists.filter_map(stylist => stylist.hours[day])
-    expect times_under(typist.screen, weekday[..3])
-      == shifts.flat_map(shift => [time_text(shift.start), time_text(shift.end)])
-  }
-}
-
-test "hours can't be taken from under a booking, until it's over" {
-  var typist = nested()
-  typist.sees("w\r\t\t\t\t\t{clear}\r", "Ann is booked for 9:00-10:30 on Friday 8 January 2027.")
-  typist.now = on_friday("10:30")
-  typist.sees("\r", "Saved.")
-  typist.sees(escape, "Ann: Color with Maya")
-}
-
-test "a chair or a basin can't go while it's needed" {
-  var typist = nested()
-  typist.sees("c{clear}-1\r", "Chairs can't be -1.")
-  typist.sees("{clear}1\r", "Friday 8 January 2027: No chair is free at 9:30.")
-  typist.sees("{clear}2\t{clear}0\r", "Friday 8 January 2027: No basin is free at 10:00.")
-  typist.now = on_friday("10:10")
-  typist.sees("\r", "0 basins")
-}
-
-test "a client is reseated when their chair goes, unless they're sitting in it" {
-  var typist = nested()
-  typist.sees("xy", "chair 2")
-  typist.now = on_friday("9:31")
-  typist.sees("c{clear}1\r", "Somebody is in chair 2 now.")
-  typist.now = on_friday("9:30")
-  typist.sees("\r", "chair 1")
-}
-
-test "callers can still be booked if the clock is set back to before a chair went" {
-  var typist = nested()
-  typist.now = on_friday("10:00")
-  typist.sees("c{clear}1\r", "Saved.")
-  typist.now = on_friday("9:29")
-  typist.sees(right, "The clock went back.")
-  typist.sees("bCy\r\r", "Booked Cy with Maya, 10:30-11:00.")
-  typist.now = on_friday("10:05")
-  typist.sees(right, "today 10:05")
-  expect not typist.screen.contains("The clock went back.")
-}
-
-test "putting back a chair that went while the clock was ahead lets the book follow the clock" {
-  var typist = nested()
-  typist.now = on(saturday, "8:00")
-  typist.sees("c{clear}1\r", "Saved.")
-  typist.now = on_friday("8:00")
-  typist.sees(right, "The clock went back.")
-  typist.sees("c{clear}2\rt", "Friday 8 January 2027  today 8:00")
-}
-
-const one_basin = "c\t{clear}1\r"
-const early_rinse = "9:00 9:30 10:00 10:10 10:30"
-const late_rinse = "9:00 9:30 10:10 10:20 10:40"
-
-// Three chairs and two basins. On each of these days, Ann and Bo both have a rinse at 10:00.
-fn two_colors(dates: [Date], mayas_hours: Str = "9-18", jos_hours: Str = "9-18") -> Salon {
-  stylists = [("Maya", mayas_hours), ("Jo", jos_hours), ("Lee", "9-18")].map(((name, hours)) => {
-    Stylist { name, hours: [parse_span(hours); 7] }
-  })
-
-  var salon = Salon(3, 2, stylists, [color()])
-  for date in dates {
-    salon.book(date, request("Ann", color(), maya, "9:00"), on_friday("8:00"))
-    salon.book(date, request("Bo", color(), jo, "9:00"), on_friday("8:00"))
-  }
-
-  salon
-}
-
-fn Typist.saved_times(self, date: Date) -> List<Text> {
-  salon = storage.load(".", @now) else panic("nothing was saved")
-  salon.day(date).appointments.map(times_of)
-}
-
-test "a cut that slides a rinse lists it, and is saved only at y" {
-  salon = two_colors([saturday])
-  var typist = Typist.open(salon, on_friday("8:00"))
-  typist.sees(one_basin, "Going to 3 chairs and 1 basin takes 1 slide.")
-  typist.sees("", "Saturday 9 January 2027: Ann's Rinse from 10:00 to 10:10, with Maya")
-  typist.sees("\r" + each("n", escape), "2 basins")
-  expect typist.is_unchanged(salon)
-  typist.sees(one_basin + "y", "1 basin\n")
-  expect typist.saved_times(saturday) == [late_rinse, early_rinse]
-
-  // Having the basin back slides nothing.
-  typist.sees("c\t{clear}2\r", "Saved.")
-  expect typist.saved_times(saturday) == [late_rinse, early_rinse]
-}
-
-test "a cut doesn't slide a rinse past the end of a shift" {
-  var typist = Typist.open(two_colors([saturday], jos_hours: "9-10:30"), on_friday("8:00"))
-  typist.sees(one_basin, "Ann's Rinse from 10:00 to 10:10")
-  typist = Typist.open(two_colors([saturday], mayas_hours: "9-10:30"), on_friday("8:00"))
-  typist.sees(one_basin, "Bo's Rinse from 10:00 to 10:10")
-  typist = Typist.open(two_colors([saturday], "9-10:30", "9-10:30"), on_friday("8:00"))
-  typist.sees(one_basin, "Saturday 9 January 2027: No basin is free at 10:00.")
-}
-
-test "a day that can't fit is named, and no other day changes" {
-  var salon = two_colors([saturday, sunday])
-  salon.book(sunday, request("Cy", color(), 2, "9:00"), on_friday("8:00"))
-  var typist = Typist.open(salon, on_friday("8:00"))
-  typist.sees(one_basin, "Sunday 10 January 2027: No basin is free at 10:00.")
-  expect typist.is_unchanged(salon)
-}
-
-test "a day that's too tangled to search is named" {
-  // Thirteen rinses have twelve minutes at one basin, and could take their turns in any order.
-  tint = service_of("Tint", [
-    Stage.work("Apply", 5, :lounge),
-    Stage.wait("Develop", 5, 60, :lounge),
-    Stage.work("Rinse", 1, :basin),
-  ])
-
-  stylists = List.filled_by(13, id => Stylist { name: "S{id}", hours: [parse_span("9-9:22"); 7] })
-  var salon = Salon(3, 2, stylists, [])
-  for id in 0..13 {
-    salon.book(saturday, request("Ann", tint, id, "9:00"), on_friday("8:00"))
-  }
-
-  var typist = Typist.open(salon, on_friday("8:00"))
-  typist.sees(one_basin, "Saturday 9 January 2027: Too many rinses would have")
-  expect typist.is_unchanged(salon)
-}
-
-test "a cut is refused if both clients reach their basins while it asks" {
-  salon = two_colors([friday])
-  var typist = Typist.open(salon, on_friday("9:59"))
-  typist.sees(one_basin, "takes 1 slide.")
-  typist.now = on_friday("10:01")
-  typist.sees("y", "Friday 8 January 2027: No basin is free at 10:01.")
-  expect typist.is_unchanged(salon)
-}
-
-test "y doesn't save other slides than it listed, even if it's pressed twice" {
-  var salon = two_colors([])
-  salon.book(friday, request("Ann", color(), maya, "9:00"), on_friday("8:00"))
-  salon.book(friday, request("Bo", color(), jo, "9:05"), on_friday("8:00"))
-  var typist = Typist.open(salon, on_friday("9:59"))
-  typist.sees(one_basin, "Ann's Rinse from 10:00 to 10:15")
-  typist.now = on_friday("10:01")
-  typist.sees("yy", "Time has passed")
-  expect typist.is_unchanged(salon)
-  typist.sees("{clear}3\r", "Bo's Rinse from 10:05 to 10:10")
-  typist.sees("y", "Saved.")
-  expect typist.saved_times(friday) == [early_rinse, "9:05 9:35 10:10 10:20 10:40"]
-}
-
-test "at y, a day that has ended while it asked keeps its times" {
-  var typist = Typist.open(two_colors([friday, saturday]), on_friday("9:59"))
-  typist.sees(one_basin, "takes 2 slides.")
-  typist.now = on(saturday, "0:01")
-  typist.sees("y", "Saturday 9 January 2027  today 0:01")
-  expect typist.saved_times(friday) == [early_rinse, early_rinse]
-  expect typist.saved_times(saturday) == [late_rinse, early_rinse]
-}
-
-test "a long list of slides can be read to its end, in order of time" {
-  dates = friday.through(Date { year: 2027, month: 3, day: 8 }).list()
-  var typist = Typist.open(two_colors(dates.reversed()), on_friday("8:00"))
-  typist.sees(one_basin, "takes 60 slides.")
-  for date in dates {
-    typist.sees("", "{date_text(date)}: Ann's Rinse from 10:00 to 10:10, with Maya")
-    typist.press(down)
-  }
-}
-
-test "however long it asks, a cut slides only what was on the screen" (seed: u64) {
-  var rng = random.new(seed), salon = two_colors([])
-  for n in 0..6 {
-    start = "9:{rng.below(6).zero_pad(2)}"
-    wanted = request("Client {n}", model.random_color(edit rng), rng.below(3), start)
-    salon.book(friday, wanted, on_friday("8:00")) catch _ {}
-  }
-
-  var typist = Typist.open(salon, Now { date: friday, minute: at("9:00") + rng.below(6) })
-  typist.press(one_basin)
-  shown = copy typist.screen
-  typist.now.minute += rng.below(8)
-  typist.press("yy")
-  day = typist.app.desk.salon.day(friday)
-  for i, was in salon.day(friday).appointments {
-    (from, to) = (time_text(was.times[2]), time_text(day.appointments[i].times[2]))
-    expect from == to or shown.contains("{was.client}'s Rinse from {from} to {to}")
-  }
-}
-
-test "a cut that can't be saved isn't made, and can be tried again" {
-  salon = two_colors([saturday])
-  var typist = Typist.open(salon, on_friday("8:00"))
-  room = replace(edit Fs.free_bytes, 0)
-  typist.sees(one_basin + "y", "Not saved")
-  expect typist.is_unchanged(salon)
-  Fs.free_bytes = room
-  typist.sees("y", "Saved.")
-}
-
-test "a lunch is entered with the stylist, and stays in their form" {
-  var typist = Typist.open(full_time_salon(), on_friday("8:00"))
-  typist.sees(lunch_keys("30", "12", "13"), "Saved.")
-  typist.sees("\r\r", "Maya's lunch is 30 min, starting from 12:00 to 13:00.")
-  typist.now = on_friday("12:01")
-  typist.sees(escape + lunch_keys("30", "14", "15"), "Saved.")
-  expect [friday, saturday].map(date => lunches_on(typist.app.desk.salon, date))
-    == ["12:00-12:30", "14:00-14:30"]
-  expect storage.load(".", typist.now) == typist.app.desk.salon
-}
-
-// The message that starts with "Saved.", however it's wrapped.
-fn Typist.saved_message(self) -> Text {
-  rest = @screen.cut_text("Saved.").1 else panic("it was saved")
-  ("Saved." + rest.cut_text("a add a stylist").0).words().list().join(" ")
-}
-
-test "a lunch that's never due is saved, and every day is named in full" {
-  stylists =
-    List.filled_by(each(3, 20), id => Stylist { name: "S{id}", hours: [parse_span("9-18"); 7] })
-  var typist = Typist.open(Salon(3, 2, stylists, []), on_friday("8:00"))
-  typist.press(lunch_keys("30", "1", "2"))
-  days = "Monday, Tuesday, Wednesday, Thursday, Friday, Saturday and Sunday"
-  expect typist.saved_message()
-    == "Saved. S0 has no lunch on {days}, as those hours don't cover 1:00-2:30."
-}
-
-test "a short day is named as having no lunch, but a day off isn't" {
-  var typist = Typist.open(with_lunch(full_time_salon(), maya), on_friday("8:00"))
-  short_week = "\r{"\t".repeat(6)}{clear}9-13\t{clear}\r"
-  typist.press("w{short_week}")
-  expect typist.saved_message()
-    == "Saved. Maya has no lunch on Saturday, as those hours don't cover 12:00-13:30."
-  typist.press("{down}{short_week}")
-  expect typist.saved_message() == "Saved."
-}
-
-// Each end is within a minute of where the usual lunch needs it, or well clear.
-fn hours_near_lunch(edit rng: random.Rng) -> Text {
-  (starts, ends) = (["9", "11:59", "12", "12:01"], ["13:29", "13:30", "13:31", "18"])
-  "{starts[rng.below(4)]}-{ends[rng.below(4)]}"
-}
-
-fn Typist.works_through_lunch(self, date: Date) -> Bool {
-  salon = @app.desk.salon
-  salon.stylists[maya].lunch is not none
-    and salon.lanes(date).has(maya)
-    and salon.day(date).lunch_of(maya) is none
-}
-
-test "whatever the hours, the owner is told of just the days that lack a lunch" (seed: u64) {
-  set_time_limit(120s)
-  var rng = random.new(seed), keys = "w\r"
-  for _ in weekdays {
-    keys.add("\t{clear}{if rng.below(5) > 0 { hours_near_lunch(edit rng) } else { "" }}")
-  }
-
-  var typist = Typist.open(full_time_salon(), on_friday("8:00"))
-  typist.press(keys + each("\r", "\t30\t12\t13\r"))
-  for date in saturday.through(saturday.with_day(15)) {
-    is_named = typist.saved_message().contains(weekdays[date.weekday() - 1])
-    expect is_named == typist.works_through_lunch(date)
-  }
-
-  // Once in the message, and once on the board.
-  typist.sees("{escape}]h{up}{hours_near_lunch(edit rng)}\r", "Saved. Maya works")
-  expect typist.screen.count("with no lunch")
-    == if typist.works_through_lunch(saturday) { 2 } else { 0 }
-}
-
-test "a mistake in a lunch is explained" {
-  (minutes, earliest, latest, message) = each(
-    ("", "12", "13", "Lunch minutes needs a whole number."),
-    ("0", "12", "13", "Lunch minutes has to be from 1 to 1440."),
-    ("30", "noon", "13", "Earliest start needs a 24-hour time"),
-    ("30", "12", "", "Latest start needs a 24-hour time"),
-    ("30", "12", "11:59", "Latest start can't be before 12:00."),
-    ("30", "12", "23:31", "Lunch has to end by midnight."),
-  )
-  var typist = Typist([])
-  typist.sees(lunch_keys(minutes, earliest, latest), message)
-}
-
-test "a lunch that slides a rinse lists it and asks, and so does taking that lunch away" {
-  salon = full_time_salon([request("Ann", color(), maya, "11:30")])
-  var typist = Typist.open(salon, on_friday("8:00"))
-  typist.sees(lunch_keys("50", "12", "12"), "Saturday 9 January 2027: There's no room for Maya's")
-  typist.sees(escape + escape + lunch_keys("40", "12", "12"), "for Maya takes 1 slide. Save it?")
-  typist.sees("", "Saturday 9 January 2027: Ann's Rinse from 12:30 to 12:40, with Maya")
-  typist.sees("\r" + each("n", escape), "Who works when")
-  expect typist.is_unchanged(salon)
-
-  typist.sees(escape + lunch_keys("40", "12", "12") + "y", "Saved.")
-  expect typist.saved_times(saturday) == ["11:30 12:00 12:40 12:50 13:10"]
-  typist.sees(escape + lunch_keys("", "", ""), "Ann's Rinse from 12:40 to 12:30")
-  typist.sees("y", "Saved.")
-  expect typist.saved_times(saturday) == ["11:30 12:00 12:30 12:40 13:00"]
-}
-
-test "a new lunch that can't begin at its earliest is listed" {
-  salon = full_time_salon([request("Ann", restyle(), maya, "12:00")])
-  var typist = Typist.open(salon, on_friday("8:00"))
-  typist.sees(lunch_keys("30", "12", "13"), "9 January 2027: Maya's Lunch from 12:00 to 13:00\n")
-}
-
-test "y doesn't save a lunch that has come to need other slides" {
-  salon = full_time_salon([request("Ann", color(), maya, "11:30")], friday)
-  var typist = Typist.open(salon, on_friday("12:00"))
-  typist.sees(lunch_keys("40", "12", "12:05"), "Ann's Rinse from 12:30 to 12:40")
-  typist.now = on_friday("12:01")
-  typist.sees("yy", "Time has passed")
-  expect typist.is_unchanged(salon)
-  typist.sees("\r", "Ann's Rinse from 12:30 to 12:41")
-}
-
-test "a cut in basins lists the lunch that it slides" {
-  salon = with_lunch(two_colors([saturday]), maya, lunch_rule(30, "10:30", "11:00"))
-  var typist = Typist.open(salon, on_friday("8:00"))
-  typist.sees(one_basin, "Saturday 9 January 2027: Maya's Lunch from 10:30 to 10:40")
-}
