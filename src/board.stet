@@ -43,10 +43,7 @@ pub fn show(edit desk: Desk) -> Screen? {
   if ui.is_pressed(:char('l')) { return :calls(CallList {}) }
   if ui.is_pressed(:char('s')) { return :menu(Menu {}) }
   if ui.is_pressed(:char('w')) { return :rota(Rota {}) }
-  if ui.is_pressed(:char('c')) {
-    return :room(room.room_form(desk.salon.chairs, desk.salon.basins))
-  }
-
+  if ui.is_pressed(:char('c')) { return room.open(desk) }
   if ui.is_pressed(:char('h')) {
     if not desk.salon.stylists.is_empty() { return :hours(DatedHours(desk)) }
     desk.notice = :problem("There are no stylists yet.")

@@ -1,28 +1,77 @@
 // Lists what a change would do to the bookings, and asks whether to save it.
-import time { Date }
 import extra/term_ui as ui
 import ./clock { date_text, time_text }
 import ./desk { Desk }
-import ./effect { DatedEffect, Displaced, Effect }
+import ./effect { DatedEffect, Displaced, Effect, NeedsConsent }
 import ./form { Answer, Form }
-import ./salon { Salon }
+import ./salon { Refused, Salon }
 import ./stylist { shift_text }
 import ./widgets
 
-// Fills the screen with the question and its list. Returns the answer once there is one.
-pub fn ask(desk: Desk, title: Str, question: Str, count: Size, row: fn(Size)) -> Bool? {
-  widgets.title_bar(desk, title)
-  widgets.paragraph("{question} Save it?\n")
-  ui.scroll_list("effects", count, i => row(i))
+// A form for a change of seats, lunch or hours. While anything is `listed`, the question takes its
+// place.
+pub data Proposal {
+  form: Form,
+  // What the owner is told that it takes, if the list has gone out of date.
+  effects_noun: Text = "changes",
+  // How the question begins, as in "This change for Maya".
+  subject: Text = "",
+  listed: List<DatedEffect> = [],
+}
+
+pub fn Proposal.is_asking(self) -> Bool { not @listed.is_empty() }
+
+// A yes submits the form again, now with what's listed agreed to.
+pub fn Proposal.show(edit self, desk: Desk, heading: fn()) -> Answer {
+  claim @listed == old @listed
+
+  if @is_asking() { @ask(desk) } else { @form.show_under(heading) }
+}
+
+// Makes the change with what has been agreed to, and returns whether that worked. If it didn't, the
+// owner next sees the question, or the form with a problem.
+pub fn Proposal.attempt(
+  edit self,
+  subject: Str,
+  change: fn([DatedEffect]) fails Refused | NeedsConsent,
+) -> Bool {
+  change(@listed) catch e {
+    match e {
+      NeedsConsent(needed) => @list(subject, needed.effects)
+      Refused(refused) => @refuse(refused.message)
+    }
+
+    return false
+  }
+
+  true
+}
+
+pub fn Proposal.refuse(edit self, problem: Str) { (@form.problem, @listed) = (problem, []) }
+
+// A new list isn't put up straight after a yes, since a second y would accept it unread.
+fn Proposal.list(edit self, subject: Str, effects: [DatedEffect]) {
+  if @is_asking() {
+    return @refuse("Time has passed, and it now takes other {@effects_noun}. Enter lists them.")
+  }
+
+  (@subject, @listed) = (subject, effects)
+}
+
+// Fills the screen with the question and its list.
+fn Proposal.ask(self, desk: Desk) -> Answer {
+  widgets.title_bar(desk, @form.title)
+  widgets.paragraph("{@subject} takes {totals_text(@listed)}. Save it?\n")
+  ui.scroll_list("effects", @listed.size, i => {
+    (date, effect) = @listed[i]
+    widgets.paragraph("{date_text(date)}: {effect_text(desk.salon, effect)}")
+  })
+
   widgets.notice_line(desk)
   widgets.key_line("↑↓ scroll, y yes, n no")
 
-  if ui.is_pressed(:char('n')) or ui.is_pressed(:escape) { return false }
-  if ui.is_pressed(:char('y')) { true } else { none }
-}
-
-pub fn effect_row(salon: Salon, date: Date, effect: Effect) {
-  widgets.paragraph("{date_text(date)}: {effect_text(salon, effect)}")
+  if ui.is_pressed(:char('n')) or ui.is_pressed(:escape) { return :abandoned }
+  if ui.is_pressed(:char('y')) { :submitted } else { :editing }
 }
 
 fn effect_text(salon: Salon, effect: Effect) -> Text {
@@ -59,34 +108,3 @@ fn totals_text(listed: [DatedEffect]) -> Text {
     .map(((count, one, many)) => count.with_noun(one, many))
   widgets.list_text(totals)
 }
-
-// A form for a stylist's lunch or hours. While anything is `listed`, the question takes its place,
-// and `name` is the stylist's.
-pub data Proposal { form: Form, name: Text = "", listed: List<DatedEffect> = [] }
-
-pub fn Proposal.is_asking(self) -> Bool { not @listed.is_empty() }
-
-// A yes submits the form again, now with what's listed agreed to.
-pub fn Proposal.show(edit self, desk: Desk, heading: fn()) -> Answer {
-  claim @listed == old @listed
-
-  if not @is_asking() { return @form.show_under(heading) }
-  question = "This change for {@name} takes {totals_text(@listed)}."
-  answer = ask(desk, @form.title, question, @listed.size, i => {
-    effect_row(desk.salon, @listed[i].0, @listed[i].1)
-  })
-
-  is_agreed = answer else return :editing
-  if is_agreed { :submitted } else { :abandoned }
-}
-
-// A new list isn't put up straight after a yes, since a second y would accept it unread.
-pub fn Proposal.list(edit self, name: Str, effects: [DatedEffect]) {
-  if @is_asking() {
-    return @refuse("Time has passed, and it now takes other changes. Enter lists them.")
-  }
-
-  (@name, @listed) = (name, effects)
-}
-
-pub fn Proposal.refuse(edit self, problem: Str) { (@form.problem, @listed) = (problem, []) }

@@ -6,7 +6,6 @@ import ./board
 import ./clock { date_text, parse_span }
 import ./consent { Proposal }
 import ./desk { Desk }
-import ./effect { NeedsConsent }
 import ./form { Field, Form }
 import ./salon { Refused, does_only, keeps_clients, no_change_needs_no_list }
 import ./stylist { Entry, Hours, shift_text }
@@ -70,16 +69,11 @@ fn save(edit desk: Desk, id: StylistId, edit proposal: Proposal) -> Bool {
   }
 
   var salon = copy desk.salon
-  name = desk.salon.stylists[id].name
-  salon.set_dates(id, desk.date, last, entry, desk.now, agreed: proposal.listed) catch e {
-    match e {
-      NeedsConsent(needed) => proposal.list(name, needed.effects)
-      Refused(refused) => proposal.refuse(refused.message)
-    }
+  is_made = proposal.attempt("This change for {desk.salon.stylists[id].name}", agreed => {
+    salon.set_dates(id, desk.date, last, entry, desk.now, agreed)
+  })
 
-    return false
-  }
-
+  if not is_made { return false }
   message = "Saved. {salon.entry_text(id, last)} {dates_text(desk.date, last)}."
   desk.commit(salon, message, agreed: proposal.listed)
 }

@@ -150,6 +150,17 @@ test "y doesn't save other slides than it listed, even if it's pressed twice" {
   expect typist.saved_times(friday) == [early_rinse, "9:05 9:35 10:10 10:20 10:40"]
 }
 
+test "a cut that's refused at y goes back to its form, with the numbers that it asked about" {
+  var salon = two_colors([])
+  salon.book(friday, request("Ann", color(), maya, "9:00"), on_friday("8:00"))
+  salon.book(friday, request("Bo", color(), jo, "9:05"), on_friday("8:00"))
+  var typist = Typist.open(salon, on_friday("9:59"))
+  typist.sees("c\t{clear}+01\r", "Going to 3 chairs and 1 basin")
+  typist.now = on_friday("10:01")
+  typist.sees("y", "Time has passed, and it now takes other slides.")
+  typist.sees("", "Basins            1 ")
+}
+
 test "at y, a day that has ended while it asked keeps its times" {
   var typist = Typist.open(two_colors([friday, saturday]), on_friday("9:59"))
   typist.sees(one_basin, "takes 2 slides.")

@@ -4,7 +4,6 @@ import ./appointment { StylistId }
 import ./clock { Span, Window, minutes_per_day, parse_span, time_text }
 import ./consent { Proposal }
 import ./desk { Desk }
-import ./effect { NeedsConsent }
 import ./form { Field, Form }
 import ./lunch { LunchRule }
 import ./salon { Refused, does_only, no_change_needs_no_list }
@@ -63,16 +62,11 @@ fn edit_stylist(edit desk: Desk, id: StylistId, edit proposal: Proposal) -> Bool
   }
 
   var salon = copy desk.salon
-  salon.set_stylist(id, stylist, desk.now, agreed: proposal.listed) catch e {
-    match e {
-      NeedsConsent(needed) => proposal.list(stylist.name, needed.effects)
-      Refused(refused) => proposal.refuse(refused.message)
-    }
+  is_made = proposal.attempt("This change for {stylist.name}", agreed => {
+    salon.set_stylist(id, stylist, desk.now, agreed)
+  })
 
-    return false
-  }
-
-  desk.commit(salon, saved_text(stylist))
+  is_made and desk.commit(salon, saved_text(stylist))
 }
 
 // Names each weekday whose hours leave out the stylist's lunch.

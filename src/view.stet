@@ -5,13 +5,13 @@ import ./booking { Intake, Listing }
 import ./calls { CallList }
 import ./changes { Handover }
 import ./clock { Now }
+import ./consent { Proposal }
 import ./desk { Desk }
-import ./form { Form }
 import ./hours { DatedHours }
 import ./menu { Draft, Menu }
 import ./printing
 import ./rechoose { ServiceChoice }
-import ./room { SeatCut }
+import ./room
 import ./rota { Rota }
 
 pub type Screen =
@@ -22,8 +22,7 @@ pub type Screen =
   | rechoose(ServiceChoice)
   | cancel(Size)
   | sheets(List<Text>)
-  | room(Form)
-  | seat_cut(SeatCut)
+  | room(Proposal)
   | rota(Rota)
   | hours(DatedHours)
   | calls(CallList)
@@ -63,11 +62,7 @@ pub fn show(edit app: App, now: Now) {
       changes.show_cancel(edit desk, index)
     }
     :sheets(lines) => printing.show(desk, lines)
-    :room(form) => {
-      board.draw(desk)
-      room.show_room(edit desk, edit form)
-    }
-    :seat_cut(cut) => room.show_seat_cut(edit desk, cut)
+    :room(proposal) => room.show(edit desk, edit proposal)
     :rota(stylists) => rota.show(edit desk, edit stylists)
     :hours(dated) => hours.show(edit desk, edit dated)
     :calls(list) => calls.show(edit desk, edit list)
