@@ -156,6 +156,11 @@ test "a rinse that's several stages away is kept too" {
   typist.is_refused("That would miss the Rinse, due 10:20 to 10:25.")
 }
 
+test "with no rinse to come, a refusal names the work that ends her wait" {
+  var typist = changing(set(), restyle(), "9:40")
+  typist.is_refused("That would miss the Comb-out, due 10:00 to 10:15.")
+}
+
 test "she keeps the overlap of each wait before her rinse" {
   chosen = roots_and_ends(second_wait: Stage.wait("Develop", 12, 20))
   var typist = changing(roots_and_ends(), chosen, "9:40")

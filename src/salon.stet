@@ -493,8 +493,8 @@ pub fn Salon.explain_misfit(self, misfit: Misfit, booked: Appointment) -> Text {
   match misfit {
     :is_over => "{booked.client}'s appointment is over."
     :rewrites_past => "That would change what has already happened."
-    :misses_rinse(rinse) => {
-      "That would miss the {booked.service.stages[rinse].name}, due {booked.due_text(rinse)}."
+    :misses_rinse(work) | :misses_window(work) => {
+      "That would miss the {booked.service.stages[work].name}, due {booked.due_text(work)}."
     }
     :passes_midnight => @explain(:off_shift, [booked])
   }

@@ -54,13 +54,13 @@ pub fn Service.washes_at(self, index: Size) -> Bool {
   @stages.get(index) is some(stage) and not stage.is_wait and stage.place is :basin
 }
 
-// The next work at a basin after a wait. If there's none, it's the work that ends the wait.
-pub fn Service.rinse_after(self, wait: Size) -> Size {
+// The next work at a basin after a wait, if there is any.
+pub fn Service.rinse_after(self, wait: Size) -> Size? {
   for i in wait + 1..@stages.size {
     if @washes_at(i) { return i }
   }
 
-  wait + 1
+  none
 }
 
 // Cuts the lengths of the stage at `index` down to those that `other` allows too. It's none if

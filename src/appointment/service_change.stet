@@ -2,7 +2,14 @@
 part of appointment
 
 // Why an appointment can't take another service, however empty the day is.
-pub type Misfit = is_over | rewrites_past | misses_rinse(rinse: Size) | passes_midnight
+pub type Misfit =
+  | is_over
+  | rewrites_past
+  // Color is on, and the rinse at this position would be dropped, or leave its window.
+  | misses_rinse(rinse: Size)
+  // She has no rinse to come, but is in a wait, and the work that ends it would leave its window.
+  | misses_window(work: Size)
+  | passes_midnight
 
 // The same visit with another service. What has begun keeps its times and its seats, and the rest
 // comes as early as it can. It has no seats yet for after the client next gets up.
@@ -10,7 +17,7 @@ pub fn Appointment.with_service(self, chosen: Frozen<Service>, now: Minute) -> A
   claim if succeeds { now < @end() and has_new_service(self, result, chosen, now) }
 
   if @end() <= now { fail Misfit.is_over }
-  service = @keeping_window(chosen, now)
+  service = @adapted(chosen, now)
   if not @can_go_on_as(service, now) { fail Misfit.rewrites_past }
   Appointment { ..self, service, times: @times_as(service, now), seats: @seats_as(service, now) }
 }
@@ -51,37 +58,44 @@ fn Appointment.seats_as(self, service: Service, now: Minute) -> List<Seat?> {
   seats
 }
 
-// Color that's already on has to be rinsed within its own window, whatever the service becomes.
-fn Appointment.keeping_window(self, chosen: Frozen<Service>, now: Minute) -> Frozen<Service> {
+// The chosen service as she can still have it. Color that's on keeps its rinse, and the stages up
+// to that are held to the lengths that both services allow. Otherwise only a wait that she's in is.
+fn Appointment.adapted(self, chosen: Frozen<Service>, now: Minute) -> Frozen<Service> {
   claim if succeeds { takes_stages(self, result, chosen, now) }
   claim if succeeds { keeps_rinse(self, result, now) }
 
-  (wait, rinse) = @color_on(now) else return chosen
-  if @service.washes_at(rinse) and not chosen.washes_at(rinse) { fail Misfit.misses_rinse(rinse) }
+  if @color_on(now) is some((wait, rinse)) {
+    if not chosen.washes_at(rinse) { fail Misfit.misses_rinse(rinse) }
+    return @holding(chosen, wait, rinse) else fail Misfit.misses_rinse(rinse)
+  }
+
+  wait = @current_wait(now) else return chosen
+  @holding(chosen, wait, wait + 1) else fail Misfit.misses_window(wait + 1)
+}
+
+// Narrows the chosen service's stages from `first` up to `end` to the lengths that hers allow too.
+fn Appointment.holding(self, chosen: Frozen<Service>, first: Size, end: Size) -> Frozen<Service>? {
+  require first < end <= @step_count()
+  claim if result is some(service) {
+    end <= chosen.stages.size and is_narrowed(@service, service, chosen, first, end)
+  }
 
   var service = chosen
-  for i in wait..rinse {
-    invariant service.name == chosen.name and service.stages.size == chosen.stages.size
-    invariant i == wait or i <= chosen.stages.size
-    invariant every k, stage in service.stages {
-      if wait <= k < i {
-        takes_stage(self, k, stage, chosen.stages[k], now)
-      } else {
-        stage == chosen.stages[k]
-      }
-    }
+  for i in first..end {
+    invariant i == first or i <= chosen.stages.size
+    invariant is_narrowed(@service, service, chosen, first, i)
 
-    narrowed = service.narrowed(i, @service.stages[i]) else fail Misfit.misses_rinse(rinse)
-    service = Frozen.of(narrowed)
+    service = Frozen.of(try service.narrowed(i, @service.stages[i]))
   }
 
   service
 }
 
-// The first wait that she has reached and whose rinse hasn't begun, and that rinse.
+// The first wait that she has reached and whose rinse is still to come, and that rinse.
 fn Appointment.color_on(self, now: Minute) -> (Size, Size)? {
-  claim every i: Size {
-    is_held(self, i, now) == (result is some((first, last)) and first <= i < last)
+  claim if result is some((wait, rinse)) {
+    awaits_rinse(self, wait, rinse, now)
+      and every i: Size { is_held(self, i, now) == (wait <= i < rinse) }
   }
 
   claim every wait: Size, rinse: Size {
@@ -89,18 +103,23 @@ fn Appointment.color_on(self, now: Minute) -> (Size, Size)? {
   }
 
   for wait, stage in @service.stages {
-    invariant every i in 0..wait { not is_waiting(self, i, now) }
     invariant every i in 0..wait {
       every rinse: Size { not awaits_rinse(self, i, rinse, now) }
     }
 
     if not stage.is_wait or now < @times[wait] { continue }
-    rinse = @service.rinse_after(wait)
-    if now <= @times[rinse] {
-      prove awaits_rinse(self, wait, rinse, now)
-        or (rinse == wait + 1 and every i: Size { i < wait or not is_basin_work(@service, i) })
-      return (wait, rinse)
-    }
+    if @service.rinse_after(wait) is some(rinse) and now <= @times[rinse] { return (wait, rinse) }
+  }
+
+  none
+}
+
+// The wait that she's in, which includes one that ends this very minute.
+fn Appointment.current_wait(self, now: Minute) -> Size? {
+  claim every i: Size { is_waiting(self, i, now) == (result == i) }
+
+  for i, stage in @service.stages {
+    if stage.is_wait and @times[i] <= now <= @times[i + 1] { return i }
   }
 
   none

@@ -76,7 +76,7 @@ test "a wait at a basin isn't a rinse" {
 test "with no basin to come, only the wait that she's in keeps its window" {
   bea = request("Bea", set(), 0, "9:00")
   expect bea.with_service(developing(40, 60), at("9:40")).service == developing(40, 45)
-  expect bea.with_service(restyle(), at("9:40")) fails Misfit.misses_rinse(2)
+  expect bea.with_service(restyle(), at("9:40")) fails Misfit.misses_window(2)
 }
 
 test "a rinse that follows other work is due by the wait before that" {

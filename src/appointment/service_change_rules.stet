@@ -29,7 +29,11 @@ spec fn takes_stages(was: Appointment, service: Service, chosen: Service, now: M
 
 spec fn takes_stage(was: Appointment, i: Int, stage: Stage, chosen: Stage, now: Minute) -> Bool {
   if not is_held(was, i, now) { return stage == chosen }
-  had = was.service.stages[i]
+  is_overlap(stage, was.service.stages[i], chosen)
+}
+
+// It's the chosen stage, with just the lengths that the one she had allows too.
+spec fn is_overlap(stage: Stage, had: Stage, chosen: Stage) -> Bool {
   stage.is_wait == had.is_wait
     and chosen.is_wait == had.is_wait
     and stage.name == chosen.name
