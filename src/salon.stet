@@ -1,6 +1,6 @@
 // The salon's whole book: its room, stylists, menu, days and clients to call. It's the one value
 // that's saved.
-part staffing, proofs/salon
+part salon/room, salon/service_change, salon/staffing, proofs/salon
 
 import json { Json }
 import time { Date }
@@ -297,80 +297,6 @@ pub fn Salon.lifted(self, date: Date, index: Size, now: Now) -> Salon {
   rest
 }
 
-// The appointment at `index` wasn't over, and now comes last, with the chosen service. The others
-// are all still there.
-spec fn changes_service(was: Day, changed: Day, index: Size, chosen: Service, now: Minute) -> Bool {
-  count = was.appointments.size
-  index < count
-    and changed.appointments.size == count
-    and now < was.appointments[index].end()
-    and has_new_service(was.appointments[index], changed.appointments[count - 1], chosen, now)
-    and every i, promised in was.appointments {
-      i == index
-        or keeps_promise(promised, changed.appointments[if i < index { i } else { i - 1 }], now)
-    }
-}
-
-// The day as it would be if this appointment had another service. It then comes last in the day.
-pub fn Salon.offer_service(
-  self,
-  date: Date,
-  index: Size,
-  service: Frozen<Service>,
-  now: Now,
-) -> Day {
-  claim if succeeds {
-    changes_service(@day(date), result, index, service, now.minute_on(date))
-  }
-
-  claim if succeeds { has_lunches(@stylists, date, result) }
-  claim if succeeds and can_serve_all(self, now) { can_serve(self, @stylists, date, result, now) }
-
-  (day, floor) = (@day(date), @floor(date, now))
-  booked = day.appointments[index]
-  request = booked.with_service(service, floor.now) catch misfit {
-    fail Refused { message: @explain_misfit(misfit, booked) }
-  }
-
-  offered = planner.exchange(day, index, request, floor) catch reason {
-    fail Refused { message: @explain(reason, day.without(index).appointments + [request]) }
-  }
-
-  // Her seat can have been given up in the very minute when she was due to leave it.
-  if floor.find_missing_seat(offered.appointments[day.appointments.size - 1]) is some(step) {
-    fail Refused { message: "{booked.client} can't stay in {step.seat_text()}, which has gone." }
-  }
-
-  proof sliding_loses_no_lunch(@stylists, date, day, offered, floor.now)
-  prove if can_serve_all(self, now) { can_serve(self, @stylists, date, offered, now) } by {
-    an_exchange_is_served(self, date, day.without(index), request, offered, now)
-  }
-
-  offered
-}
-
-pub fn Salon.change_service(
-  edit self,
-  date: Date,
-  index: Size,
-  service: Frozen<Service>,
-  now: Now,
-) {
-  claim if fails { identical(self, old self) }
-  claim if can_serve_all(old self, now) { can_serve_all(self, now) }
-
-  // She's in the book once, with the new service, and everybody else is as they were told.
-  claim if succeeds { keeps_bookings(old self, self, now, (date, index)) }
-  claim adds_up(old self, self, none, none)
-  claim if succeeds {
-    (old @days).get(date) is some(was)
-      and @days.get(date) is some(changed)
-      and changes_service(was, changed, index, service, now.minute_on(date))
-  }
-
-  @days[date] = Frozen.of(@offer_service(date, index, service, now))
-}
-
 // To call is as it was, but for the client at the position `called`.
 pub spec fn keeps_calls(was: Salon, changed: Salon, called: Size?) -> Bool {
   index = called else return changed.to_call == was.to_call
@@ -382,71 +308,6 @@ pub fn Salon.drop_call(edit self, index: Size) {
   claim keeps_calls(old self, self, index)
 
   _ = @to_call.remove(index)
-}
-
-// On every day, each lunch, rinse or other work after a wait has kept its time, or slid as listed.
-pub spec fn slides_only(was: Salon, changed: Salon, listed: [DatedEffect]) -> Bool {
-  every date, day in was.days {
-    changed.days.get(date) is some(kept) and day_slides_only(date, day, kept, listed)
-  }
-}
-
-spec fn day_slides_only(date: Date, was: Day, changed: Day, listed: [DatedEffect]) -> Bool {
-  every index, before in was.appointments {
-    changed.appointments.get(index) is some(after) and every i in 0..before.step_count() {
-      if slide_of(before, after, i) is some(slide) { listed.has((date, :slide(slide))) }
-    }
-  }
-    and every after in changed.lunches {
-      every before in was.lunches {
-        if lunch_slide_of(before, after) is some(slide) { listed.has((date, :slide(slide))) }
-      }
-    }
-}
-
-pub fn Salon.set_room(edit self, chairs: Size, basins: Size, now: Now, agreed: [DatedEffect] = []) {
-  claim slides_only(old self, self, agreed)
-  claim keeps_bookings(old self, self, now, none) and adds_up(old self, self, none, none)
-  claim if can_serve_all(old self, now) { can_serve_all(self, now) }
-  claim if succeeds { @chairs == chairs and @basins == basins } else { identical(self, old self) }
-
-  var days = copy @days, slides = List<DatedEffect>()
-  for date, day in @days {
-    invariant if can_serve_all(self, now) {
-      every other, planned in days {
-        every booked in planned.appointments {
-          has_stylist(@stylists, other, now, booked)
-            and (_rest.has(other) or has_seats(chairs, basins, now.minute_on(other), booked))
-        }
-      }
-    }
-
-    invariant every other, planned in days { has_lunches(@stylists, other, planned) }
-    invariant every other: Date { days.has(other) == @days.has(other) }
-    invariant every other, was in @days {
-      days[other].appointments.size == was.appointments.size
-        and day_slides_only(other, was, days[other], slides)
-    }
-
-    if date < now.date { continue }
-    refitted = planner.refit(day, Floor { ..@floor(date, now), chairs, basins }) catch reason {
-      fail Refused { message: "{date_text(date)}: {@explain(reason, day.appointments)}" }
-    }
-
-    proof sliding_loses_no_lunch(@stylists, date, day, refitted, now.minute_on(date))
-    slides.append(dated_slides(date, day, refitted))
-    days[date] = Frozen.of(refitted)
-  }
-
-  check_consent(slides, agreed)
-  (@chairs, @basins, @days) = (chairs, basins, days)
-}
-
-fn dated_slides(date: Date, was: Day, changed: Day) -> List<DatedEffect> {
-  require was.appointments.size == changed.appointments.size
-  claim day_slides_only(date, was, changed, result)
-
-  openings.slides(was, changed).map(slide => (date, Effect.slide(slide)))
 }
 
 // As in "Maya works 9:00-13:15 with no lunch". Other hours don't take away a lunch that has begun.

@@ -1,14 +1,7 @@
-import random
-import ./clock { parse_span }
-import ./effect { Displaced, NeedsConsent }
-import ./lunch { LunchRule }
-import ./model
 import ./samples {
-  color, color_and_cut, service_of, times_of, cut, friday, full_time_salon, jo, lunch_rule,
-  lunches_on, maya, on_friday, request, salon_with, saturday, sunday, thursday, with_lunch,
+  color, cut, friday, full_time_salon, jo, maya, on_friday, request, salon_with, saturday, sunday,
+  with_lunch,
 }
-import ./service { Stage }
-import ./stylist { Hours }
 
 fn ann() -> Appointment { request("Ann", color(), maya, "9:00") }
 
@@ -43,316 +36,8 @@ test "an appointment can move until it has begun" {
   expect salon.lifted(friday, 0, on_friday("9:01")) fails Refused { .. }
 }
 
-test "a lunch is due only if the hours cover its earliest start and its latest end" {
-  (hours, lunch) = each(("12-13:30", "12:00-12:30"), ("12:01-18", ""), ("9-13:29", ""), ("", ""))
-  var salon = with_lunch(full_time_salon([request("Bo", cut(), jo, "9:00")]), maya)
-  changed = Stylist { ..salon.stylists[maya], hours: [parse_span(hours); 7] }
-  salon.set_stylist(maya, changed, on_friday("8:00"))
-  expect lunches_on(salon, each(friday, saturday, sunday)) == lunch
-}
-
-// Today's lunch is worked out in one way if the day has clients, and in another if it hasn't.
-fn booked_or_not() -> Salon {
-  full_time_salon([request("Bo", cut(), jo, "9:00")].first_items(each(0, 1)), friday)
-}
-
-test "no lunch is added in the past, or once its window has closed" {
-  (clock, lunch) = each(("12:20", "12:20-12:50"), ("13:00", "13:00-13:30"), ("13:01", ""))
-  salon = with_lunch(booked_or_not(), maya, now: on_friday(clock))
-  expect [thursday, friday, saturday].map(date => lunches_on(salon, date))
-    == ["", lunch, "12:00-12:30"]
-}
-
-test "a lunch that has begun stays, and there's no second one that day" {
-  (clock, lunch) =
-    each(("12:00", "14:00-14:30"), ("12:01", "12:00-12:30"), ("13:50", "12:00-12:30"))
-  usual = with_lunch(booked_or_not(), maya)
-  salon = with_lunch(usual, maya, lunch_rule(30, "14:00", "15:00"), on_friday(clock))
-  expect [thursday, friday, saturday].map(date => lunches_on(salon, date))
-    == ["12:00-12:30", lunch, "14:00-14:30"]
-}
-
-test "the book reopens if the clock goes back, and a lunch that outlasted a change then slides" {
-  usual = with_lunch(full_time_salon(), maya)
-  var salon = with_lunch(usual, maya, lunch_rule(30, "14:00", "15:00"), on_friday("12:01"))
-  salon.book(friday, request("Ann", cut(), maya, "12:00"), on_friday("11:59"))
-  expect lunches_on(json.decode_saved<Salon>(json.encode(salon)), friday) == "12:30-13:00"
-}
-
-test "a stylist who loses their hours and their lunch keeps a lane for the lunches they had" {
-  var salon = with_lunch(booked_or_not(), maya)
-  salon.set_stylist(maya, Stylist { name: "Maya", hours: [none; 7] }, on_friday("12:10"))
-  expect [thursday, friday, saturday].map(date => salon.lanes(date).has(maya))
-    == [true, true, false]
-  expect lunches_on(salon, friday) == "12:00-12:30" and lunches_on(salon, saturday) == ""
-}
-
-test "a lunch that can't fit is refused, naming the earliest such day" {
-  var salon = full_time_salon()
-  for date in each([sunday, friday, saturday], [friday, saturday, sunday]) {
-    salon.book(date, request("Ann", cut(61), maya, "12:00"), on_friday("8:00"))
-  }
-
-  expect with_lunch(salon, maya) fails Refused {
-    message: "Friday 8 January 2027: There's no room for Maya's lunch.",
-  }
-}
-
 test "a refusal says when it's a lunch that's in the way" {
   salon = with_lunch(full_time_salon(), maya)
   expect refusal(salon, friday, request("Ann", cut(61), maya, "12:00"))
     == "Maya's lunch is in the way at 12:00."
-}
-
-// What the owner has asked for, kept apart from the book's own record of it.
-type Wishes {
-  weekly: List<Span?>,
-  lunches: List<LunchRule?>,
-  entries: Map<(Int, Date), Entry> = Map(),
-  // Whether the latest change was an entry for several dates.
-  was_for_several: Bool = false,
-}
-
-fn Wishes.shift(self, id: Int, date: Date) -> Span? {
-  hours = @entries.get((id, date))?.hours else Hours.usual
-  if hours is :other(shift) { shift } else if hours is :off { none } else { @weekly[id] }
-}
-
-fn Wishes.lunch(self, id: Int, date: Date) -> LunchRule? {
-  (rule, shift) = (try @lunches[id], try @shift(id, date))
-  reach = Span { start: rule.window.earliest, end: rule.window.latest + rule.minutes }
-  if shift.covers(reach) and @entries.get((id, date))?.waives_lunch != true { rule } else { none }
-}
-
-// What the owner should have been shown of a stylist's hours on one date.
-fn hours_to_list(was: Wishes, wanted: Wishes, id: Int, date: Date) -> List<Effect> {
-  (from, to) = (was.shift(id, date), wanted.shift(id, date))
-  was_ordinary = from is not none and was.entries.get((id, date))?.hours is none | some(:usual)
-  if was_ordinary or from == to or not wanted.was_for_several { return [] }
-  [:hours(NewHours { from, to })]
-}
-
-// Makes a drawn change to one stylist, and returns what it listed, or none if it's refused.
-fn change_at_random(
-  edit salon: Salon,
-  edit wishes: Wishes,
-  id: StylistId,
-  now: Now,
-  edit rng: random.Rng,
-) -> List<DatedEffect>? {
-  wishes.was_for_several = false
-  if rng.below(2) == 0 {
-    wishes.lunches[id] = if rng.below(5) == 0 { none } else { model.random_lunch_rule(edit rng) }
-    stylist = Stylist { name: "S{id}", hours: [wishes.weekly[id]; 7], lunch: wishes.lunches[id] }
-    return agree_to(agreed => salon.set_stylist(id, stylist, now, agreed))
-  }
-
-  first = now.date.with_day(now.date.day + rng.below(2))
-  last = first.with_day(first.day + rng.below(2))
-  other: Hours = if model.random_shift(edit rng) is some(shift) { :other(shift) } else { :off }
-  entry = Entry {
-    hours: [:usual, :off, other, other][rng.below(4)],
-    waives_lunch: rng.below(4) == 0,
-  }
-
-  wishes.was_for_several = first != last
-  for date in first.through(last) { wishes.entries[(id, date)] = entry }
-  agree_to(agreed => salon.set_dates(id, first, last, entry, now, agreed))
-}
-
-fn agree_to(change: fn([DatedEffect]) fails Refused | NeedsConsent) -> List<DatedEffect>? {
-  change([]) catch e {
-    NeedsConsent(needed) = e else return none
-    change(needed.effects)
-    return needed.effects
-  }
-
-  List<DatedEffect>()
-}
-
-// What the owner should have been shown of one day, whose past has to be as it was.
-fn differences(was: Day, changed: Day, now: Int) -> List<Effect> {
-  var found = List<Effect>()
-  for before in was.appointments {
-    after = changed.appointments.first_where(booked => booked.client == before.client) else {
-      found.push(:call(Displaced.of(before)))
-      continue
-    }
-
-    (client, stylist) = (before.client, after.stylist)
-    expect after.start() == before.start() and after.service == before.service
-    if stylist != before.stylist { found.push(:handover(Displaced.of(before), stylist)) }
-    for i, stage in before.service.stages {
-      (from, to) = (before.times[i], after.times[i])
-      if min(from, to) < now { expect from == to and before.seats[i] == after.seats[i] }
-      if from != to and before.step(i - 1).is_wait {
-        found.push(:slide(Slide { client, stylist, stage: stage.name, from, to }))
-      }
-    }
-  }
-
-  found + lunch_differences(was, changed, now)
-}
-
-fn lunch_differences(was: Day, changed: Day, now: Int) -> List<Effect> {
-  [had, has] = [was, changed].map(day => Set.of(day.lunches.filter(lunch => lunch.start < now)))
-    else panic("that's two days")
-  expect had == has
-  changed.lunches.filter_map(lunch => {
-    before = was.lunch_of(lunch.stylist)
-    (from, to) = (before?.start else lunch.rule.window.earliest, lunch.start)
-    is_as_asked = before?.rule != lunch.rule and to == max(lunch.rule.window.earliest, now)
-    if is_as_asked or from == to { return none }
-    Effect.slide(Slide { client: none, stylist: lunch.stylist, stage: "Lunch", from, to })
-  })
-}
-
-// Who each of a date's clients is with, or none for those to call.
-fn whereabouts(salon: Salon, date: Date) -> List<(Text, Int?)> {
-  var found = List<(Text, Int?)>()
-  for booked in salon.day(date).appointments { found.push((booked.client, booked.stylist)) }
-  for call in salon.to_call {
-    if call.date == date { found.push((call.booked.client, none)) }
-  }
-
-  found.sorted_by(each => each.0)
-}
-
-fn compare_change(edit salon: Salon, edit wishes: Wishes, now: Now, edit rng: random.Rng) {
-  (was, id, dates) = (copy salon, rng.below(3), thursday.through(sunday))
-  var wanted = copy wishes
-  answer = change_at_random(edit salon, edit wanted, id, now, edit rng)
-  expected = dates.filter_map(date => {
-    shifts = List.filled_by(3, each => wanted.shift(each, date))
-    model.cover(was.day(date), id, wanted.lunch(id, date), Floor { ..was.floor(date, now), shifts })
-  })
-
-  expect (answer is none) == (expected.size < dates.size)
-  listed = answer else {
-    expect salon == was
-    return
-  }
-
-  had = replace(edit wishes, wanted)
-  for i, date in dates {
-    (day, minute) = (salon.day(date), now.minute_on(date))
-    expect whereabouts(salon, date)
-      == whereabouts(was, date).map(((client, _)) => (client, expected[i].get(client) else none))
-    expect Set.of(listed.filter(each => each.0 == date).map(each => each.1))
-      == Set.of(differences(was.day(date), day, minute) + hours_to_list(had, wishes, id, date))
-    if day.lunch_of(id) is some(lunch) and lunch.start < minute { continue }
-    due = wishes.lunch(id, date)
-    is_open = due is some(rule) and minute <= rule.window.latest
-    expect day.lunch_of(id)?.rule == if is_open { due } else { none }
-  }
-}
-
-test "changes of lunch and hours do what the model does, and list just that" (seed: u64) {
-  set_time_limit(120s)
-  shift = parse_span("0-0:36")
-  var rng = random.new(seed), now = on_friday("0:00")
-  var wishes = Wishes { weekly: List.filled(3, shift), lunches: List.filled(3, none) }
-  stylists = List.filled_by(3, id => Stylist { name: "S{id}", hours: [shift; 7] })
-  var salon = Salon(2 + rng.below(2), 1 + rng.below(2), stylists, [])
-  for turn in 0..60 {
-    now.minute += rng.below(2)
-    if turn == 40 { now = Now { date: saturday, minute: 0 } }
-    if rng.below(3) == 0 {
-      compare_change(edit salon, edit wishes, now, edit rng)
-      expect json.decode_saved<Salon>(json.encode(salon)) == salon
-      expect salon.check(now) succeeds
-      continue
-    }
-
-    // The model is too slow for a longer day.
-    date = now.date.with_day(now.date.day + rng.below(2))
-    if salon.day(date).appointments.size == 6 { continue }
-    start = time_text(now.minute_on(date) + rng.below(18))
-    wanted = request("Client {turn}", model.random_service(edit rng), rng.below(3), start)
-    salon.book(date, wanted, now) catch _ {}
-  }
-}
-
-test "a change of service doesn't cost a client her turn at the basin" {
-  var salon = salon_with([ann(), request("Bo", color(), jo, "9:00")])
-  salon.change_service(friday, 0, color_and_cut(), on_friday(each("8:00", "9:40")))
-  expect salon.day(friday).appointments.map(times_of)
-    == ["9:00 9:30 10:10 10:20 10:40", "9:00 9:30 10:00 10:10 10:30 10:50"]
-}
-
-test "a client who stays longer keeps her chair, and the next one takes another" {
-  var salon = salon_with([ann(), request("Bo", cut(), jo, "10:30")])
-  expect salon.day(friday).appointments[1].seats == [1]
-  salon.change_service(friday, 0, color_and_cut(), on_friday("10:15"))
-  expect salon.day(friday).appointments.map(booked => booked.seats) == [[2], [1, 1, 1, 1, 1]]
-}
-
-test "a change of service can't keep a client at a basin that has just gone" {
-  now = on_friday("10:10")
-  var salon = full_time_salon([request("Bo", color(), jo, "9:00"), ann()], friday)
-  salon.set_room(3, 1, now)
-  toned = service_of("Toned", color().stages[..3] + [Stage.work("Tone", 5, :basin)])
-  expect salon.change_service(friday, 1, toned, now) fails Refused {
-    message: "Ann can't stay in basin 2, which has gone.",
-  }
-}
-
-// It often begins as hers does, or it would seldom suit an appointment that's under way.
-fn service_like(booked: Appointment, edit rng: random.Rng) -> Frozen<Service> {
-  var stages = copy booked.service.stages[..rng.below(booked.step_count() + 1)]
-  for edit stage in stages {
-    if rng.below(5) > 0 { continue }
-    shortest = 1 + rng.below(4)
-    stage = Stage {
-      ..stage,
-      shortest,
-      longest: shortest + if stage.is_wait { rng.below(4) } else { 0 },
-    }
-  }
-
-  service_of(
-    "Other",
-    stages + model.random_service(edit rng).stages.first_items(if stages.size < 3 { 3 } else { 1 }),
-  )
-}
-
-fn compare_service_change(edit salon: Salon, now: Now, edit rng: random.Rng) {
-  (was, day) = (copy salon, salon.day(friday))
-  index = rng.below(day.appointments.size)
-  (service, floor) = (service_like(day.appointments[index], edit rng), salon.floor(friday, now))
-  salon.change_service(friday, index, service, now) catch _ {
-    expect salon == was
-    return model.expect_service_change(day, index, service, floor, none)
-  }
-
-  model.expect_service_change(day, index, service, floor, salon.day(friday))
-  expect whereabouts(salon, friday) == whereabouts(was, friday)
-  expect json.decode_saved<Salon>(json.encode(salon)) == salon
-}
-
-test "a change of service is refused only if the model can't fit it" (seed: u64) {
-  set_time_limit(120s)
-  var rng = random.new(seed), now = on_friday("0:00")
-  stylists = List.filled_by(2, id => {
-    Stylist {
-      name: "S{id}",
-      hours: [parse_span("0-0:30"); 7],
-      lunch: model.random_lunch_rule(edit rng),
-    }
-  })
-
-  var salon = Salon(1 + rng.below(3), 1 + rng.below(2), stylists, [])
-  for turn in 0..60 {
-    now.minute += rng.below(3) / 2
-
-    // The model is too slow for a longer day.
-    if salon.day(friday).appointments.size == 5 {
-      compare_service_change(edit salon, now, edit rng)
-      continue
-    }
-
-    start = time_text(now.minute + rng.below(14))
-    wanted = request("Client {turn}", model.random_service(edit rng), rng.below(2), start)
-    salon.book(friday, wanted, now) catch _ {}
-  }
 }

@@ -149,3 +149,14 @@ pub fn hard_to_cover(date: Date = saturday) -> Salon {
   ]
   full_time_salon(requests, date)
 }
+
+// Who each of a date's clients is with, or none for those to call.
+pub fn whereabouts(salon: Salon, date: Date) -> List<(Text, Int?)> {
+  var found = List<(Text, Int?)>()
+  for booked in salon.day(date).appointments { found.push((booked.client, booked.stylist)) }
+  for call in salon.to_call {
+    if call.date == date { found.push((call.booked.client, none)) }
+  }
+
+  found.sorted_by(each => each.0)
+}
