@@ -85,7 +85,7 @@ fn effect_text(salon: Salon, effect: Effect) -> Text {
         ", with {salon.stylists[slide.stylist].name}"
       }
 
-      "{salon.name_for(slide)}'s {slide.stage} {times}{stylist}"
+      "{slide.owner(salon.stylists)}'s {slide.stage} {times}{stylist}"
     }
     :handover(displaced, to) => "{displaced_text(displaced)} goes to {salon.stylists[to].name}"
     :call(displaced) => "{displaced_text(displaced)} goes on To call"

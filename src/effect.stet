@@ -2,7 +2,7 @@
 import time { Date }
 import ./appointment { Appointment, StylistId }
 import ./clock { Minute, Span }
-import ./openings { Slide }
+import ./slide { Slide }
 
 // An appointment that has been taken out of its stylist's day.
 pub data Displaced { client: Text, service: Text, stylist: StylistId, start: Minute }

@@ -6,9 +6,9 @@ import ./clock { Minute, date_text, time_text }
 import ./day { Day }
 import ./desk { Desk }
 import ./lanes { Cursor }
-import ./openings { Slide }
 import ./salon { Salon, Slot, adds_up, can_serve_all, is_booked, keeps_bookings, keeps_calls }
 import ./service { Service }
+import ./slide { Slide, slides_between }
 import ./widgets
 
 // Somebody who needs a time. For a move, `giving_up` has the day and the position of the
@@ -135,9 +135,9 @@ fn slides_left_behind(desk: Desk, caller: Caller, changed: Salon) -> Text {
 }
 
 pub fn slides_text(salon: Salon, before: Day, after: Day) -> Text {
-  openings.slides(before, after).map(slide => slide_text(salon, slide)).join("")
+  slides_between(before, after).map(slide => slide_text(salon, slide)).join("")
 }
 
 pub fn slide_text(salon: Salon, slide: Slide) -> Text {
-  " {salon.name_for(slide)}: {slide.stage} at {time_text(slide.to)}, not {time_text(slide.from)}."
+  " {slide.owner(salon.stylists)}: {slide.stage} at {time_text(slide.to)}, not {time_text(slide.from)}."
 }

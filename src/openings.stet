@@ -3,9 +3,9 @@ import ./appointment { Appointment, StylistId }
 import ./clock { Minute, minutes_per_day }
 import ./day { Day }
 import ./floor { Floor }
-import ./lunch { Lunch }
 import ./planner
 import ./service { Service }
+import ./slide { work_slides }
 
 const minutes_between_starts = 5
 
@@ -22,6 +22,7 @@ pub data Opening {
   stylist: StylistId,
   starts: List<Minute>,
   fit: Fit,
+  // The list calls any work after a wait a rinse.
   slides_rinse: Bool,
   slides_lunch: Bool,
 } where starts.size > 0
@@ -64,7 +65,7 @@ fn Openings.add_lane(
       plan.appointments[day.appointments.size],
       plan.appointments[..day.appointments.size],
     )
-    slides_rinse = not rinse_slides(as_booked.appointments, plan.appointments).is_empty()
+    slides_rinse = not work_slides(as_booked.appointments, plan.appointments).is_empty()
     slides_lunch = plan.lunches != as_booked.lunches
     run = (fit, slides_rinse, slides_lunch)
     if run == previous {
@@ -104,101 +105,4 @@ fn fit_of(newcomer: Appointment, others: [Appointment]) -> Fit {
   } else {
     :around(neighbor.client)
   }
-}
-
-// A rinse, other work after a wait, or a lunch that has moved within its window. A lunch has no
-// client.
-pub data Slide { client: Text?, stylist: StylistId, stage: Text, from: Minute, to: Minute }
-
-pub spec fn slide_of(was: Appointment, changed: Appointment, stage: Size) -> Slide? {
-  stages = was.service.stages
-  if stage == 0 or stage >= stages.size or stage >= changed.times.size { return none }
-  (from, to) = (was.times[stage], changed.times[stage])
-  if from == to or not stages[stage - 1].is_wait { return none }
-  Slide { client: was.client, stylist: changed.stylist, stage: stages[stage].name, from, to }
-}
-
-pub spec fn lunch_slide_of(was: Lunch, changed: Lunch) -> Slide? {
-  is_same_lunch = was.stylist == changed.stylist and was.rule == changed.rule
-  if not is_same_lunch or was.start == changed.start { return none }
-  Slide { client: none, stylist: was.stylist, stage: "Lunch", from: was.start, to: changed.start }
-}
-
-// `after` has the appointments of `before` in the same order, and perhaps another.
-pub fn slides(before: Day, after: Day) -> List<Slide> {
-  rinse_slides(before.appointments, after.appointments) + lunch_slides(before, after.lunches)
-}
-
-pub fn rinse_slides(before: [Appointment], after: [Appointment]) -> List<Slide> {
-  claim every index, was in before {
-    every i in 0..was.step_count() {
-      if after.get(index) is some(changed) and slide_of(was, changed, i) is some(slide) {
-        result.has(slide)
-      }
-    }
-  }
-
-  var found = List<Slide>()
-  for index, was in before {
-    stages = was.service.stages
-    for i in 1..stages.size {
-      (from, to) = (was.times[i], after[index].times[i])
-      if stages[i - 1].is_wait and from != to {
-        found.push(Slide {
-          client: was.client,
-          stylist: after[index].stylist,
-          stage: stages[i].name,
-          from,
-          to,
-        })
-      }
-    }
-  }
-
-  found
-}
-
-// When a client's service changes, a rinse counts as the same one if its wait begins when it did.
-pub fn own_slides(was: Appointment, changed: Appointment) -> List<Slide> {
-  var found = List<Slide>()
-  for i, stage in changed.service.stages {
-    is_same_wait = stage.is_wait
-      and was.service.stages.get(i)?.is_wait == true
-      and was.times[i] == changed.times[i]
-    if not is_same_wait or was.times[i + 1] == changed.times[i + 1] { continue }
-    found.push(Slide {
-      client: was.client,
-      stylist: was.stylist,
-      stage: changed.service.stages[i + 1].name,
-      from: was.times[i + 1],
-      to: changed.times[i + 1],
-    })
-  }
-
-  found
-}
-
-// A lunch that the day didn't have before is measured from the start of its window.
-pub fn lunch_slides(before: Day, after: [Lunch]) -> List<Slide> {
-  claim every changed in after {
-    every was in before.lunches {
-      if lunch_slide_of(was, changed) is some(slide) { result.has(slide) }
-    }
-  }
-
-  var found = List<Slide>()
-  for lunch in after {
-    from = before.lunch_of(lunch.stylist)?.start else lunch.rule.window.earliest
-    if from != lunch.start {
-      found.push(Slide {
-        client: none,
-        stylist: lunch.stylist,
-        stage: "Lunch",
-        from,
-        to: lunch.start,
-      })
-    }
-  }
-
-  found
 }

@@ -1,5 +1,6 @@
 import random
 import ./clock { parse_span, time_text }
+import ./lunch { Lunch }
 import ./model
 import ./samples { at, color, cut, day_of, lunch_rule, request, small_floor, times_of }
 import ./service { first_menu }
@@ -50,12 +51,6 @@ test "a start that fits only between the round times is offered" {
 test "today's openings begin at this minute" {
   expect listed(anns_day(), cut(), one_stylist(now: "11:02")) == ["11:02 12:30"]
   expect listed(anns_day(), cut(), one_stylist(now: each("12:31", "24:00"))).is_empty()
-}
-
-test "a slide names the rinse, and not the steps that follow it" {
-  plan = planner.add(anns_day(), request("Bo", cut(), 0, "9:40"), small_floor())
-  expect slides(anns_day(), plan)
-    == [Slide { client: "Ann", stylist: 0, stage: "Rinse", from: at("10:00"), to: at("10:10") }]
 }
 
 test "an opening isn't inside the wait of a client whom it lets leave first" {

@@ -5,9 +5,9 @@ import ./clock { Minute, time_text }
 import ./day { Day }
 import ./desk { Desk }
 import ./offer
-import ./openings
 import ./salon { Salon }
 import ./service { Service }
+import ./slide { own_slides, slides_between }
 import ./view { Screen }
 import ./widgets { bad, good }
 
@@ -109,8 +109,7 @@ fn accept(edit desk: Desk, index: Size, service: Frozen<Service>) -> Bool {
 fn summary(desk: Desk, index: Size, plan: Day) -> Text {
   (day, changed) = (desk.day(), client_in(plan))
   stylist = desk.salon.stylists[changed.stylist]
-  slides = openings.own_slides(day.appointments[index], changed)
-    + openings.slides(day.without(index), plan)
+  slides = own_slides(day.appointments[index], changed) + slides_between(day.without(index), plan)
   "{changed.client}: {changed.service.name} with {stylist.name}, {changed.span().text()}."
     + slides.map(slide => offer.slide_text(desk.salon, slide)).join("")
 }

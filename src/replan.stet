@@ -9,8 +9,8 @@ import ./day { Day }
 import ./effect { Displaced, Effect }
 import ./floor { Floor, has_seats, within_hours }
 import ./lunch { Lunch, keeps_lunches, keeps_past_lunches }
-import ./openings { Slide, lunch_slide_of, slide_of }
 import ./planner
+import ./slide { lunch_slide_of, lunch_slides, slide_of, work_slides }
 import ./timing { keeps_promises }
 
 pub data Outcome { day: Day, to_call: List<Appointment>, effects: List<Effect> }
@@ -102,7 +102,7 @@ fn lunch_effects(was: Day, changed: Day, due: Lunch?) -> List<Effect> {
     lunch != due or was.lunch_of(lunch.stylist)?.rule == lunch.rule
   })
 
-  openings.lunch_slides(was, unasked).map(slide => Effect.slide(slide))
+  lunch_slides(was, unasked).map(slide => Effect.slide(slide))
 }
 
 // `as_booked` has the day's appointments in the same order, as they were before the change.
@@ -199,7 +199,7 @@ fn Cover.effects(self) -> List<Effect> {
     if stylist != was.stylist { effects.push(:handover(Displaced.of(was), stylist)) }
   }
 
-  effects + openings.rinse_slides(@as_booked, @day.appointments).map(slide => Effect.slide(slide))
+  effects + work_slides(@as_booked, @day.appointments).map(slide => Effect.slide(slide))
 }
 
 // The rest states what `for_stylist` claims.

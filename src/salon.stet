@@ -14,13 +14,13 @@ import ./day { Day, head_count, seats_are_enough }
 import ./effect { DatedEffect, Effect, NewHours, check_consent }
 import ./floor { Floor, has_seats, within_hours }
 import ./lunch { Lunch, keeps_lunches, keeps_past_lunches }
-import ./openings { Slide, lunch_slide_of, slide_of }
 import ./planner
 import ./replan {
   Outcome, UnderWay, changes_only, is_served, keeps_visits, serves_all, serves_all_but,
   strands_nobody,
 }
 import ./service { Service }
+import ./slide { lunch_slide_of, slide_of, slides_between }
 import ./stylist { Entry, Stylist }
 import ./timing { NoRoom, keeps_promises }
 
@@ -318,11 +318,6 @@ pub fn Salon.entry_text(self, id: StylistId, date: Date) -> Text {
     and stylist.misses_lunch_in(shift)
     and @day(date).lunch_of(id) is none
   "{stylist.name} {entry.text(leaves_out_lunch)}"
-}
-
-// Whose rinse or lunch it is.
-pub fn Salon.name_for(self, slide: Slide) -> Text {
-  slide.client else @stylists[slide.stylist].name
 }
 
 // If there's a new appointment, it's the last in `plan`. A crowd's positions after that are

@@ -63,5 +63,5 @@ fn dated_slides(date: Date, was: Day, changed: Day) -> List<DatedEffect> {
   require was.appointments.size == changed.appointments.size
   claim day_slides_only(date, was, changed, result)
 
-  openings.slides(was, changed).map(slide => (date, Effect.slide(slide)))
+  slides_between(was, changed).map(slide => (date, Effect.slide(slide)))
 }

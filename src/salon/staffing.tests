@@ -7,6 +7,7 @@ import ../samples {
   cut, friday, full_time_salon, jo, lunch_rule, lunches_on, maya, on_friday, request, saturday,
   sunday, thursday, whereabouts, with_lunch,
 }
+import ../slide { Slide }
 import ../stylist { Hours }
 
 test "a lunch is due only if the hours cover its earliest start and its latest end" {
