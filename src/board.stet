@@ -4,7 +4,7 @@ import ./booking { Intake, list_openings }
 import ./calls { CallList }
 import ./changes { Handover }
 import ./desk { Desk }
-import ./hours { DatedHours }
+import ./hours { DatedHours, entry_text }
 import ./lanes { Zoom }
 import ./menu { Menu }
 import ./offer { Caller }
@@ -93,7 +93,7 @@ fn news_line(desk: Desk) {
 
   for id, stylist in desk.salon.stylists {
     if stylist.entry_on(desk.date) != Entry {} {
-      news.push("{desk.salon.entry_text(id, desk.date)}.")
+      news.push("{entry_text(desk.salon, id, desk.date)}.")
     }
   }
 

@@ -3,7 +3,8 @@ import system { FakeDisk }
 import ./clock { Now, parse_span }
 import ./effect { NeedsConsent }
 import ./model
-import ./salon { Refused, Salon }
+import ./refusal { Refused }
+import ./salon { Salon }
 import ./samples {
   at, color, cut, friday, full_time_salon, lunch_rule, lunches_on, maya, on_friday, request,
   saturday, service_of, with_lunch,

@@ -4,7 +4,8 @@ import ./clock { date_text, time_text }
 import ./desk { Desk }
 import ./effect { DatedEffect, Displaced, Effect, NeedsConsent }
 import ./form { Answer, Form }
-import ./salon { Refused, Salon }
+import ./refusal { Refused }
+import ./salon { Salon }
 import ./stylist { shift_text }
 import ./widgets
 

@@ -2,7 +2,7 @@
 import unicode
 import extra/term_ui as ui
 import ./clock { Minute, minutes_per_day, parse_time }
-import ./salon { Refused }
+import ./refusal { Refused }
 import ./service { Length }
 import ./widgets
 

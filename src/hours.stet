@@ -7,7 +7,8 @@ import ./clock { date_text, parse_span }
 import ./consent { Proposal }
 import ./desk { Desk }
 import ./form { Field, Form }
-import ./salon { Refused, does_only, keeps_clients, no_change_needs_no_list }
+import ./refusal { Refused }
+import ./salon { Salon, does_only, keeps_clients, no_change_needs_no_list }
 import ./stylist { Entry, Hours, shift_text }
 import ./view { Screen }
 
@@ -74,8 +75,23 @@ fn save(edit desk: Desk, id: StylistId, edit proposal: Proposal) -> Bool {
   })
 
   if not is_made { return false }
-  message = "Saved. {salon.entry_text(id, last)} {dates_text(desk.date, last)}."
+  message = "Saved. {entry_text(salon, id, last)} {dates_text(desk.date, last)}."
   desk.commit(salon, message, agreed: proposal.listed)
+}
+
+// As in "Maya works 9:00-13:15 with no lunch". Other hours don't take away a lunch that has begun.
+pub fn entry_text(salon: Salon, id: StylistId, date: Date) -> Text {
+  stylist = salon.stylists[id]
+  entry = stylist.entry_on(date)
+  leaves_out_lunch = entry.hours is :other(shift)
+    and stylist.misses_lunch_in(shift)
+    and salon.day(date).lunch_of(id) is none
+  lunch = if entry.waives_lunch or leaves_out_lunch { " with no lunch" } else { "" }
+  match entry.hours {
+    :usual => "{stylist.name} works the usual hours{lunch}"
+    :off => "{stylist.name} is off"
+    :other(shift) => "{stylist.name} works {shift.text()}{lunch}"
+  }
 }
 
 fn dates_text(first: Date, last: Date) -> Text {

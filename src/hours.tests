@@ -2,7 +2,6 @@ import random
 import system { FakeDisk }
 import ./clock { time_text }
 import ./openings
-import ./salon { Salon }
 import ./samples {
   color, cut, friday, full_time_salon, hard_to_cover, jo, lee, lunch_rule, lunches_on, maya, on,
   on_friday, request, restyle, saturday, sunday, times_of, with_lunch,

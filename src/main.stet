@@ -12,7 +12,8 @@ import zone { Zone }
 import extra/term_ui as ui
 import ./clock { Now }
 import ./desk { Desk }
-import ./salon { Refused, Salon, can_serve_all }
+import ./refusal { Refused }
+import ./salon { Salon, can_serve_all }
 import ./service
 import ./sheets
 import ./storage

@@ -2,7 +2,7 @@
 import extra/term_ui as ui
 import ./desk { Desk }
 import ./form { Field, Form }
-import ./salon { Refused }
+import ./refusal { Refused }
 import ./service { Place, Service, Stage }
 import ./view { Screen }
 import ./widgets

@@ -5,6 +5,7 @@ import ./clock { Minute, time_text }
 import ./day { Day }
 import ./desk { Desk }
 import ./offer
+import ./refusal { misfit_text }
 import ./salon { Salon }
 import ./service { Service }
 import ./slide { own_slides, slides_between }
@@ -41,7 +42,7 @@ pub fn open(edit desk: Desk, index: Size) -> Screen? {
   day = desk.day()
   booked = day.appointments[index]
   if booked.end() <= desk.floor().now {
-    desk.notice = :problem(desk.salon.explain_misfit(:is_over, booked))
+    desk.notice = :problem(misfit_text(desk.salon.stylists, :is_over, booked))
     return none
   }
 

@@ -6,7 +6,8 @@ import ./consent { Proposal }
 import ./desk { Desk }
 import ./form { Field, Form }
 import ./lunch { LunchRule }
-import ./salon { Refused, does_only, no_change_needs_no_list }
+import ./refusal { Refused }
+import ./salon { does_only, no_change_needs_no_list }
 import ./stylist { Stylist }
 import ./view { Screen }
 import ./widgets

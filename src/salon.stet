@@ -6,15 +6,16 @@ import json { Json }
 import time { Date }
 import unicode
 import ./appointment {
-  Appointment, Misfit, StylistId, has_known_stylists, has_new_service, is_same_visit, keeps_promise,
+  Appointment, StylistId, has_known_stylists, has_new_service, is_same_visit, keeps_promise,
   visit_count,
 }
-import ./clock { Minute, Now, Span, date_text, time_text }
+import ./clock { Minute, Now, date_text }
 import ./day { Day, head_count, seats_are_enough }
 import ./effect { DatedEffect, Effect, NewHours, check_consent }
 import ./floor { Floor, has_seats, within_hours }
 import ./lunch { Lunch, keeps_lunches, keeps_past_lunches }
 import ./planner
+import ./refusal { Refused, booking_text, misfit_text, no_room_text }
 import ./replan {
   Outcome, UnderWay, changes_only, is_served, keeps_visits, serves_all, serves_all_but,
   strands_nobody,
@@ -61,9 +62,6 @@ spec fn has_lunch_if_due(stylist: Stylist, id: StylistId, date: Date, day: Day) 
         or lunch.rule.window.earliest < stylist.changed_at.minute_on(date))
   }
 }
-
-// Why a change wasn't made, in words for the owner.
-pub data Refused { message: Text }
 
 pub fn Salon.new(
   chairs: Size,
@@ -171,10 +169,6 @@ pub fn Salon.check(self, now: Now) {
   }
 }
 
-fn booking_text(date: Date, booked: Appointment) -> Text {
-  "{booked.client} is booked for {booked.span().text()} on {date_text(date)}"
-}
-
 // The stylists who work on this day, or who did.
 pub fn Salon.lanes(self, date: Date) -> List<StylistId> {
   day = @day(date)
@@ -196,7 +190,7 @@ fn Salon.offer(self, date: Date, request: Appointment, now: Now) -> Day {
 
   day = @day(date)
   offered = planner.add(day, request, @floor(date, now)) catch reason {
-    fail Refused { message: @explain(reason, day.appointments + [request]) }
+    fail Refused { message: no_room_text(@stylists, reason, day.appointments + [request]) }
   }
 
   proof sliding_loses_no_lunch(@stylists, date, day, offered, now.minute_on(date))
@@ -308,50 +302,4 @@ pub fn Salon.drop_call(edit self, index: Size) {
   claim keeps_calls(old self, self, index)
 
   _ = @to_call.remove(index)
-}
-
-// As in "Maya works 9:00-13:15 with no lunch". Other hours don't take away a lunch that has begun.
-pub fn Salon.entry_text(self, id: StylistId, date: Date) -> Text {
-  stylist = @stylists[id]
-  entry = stylist.entry_on(date)
-  leaves_out_lunch = entry.hours is :other(shift)
-    and stylist.misses_lunch_in(shift)
-    and @day(date).lunch_of(id) is none
-  "{stylist.name} {entry.text(leaves_out_lunch)}"
-}
-
-// If there's a new appointment, it's the last in `plan`. A crowd's positions after that are
-// lunches.
-fn Salon.explain(self, reason: NoRoom, plan: [Appointment]) -> Text {
-  match reason {
-    :in_the_past => "That time has passed."
-    :off_shift => "That's outside {@stylists[plan[plan.size - 1].stylist].name}'s hours."
-    :gave_up => "Too many rinses would have to move to tell whether that fits."
-    :seat_in_use(step) => "Somebody is in {step.seat_text()} now."
-    :crowded(crowd) => match crowd.need {
-      :hands => {
-        clients = crowd.rivals.filter(rival => rival.appointment < plan.size)
-        busy = @stylists[plan[clients[0].appointment].stylist]
-        what = if clients.size < crowd.rivals.size {
-          "lunch is in the way"
-        } else {
-          "hands are busy"
-        }
-
-        "{busy.name}'s {what} at {time_text(crowd.minute)}."
-      }
-      :seat(place) => "No {place.name} is free at {time_text(crowd.minute)}."
-    }
-  }
-}
-
-pub fn Salon.explain_misfit(self, misfit: Misfit, booked: Appointment) -> Text {
-  match misfit {
-    :is_over => "{booked.client}'s appointment is over."
-    :rewrites_past => "That would change what has already happened."
-    :misses_rinse(work) | :misses_window(work) => {
-      "That would miss the {booked.service.stages[work].name}, due {booked.due_text(work)}."
-    }
-    :passes_midnight => @explain(:off_shift, [booked])
-  }
 }

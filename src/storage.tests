@@ -1,5 +1,5 @@
 import system { FakeDisk }
-import ./salon { Refused }
+import ./refusal { Refused }
 import ./samples {
   color, cut, lunch_rule, maya, on_friday, request, salon_with, saturday, with_lunch,
 }

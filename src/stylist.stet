@@ -11,16 +11,6 @@ pub fn shift_text(shift: Span?) -> Text { shift?.text() else "off" }
 // What the owner has entered for one date.
 pub data Entry { hours: Hours = :usual, waives_lunch: Bool = false }
 
-// This follows the stylist's name.
-pub fn Entry.text(self, leaves_out_lunch: Bool) -> Text {
-  lunch = if @waives_lunch or leaves_out_lunch { " with no lunch" } else { "" }
-  match @hours {
-    :usual => "works the usual hours{lunch}"
-    :off => "is off"
-    :other(shift) => "works {shift.text()}{lunch}"
-  }
-}
-
 pub data Stylist {
   name: Text,
   // From Monday to Sunday, with none for a day off.

@@ -47,7 +47,8 @@ pub fn Salon.set_room(edit self, chairs: Size, basins: Size, now: Now, agreed: [
 
     if date < now.date { continue }
     refitted = planner.refit(day, Floor { ..@floor(date, now), chairs, basins }) catch reason {
-      fail Refused { message: "{date_text(date)}: {@explain(reason, day.appointments)}" }
+      problem = no_room_text(@stylists, reason, day.appointments)
+      fail Refused { message: "{date_text(date)}: {problem}" }
     }
 
     proof sliding_loses_no_lunch(@stylists, date, day, refitted, now.minute_on(date))

@@ -33,11 +33,13 @@ pub fn Salon.offer_service(
   (day, floor) = (@day(date), @floor(date, now))
   booked = day.appointments[index]
   request = booked.with_service(service, floor.now) catch misfit {
-    fail Refused { message: @explain_misfit(misfit, booked) }
+    fail Refused { message: misfit_text(@stylists, misfit, booked) }
   }
 
   offered = planner.exchange(day, index, request, floor) catch reason {
-    fail Refused { message: @explain(reason, day.without(index).appointments + [request]) }
+    fail Refused {
+      message: no_room_text(@stylists, reason, day.without(index).appointments + [request]),
+    }
   }
 
   // Her seat can have been given up in the very minute when she was due to leave it.

@@ -1,5 +1,5 @@
 import random
-import ../clock { parse_span }
+import ../clock { parse_span, time_text }
 import ../model
 import ../samples {
   color, color_and_cut, cut, friday, full_time_salon, jo, maya, on_friday, request, salon_with,

@@ -1,5 +1,5 @@
 import random
-import ../clock { parse_span }
+import ../clock { Span, parse_span, time_text }
 import ../effect { Displaced, NeedsConsent }
 import ../lunch { LunchRule }
 import ../model
