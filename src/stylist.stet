@@ -38,10 +38,9 @@ pub fn Stylist.misses_lunch_in(self, shift: Span) -> Bool {
 
 // The lunch that's due on this date, as early as it can be.
 pub fn Stylist.lunch_on(self, id: StylistId, date: Date) -> Lunch? {
-  if @entry_on(date).waives_lunch { return none }
   rule = try @lunch
   shift = try @shift_on(date)
-  is_covered = shift.covers(rule.reach())
+  if @entry_on(date).waives_lunch or @misses_lunch_in(shift) { return none }
   start = max(rule.window.earliest, @changed_at.minute_on(date))
-  if is_covered and start <= rule.window.latest { Lunch { stylist: id, rule, start } } else { none }
+  if start <= rule.window.latest { Lunch { stylist: id, rule, start } } else { none }
 }
