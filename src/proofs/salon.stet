@@ -149,15 +149,40 @@ proof fn order_keeps_calls(all: [Call], a: [Call], b: [Call]) {
 proof fn a_longer_list_will_do(
   date: Date,
   was: Day,
-  outcome: Outcome,
+  changed: Day,
   now: Minute,
+  effects: [Effect],
   agreed: [DatedEffect],
 ) {
-  require changes_only(was, outcome.day, now, outcome.effects)
-  require every effect in outcome.effects { agreed.has((date, effect)) }
-  claim changes_only(was, outcome.day, now, effects_on(date, agreed))
+  require changes_only(was, changed, now, effects)
+  require every effect in effects { agreed.has((date, effect)) }
+  claim changes_only(was, changed, now, effects_on(date, agreed))
 
-  prove every effect in outcome.effects { effects_on(date, agreed).has(effect) }
+  prove every effect in effects { effects_on(date, agreed).has(effect) }
+}
+
+proof fn agreeing_to_more_will_do(
+  was: Salon,
+  changed: Salon,
+  now: Now,
+  listed: [DatedEffect],
+  agreed: [DatedEffect],
+) {
+  require does_only(was, changed, now, listed) and every effect in listed { agreed.has(effect) }
+  claim every date, day in was.days {
+    changes_only(day, changed.days[date], now.minute_on(date), effects_on(date, agreed))
+  } by {
+    a_longer_list_will_do(
+      date,
+      day,
+      changed.days[date],
+      now.minute_on(date),
+      effects_on(date, listed),
+      agreed,
+    )
+  }
+
+  claim does_only(was, changed, now, agreed)
 }
 
 pub proof fn no_change_needs_no_list(salon: Salon, now: Now, listed: [DatedEffect]) {
@@ -269,7 +294,14 @@ proof fn outcomes_keep_the_rules(
     prove every date, outcome in outcomes {
       changes_only(written[date], outcome.day, now.minute_on(date), effects_on(date, agreed))
     } by {
-      a_longer_list_will_do(date, written[date], outcome, now.minute_on(date), agreed)
+      a_longer_list_will_do(
+        date,
+        written[date],
+        outcome.day,
+        now.minute_on(date),
+        outcome.effects,
+        agreed,
+      )
     }
   }
 

@@ -83,7 +83,10 @@ pub fn Salon.set_stylist(
     }
   }
 
-  @restaff(id, changed, now, agreed)
+  (salon, effects) = @restaffed(id, changed, now)
+  check_consent(effects, agreed)
+  proof agreeing_to_more_will_do(self, salon, now, effects, agreed)
+  self = salon
 }
 
 // Gives a stylist this entry on each date from `first` through `last`, and finds cover for the
@@ -121,8 +124,12 @@ pub fn Salon.set_dates(
   var changed = Stylist { ..@stylists[id], changed_at: now }
   for date in first.through(last) { changed.dated[date] = entry }
   changed.dated.retain((_, kept) => kept != Entry {})
-  overwritten = if first == last { [] } else { unusual_dates_changed(@stylists[id], changed) }
-  @restaff(id, changed, now, agreed, overwritten)
+  new_hours = if first == last { [] } else { unusual_dates_changed(@stylists[id], changed) }
+  (salon, effects) = @restaffed(id, changed, now)
+  spec replanned = effects
+  check_consent(new_hours + effects, agreed)
+  proof agreeing_to_more_will_do(self, salon, now, replanned, agreed)
+  self = salon
 }
 
 // The days off, and the dates with other hours, whose hours have changed.
@@ -139,33 +146,21 @@ fn unusual_dates_changed(was: Stylist, changed: Stylist) -> List<DatedEffect> {
   effects
 }
 
-// Changes the stylist, and replans each day from now on to suit. The owner has to agree to what
-// that does, and to `also`.
-fn Salon.restaff(
-  edit self,
-  id: StylistId,
-  stylist: Stylist,
-  now: Now,
-  agreed: [DatedEffect],
-  also: [DatedEffect] = [],
-) {
+// Returns the book with the stylist changed and each day from now on replanned to suit, and what
+// that does to the clients and the lunches.
+fn Salon.restaffed(self, id: StylistId, stylist: Stylist, now: Now) -> (Salon, List<DatedEffect>) {
   require id <= @stylists.size and stylist.changed_at == now
   claim if succeeds {
-    every effect in also { agreed.has(effect) }
+    differ_at(id, @stylists, result.0.stylists, now) and identical(result.0.stylists[id], stylist)
   }
 
-  claim if fails { identical(self, old self) }
-  claim if succeeds {
-    differ_at(id, old @stylists, @stylists, now) and identical(@stylists[id], stylist)
-  }
-
-  claim if succeeds { keeps_clients(old self, self) }
-  claim if succeeds { does_only(old self, self, now, agreed) }
-  claim if can_serve_all(old self, now) { can_serve_all(self, now) }
-  claim if succeeds and needs_no_cover(old @days, id, stylist, now) {
-    keeps_bookings(old self, self, now, none)
-      and adds_up(old self, self, none, none)
-      and keeps_calls(old self, self, none)
+  claim if succeeds { keeps_clients(self, result.0) }
+  claim if succeeds { does_only(self, result.0, now, result.1) }
+  claim if succeeds and can_serve_all(self, now) { can_serve_all(result.0, now) }
+  claim if succeeds and needs_no_cover(@days, id, stylist, now) {
+    keeps_bookings(self, result.0, now, none)
+      and adds_up(self, result.0, none, none)
+      and keeps_calls(self, result.0, none)
   }
 
   var stylists = copy @stylists
@@ -173,8 +168,6 @@ fn Salon.restaff(
 
   var days = @days_with_past_lunches(id, now)
   outcomes = @replan_days(days, id, stylists, now)
-  check_consent(also + effects_of(outcomes), agreed)
-
   spec written = days
   for date, outcome in outcomes {
     invariant every other: Date {
@@ -189,8 +182,10 @@ fn Salon.restaff(
   }
 
   proof outcomes_keep_days_sound(self, written, outcomes, days, id, stylists, now)
-  (@stylists, @days, @to_call) = (stylists, days, with_calls_of(outcomes, @to_call))
-  proof outcomes_keep_the_rules(old self, self, written, outcomes, id, now, agreed)
+  salon = Salon { ..self, stylists, days, to_call: with_calls_of(outcomes, @to_call) }
+  effects = effects_of(outcomes)
+  proof outcomes_keep_the_rules(self, salon, written, outcomes, id, now, effects)
+  (salon, effects)
 }
 
 fn Salon.replan_days(
