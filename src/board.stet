@@ -2,7 +2,7 @@
 import extra/term_ui as ui
 import ./booking { Intake, list_openings }
 import ./calls { CallList }
-import ./changes { Handover }
+import ./changes { Move }
 import ./desk { Desk }
 import ./hours { DatedHours, entry_text }
 import ./lanes { Zoom }
@@ -60,7 +60,7 @@ pub fn show(edit desk: Desk) -> Screen? {
 
 fn appointment_keys(edit desk: Desk, index: Size) -> Screen? {
   caller = Caller.of_booked(desk, index)
-  if ui.is_pressed(:char('m')) { return :handover(Handover { index }) }
+  if ui.is_pressed(:char('m')) { return :move(Move { index }) }
   if ui.is_pressed(:char('n')) { return list_openings(edit desk, caller, only_waits: true) }
   if ui.is_pressed(:char('r')) { return list_openings(edit desk, caller, wanted: desk.cursor) }
   if ui.is_pressed(:char('e')) { return rechoose.open(edit desk, index) }

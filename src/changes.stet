@@ -1,4 +1,4 @@
-// The screens that hand an appointment to another stylist, or cancel it.
+// The screens on which the owner moves an appointment to another stylist, or cancels it.
 import extra/term_ui as ui
 import ./clock { time_text }
 import ./desk { Desk }
@@ -7,20 +7,20 @@ import ./view { Screen }
 import ./widgets
 
 // `index` is the appointment's position in the open day.
-pub data Handover { index: Size, row: Size = 0 }
+pub data Move { index: Size, row: Size = 0 }
 
 // The client keeps their start time, so this only asks who else could take them then.
-pub fn show_handover(edit desk: Desk, edit handover: Handover) -> Screen? {
+pub fn show_move(edit desk: Desk, edit move: Move) -> Screen? {
   day = desk.day()
-  booked = day.appointments[handover.index]
-  caller = Caller.of_booked(desk, handover.index)
+  booked = day.appointments[move.index]
+  caller = Caller.of_booked(desk, move.index)
   others = desk.salon.lanes(desk.date).filter(stylist => stylist != booked.stylist)
   requests = others.map(stylist => caller.request(stylist, booked.start()))
 
   widgets.title_bar(desk, "Who takes {booked.client} at {time_text(booked.start())}?")
-  offer.preview(desk, caller, requests.get(handover.row), () => {
+  offer.preview(desk, caller, requests.get(move.row), () => {
     if requests.is_empty() { return ui.label("Nobody else works on this day.") }
-    handover.row = ui.list("stylists", requests.size, handover.row, height: :at_most(6), i => {
+    move.row = ui.list("stylists", requests.size, move.row, height: :at_most(6), i => {
       ui.row(gap: 2, () => {
         ui.label(desk.salon.stylists[requests[i].stylist].name, width: :fixed(12))
         _ = caller.booked(desk, requests[i]) catch refused { return ui.label(refused.message) }
@@ -32,7 +32,7 @@ pub fn show_handover(edit desk: Desk, edit handover: Handover) -> Screen? {
   widgets.key_line("↑↓ stylist, Enter move, Esc back")
 
   if ui.is_pressed(:escape) { return :board }
-  if requests.get(handover.row) is some(request) and ui.is_pressed(:enter) {
+  if requests.get(move.row) is some(request) and ui.is_pressed(:enter) {
     if offer.accept(edit desk, caller, request) { return :board }
   }
 

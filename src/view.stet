@@ -3,7 +3,7 @@ import extra/term_ui as ui
 import ./board
 import ./booking { Intake, Listing }
 import ./calls { CallList }
-import ./changes { Handover }
+import ./changes { Move }
 import ./clock { Now }
 import ./consent { Proposal }
 import ./desk { Desk }
@@ -18,7 +18,7 @@ pub type Screen =
   | board
   | intake(Intake)
   | openings(Listing)
-  | handover(Handover)
+  | move(Move)
   | rechoose(ServiceChoice)
   | cancel(Size)
   | sheets(List<Text>)
@@ -55,7 +55,7 @@ pub fn show(edit app: App, now: Now) {
       booking.show_intake(edit desk, edit intake)
     }
     :openings(listing) => booking.show_openings(edit desk, edit listing)
-    :handover(handover) => changes.show_handover(edit desk, edit handover)
+    :move(move) => changes.show_move(edit desk, edit move)
     :rechoose(choice) => rechoose.show(edit desk, edit choice)
     :cancel(index) => {
       board.draw(desk)
