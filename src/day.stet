@@ -3,7 +3,7 @@
 part proofs/day
 
 import json { Json }
-import ./appointment { Appointment, Seat, StylistId }
+import ./appointment { Appointment, Seat, StylistId, has_known_stylists }
 import ./clock { Minute }
 import ./floor { has_seats }
 import ./lunch { Lunch }
@@ -70,6 +70,10 @@ pub fn Day.lane(self, stylist: StylistId) -> List<Size> {
   var lane: List<Size> = List.filled_by(@appointments.size, index => index)
   lane.retain(index => @appointments[index].stylist == stylist)
   lane.sorted_by(index => @appointments[index].start())
+}
+
+pub spec fn all_have_known_stylists(day: Day, count: Int) -> Bool {
+  every booked in day.appointments { has_known_stylists(booked, count) }
 }
 
 fn clash(a: Appointment, b: Appointment) -> Bool {

@@ -1,6 +1,7 @@
 // What the salon has to work with on one day, and where that falls short.
 import ./appointment { Appointment, Seat, Step }
 import ./clock { Minute, Span }
+import ./day { Day }
 import ./service { Place }
 
 pub data Floor {
@@ -21,35 +22,11 @@ pub fn Floor.seat_count(self, place: Place) -> Size? {
   }
 }
 
-pub spec fn within_hours(floor: Floor, appointment: Appointment) -> Bool {
-  appointment.stylist < floor.shifts.size
-    and floor.shifts[appointment.stylist] is some(shift)
-    and shift.start <= appointment.start()
-    and appointment.end() <= shift.end
-}
-
 pub fn Floor.is_on_shift(self, appointment: Appointment) -> Bool {
   claim result == within_hours(self, appointment)
 
   shift = @shifts[appointment.stylist] else return false
   shift.covers(appointment.span())
-}
-
-pub spec fn seat_exists(chairs: Size, basins: Size, place: Place, seat: Seat?) -> Bool {
-  match place {
-    :chair => seat is some(number) and number <= chairs
-    :basin => seat is some(number) and number <= basins
-    :lounge => true
-  }
-}
-
-// A step that's over may have been in a seat that the salon has since given up.
-pub spec fn has_seats(chairs: Size, basins: Size, now: Minute, booked: Appointment) -> Bool {
-  every i, stage in booked.service.stages {
-    end = booked.times[i + 1]
-    is_over = end < now or (end == now and not stage.is_wait)
-    is_over or seat_exists(chairs, basins, stage.place, booked.seats[i])
-  }
 }
 
 // Returns a step that isn't over, and whose seat the salon doesn't have.
@@ -129,4 +106,43 @@ fn Floor.crowd_among(self, own: Rival, others: [Rival], need: Need, capacity: Si
   }
 
   none
+}
+
+// The rest states what a booking needs of the floor. Every claim about seats or hours uses these.
+
+pub spec fn within_hours(floor: Floor, appointment: Appointment) -> Bool {
+  appointment.stylist < floor.shifts.size
+    and floor.shifts[appointment.stylist] is some(shift)
+    and shift.start <= appointment.start()
+    and appointment.end() <= shift.end
+}
+
+// An appointment that's over may have been in hours that have since been cut.
+pub spec fn has_hours(floor: Floor, booked: Appointment) -> Bool {
+  booked.end() <= floor.now or within_hours(floor, booked)
+}
+
+pub spec fn seat_exists(chairs: Size, basins: Size, place: Place, seat: Seat?) -> Bool {
+  match place {
+    :chair => seat is some(number) and number <= chairs
+    :basin => seat is some(number) and number <= basins
+    :lounge => true
+  }
+}
+
+// A step that's over may have been in a seat that the salon has since given up.
+pub spec fn has_seats(chairs: Size, basins: Size, now: Minute, booked: Appointment) -> Bool {
+  every i, stage in booked.service.stages {
+    end = booked.times[i + 1]
+    is_over = end < now or (end == now and not stage.is_wait)
+    is_over or seat_exists(chairs, basins, stage.place, booked.seats[i])
+  }
+}
+
+pub spec fn can_serve(floor: Floor, booked: Appointment) -> Bool {
+  has_seats(floor.chairs, floor.basins, floor.now, booked) and has_hours(floor, booked)
+}
+
+pub spec fn can_serve_day(floor: Floor, day: Day) -> Bool {
+  every booked in day.appointments { can_serve(floor, booked) }
 }

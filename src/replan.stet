@@ -1,13 +1,11 @@
 // What a change to one stylist's lunch or hours does to a day.
 part proofs/replan
 
-import ./appointment {
-  Appointment, StylistId, has_known_stylists, is_same_visit, keeps_promise, visit_count,
-}
+import ./appointment { Appointment, StylistId, is_same_visit, keeps_promise, visit_count }
 import ./clock { Minute }
-import ./day { Day }
+import ./day { Day, all_have_known_stylists }
 import ./effect { Displaced, Effect }
-import ./floor { Floor, has_seats, within_hours }
+import ./floor { Floor, can_serve_day, has_hours, has_seats }
 import ./lunch { Lunch, keeps_lunches, keeps_past_lunches }
 import ./planner
 import ./slide { lunch_slide_of, lunch_slides, slide_of, work_slides }
@@ -21,7 +19,7 @@ pub data UnderWay { client: Text }
 // `floor` has the stylist's new hours, and `due` is their lunch. It fails if that can't fit.
 pub fn for_stylist(day: Day, stylist: StylistId, due: Lunch?, floor: Floor) -> Outcome {
   require if due is some(lunch) { lunch.stylist == stylist and lunch.start >= floor.now }
-  proved require has_stylists(day, floor)
+  proved require all_have_known_stylists(day, floor.shifts.size)
   claim if succeeds { changes_only(day, result.day, floor.now, result.effects) }
   claim if succeeds {
     has_right_lunches(day.lunches, result.day.lunches, stylist, due, floor.now)
@@ -34,12 +32,12 @@ pub fn for_stylist(day: Day, stylist: StylistId, due: Lunch?, floor: Floor) -> O
     }
   }
 
-  claim if succeeds and strands_nobody(stylist, day, floor) {
+  claim if succeeds and strands_nobody(stylist, floor, day) {
     keeps_promises(day.appointments, result.day.appointments, floor) and result.to_call.is_empty()
   }
 
-  claim if succeeds { has_stylists(result.day, floor) }
-  claim if succeeds and serves_all_but(stylist, day, floor) { serves_all(result.day, floor) }
+  claim if succeeds { all_have_known_stylists(result.day, floor.shifts.size) }
+  claim if succeeds and can_serve_but_for(stylist, floor, day) { can_serve_day(floor, result.day) }
 
   (rest, stranded) = take_out(day, stylist, floor)
   var cover = Cover { day: rest, as_booked: rest.appointments }
@@ -70,9 +68,12 @@ fn take_out(day: Day, stylist: StylistId, floor: Floor) -> (Day, List<Appointmen
     every booked in result.1 { day.appointments.has(booked) }
   }
 
-  claim if succeeds and has_stylists(day, floor) { has_stylists(result.0, floor) }
-  claim if succeeds and serves_all_but(stylist, day, floor) { serves_all(result.0, floor) }
-  claim if succeeds and strands_nobody(stylist, day, floor) {
+  claim if succeeds and all_have_known_stylists(day, floor.shifts.size) {
+    all_have_known_stylists(result.0, floor.shifts.size)
+  }
+
+  claim if succeeds and can_serve_but_for(stylist, floor, day) { can_serve_day(floor, result.0) }
+  claim if succeeds and strands_nobody(stylist, floor, day) {
     result.0.appointments == day.appointments and result.1.is_empty()
   }
 
@@ -248,32 +249,16 @@ pub spec fn keeps_visits(day: Day, outcome: Outcome) -> Bool {
   }
 }
 
-// What isn't over has its seats, and is within its stylist's hours.
-pub spec fn is_served(booked: Appointment, floor: Floor) -> Bool {
-  has_seats(floor.chairs, floor.basins, floor.now, booked)
-    and (booked.end() <= floor.now or within_hours(floor, booked))
-}
-
-pub spec fn serves_all(day: Day, floor: Floor) -> Bool {
-  every booked in day.appointments { is_served(booked, floor) }
-}
-
-// The same, except that this stylist's clients may be outside their hours.
-pub spec fn serves_all_but(stylist: StylistId, day: Day, floor: Floor) -> Bool {
+// It can serve the day, except that this stylist's clients may be outside their hours.
+spec fn can_serve_but_for(stylist: StylistId, floor: Floor, day: Day) -> Bool {
   every booked in day.appointments {
     has_seats(floor.chairs, floor.basins, floor.now, booked)
-      and (booked.stylist == stylist or is_served(booked, floor))
+      and (booked.stylist == stylist or has_hours(floor, booked))
   }
 }
 
-pub spec fn strands_nobody(stylist: StylistId, day: Day, floor: Floor) -> Bool {
-  every booked in day.appointments {
-    booked.stylist != stylist or booked.end() <= floor.now or within_hours(floor, booked)
-  }
-}
-
-pub spec fn has_stylists(day: Day, floor: Floor) -> Bool {
-  every booked in day.appointments { has_known_stylists(booked, floor.shifts.size) }
+pub spec fn strands_nobody(stylist: StylistId, floor: Floor, day: Day) -> Bool {
+  every booked in day.appointments { booked.stylist != stylist or has_hours(floor, booked) }
 }
 
 // The other stylists have the lunches that they had. This one has what's due, unless theirs has

@@ -10,16 +10,13 @@ import ./appointment {
   visit_count,
 }
 import ./clock { Minute, Now, date_text }
-import ./day { Day, head_count, seats_are_enough }
+import ./day { Day, all_have_known_stylists, head_count, seats_are_enough }
 import ./effect { DatedEffect, Effect, NewHours, check_consent }
-import ./floor { Floor, has_seats, within_hours }
+import ./floor { Floor, can_serve, can_serve_day, has_hours, has_seats, within_hours }
 import ./lunch { Lunch, keeps_lunches, keeps_past_lunches }
 import ./planner
 import ./refusal { Refused, booking_text, misfit_text, no_room_text }
-import ./replan {
-  Outcome, UnderWay, changes_only, is_served, keeps_visits, serves_all, serves_all_but,
-  strands_nobody,
-}
+import ./replan { Outcome, UnderWay, changes_only, keeps_visits, strands_nobody }
 import ./service { Service }
 import ./slide { lunch_slide_of, slide_of, slides_between }
 import ./stylist { Entry, Stylist }
@@ -114,19 +111,15 @@ pub fn Salon.floor(self, date: Date, now: Now) -> Floor {
 // claim on Salon, since seats and hours may be cut once their bookings are over.
 pub spec fn can_serve_all(salon: Salon, now: Now) -> Bool {
   every date, day in salon.days {
-    every booked in day.appointments {
-      has_seats(salon.chairs, salon.basins, now.minute_on(date), booked)
-        and has_stylist(salon.stylists, date, now, booked)
-    }
+    can_serve_day(floor_of(salon, salon.stylists, date, now), day)
   }
 }
 
-spec fn has_stylist(stylists: [Stylist], date: Date, now: Now, booked: Appointment) -> Bool {
-  is_in_hours = booked.stylist < stylists.size
-    and stylists[booked.stylist].shift_on(date) is some(shift)
-    and shift.start <= booked.start()
-    and booked.end() <= shift.end
-  booked.end() <= now.minute_on(date) or is_in_hours
+// What the salon would have on a date with these stylists. It doesn't call Salon.floor, so that a
+// slip there can't change the claims too.
+spec fn floor_of(salon: Salon, stylists: [Stylist], date: Date, now: Now) -> Floor {
+  shifts = stylists.map(stylist => stylist.shift_on(date))
+  Floor { chairs: salon.chairs, basins: salon.basins, shifts, now: now.minute_on(date) }
 }
 
 // Each change keeps this rule too, so a book that the program has saved passes its next check.
@@ -149,12 +142,12 @@ pub fn Salon.check(self, now: Now) {
 
   for date, day in @days {
     invariant every other, checked in @days {
-      _rest.has(other) or can_serve(self, @stylists, other, checked, now)
+      _rest.has(other) or can_serve_day(floor_of(self, @stylists, other, now), checked)
     }
 
     floor = @floor(date, now)
     for index, booked in day.appointments {
-      invariant every i in 0..index { is_served(day.appointments[i], floor) }
+      invariant every i in 0..index { can_serve(floor, day.appointments[i]) }
 
       if booked.end() <= floor.now { continue }
       if floor.find_missing_seat(booked) is some(step) {
@@ -186,7 +179,9 @@ pub fn Salon.lanes(self, date: Date) -> List<StylistId> {
 fn Salon.offer(self, date: Date, request: Appointment, now: Now) -> Day {
   require request.seats.all(seat => seat is none)
   claim if succeeds { has_lunches(@stylists, date, result) }
-  claim if succeeds and can_serve_all(self, now) { can_serve(self, @stylists, date, result, now) }
+  claim if succeeds and can_serve_all(self, now) {
+    can_serve_day(floor_of(self, @stylists, date, now), result)
+  }
 
   day = @day(date)
   offered = planner.add(day, request, @floor(date, now)) catch reason {
@@ -194,8 +189,10 @@ fn Salon.offer(self, date: Date, request: Appointment, now: Now) -> Day {
   }
 
   proof sliding_loses_no_lunch(@stylists, date, day, offered, now.minute_on(date))
-  prove if can_serve_all(self, now) { can_serve(self, @stylists, date, offered, now) } by {
-    a_booking_is_served(self, date, day, request, offered, now)
+  prove if can_serve_all(self, now) {
+    can_serve_day(floor_of(self, @stylists, date, now), offered)
+  } by {
+    a_booking_is_served(@floor(date, now), day, request, offered)
   }
 
   offered
@@ -262,8 +259,10 @@ pub fn Salon.cancel(edit self, date: Date, index: Size, now: Now) {
   proof sliding_loses_no_lunch(@stylists, date, day, rest, now.minute_on(date))
 
   // Without this step, the proof takes a long search.
-  prove if can_serve_all(self, now) { can_serve(self, @stylists, date, rest, now) } by {
-    sliding_serves_all(self, date, day.without(index), rest, now)
+  prove if can_serve_all(self, now) {
+    can_serve_day(floor_of(self, @stylists, date, now), rest)
+  } by {
+    sliding_serves_all(@floor(date, now), day.without(index), rest)
   }
 
   @days[date] = Frozen.of(rest)

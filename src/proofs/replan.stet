@@ -9,8 +9,10 @@ spec fn lines_up(cover: Cover, now: Minute) -> Bool {
 
 spec fn is_progress(was: Cover, changed: Cover, floor: Floor) -> Bool {
   (if lines_up(was, floor.now) { lines_up(changed, floor.now) })
-    and (if has_stylists(was.day, floor) { has_stylists(changed.day, floor) })
-    and if serves_all(was.day, floor) { serves_all(changed.day, floor) }
+    and (if all_have_known_stylists(was.day, floor.shifts.size) {
+      all_have_known_stylists(changed.day, floor.shifts.size)
+    })
+    and if can_serve_day(floor, was.day) { can_serve_day(floor, changed.day) }
 }
 
 proof fn same_visits(a: [Appointment], b: [Appointment], visit: Appointment) {

@@ -2,20 +2,12 @@
 part of salon
 
 spec fn is_sound(stylists: [Stylist], date: Date, day: Day) -> Bool {
-  (every booked in day.appointments { has_known_stylists(booked, stylists.size) })
-    and has_lunches(stylists, date, day)
+  all_have_known_stylists(day, stylists.size) and has_lunches(stylists, date, day)
 }
 
 spec fn has_lunches(stylists: [Stylist], date: Date, day: Day) -> Bool {
   (every lunch in day.lunches { lunch.stylist < stylists.size })
     and every id, stylist in stylists { has_lunch_if_due(stylist, id, date, day) }
-}
-
-spec fn can_serve(salon: Salon, stylists: [Stylist], date: Date, day: Day, now: Now) -> Bool {
-  every booked in day.appointments {
-    has_seats(salon.chairs, salon.basins, now.minute_on(date), booked)
-      and has_stylist(stylists, date, now, booked)
-  }
 }
 
 // Only this stylist has been changed or added, and just now.
@@ -24,16 +16,6 @@ spec fn differ_at(id: StylistId, was: [Stylist], changed: [Stylist], now: Now) -
     and changed.size == max(was.size, id + 1)
     and changed[id].changed_at == now
     and every other, stylist in was { other == id or identical(changed[other], stylist) }
-}
-
-spec fn is_in_hours(id: StylistId, stylist: Stylist, date: Date, day: Day, now: Now) -> Bool {
-  every booked in day.appointments {
-    booked.stylist != id
-      or booked.end() <= now.minute_on(date)
-      or (stylist.shift_on(date) is some(shift)
-        and shift.start <= booked.start()
-        and booked.end() <= shift.end)
-  }
 }
 
 spec fn keeps_day(was: Day, changed: Day, now: Minute) -> Bool {
@@ -79,10 +61,10 @@ spec fn is_outcome_of(
     and (every booked in outcome.to_call {
       booked.stylist == id and booked.own_stylist() < stylists.size
     })
-    and (if can_serve(salon, salon.stylists, date, day, now) {
-      can_serve(salon, stylists, date, outcome.day, now)
+    and (if can_serve_day(floor_of(salon, salon.stylists, date, now), day) {
+      can_serve_day(floor_of(salon, stylists, date, now), outcome.day)
     })
-    and if is_in_hours(id, stylists[id], date, day, now) {
+    and if strands_nobody(id, floor_of(salon, stylists, date, now), day) {
       keeps_day(day, outcome.day, minute) and outcome.to_call.size == 0
     }
 }
@@ -133,8 +115,10 @@ spec fn adds_calls(was: [Call], changed: [Call], outcomes: Map<Date, Outcome>) -
     and if every _, outcome in outcomes { outcome.to_call.size == 0 } { changed == was }
 }
 
-spec fn needs_no_cover(days: Days, id: StylistId, stylist: Stylist, now: Now) -> Bool {
-  every date, day in days { is_in_hours(id, stylist, date, day, now) }
+spec fn needs_no_cover(salon: Salon, id: StylistId, stylists: [Stylist], now: Now) -> Bool {
+  every date, day in salon.days {
+    strands_nobody(id, floor_of(salon, stylists, date, now), day)
+  }
 }
 
 proof fn order_keeps_calls(all: [Call], a: [Call], b: [Call]) {
@@ -189,53 +173,34 @@ pub proof fn no_change_needs_no_list(salon: Salon, now: Now, listed: [DatedEffec
   claim does_only(salon, salon, now, listed)
 }
 
-proof fn sliding_serves_all(salon: Salon, date: Date, was: Day, changed: Day, now: Now) {
-  require can_serve(salon, salon.stylists, date, was, now)
-  require keeps_promises(was.appointments, changed.appointments, salon.floor(date, now))
-  claim can_serve(salon, salon.stylists, date, changed, now)
+proof fn sliding_serves_all(floor: Floor, was: Day, changed: Day) {
+  require can_serve_day(floor, was)
+    and keeps_promises(was.appointments, changed.appointments, floor)
+  claim can_serve_day(floor, changed)
 }
 
-proof fn a_booking_is_served(
-  salon: Salon,
-  date: Date,
-  day: Day,
-  request: Appointment,
-  offered: Day,
-  now: Now,
-) {
-  spec floor = salon.floor(date, now)
-
-  require can_serve(salon, salon.stylists, date, day, now)
+proof fn a_booking_is_served(floor: Floor, day: Day, request: Appointment, offered: Day) {
+  require can_serve_day(floor, day)
   require within_hours(floor, request) and request.seats.all(seat => seat is none)
   require keeps_promises(day.appointments + [request], offered.appointments, floor)
 
-  claim can_serve(salon, salon.stylists, date, offered, now)
+  claim can_serve_day(floor, offered)
 
-  prove serves_all(day, floor)
-  prove every i, booked in offered.appointments { is_served(booked, floor) } by {
+  prove every i, booked in offered.appointments { can_serve(floor, booked) } by {
     cases i < day.appointments.size
   }
 }
 
-proof fn an_exchange_is_served(
-  salon: Salon,
-  date: Date,
-  others: Day,
-  request: Appointment,
-  offered: Day,
-  now: Now,
-) {
-  spec floor = salon.floor(date, now)
+proof fn an_exchange_is_served(floor: Floor, others: Day, request: Appointment, offered: Day) {
   spec count = others.appointments.size
 
-  require can_serve(salon, salon.stylists, date, others, now) and within_hours(floor, request)
+  require can_serve_day(floor, others) and within_hours(floor, request)
   require keeps_promises(others.appointments + [request], offered.appointments, floor)
   require has_seats(floor.chairs, floor.basins, floor.now, offered.appointments[count])
 
-  claim can_serve(salon, salon.stylists, date, offered, now)
+  claim can_serve_day(floor, offered)
 
-  prove serves_all(others, floor)
-  prove every i, booked in offered.appointments { is_served(booked, floor) } by { cases i < count }
+  prove every i, booked in offered.appointments { can_serve(floor, booked) } by { cases i < count }
 }
 
 proof fn the_past_needs_no_stylist(
@@ -249,8 +214,8 @@ proof fn the_past_needs_no_stylist(
   require differ_at(id, salon.stylists, stylists, now) and date < now.date
   require is_sound(salon.stylists, date, day)
   claim is_sound(stylists, date, day)
-  claim if can_serve(salon, salon.stylists, date, day, now) {
-    can_serve(salon, stylists, date, day, now)
+  claim if can_serve_day(floor_of(salon, salon.stylists, date, now), day) {
+    can_serve_day(floor_of(salon, stylists, date, now), day)
   }
 }
 
@@ -268,7 +233,7 @@ proof fn outcomes_keep_days_sound(
   require every date: Date { is_applied(written, outcomes, days, date) }
   claim every date, day in days {
     is_sound(stylists, date, day)
-      and if can_serve_all(was, now) { can_serve(was, stylists, date, day, now) }
+      and if can_serve_all(was, now) { can_serve_day(floor_of(was, stylists, date, now), day) }
   } by {
     if not outcomes.has(date) { the_past_needs_no_stylist(was, id, stylists, date, day, now) }
   }
@@ -305,7 +270,7 @@ proof fn outcomes_keep_the_rules(
     }
   }
 
-  claim if needs_no_cover(was.days, id, changed.stylists[id], now) {
+  claim if needs_no_cover(was, id, changed.stylists, now) {
     keeps_bookings(was, changed, now, none)
       and adds_up(was, changed, none, none)
       and keeps_calls(was, changed, none)

@@ -32,7 +32,7 @@ pub fn Salon.set_room(edit self, chairs: Size, basins: Size, now: Now, agreed: [
     invariant if can_serve_all(self, now) {
       every other, planned in days {
         every booked in planned.appointments {
-          has_stylist(@stylists, other, now, booked)
+          has_hours(floor_of(self, @stylists, other, now), booked)
             and (_rest.has(other) or has_seats(chairs, basins, now.minute_on(other), booked))
         }
       }

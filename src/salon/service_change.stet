@@ -28,7 +28,9 @@ pub fn Salon.offer_service(
   }
 
   claim if succeeds { has_lunches(@stylists, date, result) }
-  claim if succeeds and can_serve_all(self, now) { can_serve(self, @stylists, date, result, now) }
+  claim if succeeds and can_serve_all(self, now) {
+    can_serve_day(floor_of(self, @stylists, date, now), result)
+  }
 
   (day, floor) = (@day(date), @floor(date, now))
   booked = day.appointments[index]
@@ -48,8 +50,10 @@ pub fn Salon.offer_service(
   }
 
   proof sliding_loses_no_lunch(@stylists, date, day, offered, floor.now)
-  prove if can_serve_all(self, now) { can_serve(self, @stylists, date, offered, now) } by {
-    an_exchange_is_served(self, date, day.without(index), request, offered, now)
+  prove if can_serve_all(self, now) {
+    can_serve_day(floor_of(self, @stylists, date, now), offered)
+  } by {
+    an_exchange_is_served(floor, day.without(index), request, offered)
   }
 
   offered

@@ -74,19 +74,36 @@ pub fn Salon.set_stylist(
   }
 
   dated = @stylists.get(id)?.dated else stylist.dated
-  changed = Stylist { ..stylist, dated, changed_at: now }
-  for date, day in @days {
-    for booked in day.appointments {
-      if booked.stylist != id or (date, booked.end()) <= (now.date, now.minute) { continue }
-      if changed.shift_on(date) is some(shift) and shift.covers(booked.span()) { continue }
-      fail Refused { message: "{booking_text(date, booked)}." }
-    }
-  }
-
-  (salon, effects) = @restaffed(id, changed, now)
+  stylists = @stylists_with(id, Stylist { ..stylist, dated, changed_at: now })
+  @check_hours(id, stylists, now)
+  (salon, effects) = @restaffed(id, stylists, now)
   check_consent(effects, agreed)
   proof agreeing_to_more_will_do(self, salon, now, effects, agreed)
   self = salon
+}
+
+// The salon's stylists, with one of them changed or added.
+fn Salon.stylists_with(self, id: StylistId, stylist: Stylist) -> List<Stylist> {
+  require id <= @stylists.size
+  claim differ_at(id, @stylists, result, stylist.changed_at) and identical(result[id], stylist)
+
+  var stylists = copy @stylists
+  if id == stylists.size { stylists.push(stylist) } else { stylists[id] = stylist }
+  stylists
+}
+
+// Refuses new hours for one of these stylists if an unfinished appointment needs the old ones.
+fn Salon.check_hours(self, id: StylistId, stylists: [Stylist], now: Now) {
+  require id < stylists.size
+  claim if succeeds { needs_no_cover(self, id, stylists, now) }
+
+  for date, day in @days {
+    for booked in day.appointments {
+      if booked.stylist != id or (date, booked.end()) <= (now.date, now.minute) { continue }
+      if stylists[id].shift_on(date) is some(shift) and shift.covers(booked.span()) { continue }
+      fail Refused { message: "{booking_text(date, booked)}." }
+    }
+  }
 }
 
 // Gives a stylist this entry on each date from `first` through `last`, and finds cover for the
@@ -125,7 +142,7 @@ pub fn Salon.set_dates(
   for date in first.through(last) { changed.dated[date] = entry }
   changed.dated.retain((_, kept) => kept != Entry {})
   new_hours = if first == last { [] } else { unusual_dates_changed(@stylists[id], changed) }
-  (salon, effects) = @restaffed(id, changed, now)
+  (salon, effects) = @restaffed(id, @stylists_with(id, changed), now)
   spec replanned = effects
   check_consent(new_hours + effects, agreed)
   proof agreeing_to_more_will_do(self, salon, now, replanned, agreed)
@@ -146,25 +163,24 @@ fn unusual_dates_changed(was: Stylist, changed: Stylist) -> List<DatedEffect> {
   effects
 }
 
-// Returns the book with the stylist changed and each day from now on replanned to suit, and what
-// that does to the clients and the lunches.
-fn Salon.restaffed(self, id: StylistId, stylist: Stylist, now: Now) -> (Salon, List<DatedEffect>) {
-  require id <= @stylists.size and stylist.changed_at == now
-  claim if succeeds {
-    differ_at(id, @stylists, result.0.stylists, now) and identical(result.0.stylists[id], stylist)
-  }
-
+// Returns the book with these stylists, of whom `id` has changed, and each day from now on
+// replanned to suit. The list says what that does to the clients and the lunches.
+fn Salon.restaffed(
+  self,
+  id: StylistId,
+  stylists: [Stylist],
+  now: Now,
+) -> (Salon, List<DatedEffect>) {
+  proved require differ_at(id, @stylists, stylists, now)
+  claim if succeeds { identical(result.0.stylists, stylists) }
   claim if succeeds { keeps_clients(self, result.0) }
   claim if succeeds { does_only(self, result.0, now, result.1) }
   claim if succeeds and can_serve_all(self, now) { can_serve_all(result.0, now) }
-  claim if succeeds and needs_no_cover(@days, id, stylist, now) {
+  claim if succeeds and needs_no_cover(self, id, stylists, now) {
     keeps_bookings(self, result.0, now, none)
       and adds_up(self, result.0, none, none)
       and keeps_calls(self, result.0, none)
   }
-
-  var stylists = copy @stylists
-  if id == stylists.size { stylists.push(stylist) } else { stylists[id] = stylist }
 
   var days = @days_with_past_lunches(id, now)
   outcomes = @replan_days(days, id, stylists, now)
