@@ -1,8 +1,6 @@
-import ./samples { at, color, cut, request, service_of, times_of }
+import ./samples { ann, at, color, cut, request, service_of, times_of }
 
 const rinse = 2
-
-fn ann() -> Appointment { request("Ann", color(), 0, "9:00") }
 
 fn delayed_times(appointment: Appointment, step: Size, until: Str, now: Str = "0:00") -> Text? {
   times_of(try appointment.delayed(step, at(until), at(now)))
@@ -13,7 +11,7 @@ expect times_of(ann()) == "9:00 9:30 10:00 10:10 10:30"
 test "an appointment ends by midnight" {
   expect Appointment("Ann", cut(), 0, at("23:30")) is not none
   expect Appointment("Ann", cut(), 0, at("23:31")) is none
-  expect delayed_times(request("Ann", color(), 0, "22:30"), rinse, "23:31") is none
+  expect delayed_times(ann(color(), "22:30"), rinse, "23:31") is none
 }
 
 test "a rinse can slide to the last minute of its window" {

@@ -1,14 +1,10 @@
 import ./samples {
-  color, cut, friday, full_time_salon, jo, maya, on_friday, request, restyle, with_lunch,
+  all_day_salon, ann, color, cut, friday, jo, maya, on_friday, request, restyle, with_lunch,
 }
 import ./typist { Typist, down, left, right, up }
 
 fn busy_morning() -> Typist {
-  Typist([
-    request("Ann", color(), maya, "9:00"),
-    request("Bo", cut(40), maya, "9:30"),
-    request("Cy", cut(), jo, "12:00"),
-  ])
+  Typist([ann(), request("Bo", cut(40), maya, "9:30"), request("Cy", cut(), jo, "12:00")])
 }
 
 test "the selected appointment shows its seats and its rinse's window" {
@@ -39,7 +35,7 @@ fn Typist.bar_width(self) -> Size {
 }
 
 test "+ and - zoom a step at a time, and stop at each end" {
-  salon = full_time_salon([request("Ann", restyle(), maya, "9:00")])
+  salon = all_day_salon([ann(restyle(), "9:00")])
   var typist = Typist.open(salon, on_friday("8:00"))
   typist.press("]")
   expect typist.bar_width() == 12
@@ -55,7 +51,7 @@ test "+ and - zoom a step at a time, and stop at each end" {
 }
 
 test "lunch is drawn in the lane, or under the wait that it lies in" {
-  salon = full_time_salon([request("Ann", color(), maya, "11:30")], friday)
+  salon = all_day_salon([ann(color(), "11:30")], friday)
   typist = Typist.open(with_lunch(with_lunch(salon, maya), jo), on_friday("8:00"))
   expect typist.screen.lines()[2..5] == [
     "▸Maya      ······························Ann███░░░░░░≈≈████·····················",
@@ -65,7 +61,7 @@ test "lunch is drawn in the lane, or under the wait that it lies in" {
 }
 
 test "lunch can't be moved, nested, rescheduled or canceled" {
-  salon = with_lunch(full_time_salon(), maya)
+  salon = with_lunch(all_day_salon(), maya)
   var typist = Typist.open(salon, on_friday("12:00"))
   typist.sees(each("m", "n", "r", "x"), "Lunch")
   expect typist.app.screen is :board and typist.app.desk.salon == salon

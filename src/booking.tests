@@ -1,25 +1,21 @@
 import random
 import system { FakeDisk }
 import ./clock { Now, parse_span }
-import ./effect { NeedsConsent }
 import ./model
 import ./refusal { Refused }
 import ./salon { Salon }
 import ./samples {
-  at, color, cut, friday, full_time_salon, lunch_rule, lunches_on, maya, on_friday, request,
-  saturday, service_of, with_lunch,
+  agree_to, all_day_salon, ann, at, cut, friday, lunch_rule, lunches_on, maya, on_friday, request,
+  saturday, tangled_salon, with_lunch,
 }
-import ./service { Stage }
 import ./storage
 import ./stylist { Stylist }
 import ./typist { Typist, down, escape, left, right }
 
 with Fs, Disk, FileInfo, FileControl = FakeDisk.new()
 
-fn with_ann() -> Typist { Typist([request("Ann", color(), maya, "9:00")]) }
-
 test "a caller's cut is tucked into a wait, and saved" {
-  var typist = with_ann()
+  var typist = Typist([ann()])
   typist.sees("bBo\r", "Maya           9:30           inside Ann's wait")
   expect typist.screen.contains("Bo████") and storage.load(".", typist.now) is none
   typist.sees("\r", "Booked Bo with Maya, 9:30-10:00.")
@@ -29,20 +25,20 @@ test "a caller's cut is tucked into a wait, and saved" {
 }
 
 test "an offer says which rinse it would slide" {
-  var typist = with_ann()
+  var typist = Typist([ann()])
   typist.sees("bBo\r" + down + right, "Bo with Maya, 9:40-10:10. Ann: Rinse at 10:10, not 10:00.")
   typist.sees(escape, "Ann: Color with Maya, 9:00-10:30")
 }
 
 test "a caller can choose another day and hour" {
-  var typist = with_ann()
+  var typist = Typist([ann()])
   typist.sees("b{down}\r]]\r", "None on this day.")
   typist.sees("[>>>>><\r", "Booked Walk-in with Maya, 10:30-12:00.")
   expect typist.screen.contains("Saturday")
 }
 
 test "an opening that passes while it's on the screen isn't booked" {
-  var typist = with_ann()
+  var typist = Typist([ann()])
   typist.press("bBo\r")
   typist.now = on_friday("9:31")
   typist.sees("\r", "That time has passed.")
@@ -51,32 +47,20 @@ test "an opening that passes while it's on the screen isn't booked" {
 }
 
 test "a booking that can't be saved isn't made" {
-  var typist = with_ann()
+  var typist = Typist([ann()])
   Fs.free_bytes = 0
   typist.sees("bBo\r\r", "Not saved")
   expect typist.app.desk.day().appointments.size == 1
 }
 
 test "a day that's too tangled to search isn't called full" {
-  // Twelve rinses fill the basin until closing time, and could take their turns in any order.
-  tint = service_of("Tint", [
-    Stage.work("Apply", 5, :lounge),
-    Stage.wait("Develop", 5, 60, :lounge),
-    Stage.work("Rinse", 1, :basin),
-  ])
-
-  stylists = List.filled_by(13, id => Stylist { name: "S{id}", hours: [parse_span("9-9:22"); 7] })
-  var salon = Salon(0, 1, stylists, [tint]), typist = Typist([])
-  for id in 0..12 {
-    salon.book(friday, request("Ann", tint, id, "9:00"), typist.now)
-  }
-
-  typist.app.desk = Desk(".", salon, typist.now)
-
+  // Twelve rinses fill the basin until closing time.
+  var salon = tangled_salon(0, 1, friday, clients: 12)
+  var typist = Typist.open(salon, on_friday("8:00"))
   typist.sees("b\r", "Left out, as too tangled to check: ")
   expect typist.screen.contains("No other start fits.")
   expect not typist.screen.contains("None on this day")
-  expect salon.book(friday, request("Bo", tint, 12, "9:00"), typist.now) fails Refused {
+  expect salon.book(friday, request("Bo", salon.menu[0], 12, "9:00"), typist.now) fails Refused {
     message: "Too many rinses would have to move to tell whether that fits.",
   }
 }
@@ -91,7 +75,7 @@ fn Typist.mayas_starts(self) -> List<Int> {
 }
 
 test "lunch slides for a caller, as far as its window goes, and comes forward again" {
-  var typist = Typist.open(with_lunch(full_time_salon(), maya), on_friday("8:00"))
+  var typist = Typist.open(with_lunch(all_day_salon(), maya), on_friday("8:00"))
   typist.sees("]bAnn{down}\r", "Maya          11:05 to 12:00  free time  (slides a lunch)")
   typist.sees(down.repeat(3) + ">", "Ann with Maya, 12:00-13:00. Maya: Lunch at 13:00, not 12:00.")
   typist.sees("\r", "Booked Ann with Maya, 12:00-13:00. Maya: Lunch at 13:00, not 12:00.")
@@ -102,7 +86,7 @@ test "lunch slides for a caller, as far as its window goes, and comes forward ag
 }
 
 test "an opening that slides both a rinse and a lunch says so" {
-  salon = full_time_salon([request("Ann", color(), maya, "9:00")])
+  salon = all_day_salon([ann()])
   var typist =
     Typist.open(with_lunch(salon, maya, lunch_rule(30, "10:30", "11:00")), on_friday("8:00"))
   typist.sees("]bBo\r", "Maya           9:45 to 9:55   inside Ann's wait  (slides rinse, lunch)")
@@ -115,7 +99,7 @@ test "an opening that slides both a rinse and a lunch says so" {
 
 test "a walk-in can slide a lunch until it has begun" {
   (clock, first) = each(("12:00", "12:00"), ("12:01", "12:30"))
-  typist = Typist.open(with_lunch(full_time_salon(), maya), on_friday(clock))
+  typist = Typist.open(with_lunch(all_day_salon(), maya), on_friday(clock))
   expect typist.mayas_starts()[0] == at(first)
 }
 
@@ -183,20 +167,14 @@ fn rearrange(edit desk: Desk, edit rng: random.Rng) {
   var salon = copy desk.salon
   if rng.below(2) == 0 {
     (chairs, basins) = (rng.below(4), rng.below(3))
-    salon.set_room(chairs, basins, desk.now) catch e {
-      match e {
-        Refused(_) => return
-        NeedsConsent(needed) => salon.set_room(chairs, basins, desk.now, agreed: needed.effects)
-      }
+    _ = agree_to(agreed => salon.set_room(chairs, basins, desk.now, agreed)) catch Refused(_) {
+      return
     }
   } else {
     id = rng.below(3)
     stylist = random_stylist(id, edit rng)
-    salon.set_stylist(id, stylist, desk.now) catch e {
-      match e {
-        Refused(_) => return
-        NeedsConsent(needed) => salon.set_stylist(id, stylist, desk.now, agreed: needed.effects)
-      }
+    _ = agree_to(agreed => salon.set_stylist(id, stylist, desk.now, agreed)) catch Refused(_) {
+      return
     }
   }
 

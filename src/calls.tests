@@ -1,6 +1,6 @@
 import system { FakeDisk }
 import ./samples {
-  cut, friday, full_time_salon, hard_to_cover, jo, maya, on, on_friday, request, salon_with,
+  all_day_salon, ann, cut, friday, hard_to_cover, jo, maya, morning_salon, on, on_friday, request,
   saturday, sunday,
 }
 import ./typist { Typist, clear, down, escape, up }
@@ -48,7 +48,8 @@ test "a client stays on To call if the booking isn't made" {
 }
 
 test "To call is in order of the old starts, and dropping a client asks first" {
-  var salon = salon_with([request("Bo", cut(), maya, "11:00"), request("Ann", cut(), jo, "10:50")])
+  var salon =
+    morning_salon([request("Bo", cut(), maya, "11:00"), request("Ann", cut(), jo, "10:50")])
   salon.book(saturday, request("Cy", cut(), maya, "9:00"), on_friday("8:00"))
   var typist = Typist.open(salon, on_friday("8:00"))
   typist.sees("hoff\t\t{clear}{saturday}\ryhoff\ry", "3 to call.")
@@ -64,7 +65,7 @@ test "To call is in order of the old starts, and dropping a client asks first" {
 
 // Ann had a cut with Maya tomorrow, but Maya is now off. The cursor is on Ann, in Jo's lane.
 fn with_ann_handed_to_jo() -> Typist {
-  salon = full_time_salon([request("Ann", cut(20), maya, "10:00")])
+  salon = all_day_salon([ann(cut(20), "10:00")])
   var typist = Typist.open(salon, on_friday("8:00"))
   typist.sees("]hoff\ry", "Ann: Cut with Jo")
   typist

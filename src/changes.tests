@@ -1,6 +1,6 @@
 import system { FakeDisk }
 import ./samples {
-  color, cut, friday, full_time_salon, jo, lee, maya, on_friday, request, saturday,
+  all_day_salon, ann, cut, cut_in_anns_wait, friday, jo, lee, on_friday, request, saturday,
 }
 import ./stylist { Entry }
 import ./typist { Typist, down, escape, right }
@@ -8,8 +8,8 @@ import ./typist { Typist, down, escape, right }
 with Fs, Disk, FileInfo, FileControl = FakeDisk.new()
 
 // The cursor is on Bo, whose cut has pushed Ann's rinse to 10:10.
-fn nested() -> Typist {
-  var typist = Typist([request("Ann", color(), maya, "9:00"), request("Bo", cut(40), maya, "9:30")])
+fn on_bos_long_cut() -> Typist {
+  var typist = Typist(cut_in_anns_wait(40))
   typist.press(right)
   typist
 }
@@ -19,21 +19,21 @@ fn Typist.counts(self) -> List<Int> {
 }
 
 test "a move to another stylist keeps the start, and frees the rinse" {
-  var typist = nested()
+  var typist = on_bos_long_cut()
   typist.sees("m", "Jo            has room")
   typist.sees("\r", "Rebooked Bo with Jo, 9:30-10:10. Ann: Rinse at 10:00, not 10:10.")
   expect typist.counts() == [2, 0]
 }
 
 test "a move that doesn't fit says why, and changes nothing" {
-  var typist = Typist([request("Ann", color(), maya, "9:00"), request("Bo", cut(), jo, "9:15")])
+  var typist = Typist([ann(), request("Bo", cut(), jo, "9:15")])
   before = copy typist.app.desk.salon
   typist.sees("m\r", "Jo's hands are busy at 9:15.")
   expect typist.app.desk.salon == before
 }
 
 test "a move says so if nobody else works that day, and Enter does nothing" {
-  var salon = full_time_salon([request("Ann", cut(20), maya, "10:00")])
+  var salon = all_day_salon([ann(cut(20), "10:00")])
   for id in [jo, lee] {
     salon.set_dates(id, saturday, saturday, Entry { hours: :off }, on_friday("8:00"))
   }
@@ -46,7 +46,7 @@ test "a move says so if nobody else works that day, and Enter does nothing" {
 }
 
 test "nesting offers only the waits" {
-  var typist = Typist([request("Ann", color(), maya, "9:00"), request("Bo", cut(), jo, "12:00")])
+  var typist = Typist([ann(), request("Bo", cut(), jo, "12:00")])
   typist.sees(down + "n", "inside Ann's wait")
   expect not typist.screen.contains("free time")
   typist.sees("\r", "Rebooked Bo with Maya, 9:30-10:00.")
@@ -54,28 +54,28 @@ test "nesting offers only the waits" {
 }
 
 test "rescheduling starts from the booked time, and can change the day" {
-  var typist = nested()
+  var typist = on_bos_long_cut()
   typist.sees("r", "Bo with Maya, 9:30-10:10.")
   typist.sees("]\r", "Rebooked Bo with Maya, 9:00-9:40.")
   expect typist.counts() == [1, 1]
 }
 
 test "a move to another day says which rinse it frees on the day that it leaves" {
-  var typist = nested()
+  var typist = on_bos_long_cut()
   freed = "9:00-9:40. On Friday 8 January 2027, Ann: Rinse at"
   typist.sees("r]", "Bo with Maya, {freed}")
   typist.sees("\r", "Rebooked Bo with Maya, {freed}")
 }
 
 test "a reschedule's list marks the openings that slide a rinse from where it is now" {
-  var typist = nested()
+  var typist = on_bos_long_cut()
   typist.sees("r", "Jo             9:00 to 12:20  free time  (slides a rinse)")
   typist.sees("", "Maya           9:30           inside Ann's wait     ")
 }
 
 test "an appointment that has begun can't move, even if its screen was already open" {
   key = each("m", "n", "r")
-  var typist = nested()
+  var typist = on_bos_long_cut()
   typist.press(key)
   typist.now = on_friday("9:31")
   typist.sees("\r", "Bo's appointment has already begun.")
@@ -84,7 +84,7 @@ test "an appointment that has begun can't move, even if its screen was already o
 }
 
 test "canceling asks first" {
-  var typist = nested()
+  var typist = on_bos_long_cut()
   typist.sees("x", "Cancel Bo's Cut at 9:30?")
   typist.press("n")
   expect typist.counts() == [2, 0]

@@ -1,4 +1,4 @@
-import ./samples { at, color, cut, lunch_rule, request, service_of }
+import ./samples { ann, at, color, cut, lunch_rule, request, service_of }
 import ./service { Stage }
 
 fn seated(take appointment: Appointment, chair: Seat, basin: Seat = 1) -> Appointment {
@@ -11,7 +11,7 @@ fn seated(take appointment: Appointment, chair: Seat, basin: Seat = 1) -> Appoin
 
 // Ann's color develops from 9:30, and is rinsed from 10:00 to 10:10.
 fn fits_beside_ann(other: Appointment) -> Bool {
-  Day.of([seated(request("Ann", color(), 0, "9:00"), chair: 1), other]) is not none
+  Day.of([seated(ann(), chair: 1), other]) is not none
 }
 
 test "a cut fits in a wait, but not a minute sooner or later" {
@@ -38,9 +38,9 @@ test "a client needs a seat everywhere but in the lounge" {
 }
 
 test "a stylist has one lunch, which may lie in a wait but not in work" {
-  ann = seated(request("Ann", color(), 0, "11:45"), chair: 1)
+  client = seated(ann(color(), "11:45"), chair: 1)
   lunch = Lunch { stylist: 0, rule: lunch_rule(), start: at("12:15") }
-  expect Day.of([ann], [lunch, Lunch { ..lunch, stylist: 1, start: at("12:00") }]) is not none
-  expect Day.of([ann], [Lunch { ..lunch, start: at(each("12:14", "12:16")) }]) is none
+  expect Day.of([client], [lunch, Lunch { ..lunch, stylist: 1, start: at("12:00") }]) is not none
+  expect Day.of([client], [Lunch { ..lunch, start: at(each("12:14", "12:16")) }]) is none
   expect Day.of([], [lunch, Lunch { ..lunch, start: at("13:00") }]) is none
 }

@@ -1,8 +1,8 @@
-import ./samples { at, color, cut, request, small_floor }
+import ./samples { ann, at, color, cut, request, small_floor }
 
 // Ann's color is applied from 9:00, develops from 9:30, and is rinsed from 10:00 to 10:10.
 fn shortage(floor: Floor, newcomer: Appointment) -> (Need, Minute)? {
-  crowd = try floor.find_crowd([request("Ann", color(), 0, "9:00"), newcomer], 1)
+  crowd = try floor.find_crowd([ann(), newcomer], 1)
   (crowd.need, crowd.minute)
 }
 

@@ -3,8 +3,8 @@ import system { FakeDisk }
 import ./clock { time_text }
 import ./openings
 import ./samples {
-  color, cut, friday, full_time_salon, hard_to_cover, jo, lee, lunch_rule, lunches_on, maya, on,
-  on_friday, request, restyle, saturday, sunday, times_of, with_lunch,
+  all_day_salon, ann, color, cut, cut_in_anns_wait, friday, hard_to_cover, jo, lee, lunch_rule,
+  lunches_on, maya, on, on_friday, restyle, saturday, sunday, times_of, with_lunch,
 }
 import ./sheets
 import ./storage
@@ -23,7 +23,7 @@ fn offered(salon: Salon, stylist: StylistId, date: Date) -> Text? {
 }
 
 test "days off outlast a change of weekly hours, and the latest entry for a date wins" {
-  var typist = Typist.open(full_time_salon(), on_friday("8:00"))
+  var typist = Typist.open(all_day_salon(), on_friday("8:00"))
   typist.sees(
     "]]]h{down}off\t\t{clear}2027-01-17\r",
     "Jo is off from Monday 11 January 2027 through Sunday 17",
@@ -41,7 +41,7 @@ test "days off outlast a change of weekly hours, and the latest entry for a date
 }
 
 test "a stylist without a lane can be given hours for one date" {
-  var typist = Typist.open(full_time_salon(), on_friday("8:00"))
+  var typist = Typist.open(all_day_salon(), on_friday("8:00"))
   typist.sees("w{down}{down}\r{"\t".repeat(7)}{clear}\r", "Saved.")
   typist.sees("{escape}]]h{down}{down}10-14\r", "Saved.")
   typist.restart()
@@ -52,7 +52,7 @@ test "a stylist without a lane can be given hours for one date" {
 }
 
 test "dated hours and bookings outlast a new name for the stylist and the service" {
-  salon = full_time_salon([request("Ann", cut(20), maya, "10:00")])
+  salon = all_day_salon([ann(cut(20), "10:00")])
   var typist = Typist.open(salon, on_friday("8:00"))
   typist.sees("]h10-14\r", "Saved.")
   typist.sees("w\r{clear}Mia\r", "Saved.")
@@ -62,7 +62,7 @@ test "dated hours and bookings outlast a new name for the stylist and the servic
 }
 
 test "dated hours decide whether lunch is due" {
-  var typist = Typist.open(with_lunch(full_time_salon(), maya), on_friday("8:00"))
+  var typist = Typist.open(with_lunch(all_day_salon(), maya), on_friday("8:00"))
   typist.sees("]h9-13:29\r]h9-13:30\r", "Saved.")
   typist.restart()
   expect [saturday, sunday].map(date => lunches_on(typist.app.desk.salon, date))
@@ -77,19 +77,19 @@ test "the message and the board say when other hours leave out a stylist's lunch
     ("9-13:30", "Maya works 9:00-13:30", "12:00-12:30"),
     ("{down}9-13:15", "Jo works 9:00-13:15", "12:00-12:30"),
   )
-  var typist = Typist.open(with_lunch(full_time_salon(), maya), on_friday("8:00"))
+  var typist = Typist.open(with_lunch(all_day_salon(), maya), on_friday("8:00"))
   typist.sees("]h{keys}\r", "\n {news}.\n Saved. {news} on Saturday")
   expect lunches_on(typist.app.desk.salon, saturday) == lunches
 }
 
 test "a lunch that has begun isn't said to be left out" {
-  var typist = Typist.open(with_lunch(full_time_salon(), maya), on_friday("12:01"))
+  var typist = Typist.open(with_lunch(all_day_salon(), maya), on_friday("12:01"))
   typist.sees("h9-13:15\r", "Maya works 9:00-13:15.\n Saved. Maya works 9:00-13:15 on Friday")
   typist.sees("h\t\t{clear}{saturday}\r", "Saved. Maya works 9:00-13:15 with no lunch from Friday")
 }
 
 test "a lunch that's waived needn't fit, and has to when the waiver goes" {
-  salon = full_time_salon([request("Ann", color(), maya, "11:30")])
+  salon = all_day_salon([ann(color(), "11:30")])
   var typist = Typist.open(salon, on_friday("8:00"))
   typist.sees("]h\tyes\r", "Maya works the usual hours with no lunch.")
   typist.sees(lunch_keys("50", "12", "12"), "Saved.")
@@ -101,7 +101,7 @@ test "a lunch that's waived needn't fit, and has to when the waiver goes" {
 }
 
 test "the form follows the chosen stylist's entry, and keeps what has been typed" {
-  var typist = Typist.open(full_time_salon(), on_friday("8:00"))
+  var typist = Typist.open(all_day_salon(), on_friday("8:00"))
   typist.sees("h10-14\ty\rh{down}\r", "Saved. Jo works the usual hours on")
   typist.sees("h{down}11-15{up}\r", "Saved. Maya works 11:00-15:00 with no lunch on")
 }
@@ -115,14 +115,14 @@ fn Typist.field(self, label: Str) -> Text {
 test "what's typed is kept past a stylist who already has that entry" {
   (entry, message) =
     each(("off", "Lee is off"), ("\tyes", "Lee works the usual hours with no lunch"))
-  var typist = Typist.open(full_time_salon(), on_friday("8:00"))
+  var typist = Typist.open(all_day_salon(), on_friday("8:00"))
   typist.sees("]h{down}{entry}\r", "Saved. Jo")
   typist.sees("h{entry}{down}{down}\r", "Saved. {message} on")
   expect typist.app.desk.salon.stylists[maya].dated.is_empty()
 }
 
 test "with nothing typed, Hours shows each stylist's entry in turn" {
-  var typist = Typist.open(full_time_salon(), on_friday("8:00"))
+  var typist = Typist.open(all_day_salon(), on_friday("8:00"))
   typist.sees("]h{down}off\r", "Saved. Jo")
   for (key, hours) in [("h", "usual"), (down, "off"), (down, "usual")] {
     typist.press(key)
@@ -131,7 +131,7 @@ test "with nothing typed, Hours shows each stylist's entry in turn" {
 }
 
 test "whatever the entries and the keys, just the unedited fields follow the stylist" (seed: u64) {
-  var rng = random.new(seed), salon = full_time_salon(), entries = List<List<Text>>()
+  var rng = random.new(seed), salon = all_day_salon(), entries = List<List<Text>>()
   texts: List<List<Text>> = [["", "off", "10:00-14:00"], ["", "yes"]]
   for id in 0..3 {
     entry = texts.map(choices => choices[rng.below(choices.size)])
@@ -257,15 +257,14 @@ test "a handover slides the other stylist's lunch, but only within its window" {
     ("13:00", "Ann's Restyle at 12:00 goes to Jo; Jo's Lunch from 12:00 to 13:00"),
     ("12:30", "Ann's Restyle at 12:00 goes to Lee"),
   )
-  salon = full_time_salon([request("Ann", restyle(), maya, "12:00")])
+  salon = all_day_salon([ann(restyle(), "12:00")])
   var typist = Typist.open(with_lunch(salon, jo, lunch_rule(latest: latest)), on_friday("8:00"))
   typist.press("]hoff\r")
   expect typist.listed().join("; ") == listed
 }
 
 test "shorter hours take out just those who are outside them, as they're timed" {
-  salon =
-    full_time_salon([request("Ann", color(), maya, "9:00"), request("Bo", cut(40), maya, "9:30")])
+  salon = all_day_salon(cut_in_anns_wait(40))
   var typist = Typist.open(salon, on_friday("8:00"))
   typist.press("]h9-10:30\r")
   expect typist.listed()
@@ -273,14 +272,14 @@ test "shorter hours take out just those who are outside them, as they're timed" 
 }
 
 test "going back to the usual hours needs cover too, and weekly hours don't touch dated ones" {
-  var typist = Typist.open(full_time_salon(), on_friday("8:00"))
+  var typist = Typist.open(all_day_salon(), on_friday("8:00"))
   typist.sees("]h7-18\rbAnn\r\r", "Booked Ann with Maya, 7:00-7:20.")
   typist.sees("w\r{"\t".repeat(6)}{clear}\r", "Saved.")
   typist.sees("{escape}h{clear}\r", "Ann's Cut at 7:00 goes on To call")
 }
 
 test "y doesn't make a handover that it didn't list, even if it's pressed twice" {
-  salon = with_lunch(full_time_salon([request("Ann", cut(), maya, "12:10")], friday), jo)
+  salon = with_lunch(all_day_salon([ann(cut(), "12:10")], friday), jo)
   var typist = Typist.open(salon, on_friday("12:00"))
   typist.sees("hoff\r", "goes to Jo")
   typist.now = on_friday("12:01")
@@ -290,11 +289,9 @@ test "y doesn't make a handover that it didn't list, even if it's pressed twice"
 }
 
 test "a long list can be read to its end, in order of time" {
-  var salon = full_time_salon()
+  var salon = all_day_salon()
   dates = saturday.through(Date { year: 2027, month: 3, day: 9 })
-  for date in dates.reversed() {
-    salon.book(date, request("Ann", cut(), maya, "9:00"), on_friday("8:00"))
-  }
+  for date in dates.reversed() { salon.book(date, ann(cut(), "9:00"), on_friday("8:00")) }
 
   var typist = Typist.open(salon, on_friday("8:00"))
   typist.sees("hoff\t\t{clear}2027-03-09\r", "takes 60 handovers.")
@@ -314,7 +311,7 @@ test "cover that can't be saved isn't made, and can be tried again" {
 }
 
 test "an entry for several dates lists the days off and other hours that it would change" {
-  var typist = Typist.open(full_time_salon(), on_friday("8:00"))
+  var typist = Typist.open(all_day_salon(), on_friday("8:00"))
   typist.sees("]]]]hoff\r]{up}h10-14\r[[{up}", "Monday 11 January")
   before = copy typist.app.desk.salon
   waiver = "h\tyes\t{clear}2027-01-15\r"
@@ -333,7 +330,7 @@ test "an entry for several dates lists the days off and other hours that it woul
 }
 
 test "a weekly day off is listed with the handovers, unless it stays off or is the only date" {
-  salon = full_time_salon([request("Ann", cut(20), maya, "9:00")], january(11))
+  salon = all_day_salon([ann(cut(20), "9:00")], january(11))
   var typist = Typist.open(salon, on_friday("8:00"))
   typist.sees("w\r{"\t".repeat(7)}{clear}\r", "Saved.")
   typist.sees("{escape}]h10-16\t\t{clear}2027-01-12\r", "takes 1 change of hours and 1 handover.")

@@ -1,11 +1,8 @@
-import ./samples { at, color, cut, friday, jo, maya, on_friday, request, salon_with }
+import ./samples { ann, at, cut, friday, jo, maya, morning_salon, on_friday, request }
 
 fn chart(size: (Int, Int), cursor: Cursor, zoom: Zoom = 5) -> List<Text> {
-  salon = salon_with([
-    request("Ann", color(), maya, "9:00"),
-    request("Bo", cut(), maya, "9:30"),
-    request("Cy", cut(), jo, "12:30"),
-  ])
+  salon =
+    morning_salon([ann(), request("Bo", cut(), maya, "9:30"), request("Cy", cut(), jo, "12:30")])
   var frame = Frame.new(size)
   draw(edit frame, salon, friday, salon.day(friday), on_friday("9:45"), cursor, zoom)
   frame.text().lines().map(line => "{line.trim_end()}")

@@ -5,9 +5,7 @@ import server/scenarios {
   HostProcess, becomes_true, power_loss, read_file, run_command, start_command, wait, write_file,
 }
 import ./salon
-import ./samples {
-  at, color, friday, hard_to_cover, jo, maya, request, salon_with, saturday, with_lunch,
-}
+import ./samples { ann, at, friday, hard_to_cover, jo, maya, morning_salon, saturday, with_lunch }
 import ./stylist { Stylist }
 
 fn screen(app: HostProcess) -> Text {
@@ -71,15 +69,13 @@ test "--date is refused without --print" with scenarios {
   })
 }
 
-fn with_ann() -> Salon { salon_with([request("Ann", color(), maya, "9:00")]) }
-
 test "a day can be printed while the book is open" with scenarios {
   scenarios.run(main, autostart: false, () => {
     expect run_command("shop --print").stderr == "error: there's no book in that folder\n"
-    write_file("shop/book.json", json.encode(with_ann()))
+    write_file("shop/book.json", json.encode(morning_salon([ann()])))
     app = open_book()
     printed = run_command("shop --print --date 2027-01-08")
-    expect printed.stdout == sheets.for_printer(sheets.for_day(with_ann(), friday))
+    expect printed.stdout == sheets.for_printer(sheets.for_day(morning_salon([ann()]), friday))
 
     expect shows(app, "p", "Written to shop/sheets/")
     today = read_clock(Zone.new_utc()).date
@@ -90,7 +86,7 @@ test "a day can be printed while the book is open" with scenarios {
 
 test "a book whose chairs were cut by hand is neither opened nor printed" with scenarios {
   scenarios.run(main, autostart: false, () => {
-    edited = json.encode(with_ann())
+    edited = json.encode(morning_salon([ann()]))
       .replace("2027-01-08", "2030-01-08")
       .replace(`"chairs":2`, `"chairs":0`)
     write_file("shop/book.json", edited)
@@ -107,7 +103,7 @@ test "a book whose chairs were cut by hand is neither opened nor printed" with s
 }
 
 test "a book that was cut while the clock was ahead opens again as README says" with scenarios {
-  var salon = with_ann()
+  var salon = morning_salon([ann()])
   ahead = Now { date: saturday, minute: 0 }
   salon.set_room(0, 1, ahead)
   salon.set_stylist(maya, Stylist { name: "Maya", hours: [none; 7] }, ahead)
@@ -177,7 +173,10 @@ test "a crash or a bad disk never loses a booking that the screen has confirmed"
 
 // Ann is booked for next Monday.
 fn open_book_with_ann() -> HostProcess {
-  write_file("shop/book.json", json.encode(with_ann()).replace("2027-01-08", "2027-03-08"))
+  write_file(
+    "shop/book.json",
+    json.encode(morning_salon([ann()])).replace("2027-01-08", "2027-03-08"),
+  )
   open_book()
 }
 

@@ -1,5 +1,5 @@
 import system { FakeDisk }
-import ./samples { color, maya, request }
+import ./samples { ann }
 import ./typist { Typist, clear, down, escape }
 
 with Fs, Disk, FileInfo, FileControl = FakeDisk.new()
@@ -35,7 +35,7 @@ test "stages can be reordered and removed, and Esc discards a draft" {
 }
 
 test "changing or removing a service leaves its bookings alone" {
-  var typist = Typist([request("Ann", color(), maya, "9:00")])
+  var typist = Typist([ann()])
   before = typist.app.desk.day()
   typist.sees("s{down}\r\r\t{clear}50\rs", "110 min")
   typist.sees("xy", "Removed Color.")

@@ -2,7 +2,7 @@ import random
 import ./clock { parse_span, time_text }
 import ./lunch { Lunch }
 import ./model
-import ./samples { at, color, cut, day_of, lunch_rule, request, small_floor, times_of }
+import ./samples { ann, at, color, cut, day_of, lunch_rule, request, small_floor, times_of }
 import ./service { first_menu }
 
 fn one_stylist(chairs: Size = 2, now: Str = "0:00") -> Floor {
@@ -22,7 +22,7 @@ fn listed(day: Day, service: Frozen<Service>, floor: Floor) -> List<Text> {
   })
 }
 
-fn anns_day(start: Str = "9:00") -> Day { day_of([request("Ann", color(), 0, start)]) }
+fn anns_day(start: Str = "9:00") -> Day { day_of([ann(color(), start)]) }
 
 test "the openings inside a wait come first" {
   expect listed(anns_day(), cut(), one_stylist())
@@ -44,7 +44,7 @@ test "a color can be wrapped around a cut that's already booked" {
 
 test "a start that fits only between the round times is offered" {
   day = day_of([request("Bo", cut(45), 0, "9:32")])
-  expect planner.add(day, request("Ann", color(), 0, "9:02"), one_stylist()) succeeds
+  expect planner.add(day, ann(color(), "9:02"), one_stylist()) succeeds
   expect listed(day, color(), one_stylist()) == ["9:02 9:02 around Bo", "8:00 8:00", "10:17 11:30"]
 }
 
@@ -55,7 +55,7 @@ test "today's openings begin at this minute" {
 
 test "an opening isn't inside the wait of a client whom it lets leave first" {
   // Di is second at the basin, and so stays until 10:40, unless the rinses swap their turns.
-  day = day_of([request("Ann", color(), 0, "9:00"), request("Di", color(), 1, "9:00")])
+  day = day_of([ann(), request("Di", color(), 1, "9:00")])
   expect listed(day, cut(), small_floor()).has("10:30 10:35 slides")
 }
 

@@ -1,13 +1,13 @@
-import ./samples { at, color, cut, day_of, lunch_rule, request, small_floor, times_of }
-
-fn ann() -> Appointment { request("Ann", color(), 0, "9:00") }
+import ./samples {
+  ann, at, color, cut, cut_in_anns_wait, day_of, lunch_rule, request, small_floor, times_of,
+}
 
 fn seats_of(day: Day) -> List<List<Int>> {
   day.appointments.map(appointment => appointment.seats.filter_map(seat => Int(try seat)))
 }
 
 test "a cut inside a wait gets the next chair, and the color client returns to hers" {
-  expect seats_of(day_of([ann(), request("Bo", cut(), 0, "9:30")])) == [[1, 1, 1, 1], [2]]
+  expect seats_of(day_of(cut_in_anns_wait(30))) == [[1, 1, 1, 1], [2]]
   expect seats_of(day_of([request("Bo", cut(), 0, "9:30"), ann()])) == [[1], [2, 2, 1, 2]]
 }
 
@@ -30,12 +30,12 @@ test "nobody is booked in the past or outside the stylist's hours" {
 }
 
 test "a rinse isn't pushed if the stylist would have to stay late" {
-  day = day_of([request("Ann", color(), 0, "11:30")])
+  day = day_of([ann(color(), "11:30")])
   expect add(day, request("Bo", cut(31), 0, "12:00"), small_floor()) fails NoRoom.crowded(_)
 }
 
 test "a cancellation brings a rinse forward" {
-  day = remove(day_of([ann(), request("Bo", cut(45), 0, "9:30")]), 1, small_floor())
+  day = remove(day_of(cut_in_anns_wait(45)), 1, small_floor())
   expect day.appointments.map(times_of) == ["9:00 9:30 10:00 10:10 10:30"]
 }
 
@@ -46,7 +46,7 @@ test "a chair can't go while the wait in it could still be stretched" {
 }
 
 test "if only one of a rinse and a lunch can come forward, the rinse does" {
-  booked = day_of([ann(), request("Bo", cut(40), 0, "9:30")])
+  booked = day_of(cut_in_anns_wait(40))
   lunch = Lunch { stylist: 0, rule: lunch_rule(40, "9:30", "11:00"), start: at("9:30") }
   day = remove(add_lunch(booked, lunch, small_floor()), 1, small_floor())
   expect day.appointments.map(times_of) == ["9:00 9:30 10:00 10:10 10:30"]

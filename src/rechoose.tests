@@ -3,7 +3,7 @@ import ./appointment { Appointment }
 import ./clock { parse_span }
 import ./salon { Salon }
 import ./samples {
-  color, color_and_cut, cut, full_time_salon, lunch_rule, maya, on, on_friday, request, restyle,
+  all_day_salon, ann, color, color_and_cut, cut, lunch_rule, maya, on, on_friday, request, restyle,
   roots_and_ends, saturday, service_of, set, sunday, times_of, with_lunch,
 }
 import ./service { Stage }
@@ -13,7 +13,7 @@ import ./typist { Typist, clear, down, escape, right, up }
 with Fs, Disk, FileInfo, FileControl = FakeDisk.new()
 
 fn book_of(requests: [Appointment]) -> Salon {
-  var salon = full_time_salon(requests)
+  var salon = all_day_salon(requests)
   trim = service_of("Trim", [Stage.work("Trim", 10)])
   salon.menu = [trim, cut(20), restyle(), color(), color_and_cut()]
   salon
@@ -25,8 +25,6 @@ fn tomorrow_in(salon: Salon) -> Typist {
   typist.press("]")
   typist
 }
-
-fn ann(service: Frozen<Service>, start: Str) -> Appointment { request("Ann", service, maya, start) }
 
 // What the list says beside each service.
 fn Typist.rows(self) -> List<Text> {
@@ -76,7 +74,7 @@ test "a wait can't take the only chair from the next client" {
 }
 
 test "a rinse that comes forward or slides is named before and after Enter" {
-  var typist = tomorrow_in(book_of([ann(color(), "9:00"), request("Bo", cut(20), maya, "9:45")]))
+  var typist = tomorrow_in(book_of([ann(), request("Bo", cut(20), maya, "9:45")]))
   typist.press(right)
   for (key, verdict) in [
     (up, "Bo: Trim with Maya, 9:45-9:55. Ann: Rinse at 10:00, not 10:05."),
@@ -89,7 +87,7 @@ test "a rinse that comes forward or slides is named before and after Enter" {
 
 test "her own rinse is named if it moves" {
   quick = service_of("Quick", [color().stages[0], Stage.wait("Develop", 20, 40), color().stages[2]])
-  var typist = tomorrow_in(book_of([ann(quick, "9:00")]))
+  var typist = tomorrow_in(book_of([ann(quick)]))
   verdict = "Ann: Color with Maya, 9:00-10:30. Ann: Rinse at 10:00, not 9:50."
   typist.sees("e{down.repeat(3)}", verdict)
   typist.sees("\r", "Changed {verdict}")
@@ -115,7 +113,7 @@ test "the new service has to end within the stylist's hours" {
 }
 
 test "a service can be changed while it's under way, but not once it's over" {
-  var typist = Typist.open(book_of([ann(color(), "9:00")]), on(saturday, "9:40"))
+  var typist = Typist.open(book_of([ann()]), on(saturday, "9:40"))
   typist.press("e")
   expect typist.rows()[2] == "Restyle That would miss the Rinse, due 10:00 to 10:15."
   typist.sees("{down}\r", "10:00-10:10  Rinse")
@@ -129,7 +127,7 @@ test "a service can be changed while it's under way, but not once it's over" {
 
 // Ann has the first service at 9:00, and the second is the only one on the menu.
 fn changing(booked: Frozen<Service>, chosen: Frozen<Service>, clock: Str) -> Typist {
-  var salon = full_time_salon([ann(booked, "9:00")])
+  var salon = all_day_salon([ann(booked)])
   salon.menu = [chosen]
   Typist.open(salon, on(saturday, clock))
 }
@@ -170,7 +168,7 @@ test "she keeps the overlap of each wait before her rinse" {
 
 test "work that a new service moves to a basin then counts as her rinse" {
   at_basin = roots_and_ends(ends: Stage.work("Ends", 10, :basin))
-  var salon = full_time_salon([ann(roots_and_ends(), "9:00")])
+  var salon = all_day_salon([ann(roots_and_ends())])
   salon.menu = [at_basin, service_of("Roots", at_basin.stages[..3])]
   var typist = Typist.open(salon, on(saturday, "9:40"))
   typist.sees("e\r", "Changed Ann: Roots and ends with Maya, 9:00-10:50.")

@@ -5,21 +5,16 @@ import ./clock { Now, date_text, parse_span, time_text }
 import ./model
 import ./salon { Salon }
 import ./samples {
-  at, color, cut, friday, jo, lunch_rule, maya, on, on_friday, request, saturday, service_of,
-  sunday, with_lunch,
+  ann, at, color, cut_in_anns_wait, friday, jo, lunch_rule, maya, on, on_friday, request, saturday,
+  sunday, tangled_salon, with_lunch,
 }
-import ./service { Stage }
 import ./stylist { Stylist }
 import ./typist { Typist, clear, down, escape, right }
 
 with Fs, Disk, FileInfo, FileControl = FakeDisk.new()
 
-fn nested() -> Typist {
-  Typist([request("Ann", color(), maya, "9:00"), request("Bo", cut(), maya, "9:30")])
-}
-
 test "a chair or a basin can't go while it's needed" {
-  var typist = nested()
+  var typist = Typist(cut_in_anns_wait(30))
   typist.sees("c{clear}-1\r", "Chairs can't be -1.")
   typist.sees("{clear}1\r", "Friday 8 January 2027: No chair is free at 9:30.")
   typist.sees("{clear}2\t{clear}0\r", "Friday 8 January 2027: No basin is free at 10:00.")
@@ -28,7 +23,7 @@ test "a chair or a basin can't go while it's needed" {
 }
 
 test "a client is reseated when their chair goes, unless they're sitting in it" {
-  var typist = nested()
+  var typist = Typist(cut_in_anns_wait(30))
   typist.sees("xy", "chair 2")
   typist.now = on_friday("9:31")
   typist.sees("c{clear}1\r", "Somebody is in chair 2 now.")
@@ -37,7 +32,7 @@ test "a client is reseated when their chair goes, unless they're sitting in it" 
 }
 
 test "callers can still be booked if the clock is set back to before a chair went" {
-  var typist = nested()
+  var typist = Typist(cut_in_anns_wait(30))
   typist.now = on_friday("10:00")
   typist.sees("c{clear}1\r", "Saved.")
   typist.now = on_friday("9:29")
@@ -49,7 +44,7 @@ test "callers can still be booked if the clock is set back to before a chair wen
 }
 
 test "putting back a chair that went while the clock was ahead lets the book follow the clock" {
-  var typist = nested()
+  var typist = Typist(cut_in_anns_wait(30))
   typist.now = on(saturday, "8:00")
   typist.sees("c{clear}1\r", "Saved.")
   typist.now = on_friday("8:00")
@@ -69,7 +64,7 @@ fn two_colors(dates: [Date], mayas_hours: Str = "9-18", jos_hours: Str = "9-18")
 
   var salon = Salon(3, 2, stylists, [color()])
   for date in dates {
-    salon.book(date, request("Ann", color(), maya, "9:00"), on_friday("8:00"))
+    salon.book(date, ann(), on_friday("8:00"))
     salon.book(date, request("Bo", color(), jo, "9:00"), on_friday("8:00"))
   }
 
@@ -109,19 +104,8 @@ test "a day that can't fit is named, and no other day changes" {
 }
 
 test "a day that's too tangled to search is named" {
-  // Thirteen rinses have twelve minutes at one basin, and could take their turns in any order.
-  tint = service_of("Tint", [
-    Stage.work("Apply", 5, :lounge),
-    Stage.wait("Develop", 5, 60, :lounge),
-    Stage.work("Rinse", 1, :basin),
-  ])
-
-  stylists = List.filled_by(13, id => Stylist { name: "S{id}", hours: [parse_span("9-9:22"); 7] })
-  var salon = Salon(3, 2, stylists, [])
-  for id in 0..13 {
-    salon.book(saturday, request("Ann", tint, id, "9:00"), on_friday("8:00"))
-  }
-
+  // Thirteen rinses would have twelve minutes at the one basin.
+  salon = tangled_salon(3, 2, saturday, clients: 13)
   var typist = Typist.open(salon, on_friday("8:00"))
   typist.sees(one_basin, "Saturday 9 January 2027: Too many rinses would have")
   expect typist.is_unchanged(salon)
@@ -138,7 +122,7 @@ test "a cut is refused if both clients reach their basins while it asks" {
 
 test "y doesn't save other slides than it listed, even if it's pressed twice" {
   var salon = two_colors([])
-  salon.book(friday, request("Ann", color(), maya, "9:00"), on_friday("8:00"))
+  salon.book(friday, ann(), on_friday("8:00"))
   salon.book(friday, request("Bo", color(), jo, "9:05"), on_friday("8:00"))
   var typist = Typist.open(salon, on_friday("9:59"))
   typist.sees(one_basin, "Ann's Rinse from 10:00 to 10:15")
@@ -152,7 +136,7 @@ test "y doesn't save other slides than it listed, even if it's pressed twice" {
 
 test "a cut that's refused at y goes back to its form, with the numbers that it asked about" {
   var salon = two_colors([])
-  salon.book(friday, request("Ann", color(), maya, "9:00"), on_friday("8:00"))
+  salon.book(friday, ann(), on_friday("8:00"))
   salon.book(friday, request("Bo", color(), jo, "9:05"), on_friday("8:00"))
   var typist = Typist.open(salon, on_friday("9:59"))
   typist.sees("c\t{clear}+01\r", "Going to 3 chairs and 1 basin")

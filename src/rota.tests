@@ -3,20 +3,16 @@ import system { FakeDisk }
 import time { Date }
 import ./salon { Salon }
 import ./samples {
-  color, cut, friday, full_time_salon, lunches_on, maya, on_friday, request, restyle, saturday,
-  with_lunch,
+  all_day_salon, ann, color, cut_in_anns_wait, friday, lunches_on, maya, on_friday, restyle,
+  saturday, with_lunch,
 }
 import ./storage
 import ./typist { Typist, clear, down, escape, lunch_keys, up }
 
 with Fs, Disk, FileInfo, FileControl = FakeDisk.new()
 
-fn nested() -> Typist {
-  Typist([request("Ann", color(), maya, "9:00"), request("Bo", cut(), maya, "9:30")])
-}
-
 test "a new stylist gets a lane" {
-  var typist = nested()
+  var typist = Typist(cut_in_anns_wait(30))
   typist.sees("wa\r", "Name can't be blank.")
   typist.sees("maya\r", "There's already a stylist called Maya.")
   typist.sees("{clear}Kim\t{clear}9-5\r", "Monday needs 24-hour times")
@@ -68,7 +64,7 @@ test "whatever the names and the hours, each start and end is under its day" (se
 }
 
 test "hours can't be taken from under a booking, until it's over" {
-  var typist = nested()
+  var typist = Typist(cut_in_anns_wait(30))
   typist.sees("w\r\t\t\t\t\t{clear}\r", "Ann is booked for 9:00-10:30 on Friday 8 January 2027.")
   typist.now = on_friday("10:30")
   typist.sees("\r", "Saved.")
@@ -76,7 +72,7 @@ test "hours can't be taken from under a booking, until it's over" {
 }
 
 test "a lunch is entered with the stylist, and stays in their form" {
-  var typist = Typist.open(full_time_salon(), on_friday("8:00"))
+  var typist = Typist.open(all_day_salon(), on_friday("8:00"))
   typist.sees(lunch_keys("30", "12", "13"), "Saved.")
   typist.sees("\r\r", "Maya's lunch is 30 min, starting from 12:00 to 13:00.")
   typist.now = on_friday("12:01")
@@ -103,7 +99,7 @@ test "a lunch that's never due is saved, and every day is named in full" {
 }
 
 test "a short day is named as having no lunch, but a day off isn't" {
-  var typist = Typist.open(with_lunch(full_time_salon(), maya), on_friday("8:00"))
+  var typist = Typist.open(with_lunch(all_day_salon(), maya), on_friday("8:00"))
   short_week = "\r{"\t".repeat(6)}{clear}9-13\t{clear}\r"
   typist.press("w{short_week}")
   expect typist.saved_message()
@@ -132,7 +128,7 @@ test "whatever the hours, the owner is told of just the days that lack a lunch" 
     keys.add("\t{clear}{if rng.below(5) > 0 { hours_near_lunch(edit rng) } else { "" }}")
   }
 
-  var typist = Typist.open(full_time_salon(), on_friday("8:00"))
+  var typist = Typist.open(all_day_salon(), on_friday("8:00"))
   typist.press(keys + each("\r", "\t30\t12\t13\r"))
   for date in saturday.through(saturday.with_day(15)) {
     is_named = typist.saved_message().contains(weekdays[date.weekday() - 1])
@@ -159,7 +155,7 @@ test "a mistake in a lunch is explained" {
 }
 
 test "a lunch that slides a rinse lists it and asks, and so does taking that lunch away" {
-  salon = full_time_salon([request("Ann", color(), maya, "11:30")])
+  salon = all_day_salon([ann(color(), "11:30")])
   var typist = Typist.open(salon, on_friday("8:00"))
   typist.sees(lunch_keys("50", "12", "12"), "Saturday 9 January 2027: There's no room for Maya's")
   typist.sees(escape + escape + lunch_keys("40", "12", "12"), "for Maya takes 1 slide. Save it?")
@@ -175,13 +171,13 @@ test "a lunch that slides a rinse lists it and asks, and so does taking that lun
 }
 
 test "a new lunch that can't begin at its earliest is listed" {
-  salon = full_time_salon([request("Ann", restyle(), maya, "12:00")])
+  salon = all_day_salon([ann(restyle(), "12:00")])
   var typist = Typist.open(salon, on_friday("8:00"))
   typist.sees(lunch_keys("30", "12", "13"), "9 January 2027: Maya's Lunch from 12:00 to 13:00\n")
 }
 
 test "y doesn't save a lunch that has come to need other slides" {
-  salon = full_time_salon([request("Ann", color(), maya, "11:30")], friday)
+  salon = all_day_salon([ann(color(), "11:30")], friday)
   var typist = Typist.open(salon, on_friday("12:00"))
   typist.sees(lunch_keys("40", "12", "12:05"), "Ann's Rinse from 12:30 to 12:40")
   typist.now = on_friday("12:01")

@@ -3,10 +3,11 @@ import time { Date }
 import ./appointment { Appointment, StylistId }
 import ./clock { Minute, Now, Window, parse_span, parse_time, time_text }
 import ./day { Day }
-import ./effect { NeedsConsent }
+import ./effect { DatedEffect, NeedsConsent }
 import ./floor { Floor }
 import ./lunch { LunchRule }
 import ./planner
+import ./refusal { Refused }
 import ./salon { Salon }
 import ./service { Length, Service, Stage }
 import ./stylist { Stylist }
@@ -20,6 +21,8 @@ pub fn service_of(name: Str, take stages: List<Stage>) -> Frozen<Service> {
 pub fn cut(minutes: Length = 30) -> Frozen<Service> {
   service_of("Cut", [Stage.work("Cut", minutes)])
 }
+
+pub fn restyle() -> Frozen<Service> { service_of("Restyle", [Stage.work("Restyle", 60)]) }
 
 pub fn color() -> Frozen<Service> {
   service_of("Color", [
@@ -61,6 +64,20 @@ pub fn request(
   Appointment(client, service, stylist, at(time)) else panic("that passes midnight")
 }
 
+pub const maya = 0
+pub const jo = 1
+pub const lee = 2
+
+// Ann is with Maya.
+pub fn ann(service: Frozen<Service> = color(), start: Str = "9:00") -> Appointment {
+  request("Ann", service, maya, start)
+}
+
+// Bo's cut begins with Ann's wait, at 9:30. If it's over 30 minutes, it pushes her rinse.
+pub fn cut_in_anns_wait(minutes: Length) -> List<Appointment> {
+  [ann(), request("Bo", cut(minutes), maya, "9:30")]
+}
+
 pub fn lunch_rule(
   minutes: Length = 30,
   earliest: Str = "12:00",
@@ -90,11 +107,9 @@ pub const sunday = Date { year: 2027, month: 1, day: 10 }
 pub fn on(date: Date, clock: Str) -> Now { Now { date, minute: at(clock) } }
 pub fn on_friday(clock: Str) -> Now { on(friday, clock) }
 
-pub const maya = 0
-pub const jo = 1
-
-// Two chairs and a basin, with these appointments on Friday. Only Maya works on Saturday.
-pub fn salon_with(requests: [Appointment]) -> Salon {
+// Two chairs, a basin and two stylists who work from 9:00 to 13:00, with these appointments on
+// Friday. Only Maya works on Saturday, and nobody on Sunday.
+pub fn morning_salon(requests: [Appointment]) -> Salon {
   shift = parse_span("9-13")
   stylists = [
     Stylist { name: "Maya", hours: [shift, shift, shift, shift, shift, shift, none] },
@@ -105,17 +120,24 @@ pub fn salon_with(requests: [Appointment]) -> Salon {
   salon
 }
 
-pub const lee = 2
-
-pub fn restyle() -> Frozen<Service> { service_of("Restyle", [Stage.work("Restyle", 60)]) }
-
 // Three chairs, two basins and three stylists who work from 9:00 to 18:00 every day, with these
 // appointments on one date.
-pub fn full_time_salon(requests: [Appointment] = [], date: Date = saturday) -> Salon {
+pub fn all_day_salon(requests: [Appointment] = [], date: Date = saturday) -> Salon {
   stylists = ["Maya", "Jo", "Lee"].map(name => Stylist { name, hours: [parse_span("9-18"); 7] })
   var salon = Salon(3, 2, stylists, [cut(20), restyle(), color()])
   for newcomer in requests { salon.book(date, newcomer, on_friday("8:00")) }
   salon
+}
+
+// Makes a change, agreeing to whatever it lists, and returns that list. Once it has asked, it
+// mustn't be refused.
+pub fn agree_to(change: fn([DatedEffect]) fails Refused | NeedsConsent) -> List<DatedEffect> {
+  change([]) catch NeedsConsent(needed) {
+    expect change(needed.effects) succeeds
+    return needed.effects
+  }
+
+  []
 }
 
 // Agrees to any slides.
@@ -126,10 +148,7 @@ pub fn with_lunch(
   now: Now = on(thursday, "8:00"),
 ) -> Salon {
   stylist = Stylist { ..salon.stylists[id], lunch }
-  salon.set_stylist(id, stylist, now) catch NeedsConsent(needed) {
-    salon.set_stylist(id, stylist, now, needed.effects)
-  }
-
+  _ = agree_to(agreed => salon.set_stylist(id, stylist, now, agreed))
   salon
 }
 
@@ -142,12 +161,30 @@ pub fn hard_to_cover(date: Date = saturday) -> Salon {
   requests = [
     request("Cy", restyle(), maya, "14:00"),
     request("Bo", cut(20), maya, "9:30"),
-    request("Ann", color(), maya, "9:00"),
+    ann(),
     request("Flo", cut(20), jo, "9:45"),
     request("Di", restyle(), jo, "14:00"),
     request("Ed", restyle(), lee, "14:00"),
   ]
-  full_time_salon(requests, date)
+  all_day_salon(requests, date)
+}
+
+// Thirteen stylists leave at 9:22, and the first `clients` of them have a Tint at 9:00. Those
+// one-minute rinses share twelve minutes at each basin, and could take their turns in any order.
+pub fn tangled_salon(chairs: Size, basins: Size, date: Date, clients: Size) -> Salon {
+  tint = service_of("Tint", [
+    Stage.work("Apply", 5, :lounge),
+    Stage.wait("Develop", 5, 60, :lounge),
+    Stage.work("Rinse", 1, :basin),
+  ])
+
+  stylists = List.filled_by(13, id => Stylist { name: "S{id}", hours: [parse_span("9-9:22"); 7] })
+  var salon = Salon(chairs, basins, stylists, [tint])
+  for id in 0..clients {
+    salon.book(date, request("Ann", tint, id, "9:00"), on_friday("8:00"))
+  }
+
+  salon
 }
 
 // Who each of a date's clients is with, or none for those to call.

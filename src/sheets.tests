@@ -1,13 +1,13 @@
 import random
 import ./model
 import ./samples {
-  color, cut, friday, full_time_salon, maya, on_friday, request, salon_with, service_of, sunday,
+  all_day_salon, ann, cut, friday, maya, morning_salon, on_friday, request, service_of, sunday,
   with_lunch,
 }
 import ./service { Place, Stage }
 
 test "a sheet follows the stylist's hands, and gives each rinse's window" {
-  salon = salon_with([request("Ann", color(), maya, "9:00"), request("Bo", cut(), maya, "9:35")])
+  salon = morning_salon([ann(), request("Bo", cut(), maya, "9:35")])
   [mayas, jos] = for_day(salon, friday) else panic("two stylists work on Friday")
   expect mayas == """
     Maya: Friday 8 January 2027, 9:00-13:00
@@ -25,7 +25,7 @@ test "a sheet follows the stylist's hands, and gives each rinse's window" {
 }
 
 test "lunch is on the sheet, as neither an appointment nor work" {
-  expect for_day(with_lunch(full_time_salon(), maya), friday)[0] == """
+  expect for_day(with_lunch(all_day_salon(), maya), friday)[0] == """
     Maya: Friday 8 January 2027, 9:00-18:00
     0 appointments, 0 min of work
 
@@ -44,7 +44,7 @@ test "a sheet says where a client goes to wait" {
     Stage.work("Rinse", 10, :basin),
   ])
 
-  sheet = for_day(salon_with([request("Ann", treatment, maya, "9:00")]), friday)[0]
+  sheet = for_day(morning_salon([ann(treatment)]), friday)[0]
   expect sheet.lines().has(" 9:00-9:10  Ann     Treatment: Wash  basin 1  {ending}")
 }
 
@@ -57,7 +57,7 @@ test "where a client goes comes after when the work is due" {
     Stage.work("Rinse", 5, :basin),
   ])
 
-  sheet = for_day(salon_with([request("Ann", gloss, maya, "9:00")]), friday)[0]
+  sheet = for_day(morning_salon([ann(gloss)]), friday)[0]
   expect sheet.contains("chair 1  due 9:20 to 9:25, then to basin 1\n")
 }
 
@@ -71,7 +71,7 @@ fn read_places(sheet: Str, work: Span) -> (Text, Text?) {
 }
 
 test "the sheets alone put every client in their own seat, at every stage" (seed: u64) {
-  var rng = random.new(seed), salon = salon_with([])
+  var rng = random.new(seed), salon = morning_salon([])
   salon.set_room(3, 2, on_friday("8:00"))
   for _ in 0..12 {
     start = "9:{rng.below(30).zero_pad(2)}"
@@ -94,9 +94,9 @@ test "the sheets alone put every client in their own seat, at every stage" (seed
   }
 }
 
-expect for_day(salon_with([]), sunday) == ["Nobody works on Sunday 10 January 2027.\n"]
+expect for_day(morning_salon([]), sunday) == ["Nobody works on Sunday 10 January 2027.\n"]
 
 test "a pasted name can't send codes to the printer" {
-  salon = salon_with([request("A\x1b[2J", cut(), maya, "9:00")])
+  salon = morning_salon([request("A\x1b[2J", cut(), maya, "9:00")])
   expect not for_printer(for_day(salon, friday)).contains("\x1b")
 }

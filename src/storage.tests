@@ -1,14 +1,12 @@
 import system { FakeDisk }
 import ./refusal { Refused }
 import ./samples {
-  color, cut, lunch_rule, maya, on_friday, request, salon_with, saturday, with_lunch,
+  cut_in_anns_wait, lunch_rule, maya, morning_salon, on_friday, saturday, with_lunch,
 }
 
 with Fs, Disk, FileInfo, FileControl = FakeDisk.new()
 
-fn busy_salon() -> Salon {
-  salon_with([request("Ann", color(), maya, "9:00"), request("Bo", cut(), maya, "9:30")])
-}
+fn busy_salon() -> Salon { morning_salon(cut_in_anns_wait(30)) }
 
 test "a book reads back as it was saved" {
   expect load(".", on_friday("8:00")) is none
@@ -62,15 +60,15 @@ test "a book whose lunch has been edited to break a rule isn't loaded" {
 }
 
 test "a booking needs its seats and its stylist's hours, until they've been used" {
-  ann = "Ann is booked for 9:00-10:30 on Friday 8 January 2027"
-  bo = "Bo is booked for 9:30-10:00 on Friday 8 January 2027"
+  anns = "Ann is booked for 9:00-10:30 on Friday 8 January 2027"
+  bos = "Bo is booked for 9:30-10:00 on Friday 8 January 2027"
   (sound, broken, until, message) = each(
-    (`"chairs":2`, `"chairs":1`, "10:00", "{bo}, but there's no chair 2."),
-    (`"seats":[2]`, `"seats":[3]`, "10:00", "{bo}, but there's no chair 3."),
-    (`"basins":1`, `"basins":0`, "10:10", "{ann}, but there's no basin 1."),
-    (`"start":540`, `"start":541`, "10:30", "{ann}, outside Maya's hours."),
-    (`"end":780`, `"end":629`, "10:30", "{ann}, outside Maya's hours."),
-    (`{"start":540,"end":780}`, "null", "10:30", "{ann}, outside Maya's hours."),
+    (`"chairs":2`, `"chairs":1`, "10:00", "{bos}, but there's no chair 2."),
+    (`"seats":[2]`, `"seats":[3]`, "10:00", "{bos}, but there's no chair 3."),
+    (`"basins":1`, `"basins":0`, "10:10", "{anns}, but there's no basin 1."),
+    (`"start":540`, `"start":541`, "10:30", "{anns}, outside Maya's hours."),
+    (`"end":780`, `"end":629`, "10:30", "{anns}, outside Maya's hours."),
+    (`{"start":540,"end":780}`, "null", "10:30", "{anns}, outside Maya's hours."),
   )
   io.save("book.json", json.encode(busy_salon()).replace(sound, broken))
 

@@ -1,4 +1,4 @@
-import ./samples { color, cut, request, service_of, small_floor, times_of }
+import ./samples { ann, color, cut, cut_in_anns_wait, request, small_floor, times_of }
 
 fn plan_for(requests: [Appointment], floor: Floor = small_floor()) -> List<Appointment> {
   var plan = List<Appointment>()
@@ -6,12 +6,10 @@ fn plan_for(requests: [Appointment], floor: Floor = small_floor()) -> List<Appoi
   plan
 }
 
-fn ann() -> Appointment { request("Ann", color(), 0, "9:00") }
-
 test "a long cut pushes the rinse, as far as the end of its window" {
-  plan = plan_for([ann(), request("Bo", cut(45), 0, "9:30")])
+  plan = plan_for(cut_in_anns_wait(45))
   expect plan.map(times_of) == ["9:00 9:30 10:15 10:25 10:45", "9:30 10:15"]
-  expect plan_for([ann(), request("Bo", cut(46), 0, "9:30")]) fails NoRoom.crowded(_)
+  expect plan_for(cut_in_anns_wait(46)) fails NoRoom.crowded(_)
 }
 
 test "a rinse isn't pushed if that would make the next client late" {
@@ -35,14 +33,14 @@ test "two rinses swap their turns at the basin when nothing else works" {
 }
 
 test "a rinse goes back once nothing is in its way" {
-  var plan = plan_for([ann(), request("Bo", cut(45), 0, "9:30")])
+  var plan = plan_for(cut_in_anns_wait(45))
   plan.truncate(1)
   tighten(edit plan, [0], small_floor())
   expect plan == [ann()]
 }
 
 test "a search that's cut short doesn't say that the time is full" {
-  requests = [ann(), request("Bo", cut(45), 0, "9:30")]
+  requests = cut_in_anns_wait(45)
   expect make_room(requests, 1, small_floor(), max_pushes: 0) fails NoRoom.gave_up
 }
 

@@ -5,7 +5,7 @@ import ./appointment { Appointment }
 import ./clock { Now }
 import ./desk { Desk }
 import ./salon { Salon }
-import ./samples { on_friday, salon_with, times_of }
+import ./samples { morning_salon, on_friday, times_of }
 import ./storage
 import ./view { App }
 
@@ -21,7 +21,7 @@ pub data Typist { app: App, now: Now, session: ui.Session, screen: Text = "" }
 
 // Opens the sample salon at 8:00 on Friday.
 pub fn Typist.new(requests: [Appointment]) -> Typist {
-  Typist.open(salon_with(requests), on_friday("8:00"))
+  Typist.open(morning_salon(requests), on_friday("8:00"))
 }
 
 pub fn Typist.open(salon: Salon, now: Now) -> Typist {

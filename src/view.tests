@@ -1,7 +1,7 @@
 import random
 import system { FakeDisk }
 import time { Date }
-import ./samples { color, cut, friday, jo, maya, on, request, salon_with, saturday, thursday }
+import ./samples { ann, cut, friday, jo, maya, morning_salon, on, request, saturday, thursday }
 import ./storage
 import ./typist { Typist, clear, down, escape, left, lunch_keys, right, up }
 
@@ -14,7 +14,7 @@ test "whatever is typed as the day goes by, the screen shows the book that's sav
   for _ in 0..6 { keys.append(["\r", escape]) }
 
   var rng = random.new(seed)
-  var typist = Typist([request("Ann", color(), maya, "9:00"), request("Bo", cut(), jo, "11:00")])
+  var typist = Typist([ann(), request("Bo", cut(), jo, "11:00")])
   storage.save(".", typist.app.desk.salon)
   for _ in 0..100 {
     if rng.below(20) == 0 { typist.session.resize((rng.below(100), rng.below(30))) }
@@ -26,8 +26,8 @@ test "whatever is typed as the day goes by, the screen shows the book that's sav
 
 // It's 23:59 on Thursday. Ann was booked that day, and Bo is on Friday.
 fn before_midnight() -> Typist {
-  var salon = salon_with([request("Bo", cut(), maya, "9:00")])
-  salon.book(thursday, request("Ann", color(), maya, "9:00"), on(thursday, "8:00"))
+  var salon = morning_salon([request("Bo", cut(), maya, "9:00")])
+  salon.book(thursday, ann(), on(thursday, "8:00"))
   Typist.open(salon, on(thursday, "23:59"))
 }
 

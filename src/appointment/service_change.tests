@@ -1,11 +1,9 @@
 import ../samples {
-  at, color, color_and_cut, cut, request, restyle, roots_and_ends, service_of, set, times_of,
+  ann, at, color, color_and_cut, cut, request, restyle, roots_and_ends, service_of, set, times_of,
 }
 import ../service { Length }
 
 const rinse = 2
-
-fn ann() -> Appointment { request("Ann", color(), 0, "9:00") }
 
 test "another service keeps the times of what has begun, and hurries the rest" {
   late = ann().delayed(rinse, at("10:15"), 0) else panic("that's in the window")
@@ -41,7 +39,7 @@ test "another service can't rewrite a stage that has begun" {
     color_but(2, Stage.work("Rinse", 10, :chair)),
   )
   expect ann().with_service(other, at("10:01")) fails Misfit.rewrites_past
-  expect ann().with_service(other, at("9:00")) == request("Ann", other, 0, "9:00")
+  expect ann().with_service(other, at("9:00")) == ann(other)
 }
 
 fn developing(shortest: Length, longest: Length) -> Frozen<Service> {

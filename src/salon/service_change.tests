@@ -2,22 +2,20 @@ import random
 import ../clock { parse_span, time_text }
 import ../model
 import ../samples {
-  color, color_and_cut, cut, friday, full_time_salon, jo, maya, on_friday, request, salon_with,
+  all_day_salon, ann, color, color_and_cut, cut, friday, jo, morning_salon, on_friday, request,
   service_of, times_of, whereabouts,
 }
 import ../service { Stage }
 
-fn ann() -> Appointment { request("Ann", color(), maya, "9:00") }
-
 test "a change of service doesn't cost a client her turn at the basin" {
-  var salon = salon_with([ann(), request("Bo", color(), jo, "9:00")])
+  var salon = morning_salon([ann(), request("Bo", color(), jo, "9:00")])
   salon.change_service(friday, 0, color_and_cut(), on_friday(each("8:00", "9:40")))
   expect salon.day(friday).appointments.map(times_of)
     == ["9:00 9:30 10:10 10:20 10:40", "9:00 9:30 10:00 10:10 10:30 10:50"]
 }
 
 test "a client who stays longer keeps her chair, and the next one takes another" {
-  var salon = salon_with([ann(), request("Bo", cut(), jo, "10:30")])
+  var salon = morning_salon([ann(), request("Bo", cut(), jo, "10:30")])
   expect salon.day(friday).appointments[1].seats == [1]
   salon.change_service(friday, 0, color_and_cut(), on_friday("10:15"))
   expect salon.day(friday).appointments.map(booked => booked.seats) == [[2], [1, 1, 1, 1, 1]]
@@ -25,7 +23,7 @@ test "a client who stays longer keeps her chair, and the next one takes another"
 
 test "a change of service can't keep a client at a basin that has just gone" {
   now = on_friday("10:10")
-  var salon = full_time_salon([request("Bo", color(), jo, "9:00"), ann()], friday)
+  var salon = all_day_salon([request("Bo", color(), jo, "9:00"), ann()], friday)
   salon.set_room(3, 1, now)
   toned = service_of("Toned", color().stages[..3] + [Stage.work("Tone", 5, :basin)])
   expect salon.change_service(friday, 1, toned, now) fails Refused {

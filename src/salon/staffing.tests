@@ -1,18 +1,18 @@
 import random
 import ../clock { Span, parse_span, time_text }
-import ../effect { Displaced, NeedsConsent }
+import ../effect { Displaced }
 import ../lunch { LunchRule }
 import ../model
 import ../samples {
-  cut, friday, full_time_salon, jo, lunch_rule, lunches_on, maya, on_friday, request, saturday,
-  sunday, thursday, whereabouts, with_lunch,
+  agree_to, all_day_salon, ann, cut, friday, jo, lunch_rule, lunches_on, maya, on_friday, request,
+  saturday, sunday, thursday, whereabouts, with_lunch,
 }
 import ../slide { Slide }
 import ../stylist { Hours }
 
 test "a lunch is due only if the hours cover its earliest start and its latest end" {
   (hours, lunch) = each(("12-13:30", "12:00-12:30"), ("12:01-18", ""), ("9-13:29", ""), ("", ""))
-  var salon = with_lunch(full_time_salon([request("Bo", cut(), jo, "9:00")]), maya)
+  var salon = with_lunch(all_day_salon([request("Bo", cut(), jo, "9:00")]), maya)
   changed = Stylist { ..salon.stylists[maya], hours: [parse_span(hours); 7] }
   salon.set_stylist(maya, changed, on_friday("8:00"))
   expect lunches_on(salon, each(friday, saturday, sunday)) == lunch
@@ -20,7 +20,7 @@ test "a lunch is due only if the hours cover its earliest start and its latest e
 
 // Today's lunch is worked out in one way if the day has clients, and in another if it hasn't.
 fn booked_or_not() -> Salon {
-  full_time_salon([request("Bo", cut(), jo, "9:00")].first_items(each(0, 1)), friday)
+  all_day_salon([request("Bo", cut(), jo, "9:00")].first_items(each(0, 1)), friday)
 }
 
 test "no lunch is added in the past, or once its window has closed" {
@@ -40,9 +40,9 @@ test "a lunch that has begun stays, and there's no second one that day" {
 }
 
 test "the book reopens if the clock goes back, and a lunch that outlasted a change then slides" {
-  usual = with_lunch(full_time_salon(), maya)
+  usual = with_lunch(all_day_salon(), maya)
   var salon = with_lunch(usual, maya, lunch_rule(30, "14:00", "15:00"), on_friday("12:01"))
-  salon.book(friday, request("Ann", cut(), maya, "12:00"), on_friday("11:59"))
+  salon.book(friday, ann(cut(), "12:00"), on_friday("11:59"))
   expect lunches_on(json.decode_saved<Salon>(json.encode(salon)), friday) == "12:30-13:00"
 }
 
@@ -55,9 +55,9 @@ test "a stylist who loses their hours and their lunch keeps a lane for the lunch
 }
 
 test "a lunch that can't fit is refused, naming the earliest such day" {
-  var salon = full_time_salon()
+  var salon = all_day_salon()
   for date in each([sunday, friday, saturday], [friday, saturday, sunday]) {
-    salon.book(date, request("Ann", cut(61), maya, "12:00"), on_friday("8:00"))
+    salon.book(date, ann(cut(61), "12:00"), on_friday("8:00"))
   }
 
   expect with_lunch(salon, maya) fails Refused {
@@ -93,14 +93,14 @@ fn hours_to_list(was: Wishes, wanted: Wishes, id: Int, date: Date) -> List<Effec
   [:hours(NewHours { from, to })]
 }
 
-// Makes a drawn change to one stylist, and returns what it listed, or none if it's refused.
+// Makes a drawn change to one stylist, and returns what it listed.
 fn change_at_random(
   edit salon: Salon,
   edit wishes: Wishes,
   id: StylistId,
   now: Now,
   edit rng: random.Rng,
-) -> List<DatedEffect>? {
+) -> List<DatedEffect> {
   wishes.was_for_several = false
   if rng.below(2) == 0 {
     wishes.lunches[id] = if rng.below(5) == 0 { none } else { model.random_lunch_rule(edit rng) }
@@ -119,16 +119,6 @@ fn change_at_random(
   wishes.was_for_several = first != last
   for date in first.through(last) { wishes.entries[(id, date)] = entry }
   agree_to(agreed => salon.set_dates(id, first, last, entry, now, agreed))
-}
-
-fn agree_to(change: fn([DatedEffect]) fails Refused | NeedsConsent) -> List<DatedEffect>? {
-  change([]) catch e {
-    NeedsConsent(needed) = e else return none
-    change(needed.effects)
-    return needed.effects
-  }
-
-  List<DatedEffect>()
 }
 
 // What the owner should have been shown of one day, whose past has to be as it was.
@@ -171,7 +161,8 @@ fn lunch_differences(was: Day, changed: Day, now: Int) -> List<Effect> {
 fn compare_change(edit salon: Salon, edit wishes: Wishes, now: Now, edit rng: random.Rng) {
   (was, id, dates) = (copy salon, rng.below(3), thursday.through(sunday))
   var wanted = copy wishes
-  answer = change_at_random(edit salon, edit wanted, id, now, edit rng)
+  var answer: List<DatedEffect>? = none
+  answer = change_at_random(edit salon, edit wanted, id, now, edit rng) catch Refused(_) { none }
   expected = dates.filter_map(date => {
     shifts = List.filled_by(3, each => wanted.shift(each, date))
     model.cover(was.day(date), id, wanted.lunch(id, date), Floor { ..was.floor(date, now), shifts })
