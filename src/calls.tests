@@ -1,15 +1,15 @@
 import system { FakeDisk }
 import ./samples {
-  all_day_salon, ann, cut, friday, hard_to_cover, jo, maya, morning_salon, on, on_friday, request,
-  saturday, sunday,
+  all_day_salon, ann, cut, friday, hard_to_cover, jo, lee, maya, morning_salon, on, on_friday,
+  request, saturday, sunday,
 }
-import ./typist { Typist, clear, down, escape, up }
+import ./typist { Typist, cover_keys, down, escape, hours_keys, next_day }
 
 with Fs, Disk, FileInfo, FileControl = FakeDisk.new()
 
 fn with_cy_to_call() -> Typist {
   var typist = Typist.open(hard_to_cover(), on_friday("8:00"))
-  typist.sees("]hoff\ry", "1 to call.")
+  typist.sees(next_day + cover_keys(maya), "1 to call.")
   typist
 }
 
@@ -18,7 +18,7 @@ fn Typist.to_call(self) -> List<Text> { @app.desk.salon.to_call.map(call => call
 test "a client stays on To call until they're booked, for the service that they had" {
   var typist = with_cy_to_call()
   typist.sees("s{down}xy", "Removed Restyle.")
-  typist.sees("{escape}h{up}{clear}\r", "Maya works the usual hours")
+  typist.sees(escape + hours_keys(maya, ""), "Maya works the usual hours")
   typist.restart()
   typist.sees("", "1 to call.")
   typist.sees("]" + down, "Ann: Color with Jo")
@@ -52,7 +52,8 @@ test "To call is in order of the old starts, and dropping a client asks first" {
     morning_salon([request("Bo", cut(), maya, "11:00"), request("Ann", cut(), jo, "10:50")])
   salon.book(saturday, request("Cy", cut(), maya, "9:00"), on_friday("8:00"))
   var typist = Typist.open(salon, on_friday("8:00"))
-  typist.sees("hoff\t\t{clear}{saturday}\ryhoff\ry", "3 to call.")
+  typist.press(hours_keys(maya, "off", last: saturday) + "y")
+  typist.sees(cover_keys(jo), "3 to call.")
   expect typist.to_call() == ["Ann", "Bo", "Cy"]
   expect typist.app.desk.salon.day(friday).appointments.is_empty()
   typist.sees("l{down}x", "Drop Bo from To call")
@@ -67,7 +68,7 @@ test "To call is in order of the old starts, and dropping a client asks first" {
 fn with_ann_handed_to_jo() -> Typist {
   salon = all_day_salon([ann(cut(20), "10:00")])
   var typist = Typist.open(salon, on_friday("8:00"))
-  typist.sees("]hoff\ry", "Ann: Cut with Jo")
+  typist.sees(next_day + cover_keys(maya), "Ann: Cut with Jo")
   typist
 }
 
@@ -75,8 +76,8 @@ test "To call names her own stylist, after more cover, another service and a res
   var typist = with_ann_handed_to_jo()
   typist.sees("e{down}\r", "Changed Ann: Restyle with Jo")
   typist.restart()
-  typist.sees("]hoff\ry", "Ann: Restyle with Lee")
-  typist.sees("hoff\ry", "1 to call.")
+  typist.sees(next_day + cover_keys(jo), "Ann: Restyle with Lee")
+  typist.sees(cover_keys(lee), "1 to call.")
   typist.restart()
   typist.sees("l", "Ann: Restyle, Saturday 9 January 2027 at 10:00, with Maya")
 }
@@ -84,21 +85,22 @@ test "To call names her own stylist, after more cover, another service and a res
 test "a stylist to whom she's moved becomes her own" {
   var typist = with_ann_handed_to_jo()
   typist.sees("m\r", "Rebooked Ann with Lee")
-  typist.sees("hoff\ry", "Ann: Cut with Jo")
-  typist.sees("hoff\ryl", "Ann: Cut, Saturday 9 January 2027 at 10:00, with Lee")
+  typist.sees(cover_keys(lee), "Ann: Cut with Jo")
+  typist.sees(cover_keys(jo) + "l", "Ann: Cut, Saturday 9 January 2027 at 10:00, with Lee")
 }
 
 test "so does one with whom she's booked from To call" {
   var typist = with_ann_handed_to_jo()
-  typist.sees("hoff\ryhoff\ry", "1 to call.")
+  typist.sees(cover_keys(jo) + cover_keys(lee), "1 to call.")
   typist.sees("]l\r{down}\r", "Booked Ann with Jo")
-  typist.sees("hoff\ry", "Ann: Cut with Maya")
-  typist.sees("hoff\ryhoff\ryl", "Ann: Cut, Sunday 10 January 2027 at 9:00, with Jo")
+  typist.sees(cover_keys(jo), "Ann: Cut with Maya")
+  typist.press(cover_keys(maya) + cover_keys(lee))
+  typist.sees("l", "Ann: Cut, Sunday 10 January 2027 at 9:00, with Jo")
 }
 
 test "so does the one who's covering, if she's rescheduled with them" {
   var typist = with_ann_handed_to_jo()
   typist.sees("r\r", "Rebooked Ann with Jo, 10:00-10:20.")
-  typist.sees("hoff\ry", "Ann: Cut with Lee")
-  typist.sees("hoff\ryl", "Ann: Cut, Saturday 9 January 2027 at 10:00, with Jo")
+  typist.sees(cover_keys(jo), "Ann: Cut with Lee")
+  typist.sees(cover_keys(lee) + "l", "Ann: Cut, Saturday 9 January 2027 at 10:00, with Jo")
 }

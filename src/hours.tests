@@ -3,16 +3,17 @@ import system { FakeDisk }
 import ./clock { time_text }
 import ./openings
 import ./samples {
-  all_day_salon, ann, color, cut, cut_in_anns_wait, friday, hard_to_cover, jo, lee, lunch_rule,
-  lunches_on, maya, on, on_friday, restyle, saturday, sunday, times_of, with_lunch,
+  all_day_salon, ann, color, cut, cut_in_anns_wait, friday, hard_to_cover, january, jo, lee,
+  lunch_rule, lunches_on, maya, on, on_friday, restyle, saturday, sunday, times_of, with_lunch,
 }
 import ./sheets
 import ./storage
-import ./typist { Typist, back_tab, clear, down, escape, lunch_keys, up }
+import ./typist {
+  Typist, back_tab, clear, cover_keys, down, escape, every_day, hours_keys, lunch_keys, next_day,
+  up, weekly_keys,
+}
 
 with Fs, Disk, FileInfo, FileControl = FakeDisk.new()
-
-fn january(day: Int) -> Date { saturday.with_day(day) }
 
 // The first and the last start that a caller is offered for a cut.
 fn offered(salon: Salon, stylist: StylistId, date: Date) -> Text? {
@@ -24,13 +25,16 @@ fn offered(salon: Salon, stylist: StylistId, date: Date) -> Text? {
 
 test "days off outlast a change of weekly hours, and the latest entry for a date wins" {
   var typist = Typist.open(all_day_salon(), on_friday("8:00"))
+  typist.turn_to(january(11))
   typist.sees(
-    "]]]h{down}off\t\t{clear}2027-01-17\r",
+    hours_keys(jo, "off", last: january(17)),
     "Jo is off from Monday 11 January 2027 through Sunday 17",
   )
-  typist.sees("w{down}\r{"\t{clear}10-16".repeat(7)}\r", "Saved.")
-  typist.sees("{escape}]]", "Jo is off.")
-  typist.sees("h{down}{clear}usual\r", "Jo works the usual hours on Wednesday 13 January 2027.")
+  typist.sees(weekly_keys(jo, every_day, "10-16"), "Saved.")
+  typist.press(escape)
+  typist.turn_to(january(13))
+  typist.sees("", "Jo is off.")
+  typist.sees(hours_keys(jo, "usual"), "Jo works the usual hours on Wednesday 13 January 2027.")
   expect not typist.screen.contains("Jo is off")
 
   typist.restart()
@@ -42,10 +46,13 @@ test "days off outlast a change of weekly hours, and the latest entry for a date
 
 test "a stylist without a lane can be given hours for one date" {
   var typist = Typist.open(all_day_salon(), on_friday("8:00"))
-  typist.sees("w{down}{down}\r{"\t".repeat(7)}{clear}\r", "Saved.")
-  typist.sees("{escape}]]h{down}{down}10-14\r", "Saved.")
+  typist.sees(weekly_keys(lee, ["Sunday"], ""), "Saved.")
+  typist.press(escape)
+  typist.turn_to(sunday)
+  typist.sees(hours_keys(lee, "10-14"), "Saved.")
   typist.restart()
-  typist.sees("]]", "Lee works 10:00-14:00.")
+  typist.turn_to(sunday)
+  typist.sees("", "Lee works 10:00-14:00.")
   salon = typist.app.desk.salon
   expect offered(salon, lee, sunday) == "10:00 13:40" and offered(salon, lee, january(17)) is none
   expect sheets.for_day(salon, sunday)[lee].starts_with("Lee: Sunday 10 January 2027, 10:00-14:00")
@@ -54,16 +61,18 @@ test "a stylist without a lane can be given hours for one date" {
 test "dated hours and bookings outlast a new name for the stylist and the service" {
   salon = all_day_salon([ann(cut(20), "10:00")])
   var typist = Typist.open(salon, on_friday("8:00"))
-  typist.sees("]h10-14\r", "Saved.")
-  typist.sees("w\r{clear}Mia\r", "Saved.")
-  typist.sees("{escape}s\rr{clear}Trim\rs", "Saved Trim.")
+  typist.sees(next_day + hours_keys(maya, "10-14"), "Saved.")
+  (rename_maya, rename_cut) = ("w\r{clear}Mia\r", "s\rr{clear}Trim\rs")
+  typist.sees(rename_maya, "Saved.")
+  typist.sees(escape + rename_cut, "Saved Trim.")
   typist.sees(escape, "Mia works 10:00-14:00.")
   typist.sees("", "Ann: Cut with Mia, 10:00-10:20")
 }
 
 test "dated hours decide whether lunch is due" {
   var typist = Typist.open(with_lunch(all_day_salon(), maya), on_friday("8:00"))
-  typist.sees("]h9-13:29\r]h9-13:30\r", "Saved.")
+  typist.sees(next_day + hours_keys(maya, "9-13:29"), "Saved.")
+  typist.sees(next_day + hours_keys(maya, "9-13:30"), "Saved.")
   typist.restart()
   expect [saturday, sunday].map(date => lunches_on(typist.app.desk.salon, date))
     == ["", "12:00-12:30"]
@@ -71,38 +80,60 @@ test "dated hours decide whether lunch is due" {
 
 test "the message and the board say when other hours leave out a stylist's lunch" {
   (keys, news, lunches) = each(
-    ("12:15-18", "Maya works 12:15-18:00 with no lunch", ""),
-    ("9-13:15", "Maya works 9:00-13:15 with no lunch", ""),
-    ("9-13:15\tyes", "Maya works 9:00-13:15 with no lunch", ""),
-    ("9-13:30", "Maya works 9:00-13:30", "12:00-12:30"),
-    ("{down}9-13:15", "Jo works 9:00-13:15", "12:00-12:30"),
+    (hours_keys(maya, "12:15-18"), "Maya works 12:15-18:00 with no lunch", ""),
+    (hours_keys(maya, "9-13:15"), "Maya works 9:00-13:15 with no lunch", ""),
+    (hours_keys(maya, "9-13:15", waiver: "yes"), "Maya works 9:00-13:15 with no lunch", ""),
+    (hours_keys(maya, "9-13:30"), "Maya works 9:00-13:30", "12:00-12:30"),
+    (hours_keys(jo, "9-13:15"), "Jo works 9:00-13:15", "12:00-12:30"),
   )
   var typist = Typist.open(with_lunch(all_day_salon(), maya), on_friday("8:00"))
-  typist.sees("]h{keys}\r", "\n {news}.\n Saved. {news} on Saturday")
+  typist.sees(next_day + keys, "\n {news}.\n Saved. {news} on Saturday")
   expect lunches_on(typist.app.desk.salon, saturday) == lunches
 }
 
 test "a lunch that has begun isn't said to be left out" {
   var typist = Typist.open(with_lunch(all_day_salon(), maya), on_friday("12:01"))
-  typist.sees("h9-13:15\r", "Maya works 9:00-13:15.\n Saved. Maya works 9:00-13:15 on Friday")
-  typist.sees("h\t\t{clear}{saturday}\r", "Saved. Maya works 9:00-13:15 with no lunch from Friday")
+  typist.sees(
+    hours_keys(maya, "9-13:15"),
+    "Maya works 9:00-13:15.\n Saved. Maya works 9:00-13:15 on Friday",
+  )
+  typist.sees(
+    hours_keys(maya, last: saturday),
+    "Saved. Maya works 9:00-13:15 with no lunch from Friday",
+  )
 }
 
 test "a lunch that's waived needn't fit, and has to when the waiver goes" {
   salon = all_day_salon([ann(color(), "11:30")])
   var typist = Typist.open(salon, on_friday("8:00"))
-  typist.sees("]h\tyes\r", "Maya works the usual hours with no lunch.")
+  typist.sees(
+    next_day + hours_keys(maya, waiver: "yes"),
+    "Maya works the usual hours with no lunch.",
+  )
   typist.sees(lunch_keys("50", "12", "12"), "Saved.")
   typist.restart()
   saved = copy typist.app.desk.salon
   expect saved.day(saturday).appointments.map(times_of) == ["11:30 12:00 12:30 12:40 13:00"]
   expect [saturday, sunday].map(date => lunches_on(saved, date)) == ["", "12:00-12:50"]
-  typist.sees("]h\t{clear}no\r", "Saturday 9 January 2027: There's no room for Maya's")
+  typist.sees(
+    next_day + hours_keys(maya, waiver: "no"),
+    "Saturday 9 January 2027: There's no room for Maya's",
+  )
+}
+
+test "the form starts on the stylist whose lane has the cursor" {
+  var typist = Typist.open(all_day_salon(), on_friday("8:00"))
+  typist.sees("{down}hoff\r", "Saved. Jo is off")
+
+  // Her lane has gone, so the cursor is in the first.
+  typist.sees("hoff\r", "Saved. Maya is off")
+  typist.sees("hoff\r", "Saved. Lee is off")
 }
 
 test "the form follows the chosen stylist's entry, and keeps what has been typed" {
   var typist = Typist.open(all_day_salon(), on_friday("8:00"))
-  typist.sees("h10-14\ty\rh{down}\r", "Saved. Jo works the usual hours on")
+  typist.press(hours_keys(maya, "10-14", waiver: "y"))
+  typist.sees("h{down}\r", "Saved. Jo works the usual hours on")
   typist.sees("h{down}11-15{up}\r", "Saved. Maya works 11:00-15:00 with no lunch on")
 }
 
@@ -123,7 +154,7 @@ test "what's typed is kept past a stylist who already has that entry" {
 
 test "with nothing typed, Hours shows each stylist's entry in turn" {
   var typist = Typist.open(all_day_salon(), on_friday("8:00"))
-  typist.sees("]h{down}off\r", "Saved. Jo")
+  typist.sees(next_day + hours_keys(jo, "off"), "Saved. Jo")
   for (key, hours) in [("h", "usual"), (down, "off"), (down, "usual")] {
     typist.press(key)
     expect typist.field("Hours") == hours
@@ -173,21 +204,24 @@ test "whatever the entries and the keys, just the unedited fields follow the sty
 
 test "a mistake in the hours or the dates is explained" {
   (keys, message) = each(
-    ("[hoff\t\t{clear}2027-01-09", "Thursday 7 January 2027 has passed."),
-    ("]hoff\t\t{clear}2027-01-08", "The last date can't be before 2027-01-09."),
-    ("hoff\t\t{clear}2028-01-09", "That's more than 366 days at once."),
-    ("hoff\t\t{clear}2027-02-30", "Last date needs a date"),
-    ("h14-10", "a start and a later end"),
-    ("h\tmaybe", "Waive lunch needs yes or no."),
+    ("[" + hours_keys(maya, "off", last: saturday), "Thursday 7 January 2027 has passed."),
+    (next_day + hours_keys(maya, "off", last: friday), "The last date can't be before 2027-01-09."),
+    (
+      hours_keys(maya, "off", last: Date { year: 2028, month: 1, day: 9 }),
+      "That's more than 366 days at once.",
+    ),
+    ("hoff\t\t{clear}2027-02-30\r", "Last date needs a date"),
+    (hours_keys(maya, "14-10"), "a start and a later end"),
+    (hours_keys(maya, waiver: "maybe"), "Waive lunch needs yes or no."),
   )
   var typist = Typist([])
-  typist.sees(keys + "\r", message)
+  typist.sees(keys, message)
   expect storage.load(".", typist.now) is none
 }
 
 test "366 days can be set at once" {
   var typist = Typist([])
-  typist.sees("hoff\t\t{clear}2028-01-08\r", "Saved.")
+  typist.sees(hours_keys(maya, "off", last: Date { year: 2028, month: 1, day: 8 }), "Saved.")
   expect typist.app.desk.salon.stylists[maya].dated.size == 366
 }
 
@@ -215,7 +249,10 @@ fn Typist.lane(self, stylist: StylistId) -> List<Text> {
 
 test "a day off lists its handovers, slides and calls, and saves them only at y" {
   var typist = Typist.open(hard_to_cover(), on_friday("8:00"))
-  typist.sees("]hoff\r", "This change for Maya takes 2 handovers, 1 slide and 1 call. Save it?")
+  typist.sees(
+    next_day + hours_keys(maya, "off"),
+    "This change for Maya takes 2 handovers, 1 slide and 1 call. Save it?",
+  )
   expect typist.screen.count("Saturday 9 January 2027: ") == 4
   expect typist.listed() == [
     "Ann's Color at 9:00 goes to Jo",
@@ -226,7 +263,7 @@ test "a day off lists its handovers, slides and calls, and saves them only at y"
 
   typist.sees("\r" + each("n", escape), "Salon Gap Filler")
   expect typist.is_unchanged(hard_to_cover())
-  typist.sees("hoff\ry", "Maya is off.")
+  typist.sees(cover_keys(maya), "Maya is off.")
   expect typist.lane(jo) == ["Ann 9:00-10:35", "Flo 9:45-10:05", "Di 14:00-15:00"]
   expect typist.lane(lee) == ["Bo 9:30-9:50", "Ed 14:00-15:00"]
   salon = typist.app.desk.salon
@@ -236,7 +273,7 @@ test "a day off lists its handovers, slides and calls, and saves them only at y"
 
 test "an appointment that's under way stops the change, and finished ones stay" {
   var typist = Typist.open(hard_to_cover(friday), on_friday("8:59"))
-  typist.sees("hoff\r", "Save it?")
+  typist.sees(hours_keys(maya, "off"), "Save it?")
   typist.now = on_friday("9:01")
   typist.sees("y", "Ann's appointment is under way.")
   expect typist.is_unchanged(hard_to_cover(friday))
@@ -259,29 +296,30 @@ test "a handover slides the other stylist's lunch, but only within its window" {
   )
   salon = all_day_salon([ann(restyle(), "12:00")])
   var typist = Typist.open(with_lunch(salon, jo, lunch_rule(latest: latest)), on_friday("8:00"))
-  typist.press("]hoff\r")
+  typist.press(next_day + hours_keys(maya, "off"))
   expect typist.listed().join("; ") == listed
 }
 
 test "shorter hours take out just those who are outside them, as they're timed" {
   salon = all_day_salon(cut_in_anns_wait(40))
   var typist = Typist.open(salon, on_friday("8:00"))
-  typist.press("]h9-10:30\r")
+  typist.press(next_day + hours_keys(maya, "9-10:30"))
   expect typist.listed()
     == ["Ann's Color at 9:00 goes to Jo", "Ann's Rinse from 10:10 to 10:00, with Jo"]
 }
 
 test "going back to the usual hours needs cover too, and weekly hours don't touch dated ones" {
   var typist = Typist.open(all_day_salon(), on_friday("8:00"))
-  typist.sees("]h7-18\rbAnn\r\r", "Booked Ann with Maya, 7:00-7:20.")
-  typist.sees("w\r{"\t".repeat(6)}{clear}\r", "Saved.")
-  typist.sees("{escape}h{clear}\r", "Ann's Cut at 7:00 goes on To call")
+  typist.press(next_day + hours_keys(maya, "7-18"))
+  typist.sees("bAnn\r\r", "Booked Ann with Maya, 7:00-7:20.")
+  typist.sees(weekly_keys(maya, ["Saturday"], ""), "Saved.")
+  typist.sees(escape + hours_keys(maya, ""), "Ann's Cut at 7:00 goes on To call")
 }
 
 test "y doesn't make a handover that it didn't list, even if it's pressed twice" {
   salon = with_lunch(all_day_salon([ann(cut(), "12:10")], friday), jo)
   var typist = Typist.open(salon, on_friday("12:00"))
-  typist.sees("hoff\r", "goes to Jo")
+  typist.sees(hours_keys(maya, "off"), "goes to Jo")
   typist.now = on_friday("12:01")
   typist.sees("yy", "Time has passed")
   expect typist.is_unchanged(salon)
@@ -290,11 +328,12 @@ test "y doesn't make a handover that it didn't list, even if it's pressed twice"
 
 test "a long list can be read to its end, in order of time" {
   var salon = all_day_salon()
-  dates = saturday.through(Date { year: 2027, month: 3, day: 9 })
+  last = Date { year: 2027, month: 3, day: 9 }
+  dates = saturday.through(last)
   for date in dates.reversed() { salon.book(date, ann(cut(), "9:00"), on_friday("8:00")) }
 
   var typist = Typist.open(salon, on_friday("8:00"))
-  typist.sees("hoff\t\t{clear}2027-03-09\r", "takes 60 handovers.")
+  typist.sees(hours_keys(maya, "off", last: last), "takes 60 handovers.")
   for date in dates {
     typist.sees("", "{date_text(date)}: Ann's Cut at 9:00 goes to Jo")
     typist.press(down)
@@ -304,7 +343,7 @@ test "a long list can be read to its end, in order of time" {
 test "cover that can't be saved isn't made, and can be tried again" {
   var typist = Typist.open(hard_to_cover(), on_friday("8:00"))
   room = replace(edit Fs.free_bytes, 0)
-  typist.sees("]hoff\ry", "Not saved")
+  typist.sees(next_day + cover_keys(maya), "Not saved")
   expect typist.is_unchanged(hard_to_cover())
   Fs.free_bytes = room
   typist.sees("y", "Saved.")
@@ -312,9 +351,14 @@ test "cover that can't be saved isn't made, and can be tried again" {
 
 test "an entry for several dates lists the days off and other hours that it would change" {
   var typist = Typist.open(all_day_salon(), on_friday("8:00"))
-  typist.sees("]]]]hoff\r]{up}h10-14\r[[{up}", "Monday 11 January")
+  typist.turn_to(january(12))
+  typist.press(hours_keys(maya, "off"))
+  typist.turn_to(january(13))
+  typist.press(hours_keys(maya, "10-14"))
+  typist.turn_to(january(11))
+  typist.sees("", "Monday 11 January")
   before = copy typist.app.desk.salon
-  waiver = "h\tyes\t{clear}2027-01-15\r"
+  waiver = hours_keys(maya, waiver: "yes", last: january(15))
   typist.sees(waiver, "This change for Maya takes 2 changes of hours. Save it?")
   typist.sees("", "Tuesday 12 January 2027: Hours from off to 9:00-18:00")
   typist.sees("", "Wednesday 13 January 2027: Hours from 10:00-14:00 to 9:00-18:00")
@@ -332,11 +376,18 @@ test "an entry for several dates lists the days off and other hours that it woul
 test "a weekly day off is listed with the handovers, unless it stays off or is the only date" {
   salon = all_day_salon([ann(cut(20), "9:00")], january(11))
   var typist = Typist.open(salon, on_friday("8:00"))
-  typist.sees("w\r{"\t".repeat(7)}{clear}\r", "Saved.")
-  typist.sees("{escape}]h10-16\t\t{clear}2027-01-12\r", "takes 1 change of hours and 1 handover.")
+  typist.sees(weekly_keys(maya, ["Sunday"], ""), "Saved.")
+  typist.press(escape + next_day)
+  typist.sees(
+    hours_keys(maya, "10-16", last: january(12)),
+    "takes 1 change of hours and 1 handover.",
+  )
   typist.sees("", "Sunday 10 January 2027: Hours from off to 10:00-16:00")
   expect typist.listed() == ["Hours from off to 10:00-16:00", "Ann's Cut at 9:00 goes to Jo"]
 
-  typist.sees("n]h{up}10-16\r", "Saved. Maya works 10:00-16:00 on Sunday")
-  typist.sees("}]h{up}off\t\t{clear}2027-01-24\r", "Saved. Maya is off from Monday 18")
+  typist.press("n")
+  typist.turn_to(sunday)
+  typist.sees(hours_keys(maya, "10-16"), "Saved. Maya works 10:00-16:00 on Sunday")
+  typist.turn_to(january(18))
+  typist.sees(hours_keys(maya, "off", last: january(24)), "Saved. Maya is off from Monday 18")
 }

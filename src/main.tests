@@ -7,6 +7,7 @@ import server/scenarios {
 import ./salon
 import ./samples { ann, at, friday, hard_to_cover, jo, maya, morning_salon, saturday, with_lunch }
 import ./stylist { Stylist }
+import ./typist { cover_keys, hours_keys, next_day, next_week, up }
 
 fn screen(app: HostProcess) -> Text {
   var pane = tui.Pane.new(80, 24, 0)
@@ -207,18 +208,18 @@ test "whatever the change and the fault, the file agrees with what the screen sa
   (keys, confirmation) = each(
     ("bBo\r\r", "Booked Bo"),
     ("m\r", "Rebooked Ann"),
-    ("e\x1b[A\r", "Changed Ann"),
+    ("e{up}\r", "Changed Ann"),
     ("xy", "Canceled Ann"),
     ("c0\r", "Saved."),
     ("waKim\r", "Saved."),
     ("sxy", "Removed Cut"),
-    ("hoff\ry", "Saved."),
+    (cover_keys(maya), "Saved."),
   )
   scenarios.run(main, autostart: false, () => {
     app = open_book_with_ann()
     before = read_file("shop/book.json")
     (is_confirmed, is_refused) = simulate(() => {
-      (shows(app, "}" + keys, confirmation), screen(app).contains("Not saved"))
+      (shows(app, next_week + keys, confirmation), screen(app).contains("Not saved"))
     })
 
     app.signal(:kill)
@@ -240,7 +241,10 @@ test "a crash or a bad disk during cover or a call back loses and doubles nobody
   scenarios.run(main, autostart: false, () => {
     write_file("shop/book.json", json.encode(hard_to_cover()).replace("2027-01-09", "2027-03-08"))
     app = open_book()
-    _ = simulate(() => shows(app, "}hoff\ry", "1 to call.") and shows(app, "l\r\r", "Booked Cy"))
+    _ = simulate(
+      () => shows(app, next_week + cover_keys(maya), "1 to call.")
+        and shows(app, "l\r\r", "Booked Cy")
+    )
     power_loss()
     expect clients_in_file() == ["Ann", "Bo", "Cy", "Di", "Ed", "Flo"]
   })
@@ -249,7 +253,7 @@ test "a crash or a bad disk during cover or a call back loses and doubles nobody
 test "a crash or a bad disk during a change of service loses and doubles nobody" with scenarios {
   scenarios.run(main, autostart: false, () => {
     app = open_book_with_ann()
-    _ = simulate(() => shows(app, "}e\x1b[A\r", "Changed Ann"))
+    _ = simulate(() => shows(app, next_week + "e{up}\r", "Changed Ann"))
     power_loss()
     expect clients_in_file() == ["Ann"]
   })
@@ -259,7 +263,8 @@ test "printing follows lunches and dated hours" with scenarios {
   scenarios.run(main, autostart: false, () => {
     write_file("shop/book.json", json.encode(with_lunch(hard_to_cover(), jo)))
     app = open_book()
-    expect shows(app, "]hoff\rh9-13:30\r", "Maya is off. Jo works 9:00-13:30.")
+    keys = next_day + hours_keys(maya, "off") + hours_keys(jo, "9-13:30")
+    expect shows(app, keys, "Maya is off. Jo works 9:00-13:30.")
     app.signal(:kill)
     printed = run_command("shop --print --date 2027-03-02").stdout
     expect printed.starts_with("Jo: Tuesday 2 March 2027, 9:00-13:30")

@@ -220,9 +220,10 @@ test "a list that's open at midnight stays with its client" {
 
 test "she takes a service as it is now, and the list starts at the top if hers has gone" {
   var typist = tomorrow_in(book_of([ann(cut(20), "10:00")]))
-  typist.sees("s{down}\r\r\t{clear}30\rs{escape}", "Ann: Cut with Maya, 10:00-10:20")
+  (lengthen_cut, remove_cut) = ("s{down}\r\r\t{clear}30\rs{escape}", "s{down}xy{escape}")
+  typist.sees(lengthen_cut, "Ann: Cut with Maya, 10:00-10:20")
   typist.sees("e\r", "Changed Ann: Cut with Maya, 10:00-10:30.")
-  typist.sees("s{down}xy{escape}e", "Ann: Trim with Maya, 10:00-10:10.")
+  typist.sees(remove_cut + "e", "Ann: Trim with Maya, 10:00-10:10.")
 }
 
 test "e says so if there are no services" {

@@ -7,7 +7,7 @@ import ./samples {
   saturday, with_lunch,
 }
 import ./storage
-import ./typist { Typist, clear, down, escape, lunch_keys, up }
+import ./typist { Typist, clear, down, escape, hours_keys, lunch_keys, next_day, weekly_keys }
 
 with Fs, Disk, FileInfo, FileControl = FakeDisk.new()
 
@@ -65,7 +65,10 @@ test "whatever the names and the hours, each start and end is under its day" (se
 
 test "hours can't be taken from under a booking, until it's over" {
   var typist = Typist(cut_in_anns_wait(30))
-  typist.sees("w\r\t\t\t\t\t{clear}\r", "Ann is booked for 9:00-10:30 on Friday 8 January 2027.")
+  typist.sees(
+    weekly_keys(maya, ["Friday"], ""),
+    "Ann is booked for 9:00-10:30 on Friday 8 January 2027.",
+  )
   typist.now = on_friday("10:30")
   typist.sees("\r", "Saved.")
   typist.sees(escape, "Ann: Color with Maya")
@@ -100,6 +103,8 @@ test "a lunch that's never due is saved, and every day is named in full" {
 
 test "a short day is named as having no lunch, but a day off isn't" {
   var typist = Typist.open(with_lunch(all_day_salon(), maya), on_friday("8:00"))
+
+  // Saturday ends at 13:00, and Sunday is off.
   short_week = "\r{"\t".repeat(6)}{clear}9-13\t{clear}\r"
   typist.press("w{short_week}")
   expect typist.saved_message()
@@ -136,7 +141,7 @@ test "whatever the hours, the owner is told of just the days that lack a lunch" 
   }
 
   // Once in the message, and once on the board.
-  typist.sees("{escape}]h{up}{hours_near_lunch(edit rng)}\r", "Saved. Maya works")
+  typist.sees(escape + next_day + hours_keys(maya, hours_near_lunch(edit rng)), "Saved. Maya works")
   expect typist.screen.count("with no lunch")
     == if typist.works_through_lunch(saturday) { 2 } else { 0 }
 }

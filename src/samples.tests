@@ -104,6 +104,7 @@ pub const friday = Date { year: 2027, month: 1, day: 8 }
 pub const saturday = Date { year: 2027, month: 1, day: 9 }
 pub const sunday = Date { year: 2027, month: 1, day: 10 }
 
+pub fn january(day: Int) -> Date { friday.with_day(day) }
 pub fn on(date: Date, clock: Str) -> Now { Now { date, minute: at(clock) } }
 pub fn on_friday(clock: Str) -> Now { on(friday, clock) }
 

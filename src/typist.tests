@@ -1,7 +1,7 @@
 // Types into the screens, with no terminal.
 import time { Date }
 import extra/term_ui as ui
-import ./appointment { Appointment }
+import ./appointment { Appointment, StylistId }
 import ./clock { Now }
 import ./desk { Desk }
 import ./salon { Salon }
@@ -16,10 +16,12 @@ pub const up = "\x1b[A"
 pub const down = "\x1b[B"
 pub const right = "\x1b[C"
 pub const left = "\x1b[D"
+pub const next_day = "]"
+pub const next_week = "}"
 
 pub data Typist { app: App, now: Now, session: ui.Session, screen: Text = "" }
 
-// Opens the sample salon at 8:00 on Friday.
+// Opens the morning salon at 8:00 on Friday.
 pub fn Typist.new(requests: [Appointment]) -> Typist {
   Typist.open(morning_salon(requests), on_friday("8:00"))
 }
@@ -54,7 +56,45 @@ pub fn Typist.sees(edit self, keys: Str, text: Str) {
   expect @screen.contains(text)
 }
 
-// The keys that change the first stylist's lunch, from the board.
+// Turns the board, a day at a time.
+pub fn Typist.turn_to(edit self, date: Date) {
+  days = date.day_number() - @app.desk.date.day_number()
+  @press(if days < 0 { "[".repeat(-days) } else { next_day.repeat(days) })
+}
+
+// Each of the rest gives the keys that fill in a form from the board, and submit it.
+
+// An entry in `h` for one of up to three stylists. A field that isn't given is left alone.
+pub fn hours_keys(
+  stylist: StylistId,
+  hours: Str? = none,
+  waiver: Str? = none,
+  last: Date? = none,
+) -> Text {
+  fields = [
+    replacing(hours),
+    replacing(waiver),
+    if last is some(date) { replacing("{date}") } else { "" },
+  ]
+  "h{up.repeat(2)}{down.repeat(stylist)}{fields.join("\t")}\r"
+}
+
+fn replacing(text: Str?) -> Text {
+  if text is some(typed) { clear + typed } else { "" }
+}
+
+// Puts a stylist off for the open day, and agrees to the cover that's listed.
+pub fn cover_keys(stylist: StylistId) -> Text { hours_keys(stylist, "off") + "y" }
+
+pub const every_day = ["Monday", "Tuesday", "Wednesday", "Thursday", "Friday", "Saturday", "Sunday"]
+
+// A stylist's hours on some days of each week, which are blank for days off. It stays in `w`.
+pub fn weekly_keys(stylist: StylistId, weekdays: [Str], hours: Str) -> Text {
+  fields = every_day.map(weekday => replacing(if weekdays.has(weekday) { hours } else { none }))
+  "w{down.repeat(stylist)}\r\t{fields.join("\t")}\r"
+}
+
+// The first stylist's lunch. It stays in `w`.
 pub fn lunch_keys(minutes: Str, earliest: Str, latest: Str) -> Text {
   "w\r{"\t".repeat(8)}{clear}{minutes}\t{clear}{earliest}\t{clear}{latest}\r"
 }
