@@ -21,8 +21,9 @@ pub type Appointment {
   pub readonly seats: List<Seat?>,
   // A client's start is promised. Only a lunch has this, while it's being timed among the clients.
   pub readonly start_window: Window? = none,
-  // Until cover hands her on, her own stylist is `stylist`.
-  own_stylist_if_covered: StylistId? = none,
+  // Her own stylist, once cover has handed her on. It has book.json's name, since renaming it with
+  // `as` would change the errors for a damaged book. All other code asks `own_stylist`.
+  booked_with: StylistId? = none,
 }
   claim @times.size == @service.stages.size + 1 and @seats.size == @service.stages.size
   // Work gets exactly its time, and the rinse after a wait begins within that wait's window.
@@ -30,7 +31,7 @@ pub type Appointment {
     stage.shortest <= @times[i + 1] - @times[i] <= stage.longest
   }
 
-pub Appointment is Json { own_stylist_if_covered as "booked_with" }
+pub Appointment is Json
 
 // A stage as it's booked.
 pub data Step { span: Span, is_wait: Bool, place: Place, seat: Seat? }
@@ -74,7 +75,7 @@ pub fn Appointment.new(
 pub fn Appointment.set_start_window(edit self, window: Window) { @start_window = window }
 
 // The stylist with whom the owner last booked her, by any screen. Cover leaves it alone.
-pub fn Appointment.own_stylist(self) -> StylistId { @own_stylist_if_covered else @stylist }
+pub fn Appointment.own_stylist(self) -> StylistId { @booked_with else @stylist }
 
 // The same visit with a stylist who's covering. Like a new one, it has short waits and no seats.
 pub fn Appointment.handed_to(self, stylist: StylistId) -> Appointment {
@@ -83,7 +84,7 @@ pub fn Appointment.handed_to(self, stylist: StylistId) -> Appointment {
 
   fresh = Appointment(@client, @service, stylist, @start())
     else panic("it ended by midnight as it was booked")
-  Appointment { ..fresh, own_stylist_if_covered: @own_stylist() }
+  Appointment { ..fresh, booked_with: @own_stylist() }
 }
 
 // It names no stylist beyond the first `count`.

@@ -55,6 +55,15 @@ test "a file that isn't a book is left alone" with scenarios {
   })
 }
 
+test "a booking whose times don't suit its service is named by its part of the file"
+    with scenarios {
+  scenarios.run(main, autostart: false, () => {
+    write_file("shop/book.json", json.encode(morning_salon([ann()])).replace("[540,", "[541,"))
+    expect run_command("shop").stderr
+      .contains(`"days.*.appointments[0]": breaks a rule on "service" and "times"`)
+  })
+}
+
 test "it says so if there's no terminal" with scenarios {
   scenarios.run(main, autostart: false, () => {
     result = run_command("shop")
