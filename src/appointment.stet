@@ -41,17 +41,6 @@ pub fn Step.is_over(self, now: Minute) -> Bool {
   @span.end < now or (@span.end == now and not @is_wait)
 }
 
-// Whether a step that has begun could count as this stage, whatever the two are called.
-fn Step.can_become(self, stage: Stage, now: Minute) -> Bool {
-  has_right_length = if @is_over(now) {
-    stage.shortest <= @span.end - @span.start <= stage.longest
-  } else {
-    now - @span.start <= stage.longest
-  }
-
-  stage.is_wait == @is_wait and stage.place == @place and has_right_length
-}
-
 pub fn Step.seat_text(self) -> Text {
   if @seat is some(number) { "{@place.name} {number}" } else { "{@place.name}" }
 }

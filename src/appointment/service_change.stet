@@ -28,6 +28,17 @@ fn Appointment.can_go_on_as(self, service: Service, now: Minute) -> Bool {
   }
 }
 
+// Whether a step that has begun could count as this stage, whatever the two are called.
+fn Step.can_become(self, stage: Stage, now: Minute) -> Bool {
+  has_right_length = if @is_over(now) {
+    stage.shortest <= @span.end - @span.start <= stage.longest
+  } else {
+    now - @span.start <= stage.longest
+  }
+
+  stage.is_wait == @is_wait and stage.place == @place and has_right_length
+}
+
 fn Appointment.times_as(self, service: Service, now: Minute) -> List<Minute> {
   proved require now < @end() and @can_go_on_as(service, now)
   claim if succeeds {
