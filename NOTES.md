@@ -14,65 +14,69 @@
 11. Midnight never changes which client or day an open question acts on.
 
 ## Other rules
-- The promised start is when the appointment begins. A rinse may slide within its window, which changes when that client leaves.
-- The window runs from the end of applying the color, and is the shortest and longest length of the wait that follows.
+
+### Services and bookings
+- A service begins and ends with work, has no two waits in a row, and fits in one day. One stylist does all of it. Changing or removing it in `s` leaves its bookings as they were.
+- A wait's window is its shortest and longest length, from the end of the work before it. The screens call any work after a wait a rinse when they say that it slides.
+- The promised start is when the appointment begins. A rinse that slides changes when that client leaves.
 - The book holds planned times, and takes them to have happened. A late client is canceled and booked again.
-- A service begins and ends with work, has no two waits in a row, and fits in one day. One stylist does all of it.
-- A waiting client keeps their chair or basin, unless the stage is in the lounge, which has no limit. Their chair is free while they're at a basin.
-- A stylist has at most one shift a day.
-- Stylists aren't removed. One with no hours has a lane only on the days when they had clients or a lunch.
-- Openings start on every fifth minute, at the start of a shift, at the present minute, and whenever that stylist's lunch or one of their stages ends. A gap too narrow for any of those is offered at its first minute.
+- A stage that's due this very minute hasn't begun, so a walk-in can still slide that rinse. An appointment that has begun can still be canceled.
 - Waits are kept short. A rinse that made way for an appointment comes forward again when that one leaves, if nobody else has to move.
-- A stage that's due this very minute hasn't begun, so a walk-in can still slide that rinse.
-- An appointment that has begun can be canceled or given another service, but not moved.
-- A client's seat number may change until they sit down, so print the sheets again after a change.
-- Changing or removing a service in `s` leaves its bookings as they were.
-- Weekly hours can't be cut while an unfinished appointment needs them. Adding seats slides nothing, and nor does a change of weekly hours that adds or removes no lunch.
-- Chairs or basins can be cut if some timing of the waits fits every day from now on. Rinses and lunches slide as they do for a caller, and a day that fits as it stands keeps its times.
-- A cut that slides nothing is saved at once. Otherwise it lists every slide, and asks. If other slides are needed by the time of the `y`, it's refused, and Enter lists those.
-- A cut is refused, naming the day and changing none, if a day can't fit, the search gives up on it, or somebody is in that seat now.
-- A book whose unfinished bookings lack their seats or hours is refused, and so is one that lacks a lunch that's due.
-- A book is refused if a stage outside the lounge has no seat, a stage in the lounge has one, or a client changes seats without changing places.
-- If the clock is set back to when a booking needed seats or hours that have since been cut, an open book keeps its later time and says so. A closed one is refused until the clock has passed that booking.
-- When the date moves forward, by any number of days, a board that's on the day that was today turns to the new today. A board on any other day stays, as does one that's turned back afterwards. Setting the clock back turns nothing.
-- Any other screen or question stays on its day. The turn comes when the owner is back at the board, unless they've gone to another day meanwhile.
-- When a wait is in another place than the work before it, that work's line on the sheet ends with where the client goes, as in "then to chair 1" or "then to the lounge".
-- At 80 columns and wider, Who works when shows every start and end in full.
+- Openings that fill a wait are listed first. Openings start on every fifth minute, at the start of a shift, at the present minute, and whenever that stylist's lunch or one of their stages ends. A gap too narrow for any of those is offered at its first minute.
 - A caller who gives no name is booked as Walk-in.
-- Times are 24-hour, by this machine's local clock. A clock change during a shift isn't allowed for.
-- Only one terminal can have a book open, though `--print` works meanwhile. A book that can't be read is left untouched.
 
 ### Changing a client's service
-- Until her appointment is over, it can take any service's stages as they are in `s` now, even under the same name. The list starts on the first service with the name of hers, or else at the top.
-- Her old service is no obstacle. Rinses and lunches slide as for a caller, and only then come forward as after a cancellation. Each slide is named before and after saving. That includes her own rinse, if its wait begins when it did.
+- She can take any service's stages as they are in `s` now, even under the same name. The list starts on the first service with the name of hers, or else at the top.
+- Her old service is no obstacle. Rinses and lunches slide as for a caller, and only then come forward as after a cancellation. The lanes show the day as it would be, and each slide is named before and after saving. That includes her own rinse, if its wait begins when it did.
 - Each stage that has begun needs a match at the same position in the new service: work for work or a wait for a wait, in the same place, by any name. It keeps its start and its seat. One that's over keeps its end too, and one that's under way may end sooner or later, but not in the past. Otherwise the change is refused.
-- README.md has the rule for color that's on. If she has no work at a basin to come, a wait that she's in still needs a wait there whose window overlaps hers, and she keeps the overlap.
-- A refusal names her rinse, and when the last wait before it has it due.
+- If she has no work at a basin to come, a wait that she's in still needs a wait there whose window overlaps hers, and she keeps the overlap.
+- A refusal names the rinse or other work that would be missed, and when the last wait before it has it due.
 - A service that would pass midnight is outside the stylist's hours. One that would keep her in a seat that has just been given up is refused.
 
-### Lunch
-- A stylist may have one lunch: its minutes, and its earliest and latest start. It has to end by midnight. Old books have none.
-- It's due on each day whose hours cover its earliest start and latest end, unless it's waived. None is added in the past, or once its window has closed.
-- It takes hands but no seat, isn't split, and may lie inside a wait. It's neither an appointment nor work, and can't be selected.
-- It begins at its earliest, and slides and comes forward as a rinse does. If only one of them can come forward, the rinse does.
-- Once begun it stays, whatever is changed, and there's no second one that day. One that hasn't begun goes if its new window has closed.
-- A change of lunch or hours lists its slides and asks. A new or changed lunch counts as a slide if it's neither as early as the clock allows nor where it was.
-- When a lunch goes or changes, rinses come forward as after a cancellation, and are listed too.
-- If a due lunch can't fit, or the search gives up on it, the change is refused, naming the earliest such day.
-- Setting the clock back adds no lunch before the time of that stylist's last change. Saving the stylist again does.
+### Asking first
+- A change with nothing to list is saved at once. If by the time of the `y` it would do anything unlisted, it's refused, and Enter lists that. If it needs only some of the list, it does those.
+- The list is in order of time, and a date's new hours come before its handovers, slides and calls.
 
-### Hours for particular dates
-- An entry gives other hours, off or usual, and waives lunch or doesn't. The latest for a date replaces both parts of the one before. It outlasts changes to weekly hours and to lunch.
+### Chairs and basins
+- A waiting client keeps her chair or basin, unless the stage is in the lounge, which has no limit. Her chair is free while she's at a basin.
+- Her seat number may change until she sits down, so print the sheets again after a change.
+- Chairs or basins can be given up if some timing of the waits fits every day from now on. Rinses and lunches slide as they do for a caller, and a day that fits as it stands keeps its times.
+- That's refused, naming the day and changing none, if a day can't fit, the search gives up on it, or somebody is in that seat now.
+
+### Stylists and their hours
+- A stylist has at most one shift a day. At 80 columns and wider, Who works when shows every start and end in full.
+- Stylists aren't removed. One with no hours has a lane only on the days when they had clients or a lunch.
+- Weekly hours can't be shortened while an unfinished appointment needs them. Changing them slides nothing unless it adds or removes a lunch.
+- An entry in `h` gives other hours, off or usual, and waives lunch or doesn't. The latest for a date replaces both parts of the one before. It outlasts changes to weekly hours and to lunch.
 - In `h`, a field shows the chosen stylist's entry until its text is edited. From then on it keeps its text, even if it was edited back to what it was.
-- An entry for several dates lists a date only if its hours would differ, so not a day off that stays off, or a waiver that goes. A date's hours come before its handovers, slides and calls.
+- An entry for several dates lists each day off, and each date with hours from `h`, whose hours would differ. It gives the old and the new hours. So it doesn't list a day off that stays off, or a waiver that goes.
 - Past dates, dates or times in the wrong order, and more than 366 days at once are refused. That includes a first date that has passed by the time of the `y`.
-- The board names whoever an entry puts off, on other hours or without lunch. It doesn't name weekly days off, or weekly hours that leave out lunch.
+- The board names just those whom an entry puts off, on other hours or without lunch.
+
+### Lunch
+- A stylist may have one lunch, which has to end by midnight. None is added on a day when it's waived, in the past, or once its window has closed.
+- It takes hands but no seat, isn't split, and may lie inside a wait. It's neither an appointment nor work, and can't be selected.
+- It begins at its earliest, and comes forward again as a rinse does. If only one of them can come forward, the rinse does.
+- Once begun it stays, whatever is changed, and there's no second one that day. One that hasn't begun goes if its new window has closed.
+- A new or changed lunch is listed as a slide if it's neither as early as the clock allows nor where it was. When a lunch goes or changes, rinses come forward as after a cancellation, and are listed too.
+- If a due lunch can't fit, or the search gives up on it, the change is refused, naming the earliest such day.
+- Saving in `w` names each weekday whose hours leave out the lunch. If other hours from `h` do, the message and the board say "with no lunch", unless that day's lunch has already begun. The message for several dates goes by the last.
 - A waiver says "with no lunch" of any stylist, even one who has no lunch in `w`.
-- Other hours aren't said to be "with no lunch" on a day whose lunch has already begun. The message for several dates goes by the last.
 
 ### Cover and To call
 - Unfinished appointments that an entry leaves outside the hours, as they're timed, are all taken out. If one is under way, the change is refused, naming the client.
-- The stylist's own lunch is placed next. Then each client, in order of start, goes to the first other stylist who could be offered to a caller at that start, or else on To call. A stylist for whom the search gives up is passed over. Last, rinses and lunches come forward.
-- Every handover, slide and call is listed first. With nothing to list, it's saved at once. If `y` would do anything unlisted, it's refused, and Enter lists that. If it needs only some of the list, it does those.
-- To call is in order of the old starts, and holds no hands or seats. Only booking or dropping a client takes them off it. Their openings begin on the open day.
-- Every booking that the owner makes with `b`, `m`, `n`, `r` or from To call sets the client's own stylist, even if it's the one who was covering. In an older book, her own is the one she has. Only To call shows it, and cover doesn't prefer it.
+- The stylist's own lunch is placed next. Then each client, in order of start, goes to the first other stylist who could be offered to a caller at that start, whoever her own stylist is. A stylist for whom the search gives up is passed over. Last, rinses and lunches come forward.
+- To call is in order of the old starts, and holds no hands or seats. The board says how many are on it. Enter lists a client's openings, beginning on the open day.
+- Every booking that the owner makes with `b`, `m`, `n`, `r` or from To call sets the client's own stylist, even if it's the one who was covering. In an older book, her own is the one she has. Only To call shows it.
+
+### The clock
+- Times are 24-hour, by this machine's local clock. A clock change during a shift isn't allowed for.
+- When the date moves forward, by any number of days, a board that's on the day that was today turns to the new today. A board on any other day stays, as does one that's turned back afterwards. Setting the clock back turns nothing.
+- Any other screen or question stays on its day. The turn comes when the owner is back at the board, unless they've gone to another day meanwhile.
+- If the clock is set back to when a booking needed seats or hours that have since gone, an open book keeps its later time. A closed one is refused until the clock has passed that booking.
+
+### The files
+- Only one terminal can have a book open, though `--print` works meanwhile. A book that can't be read is left untouched.
+- A book is refused, naming the booking, if an unfinished one has a seat whose number is too high or is outside its stylist's hours.
+- Other damage is named only by its part of the file. That includes a stylist who's gone, a missing lunch that's due, a stage outside the lounge with no seat, a stage in the lounge with one, and a client who changes seats without changing places.
+- When a wait is in another place than the work before it, that work's line on the sheet ends with where the client goes, as in "then to chair 1" or "then to the lounge".

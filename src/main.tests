@@ -7,7 +7,7 @@ import server/scenarios {
 import ./salon
 import ./samples { ann, at, friday, hard_to_cover, jo, maya, morning_salon, saturday, with_lunch }
 import ./stylist { Stylist }
-import ./typist { cover_keys, hours_keys, next_day, next_week, up }
+import ./typist { escape, cover_keys, down, hours_keys, next_day, next_week, up }
 
 fn screen(app: HostProcess) -> Text {
   var pane = tui.Pane.new(80, 24, 0)
@@ -33,6 +33,29 @@ test "q is a success, and Ctrl-C isn't" with scenarios {
     app = open_book()
     app.type_text(key)
     expect app.wait_for_exit(1s) == exit_code
+  })
+}
+
+test "README's example runs as shown on any day of the week" with scenarios {
+  days = each(0..7)
+  scenarios.run(main, autostart: false, () => {
+    wait(24h * days)
+    app = open_book()
+    expect shows(app, "waMaya{"\t".repeat(7)}9-18\r{escape}", "Maya      ···")
+    expect shows(app, "]bAnn{down}{down}\r\r", "Booked Ann with Maya, 9:00-10:30.")
+    expect shows(app, "bBo\r", "inside Ann's wait")
+    expect shows(app, "\r", "Booked Bo with Maya, 9:30-9:50.")
+    for i, line in [
+      "           ▏9:00       ▏10:00      ▏11:00",
+      " Maya      Ann███░░░░░░≈≈████············",
+      "▸                Bo██",
+      " 3 chairs  111111222211  1111",
+      " 1 basin               11",
+    ] {
+      expect screen(app).lines()[i + 1].starts_with(line)
+    }
+
+    app.signal(:kill)
   })
 }
 
