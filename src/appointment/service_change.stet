@@ -94,6 +94,8 @@ fn Appointment.holding(self, chosen: Frozen<Service>, first: Size, end: Size) ->
   var service = chosen
   for i in first..end {
     invariant i == first or i <= chosen.stages.size
+
+    // Just the stages so far have been narrowed.
     invariant is_narrowed(@service, service, chosen, first, i)
 
     service = Frozen.of(try service.narrowed(i, @service.stages[i]))

@@ -179,6 +179,16 @@ proof fn sliding_serves_all(floor: Floor, was: Day, changed: Day) {
   claim can_serve_day(floor, changed)
 }
 
+spec fn all_have_hours(floor: Floor, day: Day) -> Bool {
+  every booked in day.appointments { has_hours(floor, booked) }
+}
+
+proof fn new_seats_keep_hours(floor: Floor, chairs: Size, basins: Size, was: Day, changed: Day) {
+  require all_have_hours(floor, was)
+  require keeps_promises(was.appointments, changed.appointments, Floor { ..floor, chairs, basins })
+  claim all_have_hours(floor, changed)
+}
+
 proof fn a_booking_is_served(floor: Floor, day: Day, request: Appointment, offered: Day) {
   require can_serve_day(floor, day)
   require within_hours(floor, request) and request.seats.all(seat => seat is none)
@@ -199,8 +209,6 @@ proof fn an_exchange_is_served(floor: Floor, others: Day, request: Appointment, 
   require has_seats(floor.chairs, floor.basins, floor.now, offered.appointments[count])
 
   claim can_serve_day(floor, offered)
-
-  prove every i, booked in offered.appointments { can_serve(floor, booked) } by { cases i < count }
 }
 
 proof fn the_past_needs_no_stylist(

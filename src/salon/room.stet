@@ -31,9 +31,14 @@ pub fn Salon.set_room(edit self, chairs: Size, basins: Size, now: Now, agreed: [
   for date, day in @days {
     invariant if can_serve_all(self, now) {
       every other, planned in days {
-        every booked in planned.appointments {
-          has_hours(floor_of(self, @stylists, other, now), booked)
-            and (_rest.has(other) or has_seats(chairs, basins, now.minute_on(other), booked))
+        all_have_hours(floor_of(self, @stylists, other, now), planned)
+      }
+    }
+
+    invariant if can_serve_all(self, now) {
+      every other, planned in days {
+        _rest.has(other) or every booked in planned.appointments {
+          has_seats(chairs, basins, now.minute_on(other), booked)
         }
       }
     }
@@ -52,6 +57,14 @@ pub fn Salon.set_room(edit self, chairs: Size, basins: Size, now: Now, agreed: [
     }
 
     proof sliding_loses_no_lunch(@stylists, date, day, refitted, now.minute_on(date))
+
+    // Without this step, the proof takes a long search.
+    prove if can_serve_all(self, now) {
+      all_have_hours(floor_of(self, @stylists, date, now), refitted)
+    } by {
+      new_seats_keep_hours(floor_of(self, @stylists, date, now), chairs, basins, day, refitted)
+    }
+
     slides.append(dated_slides(date, day, refitted))
     days[date] = Frozen.of(refitted)
   }

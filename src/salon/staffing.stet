@@ -217,6 +217,7 @@ fn Salon.replan_days(
   var outcomes = Map<Date, Outcome>()
   dates = days.keys().filter(date => date >= now.date).sorted()
   for i, date in dates {
+    // Just the dates so far have an outcome, and each is what the book needs.
     invariant every other: Date { outcomes.has(other) == dates[..i].has(other) }
     invariant every other, outcome in outcomes {
       is_outcome_of(self, other, days[other], outcome, id, stylists, now)
